@@ -47,3 +47,12 @@ fn turn(start: Point, end: Point, point: Point) -> i128 {
   (i128(end.x) - start.x) * (i128(point.y) - start.y)
     - (i128(end.y) - start.y) * (i128(point.x) - start.x)
 }
+
+// Returns how far a point is from the segment that runs from `start` to `start + along`.
+pub fn distance_to_path(point: Vector, start: Vector, along: Vector) -> F64 {
+  offset = point - start
+  progress = offset.dot(along)
+  if progress <= 0.0 { return offset.length() }
+  if progress >= along.length_squared() { return (offset - along).length() }
+  along.cross(offset).abs() / along.length()
+}

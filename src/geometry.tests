@@ -41,3 +41,11 @@ test "the whole range of coordinates can be used" {
 test "a distance includes its limit" {
   expect mm(0, 0).is_within(50, mm(3, -4)) and not mm(0, 0).is_within(49, mm(3, -4))
 }
+
+test "the distance to a path is to its nearest point" {
+  (start, along) = (vec2(10.0, 10.0), vec2(20.0, 0.0))
+  expect distance_to_path(vec2(7.0, 14.0), start, along) == 5.0
+  expect distance_to_path(vec2(20.0, 4.0), start, along) == 6.0
+  expect distance_to_path(vec2(34.0, 7.0), start, along) == 5.0
+  expect distance_to_path(vec2(13.0, 14.0), start, vec2(0.0, 0.0)) == 5.0
+}

@@ -1,0 +1,65 @@
+// What's known about one finger, from the frame in which it lands until it's gone.
+
+import vectors { vec2 }
+import ./geometry { PhotoId, Point, Vector, distance_to_path }
+
+// A longer silence from the sensor is an outage, across which no finger can be followed.
+pub const max_frame_gap_ms = 250
+
+// The sensor sometimes misses a finger that's still down, so it has lifted only after this long.
+const lift_delay_ms = 80
+
+// The velocity is averaged over about this long, to keep jitter out of it.
+const smoothing_ms = 16.0
+
+// The time since the last frame.
+pub type Interval = Int where 1 <= it <= max_frame_gap_ms
+
+// A finger's movement between two sightings, which were `ms` apart.
+pub data Stride { from: Point, to: Point, ms: Int }
+
+// What became of a finger in the latest frame.
+pub type Presence = landed | followed(Stride) | missing | lifted
+
+pub type Finger {
+  // The photograph that it landed on, which it keeps wherever it goes.
+  pub readonly photo: PhotoId?,
+  // Where it was last seen.
+  pub readonly position: Point,
+  pub readonly presence: Presence = :landed,
+  // In units per millisecond.
+  velocity: Vector = vec2(0.0, 0.0),
+  unseen_ms: Int = 0,
+}
+
+pub fn Finger.new(position: Point, photo: PhotoId?) -> Finger { Finger { photo, position } }
+
+pub fn Finger.is_down(self) -> Bool { @presence is not :lifted }
+
+// Records that the finger was seen in this frame.
+pub fn Finger.follow(edit self, contact: Point, elapsed: Interval) {
+  ms = @unseen_ms + elapsed
+  displacement = contact.vector() - @position.vector()
+  @velocity = (@velocity * smoothing_ms + displacement) / (smoothing_ms + F64(ms))
+  @presence = :followed(Stride { from: @position, to: contact, ms })
+  @position = contact
+  @unseen_ms = 0
+}
+
+// Records that the finger wasn't seen in this frame. One frame never decides that it has lifted,
+// however many were dropped before it.
+pub fn Finger.miss(edit self, elapsed: Interval) {
+  @unseen_ms += elapsed
+  @presence = if @presence is :missing and @unseen_ms >= lift_delay_ms { :lifted } else { :missing }
+}
+
+// Returns how far the finger has gone since it was last seen, if it kept its course.
+pub fn Finger.expected_travel(self, elapsed: Interval) -> Vector {
+  @velocity * F64(@unseen_ms + elapsed)
+}
+
+// Returns how far a contact is from everywhere that the finger could be by going on, slowing down
+// or stopping.
+pub fn Finger.distance_from_course(self, contact: Point, elapsed: Interval) -> F64 {
+  distance_to_path(contact.vector(), @position.vector(), @expected_travel(elapsed))
+}

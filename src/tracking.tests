@@ -1,0 +1,91 @@
+import ./helpers { mm, square }
+
+// Photograph 1 is left of x = 0, and photograph 2 is right of it.
+fn Tracking.see(edit self, contacts: [Point], elapsed: Interval = 16) {
+  (left, right) = (square(-1000, -500, 1000), square(0, -500, 1000))
+  @advance(contacts, [Photo { id: 1, outline: left }, Photo { id: 2, outline: right }], elapsed)
+}
+
+fn Tracking.positions(self) -> List<Point> { @fingers.map(finger => finger.position) }
+
+test "fingers are followed whatever order their contacts come in" {
+  var tracking = Tracking {}
+  tracking.see([mm(-50, 0), mm(50, 0)])
+  tracking.see([mm(55, 0), mm(-45, 0)])
+  expect tracking.positions() == [mm(-45, 0), mm(55, 0)]
+}
+
+test "fingers that pass each other keep their photographs" {
+  (step, gap) = (each(3, 8, 20), each(0, 4, 12))
+  var tracking = Tracking {}
+  for frame in -10..=10 {
+    // They meet between two frames, so each is then nearest to where the other was.
+    x = frame * step - step / 2
+    tracking.see([mm(-x, gap), mm(x, 0)].sorted_by(point => point.x))
+  }
+
+  expect tracking.fingers.map(finger => (finger.photo else 0, finger.position.x > 0))
+    == [(1, true), (2, false)]
+}
+
+test "fingers that the sensor merges for a moment come apart again" {
+  var tracking = Tracking {}
+  for x in -60..=60 by 4 {
+    if x.abs() <= 4 { tracking.see([mm(0, 0)]) } else { tracking.see([mm(x, 2), mm(-x, -2)]) }
+  }
+
+  expect tracking.positions() == [mm(60, 2), mm(-60, -2)]
+}
+
+test "a fast finger is found after dropped frames, whether it went on or stopped" {
+  end = each(mm(360, 0), mm(160, 0))
+  var tracking = Tracking {}
+  for x in 0..=160 by 16 { tracking.see([mm(x, 0)]) }
+  tracking.see([end], 200)
+  expect tracking.positions() == [end]
+}
+
+test "a finger has lifted after 80 ms unseen, and is forgotten a frame later" {
+  var tracking = Tracking {}
+  tracking.see([mm(10, 0)])
+  tracking.see([], 40)
+  tracking.see([], 39)
+  expect tracking.fingers[0].presence == :missing
+  tracking.see([], 1)
+  expect tracking.fingers[0].presence == :lifted
+  tracking.see([])
+  expect tracking.fingers.is_empty()
+}
+
+test "a single frame without a finger doesn't lift it" {
+  var tracking = Tracking {}
+  tracking.see([mm(10, 0)])
+  tracking.see([], 200)
+  expect tracking.fingers[0].presence == :missing
+}
+
+test "a contact that's out of reach is a new finger" {
+  var tracking = Tracking {}
+  tracking.see([mm(10, 0)])
+  tracking.see([mm(39, 0)])
+  expect tracking.fingers.map(finger => finger.presence) == [:missing, :landed]
+}
+
+test "a still finger stays put when one neighbor lifts and another lands" {
+  var tracking = Tracking {}
+  tracking.see([mm(0, 0), mm(18, 0)])
+  tracking.see([mm(18, 0)])
+  tracking.see([mm(18, 0), mm(36, 0)])
+  expect tracking.positions() == [mm(0, 0), mm(18, 0), mm(36, 0)]
+}
+
+test "each contact belongs to exactly one finger" (frames: List<(List<(i8, i8)>, Interval)>) {
+  var tracking = Tracking {}
+  for (places, elapsed) in frames {
+    contacts = places.map(((x, y)) => mm(x, y))
+    tracking.see(contacts, elapsed)
+    seen = tracking.fingers.filter(finger => finger.presence is :landed | :followed(_))
+    expect seen.map(finger => (finger.position.x, finger.position.y)).sorted()
+      == contacts.map(contact => (contact.x, contact.y)).sorted()
+  }
+}
