@@ -2,7 +2,79 @@
 
 pub module
 
-import ./src/geometry
+import ./src/event
+import ./src/finger { Interval, max_frame_gap_ms }
+import ./src/geometry { PhotoId }
+import ./src/grip { Grip }
+import ./src/tracking { Tracking }
 
 pub type Point = geometry.Point
 pub type Photo = geometry.Photo
+pub type Event = event.Event
+pub type Kind = event.Kind
+pub type Phase = event.Phase
+
+// The state of one table.
+pub type Table {
+  last_frame_ms: u32 = 0,
+  tracking: Tracking = Tracking.new(),
+  grips: Map<PhotoId, Grip> = Map(),
+}
+
+export fn Table.new() -> Table { Table {} }
+
+// Takes one frame from the sensor, and calls `on_event` for each thing that happened in it.
+//
+// `time_ms` is a counter of milliseconds, which may wrap around. The contacts are in any order, and
+// the photographs are listed from the bottom of the stack to the top. Frames with no contacts count
+// too, since they're how a lift is noticed. `on_event` must not use this table, or change the
+// contacts or the photographs that were passed in.
+export fn Table.frame(
+  edit self,
+  time_ms: u32,
+  contacts: [Point],
+  photos: [Photo],
+  on_event: fn(Event),
+) {
+  for each_event in @advance(time_ms, contacts, photos) { on_event(each_event) }
+}
+
+// Cancels every gesture that's under way. Call it if the sensor stops, and before freeing the
+// table.
+export fn Table.cancel_all(edit self, on_event: fn(Event)) {
+  for each_event in @cut_off() { on_event(each_event) }
+}
+
+// Returns whether the last touch has been dealt with, so that empty frames may be left out.
+export fn Table.is_idle(self) -> Bool { @grips.is_empty() and @tracking.fingers.is_empty() }
+
+fn Table.advance(edit self, time_ms: u32, contacts: [Point], photos: [Photo]) -> List<Event> {
+  // A clock that goes backward looks like a very long gap.
+  gap = time_ms -% @last_frame_ms
+  @last_frame_ms = time_ms
+  canceled = if gap > max_frame_gap_ms { @cut_off() } else { List<Event>() }
+
+  // Every frame takes some time, so that fingers still lift if the clock is stuck.
+  elapsed: Interval = Int(gap).clamp(1, max_frame_gap_ms)
+  @tracking.advance(contacts, photos, elapsed)
+  canceled + @advance_grips()
+}
+
+fn Table.cut_off(edit self) -> List<Event> {
+  @tracking.cut_off()
+  @advance_grips()
+}
+
+fn Table.advance_grips(edit self) -> List<Event> {
+  for each_finger in @tracking.fingers {
+    if each_finger.photo is some(photo) and not @grips.has(photo) { @grips[photo] = Grip.new() }
+  }
+
+  var events = List<Event>()
+  for photo, edit each_grip in @grips {
+    events.append(each_grip.advance(photo, @tracking.fingers.filter(f => f.photo == photo)))
+  }
+
+  @grips.retain((_, each_grip) => not each_grip.is_over())
+  events
+}

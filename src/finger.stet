@@ -1,13 +1,18 @@
 // What's known about one finger, from the frame in which it lands until it's gone.
 
 import vectors { vec2 }
-import ./geometry { PhotoId, Point, Vector, distance_to_path }
+import ./geometry { PhotoId, Point, Vector, distance_to_path, units_per_mm }
 
 // A longer silence from the sensor is an outage, across which no finger can be followed.
 pub const max_frame_gap_ms = 250
 
 // The sensor sometimes misses a finger that's still down, so it has lifted only after this long.
 const lift_delay_ms = 80
+
+// A tap stays this close to where it landed. A briefer touch is noise, and a longer one is a rest.
+const max_wobble = 6 * units_per_mm
+const min_tap_ms = 15
+const max_tap_ms = 800
 
 // The velocity is averaged over about this long, to keep jitter out of it.
 const smoothing_ms = 16.0
@@ -30,11 +35,26 @@ pub type Finger {
   // In units per millisecond.
   velocity: Vector = vec2(0.0, 0.0),
   unseen_ms: Int = 0,
+  origin: Point,
+  // The time from its first sighting to its last.
+  held_ms: Int = 0,
+  is_tap_ruled_out: Bool = false,
 }
 
-pub fn Finger.new(position: Point, photo: PhotoId?) -> Finger { Finger { photo, position } }
+pub fn Finger.new(position: Point, photo: PhotoId?) -> Finger {
+  Finger { photo, position, origin: position }
+}
 
 pub fn Finger.is_down(self) -> Bool { @presence is not :lifted }
+
+pub fn Finger.may_tap(self) -> Bool { not @is_tap_ruled_out }
+
+pub fn Finger.has_tapped(self) -> Bool {
+  @presence is :lifted and @may_tap() and @held_ms >= min_tap_ms
+}
+
+// Parts the finger from a photograph that has left the table.
+pub fn Finger.let_go(edit self) { @photo = none }
 
 // Records that the finger was seen in this frame.
 pub fn Finger.follow(edit self, contact: Point, elapsed: Interval) {
@@ -44,6 +64,10 @@ pub fn Finger.follow(edit self, contact: Point, elapsed: Interval) {
   @presence = :followed(Stride { from: @position, to: contact, ms })
   @position = contact
   @unseen_ms = 0
+  @held_ms += ms
+  if @held_ms > max_tap_ms or not contact.is_within(max_wobble, @origin) {
+    @is_tap_ruled_out = true
+  }
 }
 
 // Records that the finger wasn't seen in this frame. One frame never decides that it has lifted,

@@ -14,10 +14,15 @@ const unpaired_cost: u32 = 1_000_000
 
 pub type Tracking { pub readonly fingers: List<Finger> = [] }
 
+pub fn Tracking.new() -> Tracking { Tracking {} }
+
 // Brings the fingers up to date with a frame. One that has just lifted stays in the list until the
 // next frame, so that its gestures can end.
 pub fn Tracking.advance(edit self, contacts: [Point], photos: [Photo], elapsed: Interval) {
   @fingers.retain(finger => finger.is_down())
+  for edit finger in @fingers {
+    if finger.photo is some(id) and not photos.any(photo => photo.id == id) { finger.let_go() }
+  }
 
   var is_paired = List.filled(contacts.size, false)
   for at, partner in pair_up(@fingers, contacts, elapsed) {
@@ -35,6 +40,9 @@ pub fn Tracking.advance(edit self, contacts: [Point], photos: [Photo], elapsed: 
     }
   }
 }
+
+// Forgets the fingers, when they can't be followed any further.
+pub fn Tracking.cut_off(edit self) { @fingers.clear() }
 
 // Returns the index of each finger's contact. The pairs are chosen together, for the least total
 // cost, since taking the nearest first would swap fingers that pass each other.

@@ -1,0 +1,42 @@
+// A table for tests to touch, which keeps the events that it's sent.
+
+import gestures { Event, Photo, Point, Table }
+import ../src/helpers { mm, square }
+
+pub data Visit {
+  table: Table = Table.new(),
+  time_ms: u32 = 0,
+  // Photographs 1 and 2 are 300 mm squares, at x = 0 and x = 400.
+  photo_ids: List<u32> = [1, 2],
+  events: List<Event> = [],
+}
+
+pub fn Visit.frame(edit self, contacts: [Point], after_ms: u32 = 16) {
+  outlines = [square(0, 0, 300), square(400, 0, 300)]
+  photos = @photo_ids.map(id => Photo { id, outline: outlines[id - 1] })
+  @time_ms = @time_ms +% after_ms
+  @table.frame(@time_ms, contacts, photos, event => @events.push(event))
+}
+
+pub fn Visit.hold(edit self, contacts: [Point], frames: Int) {
+  for _ in 0..frames { @frame(contacts) }
+}
+
+pub fn Visit.lift(edit self) { @hold([], 5) }
+
+pub fn Visit.tap(edit self, x: Int, y: Int) {
+  @hold([mm(x, y)], 5)
+  @lift()
+}
+
+pub fn Visit.cancel_all(edit self) { @table.cancel_all(event => @events.push(event)) }
+
+// The beginnings and endings so far, as in "1 tap began, 1 tap finished".
+pub fn Visit.story(self) -> Text {
+  changes = @events.filter(event => event.phase is not :moved)
+  changes.map(event => "{event.photo} {event.kind.name} {event.phase.name}").join(", ")
+}
+
+pub fn Visit.opened(self) -> List<u32> {
+  @events.filter(event => event.kind is :tap and event.phase is :finished).map(event => event.photo)
+}
