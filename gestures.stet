@@ -6,10 +6,13 @@ import ./src/event
 import ./src/finger { Interval, max_frame_gap_ms }
 import ./src/geometry { PhotoId }
 import ./src/grip { Grip }
+import ./src/motion
 import ./src/tracking { Tracking }
 
 pub type Point = geometry.Point
 pub type Photo = geometry.Photo
+pub type Vector = geometry.Vector
+pub type Motion = motion.Motion
 pub type Event = event.Event
 pub type Kind = event.Kind
 pub type Phase = event.Phase

@@ -1,6 +1,7 @@
 // What the library tells its caller.
 
 import ./geometry { PhotoId }
+import ./motion { Motion }
 
 pub type Kind = tap | drag | pinch | rotate
 
@@ -9,4 +10,11 @@ pub type Kind = tap | drag | pinch | rotate
 pub type Phase = began | moved | finished | canceled
 
 // A photograph has at most one gesture of each kind at a time, so those two identify the gesture.
-pub data Event { photo: PhotoId, kind: Kind, phase: Phase }
+pub data Event {
+  photo: PhotoId,
+  kind: Kind,
+  phase: Phase,
+  // What to do to the photograph, after the events before this one. In any phase but `moved` it
+  // changes nothing, and its pivot says where the fingers are.
+  motion: Motion,
+}

@@ -2,6 +2,7 @@
 
 import vectors { vec2 }
 import ./geometry { PhotoId, Point, Vector, distance_to_path, units_per_mm }
+import ./motion { Stride }
 
 // A longer silence from the sensor is an outage, across which no finger can be followed.
 pub const max_frame_gap_ms = 250
@@ -19,9 +20,6 @@ const smoothing_ms = 16.0
 
 // The time since the last frame.
 pub type Interval = Int where 1 <= it <= max_frame_gap_ms
-
-// A finger's movement between two sightings, which were `ms` apart.
-pub data Stride { from: Point, to: Point, ms: Int }
 
 // What became of a finger in the latest frame.
 pub type Presence = landed | followed(Stride) | missing | lifted
@@ -47,6 +45,11 @@ pub fn Finger.new(position: Point, photo: PhotoId?) -> Finger {
 
 pub fn Finger.is_down(self) -> Bool { @presence is not :lifted }
 
+// A finger that has only just landed has no stride.
+pub fn Finger.stride(self) -> Stride? {
+  if @presence is :followed(stride) { stride } else { none }
+}
+
 pub fn Finger.may_tap(self) -> Bool { not @is_tap_ruled_out }
 
 pub fn Finger.has_tapped(self) -> Bool {
@@ -61,7 +64,7 @@ pub fn Finger.follow(edit self, contact: Point, elapsed: Interval) {
   ms = @unseen_ms + elapsed
   displacement = contact.vector() - @position.vector()
   @velocity = (@velocity * smoothing_ms + displacement) / (smoothing_ms + F64(ms))
-  @presence = :followed(Stride { from: @position, to: contact, ms })
+  @presence = :followed(Stride { from: @position.vector(), to: contact.vector() })
   @position = contact
   @unseen_ms = 0
   @held_ms += ms

@@ -1,6 +1,6 @@
 // A table for tests to touch, which keeps the events that it's sent.
 
-import gestures { Event, Photo, Point, Table }
+import gestures { Event, Photo, Point, Table, Vector }
 import ../src/helpers { mm, square }
 
 pub data Visit {
@@ -40,3 +40,27 @@ pub fn Visit.story(self) -> Text {
 pub fn Visit.opened(self) -> List<u32> {
   @events.filter(event => event.kind is :tap and event.phase is :finished).map(event => event.photo)
 }
+
+// Moves one finger in a straight line, in 20 steps.
+pub fn Visit.slide(edit self, from: Point, to: Point) {
+  for step in 0..=20 { @frame([between(from, to, step)]) }
+}
+
+pub fn between(from: Point, to: Point, step: Int) -> Point {
+  Point {
+    x: from.x + (to.x - from.x) * i32(step) / 20,
+    y: from.y + (to.y - from.y) * i32(step) / 20,
+  }
+}
+
+// Where the events so far have taken a spot on photograph 1.
+pub fn Visit.spot(self, start: Point) -> Vector {
+  var spot = start.vector()
+  for event in @events {
+    if event.photo == 1 { spot = event.motion.apply(spot) }
+  }
+
+  spot
+}
+
+pub fn is_at(spot: Vector, point: Point) -> Bool { (spot - point.vector()).length() < 1e-6 }

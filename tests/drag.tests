@@ -1,0 +1,78 @@
+import ../src/helpers { mm }
+import ./visit { Visit, is_at }
+
+const one_drag = "1 tap began, 1 tap canceled, 1 drag began, 1 drag finished"
+
+test "the picture follows a drag from where it was recognized" {
+  var visit = Visit {}
+  visit.slide(mm(100, 100), mm(180, 100))
+  visit.lift()
+  expect visit.story() == one_drag
+  expect is_at(visit.spot(mm(108, 100)), mm(180, 100))
+}
+
+test "a drag that comes back to where it began doesn't open the photograph" {
+  var visit = Visit {}
+  for x in [100, 104, 108, 104, 100, 100, 100] { visit.frame([mm(x, 100)]) }
+  visit.lift()
+  expect visit.story() == one_drag
+}
+
+test "a drag keeps its photograph as it passes over another" {
+  var visit = Visit {}
+  visit.slide(mm(250, 100), mm(500, 100))
+  visit.tap(500, 100)
+  expect visit.story() == one_drag
+}
+
+test "a finger that slides in from the bare table takes hold of nothing" {
+  var visit = Visit {}
+  visit.slide(mm(350, 100), mm(200, 100))
+  visit.tap(200, 100)
+  expect visit.events.is_empty()
+}
+
+test "a finger may rest for any time, jittering, and then drag" {
+  var visit = Visit {}
+  for frame in 0..1000 { visit.frame([mm(100 + frame % 3, 100 - frame % 2)]) }
+  expect visit.story() == "1 tap began, 1 tap canceled"
+  visit.slide(mm(100, 100), mm(180, 100))
+  visit.lift()
+  expect visit.story() == one_drag
+}
+
+test "a drag loses no ground to dropped frames or a missed contact" {
+  var visit = Visit {}
+  visit.slide(mm(100, 100), mm(180, 100))
+  if each(true, false) { visit.hold([], 4) } else { visit.time_ms += 64 }
+  visit.frame([mm(200, 100)])
+  visit.lift()
+  expect visit.story() == one_drag
+  expect is_at(visit.spot(mm(108, 100)), mm(200, 100))
+}
+
+test "two fingers that slide together drag" {
+  var visit = Visit {}
+  for x in 100..=180 by 4 { visit.frame([mm(x, 100), mm(x, 160)]) }
+  visit.lift()
+  expect visit.story() == "1 drag began, 1 drag finished"
+  expect is_at(visit.spot(mm(108, 100)), mm(180, 100))
+}
+
+test "a drag is canceled when its photograph is removed, and doesn't resume" {
+  var visit = Visit {}
+  visit.slide(mm(100, 100), mm(180, 100))
+  visit.photo_ids = [2]
+  visit.frame([mm(180, 100)])
+  visit.photo_ids = [1, 2]
+  visit.slide(mm(180, 100), mm(100, 100))
+  visit.lift()
+  expect visit.story() == "1 tap began, 1 tap canceled, 1 drag began, 1 drag canceled"
+}
+
+test "a drag ends even if the clock is stuck" {
+  var visit = Visit {}
+  visit.slide(mm(100, 100), mm(180, 100))
+  for _ in 0..80 { visit.frame([], 0) }
+  expect visit.story() == one_drag
+}
