@@ -75,7 +75,7 @@ fn Table.advance_grips(edit self) -> List<Event> {
 
   var events = List<Event>()
   for photo, edit each_grip in @grips {
-    events.append(each_grip.advance(photo, @tracking.fingers.filter(f => f.photo == photo)))
+    events.append(each_grip.advance(photo, @tracking.fingers_on(photo)))
   }
 
   @grips.retain((_, each_grip) => not each_grip.is_over())

@@ -2,7 +2,7 @@
 
 import vectors { vec2 }
 import ./geometry { PhotoId, Point, Vector, distance_to_path, units_per_mm }
-import ./motion { Stride }
+import ./motion { Motion, Stride }
 
 // A longer silence from the sensor is an outage, across which no finger can be followed.
 pub const max_frame_gap_ms = 250
@@ -30,6 +30,8 @@ pub type Finger {
   // Where it was last seen.
   pub readonly position: Point,
   pub readonly presence: Presence = :landed,
+  // Where the spot that it was last seen on is now. Other fingers may have moved it since.
+  anchor: Vector,
   // In units per millisecond.
   velocity: Vector = vec2(0.0, 0.0),
   unseen_ms: Int = 0,
@@ -40,7 +42,7 @@ pub type Finger {
 }
 
 pub fn Finger.new(position: Point, photo: PhotoId?) -> Finger {
-  Finger { photo, position, origin: position }
+  Finger { photo, position, anchor: position.vector(), origin: position }
 }
 
 pub fn Finger.is_down(self) -> Bool { @presence is not :lifted }
@@ -64,8 +66,9 @@ pub fn Finger.follow(edit self, contact: Point, elapsed: Interval) {
   ms = @unseen_ms + elapsed
   displacement = contact.vector() - @position.vector()
   @velocity = (@velocity * smoothing_ms + displacement) / (smoothing_ms + F64(ms))
-  @presence = :followed(Stride { from: @position.vector(), to: contact.vector() })
+  @presence = :followed(Stride { from: @anchor, to: contact.vector() })
   @position = contact
+  @anchor = contact.vector()
   @unseen_ms = 0
   @held_ms += ms
   if @held_ms > max_tap_ms or not contact.is_within(max_wobble, @origin) {
@@ -79,6 +82,10 @@ pub fn Finger.miss(edit self, elapsed: Interval) {
   @unseen_ms += elapsed
   @presence = if @presence is :missing and @unseen_ms >= lift_delay_ms { :lifted } else { :missing }
 }
+
+// Accounts for what the other fingers did to the photograph while this one was missing, so that
+// if it's seen again, the picture neither slips nor moves twice.
+pub fn Finger.carry(edit self, motion: Motion) { @anchor = motion.apply(@anchor) }
 
 // Returns how far the finger has gone since it was last seen, if it kept its course.
 pub fn Finger.expected_travel(self, elapsed: Interval) -> Vector {

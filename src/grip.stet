@@ -9,13 +9,23 @@ import ./motion { Motion, Movement, measure }
 // A drag begins once the fingers have slid further than this.
 const min_travel = 6.0 * F64(units_per_mm)
 
+// A pinch begins once their span has changed by more than this.
+const min_stretch = 8.0 * F64(units_per_mm)
+
+// A rotation needs both an angle and a length of arc, since jitter alone turns fingers that are
+// close together through a wide angle.
+const min_twist_degrees = 12.0
+const min_arc = 10.0 * F64(units_per_mm)
+
 // Which gestures have the fingers. They're `held` while none does.
-type Mode = free | held | pressed | dragged
+type Mode = free | held | pressed | dragged | pinched | rotated | pinched_and_rotated
 
 table has_gesture(mode: Mode, kind: Kind) -> Bool {
-  :pressed | :tap  => true
-  :dragged | :drag => true
-  _        | _     => false
+  :pressed                         | :tap    => true
+  :dragged                         | :drag   => true
+  :pinched or :pinched_and_rotated | :pinch  => true
+  :rotated or :pinched_and_rotated | :rotate => true
+  _                                | _       => false
 }
 
 pub type Grip {
@@ -27,7 +37,12 @@ pub type Grip {
 
 // What the fingers have done toward starting a gesture. These are net amounts, so that jitter
 // cancels out however long it goes on.
-type Evidence { travel: Vector = vec2(0.0, 0.0) }
+type Evidence {
+  travel: Vector = vec2(0.0, 0.0),
+  stretch: F64 = 0.0,
+  twist: F64 = 0.0,
+  span: F64 = 0.0,
+}
 
 pub fn Grip.new() -> Grip { Grip {} }
 
@@ -45,13 +60,34 @@ pub fn Grip.advance(edit self, photo: PhotoId, fingers: [Finger]) -> List<Event>
   }
 
   if center_of(fingers) is some(center) { @center = center }
+  @evidence.forget_stale(@mode, fingers)
   next = next_mode(@mode, fingers, @evidence)
   events.append(changes(photo, @mode, next, fingers, @center))
   @mode = next
   events
 }
 
-fn Evidence.add(edit self, movement: Movement) { @travel += movement.motion.shift }
+fn Evidence.add(edit self, movement: Movement) {
+  @travel += movement.motion.shift
+  @stretch += movement.span_after - movement.span_before
+  @twist += movement.motion.angle
+  @span = movement.span_after
+}
+
+// The finger that's left after a pinch has to earn its drag, and a new pair has to earn its pinch.
+fn Evidence.forget_stale(edit self, mode: Mode, fingers: [Finger]) {
+  if has_gesture(mode, :pinch) or has_gesture(mode, :rotate) { @travel = vec2(0.0, 0.0) }
+  if count_down(fingers) < 2 { (@stretch, @twist) = (0.0, 0.0) }
+}
+
+fn Evidence.shows_drag(self) -> Bool { @travel.length() > min_travel }
+fn Evidence.shows_pinch(self) -> Bool { @stretch.abs() > min_stretch }
+
+fn Evidence.shows_rotation(self) -> Bool {
+  @twist.abs().to_degrees() > min_twist_degrees and @twist.abs() * @span > min_arc
+}
+
+fn count_down(fingers: [Finger]) -> Int { fingers.count(finger => finger.is_down()) }
 
 fn center_of(fingers: [Finger]) -> Vector? {
   if fingers.is_empty() { return none }
@@ -60,18 +96,44 @@ fn center_of(fingers: [Finger]) -> Vector? {
   sum / F64(fingers.size)
 }
 
+// A tap gives way to anything, and a drag to a pinch or a rotation. Those two can run together.
 fn next_mode(mode: Mode, fingers: [Finger], evidence: Evidence) -> Mode {
-  if not fingers.any(finger => finger.is_down()) { return :free }
+  down = count_down(fingers)
+  if down == 0 { return :free }
   if mode is :free | :pressed and fingers is [only] and only.may_tap() { return :pressed }
-  if mode is :dragged or evidence.travel.length() > min_travel { :dragged } else { :held }
+
+  if down >= 2 {
+    is_pinched = has_gesture(mode, :pinch) or evidence.shows_pinch()
+    is_rotated = has_gesture(mode, :rotate) or evidence.shows_rotation()
+    if is_pinched and is_rotated { return :pinched_and_rotated }
+    if is_pinched { return :pinched }
+    if is_rotated { return :rotated }
+  }
+
+  if mode is :dragged or evidence.shows_drag() { :dragged } else { :held }
 }
 
-// Shares the fingers' motion among the gestures that are under way.
+// Shares the fingers' motion among the gestures that are under way. The first of them carries
+// the slide, so the picture goes on following the fingers after a drag has given way.
 fn moves(photo: PhotoId, mode: Mode, motion: Motion) -> List<Event> {
-  slide = Motion { ..motion, scale: 1.0, angle: 0.0 }
+  drag = Event {
+    photo,
+    kind: :drag,
+    phase: :moved,
+    motion: Motion { ..motion, scale: 1.0, angle: 0.0 },
+  }
+
+  pinch = Event { photo, kind: :pinch, phase: :moved, motion: Motion { ..motion, angle: 0.0 } }
+  rotate = Event { photo, kind: :rotate, phase: :moved, motion: Motion { ..motion, scale: 1.0 } }
   match mode {
     :free | :held | :pressed => []
-    :dragged => [Event { photo, kind: :drag, phase: :moved, motion: slide }]
+    :dragged => [drag]
+    :pinched => [pinch]
+    :rotated => [rotate]
+    :pinched_and_rotated => {
+      turn = Motion { ..Motion.still(motion.pivot + motion.shift), angle: motion.angle }
+      [pinch, Event { ..rotate, motion: turn }]
+    }
   }
 }
 

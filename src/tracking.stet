@@ -2,7 +2,8 @@
 
 import graph
 import ./finger { Finger, Interval }
-import ./geometry { Photo, Point, top_photo_at, units_per_mm }
+import ./geometry { Photo, PhotoId, Point, top_photo_at, units_per_mm }
+import ./motion { measure }
 
 // A finger may be this far off its course, and further for each millisecond since the last frame.
 const base_reach = 20.0 * F64(units_per_mm)
@@ -34,11 +35,25 @@ pub fn Tracking.advance(edit self, contacts: [Point], photos: [Photo], elapsed: 
     }
   }
 
+  @carry_missing()
   for index, contact in contacts {
     if not is_paired[index] {
       @fingers.push(Finger(contact, top_photo_at(photos, contact)))
     }
   }
+}
+
+fn Tracking.carry_missing(edit self) {
+  for at in 0..@fingers.size {
+    if @fingers[at].presence is not :missing { continue }
+    photo = @fingers[at].photo else continue
+    strides = @fingers_on(photo).filter_map(finger => finger.stride())
+    if measure(strides) is some(movement) { @fingers[at].carry(movement.motion) }
+  }
+}
+
+pub fn Tracking.fingers_on(self, photo: PhotoId) -> List<Finger> {
+  @fingers.filter(finger => finger.photo == photo)
 }
 
 // Forgets the fingers, when they can't be followed any further.

@@ -1,0 +1,116 @@
+import gestures { Point }
+import ../src/helpers { mm }
+import ./visit { Visit, is_at }
+
+const drag_begins = "1 tap began, 1 tap canceled, 1 drag began"
+
+// Two fingers on opposite sides of (150, 150).
+fn pair(radius_mm: Int, degrees: Int) -> [Point; 2] {
+  (radius, angle) = (F64(radius_mm * 10), F64(degrees).to_radians())
+  dx = i32((radius * angle.cos()).round().to_int() else panic("it's on the table"))
+  dy = i32((radius * angle.sin()).round().to_int() else panic("it's on the table"))
+  [Point { x: 1500 - dx, y: 1500 - dy }, Point { x: 1500 + dx, y: 1500 + dy }]
+}
+
+test "spreading two fingers scales the picture, from where the pinch was recognized" {
+  var visit = Visit {}
+  for radius in 25..=90 { visit.frame(pair(radius, 0)) }
+  visit.lift()
+  expect visit.story() == "1 pinch began, 1 pinch finished"
+  expect is_at(visit.spot(mm(150, 180)), mm(150, 240))
+}
+
+test "turning two fingers turns the picture, past a half turn" {
+  var visit = Visit {}
+  for degrees in -15..=270 by 5 { visit.frame(pair(50, degrees)) }
+  visit.lift()
+  expect visit.story() == "1 rotate began, 1 rotate finished"
+  expect is_at(visit.spot(mm(250, 150)), mm(150, 50))
+}
+
+test "a small turn in a pinch, or a wide one between close fingers, isn't a rotation" {
+  var visit = Visit {}
+  for step in 0..=11 { visit.frame(pair(40 + 5 * step, step)) }
+  visit.lift()
+  for degrees in 0..=25 { visit.frame(pair(10, degrees)) }
+  expect visit.story() == "1 pinch began, 1 pinch finished"
+}
+
+// Has both gestures under way, with the fingers at (150, 100) and (150, 200).
+fn pinching_and_rotating() -> Visit {
+  var visit = Visit {}
+  for step in 0..=30 { visit.frame(pair(min(20 + 2 * step, 50), 3 * step)) }
+  expect visit.story() == "1 pinch began, 1 rotate began"
+  visit.events.clear()
+  visit
+}
+
+test "a pinch and a rotation together keep the picture under both fingers" (missed: [Bool; 8]) {
+  var visit = pinching_and_rotating()
+  for step in 1..=24 {
+    contacts = [mm(150 + step, 100 - 2 * step), mm(150 + 4 * step, 200 + step)]
+
+    // The sensor may miss either finger, for two frames at a time.
+    is_missed = step % 3 != 0 and missed[step / 3]
+    visit.frame(if is_missed { contacts[step / 3 % 2..][..1] } else { contacts })
+  }
+
+  expect visit.story() == ""
+  expect is_at(visit.spot(mm(150, 100)), mm(174, 52))
+  expect is_at(visit.spot(mm(150, 200)), mm(246, 224))
+}
+
+test "a second finger turns a drag into a pinch without a jump" {
+  var visit = Visit {}
+  visit.slide(mm(200, 150), mm(120, 150))
+  visit.events.clear()
+
+  // The landing adds nothing to the first finger's own step.
+  visit.frame([mm(250, 150), mm(118, 150)])
+  expect is_at(visit.spot(mm(0, 0)), mm(-2, 0))
+
+  // After that, no spot between the fingers outruns them.
+  var last = visit.spot(mm(130, 150))
+  for step in 1..=20 {
+    visit.frame([mm(118 - 2 * step, 150), mm(250 + step, 150)])
+    spot = visit.spot(mm(130, 150))
+    expect 0.0 < (spot - last).length() <= 20.0
+    last = spot
+  }
+
+  expect visit.story() == "1 drag finished, 1 pinch began"
+}
+
+test "a finger that comes and goes during a drag doesn't disturb it" {
+  var visit = Visit {}
+  for x in 100..=260 by 4 {
+    if 140 <= x <= 180 { visit.frame([mm(x, 100), mm(x, 250)]) } else { visit.frame([mm(x, 100)]) }
+  }
+
+  expect visit.story() == drag_begins
+  expect is_at(visit.spot(mm(108, 100)), mm(260, 100))
+}
+
+test "a third finger lands and lifts without moving the picture" {
+  var visit = pinching_and_rotating()
+  visit.hold([mm(150, 100), mm(20, 20), mm(150, 200)], 5)
+  visit.hold([mm(150, 100), mm(150, 200)], 10)
+  expect visit.events.is_empty()
+}
+
+test "the finger that's left after a pinch can drag, but can't tap" {
+  var visit = pinching_and_rotating()
+  visit.hold([mm(150, 100)], 6)
+  expect visit.story() == "1 pinch finished, 1 rotate finished"
+  visit.slide(mm(150, 100), mm(230, 100))
+  visit.lift()
+  expect visit.story() == "1 pinch finished, 1 rotate finished, 1 drag began, 1 drag finished"
+  expect is_at(visit.spot(mm(158, 100)), mm(230, 100))
+}
+
+test "an outage cancels both gestures, once" {
+  var visit = pinching_and_rotating()
+  visit.frame([mm(150, 100), mm(150, 200)], each(u32(251), u32.max_value()))
+  visit.cancel_all()
+  expect visit.story() == "1 pinch canceled, 1 rotate canceled"
+}
