@@ -49,7 +49,7 @@ export fn Table.cancel_all(edit self, on_event: fn(Event)) {
 }
 
 // Returns whether the last touch has been dealt with, so that empty frames may be left out.
-export fn Table.is_idle(self) -> Bool { @grips.is_empty() and @tracking.fingers.is_empty() }
+export fn Table.is_idle(self) -> Bool { @grips.is_empty() and @tracking.is_idle() }
 
 fn Table.advance(edit self, time_ms: u32, contacts: [Point], photos: [Photo]) -> List<Event> {
   // A clock that goes backward looks like a very long gap.
@@ -60,22 +60,22 @@ fn Table.advance(edit self, time_ms: u32, contacts: [Point], photos: [Photo]) ->
   // Every frame takes some time, so that fingers still lift if the clock is stuck.
   elapsed: Interval = Int(gap).clamp(1, max_frame_gap_ms)
   @tracking.advance(contacts, photos, elapsed)
-  canceled + @advance_grips()
+  canceled + @advance_grips(elapsed)
 }
 
 fn Table.cut_off(edit self) -> List<Event> {
   @tracking.cut_off()
-  @advance_grips()
+  @advance_grips(elapsed: 0)
 }
 
-fn Table.advance_grips(edit self) -> List<Event> {
+fn Table.advance_grips(edit self, elapsed: Interval) -> List<Event> {
   for each_finger in @tracking.fingers {
     if each_finger.photo is some(photo) and not @grips.has(photo) { @grips[photo] = Grip.new() }
   }
 
   var events = List<Event>()
   for photo, edit each_grip in @grips {
-    events.append(each_grip.advance(photo, @tracking.fingers_on(photo)))
+    events.append(each_grip.advance(photo, @tracking.fingers_on(photo), elapsed))
   }
 
   @grips.retain((_, each_grip) => not each_grip.is_over())

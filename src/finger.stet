@@ -15,14 +15,24 @@ const max_wobble = 6 * units_per_mm
 const min_tap_ms = 15
 const max_tap_ms = 800
 
+// For this long after a drag or an outage, a new contact may be an old finger that was lost.
+pub const wary_ms = 250
+
+// It's taken for one if it's this close to where that finger was heading.
+const wary_distance = 50 * units_per_mm
+
 // The velocity is averaged over about this long, to keep jitter out of it.
 const smoothing_ms = 16.0
 
 // The time since the last frame.
-pub type Interval = Int where 1 <= it <= max_frame_gap_ms
+pub type Interval = Int where 0 <= it <= max_frame_gap_ms
 
 // What became of a finger in the latest frame.
 pub type Presence = landed | followed(Stride) | missing | lifted
+
+// A finger is `doubtful` if it may have been down before it was first seen. It's `ruled_out` by
+// what it went on to do.
+type TapChance = possible | doubtful | ruled_out
 
 pub type Finger {
   // The photograph that it landed on, which it keeps wherever it goes.
@@ -38,11 +48,12 @@ pub type Finger {
   origin: Point,
   // The time from its first sighting to its last.
   held_ms: Int = 0,
-  is_tap_ruled_out: Bool = false,
+  tap_chance: TapChance,
 }
 
-pub fn Finger.new(position: Point, photo: PhotoId?) -> Finger {
-  Finger { photo, position, anchor: position.vector(), origin: position }
+pub fn Finger.new(position: Point, photo: PhotoId?, is_doubtful: Bool) -> Finger {
+  tap_chance: TapChance = if is_doubtful { :doubtful } else { :possible }
+  Finger { photo, position, anchor: position.vector(), origin: position, tap_chance }
 }
 
 pub fn Finger.is_down(self) -> Bool { @presence is not :lifted }
@@ -52,7 +63,7 @@ pub fn Finger.stride(self) -> Stride? {
   if @presence is :followed(stride) { stride } else { none }
 }
 
-pub fn Finger.may_tap(self) -> Bool { not @is_tap_ruled_out }
+pub fn Finger.may_tap(self) -> Bool { @tap_chance is :possible }
 
 pub fn Finger.has_tapped(self) -> Bool {
   @presence is :lifted and @may_tap() and @held_ms >= min_tap_ms
@@ -72,7 +83,7 @@ pub fn Finger.follow(edit self, contact: Point, elapsed: Interval) {
   @unseen_ms = 0
   @held_ms += ms
   if @held_ms > max_tap_ms or not contact.is_within(max_wobble, @origin) {
-    @is_tap_ruled_out = true
+    @tap_chance = :ruled_out
   }
 }
 
@@ -80,7 +91,24 @@ pub fn Finger.follow(edit self, contact: Point, elapsed: Interval) {
 // however many were dropped before it.
 pub fn Finger.miss(edit self, elapsed: Interval) {
   @unseen_ms += elapsed
-  @presence = if @presence is :missing and @unseen_ms >= lift_delay_ms { :lifted } else { :missing }
+  @presence = match @presence {
+    :landed | :followed(_) => :missing
+    :missing => if @unseen_ms >= lift_delay_ms { :lifted } else { :missing }
+    :lifted => :lifted
+  }
+}
+
+pub fn Finger.is_long_gone(self) -> Bool { @unseen_ms >= lift_delay_ms + wary_ms }
+
+// Returns whether a new contact could be this finger, found again after it was lost in a drag or
+// was too quick to follow. A tap casts no such doubt, or a child who kept tapping would never get
+// in.
+pub fn Finger.casts_doubt_on(self, contact: Point) -> Bool {
+  is_unseen = @presence is :missing | :lifted
+  was_glimpsed = @presence is :missing and @held_ms == 0
+  is_unseen
+    and (@tap_chance is :ruled_out or was_glimpsed)
+    and @distance_from_course(contact, 0) <= F64(wary_distance)
 }
 
 // Accounts for what the other fingers did to the photograph while this one was missing, so that

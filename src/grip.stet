@@ -2,7 +2,7 @@
 
 import vectors { vec2 }
 import ./event { Event, Kind, Phase }
-import ./finger { Finger }
+import ./finger { Finger, Interval, wary_ms }
 import ./geometry { PhotoId, Vector, units_per_mm }
 import ./motion { Motion, Movement, measure }
 
@@ -28,11 +28,15 @@ table has_gesture(mode: Mode, kind: Kind) -> Bool {
   _                                | _       => false
 }
 
+fn is_moving(mode: Mode) -> Bool { mode is not :free | :held | :pressed }
+
 pub type Grip {
   mode: Mode = :free,
   // The middle of the fingers that it last had.
   center: Vector = vec2(0.0, 0.0),
   evidence: Evidence = Evidence {},
+  // How much longer taps are refused because the photograph was being moved.
+  settle_ms: Interval = 0,
 }
 
 // What the fingers have done toward starting a gesture. These are net amounts, so that jitter
@@ -47,12 +51,19 @@ type Evidence {
 pub fn Grip.new() -> Grip { Grip {} }
 
 // Returns whether there's nothing left to remember.
-pub fn Grip.is_over(self) -> Bool { @mode is :free }
+pub fn Grip.is_over(self) -> Bool { @mode is :free and @settle_ms == 0 }
 
 // Takes a frame into account, given the fingers that belong to the photograph. The gestures that
 // were under way get the frame's movement, and only then do any end or begin. So a new gesture
 // starts from the picture as it lies, and no movement is counted twice or lost in a handover.
-pub fn Grip.advance(edit self, photo: PhotoId, fingers: [Finger]) -> List<Event> {
+pub fn Grip.advance(
+  edit self,
+  photo: PhotoId,
+  fingers: [Finger],
+  elapsed: Interval,
+) -> List<Event> {
+  @settle_ms = if is_moving(@mode) { wary_ms } else { max(@settle_ms - elapsed, 0) }
+
   var events = List<Event>()
   if measure(fingers.filter_map(finger => finger.stride())) is some(movement) {
     events = moves(photo, @mode, movement.motion)
@@ -61,7 +72,7 @@ pub fn Grip.advance(edit self, photo: PhotoId, fingers: [Finger]) -> List<Event>
 
   if center_of(fingers) is some(center) { @center = center }
   @evidence.forget_stale(@mode, fingers)
-  next = next_mode(@mode, fingers, @evidence)
+  next = next_mode(@mode, fingers, @evidence, is_settled: @settle_ms == 0)
   events.append(changes(photo, @mode, next, fingers, @center))
   @mode = next
   events
@@ -74,9 +85,9 @@ fn Evidence.add(edit self, movement: Movement) {
   @span = movement.span_after
 }
 
-// The finger that's left after a pinch has to earn its drag, and a new pair has to earn its pinch.
+// Each drag and each pinch has to be earned afresh, even by a finger that's left from the last one.
 fn Evidence.forget_stale(edit self, mode: Mode, fingers: [Finger]) {
-  if has_gesture(mode, :pinch) or has_gesture(mode, :rotate) { @travel = vec2(0.0, 0.0) }
+  if mode is not :pressed | :held { @travel = vec2(0.0, 0.0) }
   if count_down(fingers) < 2 { (@stretch, @twist) = (0.0, 0.0) }
 }
 
@@ -97,10 +108,12 @@ fn center_of(fingers: [Finger]) -> Vector? {
 }
 
 // A tap gives way to anything, and a drag to a pinch or a rotation. Those two can run together.
-fn next_mode(mode: Mode, fingers: [Finger], evidence: Evidence) -> Mode {
+fn next_mode(mode: Mode, fingers: [Finger], evidence: Evidence, is_settled: Bool) -> Mode {
   down = count_down(fingers)
   if down == 0 { return :free }
-  if mode is :free | :pressed and fingers is [only] and only.may_tap() { return :pressed }
+  if is_settled and mode is :free | :pressed and fingers is [only] and only.may_tap() {
+    return :pressed
+  }
 
   if down >= 2 {
     is_pinched = has_gesture(mode, :pinch) or evidence.shows_pinch()

@@ -1,7 +1,7 @@
 // Works out which of a frame's unlabeled contacts belongs to which finger.
 
 import graph
-import ./finger { Finger, Interval }
+import ./finger { Finger, Interval, wary_ms }
 import ./geometry { Photo, PhotoId, Point, top_photo_at, units_per_mm }
 import ./motion { measure }
 
@@ -13,14 +13,22 @@ const reach_per_ms = 0.5 * F64(units_per_mm)
 // each take a neighbor's contact just so that one more could be paired.
 const unpaired_cost: u32 = 1_000_000
 
-pub type Tracking { pub readonly fingers: List<Finger> = [] }
+pub type Tracking {
+  pub readonly fingers: List<Finger> = [],
+  // Fingers that lifted a moment ago.
+  departed: List<Finger> = [],
+  // Whether fingers were forgotten since the last frame. They may still be down, anywhere.
+  was_cut_off: Bool = false,
+  // How much longer every new finger is in doubt because of that.
+  doubt_ms: Interval = 0,
+}
 
 pub fn Tracking.new() -> Tracking { Tracking {} }
 
 // Brings the fingers up to date with a frame. One that has just lifted stays in the list until the
 // next frame, so that its gestures can end.
 pub fn Tracking.advance(edit self, contacts: [Point], photos: [Photo], elapsed: Interval) {
-  @fingers.retain(finger => finger.is_down())
+  @pass_time(elapsed)
   for edit finger in @fingers {
     if finger.photo is some(id) and not photos.any(photo => photo.id == id) { finger.let_go() }
   }
@@ -37,10 +45,29 @@ pub fn Tracking.advance(edit self, contacts: [Point], photos: [Photo], elapsed: 
 
   @carry_missing()
   for index, contact in contacts {
-    if not is_paired[index] {
-      @fingers.push(Finger(contact, top_photo_at(photos, contact)))
-    }
+    if is_paired[index] { continue }
+    @fingers.push(Finger(contact, top_photo_at(photos, contact), @is_doubtful(contact)))
   }
+}
+
+fn Tracking.pass_time(edit self, elapsed: Interval) {
+  @departed.append(@fingers.filter(finger => not finger.is_down()))
+  @fingers.retain(finger => finger.is_down())
+  for edit finger in @departed { finger.miss(elapsed) }
+  @departed.retain(finger => not finger.is_long_gone())
+
+  @doubt_ms = if @was_cut_off { wary_ms } else { max(@doubt_ms - elapsed, 0) }
+  @was_cut_off = false
+}
+
+fn Tracking.is_doubtful(self, contact: Point) -> Bool {
+  @doubt_ms > 0
+    or @fingers.any(finger => finger.casts_doubt_on(contact))
+    or @departed.any(finger => finger.casts_doubt_on(contact))
+}
+
+pub fn Tracking.is_idle(self) -> Bool {
+  @fingers.is_empty() and @departed.is_empty() and not @was_cut_off and @doubt_ms == 0
 }
 
 fn Tracking.carry_missing(edit self) {
@@ -57,7 +84,10 @@ pub fn Tracking.fingers_on(self, photo: PhotoId) -> List<Finger> {
 }
 
 // Forgets the fingers, when they can't be followed any further.
-pub fn Tracking.cut_off(edit self) { @fingers.clear() }
+pub fn Tracking.cut_off(edit self) {
+  if @fingers.any(finger => finger.is_down()) { @was_cut_off = true }
+  @fingers.clear()
+}
 
 // Returns the index of each finger's contact. The pairs are chosen together, for the least total
 // cost, since taking the nearest first would swap fingers that pass each other.

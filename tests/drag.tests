@@ -76,3 +76,71 @@ test "a drag ends even if the clock is stuck" {
   for _ in 0..80 { visit.frame([], 0) }
   expect visit.story() == one_drag
 }
+
+test "a drag that the sensor loses and finds again doesn't open the photograph" {
+  frames = each(0..20)
+  var visit = Visit {}
+  visit.slide(mm(100, 100), mm(180, 100))
+  visit.hold([], frames)
+  visit.tap(each(185, 20), 100)
+  expect visit.opened().is_empty()
+}
+
+test "nor does it open another photograph that the finger had reached" {
+  frames = each(0..20)
+  var visit = Visit {}
+  visit.slide(mm(250, 100), mm(490, 100))
+  visit.hold([], frames)
+  visit.tap(each(490, 490 + 12 * frames), 100)
+  expect visit.opened().is_empty()
+}
+
+test "a flick that's too quick to follow doesn't open the photograph where it stops" {
+  var visit = Visit {}
+  for x in 210..=410 by 40 { visit.frame([mm(x, 100)]) }
+  visit.tap(410, 100)
+  expect visit.opened().is_empty()
+}
+
+test "a drag that's cut off doesn't open anything, wherever the finger has got to" {
+  var visit = Visit {}
+  visit.slide(mm(100, 100), mm(180, 100))
+  if each(true, false) { visit.cancel_all() }
+  visit.time_ms += 5000
+  visit.hold([], each(0, 3))
+  visit.tap(600, 250)
+  expect visit.opened().is_empty()
+}
+
+test "a photograph can be tapped a third of a second after its drag" {
+  var visit = Visit {}
+  visit.slide(mm(100, 100), mm(180, 100))
+  visit.hold([], 20)
+  visit.tap(180, 100)
+  expect visit.opened() == [1]
+}
+
+test "a child who keeps tapping after a drag gets in" {
+  var visit = Visit {}
+  visit.slide(mm(100, 100), mm(180, 100))
+  visit.lift()
+  for _ in 0..3 { visit.tap(180, 100) }
+  expect visit.opened() == [1]
+}
+
+test "someone else can tap just as a drag ends" {
+  var visit = Visit {}
+  visit.slide(mm(100, 100), mm(180, 100))
+  visit.tap(500, 100)
+  expect visit.opened() == [2]
+}
+
+test "once the table is idle, frames can stop until the next tap" {
+  var visit = Visit {}
+  visit.slide(mm(100, 100), mm(180, 100))
+  if each(true, false) { visit.cancel_all() }
+  while not visit.table.is_idle() { visit.frame([]) }
+  visit.time_ms += each(u32(0), 60_000)
+  visit.tap(180, 100)
+  expect visit.opened() == [1]
+}
