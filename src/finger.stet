@@ -27,8 +27,9 @@ const smoothing_ms = 16.0
 // The time since the last frame.
 pub type Interval = Int where 0 <= it <= max_frame_gap_ms
 
-// What became of a finger in the latest frame.
-pub type Presence = landed | followed(Stride) | missing | lifted
+// What became of a finger in the latest frame. It's `covered` if it vanished beside a sleeve, where
+// there's no telling whether it lifted.
+pub type Presence = landed | followed(Stride) | missing | lifted | covered
 
 // A finger is `doubtful` if it may have been down before it was first seen. It's `ruled_out` by
 // what it went on to do.
@@ -56,7 +57,7 @@ pub fn Finger.new(position: Point, photo: PhotoId?, is_doubtful: Bool) -> Finger
   Finger { photo, position, anchor: position.vector(), origin: position, tap_chance }
 }
 
-pub fn Finger.is_down(self) -> Bool { @presence is not :lifted }
+pub fn Finger.is_down(self) -> Bool { @presence is not :lifted | :covered }
 
 // A finger that has only just landed has no stride.
 pub fn Finger.stride(self) -> Stride? {
@@ -94,8 +95,14 @@ pub fn Finger.miss(edit self, elapsed: Interval) {
   @presence = match @presence {
     :landed | :followed(_) => :missing
     :missing => if @unseen_ms >= lift_delay_ms { :lifted } else { :missing }
-    :lifted => :lifted
+    :lifted | :covered => @presence
   }
+}
+
+// Records that the finger is beside a sleeve, and may be part of it.
+pub fn Finger.meet_sleeve(edit self) {
+  @tap_chance = :ruled_out
+  if @presence is :lifted { @presence = :covered }
 }
 
 pub fn Finger.is_long_gone(self) -> Bool { @unseen_ms >= lift_delay_ms + wary_ms }
@@ -104,7 +111,7 @@ pub fn Finger.is_long_gone(self) -> Bool { @unseen_ms >= lift_delay_ms + wary_ms
 // was too quick to follow. A tap casts no such doubt, or a child who kept tapping would never get
 // in.
 pub fn Finger.casts_doubt_on(self, contact: Point) -> Bool {
-  is_unseen = @presence is :missing | :lifted
+  is_unseen = @presence is :missing | :lifted | :covered
   was_glimpsed = @presence is :missing and @held_ms == 0
   is_unseen
     and (@tap_chance is :ruled_out or was_glimpsed)

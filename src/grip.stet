@@ -179,7 +179,8 @@ fn changes(
 fn ending(kind: Kind, fingers: [Finger]) -> Phase {
   is_finished = match kind {
     :tap => fingers is [only] and only.has_tapped()
-    :drag | :pinch | :rotate => not fingers.is_empty()
+    :drag | :pinch | :rotate =>
+      not fingers.is_empty() and fingers.all(finger => finger.presence is not :covered)
   }
 
   if is_finished { :finished } else { :canceled }

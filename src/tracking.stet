@@ -4,6 +4,7 @@ import graph
 import ./finger { Finger, Interval, wary_ms }
 import ./geometry { Photo, PhotoId, Point, top_photo_at, units_per_mm }
 import ./motion { measure }
+import ./sleeves { Sleeves }
 
 // A finger may be this far off its course, and further for each millisecond since the last frame.
 const base_reach = 20.0 * F64(units_per_mm)
@@ -15,6 +16,7 @@ const unpaired_cost: u32 = 1_000_000
 
 pub type Tracking {
   pub readonly fingers: List<Finger> = [],
+  sleeves: Sleeves = Sleeves.new(),
   // Fingers that lifted a moment ago.
   departed: List<Finger> = [],
   // Whether fingers were forgotten since the last frame. They may still be down, anywhere.
@@ -29,25 +31,37 @@ pub fn Tracking.new() -> Tracking { Tracking {} }
 // next frame, so that its gestures can end.
 pub fn Tracking.advance(edit self, contacts: [Point], photos: [Photo], elapsed: Interval) {
   @pass_time(elapsed)
+  @sleeves.advance(contacts, elapsed)
+  landings = @follow_fingers(contacts.filter(contact => not @sleeves.covers(contact)), elapsed)
   for edit finger in @fingers {
     if finger.photo is some(id) and not photos.any(photo => photo.id == id) { finger.let_go() }
-  }
-
-  var is_paired = List.filled(contacts.size, false)
-  for at, partner in pair_up(@fingers, contacts, elapsed) {
-    if partner is some(index) {
-      @fingers[at].follow(contacts[index], elapsed)
-      is_paired[index] = true
-    } else {
-      @fingers[at].miss(elapsed)
-    }
+    if @sleeves.is_near(finger.position) { finger.meet_sleeve() }
   }
 
   @carry_missing()
-  for index, contact in contacts {
-    if is_paired[index] { continue }
-    @fingers.push(Finger(contact, top_photo_at(photos, contact), @is_doubtful(contact)))
+  for contact in landings {
+    photo = if @sleeves.is_near(contact) { none } else { top_photo_at(photos, contact) }
+    @fingers.push(Finger(contact, photo, @is_doubtful(contact)))
   }
+}
+
+// Returns the contacts that belong to none of the fingers.
+fn Tracking.follow_fingers(edit self, contacts: [Point], elapsed: Interval) -> List<Point> {
+  partners = pair_up(@fingers, contacts, elapsed)
+  for at, edit finger in @fingers {
+    if partners[at] is some(index) {
+      finger.follow(contacts[index], elapsed)
+    } else {
+      finger.miss(elapsed)
+    }
+  }
+
+  var landings = List<Point>()
+  for index, contact in contacts {
+    if not partners.has(index) { landings.push(contact) }
+  }
+
+  landings
 }
 
 fn Tracking.pass_time(edit self, elapsed: Interval) {
@@ -67,7 +81,11 @@ fn Tracking.is_doubtful(self, contact: Point) -> Bool {
 }
 
 pub fn Tracking.is_idle(self) -> Bool {
-  @fingers.is_empty() and @departed.is_empty() and not @was_cut_off and @doubt_ms == 0
+  @fingers.is_empty()
+    and @departed.is_empty()
+    and @sleeves.is_empty()
+    and not @was_cut_off
+    and @doubt_ms == 0
 }
 
 fn Tracking.carry_missing(edit self) {

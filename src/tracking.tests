@@ -79,13 +79,18 @@ test "a still finger stays put when one neighbor lifts and another lands" {
   expect tracking.positions() == [mm(0, 0), mm(18, 0), mm(36, 0)]
 }
 
-test "each contact belongs to exactly one finger" (frames: List<(List<(i8, i8)>, Interval)>) {
+test "each contact but cloth belongs to exactly one finger" (
+  frames: List<(List<(i8, i8)>, Interval)>,
+) {
   var tracking = Tracking {}
   for (places, elapsed) in frames {
     contacts = places.map(((x, y)) => mm(x, y))
     tracking.see(contacts, elapsed)
     seen = tracking.fingers.filter(finger => finger.presence is :landed | :followed(_))
     expect seen.map(finger => (finger.position.x, finger.position.y)).sorted()
-      == contacts.map(contact => (contact.x, contact.y)).sorted()
+      == contacts
+        .filter(contact => not tracking.sleeves.covers(contact))
+        .map(contact => (contact.x, contact.y))
+        .sorted()
   }
 }

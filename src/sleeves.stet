@@ -1,0 +1,60 @@
+// Tells cloth from fingers. A contact has no size, so cloth is known by how densely its points lie.
+
+import ./finger { Interval }
+import ./geometry { Point, units_per_mm }
+
+// One hand can't put this many fingertips within this distance of one of them.
+const crowd_size = 6
+const crowd_radius = 30 * units_per_mm
+
+// Every contact this close to the middle of a crowd is cloth.
+const patch_radius = 40 * units_per_mm
+
+// Stray threads reach this far, so no finger lands or taps there.
+const fringe_radius = 60 * units_per_mm
+
+// Patches are kept this far apart, which limits how many a flickering sleeve can leave.
+const patch_spacing = 5 * units_per_mm
+
+// Cloth flickers, so a patch lasts until nothing has touched it for this long.
+const patch_life_ms = 250
+
+// A place where there has been a crowd of contacts. It never moves, so that a finger which passes
+// through it can't carry it to other fingers.
+type Patch { center: Point, remaining_ms: Interval }
+
+pub type Sleeves { patches: List<Patch> = [] }
+
+pub fn Sleeves.new() -> Sleeves { Sleeves {} }
+
+pub fn Sleeves.is_empty(self) -> Bool { @patches.is_empty() }
+
+// Brings the patches up to date with a frame.
+pub fn Sleeves.advance(edit self, contacts: [Point], elapsed: Interval) {
+  for edit patch in @patches {
+    is_touched = contacts.any(contact => contact.is_within(patch_radius, patch.center))
+    patch.remaining_ms = if is_touched {
+      patch_life_ms
+    } else {
+      max(patch.remaining_ms - elapsed, 0)
+    }
+  }
+
+  @patches.retain(patch => patch.remaining_ms > 0)
+  for contact in contacts {
+    if not @has_patch_within(patch_spacing, contact) and is_crowded(contact, contacts) {
+      @patches.push(Patch { center: contact, remaining_ms: patch_life_ms })
+    }
+  }
+}
+
+pub fn Sleeves.covers(self, point: Point) -> Bool { @has_patch_within(patch_radius, point) }
+pub fn Sleeves.is_near(self, point: Point) -> Bool { @has_patch_within(fringe_radius, point) }
+
+fn Sleeves.has_patch_within(self, distance: i32, point: Point) -> Bool {
+  @patches.any(patch => patch.center.is_within(distance, point))
+}
+
+fn is_crowded(contact: Point, contacts: [Point]) -> Bool {
+  contacts.count(other => other.is_within(crowd_radius, contact)) >= crowd_size
+}

@@ -1,0 +1,81 @@
+import gestures { Point }
+import ../src/helpers { mm }
+import ./visit { Visit, between, is_at }
+
+// Eighteen contacts in 3 rows that are 12 mm apart. Which of them the sensor misses depends on the
+// frame.
+fn sleeve(x: Int, y: Int, frame: Int) -> List<Point> {
+  var contacts = List<Point>()
+  for at in 0..18 {
+    if (at + frame) % 4 != 0 { contacts.push(mm(x + at / 3 * 12, y + at % 3 * 12)) }
+  }
+
+  contacts
+}
+
+test "a sleeve that sweeps across the photographs does nothing" {
+  var visit = Visit {}
+  speed = each(0, 3, 15)
+  for frame in 0..60 { visit.frame(sleeve(100 + speed * frame, 100, frame)) }
+  visit.hold([], 20)
+  expect visit.events.is_empty() and visit.table.is_idle()
+}
+
+test "a sleeve that settles and leaves a thread at a time opens nothing" {
+  var visit = Visit {}
+  visit.hold([mm(100, 100)], 4)
+  for frame in 0..30 { visit.frame(sleeve(100, 100, frame)) }
+  visit.hold([mm(112, 100)], 40)
+  visit.hold([], 8)
+  visit.tap(136, 112)
+  expect visit.story() == "1 tap began, 1 tap canceled"
+}
+
+test "a stray thread beside a sleeve opens nothing" {
+  var visit = Visit {}
+  for frame in 0..30 {
+    visit.frame(sleeve(100, 100, frame) + if 5 <= frame < 10 { [mm(55, 112)][..] } else { [] })
+  }
+
+  expect visit.events.is_empty()
+}
+
+test "a photograph can be tapped and dragged while a sleeve lies on its far side" {
+  var visit = Visit {}
+  for frame in 0..5 { visit.frame(sleeve(10, 260, frame) + [mm(100, 100)]) }
+  for frame in 0..5 { visit.frame(sleeve(10, 260, frame)) }
+  for step in 0..=20 {
+    visit.frame(sleeve(10, 260, step) + [between(mm(100, 100), mm(180, 100), step)])
+  }
+
+  expect visit.opened() == [1]
+  expect is_at(visit.spot(mm(108, 100)), mm(180, 100))
+}
+
+test "a drag that runs under a sleeve is canceled" {
+  var visit = Visit {}
+  for frame in 0..60 {
+    visit.frame(sleeve(200, 100, frame) + [mm(50 + 5 * frame, 110)])
+  }
+
+  visit.hold([], 20)
+  expect visit.story() == "1 tap began, 1 tap canceled, 1 drag began, 1 drag canceled"
+}
+
+test "five bunched fingers are a hand" {
+  var visit = Visit {}
+  for x in 100..=180 by 4 {
+    visit.frame([mm(x, 100), mm(x + 14, 100), mm(x - 14, 100), mm(x, 114), mm(x, 86)])
+  }
+
+  visit.lift()
+  expect visit.story() == "1 drag began, 1 drag finished"
+}
+
+test "the place where a sleeve lay works again a quarter of a second later" {
+  var visit = Visit {}
+  for frame in 0..30 { visit.frame(sleeve(100, 100, frame)) }
+  visit.hold([], 16)
+  visit.tap(112, 112)
+  expect visit.opened() == [1]
+}
