@@ -1,0 +1,17 @@
+#!/bin/sh
+# Builds the library for C, and runs the programs in hosts/c against it.
+set -eu
+
+stet build --lib c gestures.stet -o dist/c
+cc -O2 -c dist/c/gestures_rt.c -o dist/gestures_rt.o
+
+compile() {
+  program=$1
+  shift
+  cc -O2 -Wall -Wextra -Werror -iquote dist/c "$@" dist/gestures_rt.o dist/c/libgestures.a \
+    -pthread -lm -o "dist/$program"
+}
+
+compile demo hosts/c/demo.c
+dist/demo > dist/demo.txt
+diff hosts/c/demo.expected dist/demo.txt
