@@ -15,3 +15,6 @@ compile() {
 compile demo hosts/c/demo.c
 dist/demo > dist/demo.txt
 diff hosts/c/demo.expected dist/demo.txt
+
+compile test_chaos hosts/c/test_chaos.c hosts/c/rig.c
+dist/test_chaos

@@ -1,0 +1,143 @@
+#include "rig.h"
+
+#include <math.h>
+#include <stdio.h>
+#include <stdlib.h>
+
+enum { MM = gestures_units_per_mm };
+
+static unsigned current_seed;
+static uint64_t random_state;
+
+void fail(const char *file, int line, const char *condition) {
+  fprintf(stderr, "%s:%d: with seed %u, this is false: %s\n", file, line, current_seed, condition);
+  exit(1);
+}
+
+// This is SplitMix64, which gives the same numbers with any C library.
+double uniform(double low, double high) {
+  uint64_t bits = random_state += 0x9e3779b97f4a7c15;
+  bits = (bits ^ bits >> 30) * 0xbf58476d1ce4e5b9;
+  bits = (bits ^ bits >> 27) * 0x94d049bb133111eb;
+  return low + (high - low) * ((bits ^ bits >> 31) >> 11) * 0x1p-53;
+}
+
+bool chance(double probability) { return uniform(0, 1) < probability; }
+Place direction(void) { return cexp(I * uniform(0, 2 * M_PI)); }
+
+void rig_start(Rig *rig, unsigned seed) {
+  random_state = current_seed = seed;
+  *rig = (Rig){.now_ms = UINT32_MAX - (uint32_t)uniform(0, 3000)};  // The clock soon wraps around.
+  gestures_Table_new(&rig->table);
+}
+
+Picture *rig_add_picture(Rig *rig, Place center) {
+  CHECK(rig->picture_count < MAX_PICTURES);
+  Picture *picture = &rig->pictures[rig->picture_count++];
+  *picture = (Picture){.center = center, .pose = 1};
+  return picture;
+}
+
+void rig_touch(Rig *rig, Place place) {
+  CHECK(rig->touch_count < MAX_TOUCHES);
+  rig->touches[rig->touch_count++] = place;
+}
+
+int times_opened(const Picture *picture) {
+  return picture->counts[gestures_Kind_tap][gestures_Phase_finished];
+}
+
+static void on_event(void *context, const gestures_Event *event) {
+  Rig *rig = context;
+  CHECK(event->photo < (uint32_t)rig->picture_count);
+  Picture *picture = &rig->pictures[event->photo];
+  picture->counts[event->kind][event->phase]++;
+
+  bool is_beginning = event->phase == gestures_Phase_began;
+  bool is_move = event->phase == gestures_Phase_moved;
+  CHECK(picture->is_under_way[event->kind] == !is_beginning);
+  picture->is_under_way[event->kind] = is_beginning || is_move;
+
+  if (is_move) picture->has_moved_in_tap = true;
+  if (event->kind == gestures_Kind_tap) {
+    if (is_beginning) picture->has_moved_in_tap = false;
+    CHECK(!picture->has_moved_in_tap);
+  }
+
+  const gestures_Motion *motion = &event->motion;
+  Place pivot = (motion->pivot.x + I * motion->pivot.y) / MM;
+  Place shift = (motion->shift.x + I * motion->shift.y) / MM;
+  Place change = motion->scale * cexp(I * motion->angle);
+  CHECK(isfinite(cabs(pivot) + cabs(shift) + cabs(change)) && motion->scale > 0);
+  if (!is_move) {
+    CHECK(shift == 0 && change == 1);
+    return;
+  }
+  picture->center = pivot + shift + change * (picture->center - pivot);
+  picture->pose *= change;
+}
+
+static gestures_Point point_at(Place place) {
+  return (gestures_Point){lround(creal(place) * MM), lround(cimag(place) * MM)};
+}
+
+static void deliver(Rig *rig, Place *touches, int count) {
+  gestures_Point contacts[MAX_TOUCHES];
+  for (int i = 0; i < count; i++) {
+    double dx = uniform(-1, 1), dy = uniform(-1, 1);
+    contacts[i] = point_at(touches[i] + dx + I * dy);
+  }
+
+  static const Place corners[] = {-150 - 120 * I, 150 - 120 * I, 150 + 120 * I, -150 + 120 * I};
+  gestures_Point outlines[MAX_PICTURES][4];
+  gestures_Photo photos[MAX_PICTURES];
+  size_t shown = 0;
+  for (int id = 0; id < rig->picture_count; id++) {
+    const Picture *picture = &rig->pictures[id];
+    if (picture->is_hidden) continue;
+    for (int i = 0; i < 4; i++) outlines[id][i] = point_at(picture->center + picture->pose * corners[i]);
+    photos[shown++] = (gestures_Photo){.id = id, .outline = {outlines[id], 4}};
+  }
+
+  gestures_Table_frame(&rig->table, rig->now_ms, (gestures_PointSlice){contacts, count},
+                       (gestures_PhotoSlice){photos, shown}, on_event, rig);
+}
+
+void rig_frame(Rig *rig) {
+  int count = rig->touch_count;
+  rig->touch_count = 0;
+  rig->now_ms += FRAME_MS;
+
+  for (int i = count - 1; i > 0; i--) {
+    int other = (int)uniform(0, i + 1);
+    Place swapped = rig->touches[i];
+    rig->touches[i] = rig->touches[other];
+    rig->touches[other] = swapped;
+  }
+
+  // There are at least two good frames between faults.
+  if (++rig->frames_since_fault > 2 && chance(0.2)) {
+    rig->frames_since_fault = 0;
+    if (chance(0.5)) rig->frames_to_drop = (int)uniform(1, 4);
+    else if (count > 0) count--;
+  }
+  if (rig->frames_to_drop > 0) {
+    rig->frames_to_drop--;
+    rig->frames_since_fault = 0;
+    return;
+  }
+
+  deliver(rig, rig->touches, count);
+}
+
+void rig_cancel_all(Rig *rig) { gestures_Table_cancel_all(&rig->table, on_event, rig); }
+
+void rig_finish(Rig *rig) {
+  for (int frame = 0; !gestures_Table_is_idle(&rig->table); frame++) {
+    CHECK(frame * FRAME_MS < 500);
+    rig_frame(rig);
+  }
+  for (int id = 0; id < rig->picture_count; id++)
+    for (int kind = 0; kind < KINDS; kind++) CHECK(!rig->pictures[id].is_under_way[kind]);
+  gestures_drop_Table(&rig->table);
+}

@@ -1,0 +1,56 @@
+// A simulated table for the tests: a noisy sensor, and photographs that do as the events say. It
+// stops the program if any gesture's events are out of order.
+#ifndef RIG_H
+#define RIG_H
+
+#include <complex.h>
+#include "gestures.h"
+
+// A position in millimeters. Multiplying two of them scales and turns.
+typedef double complex Place;
+
+enum { FRAME_MS = 16, MAX_PICTURES = 8, MAX_TOUCHES = 400, KINDS = 4, PHASES = 4 };
+
+typedef struct {
+  Place center;
+  Place pose;  // It's 1 until the picture is scaled or turned.
+  bool is_hidden;
+  bool is_under_way[KINDS];
+  bool has_moved_in_tap;
+  int counts[KINDS][PHASES];
+} Picture;
+
+typedef struct {
+  gestures_Table table;
+  uint32_t now_ms;
+  Picture pictures[MAX_PICTURES];  // Each is 300 by 240 mm, and the last is on top.
+  int picture_count;
+  Place touches[MAX_TOUCHES];  // What's really on the table in the coming frame.
+  int touch_count;
+  int frames_to_drop;
+  int frames_since_fault;
+} Rig;
+
+#define CHECK(condition) ((condition) ? (void)0 : fail(__FILE__, __LINE__, #condition))
+void fail(const char *file, int line, const char *condition);
+
+// The same seed always gives the same visit.
+void rig_start(Rig *rig, unsigned seed);
+double uniform(double low, double high);
+bool chance(double probability);
+Place direction(void);
+
+Picture *rig_add_picture(Rig *rig, Place center);
+void rig_touch(Rig *rig, Place place);
+
+// Lets a frame's time pass. The sensor adds up to 1 mm of jitter on each axis and shuffles the
+// contacts. Now and then it misses one of them, or drops up to three frames in a row.
+void rig_frame(Rig *rig);
+void rig_cancel_all(Rig *rig);
+
+// Sends empty frames until the table is idle, checks that nothing is left under way, and frees it.
+void rig_finish(Rig *rig);
+
+int times_opened(const Picture *picture);
+
+#endif
