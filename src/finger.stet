@@ -21,6 +21,12 @@ pub const wary_ms = 250
 // It's taken for one if it's this close to where that finger was heading.
 const wary_distance = 50 * units_per_mm
 
+// The sensor may lose the same finger again and again, so the doubt is handed from one contact to
+// the next. It runs out after this long, or a child who kept tapping would never get in.
+const max_doubt_ms = 1000
+
+pub type Doubt = Int where 0 <= it <= max_doubt_ms
+
 // The velocity is averaged over about this long, to keep jitter out of it.
 const smoothing_ms = 16.0
 
@@ -50,11 +56,13 @@ pub type Finger {
   // The time from its first sighting to its last.
   held_ms: Int = 0,
   tap_chance: TapChance,
+  // How much longer a contact that takes its place is doubtful.
+  doubt_ms: Doubt,
 }
 
-pub fn Finger.new(position: Point, photo: PhotoId?, is_doubtful: Bool) -> Finger {
-  tap_chance: TapChance = if is_doubtful { :doubtful } else { :possible }
-  Finger { photo, position, anchor: position.vector(), origin: position, tap_chance }
+pub fn Finger.new(position: Point, photo: PhotoId?, doubt_ms: Doubt) -> Finger {
+  tap_chance: TapChance = if doubt_ms > 0 { :doubtful } else { :possible }
+  Finger { photo, position, anchor: position.vector(), origin: position, tap_chance, doubt_ms }
 }
 
 pub fn Finger.is_down(self) -> Bool { @presence is not :lifted | :covered }
@@ -86,12 +94,15 @@ pub fn Finger.follow(edit self, contact: Point, elapsed: Interval) {
   if @held_ms > max_tap_ms or not contact.is_within(max_wobble, @origin) {
     @tap_chance = :ruled_out
   }
+
+  @doubt_ms = if @tap_chance is :ruled_out { max_doubt_ms } else { max(@doubt_ms - elapsed, 0) }
 }
 
 // Records that the finger wasn't seen in this frame. One frame never decides that it has lifted,
 // however many were dropped before it.
 pub fn Finger.miss(edit self, elapsed: Interval) {
   @unseen_ms += elapsed
+  @doubt_ms = max(@doubt_ms - elapsed, 0)
   @presence = match @presence {
     :landed | :followed(_) => :missing
     :missing => if @unseen_ms >= lift_delay_ms { :lifted } else { :missing }
@@ -107,15 +118,13 @@ pub fn Finger.meet_sleeve(edit self) {
 
 pub fn Finger.is_long_gone(self) -> Bool { @unseen_ms >= lift_delay_ms + wary_ms }
 
-// Returns whether a new contact could be this finger, found again after it was lost in a drag or
-// was too quick to follow. A tap casts no such doubt, or a child who kept tapping would never get
-// in.
-pub fn Finger.casts_doubt_on(self, contact: Point) -> Bool {
-  is_unseen = @presence is :missing | :lifted | :covered
+// Returns the doubt that a new contact inherits if it could be this finger, found again after it
+// was lost in a drag or was too quick to follow. Otherwise it returns 0.
+pub fn Finger.doubt_cast_on(self, contact: Point) -> Doubt {
+  if @presence is :landed | :followed(_) { return 0 }
+  if @distance_from_course(contact, 0) > F64(wary_distance) { return 0 }
   was_glimpsed = @presence is :missing and @held_ms == 0
-  is_unseen
-    and (@tap_chance is :ruled_out or was_glimpsed)
-    and @distance_from_course(contact, 0) <= F64(wary_distance)
+  if was_glimpsed { max(@doubt_ms, lift_delay_ms) } else { @doubt_ms }
 }
 
 // Accounts for what the other fingers did to the photograph while this one was missing, so that

@@ -1,7 +1,7 @@
 // Works out which of a frame's unlabeled contacts belongs to which finger.
 
 import graph
-import ./finger { Finger, Interval, wary_ms }
+import ./finger { Doubt, Finger, Interval, wary_ms }
 import ./geometry { Photo, PhotoId, Point, top_photo_at, units_per_mm }
 import ./motion { measure }
 import ./sleeves { Sleeves }
@@ -41,7 +41,7 @@ pub fn Tracking.advance(edit self, contacts: [Point], photos: [Photo], elapsed: 
   @carry_missing()
   for contact in landings {
     photo = if @sleeves.is_near(contact) { none } else { top_photo_at(photos, contact) }
-    @fingers.push(Finger(contact, photo, @is_doubtful(contact)))
+    @fingers.push(Finger(contact, photo, @doubt_about(contact)))
   }
 }
 
@@ -74,10 +74,11 @@ fn Tracking.pass_time(edit self, elapsed: Interval) {
   @was_cut_off = false
 }
 
-fn Tracking.is_doubtful(self, contact: Point) -> Bool {
-  @doubt_ms > 0
-    or @fingers.any(finger => finger.casts_doubt_on(contact))
-    or @departed.any(finger => finger.casts_doubt_on(contact))
+fn Tracking.doubt_about(self, contact: Point) -> Doubt {
+  var doubt: Doubt = @doubt_ms
+  for finger in @fingers { doubt = max(doubt, finger.doubt_cast_on(contact)) }
+  for finger in @departed { doubt = max(doubt, finger.doubt_cast_on(contact)) }
+  doubt
 }
 
 pub fn Tracking.is_idle(self) -> Bool {

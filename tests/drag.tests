@@ -120,11 +120,23 @@ test "a photograph can be tapped a third of a second after its drag" {
   expect visit.opened() == [1]
 }
 
-test "a child who keeps tapping after a drag gets in" {
+test "a drag that's lost several times as it comes to rest doesn't open the photograph" {
+  var visit = Visit {}
+  visit.slide(mm(100, 100), mm(180, 100))
+  for _ in 0..3 {
+    visit.hold([], 12)
+    visit.hold([mm(182, 100)], 7)
+  }
+
+  visit.lift()
+  expect visit.opened().is_empty()
+}
+
+test "a child who keeps tapping after a drag gets in after a second" {
   var visit = Visit {}
   visit.slide(mm(100, 100), mm(180, 100))
   visit.lift()
-  for _ in 0..3 { visit.tap(180, 100) }
+  for _ in 0..7 { visit.tap(180, 100) }
   expect visit.opened() == [1]
 }
 
