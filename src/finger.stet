@@ -15,6 +15,10 @@ const max_wobble = 6 * units_per_mm
 const min_tap_ms = 15
 const max_tap_ms = 800
 
+// A settling sleeve adds contacts in every frame, so a new one has this long to turn out to be
+// cloth.
+const probation_ms = 48
+
 // For this long after a drag or an outage, a new contact may be an old finger that was lost.
 pub const wary_ms = 250
 
@@ -72,6 +76,8 @@ pub fn Finger.stride(self) -> Stride? {
   if @presence is :followed(stride) { stride } else { none }
 }
 
+pub fn Finger.is_new(self) -> Bool { @held_ms + @unseen_ms < probation_ms }
+
 pub fn Finger.may_tap(self) -> Bool { @tap_chance is :possible }
 
 pub fn Finger.has_tapped(self) -> Bool {
@@ -110,9 +116,11 @@ pub fn Finger.miss(edit self, elapsed: Interval) {
   }
 }
 
-// Records that the finger is beside a sleeve, and may be part of it.
+// Records that the finger is beside a sleeve. If it only came a moment ago, it's taken for a
+// thread.
 pub fn Finger.meet_sleeve(edit self) {
   @tap_chance = :ruled_out
+  if @held_ms < wary_ms { @photo = none }
   if @presence is :lifted { @presence = :covered }
 }
 

@@ -115,15 +115,16 @@ fn next_mode(mode: Mode, fingers: [Finger], evidence: Evidence, is_settled: Bool
     return :pressed
   }
 
+  may_begin = not fingers.any(finger => finger.is_new())
   if down >= 2 {
-    is_pinched = has_gesture(mode, :pinch) or evidence.shows_pinch()
-    is_rotated = has_gesture(mode, :rotate) or evidence.shows_rotation()
+    is_pinched = has_gesture(mode, :pinch) or (may_begin and evidence.shows_pinch())
+    is_rotated = has_gesture(mode, :rotate) or (may_begin and evidence.shows_rotation())
     if is_pinched and is_rotated { return :pinched_and_rotated }
     if is_pinched { return :pinched }
     if is_rotated { return :rotated }
   }
 
-  if mode is :dragged or evidence.shows_drag() { :dragged } else { :held }
+  if mode is :dragged or (may_begin and evidence.shows_drag()) { :dragged } else { :held }
 }
 
 // Shares the fingers' motion among the gestures that are under way. The first of them carries
@@ -162,7 +163,7 @@ fn changes(
   var events = List<Event>()
   for kind in Kind.all {
     if has_gesture(mode, kind) and not has_gesture(next, kind) {
-      events.push(Event { photo, kind, phase: ending(kind, fingers), motion })
+      events.push(Event { photo, kind, phase: ending(kind, next, fingers), motion })
     }
   }
 
@@ -176,11 +177,12 @@ fn changes(
 }
 
 // A gesture finishes if the visitor ended it, and is canceled if it lost its fingers another way.
-fn ending(kind: Kind, fingers: [Finger]) -> Phase {
+fn ending(kind: Kind, next: Mode, fingers: [Finger]) -> Phase {
+  has_lifted = fingers.any(finger => finger.presence is :lifted)
   is_finished = match kind {
     :tap => fingers is [only] and only.has_tapped()
-    :drag | :pinch | :rotate =>
-      not fingers.is_empty() and fingers.all(finger => finger.presence is not :covered)
+    :drag => has_lifted or is_moving(next)
+    :pinch | :rotate => has_lifted
   }
 
   if is_finished { :finished } else { :canceled }

@@ -8,14 +8,21 @@ test "the picture follows a drag from where it was recognized" {
   visit.slide(mm(100, 100), mm(180, 100))
   visit.lift()
   expect visit.story() == one_drag
-  expect is_at(visit.spot(mm(108, 100)), mm(180, 100))
+  expect is_at(visit.spot(mm(112, 100)), mm(180, 100))
 }
 
 test "a drag that comes back to where it began doesn't open the photograph" {
   var visit = Visit {}
-  for x in [100, 104, 108, 104, 100, 100, 100] { visit.frame([mm(x, 100)]) }
+  for x in [100, 104, 108, 112, 108, 104, 100, 100, 100] { visit.frame([mm(x, 100)]) }
   visit.lift()
   expect visit.story() == one_drag
+}
+
+test "nor does a twitch that's over before a drag can begin" {
+  var visit = Visit {}
+  for x in [100, 104, 108, 104, 100, 100, 100] { visit.frame([mm(x, 100)]) }
+  visit.lift()
+  expect visit.story() == "1 tap began, 1 tap canceled"
 }
 
 test "a drag keeps its photograph as it passes over another" {
@@ -48,7 +55,7 @@ test "a drag loses no ground to dropped frames or a missed contact" {
   visit.frame([mm(200, 100)])
   visit.lift()
   expect visit.story() == one_drag
-  expect is_at(visit.spot(mm(108, 100)), mm(200, 100))
+  expect is_at(visit.spot(mm(112, 100)), mm(200, 100))
 }
 
 test "two fingers that slide together drag" {
@@ -56,7 +63,7 @@ test "two fingers that slide together drag" {
   for x in 100..=180 by 4 { visit.frame([mm(x, 100), mm(x, 160)]) }
   visit.lift()
   expect visit.story() == "1 drag began, 1 drag finished"
-  expect is_at(visit.spot(mm(108, 100)), mm(180, 100))
+  expect is_at(visit.spot(mm(112, 100)), mm(180, 100))
 }
 
 test "a drag is canceled when its photograph is removed, and doesn't resume" {

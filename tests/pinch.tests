@@ -88,7 +88,7 @@ test "a finger that comes and goes during a drag doesn't disturb it" {
   }
 
   expect visit.story() == drag_begins
-  expect is_at(visit.spot(mm(108, 100)), mm(260, 100))
+  expect is_at(visit.spot(mm(112, 100)), mm(260, 100))
 }
 
 test "a third finger lands and lifts without moving the picture" {

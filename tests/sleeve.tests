@@ -31,6 +31,16 @@ test "a sleeve that settles and leaves a thread at a time opens nothing" {
   expect visit.story() == "1 tap began, 1 tap canceled"
 }
 
+test "the first threads of a sleeve don't nudge the photograph" {
+  var visit = Visit {}
+  visit.frame([mm(100, 100)])
+  visit.frame([mm(112, 100)])
+  visit.frame([mm(124, 112), mm(148, 100)])
+  visit.frame([mm(100, 112), mm(136, 100), mm(160, 124)])
+  for frame in 0..30 { visit.frame(sleeve(100, 100, frame)) }
+  expect visit.story() == "1 tap began, 1 tap canceled"
+}
+
 test "a stray thread beside a sleeve opens nothing" {
   var visit = Visit {}
   for frame in 0..30 {
@@ -49,7 +59,7 @@ test "a photograph can be tapped and dragged while a sleeve lies on its far side
   }
 
   expect visit.opened() == [1]
-  expect is_at(visit.spot(mm(108, 100)), mm(180, 100))
+  expect is_at(visit.spot(mm(112, 100)), mm(180, 100))
 }
 
 test "a drag that runs under a sleeve is canceled" {

@@ -3,7 +3,7 @@
          open photograph 0
  448 ms  tap began
  480 ms  tap canceled
- 480 ms  drag began
+ 496 ms  drag began
  832 ms  drag finished
  832 ms  pinch began
  880 ms  rotate began
