@@ -18,3 +18,6 @@ diff hosts/c/demo.expected dist/demo.txt
 
 compile test_chaos hosts/c/test_chaos.c hosts/c/rig.c
 dist/test_chaos
+
+compile test_visits hosts/c/test_visits.c hosts/c/rig.c
+dist/test_visits

@@ -1,0 +1,174 @@
+// Replays invented visits through the noisy sensor, and checks that each child gets what they meant.
+#include <math.h>
+#include <stdio.h>
+#include "rig.h"
+
+enum { VISITS = 2000, VISIT_FRAMES = 140, THREADS = 24 };
+
+typedef enum { TAP, DRAG, THERE_AND_BACK, DRAG_INTO_PINCH, TURN, LEAN, ACTS } Act;
+
+typedef struct {
+  Act act;
+  Picture *picture;
+  int first_frame, frames;
+  Place start, heading;
+  double distance;
+  Place threads[THREADS];  // Where a sleeve touches.
+  Place spot;              // What the first finger landed on, relative to the picture.
+} Child;
+
+// Goes from 0 to 1, gently at both ends.
+static double ease(double t) { return t <= 0 ? 0 : t >= 1 ? 1 : t * t * (3 - 2 * t); }
+
+static Child invent_child(Picture *picture) {
+  Child child = {.act = (Act)uniform(0, ACTS), .picture = picture, .heading = direction()};
+  child.first_frame = (int)uniform(0, 40);
+  child.frames = (int)(child.act == TAP ? uniform(10, 45) : uniform(50, 100));
+  child.distance = uniform(60, 150);
+  child.spot = uniform(0, 30) * direction();
+  child.start = picture->center + child.spot;
+  for (int i = 0; i < THREADS; i++) {
+    double along = (i / 3 - 4) * 13 + uniform(-4, 4), across = (i % 3 - 1) * 13 + uniform(-4, 4);
+    child.threads[i] = child.start + child.heading * (along + I * across);
+  }
+  return child;
+}
+
+static void play(Rig *rig, const Child *child, int frame) {
+  if (frame < 0 || frame >= child->frames) return;
+  double t = (double)frame / child->frames;
+  Place path = child->distance * child->heading;
+
+  switch (child->act) {
+    case TAP: rig_touch(rig, child->start + 3 * t * child->heading); break;
+    case DRAG: rig_touch(rig, child->start + ease(t * 1.2) * path); break;
+    case THERE_AND_BACK: rig_touch(rig, child->start + ease(1 - fabs(2 * t - 1)) * path); break;
+    case DRAG_INTO_PINCH: {
+      // The second finger lands 60 mm from the first while that's moving, and pulls away to 120 mm.
+      Place first = child->start + ease(t * 1.2) * path;
+      rig_touch(rig, first);
+      if (t > 0.4) rig_touch(rig, first + I * child->heading * 60 * (1 + ease((t - 0.5) * 3)));
+      break;
+    }
+    case TURN: {
+      Place arm = 50 * child->heading * cexp(I * M_PI / 2 * ease((t - 0.1) * 1.3));
+      rig_touch(rig, child->start + arm);
+      rig_touch(rig, child->start - arm);
+      break;
+    }
+    case LEAN: {
+      // It settles over five frames, flickers and creeps, and leaves as gradually as it came.
+      double pressure = 0.75 * fmin(1, fmin(frame + 1, child->frames - frame) / 5);
+      for (int i = 0; i < THREADS; i++)
+        if (chance(pressure)) rig_touch(rig, child->threads[i] + t * path / 3);
+      break;
+    }
+    case ACTS: break;
+  }
+}
+
+static Place spot_now(const Child *child) {
+  return child->picture->center + child->picture->pose * child->spot;
+}
+
+static int finished(const Child *child, gestures_Kind kind) {
+  return child->picture->counts[kind][gestures_Phase_finished];
+}
+
+// A picture trails its fingers by what they did before the gesture was recognized.
+static void check_outcome(const Child *child) {
+  Place pose = child->picture->pose, moved = spot_now(child) - child->start;
+  Place path = child->distance * child->heading;
+  CHECK(times_opened(child->picture) == (child->act == TAP));
+  CHECK(finished(child, gestures_Kind_pinch) == (child->act == DRAG_INTO_PINCH));
+  CHECK(finished(child, gestures_Kind_rotate) == (child->act == TURN));
+
+  switch (child->act) {
+    case TAP: CHECK(cabs(moved) < 1e-9 && pose == 1); break;
+    case DRAG: CHECK(finished(child, gestures_Kind_drag) == 1 && cabs(moved - path) < 25); break;
+    case THERE_AND_BACK: CHECK(finished(child, gestures_Kind_drag) == 1 && cabs(moved) < 40); break;
+    case DRAG_INTO_PINCH: CHECK(1.3 < cabs(pose) && cabs(pose) < 1.9 && carg(pose) == 0); break;
+    case TURN: CHECK(fabs(cabs(pose) - 1) < 1e-9 && 1.0 < carg(pose) && carg(pose) < 1.45); break;
+    case LEAN: CHECK(cabs(moved) < 1e-9 && pose == 1); break;
+    case ACTS: break;
+  }
+}
+
+// Eight children are each busy with a photograph at the same time.
+static void crowd(unsigned seed) {
+  Rig rig;
+  rig_start(&rig, seed);
+  Child children[MAX_PICTURES];
+  for (int i = 0; i < MAX_PICTURES; i++)
+    children[i] = invent_child(rig_add_picture(&rig, i % 4 * 600 + I * (i / 4) * 600));
+
+  for (int frame = 0; frame < VISIT_FRAMES; frame++) {
+    Place before[MAX_PICTURES];
+    for (int i = 0; i < MAX_PICTURES; i++) {
+      before[i] = spot_now(&children[i]);
+      play(&rig, &children[i], frame - children[i].first_frame);
+    }
+    rig_frame(&rig);
+
+    // The first finger covers under 5.5 mm in a frame, and the sensor loses up to 3 in a row. A
+    // picture that leapt to the middle of the two fingers would move by 30 mm to the side.
+    for (int i = 0; i < MAX_PICTURES; i++) {
+      if (children[i].act != DRAG_INTO_PINCH) continue;
+      Place step = (spot_now(&children[i]) - before[i]) / children[i].heading;
+      CHECK(fabs(creal(step)) < 25 && fabs(cimag(step)) < 12);
+    }
+  }
+
+  rig_finish(&rig);
+  for (int i = 0; i < MAX_PICTURES; i++) check_outcome(&children[i]);
+}
+
+// Two children drag their photographs through each other, and their fingers pass 10 to 20 mm apart.
+static void crossing(unsigned seed) {
+  Rig rig;
+  rig_start(&rig, seed);
+  Place heading = direction(), other_heading = heading * cexp(I * uniform(0.5, 1.5) * M_PI);
+  Place gap = uniform(10, 20) * I * (heading - other_heading) / cabs(heading - other_heading);
+  Picture *one = rig_add_picture(&rig, -250 * heading);
+  Picture *other = rig_add_picture(&rig, gap - 250 * other_heading);
+
+  int frames = (int)uniform(50, 150);
+  for (int frame = 0; frame < frames; frame++) {
+    double along = 500 * ease(1.1 * frame / frames) - 250;
+    rig_touch(&rig, along * heading);
+    rig_touch(&rig, gap + along * other_heading);
+    rig_frame(&rig);
+  }
+
+  rig_finish(&rig);
+  CHECK(cabs(one->center - 250 * heading) < 40);
+  CHECK(cabs(other->center - gap - 250 * other_heading) < 40);
+  CHECK(times_opened(one) + times_opened(other) == 0);
+}
+
+// The sensor keeps losing a drag, for up to a quarter of a second, as it passes under others.
+static void broken_drag(unsigned seed) {
+  Rig rig;
+  rig_start(&rig, seed);
+  Place heading = direction();
+  for (int i = 0; i < 4; i++) rig_add_picture(&rig, 250 * i * heading);
+
+  int frames = (int)uniform(60, 200), frames_lost = 0;
+  for (int frame = 0; frame < frames; frame++) {
+    if (frame > 20 && frames_lost < -6 && chance(0.1)) frames_lost = (int)uniform(1, 16);
+    if (frames_lost-- <= 0) rig_touch(&rig, 700 * ease(1.1 * frame / frames) * heading);
+    rig_frame(&rig);
+  }
+
+  rig_finish(&rig);
+  for (int i = 0; i < 4; i++) CHECK(times_opened(&rig.pictures[i]) == 0);
+}
+
+int main(void) {
+  for (unsigned seed = 0; seed < VISITS; seed++) {
+    crowd(seed);
+    crossing(seed);
+    broken_drag(seed);
+  }
+  puts("visits: passed");
+}
