@@ -2,7 +2,7 @@
 
 pub module
 
-import ./src/event
+import ./src/event { life_of, replay }
 import ./src/finger { Interval, max_frame_gap_ms }
 import ./src/geometry { PhotoId }
 import ./src/grip { Grip }
@@ -24,7 +24,28 @@ pub type Table {
   grips: Map<PhotoId, Grip> = Map(),
 }
 
-export fn Table.new() -> Table { Table {} }
+spec fn Table.is_under_way(self, photo: PhotoId, kind: Kind) -> Bool {
+  @grips.get(photo) is some(found) and found.has(kind)
+}
+
+spec fn Table.has_no_gestures(self) -> Bool {
+  every photo: PhotoId, kind: Kind { not @is_under_way(photo, kind) }
+}
+
+// The events tell the caller, in an order that's allowed, of exactly the gestures that began and
+// ended between two states.
+spec fn accounts_for(events: [Event], before: Table, after: Table) -> Bool {
+  every photo: PhotoId, kind: Kind {
+    replay(life_of(before.is_under_way(photo, kind)), events, photo, kind)
+      == life_of(after.is_under_way(photo, kind))
+  }
+}
+
+export fn Table.new() -> Table {
+  claim result.has_no_gestures()
+
+  Table {}
+}
 
 // Takes one frame from the sensor, and calls `on_event` for each thing that happened in it.
 //
@@ -49,9 +70,15 @@ export fn Table.cancel_all(edit self, on_event: fn(Event)) {
 }
 
 // Returns whether the last touch has been dealt with, so that empty frames may be left out.
-export fn Table.is_idle(self) -> Bool { @grips.is_empty() and @tracking.is_idle() }
+export fn Table.is_idle(self) -> Bool {
+  claim if result { @has_no_gestures() }
+
+  @grips.is_empty() and @tracking.is_idle()
+}
 
 fn Table.advance(edit self, time_ms: u32, contacts: [Point], photos: [Photo]) -> List<Event> {
+  claim accounts_for(result, old self, self)
+
   // A clock that goes backward looks like a very long gap.
   gap = time_ms -% @last_frame_ms
   @last_frame_ms = time_ms
@@ -64,11 +91,17 @@ fn Table.advance(edit self, time_ms: u32, contacts: [Point], photos: [Photo]) ->
 }
 
 fn Table.cut_off(edit self) -> List<Event> {
+  claim accounts_for(result, old self, self)
+  claim @has_no_gestures()
+
   @tracking.cut_off()
   @advance_grips(elapsed: 0)
 }
 
 fn Table.advance_grips(edit self, elapsed: Interval) -> List<Event> {
+  claim accounts_for(result, old self, self)
+  claim if @tracking.fingers.is_empty() { @has_no_gestures() }
+
   for each_finger in @tracking.fingers {
     if each_finger.photo is some(photo) and not @grips.has(photo) { @grips[photo] = Grip.new() }
   }

@@ -18,3 +18,48 @@ pub data Event {
   // changes nothing, and its pivot says where the fingers are.
   motion: Motion,
 }
+
+// Where one gesture stands, for a caller who has seen its events. It's `broken` for good if they've
+// come in an order that isn't allowed.
+pub type Life = idle | under_way | broken
+
+pub spec fn life_of(is_under_way: Bool) -> Life {
+  if is_under_way { :under_way } else { :idle }
+}
+
+pub spec fn life_after(life: Life, event: Event, photo: PhotoId, kind: Kind) -> Life {
+  if event.photo != photo { return life }
+
+  // While a photograph is being tapped nothing else happens to it, and the other way around.
+  if event.kind != kind {
+    return if life is :under_way and (kind is :tap or event.kind is :tap) { :broken } else { life }
+  }
+
+  match event.phase {
+    :began => if life is :idle { :under_way } else { :broken }
+    :moved => if life is :under_way and kind is not :tap { :under_way } else { :broken }
+    :finished | :canceled => if life is :under_way { :idle } else { :broken }
+  }
+}
+
+pub spec fn replay(life: Life, events: [Event], photo: PhotoId, kind: Kind) -> Life {
+  last = events.last() else return life
+  life_after(replay(life, events[..events.size - 1], photo, kind), last, photo, kind)
+}
+
+pub proof fn replay_in_parts(
+  life: Life,
+  first: [Event],
+  second: [Event],
+  photo: PhotoId,
+  kind: Kind,
+) {
+  about replay(life, first + second, photo, kind)
+  claim replay(life, first + second, photo, kind)
+    == replay(replay(life, first, photo, kind), second, photo, kind)
+}
+
+pub proof fn other_photos_are_ignored(life: Life, events: [Event], photo: PhotoId, kind: Kind) {
+  about replay(life, events, photo, kind)
+  claim if events.all(event => event.photo != photo) { replay(life, events, photo, kind) == life }
+}

@@ -22,7 +22,9 @@ const probation_ms = 48
 // For this long after a drag or an outage, a new contact may be an old finger that was lost.
 pub const wary_ms = 250
 
-// It's taken for one if it's this close to where that finger was heading.
+// A finger is remembered for this long after it was last seen, and a new contact may be that finger
+// if it's this close to where it was heading.
+const memory_ms = 400
 const wary_distance = 50 * units_per_mm
 
 // The sensor may lose the same finger again and again, so the doubt is handed from one contact to
@@ -124,7 +126,7 @@ pub fn Finger.meet_sleeve(edit self) {
   if @presence is :lifted { @presence = :covered }
 }
 
-pub fn Finger.is_long_gone(self) -> Bool { @unseen_ms >= lift_delay_ms + wary_ms }
+pub fn Finger.is_long_gone(self) -> Bool { @unseen_ms >= memory_ms }
 
 // Returns the doubt that a new contact inherits if it could be this finger, found again after it
 // was lost in a drag or was too quick to follow. Otherwise it returns 0.

@@ -1,7 +1,7 @@
 // The contest between gestures for the fingers that are on one photograph.
 
 import vectors { vec2 }
-import ./event { Event, Kind, Phase }
+import ./event { Event, Kind, Phase, life_of, replay }
 import ./finger { Finger, Interval, wary_ms }
 import ./geometry { PhotoId, Vector, units_per_mm }
 import ./motion { Motion, Movement, measure }
@@ -50,6 +50,8 @@ type Evidence {
 
 pub fn Grip.new() -> Grip { Grip {} }
 
+pub spec fn Grip.has(self, kind: Kind) -> Bool { has_gesture(@mode, kind) }
+
 // Returns whether there's nothing left to remember.
 pub fn Grip.is_over(self) -> Bool { @mode is :free and @settle_ms == 0 }
 
@@ -62,6 +64,16 @@ pub fn Grip.advance(
   fingers: [Finger],
   elapsed: Interval,
 ) -> List<Event> {
+  claim every event in result { event.photo == photo }
+  claim every kind: Kind {
+    replay(life_of((old self).has(kind)), result, photo, kind) == life_of(@has(kind))
+  }
+
+  // No gesture outlasts its fingers.
+  claim if not fingers.any(finger => finger.is_down()) {
+    every kind: Kind { not @has(kind) }
+  }
+
   @settle_ms = if is_moving(@mode) { wary_ms } else { max(@settle_ms - elapsed, 0) }
 
   var events = List<Event>()
@@ -130,6 +142,12 @@ fn next_mode(mode: Mode, fingers: [Finger], evidence: Evidence, is_settled: Bool
 // Shares the fingers' motion among the gestures that are under way. The first of them carries
 // the slide, so the picture goes on following the fingers after a drag has given way.
 fn moves(photo: PhotoId, mode: Mode, motion: Motion) -> List<Event> {
+  claim every event in result { event.photo == photo and event.phase is :moved }
+  claim every kind: Kind {
+    replay(life_of(has_gesture(mode, kind)), result, photo, kind)
+      == life_of(has_gesture(mode, kind))
+  }
+
   drag = Event {
     photo,
     kind: :drag,
@@ -159,6 +177,12 @@ fn changes(
   fingers: [Finger],
   center: Vector,
 ) -> List<Event> {
+  claim every event in result { event.photo == photo and event.phase is not :moved }
+  claim every kind: Kind {
+    replay(life_of(has_gesture(mode, kind)), result, photo, kind)
+      == life_of(has_gesture(next, kind))
+  }
+
   motion = Motion.still(center)
   var events = List<Event>()
   for kind in Kind.all {

@@ -94,7 +94,7 @@ test "a drag that the sensor loses and finds again doesn't open the photograph" 
 }
 
 test "nor does it open another photograph that the finger had reached" {
-  frames = each(0..20)
+  frames = each(0..24)
   var visit = Visit {}
   visit.slide(mm(250, 100), mm(490, 100))
   visit.hold([], frames)
@@ -119,10 +119,10 @@ test "a drag that's cut off doesn't open anything, wherever the finger has got t
   expect visit.opened().is_empty()
 }
 
-test "a photograph can be tapped a third of a second after its drag" {
+test "a photograph can be tapped 400 ms after its drag" {
   var visit = Visit {}
   visit.slide(mm(100, 100), mm(180, 100))
-  visit.hold([], 20)
+  visit.hold([], 24)
   visit.tap(180, 100)
   expect visit.opened() == [1]
 }

@@ -1,12 +1,12 @@
   16 ms  tap began
  176 ms  tap finished
          open photograph 0
- 448 ms  tap began
- 480 ms  tap canceled
- 496 ms  drag began
- 832 ms  drag finished
- 832 ms  pinch began
- 880 ms  rotate began
-1184 ms  pinch finished
-1184 ms  rotate finished
+ 512 ms  tap began
+ 544 ms  tap canceled
+ 560 ms  drag began
+ 896 ms  drag finished
+ 896 ms  pinch began
+ 944 ms  rotate began
+1248 ms  pinch finished
+1248 ms  rotate finished
 The photograph is now 359 mm wide, and turned by 16 degrees.
