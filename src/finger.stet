@@ -2,7 +2,7 @@
 
 import vectors { vec2 }
 import ./geometry { PhotoId, Point, Vector, distance_to_path, units_per_mm }
-import ./motion { Motion, Stride }
+import ./motion { Motion, Movement, Stride, measure }
 
 // A longer silence from the sensor is an outage, across which no finger can be followed.
 pub const max_frame_gap_ms = 250
@@ -65,8 +65,16 @@ pub type Finger {
   // How much longer a contact that takes its place is doubtful.
   doubt_ms: Doubt,
 }
+  // A finger that has lost its chance to tap never gets it back, or changes photographs.
+  claim every method {
+    if @may_tap() { (old self).may_tap() }
+  }
+  claim every method { @photo is none or @photo == old @photo }
 
 pub fn Finger.new(position: Point, photo: PhotoId?, doubt_ms: Doubt) -> Finger {
+  claim result.may_tap() == (doubt_ms == 0)
+  claim result.origin == position and result.held_ms == 0 and result.stride() is none
+
   tap_chance: TapChance = if doubt_ms > 0 { :doubtful } else { :possible }
   Finger { photo, position, anchor: position.vector(), origin: position, tap_chance, doubt_ms }
 }
@@ -78,11 +86,17 @@ pub fn Finger.stride(self) -> Stride? {
   if @presence is :followed(stride) { stride } else { none }
 }
 
+pub spec fn Finger.has_moved(self) -> Bool {
+  @presence is :followed(stride) and stride.from != stride.to
+}
+
 pub fn Finger.is_new(self) -> Bool { @held_ms + @unseen_ms < probation_ms }
 
 pub fn Finger.may_tap(self) -> Bool { @tap_chance is :possible }
 
 pub fn Finger.has_tapped(self) -> Bool {
+  claim result == (@presence is :lifted and @may_tap() and @held_ms >= 15)
+
   @presence is :lifted and @may_tap() and @held_ms >= min_tap_ms
 }
 
@@ -91,6 +105,12 @@ pub fn Finger.let_go(edit self) { @photo = none }
 
 // Records that the finger was seen in this frame.
 pub fn Finger.follow(edit self, contact: Point, elapsed: Interval) {
+  // It can still tap exactly when it's within 6 mm of where it landed, no more than 800 ms later.
+  spec dx = contact.x - (old @origin).x
+  spec dy = contact.y - (old @origin).y
+  claim @may_tap() == ((old self).may_tap() and dx * dx + dy * dy <= 60 * 60 and @held_ms <= 800)
+  claim @origin == old @origin and @held_ms == old @held_ms + old @unseen_ms + elapsed
+
   ms = @unseen_ms + elapsed
   displacement = contact.vector() - @position.vector()
   @velocity = (@velocity * smoothing_ms + displacement) / (smoothing_ms + F64(ms))
@@ -109,6 +129,9 @@ pub fn Finger.follow(edit self, contact: Point, elapsed: Interval) {
 // Records that the finger wasn't seen in this frame. One frame never decides that it has lifted,
 // however many were dropped before it.
 pub fn Finger.miss(edit self, elapsed: Interval) {
+  claim @may_tap() == (old self).may_tap()
+  claim if old @presence is :missing and old @unseen_ms + elapsed >= 80 { @presence is :lifted }
+
   @unseen_ms += elapsed
   @doubt_ms = max(@doubt_ms - elapsed, 0)
   @presence = match @presence {
@@ -150,4 +173,19 @@ pub fn Finger.expected_travel(self, elapsed: Interval) -> Vector {
 // or stopping.
 pub fn Finger.distance_from_course(self, contact: Point, elapsed: Interval) -> F64 {
   distance_to_path(contact.vector(), @position.vector(), @expected_travel(elapsed))
+}
+
+// Returns what the fingers on one photograph did together in the latest frame.
+pub fn movement_of(fingers: [Finger]) -> Movement? {
+  claim (result is none) == fingers.all(finger => not finger.has_moved())
+
+  measure(fingers.filter_map(finger => finger.stride()))
+}
+
+// A finger that lands, lifts or goes missing adds nothing to a frame's movement, wherever it is.
+pub proof fn only_followed_fingers_count(before: [Finger], finger: Finger, after: [Finger]) {
+  require finger.presence is not :followed(_)
+  require before.size + after.size < Size.max_items()
+
+  claim identical(movement_of(before + [finger] + after), movement_of(before + after))
 }

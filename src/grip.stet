@@ -2,9 +2,9 @@
 
 import vectors { vec2 }
 import ./event { Event, Kind, Phase, life_of, replay }
-import ./finger { Finger, Interval, wary_ms }
+import ./finger { Finger, Interval, movement_of, wary_ms }
 import ./geometry { PhotoId, Vector, units_per_mm }
-import ./motion { Motion, Movement, measure }
+import ./motion { Motion, Movement }
 
 // A drag begins once the fingers have slid further than this.
 const min_travel = 6.0 * F64(units_per_mm)
@@ -38,6 +38,8 @@ pub type Grip {
   // How much longer taps are refused because the photograph was being moved.
   settle_ms: Interval = 0,
 }
+  // No tap is under way while the photograph is settling.
+  claim if @mode is :pressed { @settle_ms == 0 }
 
 // What the fingers have done toward starting a gesture. These are net amounts, so that jitter
 // cancels out however long it goes on.
@@ -74,10 +76,41 @@ pub fn Grip.advance(
     every kind: Kind { not @has(kind) }
   }
 
+  // A lone finger that can still tap begins a tap on a photograph at rest, and keeps it.
+  claim if fingers is [only] and only.is_down() and only.may_tap() {
+    if (old self).is_over() or (old self).has(:tap) { @has(:tap) }
+  }
+
+  // The photograph opens exactly when that finger has tapped.
+  claim result.any(event => event.kind is :tap and event.phase is :finished)
+    == ((old self).has(:tap) and fingers is [only] and only.has_tapped())
+
+  // No tap begins until 250 ms after a drag, a pinch or a rotation.
+  claim if (old self).has(:drag) or (old self).has(:pinch) or (old self).has(:rotate) {
+    @settle_ms == 250
+  }
+
+  claim @settle_ms >= old @settle_ms - elapsed
+
+  // Beginning or ending a gesture never moves the picture, and nor does landing or lifting a
+  // finger.
+  claim every event in result { event.phase is :moved or event.motion.is_still() }
+  claim if fingers.all(finger => not finger.has_moved()) {
+    result.all(event => event.phase is not :moved)
+  }
+
+  // Whatever ends or begins in a frame, the picture gets that frame's movement and nothing more.
+  claim if movement_of(fingers) is some(movement) {
+    identical(
+      result.filter(event => event.phase is :moved),
+      moves(photo, old @mode, movement.motion),
+    )
+  }
+
   @settle_ms = if is_moving(@mode) { wary_ms } else { max(@settle_ms - elapsed, 0) }
 
   var events = List<Event>()
-  if measure(fingers.filter_map(finger => finger.stride())) is some(movement) {
+  if movement_of(fingers) is some(movement) {
     events = moves(photo, @mode, movement.motion)
     @evidence.add(movement)
   }
@@ -178,6 +211,9 @@ fn changes(
   center: Vector,
 ) -> List<Event> {
   claim every event in result { event.photo == photo and event.phase is not :moved }
+  claim every event in result { event.motion.is_still() }
+  claim result.any(event => event.kind is :tap and event.phase is :finished)
+    == (mode is :pressed and next is not :pressed and fingers is [only] and only.has_tapped())
   claim every kind: Kind {
     replay(life_of(has_gesture(mode, kind)), result, photo, kind)
       == life_of(has_gesture(next, kind))

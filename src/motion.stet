@@ -14,6 +14,10 @@ pub fn Motion.still(pivot: Vector) -> Motion {
   Motion { pivot, shift: vec2(0.0, 0.0), scale: 1.0, angle: 0.0 }
 }
 
+pub spec fn Motion.is_still(self) -> Bool {
+  @shift.x == 0.0 and @shift.y == 0.0 and @scale == 1.0 and @angle == 0.0
+}
+
 // Returns where the motion takes a point, such as a photograph's corner.
 export fn Motion.apply(self, point: Vector) -> Vector {
   @pivot + @shift + (point - @pivot).rotate(vec2(@angle.cos(), @angle.sin())) * @scale
@@ -29,6 +33,8 @@ pub data Movement { motion: Motion, span_before: F64, span_after: F64 }
 // Returns none if no finger moved. Both ends are measured on the same fingers, which is why one
 // that lands or lifts can't move the picture.
 pub fn measure(strides: [Stride]) -> Movement? {
+  claim (result is none) == strides.all(stride => stride.from == stride.to)
+
   if strides.all(stride => stride.from == stride.to) { return none }
 
   count = F64(strides.size)

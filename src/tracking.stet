@@ -1,9 +1,8 @@
 // Works out which of a frame's unlabeled contacts belongs to which finger.
 
 import graph
-import ./finger { Doubt, Finger, Interval, wary_ms }
+import ./finger { Doubt, Finger, Interval, movement_of, wary_ms }
 import ./geometry { Photo, PhotoId, Point, top_photo_at, units_per_mm }
-import ./motion { measure }
 import ./sleeves { Sleeves }
 
 // A finger may be this far off its course, and further for each millisecond since the last frame.
@@ -93,8 +92,7 @@ fn Tracking.carry_missing(edit self) {
   for at in 0..@fingers.size {
     if @fingers[at].presence is not :missing { continue }
     photo = @fingers[at].photo else continue
-    strides = @fingers_on(photo).filter_map(finger => finger.stride())
-    if measure(strides) is some(movement) { @fingers[at].carry(movement.motion) }
+    if movement_of(@fingers_on(photo)) is some(movement) { @fingers[at].carry(movement.motion) }
   }
 }
 
