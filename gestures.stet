@@ -2,6 +2,9 @@
 
 pub module
 
+// A panic would stop the controller.
+must only panic explicitly
+
 import ./src/event { life_of, replay }
 import ./src/finger { Interval, max_frame_gap_ms }
 import ./src/geometry { PhotoId }

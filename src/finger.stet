@@ -57,10 +57,10 @@ pub type Finger {
   anchor: Vector,
   // In units per millisecond.
   velocity: Vector = vec2(0.0, 0.0),
-  unseen_ms: Int = 0,
+  unseen_ms: Size = 0,
   origin: Point,
   // The time from its first sighting to its last.
-  held_ms: Int = 0,
+  held_ms: Size = 0,
   tap_chance: TapChance,
   // How much longer a contact that takes its place is doubtful.
   doubt_ms: Doubt,
@@ -111,14 +111,14 @@ pub fn Finger.follow(edit self, contact: Point, elapsed: Interval) {
   claim @may_tap() == ((old self).may_tap() and dx * dx + dy * dy <= 60 * 60 and @held_ms <= 800)
   claim @origin == old @origin and @held_ms == old @held_ms + old @unseen_ms + elapsed
 
-  ms = @unseen_ms + elapsed
+  ms = add_ms(@unseen_ms, elapsed)
   displacement = contact.vector() - @position.vector()
   @velocity = (@velocity * smoothing_ms + displacement) / (smoothing_ms + F64(ms))
   @presence = :followed(Stride { from: @anchor, to: contact.vector() })
   @position = contact
   @anchor = contact.vector()
   @unseen_ms = 0
-  @held_ms += ms
+  @held_ms = add_ms(@held_ms, ms)
   if @held_ms > max_tap_ms or not contact.is_within(max_wobble, @origin) {
     @tap_chance = :ruled_out
   }
@@ -132,13 +132,17 @@ pub fn Finger.miss(edit self, elapsed: Interval) {
   claim @may_tap() == (old self).may_tap()
   claim if old @presence is :missing and old @unseen_ms + elapsed >= 80 { @presence is :lifted }
 
-  @unseen_ms += elapsed
+  @unseen_ms = add_ms(@unseen_ms, elapsed)
   @doubt_ms = max(@doubt_ms - elapsed, 0)
   @presence = match @presence {
     :landed | :followed(_) => :missing
     :missing => if @unseen_ms >= lift_delay_ms { :lifted } else { :missing }
     :lifted | :covered => @presence
   }
+}
+
+fn add_ms(total: Size, more: Size) -> Size {
+  Size.of(total + more) else panic("no touch lasts two million years")
 }
 
 // Records that the finger is beside a sleeve. If it only came a moment ago, it's taken for a

@@ -109,16 +109,23 @@ pub fn Tracking.cut_off(edit self) {
 // Returns the index of each finger's contact. The pairs are chosen together, for the least total
 // cost, since taking the nearest first would swap fingers that pass each other.
 fn pair_up(fingers: [Finger], contacts: [Point], elapsed: Interval) -> List<Size?> {
+  claim result.size == fingers.size
+  claim every partner in result {
+    if partner is some(index) { index < contacts.size }
+  }
+
+  rows = graph.Count.of(fingers.size) else panic("there's no memory for so many fingers")
+  columns = graph.Count.of(contacts.size) else panic("there's no memory for so many contacts")
   var costs = List<u32>()
-  costs.reserve(fingers.size * contacts.size)
   for finger in fingers {
     for contact in contacts { costs.push(pairing_cost(finger, contact, elapsed)) }
   }
 
   var partners = List<Size?>()
-  for row, assigned in graph.min_cost_assignment(fingers.size, contacts.size, costs) {
-    if assigned is some(column) and costs[row * contacts.size + column] < unpaired_cost {
-      partners.push(Size(column))
+  for row, assigned in graph.min_cost_assignment(rows, columns, costs) {
+    if assigned is some(column) {
+      if column >= columns { panic("the solver only assigns columns that it was given") }
+      partners.push(if costs[row * columns + column] < unpaired_cost { Size(column) } else { none })
     } else {
       partners.push(none)
     }
