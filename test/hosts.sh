@@ -21,3 +21,6 @@ dist/test_chaos
 
 compile test_visits hosts/c/test_visits.c hosts/c/rig.c
 dist/test_visits
+
+compile test_load hosts/c/test_load.c hosts/c/rig.c
+dist/test_load

@@ -1,0 +1,96 @@
+// Times a busy table and a failing sensor, and checks that memory doesn't grow or leak.
+#include <malloc.h>
+#include <math.h>
+#include <stdio.h>
+#include <stdlib.h>
+#include <time.h>
+#include "rig.h"
+
+enum { MM = gestures_units_per_mm, PHOTOS = 200, MAX_CONTACTS = 4000 };
+
+static size_t bytes_in_use, peak_bytes;
+
+static void *counted(void *block) {
+  bytes_in_use += malloc_usable_size(block);
+  if (bytes_in_use > peak_bytes) peak_bytes = bytes_in_use;
+  return block;
+}
+
+static void *allocate(size_t size) { return counted(malloc(size)); }
+static void *allocate_zeros(size_t size) { return counted(calloc(1, size)); }
+
+static void *resize(void *block, size_t size) {
+  bytes_in_use -= malloc_usable_size(block);
+  return counted(realloc(block, size));
+}
+
+static void release(void *block) {
+  bytes_in_use -= malloc_usable_size(block);
+  free(block);
+}
+
+static void count_under_way(void *context, const gestures_Event *event) {
+  if (event->phase != gestures_Phase_moved)
+    *(long *)context += event->phase == gestures_Phase_began ? 1 : -1;
+}
+
+static gestures_Point at(double x, double y) { return (gestures_Point){x * MM, y * MM}; }
+
+// Fingers circle on a grid and lift now and then. The cloth flickers in a patch of its own.
+static size_t invent_contacts(gestures_Point *contacts, int frame, int fingers, int cloth) {
+  size_t count = 0;
+  int columns = ceil(sqrt(fingers));
+  for (int i = 0; i < fingers; i++) {
+    if ((frame + 7 * i) % 100 >= 90) continue;
+    contacts[count++] = at(i % columns * 90 + 20 * cos(frame * 0.1 + i) + uniform(-1, 1),
+                           i / columns * 90 + 20 * sin(frame * 0.1 + i) + uniform(-1, 1));
+  }
+  for (int i = 0; i < cloth; i++) {
+    double along = uniform(0, 20 * sqrt(cloth)), across = uniform(0, 5 * sqrt(cloth));
+    contacts[count++] = at(along, -200 - across);
+  }
+  return count;
+}
+
+// Returns the most memory that was in use.
+static size_t run(const char *name, int frames, int fingers, int cloth) {
+  static gestures_Point outlines[PHOTOS][4], contacts[MAX_CONTACTS];
+  gestures_Photo photos[PHOTOS];
+  for (int id = 0; id < PHOTOS; id++) {
+    double x = id % 20 * 100, y = id / 20 * 100;
+    outlines[id][0] = at(x, y);
+    outlines[id][1] = at(x + 200, y);
+    outlines[id][2] = at(x + 200, y + 150);
+    outlines[id][3] = at(x, y + 150);
+    photos[id] = (gestures_Photo){.id = id, .outline = {outlines[id], 4}};
+  }
+
+  gestures_Table table;
+  gestures_Table_new(&table);
+  long under_way = 0;
+  peak_bytes = 0;
+  clock_t start = clock();
+  for (int frame = 0; frame < frames; frame++) {
+    gestures_PointSlice seen = {contacts, invent_contacts(contacts, frame, fingers, cloth)};
+    gestures_Table_frame(&table, frame * FRAME_MS, seen, (gestures_PhotoSlice){photos, PHOTOS},
+                         count_under_way, &under_way);
+  }
+  double microseconds = 1e6 * (clock() - start) / CLOCKS_PER_SEC / frames;
+
+  gestures_Table_cancel_all(&table, count_under_way, &under_way);
+  gestures_drop_Table(&table);
+  CHECK(under_way == 0 && bytes_in_use == 0);
+  printf("%-32s %8.0f us a frame, %6zu KiB\n", name, microseconds, peak_bytes / 1024);
+  return peak_bytes;
+}
+
+int main(void) {
+  static const gestures_Allocator allocator = {allocate, allocate_zeros, resize, release};
+  gestures_use_allocator(&allocator);
+
+  run("10 fingers", 10000, 10, 0);
+  size_t in_ten_minutes = run("80 fingers and a sleeve", 10 * 60 * 1000 / FRAME_MS, 80, 60);
+  CHECK(0 < in_ten_minutes && in_ten_minutes < 256 * 1024);
+  run("a coat of 1,000 contacts", 100, 10, 1000);
+  run("1,000 separate contacts", 100, 1000, 0);
+}
