@@ -3,7 +3,11 @@
 ## Open questions about the spec
 - **Can the sensor report a contact's size?** The spec gives only points, so a sleeve is recognized
   by how densely its points lie. Cloth that makes only a few contacts looks like fingers, and six
-  fingertips that are bunched together look like cloth.
+  fingertips that are bunched together look like cloth. A sleeve that settles thinly can nudge a
+  photograph, or join in someone's gesture on it, for the few frames before it's recognized.
+- **How long can the sensor lose a finger?** A dragging finger that's lost for 400 ms, and then
+  reappears briefly without moving, can't be told from a new tap. Nor can one that keeps flickering
+  for over a second after it has stopped. Longer limits would refuse more real taps.
 - **Does the firmware have an allocator?** The spec sets no limit on fingers, photographs or
   corners, so the library sets none and uses the heap.
 
@@ -14,3 +18,24 @@
 4. Every gesture that begins gets exactly one ending, so nothing is left stuck for the next visitor.
 5. My finger stays with my photograph, even when someone else's passes close by.
 6. A leaning sleeve doesn't open or move a photograph, and the rest of the table goes on working.
+
+## Other rules
+- A finger that lands on the bare table never takes hold of a photograph.
+- A second finger on a photograph cancels its tap, and a finger resting on one keeps it from being tapped.
+- A photograph can't be tapped for 250 ms after a drag, a pinch or a rotation of it has ended.
+- A contact can't tap if it lands within 50 mm of the course of a finger that dragged or rested, and
+  that was seen in the last 400 ms. It passes that on to the next contact there, for up to a second.
+- A drag, a pinch or a rotation doesn't begin while a finger on the photograph is under 48 ms old.
+- The finger that's left after a pinch or a rotation has to slide 6 mm to begin a drag.
+- Fingers that are under 15 mm apart don't scale or turn the picture. Any other limit on a
+  photograph's size or place is the caller's, and so is smoothing out jitter.
+- A contact continues a finger if it's within 20 mm of that finger's course, plus 0.5 mm for each
+  millisecond since the last frame. A finger that was missing catches up when it's seen again.
+- Contacts within 40 mm of a sleeve's dense part are ignored, until none has touched there for 250 ms.
+  Within 60 mm no finger takes hold or taps, one that's under 250 ms old loses its photograph, and a
+  gesture whose finger vanishes is canceled.
+- Leaving a photograph out of a frame cancels its gestures. Outlines with the same id are one photograph.
+- A gap of over 250 ms between frames, or a clock that goes backward, does what `cancel_all` does. If
+  any finger was down, no tap begins for the next 250 ms, though a finger can begin a new drag.
+- A frame with the same time as the last counts as 1 ms later.
+- A canceled gesture's movement isn't undone.
