@@ -111,6 +111,13 @@ fn Table.advance_grips(edit self, elapsed: Interval) -> List<Event> {
 
   var events = List<Event>()
   for photo, edit each_grip in @grips {
+    // Without this, the proof that no gesture is left is only sometimes found.
+    invariant if @tracking.fingers.is_empty() {
+      every done, found in @grips {
+        _rest.has(done) or every kind: Kind { not found.has(kind) }
+      }
+    }
+
     events.append(each_grip.advance(photo, @tracking.fingers_on(photo), elapsed))
   }
 
