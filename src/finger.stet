@@ -71,6 +71,9 @@ pub type Finger {
   }
   claim every method { @photo is none or @photo == old @photo }
 
+  // It only loses that chance by where or when it is seen, or to a sleeve.
+  claim every method except [follow, meet_sleeve] { @may_tap() == (old self).may_tap() }
+
 pub fn Finger.new(position: Point, photo: PhotoId?, doubt_ms: Doubt) -> Finger {
   claim result.may_tap() == (doubt_ms == 0)
   claim result.origin == position and result.held_ms == 0 and result.stride() is none
