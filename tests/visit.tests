@@ -7,13 +7,13 @@ pub data Visit {
   table: Table = Table.new(),
   time_ms: u32 = 0,
   // Photographs 1 and 2 are 300 mm squares, at x = 0 and x = 400.
+  outlines: List<[Point; 4]> = [square(0, 0, 300), square(400, 0, 300)],
   photo_ids: List<u32> = [1, 2],
   events: List<Event> = [],
 }
 
 pub fn Visit.frame(edit self, contacts: [Point], after_ms: u32 = 16) {
-  outlines = [square(0, 0, 300), square(400, 0, 300)]
-  photos = @photo_ids.map(id => Photo { id, outline: outlines[id - 1] })
+  photos = @photo_ids.map(id => Photo { id, outline: @outlines[id - 1] })
   @time_ms = @time_ms +% after_ms
   @table.frame(@time_ms, contacts, photos, event => @events.push(event))
 }

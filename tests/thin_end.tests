@@ -1,0 +1,85 @@
+// A sleeve whose cuff is pressed down, and whose thin end touches too lightly to be dense.
+
+import gestures { Point }
+import ../src/helpers { mm, square }
+import ./visit { Visit, is_at }
+
+// There's one photograph, 800 mm square and centered on (0, 0).
+fn new_visit() -> Visit {
+  Visit { outlines: [square(-400, -400, 800)], photo_ids: [1] }
+}
+
+fn Visit.leave(edit self) {
+  while not @table.is_idle() { @frame([]) }
+}
+
+// Whether the photograph has slid this many millimeters in y, with no change of size or angle.
+fn Visit.has_slid(self, y: Int) -> Bool {
+  square(-400, -400, 800).all(corner => is_at(@spot(corner), mm(corner.x / 10, corner.y / 10 + y)))
+}
+
+fn row(xs: [Int], y: Int = 0) -> List<Point> { xs.map(x => mm(x, y)) }
+fn cuff(y: Int = 0) -> List<Point> { row([0, 10, 20, 30], y) + row([0, 10, 20, 30], y + 10) }
+fn thin_end(y: Int = 0) -> List<Point> { row([55, 80, 105, 130], y) }
+fn sleeve(y: Int = 0) -> List<Point> { cuff(y) + thin_end(y) }
+
+test "a sliding sleeve's thin end drags nothing" {
+  var visit = new_visit()
+  for frame in 0..=60 { visit.frame(sleeve(frame)) }
+  visit.leave()
+  expect visit.events.is_empty()
+}
+
+test "a thin end that stretches pinches nothing" {
+  var visit = new_visit()
+  for frame in 0..=20 {
+    visit.frame(cuff() + row([55, 80, 105, min(130 + frame, 144)]))
+  }
+
+  visit.leave()
+  expect visit.events.is_empty()
+}
+
+fn touch_beyond_a_short_sleeve(x: Int) -> Visit {
+  var visit = new_visit()
+  short_sleeve = cuff() + row([55, 80])
+  visit.hold(short_sleeve, 30)
+  visit.hold(short_sleeve + [mm(x, 0)], 6)
+  visit.hold(short_sleeve, 24)
+  visit.leave()
+  visit
+}
+
+test "a brief touch up to 40 mm from the thin end opens nothing" {
+  expect touch_beyond_a_short_sleeve(each(105, 120)).events.is_empty()
+}
+
+test "a brief touch 41 mm from the thin end is a tap" {
+  expect touch_beyond_a_short_sleeve(121).story() == "1 tap began, 1 tap finished"
+}
+
+test "a drag carries on past the thin end" {
+  var visit = new_visit()
+  visit.hold(sleeve(), 30)
+  for y in -100..=80 by 2 { visit.frame(sleeve() + [mm(160, y)]) }
+  visit.leave()
+  expect visit.story() == "1 tap began, 1 tap canceled, 1 drag began, 1 drag finished"
+  expect visit.has_slid(172)
+}
+
+test "a thin end with no cuff is a hand" {
+  var visit = new_visit()
+  for frame in 0..=60 { visit.frame(thin_end(frame)) }
+  visit.leave()
+  expect visit.story() == "1 drag began, 1 drag finished"
+  expect visit.has_slid(53)
+}
+
+test "the place where a thin end lay can be tapped once it has lifted" {
+  var visit = new_visit()
+  visit.hold(sleeve(), 20)
+  visit.hold([], 34)
+  visit.hold([mm(130, 0)], 6)
+  visit.leave()
+  expect visit.story() == "1 tap began, 1 tap finished"
+}
