@@ -93,6 +93,10 @@ pub spec fn Finger.has_moved(self) -> Bool {
   @presence is :followed(stride) and stride.from != stride.to
 }
 
+pub spec fn Finger.is_seen_before(self, age_ms: Int) -> Bool {
+  @presence is :landed | :followed(_) and @held_ms < age_ms
+}
+
 pub fn Finger.is_new(self) -> Bool { @held_ms + @unseen_ms < probation_ms }
 
 pub fn Finger.may_tap(self) -> Bool { @tap_chance is :possible }

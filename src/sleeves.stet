@@ -51,6 +51,19 @@ pub fn Sleeves.advance(edit self, contacts: [Point], elapsed: Interval) {
 pub fn Sleeves.covers(self, point: Point) -> Bool { @has_patch_within(patch_radius, point) }
 pub fn Sleeves.is_near(self, point: Point) -> Bool { @has_patch_within(fringe_radius, point) }
 
+// A chain of a frame's contacts starts at one that's ignored as cloth, and goes on in steps of 40
+// mm or less.
+pub spec fn Sleeves.is_chain(self, chain: [Point], contacts: [Point]) -> Bool {
+  chain.size > 0
+    and @covers(chain[0])
+    and every link in chain { contacts.has(link) }
+    and every at in 1..chain.size { is_step(chain[at - 1], chain[at]) }
+}
+
+spec fn is_step(from: Point, to: Point) -> Bool {
+  (to.x - from.x) * (to.x - from.x) + (to.y - from.y) * (to.y - from.y) <= 400 * 400
+}
+
 fn Sleeves.has_patch_within(self, distance: i32, point: Point) -> Bool {
   @patches.any(patch => patch.center.is_within(distance, point))
 }

@@ -29,6 +29,13 @@ pub fn Tracking.new() -> Tracking { Tracking {} }
 // Brings the fingers up to date with a frame. One that has just lifted stays in the list until the
 // next frame, so that its gestures can end.
 pub fn Tracking.advance(edit self, contacts: [Point], photos: [Photo], elapsed: Interval) {
+  // No finger that's joined to a sleeve while it's under 250 ms old has a photograph.
+  claim every finger in @fingers, chain: [Point] {
+    if @sleeves.is_chain(chain, contacts) and chain.has(finger.position) {
+      if finger.is_seen_before(250) { finger.photo is none }
+    }
+  }
+
   @pass_time(elapsed)
   @sleeves.advance(contacts, elapsed)
   landings = @follow_fingers(contacts.filter(contact => not @sleeves.covers(contact)), elapsed)

@@ -1,3 +1,4 @@
+import random
 import ./helpers { mm, square }
 
 // Photograph 1 is left of x = 0, and photograph 2 is right of it.
@@ -92,5 +93,69 @@ test "each contact but cloth belongs to exactly one finger" (
         .filter(contact => not tracking.sleeves.covers(contact))
         .map(contact => (contact.x, contact.y))
         .sorted()
+  }
+}
+
+// A slow model of which contacts are joined to a sleeve. No chain has more steps than there are
+// contacts.
+fn Tracking.model_joined(self, contacts: [Point]) -> List<Point> {
+  var joined = contacts.filter(contact => @sleeves.covers(contact))
+  for _ in contacts {
+    joined = contacts.filter(contact => joined.any(link => {
+      (link.x - contact.x).pow(2) + (link.y - contact.y).pow(2) <= 400 * 400
+    }))
+  }
+
+  joined
+}
+
+// Contacts come and go on a 10 mm grid, where steps of exactly 40 mm are common, and so does a
+// cuff.
+fn invent_frames(edit rng: random.Rng) -> List<List<Point>> {
+  cuff = List.filled_by(6, at => mm(at % 3 * 10, at / 3 * 10))
+  var spots = List.filled_by(16, _ => mm(rng.between(3, 24) * 10, rng.between(-4, 4) * 10))
+  var is_leaning = rng.chance(0.5), frames = List<List<Point>>()
+  for _ in 0..40 {
+    if rng.chance(0.1) { is_leaning = not is_leaning }
+    spots[rng.below(spots.size)] = mm(rng.between(3, 24) * 10, rng.between(-4, 4) * 10)
+    var contacts = spots.filter(_ => rng.chance(0.8))
+    if is_leaning { contacts.extend(cuff) }
+    rng.shuffle(edit contacts)
+    frames.push(contacts)
+  }
+
+  frames
+}
+
+data ModelFinger { landed_ms: Int, seen_ms: Int, has_photo: Bool }
+
+test "only a finger under 250 ms old loses its photograph to a sleeve" (seed: u32) {
+  var rng = random.new(seed), tracking = Tracking {}, model = List<ModelFinger>()
+  for frame, contacts in invent_frames(edit rng) {
+    now = frame * 25
+    tracking.see(contacts, 25)
+    joined = tracking.model_joined(contacts)
+    model.grow_to(tracking.fingers.size, ModelFinger {
+      landed_ms: now,
+      seen_ms: now,
+      has_photo: true,
+    })
+
+    var still_down = List<ModelFinger>()
+    for at, finger in tracking.fingers {
+      var expected = model[at]
+      is_seen = finger.presence is :landed | :followed(_)
+      if is_seen { expected.seen_ms = now }
+      is_joined = is_seen and joined.has(finger.position)
+      is_young = expected.seen_ms - expected.landed_ms < 250
+      if is_young and (is_joined or tracking.sleeves.is_near(finger.position)) {
+        expected.has_photo = false
+      }
+
+      expect (finger.photo is not none) == expected.has_photo
+      if finger.is_down() { still_down.push(expected) }
+    }
+
+    model = still_down
   }
 }

@@ -1,6 +1,7 @@
 // A sleeve whose cuff is pressed down, and whose thin end touches too lightly to be dense.
 
 import gestures { Point }
+import random
 import ../src/helpers { mm, square }
 import ./visit { Visit, is_at }
 
@@ -82,4 +83,38 @@ test "the place where a thin end lay can be tapped once it has lifted" {
   visit.hold([mm(130, 0)], 6)
   visit.leave()
   expect visit.story() == "1 tap began, 1 tap finished"
+}
+
+// Each thread is up to 40 mm from an earlier part of the sleeve, so it may branch and double back.
+fn grow_sleeve(edit rng: random.Rng) -> List<Point> {
+  var contacts = cuff()
+  size = rng.between(10, 40)
+  while contacts.size < size {
+    from = contacts[contacts.size - 1 - rng.below(3)]
+    thread = nudged(from, rng.between(-200, 400), rng.between(-400, 400))
+    if thread.is_within(400, from) { contacts.push(thread) }
+  }
+
+  contacts
+}
+
+fn nudged(point: Point, dx: Int, dy: Int) -> Point {
+  Point { x: point.x + i32(dx), y: point.y + i32(dy) }
+}
+
+test "no sleeve that's joined from the start opens or moves a photograph" (seed: u32) {
+  var rng = random.new(seed), visit = new_visit()
+  whole = grow_sleeve(edit rng)
+  (dx, dy) = (rng.between(-30, 30), rng.between(-30, 30))
+  var touching = whole.size
+  for frame in 0..50 {
+    // The far end lifts and settles again, so whatever touches is joined.
+    if rng.chance(0.2) { touching = rng.between(cuff().size, whole.size) }
+    var contacts = whole[..touching].map(point => nudged(point, dx * frame, dy * frame))
+    rng.shuffle(edit contacts)
+    visit.frame(contacts)
+  }
+
+  visit.leave()
+  expect visit.story() == ""
 }
