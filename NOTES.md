@@ -34,6 +34,10 @@
 - Contacts within 40 mm of a sleeve's dense part are ignored, until none has touched there for 250 ms.
   Within 60 mm no finger takes hold or taps, one that's under 250 ms old loses its photograph, and a
   gesture whose finger vanishes is canceled.
+- A contact is joined to a sleeve when a chain of that frame's contacts, of any length, leads to it
+  from an ignored one in steps of 40 mm or less. If it's joined when it lands, or while it's under
+  250 ms old, it has no photograph until it lifts, and any gesture that it was making alone is
+  canceled. Being joined changes nothing else: an older finger can still tap, and finish a drag.
 - Leaving a photograph out of a frame cancels its gestures. Outlines with the same id are one photograph.
 - A gap of over 250 ms between frames, or a clock that goes backward, does what `cancel_all` does. If
   any finger was down, no tap begins for the next 250 ms, though a finger can begin a new drag.

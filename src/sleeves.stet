@@ -13,6 +13,9 @@ const patch_radius = 40 * units_per_mm
 // Stray threads reach this far, so no finger lands or taps there.
 const fringe_radius = 60 * units_per_mm
 
+// A sleeve's thin end isn't dense, but it leads back to the cloth in steps no longer than this.
+const max_step = 40 * units_per_mm
+
 // Patches are kept this far apart, which limits how many a flickering sleeve can leave.
 const patch_spacing = 5 * units_per_mm
 
@@ -50,6 +53,35 @@ pub fn Sleeves.advance(edit self, contacts: [Point], elapsed: Interval) {
 
 pub fn Sleeves.covers(self, point: Point) -> Bool { @has_patch_within(patch_radius, point) }
 pub fn Sleeves.is_near(self, point: Point) -> Bool { @has_patch_within(fringe_radius, point) }
+
+pub data Survey {
+  // The contacts that aren't ignored as cloth.
+  uncovered: List<Point>,
+  // The contacts that a chain leads to, including the cloth that it starts from.
+  joined: List<Point>,
+}
+
+pub fn Sleeves.survey(self, contacts: [Point]) -> Survey {
+  var cloth = List<Point>(), uncovered = List<Point>()
+  for contact in contacts {
+    if @covers(contact) { cloth.push(contact) } else { uncovered.push(contact) }
+  }
+
+  Survey { joined: reach(cloth, uncovered), uncovered }
+}
+
+// Returns the starts, and those of the other contacts that steps from them lead to.
+fn reach(starts: [Point], others: [Point]) -> List<Point> {
+  var reached = copy starts, rest = copy others, done = 0
+  while done < reached.size {
+    link = reached[done]
+    reached.append(rest.filter(contact => contact.is_within(max_step, link)))
+    rest.retain(contact => not contact.is_within(max_step, link))
+    done += 1
+  }
+
+  reached
+}
 
 // A chain of a frame's contacts starts at one that's ignored as cloth, and goes on in steps of 40
 // mm or less.

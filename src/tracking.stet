@@ -38,15 +38,18 @@ pub fn Tracking.advance(edit self, contacts: [Point], photos: [Photo], elapsed: 
 
   @pass_time(elapsed)
   @sleeves.advance(contacts, elapsed)
-  landings = @follow_fingers(contacts.filter(contact => not @sleeves.covers(contact)), elapsed)
+  survey = @sleeves.survey(contacts)
+  landings = @follow_fingers(survey.uncovered, elapsed)
   for edit finger in @fingers {
     if finger.photo is some(id) and not photos.any(photo => photo.id == id) { finger.let_go() }
     if @sleeves.is_near(finger.position) { finger.meet_sleeve() }
+    if survey.joined.has(finger.position) { finger.join_sleeve() }
   }
 
   @carry_missing()
   for contact in landings {
-    photo = if @sleeves.is_near(contact) { none } else { top_photo_at(photos, contact) }
+    is_thread = @sleeves.is_near(contact) or survey.joined.has(contact)
+    photo = if is_thread { none } else { top_photo_at(photos, contact) }
     @fingers.push(Finger(contact, photo, @doubt_about(contact)))
   }
 }

@@ -118,3 +118,43 @@ test "no sleeve that's joined from the start opens or moves a photograph" (seed:
   visit.leave()
   expect visit.story() == ""
 }
+
+// The finger is first joined in the frame where the sleeve lands.
+fn press_as_a_sleeve_lands(age_ms: u32) -> Visit {
+  var visit = new_visit()
+  visit.frame([mm(160, 0)])
+  visit.frame([mm(160, 0)], after_ms: 200)
+  visit.frame(sleeve() + [mm(160, 0)], after_ms: age_ms - 200)
+  visit.hold(sleeve(), 10)
+  visit.leave()
+  visit
+}
+
+test "a press that's joined at 249 ms is canceled, and one that's joined at 250 ms opens" {
+  expect press_as_a_sleeve_lands(249).story() == "1 tap began, 1 tap canceled"
+  expect press_as_a_sleeve_lands(250).story() == "1 tap began, 1 tap finished"
+}
+
+test "a drag that lifts beside the thin end finishes" {
+  var visit = new_visit()
+  for y in -100..=0 by 2 { visit.frame(sleeve() + [mm(160, y)]) }
+  visit.hold(sleeve(), 10)
+  expect visit.story() == "1 tap began, 1 tap canceled, 1 drag began, 1 drag finished"
+}
+
+test "a thin end that outlasts its cuff still moves nothing" {
+  var visit = new_visit()
+  visit.frame(sleeve())
+  for frame in 0..=60 { visit.frame(thin_end(frame)) }
+  visit.leave()
+  expect visit.events.is_empty()
+}
+
+test "a thread that has just lifted doesn't cost a tap beyond it" {
+  var visit = new_visit()
+  visit.hold(sleeve(), 10)
+  visit.hold(cuff(), 6)
+  visit.hold(cuff() + [mm(170, 0)], 6)
+  visit.leave()
+  expect visit.story() == "1 tap began, 1 tap finished"
+}
