@@ -158,3 +158,16 @@ test "a thread that has just lifted doesn't cost a tap beyond it" {
   visit.leave()
   expect visit.story() == "1 tap began, 1 tap finished"
 }
+
+// Two of the cuff's contacts are 4 mm apart, and a thread that follows is within 40 mm of only one.
+fn lean_and_leave_threads(close_pair: [Int]) -> Text {
+  var visit = new_visit()
+  visit.frame(row([0, 10, 20]) + row([0, 10, 20, 30], 10) + row(close_pair))
+  visit.hold(row([73, 110]), 6)
+  visit.leave()
+  visit.story()
+}
+
+test "the order of the cuff's contacts doesn't decide what's joined to it" {
+  expect lean_and_leave_threads([30, 34]) == lean_and_leave_threads([34, 30])
+}
