@@ -171,3 +171,24 @@ fn lean_and_leave_threads(close_pair: [Int]) -> Text {
 test "the order of the cuff's contacts doesn't decide what's joined to it" {
   expect lean_and_leave_threads([30, 34]) == lean_and_leave_threads([34, 30])
 }
+
+// The contacts are on a coarse grid, so that a finger often has two equally good ones to follow.
+test "the order of a frame's contacts makes no difference to the events" (seed: u32) {
+  var rng = random.new(seed), visit = Visit {}, shuffled = Visit {}
+  cloth = List.filled_by(12, _ => mm(rng.between(230, 270), rng.between(20, 40)))
+  for _ in 0..30 {
+    var contacts = cloth.filter(_ => rng.chance(0.5))
+    for _ in 0..8 {
+      contacts.push(mm(rng.between(10, 45) * 10, rng.between(0, 6) * 10))
+    }
+
+    visit.frame(contacts)
+    rng.shuffle(edit contacts)
+    shuffled.frame(contacts)
+  }
+
+  visit.leave()
+  shuffled.leave()
+  expect visit.story() == shuffled.story()
+  expect visit.events == shuffled.events
+}
