@@ -7,7 +7,7 @@ must only panic explicitly
 
 import ./src/event { life_of, replay }
 import ./src/finger { Interval, max_frame_gap_ms }
-import ./src/geometry { PhotoId }
+import ./src/geometry { PhotoId, in_fixed_order }
 import ./src/grip { Grip }
 import ./src/motion
 import ./src/tracking { Tracking }
@@ -89,7 +89,9 @@ fn Table.advance(edit self, time_ms: u32, contacts: [Point], photos: [Photo]) ->
 
   // Every frame takes some time, so that fingers still lift if the clock is stuck.
   elapsed: Interval = Int(gap).clamp(1, max_frame_gap_ms)
-  @tracking.advance(contacts, photos, elapsed)
+
+  // Where patches of cloth go, and how a tie between contacts is broken, depend on their order.
+  @tracking.advance(in_fixed_order(contacts), photos, elapsed)
   canceled + @advance_grips(elapsed)
 }
 

@@ -24,6 +24,12 @@ pub fn Point.is_within(self, distance: i32, other: Point) -> Bool {
   dx * dx + dy * dy <= i128(distance) * distance
 }
 
+// Returns the points in an order that depends only on where they are. It crosses the table several
+// times, so that a search for any point near a place ends sooner than it would from left to right.
+pub fn in_fixed_order(points: [Point]) -> List<Point> {
+  points.sorted_by(point => (point.x % units_per_mm, point.x, point.y))
+}
+
 // Returns the photograph that's visible at a point. They're listed from the bottom up.
 pub fn top_photo_at(photos: [Photo], point: Point) -> PhotoId? {
   photos.last_where(photo => encloses(photo.outline, point))?.id
