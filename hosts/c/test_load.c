@@ -36,8 +36,9 @@ static void count_under_way(void *context, const gestures_Event *event) {
 
 static gestures_Point at(double x, double y) { return (gestures_Point){x * MM, y * MM}; }
 
-// Fingers circle on a grid and lift now and then. The cloth flickers in a patch of its own.
-static size_t invent_contacts(gestures_Point *contacts, int frame, int fingers, int cloth) {
+// Fingers circle on a grid and lift now and then. The cloth flickers in a patch of its own, and its
+// threads trail away from it in a line.
+static size_t invent_contacts(gestures_Point *contacts, int frame, int fingers, int cloth, int threads) {
   size_t count = 0;
   int columns = ceil(sqrt(fingers));
   for (int i = 0; i < fingers; i++) {
@@ -49,11 +50,12 @@ static size_t invent_contacts(gestures_Point *contacts, int frame, int fingers, 
     double along = uniform(0, 20 * sqrt(cloth)), across = uniform(0, 5 * sqrt(cloth));
     contacts[count++] = at(along, -200 - across);
   }
+  for (int i = 0; i < threads; i++) contacts[count++] = at(20 - 30 * i, -210);
   return count;
 }
 
 // Returns the most memory that was in use.
-static size_t run(const char *name, int frames, int fingers, int cloth) {
+static size_t run(const char *name, int frames, int fingers, int cloth, int threads) {
   static gestures_Point outlines[PHOTOS][4], contacts[MAX_CONTACTS];
   gestures_Photo photos[PHOTOS];
   for (int id = 0; id < PHOTOS; id++) {
@@ -71,7 +73,7 @@ static size_t run(const char *name, int frames, int fingers, int cloth) {
   peak_bytes = 0;
   clock_t start = clock();
   for (int frame = 0; frame < frames; frame++) {
-    gestures_PointSlice seen = {contacts, invent_contacts(contacts, frame, fingers, cloth)};
+    gestures_PointSlice seen = {contacts, invent_contacts(contacts, frame, fingers, cloth, threads)};
     gestures_Table_frame(&table, frame * FRAME_MS, seen, (gestures_PhotoSlice){photos, PHOTOS},
                          count_under_way, &under_way);
   }
@@ -88,9 +90,10 @@ int main(void) {
   static const gestures_Allocator allocator = {allocate, allocate_zeros, resize, release};
   gestures_use_allocator(&allocator);
 
-  run("10 fingers", 10000, 10, 0);
-  size_t in_ten_minutes = run("80 fingers and a sleeve", 10 * 60 * 1000 / FRAME_MS, 80, 60);
+  run("10 fingers", 10000, 10, 0, 0);
+  size_t in_ten_minutes = run("80 fingers and a sleeve", 10 * 60 * 1000 / FRAME_MS, 80, 60, 0);
   CHECK(0 < in_ten_minutes && in_ten_minutes < 256 * 1024);
-  run("a coat of 1,000 contacts", 100, 10, 1000);
-  run("1,000 separate contacts", 100, 1000, 0);
+  run("a coat of 1,000 contacts", 100, 10, 1000, 0);
+  run("a thin end of 1,000 contacts", 100, 10, 60, 1000);
+  run("1,000 separate contacts", 100, 1000, 0, 0);
 }

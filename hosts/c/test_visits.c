@@ -164,11 +164,38 @@ static void broken_drag(unsigned seed) {
   for (int i = 0; i < 4; i++) CHECK(times_opened(&rig.pictures[i]) == 0);
 }
 
+// A sleeve creeps with its thin end on a photograph, and in half of the visits a child drags that
+// photograph past the tip. The threads are 17 mm apart, so they stay joined if the sensor misses one.
+static void thin_end(unsigned seed) {
+  Rig rig;
+  rig_start(&rig, seed);
+  Picture *picture = rig_add_picture(&rig, 0);
+  Place heading = direction(), creep = uniform(0, 10) * direction();
+  double gap = uniform(25, 40);
+  int threads = (int)uniform(6, 20), frames = (int)uniform(90, 150);
+  bool is_dragged = chance(0.5);
+
+  for (int frame = 0; frame < frames; frame++) {
+    double t = (double)frame / frames;
+    Place tip = t * creep - gap * heading, cuff = tip - 17 * threads * heading;
+    for (int i = 0; i < threads; i++) rig_touch(&rig, tip - 17 * i * heading);
+    for (int i = 0; i < 9; i++) rig_touch(&rig, cuff - (i / 3 + I * (i % 3 - 1)) * 10 * heading);
+    if (is_dragged) rig_touch(&rig, (200 * ease(t * 1.1) - 100) * I * heading);
+    rig_frame(&rig);
+  }
+
+  rig_finish(&rig);
+  CHECK(times_opened(picture) == 0 && picture->pose == 1);
+  CHECK(picture->counts[gestures_Kind_drag][gestures_Phase_finished] == is_dragged);
+  CHECK(is_dragged ? cabs(picture->center - 200 * I * heading) < 25 : picture->center == 0);
+}
+
 int main(void) {
   for (unsigned seed = 0; seed < VISITS; seed++) {
     crowd(seed);
     crossing(seed);
     broken_drag(seed);
+    thin_end(seed);
   }
   puts("visits: passed");
 }
