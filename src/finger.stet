@@ -163,7 +163,7 @@ pub fn Finger.meet_sleeve(edit self) {
 // Records that a contact at the finger's position is joined to a sleeve. An older finger is only
 // passing by, and one that's missing isn't that contact.
 pub fn Finger.join_sleeve(edit self) {
-  if @presence is :followed(_) and @held_ms < wary_ms { @photo = none }
+  if @presence is :landed | :followed(_) and @held_ms < wary_ms { @photo = none }
 }
 
 pub fn Finger.is_long_gone(self) -> Bool { @unseen_ms >= memory_ms }

@@ -62,18 +62,42 @@ pub data Survey {
 }
 
 pub fn Sleeves.survey(self, contacts: [Point]) -> Survey {
+  claim every chain: [Point] {
+    if @is_chain(chain, contacts) { chain.all(link => result.joined.has(link)) }
+  }
+
   var cloth = List<Point>(), uncovered = List<Point>()
-  for contact in contacts {
+  for at, contact in contacts {
+    invariant every done in contacts[..at] {
+      if @covers(done) { cloth.has(done) } else { uncovered.has(done) }
+    }
+
     if @covers(contact) { cloth.push(contact) } else { uncovered.push(contact) }
   }
 
-  Survey { joined: reach(cloth, uncovered), uncovered }
+  joined = reach(cloth, uncovered)
+  prove every chain: [Point] {
+    if @is_chain(chain, contacts) { chain.all(link => joined.has(link)) }
+  } by {
+    holds_whole_chain(self, chain, contacts, joined)
+  }
+
+  Survey { uncovered, joined }
 }
 
 // Returns the starts, and those of the other contacts that steps from them lead to.
 fn reach(starts: [Point], others: [Point]) -> List<Point> {
+  claim every start in starts { result.has(start) }
+  claim every link in result, other in others {
+    if is_step(link, other) { result.has(other) }
+  }
+
   var reached = copy starts, rest = copy others, done = 0
   while done < reached.size {
+    invariant every start in starts { reached.has(start) }
+    invariant every other in others { reached.has(other) or rest.has(other) }
+    invariant every link in reached[..done], other in rest { not is_step(link, other) }
+
     link = reached[done]
     reached.append(rest.filter(contact => contact.is_within(max_step, link)))
     rest.retain(contact => not contact.is_within(max_step, link))
@@ -94,6 +118,23 @@ pub spec fn Sleeves.is_chain(self, chain: [Point], contacts: [Point]) -> Bool {
 
 spec fn is_step(from: Point, to: Point) -> Bool {
   (to.x - from.x) * (to.x - from.x) + (to.y - from.y) * (to.y - from.y) <= 400 * 400
+}
+
+// A list that has the cloth, and every contact that's a step from one of its own, has every chain.
+proof fn holds_whole_chain(sleeves: Sleeves, chain: [Point], contacts: [Point], joined: [Point]) {
+  require every contact in contacts {
+    if sleeves.covers(contact) { joined.has(contact) }
+  }
+
+  require every link in joined, contact in contacts {
+    if is_step(link, contact) { joined.has(contact) }
+  }
+
+  claim if sleeves.is_chain(chain, contacts) { chain.all(link => joined.has(link)) }
+
+  if chain.size > 1 {
+    holds_whole_chain(sleeves, chain[..chain.size - 1], contacts, joined)
+  }
 }
 
 fn Sleeves.has_patch_within(self, distance: i32, point: Point) -> Bool {

@@ -40,7 +40,9 @@ pub fn Tracking.advance(edit self, contacts: [Point], photos: [Photo], elapsed: 
   @sleeves.advance(contacts, elapsed)
   survey = @sleeves.survey(contacts)
   landings = @follow_fingers(survey.uncovered, elapsed)
-  for edit finger in @fingers {
+  for at, edit finger in @fingers {
+    invariant every done in @fingers[..at] { is_kept_off(done, survey.joined) }
+
     if finger.photo is some(id) and not photos.any(photo => photo.id == id) { finger.let_go() }
     if @sleeves.is_near(finger.position) { finger.meet_sleeve() }
     if survey.joined.has(finger.position) { finger.join_sleeve() }
@@ -48,9 +50,19 @@ pub fn Tracking.advance(edit self, contacts: [Point], photos: [Photo], elapsed: 
 
   @carry_missing()
   for contact in landings {
+    invariant every finger in @fingers { is_kept_off(finger, survey.joined) }
+
     is_thread = @sleeves.is_near(contact) or survey.joined.has(contact)
     photo = if is_thread { none } else { top_photo_at(photos, contact) }
     @fingers.push(Finger(contact, photo, @doubt_about(contact)))
+  }
+}
+
+spec fn is_kept_off(finger: Finger, joined: [Point]) -> Bool {
+  if finger.is_seen_before(250) and joined.has(finger.position) {
+    finger.photo is none
+  } else {
+    true
   }
 }
 
@@ -99,6 +111,10 @@ pub fn Tracking.is_idle(self) -> Bool {
 }
 
 fn Tracking.carry_missing(edit self) {
+  claim every finger in @fingers {
+    finger.presence is :missing or any before in old @fingers { identical(finger, before) }
+  }
+
   for at in 0..@fingers.size {
     if @fingers[at].presence is not :missing { continue }
     photo = @fingers[at].photo else continue
