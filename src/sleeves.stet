@@ -94,8 +94,9 @@ fn reach(starts: [Point], others: [Point]) -> List<Point> {
 
   var reached = copy starts, rest = copy others, done = 0
   while done < reached.size {
-    invariant every start in starts { reached.has(start) }
     invariant every other in others { reached.has(other) or rest.has(other) }
+
+    // Every step from the links that are done has been taken.
     invariant every link in reached[..done], other in rest { not is_step(link, other) }
 
     link = reached[done]

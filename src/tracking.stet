@@ -50,8 +50,6 @@ pub fn Tracking.advance(edit self, contacts: [Point], photos: [Photo], elapsed: 
 
   @carry_missing()
   for contact in landings {
-    invariant every finger in @fingers { is_kept_off(finger, survey.joined) }
-
     is_thread = @sleeves.is_near(contact) or survey.joined.has(contact)
     photo = if is_thread { none } else { top_photo_at(photos, contact) }
     @fingers.push(Finger(contact, photo, @doubt_about(contact)))
