@@ -2,9 +2,13 @@
 
 ## Open questions about the spec
 - **Can the sensor report a contact's size?** The spec gives only points, so a sleeve is recognized
-  by how densely its points lie. Cloth that makes only a few contacts looks like fingers, and six
-  fingertips that are bunched together look like cloth. A sleeve that settles thinly can nudge a
-  photograph, or join in someone's gesture on it, for the few frames before it's recognized.
+  by how densely its points lie, and by what's joined to those. Cloth that's nowhere dense, or that
+  lies beyond a gap of over 40 mm, looks like fingers, and six fingertips that are bunched together
+  look like cloth. A sleeve that settles thinly can nudge a photograph, or join in someone's gesture
+  on it, before it's recognized. A thread that's 250 ms old by then keeps its hold until it lifts.
+- **Should a finger count as a link in a sleeve's chain?** Any contact does, since a thread that
+  landed early can't be told from a finger. So a hand beside a thin end lengthens it, and can cost
+  someone else's finger its photograph in that finger's first 250 ms.
 - **How long can the sensor lose a finger?** A dragging finger that's lost for 400 ms, and then
   reappears briefly without moving, can't be told from a new tap. Nor can one that keeps flickering
   for over a second after it has stopped. Longer limits would refuse more real taps.
@@ -18,6 +22,8 @@
 4. Every gesture that begins gets exactly one ending, so nothing is left stuck for the next visitor.
 5. My finger stays with my photograph, even when someone else's passes close by.
 6. A leaning sleeve doesn't open or move a photograph, and the rest of the table goes on working.
+   That includes every part of it that's joined to the rest from the start.
+7. My drag carries on when it passes the thin end of someone's sleeve, if my finger is 250 ms old by then.
 
 ## Other rules
 - A finger that lands on the bare table never takes hold of a photograph.
@@ -34,10 +40,8 @@
 - Contacts within 40 mm of a sleeve's dense part are ignored, until none has touched there for 250 ms.
   Within 60 mm no finger takes hold or taps, one that's under 250 ms old loses its photograph, and a
   gesture whose finger vanishes is canceled.
-- A contact is joined to a sleeve when a chain of that frame's contacts, of any length, leads to it
-  from an ignored one in steps of 40 mm or less. If it's joined when it lands, or while it's under
-  250 ms old, it has no photograph until it lifts, and any gesture that it was making alone is
-  canceled. Being joined changes nothing else: an older finger can still tap, and finish a drag.
+- A gesture is canceled if its finger loses the photograph to a sleeve's thin end. Being joined changes
+  nothing else: an older finger can still tap, and its drag finishes when it lifts.
 - Leaving a photograph out of a frame cancels its gestures. Outlines with the same id are one photograph.
 - A gap of over 250 ms between frames, or a clock that goes backward, does what `cancel_all` does. If
   any finger was down, no tap begins for the next 250 ms, though a finger can begin a new drag.

@@ -51,6 +51,12 @@ make their own gestures.
   their speeds predict them.
 - **A finger has lifted** once it has been unseen for 80 ms, and for at least two frames.
 - **A sleeve** is six or more contacts within 30 mm of one of them, and is ignored.
+- **Its thin end** is whatever is joined to those ignored contacts, by a chain of the frame's contacts
+  with steps of 40 mm or less. A contact that's joined when it lands, or while it's under 250 ms old,
+  has no photograph until it lifts. An older finger carries on, so a drag can pass by.
+
+Cloth that's nowhere dense, or that lies beyond a gap of over 40 mm, still looks like fingers. It can
+open a photograph, or move one any distance.
 
 [NOTES.md](NOTES.md) has the finer rules, and what can't be told apart.
 
@@ -62,6 +68,8 @@ make their own gestures.
   photograph. So a photograph that has moved since it was pressed isn't opened by that press.
 - A finger keeps its chance to tap while it's seen within 6 mm of where it landed, for 800 ms, unless
   it meets a sleeve. Once it has lost that chance, it never gets it back. It never changes photographs.
+- A finger that's seen on a chain from an ignored contact while it's under 250 ms old has no
+  photograph from then on, however long the chain is. Which contacts are ignored is only tested.
 - Given a photograph's fingers, a lone one with that chance begins a tap if the photograph is at rest.
   The photograph opens exactly when that finger lifts, alone and still with its chance, having been
   down for at least 15 ms. No gesture outlasts its fingers.
@@ -73,6 +81,8 @@ make their own gestures.
 ## What's only tested
 
 - Matching contacts to fingers, finding the photograph under one, and recognizing sleeves.
+- That a thin end takes no photograph from an older finger, or from one that isn't joined to it.
+- That the order of a frame's contacts makes no difference to the events.
 - That a drag which the sensor loses and finds again isn't taken for a new tap.
 - When drags, pinches and rotations begin, and the arithmetic that keeps the picture under the fingers.
 - That the table goes idle soon after the last touch, and the loop that hands each event to the callback.
