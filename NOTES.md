@@ -9,6 +9,8 @@
 - **Should a finger count as a link in a sleeve's chain?** Any contact does, since a thread that
   landed early can't be told from a finger. So a hand beside a thin end lengthens it, and can cost
   someone else's finger its photograph in that finger's first 250 ms.
+- **What if a thread lands just where an older finger lifts?** Within 80 ms, and within reach of its
+  course, it can't be told from that finger. So it carries on the finger's gesture, even if it's joined.
 - **How long can the sensor lose a finger?** A dragging finger that's lost for 400 ms, and then
   reappears briefly without moving, can't be told from a new tap. Nor can one that keeps flickering
   for over a second after it has stopped. Longer limits would refuse more real taps.
@@ -40,8 +42,8 @@
 - Contacts within 40 mm of a sleeve's dense part are ignored, until none has touched there for 250 ms.
   Within 60 mm no finger takes hold or taps, one that's under 250 ms old loses its photograph, and a
   gesture whose finger vanishes is canceled.
-- A gesture is canceled if its finger loses the photograph to a sleeve's thin end. Being joined changes
-  nothing else: an older finger can still tap, and its drag finishes when it lifts.
+- A gesture is canceled if a sleeve's thin end leaves it too few fingers. Being joined changes nothing
+  else: an older finger can still tap, and its drag finishes when it lifts.
 - Leaving a photograph out of a frame cancels its gestures. Outlines with the same id are one photograph.
 - A gap of over 250 ms between frames, or a clock that goes backward, does what `cancel_all` does. If
   any finger was down, no tap begins for the next 250 ms, though a finger can begin a new drag.

@@ -56,7 +56,8 @@ make their own gestures.
   has no photograph until it lifts. An older finger carries on, so a drag can pass by.
 
 Cloth that's nowhere dense, or that lies beyond a gap of over 40 mm, still looks like fingers. It can
-open a photograph, or move one any distance.
+open a photograph, or move one any distance. So can a thread that lands just where an older finger
+lifts, since it's taken for that finger.
 
 [NOTES.md](NOTES.md) has the finer rules, and what can't be told apart.
 
