@@ -84,13 +84,17 @@ fn Tracking.follow_fingers(edit self, contacts: [Point], elapsed: Interval) -> L
 }
 
 fn Tracking.pass_time(edit self, elapsed: Interval) {
-  @departed.append(@fingers.filter(finger => not finger.is_down()))
-  @fingers.retain(finger => finger.is_down())
+  @set_aside_lifted()
   for edit finger in @departed { finger.miss(elapsed) }
   @departed.retain(finger => not finger.is_long_gone())
 
   @doubt_ms = if @was_cut_off { wary_ms } else { max(@doubt_ms - elapsed, 0) }
   @was_cut_off = false
+}
+
+fn Tracking.set_aside_lifted(edit self) {
+  @departed.append(@fingers.filter(finger => not finger.is_down()))
+  @fingers.retain(finger => finger.is_down())
 }
 
 fn Tracking.doubt_about(self, contact: Point) -> Doubt {
@@ -124,9 +128,11 @@ pub fn Tracking.fingers_on(self, photo: PhotoId) -> List<Finger> {
   @fingers.filter(finger => finger.photo == photo)
 }
 
-// Forgets the fingers, when they can't be followed any further.
+// Forgets the fingers that are down, when they can't be followed any further. One that has just
+// lifted is remembered as usual, since the sensor may only have lost it.
 pub fn Tracking.cut_off(edit self) {
-  if @fingers.any(finger => finger.is_down()) { @was_cut_off = true }
+  @set_aside_lifted()
+  if not @fingers.is_empty() { @was_cut_off = true }
   @fingers.clear()
 }
 

@@ -119,6 +119,15 @@ test "a drag that's cut off doesn't open anything, wherever the finger has got t
   expect visit.opened().is_empty()
 }
 
+test "a drag that's lost just before the table is cut off doesn't open where it's found" {
+  var visit = Visit {}
+  visit.slide(mm(250, 100), mm(490, 100))
+  visit.hold([], each(0..8))
+  if each(true, false) { visit.cancel_all() } else { visit.time_ms += 235 }
+  visit.tap(490, 100)
+  expect visit.opened().is_empty()
+}
+
 test "a photograph can be tapped 400 ms after its drag" {
   var visit = Visit {}
   visit.slide(mm(100, 100), mm(180, 100))
