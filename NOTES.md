@@ -32,7 +32,8 @@
 - A second finger on a photograph cancels its tap, and a finger resting on one keeps it from being tapped.
 - A photograph can't be tapped for 250 ms after a drag, a pinch or a rotation of it has ended.
 - A contact can't tap if it lands within 50 mm of the course of a finger that dragged or rested, and
-  that was seen in the last 400 ms. It passes that on to the next contact there, for up to a second.
+  that was seen in the last 400 ms. It passes that on to the next contact on the same course, for up to
+  a second.
 - A drag, a pinch or a rotation doesn't begin while a finger on the photograph is under 48 ms old.
 - The finger that's left after a pinch or a rotation has to slide 6 mm to begin a drag.
 - Fingers that are under 15 mm apart don't scale or turn the picture. Any other limit on a

@@ -107,6 +107,10 @@ pub fn Finger.has_tapped(self) -> Bool {
   @presence is :lifted and @may_tap() and @held_ms >= min_tap_ms
 }
 
+// Takes over the course of a lost finger that this one may be. If it's lost again before its own
+// speed is known, it's then still looked for in the right place.
+pub fn Finger.take_course_of(edit self, lost: Finger) { @velocity = lost.velocity }
+
 // Parts the finger from a photograph that has left the table.
 pub fn Finger.let_go(edit self) { @photo = none }
 

@@ -52,7 +52,7 @@ pub fn Tracking.advance(edit self, contacts: [Point], photos: [Photo], elapsed: 
   for contact in landings {
     is_thread = @sleeves.is_near(contact) or survey.joined.has(contact)
     photo = if is_thread { none } else { top_photo_at(photos, contact) }
-    @fingers.push(Finger(contact, photo, @doubt_about(contact)))
+    @fingers.push(@new_finger(contact, photo))
   }
 }
 
@@ -97,11 +97,19 @@ fn Tracking.set_aside_lifted(edit self) {
   @fingers.retain(finger => finger.is_down())
 }
 
-fn Tracking.doubt_about(self, contact: Point) -> Doubt {
-  var doubt: Doubt = @doubt_ms
-  for finger in @fingers { doubt = max(doubt, finger.doubt_cast_on(contact)) }
-  for finger in @departed { doubt = max(doubt, finger.doubt_cast_on(contact)) }
-  doubt
+// A new contact carries on from the lost finger that casts the most doubt on it, if any does.
+fn Tracking.new_finger(self, contact: Point, photo: PhotoId?) -> Finger {
+  var doubt: Doubt = 0, lost: Finger? = none
+  for group in [@fingers[..], @departed[..]] {
+    for other in group {
+      cast = other.doubt_cast_on(contact)
+      if cast > doubt { (doubt, lost) = (cast, other) }
+    }
+  }
+
+  var finger = Finger(contact, photo, max(doubt, @doubt_ms))
+  if lost is some(found) { finger.take_course_of(found) }
+  finger
 }
 
 pub fn Tracking.is_idle(self) -> Bool {

@@ -148,6 +148,16 @@ test "a drag that's lost several times as it comes to rest doesn't open the phot
   expect visit.opened().is_empty()
 }
 
+test "a quick drag that's only glimpsed between two losses doesn't open where it stops" {
+  var visit = Visit {}
+  for x in 20..=180 by 16 { visit.frame([mm(x, 100)]) }
+  visit.hold([], 11)
+  visit.frame([mm(372, 100)])
+  visit.hold([], 14)
+  visit.tap(520, 100)
+  expect visit.opened().is_empty()
+}
+
 test "a child who keeps tapping after a drag gets in after a second" {
   var visit = Visit {}
   visit.slide(mm(100, 100), mm(180, 100))

@@ -7,10 +7,12 @@
 enum { MM = gestures_units_per_mm };
 
 static unsigned current_seed;
+static int current_frame_ms;
 static uint64_t random_state;
 
 void fail(const char *file, int line, const char *condition) {
-  fprintf(stderr, "%s:%d: with seed %u, this is false: %s\n", file, line, current_seed, condition);
+  fprintf(stderr, "%s:%d: with seed %u at %d ms a frame, this is false: %s\n", file, line, current_seed,
+          current_frame_ms, condition);
   exit(1);
 }
 
@@ -25,11 +27,15 @@ double uniform(double low, double high) {
 bool chance(double probability) { return uniform(0, 1) < probability; }
 Place direction(void) { return cexp(I * uniform(0, 2 * M_PI)); }
 
-void rig_start(Rig *rig, unsigned seed) {
+void rig_start(Rig *rig, unsigned seed, int frame_ms) {
   random_state = current_seed = seed;
-  *rig = (Rig){.now_ms = UINT32_MAX - (uint32_t)uniform(0, 3000)};  // The clock soon wraps around.
+  current_frame_ms = frame_ms;
+  *rig = (Rig){.frame_ms = frame_ms};
+  rig->now_ms = UINT32_MAX - (uint32_t)uniform(0, 3000);  // The clock soon wraps around.
   gestures_Table_new(&rig->table);
 }
+
+int rig_frames_in(const Rig *rig, double ms) { return (int)(ms / rig->frame_ms); }
 
 Picture *rig_add_picture(Rig *rig, Place center) {
   CHECK(rig->picture_count < MAX_PICTURES);
@@ -106,7 +112,7 @@ static void deliver(Rig *rig, Place *touches, int count) {
 void rig_frame(Rig *rig) {
   int count = rig->touch_count;
   rig->touch_count = 0;
-  rig->now_ms += FRAME_MS;
+  rig->now_ms += rig->frame_ms;
 
   for (int i = count - 1; i > 0; i--) {
     int other = (int)uniform(0, i + 1);
@@ -118,7 +124,7 @@ void rig_frame(Rig *rig) {
   // There are at least two good frames between faults.
   if (++rig->frames_since_fault > 2 && chance(0.2)) {
     rig->frames_since_fault = 0;
-    if (chance(0.5)) rig->frames_to_drop = (int)uniform(1, 4);
+    if (chance(0.5)) rig->frames_to_drop = (int)uniform(1, rig_frames_in(rig, 48) + 1);
     else if (count > 0) count--;
   }
   if (rig->frames_to_drop > 0) {
@@ -134,7 +140,7 @@ void rig_cancel_all(Rig *rig) { gestures_Table_cancel_all(&rig->table, on_event,
 
 void rig_finish(Rig *rig) {
   for (int frame = 0; !gestures_Table_is_idle(&rig->table); frame++) {
-    CHECK(frame * FRAME_MS < 500);
+    CHECK(frame * rig->frame_ms < 500);
     rig_frame(rig);
   }
   for (int id = 0; id < rig->picture_count; id++)

@@ -9,7 +9,7 @@
 // A position in millimeters. Multiplying two of them scales and turns.
 typedef double complex Place;
 
-enum { FRAME_MS = 16, MAX_PICTURES = 8, MAX_TOUCHES = 400, KINDS = 4, PHASES = 4 };
+enum { MAX_PICTURES = 8, MAX_TOUCHES = 400, KINDS = 4, PHASES = 4 };
 
 typedef struct {
   Place center;
@@ -22,6 +22,7 @@ typedef struct {
 
 typedef struct {
   gestures_Table table;
+  int frame_ms;
   uint32_t now_ms;
   Picture pictures[MAX_PICTURES];  // Each is 300 by 240 mm, and the last is on top.
   int picture_count;
@@ -34,8 +35,9 @@ typedef struct {
 #define CHECK(condition) ((condition) ? (void)0 : fail(__FILE__, __LINE__, #condition))
 void fail(const char *file, int line, const char *condition);
 
-// The same seed always gives the same visit.
-void rig_start(Rig *rig, unsigned seed);
+// The same seed and frame time always give the same visit.
+void rig_start(Rig *rig, unsigned seed, int frame_ms);
+int rig_frames_in(const Rig *rig, double ms);
 double uniform(double low, double high);
 bool chance(double probability);
 Place direction(void);
@@ -44,7 +46,7 @@ Picture *rig_add_picture(Rig *rig, Place center);
 void rig_touch(Rig *rig, Place place);
 
 // Lets a frame's time pass. The sensor adds up to 1 mm of jitter on each axis and shuffles the
-// contacts. Now and then it misses one of them, or drops up to three frames in a row.
+// contacts. Now and then it misses one of them, or drops up to 48 ms of frames in a row.
 void rig_frame(Rig *rig);
 void rig_cancel_all(Rig *rig);
 

@@ -22,7 +22,7 @@ static void wander(Finger *finger, double restlessness) {
 static void upset(Rig *rig) {
   if (chance(0.01)) rig->pictures[(int)uniform(0, rig->picture_count)].is_hidden ^= true;
   if (chance(0.01)) rig->now_ms += (uint32_t)uniform(0, 400);
-  if (chance(0.01)) rig->now_ms -= FRAME_MS * (int)uniform(1, 3);
+  if (chance(0.01)) rig->now_ms -= rig->frame_ms * (int)uniform(1, 3);
   if (chance(0.003)) rig_cancel_all(rig);
   if (chance(0.01)) {
     Place center = uniform(0, 400) * direction();
@@ -34,7 +34,7 @@ int main(void) {
   long totals[KINDS][PHASES] = {{0}};
   for (unsigned seed = 0; seed < VISITS; seed++) {
     Rig rig;
-    rig_start(&rig, seed);
+    rig_start(&rig, seed, 16);
     for (int id = 0; id < MAX_PICTURES; id++) rig_add_picture(&rig, uniform(0, 300) * direction());
 
     Finger fingers[FINGERS] = {{0}};

@@ -6,7 +6,7 @@
 #include <time.h>
 #include "rig.h"
 
-enum { MM = gestures_units_per_mm, PHOTOS = 200, MAX_CONTACTS = 4000 };
+enum { MM = gestures_units_per_mm, FRAME_MS = 16, PHOTOS = 200, MAX_CONTACTS = 4000 };
 
 static size_t bytes_in_use, peak_bytes;
 

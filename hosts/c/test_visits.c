@@ -3,7 +3,7 @@
 #include <stdio.h>
 #include "rig.h"
 
-enum { VISITS = 2000, VISIT_FRAMES = 140, THREADS = 24 };
+enum { VISITS = 2000, VISIT_MS = 2240, THREADS = 24 };
 
 typedef enum { TAP, DRAG, THERE_AND_BACK, DRAG_INTO_PINCH, TURN, LEAN, ACTS } Act;
 
@@ -20,10 +20,10 @@ typedef struct {
 // Goes from 0 to 1, gently at both ends.
 static double ease(double t) { return t <= 0 ? 0 : t >= 1 ? 1 : t * t * (3 - 2 * t); }
 
-static Child invent_child(Picture *picture) {
+static Child invent_child(const Rig *rig, Picture *picture) {
   Child child = {.act = (Act)uniform(0, ACTS), .picture = picture, .heading = direction()};
-  child.first_frame = (int)uniform(0, 40);
-  child.frames = (int)(child.act == TAP ? uniform(10, 45) : uniform(50, 100));
+  child.first_frame = rig_frames_in(rig, uniform(0, 640));
+  child.frames = rig_frames_in(rig, child.act == TAP ? uniform(160, 720) : uniform(800, 1600));
   child.distance = uniform(60, 150);
   child.spot = uniform(0, 30) * direction();
   child.start = picture->center + child.spot;
@@ -57,8 +57,8 @@ static void play(Rig *rig, const Child *child, int frame) {
       break;
     }
     case LEAN: {
-      // It settles over five frames, flickers and creeps, and leaves as gradually as it came.
-      double pressure = 0.75 * fmin(1, fmin(frame + 1, child->frames - frame) / 5);
+      // It settles over 80 ms, flickers and creeps, and leaves as gradually as it came.
+      double pressure = 0.75 * fmin(1, fmin(frame + 1, child->frames - frame) * rig->frame_ms / 80);
       for (int i = 0; i < THREADS; i++)
         if (chance(pressure)) rig_touch(rig, child->threads[i] + t * path / 3);
       break;
@@ -95,14 +95,14 @@ static void check_outcome(const Child *child) {
 }
 
 // Eight children are each busy with a photograph at the same time.
-static void crowd(unsigned seed) {
+static void crowd(unsigned seed, int frame_ms) {
   Rig rig;
-  rig_start(&rig, seed);
+  rig_start(&rig, seed, frame_ms);
   Child children[MAX_PICTURES];
   for (int i = 0; i < MAX_PICTURES; i++)
-    children[i] = invent_child(rig_add_picture(&rig, i % 4 * 600 + I * (i / 4) * 600));
+    children[i] = invent_child(&rig, rig_add_picture(&rig, i % 4 * 600 + I * (i / 4) * 600));
 
-  for (int frame = 0; frame < VISIT_FRAMES; frame++) {
+  for (int frame = 0; frame < rig_frames_in(&rig, VISIT_MS); frame++) {
     Place before[MAX_PICTURES];
     for (int i = 0; i < MAX_PICTURES; i++) {
       before[i] = spot_now(&children[i]);
@@ -110,7 +110,7 @@ static void crowd(unsigned seed) {
     }
     rig_frame(&rig);
 
-    // The first finger covers under 5.5 mm in a frame, and the sensor loses up to 3 in a row. A
+    // The first finger covers under 5.5 mm in 16 ms, and the sensor loses up to 48 ms. A
     // picture that leapt to the middle of the two fingers would move by 30 mm to the side.
     for (int i = 0; i < MAX_PICTURES; i++) {
       if (children[i].act != DRAG_INTO_PINCH) continue;
@@ -124,15 +124,15 @@ static void crowd(unsigned seed) {
 }
 
 // Two children drag their photographs through each other, and their fingers pass 10 to 20 mm apart.
-static void crossing(unsigned seed) {
+static void crossing(unsigned seed, int frame_ms) {
   Rig rig;
-  rig_start(&rig, seed);
+  rig_start(&rig, seed, frame_ms);
   Place heading = direction(), other_heading = heading * cexp(I * uniform(0.5, 1.5) * M_PI);
   Place gap = uniform(10, 20) * I * (heading - other_heading) / cabs(heading - other_heading);
   Picture *one = rig_add_picture(&rig, -250 * heading);
   Picture *other = rig_add_picture(&rig, gap - 250 * other_heading);
 
-  int frames = (int)uniform(50, 150);
+  int frames = rig_frames_in(&rig, uniform(800, 2400));
   for (int frame = 0; frame < frames; frame++) {
     double along = 500 * ease(1.1 * frame / frames) - 250;
     rig_touch(&rig, along * heading);
@@ -147,15 +147,16 @@ static void crossing(unsigned seed) {
 }
 
 // The sensor keeps losing a drag, for up to a quarter of a second, as it passes under others.
-static void broken_drag(unsigned seed) {
+static void broken_drag(unsigned seed, int frame_ms) {
   Rig rig;
-  rig_start(&rig, seed);
+  rig_start(&rig, seed, frame_ms);
   Place heading = direction();
   for (int i = 0; i < 4; i++) rig_add_picture(&rig, 250 * i * heading);
 
-  int frames = (int)uniform(60, 200), frames_lost = 0;
+  int frames = rig_frames_in(&rig, uniform(960, 3200)), frames_lost = 0;
   for (int frame = 0; frame < frames; frame++) {
-    if (frame > 20 && frames_lost < -6 && chance(0.1)) frames_lost = (int)uniform(1, 16);
+    bool may_be_lost = frame * frame_ms > 320 && -frames_lost * frame_ms > 96;
+    if (may_be_lost && chance(frame_ms / 160.0)) frames_lost = rig_frames_in(&rig, uniform(16, 256));
     if (frames_lost-- <= 0) rig_touch(&rig, 700 * ease(1.1 * frame / frames) * heading);
     rig_frame(&rig);
   }
@@ -166,13 +167,13 @@ static void broken_drag(unsigned seed) {
 
 // A sleeve creeps with its thin end on a photograph, and in half of the visits a child drags that
 // photograph past the tip. The threads are 17 mm apart, so they stay joined if the sensor misses one.
-static void thin_end(unsigned seed) {
+static void thin_end(unsigned seed, int frame_ms) {
   Rig rig;
-  rig_start(&rig, seed);
+  rig_start(&rig, seed, frame_ms);
   Picture *picture = rig_add_picture(&rig, 0);
   Place heading = direction(), creep = uniform(0, 10) * direction();
   double gap = uniform(25, 40);
-  int threads = (int)uniform(6, 20), frames = (int)uniform(90, 150);
+  int threads = (int)uniform(6, 20), frames = rig_frames_in(&rig, uniform(1440, 2400));
   bool is_dragged = chance(0.5);
 
   for (int frame = 0; frame < frames; frame++) {
@@ -191,11 +192,14 @@ static void thin_end(unsigned seed) {
 }
 
 int main(void) {
-  for (unsigned seed = 0; seed < VISITS; seed++) {
-    crowd(seed);
-    crossing(seed);
-    broken_drag(seed);
-    thin_end(seed);
+  static const int frame_times[] = {16, 33};
+  for (size_t i = 0; i < sizeof frame_times / sizeof *frame_times; i++) {
+    for (unsigned seed = 0; seed < VISITS; seed++) {
+      crowd(seed, frame_times[i]);
+      crossing(seed, frame_times[i]);
+      broken_drag(seed, frame_times[i]);
+      thin_end(seed, frame_times[i]);
+    }
   }
   puts("visits: passed");
 }
