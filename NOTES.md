@@ -33,7 +33,8 @@
 - A photograph can't be tapped for 250 ms after a drag, a pinch or a rotation of it has ended.
 - A contact can't tap if it lands within 50 mm of the course of a finger that dragged or rested, and
   that was seen in the last 400 ms. It passes that on to the next contact on the same course, for up to
-  a second.
+  a second. One that holds nothing, and that both landed and vanished beside a sleeve or its thin
+  end, was a thread, and its course is just the spot where it vanished.
 - A drag, a pinch or a rotation doesn't begin while a finger on the photograph is under 48 ms old.
 - The finger that's left after a pinch or a rotation has to slide 6 mm to begin a drag.
 - Fingers that are under 15 mm apart don't scale or turn the picture. Any other limit on a

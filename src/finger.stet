@@ -58,7 +58,8 @@ pub type Finger {
   // In units per millisecond.
   velocity: Vector = vec2(0.0, 0.0),
   unseen_ms: Size = 0,
-  origin: Point,
+  // Where it landed.
+  pub readonly origin: Point,
   // The time from its first sighting to its last.
   held_ms: Size = 0,
   tap_chance: TapChance,
@@ -83,6 +84,8 @@ pub fn Finger.new(position: Point, photo: PhotoId?, doubt_ms: Doubt) -> Finger {
 }
 
 pub fn Finger.is_down(self) -> Bool { @presence is not :lifted | :covered }
+
+pub fn Finger.is_seen(self) -> Bool { @presence is :landed | :followed(_) }
 
 // A finger that has only just landed has no stride.
 pub fn Finger.stride(self) -> Stride? {
@@ -110,6 +113,8 @@ pub fn Finger.has_tapped(self) -> Bool {
 // Takes over the course of a lost finger that this one may be. If it's lost again before its own
 // speed is known, it's then still looked for in the right place.
 pub fn Finger.take_course_of(edit self, lost: Finger) { @velocity = lost.velocity }
+
+pub fn Finger.forget_course(edit self) { @velocity = vec2(0.0, 0.0) }
 
 // Parts the finger from a photograph that has left the table.
 pub fn Finger.let_go(edit self) { @photo = none }
@@ -167,7 +172,7 @@ pub fn Finger.meet_sleeve(edit self) {
 // Records that a contact at the finger's position is joined to a sleeve. An older finger is only
 // passing by, and one that's missing isn't that contact.
 pub fn Finger.join_sleeve(edit self) {
-  if @presence is :landed | :followed(_) and @held_ms < wary_ms { @photo = none }
+  if @is_seen() and @held_ms < wary_ms { @photo = none }
 }
 
 pub fn Finger.is_long_gone(self) -> Bool { @unseen_ms >= memory_ms }
@@ -175,7 +180,7 @@ pub fn Finger.is_long_gone(self) -> Bool { @unseen_ms >= memory_ms }
 // Returns the doubt that a new contact inherits if it could be this finger, found again after it
 // was lost in a drag or was too quick to follow. Otherwise it returns 0.
 pub fn Finger.doubt_cast_on(self, contact: Point) -> Doubt {
-  if @presence is :landed | :followed(_) { return 0 }
+  if @is_seen() { return 0 }
   if @distance_from_course(contact, 0) > F64(wary_distance) { return 0 }
   was_glimpsed = @presence is :missing and @held_ms == 0
   if was_glimpsed { max(@doubt_ms, lift_delay_ms) } else { @doubt_ms }

@@ -54,6 +54,12 @@ pub fn Sleeves.advance(edit self, contacts: [Point], elapsed: Interval) {
 pub fn Sleeves.covers(self, point: Point) -> Bool { @has_patch_within(patch_radius, point) }
 pub fn Sleeves.is_near(self, point: Point) -> Bool { @has_patch_within(fringe_radius, point) }
 
+// Returns whether a place is near a sleeve, or a step from one of the contacts that are joined to
+// it.
+pub fn Sleeves.is_beside(self, point: Point, joined: [Point]) -> Bool {
+  @is_near(point) or joined.any(link => link.is_within(max_step, point))
+}
+
 pub data Survey {
   // The contacts that aren't ignored as cloth.
   uncovered: List<Point>,

@@ -46,6 +46,7 @@ pub fn Tracking.advance(edit self, contacts: [Point], photos: [Photo], elapsed: 
     if finger.photo is some(id) and not photos.any(photo => photo.id == id) { finger.let_go() }
     if @sleeves.is_near(finger.position) { finger.meet_sleeve() }
     if survey.joined.has(finger.position) { finger.join_sleeve() }
+    if is_lost_thread(finger, @sleeves, survey.joined) { finger.forget_course() }
   }
 
   @carry_missing()
@@ -54,6 +55,15 @@ pub fn Tracking.advance(edit self, contacts: [Point], photos: [Photo], elapsed: 
     photo = if is_thread { none } else { top_photo_at(photos, contact) }
     @fingers.push(@new_finger(contact, photo))
   }
+}
+
+// A finger that holds nothing, and that both landed and vanished beside a sleeve, was a thread. Its
+// speed was only flicker, so it mustn't cast doubt on taps that lie in that direction.
+fn is_lost_thread(finger: Finger, sleeves: Sleeves, joined: [Point]) -> Bool {
+  finger.photo is none
+    and not finger.is_seen()
+    and sleeves.is_beside(finger.position, joined)
+    and sleeves.is_beside(finger.origin, joined)
 }
 
 spec fn is_kept_off(finger: Finger, joined: [Point]) -> Bool {

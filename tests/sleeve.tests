@@ -50,6 +50,28 @@ test "a stray thread beside a sleeve opens nothing" {
   expect visit.events.is_empty()
 }
 
+test "threads that flicker as a sleeve settles don't cost a tap far away" {
+  var visit = Visit {}
+
+  // They look like one finger that's heading for photograph 2.
+  for x in [100, 124, 148] { visit.frame([mm(x, 112)]) }
+  for frame in 0..15 { visit.frame(sleeve(100, 100, frame)) }
+  for frame in 0..5 { visit.frame(sleeve(100, 100, frame) + [mm(420, 112)]) }
+  visit.lift()
+  expect visit.opened() == [2]
+}
+
+test "a young drag that's lost beside a sleeve doesn't open where it's found" {
+  var visit = Visit {}
+  for frame in 0..10 {
+    visit.frame(sleeve(200, 150, frame) + [mm(56 + 16 * frame, 100)])
+  }
+
+  for frame in 0..15 { visit.frame(sleeve(200, 150, frame)) }
+  visit.tap(420, 100)
+  expect visit.opened().is_empty()
+}
+
 test "a photograph can be tapped and dragged while a sleeve lies on its far side" {
   var visit = Visit {}
   for frame in 0..5 { visit.frame(sleeve(10, 260, frame) + [mm(100, 100)]) }

@@ -159,6 +159,16 @@ test "a thread that has just lifted doesn't cost a tap beyond it" {
   expect visit.story() == "1 tap began, 1 tap finished"
 }
 
+test "a thread that flickers along the thin end doesn't cost a tap far beyond it" {
+  var visit = new_visit()
+  rest = cuff() + row([55, 80]) + row([70, 100, 130], 30)
+  for x in [105, 129, 153] { visit.frame(rest + [mm(x, 0)]) }
+  visit.hold(rest, 10)
+  visit.hold(rest + [mm(330, 0)], 6)
+  visit.leave()
+  expect visit.story() == "1 tap began, 1 tap finished"
+}
+
 // Two of the cuff's contacts are 4 mm apart, and a thread that follows is within 40 mm of only one.
 fn lean_and_leave_threads(close_pair: [Int]) -> Text {
   var visit = new_visit()

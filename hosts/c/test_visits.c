@@ -3,7 +3,7 @@
 #include <stdio.h>
 #include "rig.h"
 
-enum { VISITS = 2000, VISIT_MS = 2240, THREADS = 24 };
+enum { VISIT_MS = 2240, THREADS = 24 };
 
 typedef enum { TAP, DRAG, THERE_AND_BACK, DRAG_INTO_PINCH, TURN, LEAN, ACTS } Act;
 
@@ -191,15 +191,19 @@ static void thin_end(unsigned seed, int frame_ms) {
   CHECK(is_dragged ? cabs(picture->center - 200 * I * heading) < 25 : picture->center == 0);
 }
 
-int main(void) {
-  static const int frame_times[] = {16, 33};
-  for (size_t i = 0; i < sizeof frame_times / sizeof *frame_times; i++) {
-    for (unsigned seed = 0; seed < VISITS; seed++) {
-      crowd(seed, frame_times[i]);
-      crossing(seed, frame_times[i]);
-      broken_drag(seed, frame_times[i]);
-      thin_end(seed, frame_times[i]);
-    }
+static void replay(unsigned visits, int frame_ms) {
+  for (unsigned seed = 0; seed < visits; seed++) {
+    crowd(seed, frame_ms);
+    crossing(seed, frame_ms);
+    broken_drag(seed, frame_ms);
+    thin_end(seed, frame_ms);
   }
+}
+
+int main(void) {
+  replay(2000, 33);
+  replay(2000, 16);
+  replay(1000, 8);
+  replay(500, 4);
   puts("visits: passed");
 }
