@@ -22,5 +22,8 @@ dist/test_chaos
 compile test_visits hosts/c/test_visits.c hosts/c/rig.c
 dist/test_visits
 
+compile test_sharing hosts/c/test_sharing.c hosts/c/rig.c
+dist/test_sharing
+
 compile test_load hosts/c/test_load.c hosts/c/rig.c
 dist/test_load

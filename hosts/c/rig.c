@@ -26,6 +26,13 @@ double uniform(double low, double high) {
 
 bool chance(double probability) { return uniform(0, 1) < probability; }
 Place direction(void) { return cexp(I * uniform(0, 2 * M_PI)); }
+double ease(double t) { return t <= 0 ? 0 : t >= 1 ? 1 : t * t * (3 - 2 * t); }
+
+void replay_at_each_rate(void (*visit)(unsigned seed, int frame_ms)) {
+  static const struct { int frame_ms; unsigned visits; } rates[] = {{33, 2000}, {16, 2000}, {8, 1000}, {4, 500}};
+  for (size_t i = 0; i < sizeof rates / sizeof *rates; i++)
+    for (unsigned seed = 0; seed < rates[i].visits; seed++) visit(seed, rates[i].frame_ms);
+}
 
 void rig_start(Rig *rig, unsigned seed, int frame_ms) {
   random_state = current_seed = seed;
@@ -39,9 +46,17 @@ int rig_frames_in(const Rig *rig, double ms) { return (int)(ms / rig->frame_ms);
 
 Picture *rig_add_picture(Rig *rig, Place center) {
   CHECK(rig->picture_count < MAX_PICTURES);
+  rig->stack[rig->picture_count] = rig->picture_count;
   Picture *picture = &rig->pictures[rig->picture_count++];
   *picture = (Picture){.center = center, .pose = 1};
   return picture;
+}
+
+void rig_raise(Rig *rig, int id) {
+  int kept = 0;
+  for (int level = 0; level < rig->picture_count; level++)
+    if (rig->stack[level] != id) rig->stack[kept++] = rig->stack[level];
+  rig->stack[kept] = id;
 }
 
 void rig_touch(Rig *rig, Place place) {
@@ -87,18 +102,19 @@ static gestures_Point point_at(Place place) {
   return (gestures_Point){lround(creal(place) * MM), lround(cimag(place) * MM)};
 }
 
-static void deliver(Rig *rig, Place *touches, int count) {
+static void deliver(Rig *rig, Place *touches, int count, double jitter) {
   gestures_Point contacts[MAX_TOUCHES];
   for (int i = 0; i < count; i++) {
     double dx = uniform(-1, 1), dy = uniform(-1, 1);
-    contacts[i] = point_at(touches[i] + dx + I * dy);
+    contacts[i] = point_at(touches[i] + jitter * (dx + I * dy));
   }
 
   static const Place corners[] = {-150 - 120 * I, 150 - 120 * I, 150 + 120 * I, -150 + 120 * I};
   gestures_Point outlines[MAX_PICTURES][4];
   gestures_Photo photos[MAX_PICTURES];
   size_t shown = 0;
-  for (int id = 0; id < rig->picture_count; id++) {
+  for (int level = 0; level < rig->picture_count; level++) {
+    int id = rig->stack[level];
     const Picture *picture = &rig->pictures[id];
     if (picture->is_hidden) continue;
     for (int i = 0; i < 4; i++) outlines[id][i] = point_at(picture->center + picture->pose * corners[i]);
@@ -133,7 +149,13 @@ void rig_frame(Rig *rig) {
     return;
   }
 
-  deliver(rig, rig->touches, count);
+  deliver(rig, rig->touches, count, 1);
+}
+
+void rig_exact_frame(Rig *rig) {
+  rig->now_ms += rig->frame_ms;
+  deliver(rig, rig->touches, rig->touch_count, 0);
+  rig->touch_count = 0;
 }
 
 void rig_cancel_all(Rig *rig) { gestures_Table_cancel_all(&rig->table, on_event, rig); }

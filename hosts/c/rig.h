@@ -24,7 +24,8 @@ typedef struct {
   gestures_Table table;
   int frame_ms;
   uint32_t now_ms;
-  Picture pictures[MAX_PICTURES];  // Each is 300 by 240 mm, and the last is on top.
+  Picture pictures[MAX_PICTURES];  // Each is 300 by 240 mm.
+  int stack[MAX_PICTURES];         // Their ids, from the bottom up.
   int picture_count;
   Place touches[MAX_TOUCHES];  // What's really on the table in the coming frame.
   int touch_count;
@@ -42,12 +43,22 @@ double uniform(double low, double high);
 bool chance(double probability);
 Place direction(void);
 
+// Goes from 0 to 1, gently at both ends.
+double ease(double t);
+
+// Runs a visit with many seeds, at 30, 60, 125 and 250 frames a second.
+void replay_at_each_rate(void (*visit)(unsigned seed, int frame_ms));
+
+// Both of these put the picture on top.
 Picture *rig_add_picture(Rig *rig, Place center);
+void rig_raise(Rig *rig, int id);
+
 void rig_touch(Rig *rig, Place place);
 
 // Lets a frame's time pass. The sensor adds up to 1 mm of jitter on each axis and shuffles the
 // contacts. Now and then it misses one of them, or drops up to 48 ms of frames in a row.
 void rig_frame(Rig *rig);
+void rig_exact_frame(Rig *rig);  // The sensor makes no mistakes in this one.
 void rig_cancel_all(Rig *rig);
 
 // Sends empty frames until the table is idle, checks that nothing is left under way, and frees it.

@@ -2,7 +2,7 @@
 #include <stdio.h>
 #include "rig.h"
 
-enum { VISITS = 1000, FRAMES = 300, FINGERS = 24 };
+enum { VISITS = 1000, VISITS_AT_ODD_RATES = 400, FRAMES = 300, FINGERS = 24 };
 
 typedef struct {
   Place place, velocity;
@@ -23,6 +23,7 @@ static void upset(Rig *rig) {
   if (chance(0.01)) rig->pictures[(int)uniform(0, rig->picture_count)].is_hidden ^= true;
   if (chance(0.01)) rig->now_ms += (uint32_t)uniform(0, 400);
   if (chance(0.01)) rig->now_ms -= rig->frame_ms * (int)uniform(1, 3);
+  if (chance(0.02)) rig_raise(rig, (int)uniform(0, rig->picture_count));
   if (chance(0.003)) rig_cancel_all(rig);
   if (chance(0.01)) {
     Place center = uniform(0, 400) * direction();
@@ -32,9 +33,9 @@ static void upset(Rig *rig) {
 
 int main(void) {
   long totals[KINDS][PHASES] = {{0}};
-  for (unsigned seed = 0; seed < VISITS; seed++) {
+  for (unsigned seed = 0; seed < VISITS + VISITS_AT_ODD_RATES; seed++) {
     Rig rig;
-    rig_start(&rig, seed, 16);
+    rig_start(&rig, seed, seed < VISITS ? 16 : 1 + seed % 40);
     for (int id = 0; id < MAX_PICTURES; id++) rig_add_picture(&rig, uniform(0, 300) * direction());
 
     Finger fingers[FINGERS] = {{0}};

@@ -17,9 +17,6 @@ typedef struct {
   Place spot;              // What the first finger landed on, relative to the picture.
 } Child;
 
-// Goes from 0 to 1, gently at both ends.
-static double ease(double t) { return t <= 0 ? 0 : t >= 1 ? 1 : t * t * (3 - 2 * t); }
-
 static Child invent_child(const Rig *rig, Picture *picture) {
   Child child = {.act = (Act)uniform(0, ACTS), .picture = picture, .heading = direction()};
   child.first_frame = rig_frames_in(rig, uniform(0, 640));
@@ -191,19 +188,14 @@ static void thin_end(unsigned seed, int frame_ms) {
   CHECK(is_dragged ? cabs(picture->center - 200 * I * heading) < 25 : picture->center == 0);
 }
 
-static void replay(unsigned visits, int frame_ms) {
-  for (unsigned seed = 0; seed < visits; seed++) {
-    crowd(seed, frame_ms);
-    crossing(seed, frame_ms);
-    broken_drag(seed, frame_ms);
-    thin_end(seed, frame_ms);
-  }
+static void visit(unsigned seed, int frame_ms) {
+  crowd(seed, frame_ms);
+  crossing(seed, frame_ms);
+  broken_drag(seed, frame_ms);
+  thin_end(seed, frame_ms);
 }
 
 int main(void) {
-  replay(2000, 33);
-  replay(2000, 16);
-  replay(1000, 8);
-  replay(500, 4);
+  replay_at_each_rate(visit);
   puts("visits: passed");
 }
