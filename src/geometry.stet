@@ -24,6 +24,11 @@ pub fn Point.is_within(self, distance: i32, other: Point) -> Bool {
   dx * dx + dy * dy <= i128(distance) * distance
 }
 
+// The distance test that claims use. It shares no code or constant with what they judge.
+pub spec fn is_within_mm(mm: Int, from: Point, to: Point) -> Bool {
+  (to.x - from.x) * (to.x - from.x) + (to.y - from.y) * (to.y - from.y) <= mm * mm * 100
+}
+
 // Returns the points in an order that depends only on where they are. It crosses the table several
 // times, so that a search for any point near a place ends sooner than it would from left to right.
 pub fn in_fixed_order(points: [Point]) -> List<Point> {

@@ -1,7 +1,7 @@
 // Tells cloth from fingers. A contact has no size, so cloth is known by how densely its points lie.
 
 import ./finger { Interval }
-import ./geometry { Point, units_per_mm }
+import ./geometry { Point, is_within_mm, units_per_mm }
 
 // One hand can't put this many fingertips within this distance of one of them.
 const crowd_size = 6
@@ -32,8 +32,50 @@ pub fn Sleeves.new() -> Sleeves { Sleeves {} }
 
 pub fn Sleeves.is_empty(self) -> Bool { @patches.is_empty() }
 
+pub spec fn Sleeves.lies_within_mm(self, mm: Int, point: Point) -> Bool {
+  any patch in @patches { is_within_mm(mm, patch.center, point) }
+}
+
+spec fn is_dense(contact: Point, contacts: [Point]) -> Bool {
+  contacts.count(other => is_within_mm(30, other, contact)) >= 6
+}
+
+// A patch lasts until no contact has been within 40 mm of it for 250 ms.
+spec fn life_left(patch: Patch, contacts: [Point], elapsed: Int) -> Int {
+  is_touched = any contact in contacts { is_within_mm(40, contact, patch.center) }
+  if is_touched { 250 } else { patch.remaining_ms - elapsed }
+}
+
+spec fn is_same_patch(before: Patch, after: Patch, contacts: [Point], elapsed: Int) -> Bool {
+  after.center == before.center and after.remaining_ms == life_left(before, contacts, elapsed)
+}
+
+// Every dense contact has a patch within 5 mm, and every patch is a dense contact of this frame or
+// an earlier patch that still has time left. None of those is lost.
+pub spec fn Sleeves.follows(self, before: Sleeves, contacts: [Point], elapsed: Int) -> Bool {
+  every contact in contacts {
+    if is_dense(contact, contacts) { @lies_within_mm(5, contact) }
+  }
+    and every patch in @patches {
+      is_new = patch.remaining_ms == 250
+        and contacts.has(patch.center)
+        and is_dense(patch.center, contacts)
+      is_kept = any earlier in before.patches { is_same_patch(earlier, patch, contacts, elapsed) }
+      patch.remaining_ms > 0 and (is_new or is_kept)
+    }
+    and every earlier in before.patches {
+      life_left(earlier, contacts, elapsed) <= 0
+        or any patch in @patches { is_same_patch(earlier, patch, contacts, elapsed) }
+    }
+}
+
 // Brings the patches up to date with a frame.
 pub fn Sleeves.advance(edit self, contacts: [Point], elapsed: Interval) {
+  claim @follows(old self, contacts, elapsed)
+
+  // However a hand is held, it doesn't make any of the table stop working.
+  claim if (old self).is_empty() and contacts.size <= 5 { @is_empty() }
+
   for edit patch in @patches {
     is_touched = contacts.any(contact => contact.is_within(patch_radius, patch.center))
     patch.remaining_ms = if is_touched {
@@ -51,8 +93,17 @@ pub fn Sleeves.advance(edit self, contacts: [Point], elapsed: Interval) {
   }
 }
 
-pub fn Sleeves.covers(self, point: Point) -> Bool { @has_patch_within(patch_radius, point) }
-pub fn Sleeves.is_near(self, point: Point) -> Bool { @has_patch_within(fringe_radius, point) }
+pub fn Sleeves.covers(self, point: Point) -> Bool {
+  claim result == @lies_within_mm(40, point)
+
+  @has_patch_within(patch_radius, point)
+}
+
+pub fn Sleeves.is_near(self, point: Point) -> Bool {
+  claim result == @lies_within_mm(60, point)
+
+  @has_patch_within(fringe_radius, point)
+}
 
 // Returns whether a place is near a sleeve, or a step from one of the contacts that are joined to
 // it.
@@ -149,5 +200,7 @@ fn Sleeves.has_patch_within(self, distance: i32, point: Point) -> Bool {
 }
 
 fn is_crowded(contact: Point, contacts: [Point]) -> Bool {
+  claim result == is_dense(contact, contacts)
+
   contacts.count(other => other.is_within(crowd_radius, contact)) >= crowd_size
 }

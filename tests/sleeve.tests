@@ -111,3 +111,61 @@ test "the place where a sleeve lay works again a quarter of a second later" {
   visit.tap(112, 112)
   expect visit.opened() == [1]
 }
+
+// Six contacts, which are all within 30 mm of the one at (100, 100) and of no other.
+fn sparsest_sleeve() -> List<Point> {
+  [mm(100, 100), mm(100, 70), mm(100, 130), mm(70, 100), mm(76, 82), mm(76, 118)]
+}
+
+fn right_of_its_middle(tenths: Int) -> Point { Point { x: i32(1000 + tenths), y: 1000 } }
+
+test "a tap 60 mm from a sleeve's dense part is refused, and one just beyond opens" {
+  tenths = each(600, 601)
+  var visit = Visit {}
+  visit.hold(sparsest_sleeve(), 20)
+  visit.hold(sparsest_sleeve() + [right_of_its_middle(tenths)], 5)
+  visit.hold(sparsest_sleeve(), 5)
+  expect visit.story() == if tenths == 600 { "" } else { "1 tap began, 1 tap finished" }
+}
+
+test "a drag goes on to within 40 mm of a sleeve's dense part" {
+  tenths = each(400, 401)
+  var visit = Visit {}
+  for left in reverse 0..30 {
+    visit.frame(sparsest_sleeve() + [right_of_its_middle(tenths + 40 * left)])
+  }
+
+  visit.hold(sparsest_sleeve() + [right_of_its_middle(tenths)], 10)
+  expect visit.story().ends_with(if tenths == 400 { "drag canceled" } else { "drag began" })
+}
+
+test "a drag that lifts within 60 mm of a sleeve is canceled, and one just beyond finishes" {
+  tenths = each(600, 601)
+  var visit = Visit {}
+  for left in reverse 0..30 {
+    visit.frame(sparsest_sleeve() + [right_of_its_middle(tenths + 40 * left)])
+  }
+
+  visit.hold(sparsest_sleeve(), 5)
+  expect visit.story().ends_with(if tenths == 600 { "drag canceled" } else { "drag finished" })
+}
+
+test "six fingers that aren't all within 30 mm of one of them can drag" {
+  var hands = sparsest_sleeve(), visit = Visit {}
+  hands[1].y -= 1
+  for step in 0..20 {
+    visit.frame(hands.map(point => Point { ..point, x: point.x + i32(40 * step) }))
+  }
+
+  visit.lift()
+  expect visit.story() == "1 drag began, 1 drag finished"
+}
+
+test "the place where a sleeve lay is refused for 250 ms, and no longer" {
+  ms = each(u32(249), 250)
+  var visit = Visit {}
+  visit.hold(sparsest_sleeve(), 20)
+  visit.frame([], ms)
+  visit.tap(100, 100)
+  expect visit.opened().size == if ms == 250 { 1 } else { 0 }
+}
