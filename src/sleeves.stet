@@ -1,5 +1,7 @@
 // Tells cloth from fingers. A contact has no size, so cloth is known by how densely its points lie.
 
+part proofs/sleeves
+
 import ./finger { Interval }
 import ./geometry { Point, is_within_mm, units_per_mm }
 
@@ -119,8 +121,9 @@ pub data Survey {
 }
 
 pub fn Sleeves.survey(self, contacts: [Point]) -> Survey {
-  claim every chain: [Point] {
-    if @is_chain(chain, contacts) { chain.all(link => result.joined.has(link)) }
+  claim every point: Point { result.joined.has(point) == @is_joined(point, contacts) }
+  claim every point: Point {
+    result.uncovered.has(point) == (contacts.has(point) and not @lies_within_mm(40, point))
   }
 
   var cloth = List<Point>(), uncovered = List<Point>()
@@ -128,6 +131,9 @@ pub fn Sleeves.survey(self, contacts: [Point]) -> Survey {
     invariant every done in contacts[..at] {
       if @covers(done) { cloth.has(done) } else { uncovered.has(done) }
     }
+
+    invariant every point in cloth { contacts.has(point) and @covers(point) }
+    invariant every point in uncovered { contacts.has(point) and not @covers(point) }
 
     if @covers(contact) { cloth.push(contact) } else { uncovered.push(contact) }
   }
@@ -137,6 +143,10 @@ pub fn Sleeves.survey(self, contacts: [Point]) -> Survey {
     if @is_chain(chain, contacts) { chain.all(link => joined.has(link)) }
   } by {
     holds_whole_chain(self, chain, contacts, joined)
+  }
+
+  prove every at in 0..joined.size { @is_joined(joined[at], contacts) } by {
+    has_chain(self, contacts, joined, at)
   }
 
   Survey { uncovered, joined }
@@ -149,9 +159,14 @@ fn reach(starts: [Point], others: [Point]) -> List<Point> {
     if is_step(link, other) { result.has(other) }
   }
 
+  claim every link in result { starts.has(link) or others.has(link) }
+  claim every at in 0..result.size { starts.has(result[at]) or follows_a_link(result, at) }
+
   var reached = copy starts, rest = copy others, done = 0
   while done < reached.size {
     invariant every other in others { reached.has(other) or rest.has(other) }
+    invariant every other in rest { others.has(other) }
+    invariant every at in 0..reached.size { starts.has(reached[at]) or follows_a_link(reached, at) }
 
     // Every step from the links that are done has been taken.
     invariant every link in reached[..done], other in rest { not is_step(link, other) }
@@ -174,25 +189,14 @@ pub spec fn Sleeves.is_chain(self, chain: [Point], contacts: [Point]) -> Bool {
     and every at in 1..chain.size { is_step(chain[at - 1], chain[at]) }
 }
 
-spec fn is_step(from: Point, to: Point) -> Bool {
-  (to.x - from.x) * (to.x - from.x) + (to.y - from.y) * (to.y - from.y) <= 400 * 400
+pub spec fn Sleeves.is_joined(self, point: Point, contacts: [Point]) -> Bool {
+  any chain: [Point] { @is_chain(chain, contacts) and chain.has(point) }
 }
 
-// A list that has the cloth, and every contact that's a step from one of its own, has every chain.
-proof fn holds_whole_chain(sleeves: Sleeves, chain: [Point], contacts: [Point], joined: [Point]) {
-  require every contact in contacts {
-    if sleeves.covers(contact) { joined.has(contact) }
-  }
+spec fn is_step(from: Point, to: Point) -> Bool { is_within_mm(40, from, to) }
 
-  require every link in joined, contact in contacts {
-    if is_step(link, contact) { joined.has(contact) }
-  }
-
-  claim if sleeves.is_chain(chain, contacts) { chain.all(link => joined.has(link)) }
-
-  if chain.size > 1 {
-    holds_whole_chain(sleeves, chain[..chain.size - 1], contacts, joined)
-  }
+spec fn follows_a_link(links: [Point], at: Int) -> Bool {
+  0 <= at < links.size and any earlier in 0..at { is_step(links[earlier], links[at]) }
 }
 
 fn Sleeves.has_patch_within(self, distance: i32, point: Point) -> Bool {
