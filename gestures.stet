@@ -44,6 +44,11 @@ spec fn accounts_for(events: [Event], before: Table, after: Table) -> Bool {
   }
 }
 
+// The time from the last frame, which counts as at least 1 ms. The clock wraps around.
+spec fn Table.ms_until(self, time_ms: u32) -> Int {
+  max((Int(time_ms) - @last_frame_ms).floor_mod(1 << 32), 1)
+}
+
 export fn Table.new() -> Table {
   claim result.has_no_gestures()
 
@@ -80,7 +85,16 @@ export fn Table.is_idle(self) -> Bool {
 }
 
 fn Table.advance(edit self, time_ms: u32, contacts: [Point], photos: [Photo]) -> List<Event> {
+  spec ms = (old self).ms_until(time_ms)
+
   claim accounts_for(result, old self, self)
+
+  // The fingers carry on from the last frame, unless there has been an outage.
+  claim if ms <= 250 {
+    @tracking.follows(old @tracking, in_fixed_order(contacts), photos, ms)
+  }
+
+  claim if ms > 250 { @tracking.fingers.all(finger => finger.has_just_landed()) }
 
   // A clock that goes backward looks like a very long gap.
   gap = time_ms -% @last_frame_ms
@@ -106,6 +120,7 @@ fn Table.cut_off(edit self) -> List<Event> {
 fn Table.advance_grips(edit self, elapsed: Interval) -> List<Event> {
   claim accounts_for(result, old self, self)
   claim if @tracking.fingers.is_empty() { @has_no_gestures() }
+  claim identical(@tracking, old @tracking) and @last_frame_ms == old @last_frame_ms
 
   for each_finger in @tracking.fingers {
     if each_finger.photo is some(photo) and not @grips.has(photo) { @grips[photo] = Grip.new() }

@@ -1,7 +1,7 @@
 // What's known about one finger, from the frame in which it lands until it's gone.
 
 import vectors { vec2 }
-import ./geometry { PhotoId, Point, Vector, distance_to_path, units_per_mm }
+import ./geometry { PhotoId, Point, Vector, distance_to_path, is_within_mm, units_per_mm }
 import ./motion { Motion, Movement, Stride, measure }
 
 // A longer silence from the sensor is an outage, across which no finger can be followed.
@@ -57,15 +57,18 @@ pub type Finger {
   anchor: Vector,
   // In units per millisecond.
   velocity: Vector = vec2(0.0, 0.0),
-  unseen_ms: Size = 0,
+  pub readonly unseen_ms: Size = 0,
   // Where it landed.
   pub readonly origin: Point,
   // The time from its first sighting to its last.
-  held_ms: Size = 0,
+  pub readonly held_ms: Size = 0,
   tap_chance: TapChance,
   // How much longer a contact that takes its place is doubtful.
   doubt_ms: Doubt,
 }
+  // A finger that can still tap is within 6 mm of where it landed, no more than 800 ms later.
+  claim if @may_tap() { is_within_mm(6, @origin, @position) and @held_ms <= 800 }
+
   // A finger that has lost its chance to tap never gets it back, or changes photographs.
   claim every method {
     if @may_tap() { (old self).may_tap() }
@@ -98,6 +101,57 @@ pub spec fn Finger.has_moved(self) -> Bool {
 
 pub spec fn Finger.is_seen_before(self, age_ms: Int) -> Bool {
   @presence is :landed | :followed(_) and @held_ms < age_ms
+}
+
+// Whether this is the same finger a frame later. One that isn't seen stays where it was, and has
+// lifted once it has been unseen for 80 ms, and for two frames.
+pub spec fn Finger.continues(self, before: Finger, elapsed: Int) -> Bool {
+  since_seen_ms = before.unseen_ms + elapsed
+  @origin == before.origin
+    and if @is_seen() {
+      @presence is :followed(_) and @held_ms == before.held_ms + since_seen_ms and @unseen_ms == 0
+    } else {
+      @position == before.position
+        and @held_ms == before.held_ms
+        and @unseen_ms == since_seen_ms
+        and @is_down() == (before.is_seen() or since_seen_ms < 80)
+    }
+}
+
+// The same, before sleeves and photographs are taken into account.
+pub spec fn Finger.is_tracked_from(self, before: Finger, elapsed: Int) -> Bool {
+  is_steady = is_within_mm(6, @origin, @position) and @held_ms <= 800
+  @continues(before, elapsed)
+    and @presence is not :covered
+    and @photo == before.photo
+    and @may_tap() == (before.may_tap() and is_steady)
+}
+
+// What's left of a finger after it has been checked against the photographs and the sleeves.
+pub spec fn Finger.is_checked_from(
+  self,
+  before: Finger,
+  is_shown: Bool,
+  is_near: Bool,
+  is_joined: Bool,
+) -> Bool {
+  is_cloth = @held_ms < 250 and (is_near or (is_joined and before.is_seen()))
+  is_covered = is_near and before.presence is :lifted
+  @position == before.position
+    and @origin == before.origin
+    and @held_ms == before.held_ms
+    and @unseen_ms == before.unseen_ms
+    and @may_tap() == (before.may_tap() and not is_near)
+    and if is_covered { @presence is :covered } else { identical(@presence, before.presence) }
+    and if is_shown and not is_cloth { @photo == before.photo } else { @photo is none }
+}
+
+pub spec fn Finger.has_just_landed(self) -> Bool {
+  @presence is :landed and @origin == @position and @held_ms == 0 and @unseen_ms == 0
+}
+
+pub spec fn Finger.differs_only_in_anchor(self, other: Finger) -> Bool {
+  identical(self, Finger { ..other, anchor: @anchor })
 }
 
 pub fn Finger.is_new(self) -> Bool { @held_ms + @unseen_ms < probation_ms }

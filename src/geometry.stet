@@ -32,6 +32,8 @@ pub spec fn is_within_mm(mm: Int, from: Point, to: Point) -> Bool {
 // Returns the points in an order that depends only on where they are. It crosses the table several
 // times, so that a search for any point near a place ends sooner than it would from left to right.
 pub fn in_fixed_order(points: [Point]) -> List<Point> {
+  claim is_permutation(result, points)
+
   points.sorted_by(point => (point.x % units_per_mm, point.x, point.y))
 }
 

@@ -2,7 +2,7 @@
 
 import graph
 import ./finger { Doubt, Finger, Interval, movement_of, wary_ms }
-import ./geometry { Photo, PhotoId, Point, top_photo_at, units_per_mm }
+import ./geometry { Photo, PhotoId, Point, is_within_mm, top_photo_at, units_per_mm }
 import ./sleeves { Sleeves }
 
 // A finger may be this far off its course, and further for each millisecond since the last frame.
@@ -15,7 +15,7 @@ const unpaired_cost: u32 = 1_000_000
 
 pub type Tracking {
   pub readonly fingers: List<Finger> = [],
-  sleeves: Sleeves = Sleeves.new(),
+  pub readonly sleeves: Sleeves = Sleeves.new(),
   // Fingers that lifted a moment ago.
   departed: List<Finger> = [],
   // Whether fingers were forgotten since the last frame. They may still be down, anywhere.
@@ -26,9 +26,79 @@ pub type Tracking {
 
 pub fn Tracking.new() -> Tracking { Tracking {} }
 
+// A frame, and where the sleeves are once it has been taken into account.
+spec data Scene { contacts: [Point], photos: [Photo], sleeves: Sleeves }
+
+// A finger that's under 250 ms old is taken for cloth if it's within 60 mm of a sleeve, or is seen
+// joined to one.
+spec fn is_taken_for_cloth(finger: Finger, scene: Scene) -> Bool {
+  is_joined = finger.is_seen() and scene.sleeves.is_joined(finger.position, scene.contacts)
+  finger.held_ms < 250 and (is_joined or scene.sleeves.lies_within_mm(60, finger.position))
+}
+
+// A finger keeps its photograph unless that leaves the table, or the finger is taken for cloth.
+spec fn keeps_photo(before: Finger, after: Finger, scene: Scene) -> Bool {
+  is_shown = before.photo is some(id) and any photo in scene.photos { photo.id == id }
+  if is_shown and not is_taken_for_cloth(after, scene) {
+    after.photo == before.photo
+  } else {
+    after.photo is none
+  }
+}
+
+// It keeps its chance to tap while it stays within 6 mm, for 800 ms, and 60 mm clear of any sleeve.
+// Only beside a sleeve is its lifting in doubt.
+spec fn keeps_tap(before: Finger, after: Finger, scene: Scene) -> Bool {
+  is_clear = not scene.sleeves.lies_within_mm(60, after.position)
+  is_steady = is_within_mm(6, after.origin, after.position) and after.held_ms <= 800
+  after.may_tap() == (before.may_tap() and is_steady and is_clear)
+    and (after.presence is :covered) == (not after.is_down() and not is_clear)
+}
+
+// A new finger takes the photograph that's on top where it lands, unless it's taken for cloth.
+spec fn has_landed(finger: Finger, scene: Scene) -> Bool {
+  finger.has_just_landed()
+    and if is_taken_for_cloth(finger, scene) {
+      finger.photo is none
+    } else {
+      finger.photo == top_photo_at(scene.photos, finger.position)
+    }
+}
+
+// What a frame does to the fingers. Those that were down carry on, in order, and the rest are new.
+// They're seen at exactly the contacts that are over 40 mm from a sleeve.
+pub spec fn Tracking.follows(
+  self,
+  before: Tracking,
+  contacts: [Point],
+  photos: [Photo],
+  elapsed: Int,
+) -> Bool {
+  scene = Scene { contacts, photos, sleeves: @sleeves }
+  down = before.fingers.filter(finger => finger.is_down())
+  @sleeves.follows(before.sleeves, contacts, elapsed)
+    and down.size <= @fingers.size
+    and every at in 0..down.size {
+      @fingers[at].continues(down[at], elapsed)
+        and keeps_photo(down[at], @fingers[at], scene)
+        and keeps_tap(down[at], @fingers[at], scene)
+    }
+    and every at in down.size..@fingers.size { has_landed(@fingers[at], scene) }
+    and every point: Point {
+      is_seen_at(@fingers, point)
+        == (contacts.has(point) and not @sleeves.lies_within_mm(40, point))
+    }
+}
+
+spec fn is_seen_at(fingers: [Finger], point: Point) -> Bool {
+  any finger in fingers { finger.is_seen() and finger.position == point }
+}
+
 // Brings the fingers up to date with a frame. One that has just lifted stays in the list until the
 // next frame, so that its gestures can end.
 pub fn Tracking.advance(edit self, contacts: [Point], photos: [Photo], elapsed: Interval) {
+  claim @follows(old self, contacts, photos, elapsed)
+
   // No finger that's joined to a sleeve while it's under 250 ms old has a photograph.
   claim every finger in @fingers, chain: [Point] {
     if @sleeves.is_chain(chain, contacts) and chain.has(finger.position) {
@@ -37,24 +107,85 @@ pub fn Tracking.advance(edit self, contacts: [Point], photos: [Photo], elapsed: 
   }
 
   @pass_time(elapsed)
+  spec down = @fingers
   @sleeves.advance(contacts, elapsed)
   survey = @sleeves.survey(contacts)
   landings = @follow_fingers(survey.uncovered, elapsed)
-  for at, edit finger in @fingers {
-    invariant every done in @fingers[..at] { is_kept_off(done, survey.joined) }
+  spec followed = @fingers
+  @check_fingers(photos, survey.joined)
+  @carry_missing()
+  spec kept = @fingers
+  @add_fingers(landings, photos, survey.joined)
 
-    if finger.photo is some(id) and not photos.any(photo => photo.id == id) { finger.let_go() }
-    if @sleeves.is_near(finger.position) { finger.meet_sleeve() }
-    if survey.joined.has(finger.position) { finger.join_sleeve() }
-    if is_lost_thread(finger, @sleeves, survey.joined) { finger.forget_course() }
+  spec scene = Scene { contacts, photos, sleeves: @sleeves }
+  prove every at in 0..down.size { @fingers[at].continues(down[at], elapsed) }
+  prove every at in 0..down.size { keeps_photo(down[at], @fingers[at], scene) }
+  prove every at in 0..down.size { keeps_tap(down[at], @fingers[at], scene) }
+  prove every at in down.size..@fingers.size { has_landed(@fingers[at], scene) }
+  prove every at in 0..down.size {
+    @fingers[at].position == followed[at].position
+      and @fingers[at].is_seen() == followed[at].is_seen()
   }
 
-  @carry_missing()
-  for contact in landings {
-    is_thread = @sleeves.is_near(contact) or survey.joined.has(contact)
+  prove every point: Point {
+    if is_seen_at(followed, point) { is_seen_at(@fingers, point) }
+  }
+
+  prove every at in 0..landings.size { @fingers[down.size + at].position == landings[at] }
+  prove every point in landings { is_seen_at(@fingers, point) }
+}
+
+// Takes from each finger what a sleeve, or the loss of its photograph, costs it.
+fn Tracking.check_fingers(edit self, photos: [Photo], joined: [Point]) {
+  claim identical(self, Tracking { ..old self, fingers: @fingers })
+  claim @fingers.size == (old @fingers).size
+  claim every at in 0..@fingers.size {
+    before = (old @fingers)[at]
+    is_shown = before.photo is some(id) and any photo in photos { photo.id == id }
+    is_near = @sleeves.lies_within_mm(60, before.position)
+    @fingers[at].is_checked_from(before, is_shown, is_near, joined.has(before.position))
+  }
+
+  for edit finger in @fingers {
+    if finger.photo is some(id) and not photos.any(photo => photo.id == id) { finger.let_go() }
+    if @sleeves.is_near(finger.position) { finger.meet_sleeve() }
+    if joined.has(finger.position) { finger.join_sleeve() }
+    if is_lost_thread(finger, @sleeves, joined) { finger.forget_course() }
+  }
+}
+
+fn Tracking.add_fingers(edit self, landings: [Point], photos: [Photo], joined: [Point]) {
+  spec first = (old @fingers).size
+  claim identical(self, Tracking { ..old self, fingers: @fingers })
+  claim @fingers.size == first + landings.size and identical(@fingers[..first], old @fingers)
+  claim every at in first..@fingers.size {
+    @is_new_at(@fingers[at], landings[at - first], photos, joined)
+  }
+
+  for done, contact in landings {
+    invariant identical(self, Tracking { ..old self, fingers: @fingers })
+    invariant @fingers.size == first + done and identical(@fingers[..first], old @fingers)
+    invariant every at in first..@fingers.size {
+      @is_new_at(@fingers[at], landings[at - first], photos, joined)
+    }
+
+    is_thread = @sleeves.is_near(contact) or joined.has(contact)
     photo = if is_thread { none } else { top_photo_at(photos, contact) }
     @fingers.push(@new_finger(contact, photo))
   }
+}
+
+spec fn Tracking.is_new_at(
+  self,
+  finger: Finger,
+  contact: Point,
+  photos: [Photo],
+  joined: [Point],
+) -> Bool {
+  is_cloth = @sleeves.lies_within_mm(60, contact) or joined.has(contact)
+  finger.has_just_landed()
+    and finger.position == contact
+    and if is_cloth { finger.photo is none } else { finger.photo == top_photo_at(photos, contact) }
 }
 
 // A finger that holds nothing, and that both landed and vanished beside a sleeve, was a thread. Its
@@ -66,18 +197,28 @@ fn is_lost_thread(finger: Finger, sleeves: Sleeves, joined: [Point]) -> Bool {
     and sleeves.is_beside(finger.origin, joined)
 }
 
-spec fn is_kept_off(finger: Finger, joined: [Point]) -> Bool {
-  if finger.is_seen_before(250) and joined.has(finger.position) {
-    finger.photo is none
-  } else {
-    true
-  }
-}
-
 // Returns the contacts that belong to none of the fingers.
 fn Tracking.follow_fingers(edit self, contacts: [Point], elapsed: Interval) -> List<Point> {
+  proved require every finger in @fingers { finger.is_down() }
+
+  claim identical(self, Tracking { ..old self, fingers: @fingers })
+  claim @fingers.size == (old @fingers).size
+  claim every at in 0..@fingers.size { @fingers[at].is_tracked_from((old @fingers)[at], elapsed) }
+  claim every point: Point {
+    contacts.has(point) == (result.has(point) or is_seen_at(@fingers, point))
+  }
+
   partners = pair_up(@fingers, contacts, elapsed)
   for at, edit finger in @fingers {
+    invariant every done in 0..at {
+      @fingers[done].is_seen() == (partners[done] is not none)
+        and if partners[done] is some(index) {
+          @fingers[done].position == contacts[index]
+        } else {
+          true
+        }
+    }
+
     if partners[at] is some(index) {
       finger.follow(contacts[index], elapsed)
     } else {
@@ -87,6 +228,9 @@ fn Tracking.follow_fingers(edit self, contacts: [Point], elapsed: Interval) -> L
 
   var landings = List<Point>()
   for index, contact in contacts {
+    invariant every landing in landings { contacts.has(landing) }
+    invariant every done in contacts[..index] { landings.has(done) or is_seen_at(@fingers, done) }
+
     if not partners.has(index) { landings.push(contact) }
   }
 
@@ -109,6 +253,8 @@ fn Tracking.set_aside_lifted(edit self) {
 
 // A new contact carries on from the lost finger that casts the most doubt on it, if any does.
 fn Tracking.new_finger(self, contact: Point, photo: PhotoId?) -> Finger {
+  claim result.has_just_landed() and result.position == contact and result.photo == photo
+
   var doubt: Doubt = 0, lost: Finger? = none
   for group in [@fingers[..], @departed[..]] {
     for other in group {
@@ -131,9 +277,9 @@ pub fn Tracking.is_idle(self) -> Bool {
 }
 
 fn Tracking.carry_missing(edit self) {
-  claim every finger in @fingers {
-    finger.presence is :missing or any before in old @fingers { identical(finger, before) }
-  }
+  claim identical(self, Tracking { ..old self, fingers: @fingers })
+  claim @fingers.size == (old @fingers).size
+  claim every at in 0..@fingers.size { @fingers[at].differs_only_in_anchor((old @fingers)[at]) }
 
   for at in 0..@fingers.size {
     if @fingers[at].presence is not :missing { continue }
