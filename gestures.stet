@@ -5,10 +5,10 @@ pub module
 // A panic would stop the controller.
 must only panic explicitly
 
-import ./src/event { life_of, replay }
+import ./src/event
 import ./src/finger { Interval, max_frame_gap_ms }
-import ./src/geometry { PhotoId, in_fixed_order }
-import ./src/grip { Grip }
+import ./src/geometry { in_fixed_order }
+import ./src/grips { Grips, accounts_for }
 import ./src/motion
 import ./src/tracking { Tracking }
 
@@ -24,24 +24,7 @@ pub type Phase = event.Phase
 pub type Table {
   last_frame_ms: u32 = 0,
   tracking: Tracking = Tracking.new(),
-  grips: Map<PhotoId, Grip> = Map(),
-}
-
-spec fn Table.is_under_way(self, photo: PhotoId, kind: Kind) -> Bool {
-  @grips.get(photo) is some(found) and found.has(kind)
-}
-
-spec fn Table.has_no_gestures(self) -> Bool {
-  every photo: PhotoId, kind: Kind { not @is_under_way(photo, kind) }
-}
-
-// The events tell the caller, in an order that's allowed, of exactly the gestures that began and
-// ended between two states.
-spec fn accounts_for(events: [Event], before: Table, after: Table) -> Bool {
-  every photo: PhotoId, kind: Kind {
-    replay(life_of(before.is_under_way(photo, kind)), events, photo, kind)
-      == life_of(after.is_under_way(photo, kind))
-  }
+  grips: Grips = Grips.new(),
 }
 
 // The time from the last frame, which counts as at least 1 ms. The clock wraps around.
@@ -50,7 +33,7 @@ spec fn Table.ms_until(self, time_ms: u32) -> Int {
 }
 
 export fn Table.new() -> Table {
-  claim result.has_no_gestures()
+  claim result.grips.has_no_gestures()
 
   Table {}
 }
@@ -79,7 +62,7 @@ export fn Table.cancel_all(edit self, on_event: fn(Event)) {
 
 // Returns whether the last touch has been dealt with, so that empty frames may be left out.
 export fn Table.is_idle(self) -> Bool {
-  claim if result { @has_no_gestures() }
+  claim if result { @grips.has_no_gestures() }
 
   @grips.is_empty() and @tracking.is_idle()
 }
@@ -87,7 +70,7 @@ export fn Table.is_idle(self) -> Bool {
 fn Table.advance(edit self, time_ms: u32, contacts: [Point], photos: [Photo]) -> List<Event> {
   spec ms = (old self).ms_until(time_ms)
 
-  claim accounts_for(result, old self, self)
+  claim accounts_for(result, old @grips, @grips)
 
   // The fingers carry on from the last frame, unless there has been an outage.
   claim if ms <= 250 {
@@ -106,38 +89,13 @@ fn Table.advance(edit self, time_ms: u32, contacts: [Point], photos: [Photo]) ->
 
   // Where patches of cloth go, and how a tie between contacts is broken, depend on their order.
   @tracking.advance(in_fixed_order(contacts), photos, elapsed)
-  canceled + @advance_grips(elapsed)
+  canceled + @grips.advance(@tracking, elapsed)
 }
 
 fn Table.cut_off(edit self) -> List<Event> {
-  claim accounts_for(result, old self, self)
-  claim @has_no_gestures()
+  claim accounts_for(result, old @grips, @grips)
+  claim @grips.has_no_gestures()
 
   @tracking.cut_off()
-  @advance_grips(elapsed: 0)
-}
-
-fn Table.advance_grips(edit self, elapsed: Interval) -> List<Event> {
-  claim accounts_for(result, old self, self)
-  claim if @tracking.fingers.is_empty() { @has_no_gestures() }
-  claim identical(@tracking, old @tracking) and @last_frame_ms == old @last_frame_ms
-
-  for each_finger in @tracking.fingers {
-    if each_finger.photo is some(photo) and not @grips.has(photo) { @grips[photo] = Grip.new() }
-  }
-
-  var events = List<Event>()
-  for photo, edit each_grip in @grips {
-    // Without this, the proof that no gesture is left is only sometimes found.
-    invariant if @tracking.fingers.is_empty() {
-      every done, found in @grips {
-        _rest.has(done) or every kind: Kind { not found.has(kind) }
-      }
-    }
-
-    events.append(each_grip.advance(photo, @tracking.fingers_on(photo), elapsed))
-  }
-
-  @grips.retain((_, each_grip) => not each_grip.is_over())
-  events
+  @grips.advance(@tracking, elapsed: 0)
 }

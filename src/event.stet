@@ -19,6 +19,10 @@ pub data Event {
   motion: Motion,
 }
 
+pub spec fn events_on(photo: PhotoId, events: [Event]) -> [Event] {
+  events.filter(event => event.photo == photo)
+}
+
 // Where one gesture stands, for a caller who has seen its events. It's `broken` for good if they've
 // come in an order that isn't allowed.
 pub type Life = idle | under_way | broken

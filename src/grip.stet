@@ -36,7 +36,7 @@ pub type Grip {
   center: Vector = vec2(0.0, 0.0),
   evidence: Evidence = Evidence {},
   // How much longer taps are refused because the photograph was being moved.
-  settle_ms: Interval = 0,
+  pub readonly settle_ms: Interval = 0,
 }
   // No tap is under way while the photograph is settling.
   claim if @mode is :pressed { @settle_ms == 0 }
@@ -57,6 +57,26 @@ pub spec fn Grip.has(self, kind: Kind) -> Bool { has_gesture(@mode, kind) }
 // Returns whether there's nothing left to remember.
 pub fn Grip.is_over(self) -> Bool { @mode is :free and @settle_ms == 0 }
 
+pub spec fn Grip.is_held(self) -> Bool { @mode is not :free }
+pub spec fn Grip.is_moved(self) -> Bool { @has(:drag) or @has(:pinch) or @has(:rotate) }
+
+// What a frame does to one photograph, given its fingers and its events.
+pub spec fn Grip.follows(
+  self,
+  before: Grip,
+  events: [Event],
+  fingers: [Finger],
+  elapsed: Int,
+) -> Bool {
+  is_at_rest = not before.is_held() and before.settle_ms <= elapsed
+  is_pressed = fingers is [only] and only.is_down() and only.may_tap()
+  is_opened = events.any(event => event.kind is :tap and event.phase is :finished)
+  @is_held() == fingers.any(finger => finger.is_down())
+    and @has(:tap) == (is_pressed and (is_at_rest or before.has(:tap)))
+    and is_opened == (before.has(:tap) and fingers is [only] and only.has_tapped())
+    and @settle_ms == if before.is_moved() { 250 } else { max(before.settle_ms - elapsed, 0) }
+}
+
 // Takes a frame into account, given the fingers that belong to the photograph. The gestures that
 // were under way get the frame's movement, and only then do any end or begin. So a new gesture
 // starts from the picture as it lies, and no movement is counted twice or lost in a handover.
@@ -70,6 +90,8 @@ pub fn Grip.advance(
   claim every kind: Kind {
     replay(life_of((old self).has(kind)), result, photo, kind) == life_of(@has(kind))
   }
+
+  claim @follows(old self, result, fingers, elapsed)
 
   // No gesture outlasts its fingers.
   claim if not fingers.any(finger => finger.is_down()) {

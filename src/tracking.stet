@@ -288,7 +288,13 @@ fn Tracking.carry_missing(edit self) {
   }
 }
 
+pub spec fn Tracking.holding(self, photo: PhotoId) -> [Finger] {
+  @fingers.filter(finger => finger.photo == photo)
+}
+
 pub fn Tracking.fingers_on(self, photo: PhotoId) -> List<Finger> {
+  claim identical(result, @holding(photo))
+
   @fingers.filter(finger => finger.photo == photo)
 }
 

@@ -1,0 +1,64 @@
+// Gives each photograph's fingers to its own contest between gestures.
+
+import ./event { Event, Kind, events_on, life_of, replay }
+import ./finger { Interval }
+import ./geometry { PhotoId }
+import ./grip { Grip }
+import ./tracking { Tracking }
+
+// A photograph is only here while there's something to remember about it.
+pub type Grips { by_photo: Map<PhotoId, Grip> = Map() }
+
+pub fn Grips.new() -> Grips { Grips {} }
+
+pub fn Grips.is_empty(self) -> Bool { @by_photo.is_empty() }
+
+pub spec fn Grips.on(self, photo: PhotoId) -> Grip { @by_photo.get(photo) else Grip.new() }
+
+pub spec fn Grips.has_no_gestures(self) -> Bool {
+  every photo: PhotoId, kind: Kind { not @on(photo).has(kind) }
+}
+
+// The events tell the caller, in an order that's allowed, of exactly the gestures that began and
+// ended between two states.
+pub spec fn accounts_for(events: [Event], before: Grips, after: Grips) -> Bool {
+  every photo: PhotoId, kind: Kind {
+    replay(life_of(before.on(photo).has(kind)), events, photo, kind)
+      == life_of(after.on(photo).has(kind))
+  }
+}
+
+pub fn Grips.advance(edit self, tracking: Tracking, elapsed: Interval) -> List<Event> {
+  claim accounts_for(result, old self, self)
+  claim if tracking.fingers.is_empty() { @has_no_gestures() }
+
+  // What happens to a photograph depends on its own fingers alone.
+  claim every photo: PhotoId {
+    @on(photo)
+      .follows((old self).on(photo), events_on(photo, result), tracking.holding(photo), elapsed)
+  }
+
+  for finger in tracking.fingers {
+    if finger.photo is some(photo) and not @by_photo.has(photo) { @by_photo[photo] = Grip.new() }
+  }
+
+  prove every photo: PhotoId { identical(@on(photo), (old self).on(photo)) }
+  prove every photo: PhotoId { @by_photo.has(photo) or tracking.holding(photo).is_empty() }
+
+  var events = List<Event>()
+  for photo, edit grip in @by_photo {
+    invariant every other: PhotoId {
+      if _rest.has(other) or not @by_photo.has(other) {
+        events_on(other, events).is_empty()
+      } else {
+        @on(other)
+          .follows((old self).on(other), events_on(other, events), tracking.holding(other), elapsed)
+      }
+    }
+
+    events.append(grip.advance(photo, tracking.fingers_on(photo), elapsed))
+  }
+
+  @by_photo.retain((_, grip) => not grip.is_over())
+  events
+}
