@@ -5,9 +5,9 @@ pub module
 // A panic would stop the controller.
 must only panic explicitly
 
-import ./src/event
+import ./src/event { opens }
 import ./src/finger { Interval, max_frame_gap_ms }
-import ./src/geometry { in_fixed_order }
+import ./src/geometry { PhotoId, in_fixed_order, is_within_mm }
 import ./src/grips { Grips, accounts_for }
 import ./src/motion
 import ./src/tracking { Tracking }
@@ -25,6 +25,20 @@ pub type Table {
   last_frame_ms: u32 = 0,
   tracking: Tracking = Tracking.new(),
   grips: Grips = Grips.new(),
+}
+  claim every photo: PhotoId {
+    @grips.on(photo).is_held() == @tracking.holding(photo).any(finger => finger.is_down())
+  }
+
+  claim every photo: PhotoId {
+    if @is_tapping(photo) { @is_pressed(photo) }
+  }
+
+spec fn Table.is_tapping(self, photo: PhotoId) -> Bool { @grips.on(photo).has(:tap) }
+
+// Whether the photograph has just one finger, which can still tap.
+spec fn Table.is_pressed(self, photo: PhotoId) -> Bool {
+  @tracking.holding(photo) is [only] and only.is_down() and only.may_tap()
 }
 
 // The time from the last frame, which counts as at least 1 ms. The clock wraps around.
@@ -79,6 +93,42 @@ fn Table.advance(edit self, time_ms: u32, contacts: [Point], photos: [Photo]) ->
 
   claim if ms > 250 { @tracking.fingers.all(finger => finger.has_just_landed()) }
 
+  // A finger can tap unless it may be one that was lost.
+  claim if @tracking.is_free_of_doubt() {
+    @tracking.fingers.all(finger => finger.presence is not :landed or finger.may_tap())
+  }
+
+  claim if (old self).is_idle() { @tracking.is_free_of_doubt() }
+
+  // A lone finger that can tap begins a tap on a photograph at rest, and keeps it.
+  claim every photo: PhotoId {
+    before = (old @grips).on(photo)
+    is_at_rest = not before.is_held() and before.settle_ms <= ms
+    if @is_pressed(photo) and (is_at_rest or before.has(:tap)) { @is_tapping(photo) }
+  }
+
+  // The photograph opens exactly when that finger has tapped.
+  claim every photo: PhotoId {
+    has_tapped = @tracking.holding(photo) is [only] and only.has_tapped()
+    opens(result, photo) == ((old self).is_tapping(photo) and has_tapped)
+  }
+
+  // So no finger that has strayed or rested opens one.
+  claim every photo: PhotoId {
+    if opens(result, photo) {
+      @tracking.holding(photo) is [only]
+        and is_within_mm(6, only.origin, only.position)
+        and only.held_ms <= 800
+    }
+  }
+
+  // Nor does one that was there while the photograph moved, since only a new finger begins a tap.
+  claim every photo: PhotoId {
+    if @is_tapping(photo) and not (old self).is_tapping(photo) {
+      @tracking.holding(photo) is [only] and only.has_just_landed()
+    }
+  }
+
   // A clock that goes backward looks like a very long gap.
   gap = time_ms -% @last_frame_ms
   @last_frame_ms = time_ms
@@ -89,12 +139,15 @@ fn Table.advance(edit self, time_ms: u32, contacts: [Point], photos: [Photo]) ->
 
   // Where patches of cloth go, and how a tie between contacts is broken, depend on their order.
   @tracking.advance(in_fixed_order(contacts), photos, elapsed)
-  canceled + @grips.advance(@tracking, elapsed)
+  events = @grips.advance(@tracking, elapsed)
+  prove every photo: PhotoId { opens(canceled + events, photo) == opens(events, photo) }
+  canceled + events
 }
 
 fn Table.cut_off(edit self) -> List<Event> {
   claim accounts_for(result, old @grips, @grips)
-  claim @grips.has_no_gestures()
+  claim @grips.has_no_gestures() and @tracking.fingers.is_empty()
+  claim every photo: PhotoId { not opens(result, photo) }
 
   @tracking.cut_off()
   @grips.advance(@tracking, elapsed: 0)

@@ -23,6 +23,12 @@ pub spec fn events_on(photo: PhotoId, events: [Event]) -> [Event] {
   events.filter(event => event.photo == photo)
 }
 
+pub spec fn opens(events: [Event], photo: PhotoId) -> Bool {
+  any event in events {
+    event.photo == photo and event.kind is :tap and event.phase is :finished
+  }
+}
+
 // Where one gesture stands, for a caller who has seen its events. It's `broken` for good if they've
 // come in an order that isn't allowed.
 pub type Life = idle | under_way | broken

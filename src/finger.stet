@@ -69,6 +69,8 @@ pub type Finger {
   // A finger that can still tap is within 6 mm of where it landed, no more than 800 ms later.
   claim if @may_tap() { is_within_mm(6, @origin, @position) and @held_ms <= 800 }
 
+  claim if @may_tap() { @doubt_ms == 0 }
+
   // A finger that has lost its chance to tap never gets it back, or changes photographs.
   claim every method {
     if @may_tap() { (old self).may_tap() }
@@ -231,9 +233,14 @@ pub fn Finger.join_sleeve(edit self) {
 
 pub fn Finger.is_long_gone(self) -> Bool { @unseen_ms >= memory_ms }
 
+// A finger that's in view, or that did no more than tap, never costs another its tap.
+pub spec fn Finger.casts_no_doubt(self) -> Bool { @is_seen() or (@may_tap() and @held_ms > 0) }
+
 // Returns the doubt that a new contact inherits if it could be this finger, found again after it
 // was lost in a drag or was too quick to follow. Otherwise it returns 0.
 pub fn Finger.doubt_cast_on(self, contact: Point) -> Doubt {
+  claim if @casts_no_doubt() { result == 0 }
+
   if @is_seen() { return 0 }
   if @distance_from_course(contact, 0) > F64(wary_distance) { return 0 }
   was_glimpsed = @presence is :missing and @held_ms == 0

@@ -1,6 +1,6 @@
 // Gives each photograph's fingers to its own contest between gestures.
 
-import ./event { Event, Kind, events_on, life_of, replay }
+import ./event { Event, Kind, events_on, life_of, opens, replay }
 import ./finger { Interval }
 import ./geometry { PhotoId }
 import ./grip { Grip }
@@ -36,6 +36,11 @@ pub fn Grips.advance(edit self, tracking: Tracking, elapsed: Interval) -> List<E
   claim every photo: PhotoId {
     @on(photo)
       .follows((old self).on(photo), events_on(photo, result), tracking.holding(photo), elapsed)
+  }
+
+  claim every photo: PhotoId {
+    has_tapped = tracking.holding(photo) is [only] and only.has_tapped()
+    opens(result, photo) == ((old self).on(photo).has(:tap) and has_tapped)
   }
 
   for finger in tracking.fingers {

@@ -90,6 +90,13 @@ pub spec fn Tracking.follows(
     }
 }
 
+// Whether there's no finger that a new contact could be mistaken for.
+pub spec fn Tracking.is_free_of_doubt(self) -> Bool {
+  @doubt_ms == 0
+    and every finger in @fingers { finger.casts_no_doubt() }
+    and every finger in @departed { finger.casts_no_doubt() }
+}
+
 spec fn is_seen_at(fingers: [Finger], point: Point) -> Bool {
   any finger in fingers { finger.is_seen() and finger.position == point }
 }
@@ -98,6 +105,18 @@ spec fn is_seen_at(fingers: [Finger], point: Point) -> Bool {
 // next frame, so that its gestures can end.
 pub fn Tracking.advance(edit self, contacts: [Point], photos: [Photo], elapsed: Interval) {
   claim @follows(old self, contacts, photos, elapsed)
+
+  claim if @is_free_of_doubt() {
+    @fingers.all(finger => finger.presence is not :landed or finger.may_tap())
+  }
+
+  claim if (old self).is_idle() { @is_free_of_doubt() }
+
+  // A photograph that no finger was on can only have new ones.
+  claim every photo: PhotoId {
+    (old self).holding(photo).any(finger => finger.is_down())
+      or @holding(photo).all(finger => finger.has_just_landed())
+  }
 
   // No finger that's joined to a sleeve while it's under 250 ms old has a photograph.
   claim every finger in @fingers, chain: [Point] {
@@ -162,7 +181,15 @@ fn Tracking.add_fingers(edit self, landings: [Point], photos: [Photo], joined: [
     @is_new_at(@fingers[at], landings[at - first], photos, joined)
   }
 
+  claim if @is_free_of_doubt() {
+    every at in first..@fingers.size { @fingers[at].may_tap() }
+  }
+
   for done, contact in landings {
+    invariant if @is_free_of_doubt() {
+      every at in first..@fingers.size { @fingers[at].may_tap() }
+    }
+
     invariant identical(self, Tracking { ..old self, fingers: @fingers })
     invariant @fingers.size == first + done and identical(@fingers[..first], old @fingers)
     invariant every at in first..@fingers.size {
@@ -254,6 +281,7 @@ fn Tracking.set_aside_lifted(edit self) {
 // A new contact carries on from the lost finger that casts the most doubt on it, if any does.
 fn Tracking.new_finger(self, contact: Point, photo: PhotoId?) -> Finger {
   claim result.has_just_landed() and result.position == contact and result.photo == photo
+  claim if @is_free_of_doubt() { result.may_tap() }
 
   var doubt: Doubt = 0, lost: Finger? = none
   for group in [@fingers[..], @departed[..]] {
