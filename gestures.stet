@@ -5,9 +5,11 @@ pub module
 // A panic would stop the controller.
 must only panic explicitly
 
+part proofs/visits
+
 import ./src/event { opens }
 import ./src/finger { Interval, max_frame_gap_ms }
-import ./src/geometry { PhotoId, in_fixed_order, is_within_mm }
+import ./src/geometry { PhotoId, in_fixed_order, is_within_mm, top_photo_at }
 import ./src/grips { Grips, accounts_for }
 import ./src/motion
 import ./src/tracking { Tracking }
@@ -91,7 +93,9 @@ fn Table.advance(edit self, time_ms: u32, contacts: [Point], photos: [Photo]) ->
     @tracking.follows(old @tracking, in_fixed_order(contacts), photos, ms)
   }
 
-  claim if ms > 250 { @tracking.fingers.all(finger => finger.has_just_landed()) }
+  claim if ms > 250 {
+    @tracking.starts_afresh(old @tracking, in_fixed_order(contacts), photos)
+  }
 
   // A finger can tap unless it may be one that was lost.
   claim if @tracking.is_free_of_doubt() {
@@ -147,6 +151,7 @@ fn Table.advance(edit self, time_ms: u32, contacts: [Point], photos: [Photo]) ->
 fn Table.cut_off(edit self) -> List<Event> {
   claim accounts_for(result, old @grips, @grips)
   claim @grips.has_no_gestures() and @tracking.fingers.is_empty()
+  claim identical(@tracking.sleeves, old @tracking.sleeves)
   claim every photo: PhotoId { not opens(result, photo) }
 
   @tracking.cut_off()

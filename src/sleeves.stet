@@ -126,6 +126,8 @@ pub fn Sleeves.survey(self, contacts: [Point]) -> Survey {
     result.uncovered.has(point) == (contacts.has(point) and not @lies_within_mm(40, point))
   }
 
+  claim result.uncovered.size <= contacts.size
+
   var cloth = List<Point>(), uncovered = List<Point>()
   for at, contact in contacts {
     invariant every done in contacts[..at] {

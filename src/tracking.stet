@@ -74,10 +74,30 @@ pub spec fn Tracking.follows(
   photos: [Photo],
   elapsed: Int,
 ) -> Bool {
-  scene = Scene { contacts, photos, sleeves: @sleeves }
   down = before.fingers.filter(finger => finger.is_down())
   @sleeves.follows(before.sleeves, contacts, elapsed)
-    and down.size <= @fingers.size
+    and @carries_on(down, contacts, photos, elapsed)
+}
+
+// What a frame does after an outage, which counts as 250 ms. Every finger is new.
+pub spec fn Tracking.starts_afresh(
+  self,
+  before: Tracking,
+  contacts: [Point],
+  photos: [Photo],
+) -> Bool {
+  @sleeves.follows(before.sleeves, contacts, 250) and @carries_on([], contacts, photos, 250)
+}
+
+spec fn Tracking.carries_on(
+  self,
+  down: [Finger],
+  contacts: [Point],
+  photos: [Photo],
+  elapsed: Int,
+) -> Bool {
+  scene = Scene { contacts, photos, sleeves: @sleeves }
+  down.size <= @fingers.size <= down.size + contacts.size
     and every at in 0..down.size {
       @fingers[at].continues(down[at], elapsed)
         and keeps_photo(down[at], @fingers[at], scene)
@@ -229,7 +249,7 @@ fn Tracking.follow_fingers(edit self, contacts: [Point], elapsed: Interval) -> L
   proved require every finger in @fingers { finger.is_down() }
 
   claim identical(self, Tracking { ..old self, fingers: @fingers })
-  claim @fingers.size == (old @fingers).size
+  claim @fingers.size == (old @fingers).size and result.size <= contacts.size
   claim every at in 0..@fingers.size { @fingers[at].is_tracked_from((old @fingers)[at], elapsed) }
   claim every point: Point {
     contacts.has(point) == (result.has(point) or is_seen_at(@fingers, point))

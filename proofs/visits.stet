@@ -1,0 +1,163 @@
+// Rules about many frames in a row. Each function here plays a visit through the calls that the
+// firmware makes, and is proved for every such visit. None of them is ever run.
+
+part of gestures
+
+// A frame that follows the last one without an outage.
+type Gap = u32 where 1 <= it <= 250
+data Frame { after_ms: Gap, contacts: List<Point>, photos: [Photo] }
+
+// The callback gets each of a frame's events once, and in order.
+fn callback_hears_frame(table: Table, time_ms: u32, frame: Frame) -> ProofOnly<Bool> {
+  claim result
+
+  var one = copy table, other = copy table, heard = List<Event>()
+  one.frame(time_ms, frame.contacts, frame.photos, each_event => heard.push(each_event))
+  events = other.advance(time_ms, frame.contacts, frame.photos)
+  proof_only(identical(heard, events) and identical(one, other))
+}
+
+fn callback_hears_cancel_all(table: Table) -> ProofOnly<Bool> {
+  claim result
+
+  var one = copy table, other = copy table, heard = List<Event>()
+  one.cancel_all(each_event => heard.push(each_event))
+  events = other.cut_off()
+  proof_only(identical(heard, events) and identical(one, other))
+}
+
+fn Table.play(edit self, frame: Frame) -> List<Event> {
+  @advance(@last_frame_ms +% frame.after_ms, frame.contacts, frame.photos)
+}
+
+// A wobbly tap opens the photograph, and a drag opens nothing. One finger lands on a photograph of
+// an idle table. Each later frame has one contact or none, and any outlines that include that
+// photograph. The only frame that opens anything is the one in which the finger lifts, and that
+// opens this photograph exactly if the finger stayed within 6 mm, for 15 to 800 ms.
+fn lone_touch_opens_if_steady(
+  take table: Table,
+  photo: PhotoId,
+  landing_ms: u32,
+  landing: Point,
+  photos: [Photo],
+  frames: [Frame],
+) -> ProofOnly<Bool> {
+  require table.is_idle() and top_photo_at(photos, landing) == photo
+  require frames.all(frame => frame.contacts.size <= 1 and frame.shows(photo))
+
+  claim result
+
+  if opens_any(table.land_alone(landing_ms, landing, photos, photo)) { return proof_only(false) }
+  var held_ms = 0, unseen_ms = 0, was_seen = true
+  spec var is_steady = true
+  for frame in frames {
+    invariant table.has_lone_finger(photo)
+    invariant table.tracking.fingers is [only]
+      and only.origin == landing
+      and only.held_ms == held_ms
+      and only.unseen_ms == unseen_ms
+      and only.is_seen() == was_seen
+      and only.may_tap() == (is_steady and held_ms <= 800)
+
+    events = table.play_alone(frame, photo)
+
+    // That the contact is matched to the finger is only tested.
+    if table.tracking.fingers.size > 1 { return proof_only(true) }
+
+    unseen_ms += frame.after_ms
+    if frame.contacts is [contact] {
+      spec is_steady = is_steady and is_within_mm(6, landing, contact)
+      (held_ms, unseen_ms) = (held_ms + unseen_ms, 0)
+    } else if not was_seen and unseen_ms >= 80 {
+      spec is_tap = is_steady and 15 <= held_ms <= 800
+      return proof_only(
+        every any_photo: PhotoId { opens(events, any_photo) == (any_photo == photo and is_tap) }
+      )
+    }
+
+    if opens_any(events) { return proof_only(false) }
+    was_seen = not frame.contacts.is_empty()
+  }
+
+  proof_only(true)
+}
+
+fn Frame.shows(self, photo: PhotoId) -> Bool { @photos.any(shown => shown.id == photo) }
+
+fn opens_any(events: [Event]) -> Bool {
+  claim result == any photo: PhotoId { opens(events, photo) }
+
+  prove every each_event in events {
+    if each_event.kind is :tap and each_event.phase is :finished { opens(events, each_event.photo) }
+  }
+
+  events.any(each_event => each_event.kind is :tap and each_event.phase is :finished)
+}
+
+spec fn Table.has_lone_finger(self, photo: PhotoId) -> Bool {
+  @tracking.sleeves.is_empty()
+    and @tracking.fingers is [only]
+    and only.is_down()
+    and only.photo == photo
+    and @is_tapping(photo) == only.may_tap()
+}
+
+fn Table.land_alone(
+  edit self,
+  time_ms: u32,
+  landing: Point,
+  photos: [Photo],
+  photo: PhotoId,
+) -> List<Event> {
+  proved require @is_idle() and top_photo_at(photos, landing) == photo
+
+  claim @has_lone_finger(photo) and not opens_any(result)
+  claim @tracking.fingers is [only]
+    and only.has_just_landed()
+    and only.origin == landing
+    and only.may_tap()
+
+  events = @advance(time_ms, [landing], photos)
+  prove in_fixed_order([landing]) == [landing]
+  prove @tracking.sleeves.is_empty()
+  prove @tracking.fingers.size == 1
+  prove @tracking.fingers[0].has_just_landed() and @tracking.fingers[0].position == landing
+  prove @tracking.fingers[0].photo == photo
+  prove identical(@tracking.holding(photo), @tracking.fingers)
+  events
+}
+
+fn Table.play_alone(edit self, frame: Frame, photo: PhotoId) -> List<Event> {
+  proved require @has_lone_finger(photo)
+  proved require frame.contacts.size <= 1 and frame.shows(photo)
+
+  spec before = (old @tracking.fingers)[0]
+  claim 1 <= @tracking.fingers.size <= 1 + frame.contacts.size
+  claim if @tracking.fingers is [only] {
+    is_steady = is_within_mm(6, only.origin, only.position) and only.held_ms <= 800
+    only.continues(before, frame.after_ms)
+      and only.presence is not :covered
+      and only.may_tap() == (before.may_tap() and is_steady)
+      and if frame.contacts is [contact] {
+        only.is_seen() and only.position == contact
+      } else {
+        not only.is_seen()
+      }
+  }
+
+  claim if @tracking.fingers is [only] and only.is_down() { @has_lone_finger(photo) }
+  claim if @tracking.fingers is [only] {
+    every other: PhotoId {
+      opens(result, other) == (other == photo and only.has_tapped())
+    }
+  }
+
+  prove @ms_until(@last_frame_ms +% frame.after_ms) == frame.after_ms
+  prove identical(@tracking.fingers.filter(finger => finger.is_down()), @tracking.fingers)
+  events = @play(frame)
+  prove in_fixed_order(frame.contacts) == frame.contacts
+  prove @tracking.sleeves.is_empty()
+  prove @tracking.fingers[0].photo == photo
+  prove if @tracking.fingers.size == 1 { identical(@tracking.holding(photo), @tracking.fingers) }
+  events
+}
