@@ -43,6 +43,12 @@ spec fn Table.is_pressed(self, photo: PhotoId) -> Bool {
   @tracking.holding(photo) is [only] and only.is_down() and only.may_tap()
 }
 
+// What's left once nothing has touched the table for this long.
+spec fn Table.is_quiet_for(self, ms: Int) -> Bool {
+  @tracking.is_quiet_for(ms)
+    and every photo: PhotoId { @grips.on(photo).settle_ms <= max(750 - ms, 0) }
+}
+
 // The time from the last frame, which counts as at least 1 ms. The clock wraps around.
 spec fn Table.ms_until(self, time_ms: u32) -> Int {
   max((Int(time_ms) - @last_frame_ms).floor_mod(1 << 32), 1)
@@ -133,6 +139,19 @@ fn Table.advance(edit self, time_ms: u32, contacts: [Point], photos: [Photo]) ->
     }
   }
 
+  // Each empty frame brings the table closer to being idle.
+  claim every quiet_ms: Size {
+    if contacts.is_empty() and (old self).is_quiet_for(quiet_ms) {
+      @is_quiet_for(quiet_ms + min(ms, 250))
+    }
+  }
+
+  claim every quiet_ms: Size {
+    if contacts.is_empty() and (old self).is_quiet_for(quiet_ms) and quiet_ms > 0 {
+      if quiet_ms + ms >= 80 { @grips.has_no_gestures() }
+    }
+  }
+
   // A clock that goes backward looks like a very long gap.
   gap = time_ms -% @last_frame_ms
   @last_frame_ms = time_ms
@@ -153,6 +172,9 @@ fn Table.cut_off(edit self) -> List<Event> {
   claim @grips.has_no_gestures() and @tracking.fingers.is_empty()
   claim identical(@tracking.sleeves, old @tracking.sleeves)
   claim every photo: PhotoId { not opens(result, photo) }
+  claim every ms: Size {
+    if (old self).is_quiet_for(ms) { @is_quiet_for(ms) }
+  }
 
   @tracking.cut_off()
   @grips.advance(@tracking, elapsed: 0)

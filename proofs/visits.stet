@@ -26,6 +26,24 @@ fn callback_hears_cancel_all(table: Table) -> ProofOnly<Bool> {
   proof_only(identical(heard, events) and identical(one, other))
 }
 
+// Nothing is left stuck. From any state, and whatever the clock does, two empty frames that cover
+// 80 ms end every gesture, and 750 ms of them make the table idle. A frame counts as 1 to 250 ms.
+fn empty_frames_end_everything(take table: Table, frames: [(u32, [Photo])]) -> ProofOnly<Bool> {
+  claim result
+
+  spec var quiet_ms = 0
+  for done, (time_ms, photos) in frames {
+    invariant done <= quiet_ms <= 250 * done and table.is_quiet_for(quiet_ms)
+    invariant if done >= 2 and quiet_ms >= 80 { table.grips.has_no_gestures() }
+
+    spec quiet_ms += min(table.ms_until(time_ms), 250)
+    _ = table.advance(time_ms, [], photos)
+  }
+
+  spec has_ended = frames.size < 2 or quiet_ms < 80 or table.grips.has_no_gestures()
+  proof_only(has_ended and (quiet_ms < 750 or table.is_idle()))
+}
+
 fn Table.play(edit self, frame: Frame) -> List<Event> {
   @advance(@last_frame_ms +% frame.after_ms, frame.contacts, frame.photos)
 }

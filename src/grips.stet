@@ -8,10 +8,16 @@ import ./tracking { Tracking }
 
 // A photograph is only here while there's something to remember about it.
 pub type Grips { by_photo: Map<PhotoId, Grip> = Map() }
+  claim every _, grip in @by_photo { not grip.is_over() }
 
 pub fn Grips.new() -> Grips { Grips {} }
 
-pub fn Grips.is_empty(self) -> Bool { @by_photo.is_empty() }
+pub fn Grips.is_empty(self) -> Bool {
+  claim result == every photo: PhotoId { @on(photo).is_over() }
+
+  prove every photo, _ in @by_photo { not @on(photo).is_over() }
+  @by_photo.is_empty()
+}
 
 pub spec fn Grips.on(self, photo: PhotoId) -> Grip { @by_photo.get(photo) else Grip.new() }
 
@@ -30,7 +36,7 @@ pub spec fn accounts_for(events: [Event], before: Grips, after: Grips) -> Bool {
 
 pub fn Grips.advance(edit self, tracking: Tracking, elapsed: Interval) -> List<Event> {
   claim accounts_for(result, old self, self)
-  claim if tracking.fingers.is_empty() { @has_no_gestures() }
+  claim if tracking.fingers.all(finger => not finger.is_down()) { @has_no_gestures() }
 
   // What happens to a photograph depends on its own fingers alone.
   claim every photo: PhotoId {
@@ -61,7 +67,15 @@ pub fn Grips.advance(edit self, tracking: Tracking, elapsed: Interval) -> List<E
       }
     }
 
-    events.append(grip.advance(photo, tracking.fingers_on(photo), elapsed))
+    more = grip.advance(photo, tracking.fingers_on(photo), elapsed)
+    prove every other: PhotoId {
+      identical(
+        events_on(other, events + more),
+        events_on(other, events) + if other == photo { more[..] } else { [] },
+      )
+    }
+
+    events.append(more)
   }
 
   @by_photo.retain((_, grip) => not grip.is_over())

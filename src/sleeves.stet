@@ -38,6 +38,11 @@ pub spec fn Sleeves.lies_within_mm(self, mm: Int, point: Point) -> Bool {
   any patch in @patches { is_within_mm(mm, patch.center, point) }
 }
 
+// What's left of the sleeves once nothing has touched the table for this long.
+pub spec fn Sleeves.is_quiet_for(self, ms: Int) -> Bool {
+  every patch in @patches { patch.remaining_ms + ms <= 250 and ms < 250 }
+}
+
 spec fn is_dense(contact: Point, contacts: [Point]) -> Bool {
   contacts.count(other => is_within_mm(30, other, contact)) >= 6
 }
@@ -74,6 +79,10 @@ pub spec fn Sleeves.follows(self, before: Sleeves, contacts: [Point], elapsed: I
 // Brings the patches up to date with a frame.
 pub fn Sleeves.advance(edit self, contacts: [Point], elapsed: Interval) {
   claim @follows(old self, contacts, elapsed)
+
+  claim every ms: Size {
+    if contacts.is_empty() and (old self).is_quiet_for(ms) { @is_quiet_for(ms + elapsed) }
+  }
 
   // However a hand is held, it doesn't make any of the table stop working.
   claim if (old self).is_empty() and contacts.size <= 5 { @is_empty() }

@@ -117,6 +117,19 @@ pub spec fn Tracking.is_free_of_doubt(self) -> Bool {
     and every finger in @departed { finger.casts_no_doubt() }
 }
 
+// What's left once nothing has touched the table for this long. A frame takes up to 250 ms, so
+// every finger has lifted after two of those, and any doubt runs out in a third.
+pub spec fn Tracking.is_quiet_for(self, ms: Int) -> Bool {
+  @sleeves.is_quiet_for(ms)
+    and every finger in @fingers {
+      ms <= min(finger.unseen_ms, if finger.is_down() { 250 } else { 500 })
+        and (ms == 0 or not finger.is_seen())
+    }
+    and every finger in @departed { ms <= min(finger.unseen_ms, 500) }
+    and (ms <= 250 or not @was_cut_off)
+    and @doubt_ms <= max(750 - ms, 0)
+}
+
 spec fn is_seen_at(fingers: [Finger], point: Point) -> Bool {
   any finger in fingers { finger.is_seen() and finger.position == point }
 }
@@ -131,6 +144,16 @@ pub fn Tracking.advance(edit self, contacts: [Point], photos: [Photo], elapsed: 
   }
 
   claim if (old self).is_idle() { @is_free_of_doubt() }
+
+  claim every ms: Size {
+    if contacts.is_empty() and (old self).is_quiet_for(ms) { @is_quiet_for(ms + elapsed) }
+  }
+
+  claim every ms: Size {
+    if contacts.is_empty() and (old self).is_quiet_for(ms) and ms > 0 and ms + elapsed >= 80 {
+      every finger in @fingers { not finger.is_down() }
+    }
+  }
 
   // A photograph that no finger was on can only have new ones.
   claim every photo: PhotoId {
@@ -285,8 +308,22 @@ fn Tracking.follow_fingers(edit self, contacts: [Point], elapsed: Interval) -> L
 }
 
 fn Tracking.pass_time(edit self, elapsed: Interval) {
+  claim every ms: Size {
+    if (old self).is_quiet_for(ms) {
+      every finger in @departed { ms + elapsed <= finger.unseen_ms < 400 }
+    }
+  }
+
   @set_aside_lifted()
+  spec earlier = @departed
+  prove every ms: Size {
+    if (old self).is_quiet_for(ms) {
+      every finger in earlier { ms <= finger.unseen_ms }
+    }
+  }
+
   for edit finger in @departed { finger.miss(elapsed) }
+  prove every at in 0..@departed.size { @departed[at].unseen_ms == earlier[at].unseen_ms + elapsed }
   @departed.retain(finger => not finger.is_long_gone())
 
   @doubt_ms = if @was_cut_off { wary_ms } else { max(@doubt_ms - elapsed, 0) }
@@ -349,6 +386,10 @@ pub fn Tracking.fingers_on(self, photo: PhotoId) -> List<Finger> {
 // Forgets the fingers that are down, when they can't be followed any further. One that has just
 // lifted is remembered as usual, since the sensor may only have lost it.
 pub fn Tracking.cut_off(edit self) {
+  claim every ms: Size {
+    if (old self).is_quiet_for(ms) { @is_quiet_for(ms) }
+  }
+
   @set_aside_lifted()
   if not @fingers.is_empty() { @was_cut_off = true }
   @fingers.clear()
