@@ -7,9 +7,10 @@ must only panic explicitly
 
 part proofs/visits
 
-import ./src/event { opens }
-import ./src/finger { Interval, max_frame_gap_ms }
+import ./src/event { events_on, motions_of, moves_nothing, opens }
+import ./src/finger { Interval, max_frame_gap_ms, movement_of }
 import ./src/geometry { PhotoId, in_fixed_order, is_within_mm, top_photo_at }
+import ./src/grip { drag_follows_first_finger, keeps_up_with_no_movement }
 import ./src/grips { Grips, accounts_for }
 import ./src/motion
 import ./src/tracking { Tracking }
@@ -139,6 +140,11 @@ fn Table.advance(edit self, time_ms: u32, contacts: [Point], photos: [Photo]) ->
     }
   }
 
+  // Whatever ends or begins in a frame, each picture keeps up with its own fingers.
+  claim every photo: PhotoId {
+    (old @grips).on(photo).keeps_up(events_on(photo, result), movement_of(@tracking.holding(photo)))
+  }
+
   // Each empty frame brings the table closer to being idle.
   claim every quiet_ms: Size {
     if contacts.is_empty() and (old self).is_quiet_for(quiet_ms) {
@@ -164,6 +170,18 @@ fn Table.advance(edit self, time_ms: u32, contacts: [Point], photos: [Photo]) ->
   @tracking.advance(in_fixed_order(contacts), photos, elapsed)
   events = @grips.advance(@tracking, elapsed)
   prove every photo: PhotoId { opens(canceled + events, photo) == opens(events, photo) }
+  prove if ms <= 250 { identical(canceled + events, events) }
+  prove if ms > 250 { moves_nothing(canceled + events) }
+  prove every photo: PhotoId {
+    if ms > 250 {
+      (old @grips).on(photo)
+        .keeps_up(events_on(photo, canceled + events), movement_of(@tracking.holding(photo)))
+    }
+  } by {
+    prove movement_of(@tracking.holding(photo)) is none
+    keeps_up_with_no_movement((old @grips).on(photo), events_on(photo, canceled + events))
+  }
+
   canceled + events
 }
 
@@ -172,6 +190,7 @@ fn Table.cut_off(edit self) -> List<Event> {
   claim @grips.has_no_gestures() and @tracking.fingers.is_empty()
   claim identical(@tracking.sleeves, old @tracking.sleeves)
   claim every photo: PhotoId { not opens(result, photo) }
+  claim moves_nothing(result)
   claim every ms: Size {
     if (old self).is_quiet_for(ms) { @is_quiet_for(ms) }
   }

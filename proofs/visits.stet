@@ -44,6 +44,25 @@ fn empty_frames_end_everything(take table: Table, frames: [(u32, [Photo])]) -> P
   proof_only(has_ended and (quiet_ms < 750 or table.is_idle()))
 }
 
+// The picture doesn't jump when a second finger lands on a drag, wherever it lands. That frame
+// slides it by the first finger's own stride, and does nothing else to it.
+fn second_finger_adds_nothing(take table: Table, photo: PhotoId, frame: Frame) -> ProofOnly<Bool> {
+  claim result
+
+  spec before = table.grips.on(photo)
+  events = table.play(frame)
+  [first, second] = table.tracking.fingers_on(photo) else return proof_only(true)
+  stride = first.stride() else return proof_only(true)
+  if second.presence is not :landed or stride.from == stride.to { return proof_only(true) }
+
+  prove identical(table.tracking.holding(photo), [first, second])
+  proof drag_follows_first_finger(before, events_on(photo, events), first, second, stride)
+  spec is_slid = motions_of(events_on(photo, events)) is [only]
+    and only.is_slide()
+    and only.shift == stride.to - stride.from
+  proof_only(is_slid or not before.has(:drag) or not stride.is_in_range())
+}
+
 fn Table.play(edit self, frame: Frame) -> List<Event> {
   @advance(@last_frame_ms +% frame.after_ms, frame.contacts, frame.photos)
 }

@@ -23,6 +23,14 @@ pub spec fn events_on(photo: PhotoId, events: [Event]) -> [Event] {
   events.filter(event => event.photo == photo)
 }
 
+pub spec fn motions_of(events: [Event]) -> [Motion] {
+  events.filter(event => event.phase is :moved).map(event => event.motion)
+}
+
+pub spec fn moves_nothing(events: [Event]) -> Bool {
+  every event in events { event.phase is not :moved and event.motion.is_still() }
+}
+
 pub spec fn opens(events: [Event], photo: PhotoId) -> Bool {
   any event in events {
     event.photo == photo and event.kind is :tap and event.phase is :finished

@@ -71,6 +71,9 @@ pub type Finger {
 
   claim if @may_tap() { @doubt_ms == 0 }
 
+  // The next stride starts where the finger was seen, unless it goes missing.
+  claim if @is_seen() { identical(@anchor, @position.vector()) }
+
   // A finger that has lost its chance to tap never gets it back, or changes photographs.
   claim every method {
     if @may_tap() { (old self).may_tap() }
@@ -111,7 +114,11 @@ pub spec fn Finger.continues(self, before: Finger, elapsed: Int) -> Bool {
   since_seen_ms = before.unseen_ms + elapsed
   @origin == before.origin
     and if @is_seen() {
-      @presence is :followed(_) and @held_ms == before.held_ms + since_seen_ms and @unseen_ms == 0
+      @presence is :followed(stride)
+        and identical(stride.to, @position.vector())
+        and (not before.is_seen() or identical(stride.from, before.position.vector()))
+        and @held_ms == before.held_ms + since_seen_ms
+        and @unseen_ms == 0
     } else {
       @position == before.position
         and @held_ms == before.held_ms
@@ -249,7 +256,11 @@ pub fn Finger.doubt_cast_on(self, contact: Point) -> Doubt {
 
 // Accounts for what the other fingers did to the photograph while this one was missing, so that
 // if it's seen again, the picture neither slips nor moves twice.
-pub fn Finger.carry(edit self, motion: Motion) { @anchor = motion.apply(@anchor) }
+pub fn Finger.carry(edit self, motion: Motion) {
+  proved require @presence is :missing
+
+  @anchor = motion.apply(@anchor)
+}
 
 // Returns how far the finger has gone since it was last seen, if it kept its course.
 pub fn Finger.expected_travel(self, elapsed: Interval) -> Vector {

@@ -1,10 +1,10 @@
 // The contest between gestures for the fingers that are on one photograph.
 
 import vectors { vec2 }
-import ./event { Event, Kind, Phase, life_of, replay }
+import ./event { Event, Kind, Phase, life_of, motions_of, moves_nothing, replay }
 import ./finger { Finger, Interval, movement_of, wary_ms }
 import ./geometry { PhotoId, Vector, units_per_mm }
-import ./motion { Motion, Movement }
+import ./motion { Motion, Movement, Stride, measure }
 
 // A drag begins once the fingers have slid further than this.
 const min_travel = 6.0 * F64(units_per_mm)
@@ -77,6 +77,46 @@ pub spec fn Grip.follows(
     and @settle_ms == if before.is_moved() { 250 } else { max(before.settle_ms - elapsed, 0) }
 }
 
+// Whether the events keep the picture under fingers that made this movement. While any gesture is
+// moving it, it slides as they do. It also scales with them in a pinch, and turns in a rotation.
+pub spec fn Grip.keeps_up(self, events: [Event], movement: Movement?) -> Bool {
+  opaque
+
+  every event in events { event.phase is :moved or event.motion.is_still() }
+    and if @is_moved() and movement is some(Movement { motion, .. }) {
+      scale = if @has(:pinch) { motion.scale } else { 1.0 }
+      angle = if @has(:rotate) { motion.angle } else { 0.0 }
+      Motion { ..motion, scale, angle }.is_made_of(motions_of(events))
+        and motions_of(events).size == if @has(:pinch) and @has(:rotate) { 2 } else { 1 }
+    } else {
+      motions_of(events).is_empty()
+    }
+}
+
+pub proof fn keeps_up_with_no_movement(grip: Grip, events: [Event]) {
+  claim grip.keeps_up(events, none) == moves_nothing(events)
+}
+
+pub proof fn drag_follows_first_finger(
+  grip: Grip,
+  events: [Event],
+  first: Finger,
+  second: Finger,
+  stride: Stride,
+) {
+  require grip.keeps_up(events, movement_of([first, second]))
+  require identical(first.stride(), some(stride))
+    and stride.from != stride.to
+    and second.presence is :landed
+
+  claim if grip.has(:drag) and stride.is_in_range() {
+    motions_of(events) is [only] and only.is_slide() and only.shift == stride.to - stride.from
+  }
+
+  prove identical([first, second].filter_map(finger => finger.stride()), [stride])
+  prove identical(movement_of([first, second]), measure([stride]))
+}
+
 // Takes a frame into account, given the fingers that belong to the photograph. The gestures that
 // were under way get the frame's movement, and only then do any end or begin. So a new gesture
 // starts from the picture as it lies, and no movement is counted twice or lost in a handover.
@@ -92,6 +132,7 @@ pub fn Grip.advance(
   }
 
   claim @follows(old self, result, fingers, elapsed)
+  claim (old self).keeps_up(result, movement_of(fingers))
 
   // No gesture outlasts its fingers.
   claim if not fingers.any(finger => finger.is_down()) {

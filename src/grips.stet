@@ -1,7 +1,7 @@
 // Gives each photograph's fingers to its own contest between gestures.
 
-import ./event { Event, Kind, events_on, life_of, opens, replay }
-import ./finger { Interval }
+import ./event { Event, Kind, events_on, life_of, moves_nothing, opens, replay }
+import ./finger { Interval, movement_of }
 import ./geometry { PhotoId }
 import ./grip { Grip }
 import ./tracking { Tracking }
@@ -45,6 +45,12 @@ pub fn Grips.advance(edit self, tracking: Tracking, elapsed: Interval) -> List<E
   }
 
   claim every photo: PhotoId {
+    (old self).on(photo).keeps_up(events_on(photo, result), movement_of(tracking.holding(photo)))
+  }
+
+  claim if tracking.fingers.all(finger => not finger.has_moved()) { moves_nothing(result) }
+
+  claim every photo: PhotoId {
     has_tapped = tracking.holding(photo) is [only] and only.has_tapped()
     opens(result, photo) == ((old self).on(photo).has(:tap) and has_tapped)
   }
@@ -65,6 +71,13 @@ pub fn Grips.advance(edit self, tracking: Tracking, elapsed: Interval) -> List<E
         @on(other)
           .follows((old self).on(other), events_on(other, events), tracking.holding(other), elapsed)
       }
+    }
+
+    invariant every other: PhotoId {
+      _rest.has(other)
+        or not @by_photo.has(other)
+        or (old self).on(other)
+          .keeps_up(events_on(other, events), movement_of(tracking.holding(other)))
     }
 
     more = grip.advance(photo, tracking.fingers_on(photo), elapsed)

@@ -1,5 +1,7 @@
-import gestures { Point }
-import ../src/helpers { mm }
+import gestures { Kind, Point, Vector }
+import random
+import vectors { vec2 }
+import ../src/helpers { mm, square }
 import ./visit { Visit, is_at }
 
 const drag_begins = "1 tap began, 1 tap canceled, 1 drag began"
@@ -113,4 +115,67 @@ test "an outage cancels both gestures, once" {
   visit.frame([mm(150, 100), mm(150, 200)], each(u32(251), u32.max_value()))
   visit.cancel_all()
   expect visit.story() == "1 pinch canceled, 1 rotate canceled"
+}
+
+fn Visit.is_under_way(self, kind: Kind) -> Bool {
+  @events.last_where(event => event.kind == kind) is some(last) and last.phase is :began | :moved
+}
+
+fn middle(points: [Vector]) -> Vector {
+  var sum = vec2(0.0, 0.0)
+  for point in points { sum += point }
+  sum / F64(points.size)
+}
+
+// Three fingers wander, land and lift. They stay far enough apart that it's plain which is which.
+test "in every frame, the picture keeps up with the fingers that stayed down" (seed: u32) {
+  var rng = random.new(seed), visit = Visit { outlines: [square(-900, -900, 1800)], photo_ids: [1] }
+  var places = [mm(-300, 0), mm(300, 0), mm(0, 400)], frames_away = [0, rng.below(30), 30]
+  var was_down = [false; 3]
+  for _ in 0..80 {
+    var contacts = List<Point>(), starts = List<Point>(), ends = List<Vector>()
+    for at, edit place in places {
+      start = place
+      place = Point {
+        x: place.x + i32(rng.between(-50, 50)),
+        y: place.y + i32(rng.between(-50, 50)),
+      }
+
+      frames_away[at] = if rng.chance(0.02) {
+        rng.between(6, 20)
+      } else {
+        max(frames_away[at] - 1, 0)
+      }
+
+      is_down = frames_away[at] == 0
+      if is_down { contacts.push(place) }
+      if is_down and was_down[at] {
+        starts.push(start)
+        ends.push(place.vector())
+      }
+
+      was_down[at] = is_down
+    }
+
+    (is_pinched, is_rotated) = (visit.is_under_way(:pinch), visit.is_under_way(:rotate))
+    is_moving = is_pinched or is_rotated or visit.is_under_way(:drag)
+    earlier = visit.events.size
+    visit.frame(contacts)
+    this_frame = Visit { events: copy visit.events[earlier..] }
+    spots = starts.map(start => this_frame.spot(start))
+    if not is_moving or starts.is_empty() {
+      expect is_at(this_frame.spot(mm(1, 2)), mm(1, 2))
+        and is_at(this_frame.spot(mm(9, 0)), mm(9, 0))
+      continue
+    }
+
+    expect (middle(spots) - middle(ends)).length() < 1e-6
+    if starts is [one, other] {
+      (before, after, shown) =
+        (other.vector() - one.vector(), ends[1] - ends[0], spots[1] - spots[0])
+      expect shown.length().is_near((if is_pinched { after } else { before }).length(), 1e-6)
+      heading = if is_rotated { after } else { before }
+      expect heading.cross(shown).atan2(heading.dot(shown)).abs() < 1e-9
+    }
+  }
 }
