@@ -34,3 +34,10 @@ test "fingers that meet and part leave the picture its size" {
   expect closing.scale == 0.25 and opening.scale == 4.0
   expect closing.angle == 0.0 and opening.angle == 0.0
 }
+
+test "fingers turn the picture only if they're at least 15 mm apart, both before and after" {
+  (before, after) = (each(14, 15), each(14, 15))
+  motion = motion_of([stride(0, 0, 0, 0), stride(before, 0, 0, after)])
+  expect motion.angle.to_degrees().is_near(if min(before, after) < 15 { 0.0 } else { 90.0 }, 1e-9)
+  expect motion.scale == 1.0
+}

@@ -22,6 +22,15 @@ test "spreading two fingers scales the picture, from where the pinch was recogni
   expect is_at(visit.spot(mm(150, 180)), mm(150, 240))
 }
 
+test "closing two fingers shrinks the picture, and turning them back turns it back" {
+  var visit = Visit {}
+  for radius in reverse 45..=95 { visit.frame(pair(radius, 0)) }
+  visit.lift()
+  for degrees in reverse -18..=3 { visit.frame(pair(50, 5 * degrees)) }
+  expect visit.story() == "1 pinch began, 1 pinch finished, 1 rotate began"
+  expect is_at(visit.spot(mm(250, 150)), mm(150, 100))
+}
+
 test "turning two fingers turns the picture, past a half turn" {
   var visit = Visit {}
   for degrees in -15..=270 by 5 { visit.frame(pair(50, degrees)) }
@@ -98,6 +107,21 @@ test "a third finger lands and lifts without moving the picture" {
   visit.hold([mm(150, 100), mm(20, 20), mm(150, 200)], 5)
   visit.hold([mm(150, 100), mm(150, 200)], 10)
   expect visit.events.is_empty()
+}
+
+test "a third finger that's missed while the picture grows doesn't move it on its return" {
+  var visit = pinching_and_rotating()
+  visit.hold([mm(150, 100), mm(200, 150), mm(150, 200)], 5)
+  visit.frame([mm(150, 90), mm(150, 210)])
+  visit.frame([mm(150, 90), mm(210, 150), mm(150, 210)])
+  expect is_at(visit.spot(mm(150, 100)), mm(150, 90))
+  expect is_at(visit.spot(mm(200, 150)), mm(210, 150))
+}
+
+test "a pinch and a rotation are canceled if a sleeve covers one finger" {
+  var visit = pinching_and_rotating()
+  visit.hold([mm(150, 100)] + List.filled_by(6, at => mm(140 + 4 * at, 200)), 6)
+  expect visit.story() == "1 pinch canceled, 1 rotate canceled"
 }
 
 test "the finger that's left after a pinch can drag, but can't tap" {
