@@ -72,6 +72,24 @@ test "a contact that's out of reach is a new finger" {
   expect tracking.fingers.map(finger => finger.presence) == [:missing, :landed]
 }
 
+test "a finger's reach is 20 mm, and half a millimeter more for each millisecond" {
+  ((elapsed, reach), beyond) = (each((2, 210), (100, 700)), each(0, 1))
+  var tracking = Tracking {}
+  tracking.see([mm(0, 0)])
+  tracking.see([Point { x: i32(reach + beyond), y: 0 }], elapsed)
+  expect tracking.fingers.size == 1 + beyond
+}
+
+test "a finger's speed isn't thrown by a frame that missed it, or by one of jitter" {
+  var tracking = Tracking {}
+  for x in 0..=160 by 8 { tracking.see([mm(x, 0)]) }
+  for _ in 0..3 { tracking.see([]) }
+  tracking.see([mm(192, 0)])
+  expect (tracking.fingers[0].expected_travel(16) - mm(8, 0).vector()).length() < 1.0
+  tracking.see([mm(194, 1)], 4)
+  expect (tracking.fingers[0].expected_travel(16) - mm(8, 0).vector()).length() < 10.0
+}
+
 test "a still finger stays put when one neighbor lifts and another lands" {
   var tracking = Tracking {}
   tracking.see([mm(0, 0), mm(18, 0)])
