@@ -52,10 +52,8 @@ test "it's passed from one contact to the next for a second" {
 
 test "a speck beside a lost drag doesn't cut its doubt short" {
   var visit = after_a_drag()
-  visit.lift()
-  visit.hold([], 10)
   visit.frame([mm(490, 170)])
-  visit.hold([mm(490, 135)], 2)
+  visit.hold([mm(490, 135)], 10)
   visit.hold([], 16)
   visit.tap(490, 135)
   expect visit.opened().is_empty()
