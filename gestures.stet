@@ -29,6 +29,7 @@ pub type Table {
   tracking: Tracking = Tracking.new(),
   grips: Grips = Grips.new(),
 }
+  // Between frames, the gestures agree with the fingers.
   claim every photo: PhotoId {
     @grips.on(photo).is_held() == @tracking.holding(photo).any(finger => finger.is_down())
   }
@@ -152,6 +153,7 @@ fn Table.advance(edit self, time_ms: u32, contacts: [Point], photos: [Photo]) ->
     }
   }
 
+  // The second in a row ends every gesture, once they cover 80 ms.
   claim every quiet_ms: Size {
     if contacts.is_empty() and (old self).is_quiet_for(quiet_ms) and quiet_ms > 0 {
       if quiet_ms + ms >= 80 { @grips.has_no_gestures() }
@@ -169,8 +171,6 @@ fn Table.advance(edit self, time_ms: u32, contacts: [Point], photos: [Photo]) ->
   // Where patches of cloth go, and how a tie between contacts is broken, depend on their order.
   @tracking.advance(in_fixed_order(contacts), photos, elapsed)
   events = @grips.advance(@tracking, elapsed)
-  prove every photo: PhotoId { opens(canceled + events, photo) == opens(events, photo) }
-  prove if ms <= 250 { identical(canceled + events, events) }
   prove if ms > 250 { moves_nothing(canceled + events) }
   prove every photo: PhotoId {
     if ms > 250 {

@@ -1,5 +1,5 @@
-// Rules about many frames in a row. Each function here plays a visit through the calls that the
-// firmware makes, and is proved for every such visit. None of them is ever run.
+// Rules about whole visits. Each function that claims its result plays one on the real table, and
+// is proved for every such visit. None of them is ever run.
 
 part of gestures
 
@@ -55,7 +55,6 @@ fn second_finger_adds_nothing(take table: Table, photo: PhotoId, frame: Frame) -
   stride = first.stride() else return proof_only(true)
   if second.presence is not :landed or stride.from == stride.to { return proof_only(true) }
 
-  prove identical(table.tracking.holding(photo), [first, second])
   proof drag_follows_first_finger(before, events_on(photo, events), first, second, stride)
   spec is_slid = motions_of(events_on(photo, events)) is [only]
     and only.is_slide()
@@ -88,6 +87,7 @@ fn lone_touch_opens_if_steady(
   var held_ms = 0, unseen_ms = 0, was_seen = true
   spec var is_steady = true
   for frame in frames {
+    // The table has the one finger, and knows just what the frames so far have shown of it.
     invariant table.has_lone_finger(photo)
     invariant table.tracking.fingers is [only]
       and only.origin == landing

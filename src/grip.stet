@@ -1,10 +1,12 @@
 // The contest between gestures for the fingers that are on one photograph.
 
+part proofs/grip
+
 import vectors { vec2 }
 import ./event { Event, Kind, Phase, life_of, motions_of, moves_nothing, replay }
 import ./finger { Finger, Interval, movement_of, wary_ms }
 import ./geometry { PhotoId, Vector, units_per_mm }
-import ./motion { Motion, Movement, Stride, measure }
+import ./motion { Motion, Movement, Stride }
 
 // A drag begins once the fingers have slid further than this.
 const min_travel = 6.0 * F64(units_per_mm)
@@ -91,30 +93,6 @@ pub spec fn Grip.keeps_up(self, events: [Event], movement: Movement?) -> Bool {
     } else {
       motions_of(events).is_empty()
     }
-}
-
-pub proof fn keeps_up_with_no_movement(grip: Grip, events: [Event]) {
-  claim grip.keeps_up(events, none) == moves_nothing(events)
-}
-
-pub proof fn drag_follows_first_finger(
-  grip: Grip,
-  events: [Event],
-  first: Finger,
-  second: Finger,
-  stride: Stride,
-) {
-  require grip.keeps_up(events, movement_of([first, second]))
-  require identical(first.stride(), some(stride))
-    and stride.from != stride.to
-    and second.presence is :landed
-
-  claim if grip.has(:drag) and stride.is_in_range() {
-    motions_of(events) is [only] and only.is_slide() and only.shift == stride.to - stride.from
-  }
-
-  prove identical([first, second].filter_map(finger => finger.stride()), [stride])
-  prove identical(movement_of([first, second]), measure([stride]))
 }
 
 // Takes a frame into account, given the fingers that belong to the photograph. The gestures that

@@ -15,7 +15,6 @@ pub fn Grips.new() -> Grips { Grips {} }
 pub fn Grips.is_empty(self) -> Bool {
   claim result == every photo: PhotoId { @on(photo).is_over() }
 
-  prove every photo, _ in @by_photo { not @on(photo).is_over() }
   @by_photo.is_empty()
 }
 

@@ -177,7 +177,6 @@ fn reach(starts: [Point], others: [Point]) -> List<Point> {
   while done < reached.size {
     invariant every other in others { reached.has(other) or rest.has(other) }
     invariant every other in rest { others.has(other) }
-    invariant every at in 0..reached.size { starts.has(reached[at]) or follows_a_link(reached, at) }
 
     // Every step from the links that are done has been taken.
     invariant every link in reached[..done], other in rest { not is_step(link, other) }

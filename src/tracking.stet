@@ -139,12 +139,14 @@ spec fn is_seen_at(fingers: [Finger], point: Point) -> Bool {
 pub fn Tracking.advance(edit self, contacts: [Point], photos: [Photo], elapsed: Interval) {
   claim @follows(old self, contacts, photos, elapsed)
 
+  // A new finger can tap unless it may be one that was lost.
   claim if @is_free_of_doubt() {
     @fingers.all(finger => finger.presence is not :landed or finger.may_tap())
   }
 
   claim if (old self).is_idle() { @is_free_of_doubt() }
 
+  // Empty frames wind everything down, and the second of them lifts any finger after 80 ms.
   claim every ms: Size {
     if contacts.is_empty() and (old self).is_quiet_for(ms) { @is_quiet_for(ms + elapsed) }
   }
@@ -176,7 +178,6 @@ pub fn Tracking.advance(edit self, contacts: [Point], photos: [Photo], elapsed: 
   spec followed = @fingers
   @check_fingers(photos, survey.joined)
   @carry_missing()
-  spec kept = @fingers
   @add_fingers(landings, photos, survey.joined)
 
   spec scene = Scene { contacts, photos, sleeves: @sleeves }
@@ -195,6 +196,13 @@ pub fn Tracking.advance(edit self, contacts: [Point], photos: [Photo], elapsed: 
 
   prove every at in 0..landings.size { @fingers[down.size + at].position == landings[at] }
   prove every point in landings { is_seen_at(@fingers, point) }
+
+  // Without this, the claim about a photograph that no finger was on needs a long search.
+  prove every at in 0..down.size {
+    if @fingers[at].photo is some(photo) {
+      (old self).holding(photo).any(finger => finger.is_down())
+    }
+  }
 }
 
 // Takes from each finger what a sleeve, or the loss of its photograph, costs it.
@@ -229,15 +237,8 @@ fn Tracking.add_fingers(edit self, landings: [Point], photos: [Photo], joined: [
   }
 
   for done, contact in landings {
-    invariant if @is_free_of_doubt() {
-      every at in first..@fingers.size { @fingers[at].may_tap() }
-    }
-
-    invariant identical(self, Tracking { ..old self, fingers: @fingers })
+    // The fingers that were already there are left alone.
     invariant @fingers.size == first + done and identical(@fingers[..first], old @fingers)
-    invariant every at in first..@fingers.size {
-      @is_new_at(@fingers[at], landings[at - first], photos, joined)
-    }
 
     is_thread = @sleeves.is_near(contact) or joined.has(contact)
     photo = if is_thread { none } else { top_photo_at(photos, contact) }
@@ -299,7 +300,6 @@ fn Tracking.follow_fingers(edit self, contacts: [Point], elapsed: Interval) -> L
   var landings = List<Point>()
   for index, contact in contacts {
     invariant every landing in landings { contacts.has(landing) }
-    invariant every done in contacts[..index] { landings.has(done) or is_seen_at(@fingers, done) }
 
     if not partners.has(index) { landings.push(contact) }
   }

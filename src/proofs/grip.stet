@@ -1,0 +1,26 @@
+// What keeping up with the fingers comes to, when none of them moves and when one does.
+
+part of grip
+
+pub proof fn keeps_up_with_no_movement(grip: Grip, events: [Event]) {
+  claim grip.keeps_up(events, none) == moves_nothing(events)
+}
+
+pub proof fn drag_follows_first_finger(
+  grip: Grip,
+  events: [Event],
+  first: Finger,
+  second: Finger,
+  stride: Stride,
+) {
+  require grip.keeps_up(events, movement_of([first, second]))
+  require identical(first.stride(), some(stride))
+    and stride.from != stride.to
+    and second.presence is :landed
+
+  claim if grip.has(:drag) and stride.is_in_range() {
+    motions_of(events) is [only] and only.is_slide() and only.shift == stride.to - stride.from
+  }
+
+  prove identical([first, second].filter_map(finger => finger.stride()), [stride])
+}
