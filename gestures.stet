@@ -141,6 +141,14 @@ fn Table.advance(edit self, time_ms: u32, contacts: [Point], photos: [Photo]) ->
     }
   }
 
+  // A drag carries on while its photograph has a finger, unless a pinch or a rotation takes over.
+  claim every photo: PhotoId {
+    has_finger = @tracking.holding(photo).any(finger => finger.is_down())
+    if ms <= 250 and (old @grips).on(photo).has(:drag) and has_finger {
+      @grips.on(photo).is_moved()
+    }
+  }
+
   // Whatever ends or begins in a frame, each picture keeps up with its own fingers.
   claim every photo: PhotoId {
     (old @grips).on(photo).keeps_up(events_on(photo, result), movement_of(@tracking.holding(photo)))

@@ -76,6 +76,7 @@ pub spec fn Grip.follows(
   @is_held() == fingers.any(finger => finger.is_down())
     and @has(:tap) == (is_pressed and (is_at_rest or before.has(:tap)))
     and is_opened == (before.has(:tap) and fingers is [only] and only.has_tapped())
+    and (@is_moved() or not before.has(:drag) or not @is_held())
     and @settle_ms == if before.is_moved() { 250 } else { max(before.settle_ms - elapsed, 0) }
 }
 
