@@ -179,6 +179,19 @@ fn Table.advance(edit self, time_ms: u32, contacts: [Point], photos: [Photo]) ->
   // Where patches of cloth go, and how a tie between contacts is broken, depend on their order.
   @tracking.advance(in_fixed_order(contacts), photos, elapsed)
   events = @grips.advance(@tracking, elapsed)
+
+  // This step and the next keep the search for the claims on empty frames short.
+  prove every photo: PhotoId {
+    before = (old @grips).on(photo)
+    @grips.on(photo).settle_ms
+      <= if before.is_moved() { 250 } else { max(before.settle_ms - elapsed, 0) }
+  }
+
+  // A photograph that's being moved has a finger down.
+  prove every quiet_ms: Size, photo: PhotoId {
+    if (old self).is_quiet_for(quiet_ms) and (old @grips).on(photo).is_moved() { quiet_ms <= 250 }
+  }
+
   prove if ms > 250 { moves_nothing(canceled + events) }
   prove every photo: PhotoId {
     if ms > 250 {

@@ -3,7 +3,7 @@
 import ./event { Event, Kind, events_on, life_of, moves_nothing, opens, replay }
 import ./finger { Interval, movement_of }
 import ./geometry { PhotoId }
-import ./grip { Grip }
+import ./grip { Grip, over_is_as_new }
 import ./tracking { Tracking }
 
 // A photograph is only here while there's something to remember about it.
@@ -90,6 +90,30 @@ pub fn Grips.advance(edit self, tracking: Tracking, elapsed: Interval) -> List<E
     events.append(more)
   }
 
+  spec advanced = @by_photo
   @by_photo.retain((_, grip) => not grip.is_over())
+
+  // A grip that's over is as good as none. Saying so keeps the search short.
+  prove every photo: PhotoId {
+    @on(photo)
+      .follows((old self).on(photo), events_on(photo, events), tracking.holding(photo), elapsed)
+  } by {
+    spec grip = advanced.get(photo) else Grip.new()
+    prove identical(@on(photo), if grip.is_over() { Grip.new() } else { grip })
+    prove grip.follows(
+      (old self).on(photo),
+      events_on(photo, events),
+      tracking.holding(photo),
+      elapsed,
+    )
+    over_is_as_new(
+      grip,
+      (old self).on(photo),
+      events_on(photo, events),
+      tracking.holding(photo),
+      elapsed,
+    )
+  }
+
   events
 }

@@ -1,4 +1,4 @@
-// What keeping up with the fingers comes to, when none of them moves and when one does.
+// What a grip's rules come to in a few special cases.
 
 part of grip
 
@@ -23,4 +23,16 @@ pub proof fn drag_follows_first_finger(
   }
 
   prove identical([first, second].filter_map(finger => finger.stride()), [stride])
+}
+
+pub proof fn over_is_as_new(
+  grip: Grip,
+  before: Grip,
+  events: [Event],
+  fingers: [Finger],
+  elapsed: Int,
+) {
+  require grip.follows(before, events, fingers, elapsed)
+
+  claim if grip.is_over() { Grip.new().follows(before, events, fingers, elapsed) }
 }
