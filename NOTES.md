@@ -6,6 +6,8 @@
   lies beyond a gap of over 40 mm, looks like fingers, and six fingertips that are bunched together
   look like cloth. A sleeve that settles thinly can nudge a photograph, or join in someone's gesture
   on it, before it's recognized. A thread that's 250 ms old by then keeps its hold until it lifts.
+  As a thin end settles or lifts its chain breaks, so its threads can look like a lost drag. That
+  refuses up to about 1 in 100 taps nearby.
 - **Should a finger count as a link in a sleeve's chain?** Any contact does, since a thread that
   landed early can't be told from a finger. So a hand beside a thin end lengthens it, and can cost
   someone else's finger its photograph in that finger's first 250 ms.
@@ -43,7 +45,8 @@
   millisecond since the last frame. A finger that was missing catches up when it's seen again.
 - Contacts within 40 mm of a sleeve's dense part are ignored, until none has touched there for 250 ms.
   Within 60 mm no finger takes hold or taps, one that's under 250 ms old loses its photograph, and a
-  gesture whose finger vanishes is canceled.
+  gesture whose finger vanishes is canceled. Both distances can fall up to 5 mm short, since dense
+  contacts that are closer together than that count as one place.
 - A gesture is canceled if a sleeve's thin end leaves it too few fingers. Being joined changes nothing
   else: an older finger can still tap, and its drag finishes when it lifts.
 - Leaving a photograph out of a frame cancels its gestures. Outlines with the same id are one photograph.

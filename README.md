@@ -10,7 +10,8 @@ Build it, and run the small caller in [hosts/c/demo.c](hosts/c/demo.c):
     cc -O2 -iquote dist/c hosts/c/demo.c dist/c/gestures_rt.c dist/c/libgestures.a -pthread -lm -o dist/demo
     dist/demo
 
-`sh test/hosts.sh` replays invented visits from C, with jitter, dropped frames and leaning sleeves.
+`sh test/hosts.sh` replays invented visits from C, with jitter, dropped frames, leaning sleeves
+and children who share a photograph or a pile.
 
 ## Calling it
 
@@ -63,29 +64,66 @@ lifts, since it's taken for that finger.
 
 ## What's proved
 
-- Whatever the frames hold, each gesture's events come in order: one beginning, its moves, and then
-  at most one ending. Every gesture has had its ending once the table is idle, or after `cancel_all`.
-- Between a tap's beginning and its ending, no drag, pinch or rotation is under way on that
-  photograph. So a photograph that has moved since it was pressed isn't opened by that press.
-- A finger keeps its chance to tap while it's seen within 6 mm of where it landed, for 800 ms, unless
-  it meets a sleeve. Once it has lost that chance, it never gets it back. It never changes photographs.
-- A finger that's seen on a chain from an ignored contact while it's under 250 ms old has no
-  photograph from then on, however long the chain is. Which contacts are ignored is only tested.
-- Given a photograph's fingers, a lone one with that chance begins a tap if the photograph is at rest.
-  The photograph opens exactly when that finger lifts, alone and still with its chance, having been
-  down for at least 15 ms. No gesture outlasts its fingers.
-- A beginning or an ending carries no motion, and a finger that lands, lifts or goes missing adds
-  nothing to a frame's movement. If no finger that's being followed has moved, the picture doesn't.
+These hold whatever the frames contain, and are about the events that reach your callback. They all
+stop at two jobs that are only tested: which contact continues which finger, and which photograph
+is on top at a point.
+
+**Endings**
+- Each gesture's events come in order: one beginning, its moves, and then at most one ending. Every
+  gesture has had its ending once the table is idle, or after `cancel_all`.
+- From any state, two or more empty frames that cover 80 ms end every gesture, and 750 ms of them
+  make the table idle. A frame counts as 1 to 250 ms, whatever the clock says.
+
+**Taps**
+- One finger lands on a photograph of an idle table, and the sensor may then miss it or drop frames.
+  If each contact is matched to it, there's no outage and the photograph stays on the table, it opens
+  that photograph as it lifts exactly when it stayed within 6 mm, for 15 to 800 ms. It opens nothing else.
+- On a busy table, a photograph opens exactly when a tap is under way and its only finger lifts, after
+  at least 15 ms and still with its chance to tap. A finger keeps that chance while it's within 6 mm of
+  where it landed, for 800 ms, and over 60 mm from a sleeve. Once it's lost, it never comes back.
+- A lone finger with that chance begins a tap on a photograph at rest. Every new finger has the
+  chance if there has been no recent outage, and the fingers that left recently only tapped.
+- Only a finger that has just landed begins a tap, and no drag, pinch or rotation is under way on
+  that photograph until the tap ends. So a photograph that has moved since it was pressed isn't opened
+  by that press.
+
+**Moving the picture**
+- While a gesture is moving a photograph, each frame's events add up to the motion that's measured
+  from its own fingers: the slide, with the scale in a pinch and the angle in a rotation. That includes
+  the frame of a handover. At other times nothing moves it, and no beginning or ending does.
+- A finger that lands, lifts or goes missing adds nothing to that motion. So when a second finger
+  lands on a drag, that frame slides the picture by the first finger's own step.
+- With one finger that motion is its step, and with two it slides as the point midway between them
+  does, to within rounding. These assume positions within 10,000 km.
+- A drag carries on while its photograph has a finger, unless a pinch or a rotation takes over, or
+  there's an outage.
+
+**Fingers and sleeves**
+- A finger takes the photograph that's on top where it lands, and never changes to another. It goes
+  without exactly if that leaves the table or if, while it's under 250 ms old, it's within 60 mm of a
+  sleeve or is seen joined to one. It's joined exactly when a chain leads to it, however long.
+- A sleeve is known by marks. Each is where a contact had six within 30 mm, counting itself, and every
+  such contact has one within 5 mm. A mark lasts until no contact has been within 40 mm of it for
+  250 ms. Exactly the contacts within 40 mm of a mark are ignored, and the 60 mm is from a mark too.
+
+**Crashes**
 - No index or sum in this package's code can fail. Checks at run time remain for absurd sizes, such
   as billions of contacts, and on the answers of the assignment solver, which is Stet's.
 
+The claims on a frame are on `Table.advance` in [gestures.stet](gestures.stet), and those on whole
+visits are in [proofs/visits.stet](proofs/visits.stet).
+
 ## What's only tested
 
-- Matching contacts to fingers, finding the photograph under one, and recognizing sleeves.
-- That a thin end takes no photograph from an older finger, or from one that isn't joined to it.
+- Matching contacts to fingers, and so that fingers which pass each other keep their photographs.
+- Finding the photograph under a finger.
+- That a drag which the sensor loses and finds again isn't taken for a new tap, and that such doubts
+  don't refuse taps elsewhere, as beside a sleeve.
+- When drags, pinches and rotations begin, that a pinch or a rotation carries on, and whether those
+  three finish or are canceled.
+- The scale and angle that are measured from the fingers, and applying them to a corner. So is the
+  slide of three or more fingers, and how a finger that was missed catches up.
 - That the order of a frame's contacts makes no difference to the events.
-- That a drag which the sensor loses and finds again isn't taken for a new tap.
-- When drags, pinches and rotations begin, and the arithmetic that keeps the picture under the fingers.
-- That the table goes idle soon after the last touch, and the loop that hands each event to the callback.
 
-The thresholds have only met a simulated sensor, with up to 1 mm of jitter at about 60 frames a second.
+The thresholds have only met a simulated sensor, with up to 1 mm of jitter and up to 48 ms of dropped
+frames, at about 30, 60, 125 and 250 frames a second.
