@@ -11,7 +11,7 @@ import ./src/event { events_on, motions_of, moves_nothing, opens }
 import ./src/finger { Interval, max_frame_gap_ms, movement_of }
 import ./src/geometry { PhotoId, in_fixed_order, is_within_mm, top_photo_at }
 import ./src/grip { drag_follows_first_finger, keeps_up_with_no_movement }
-import ./src/grips { Grips, accounts_for }
+import ./src/grips { Grips, accounts_for, is_unbroken }
 import ./src/motion
 import ./src/tracking { Tracking }
 
@@ -95,6 +95,7 @@ fn Table.advance(edit self, time_ms: u32, contacts: [Point], photos: [Photo]) ->
   spec ms = (old self).ms_until(time_ms)
 
   claim accounts_for(result, old @grips, @grips)
+  claim if ms <= 250 { is_unbroken(result, old @grips, @grips) }
 
   // The fingers carry on from the last frame, unless there has been an outage.
   claim if ms <= 250 {

@@ -110,6 +110,10 @@ pub fn Grip.advance(
     replay(life_of((old self).has(kind)), result, photo, kind) == life_of(@has(kind))
   }
 
+  claim every event in result {
+    event.phase is :moved or (old self).has(event.kind) != @has(event.kind)
+  }
+
   claim @follows(old self, result, fingers, elapsed)
   claim (old self).keeps_up(result, movement_of(fingers))
 
@@ -254,6 +258,10 @@ fn changes(
 ) -> List<Event> {
   claim every event in result { event.photo == photo and event.phase is not :moved }
   claim every event in result { event.motion.is_still() }
+  claim every event in result {
+    has_gesture(mode, event.kind) != has_gesture(next, event.kind)
+  }
+
   claim result.any(event => event.kind is :tap and event.phase is :finished)
     == (mode is :pressed and next is not :pressed and fingers is [only] and only.has_tapped())
   claim every kind: Kind {

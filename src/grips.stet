@@ -33,8 +33,17 @@ pub spec fn accounts_for(events: [Event], before: Grips, after: Grips) -> Bool {
   }
 }
 
+// No gesture both ends and begins, so one that's under way in both states was never interrupted.
+pub spec fn is_unbroken(events: [Event], before: Grips, after: Grips) -> Bool {
+  every event in events {
+    event.phase is :moved
+      or before.on(event.photo).has(event.kind) != after.on(event.photo).has(event.kind)
+  }
+}
+
 pub fn Grips.advance(edit self, tracking: Tracking, elapsed: Interval) -> List<Event> {
   claim accounts_for(result, old self, self)
+  claim is_unbroken(result, old self, self)
   claim if tracking.fingers.all(finger => not finger.is_down()) { @has_no_gestures() }
 
   // What happens to a photograph depends on its own fingers alone.
@@ -77,6 +86,12 @@ pub fn Grips.advance(edit self, tracking: Tracking, elapsed: Interval) -> List<E
         or not @by_photo.has(other)
         or (old self).on(other)
           .keeps_up(events_on(other, events), movement_of(tracking.holding(other)))
+    }
+
+    invariant every event in events { @by_photo.has(event.photo) and not _rest.has(event.photo) }
+    invariant every event in events {
+      event.phase is :moved
+        or (old self).on(event.photo).has(event.kind) != @on(event.photo).has(event.kind)
     }
 
     more = grip.advance(photo, tracking.fingers_on(photo), elapsed)
