@@ -181,6 +181,8 @@ pub fn Tracking.advance(edit self, contacts: [Point], photos: [Photo], elapsed: 
   @add_fingers(landings, photos, survey.joined)
 
   spec scene = Scene { contacts, photos, sleeves: @sleeves }
+
+  // Each part of `follows` in turn.
   prove every at in 0..down.size { @fingers[at].continues(down[at], elapsed) }
   prove every at in 0..down.size { keeps_photo(down[at], @fingers[at], scene) }
   prove every at in 0..down.size { keeps_tap(down[at], @fingers[at], scene) }
