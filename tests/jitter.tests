@@ -1,7 +1,10 @@
 // Jitter cancels out however long it goes on, so it neither begins a gesture nor moves a picture.
 
-import ../src/helpers { mm }
-import ./visit { Visit, is_at }
+import gestures { Motion, Point, Vector }
+import random
+import vectors { vec2 }
+import ../src/helpers { mm, square }
+import ./visit { Visit, is_at, middle }
 
 // Two fingers side by side, and a thumb.
 const hand = [mm(100, 100), mm(120, 100), mm(110, 200)]
@@ -26,4 +29,63 @@ test "nor does the picture that it has dragged slip" {
   visit.frame([mm(100, 99), mm(120, 101)])
   visit.frame(hand)
   expect is_at(visit.spot(mm(100, 100)), mm(100, 100))
+}
+
+// What a hand does before it only trembles, and the beginnings that come of it.
+table Opening | slide: F64 | scale: F64 | angle: F64 | story: Str {
+  rest        | 0.0        | 1.0        | 0.0        | ""
+  drag        | 300.0      | 1.0        | 0.0        | "1 drag began"
+  pinch       | 0.0        | 0.5        | 0.0        | "1 pinch began"
+  rotate      | 0.0        | 1.0        | 1.0        | "1 rotate began"
+}
+
+// Moves the fingers into their places, from where the opening starts.
+fn arriving(opening: Opening, places: [Point]) -> Visit {
+  var visit = Visit { outlines: [square(-400, -400, 800)], photo_ids: [1] }
+  pivot = middle(places.map(place => place.vector()))
+  for step in reverse 0..=30 {
+    left = F64(step) / 30.0
+    motion = Motion {
+      pivot,
+      shift: vec2(opening.slide * left, 0.0),
+      scale: 1.0 / opening.scale.pow(left),
+      angle: opening.angle * left,
+    }
+
+    visit.frame(places.map(place => nearest_point(motion.apply(place.vector()))))
+  }
+
+  expect visit.story() == opening.story
+  visit.events.clear()
+  visit
+}
+
+fn nearest_point(vector: Vector) -> Point {
+  whole = vector.map(x => x.round())
+  Point { x: i32(whole.x.to_int_clamped(-9999, 9999)), y: i32(whole.y.to_int_clamped(-9999, 9999)) }
+}
+
+// Has the sensor add up to 1 mm of jitter to each finger, and miss any of them for two frames in
+// three. The last frame is exact.
+fn Visit.tremble(edit self, edit rng: random.Rng, places: [Point], frames: Int) {
+  var seen = copy places
+  for frame in 0..frames {
+    if frame % 3 != 2 { seen = places.filter(_ => frame % 3 == 0 or rng.chance(0.7)) }
+    @frame(seen.map(place => Point {
+      x: place.x + i32(rng.between(-10, 10)),
+      y: place.y + i32(rng.between(-10, 10)),
+    }))
+  }
+
+  @frame(places)
+}
+
+test "a hand that only trembles begins nothing, and leaves the picture where it was" (seed: u32) {
+  var rng = random.new(seed)
+  grid = List.filled_by(12, at => mm(at % 2 * 20, at / 2 * 20))
+  places = rng.sample(grid, Size(rng.between(2, 5)))
+  var visit = arriving(Opening.all[rng.below(Opening.all.size)], places)
+  visit.tremble(edit rng, places, 120)
+  expect visit.story() == ""
+  for place in places { expect (visit.spot(place) - place.vector()).length() < 5.0 }
 }

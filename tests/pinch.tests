@@ -1,8 +1,7 @@
 import gestures { Kind, Point, Vector }
 import random
-import vectors { vec2 }
 import ../src/helpers { mm, square }
-import ./visit { Visit, is_at }
+import ./visit { Visit, is_at, middle }
 
 const drag_begins = "1 tap began, 1 tap canceled, 1 drag began"
 
@@ -143,12 +142,6 @@ test "an outage cancels both gestures, once" {
 
 fn Visit.is_under_way(self, kind: Kind) -> Bool {
   @events.last_where(event => event.kind == kind) is some(last) and last.phase is :began | :moved
-}
-
-fn middle(points: [Vector]) -> Vector {
-  var sum = vec2(0.0, 0.0)
-  for point in points { sum += point }
-  sum / F64(points.size)
 }
 
 // Three fingers wander, land and lift. They stay far enough apart that it's plain which is which.

@@ -1,6 +1,7 @@
 // A table for tests to touch, which keeps the events that it's sent.
 
 import gestures { Event, Photo, Point, Table, Vector }
+import vectors { vec2 }
 import ../src/helpers { mm, square }
 
 pub data Visit {
@@ -64,3 +65,9 @@ pub fn Visit.spot(self, start: Point) -> Vector {
 }
 
 pub fn is_at(spot: Vector, point: Point) -> Bool { (spot - point.vector()).length() < 1e-6 }
+
+pub fn middle(points: [Vector]) -> Vector {
+  var sum = vec2(0.0, 0.0)
+  for point in points { sum += point }
+  sum / F64(points.size)
+}
