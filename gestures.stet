@@ -178,7 +178,8 @@ fn Table.advance(edit self, time_ms: u32, contacts: [Point], photos: [Photo]) ->
   elapsed: Interval = Int(gap).clamp(1, max_frame_gap_ms)
 
   // Where patches of cloth go, and how a tie between contacts is broken, depend on their order.
-  @tracking.advance(in_fixed_order(contacts), photos, elapsed)
+  ordered = in_fixed_order(contacts)
+  @tracking.advance(ordered, photos, elapsed, (photo, motion) => @grips.on(photo).share_of(motion))
   events = @grips.advance(@tracking, elapsed)
 
   // This step and the next keep the search for the claims on empty frames short.

@@ -280,6 +280,15 @@ pub fn movement_of(fingers: [Finger]) -> Movement? {
   measure(fingers.filter_map(finger => finger.stride()))
 }
 
+// Returns what the whole hand did, if the fingers that are missing slid along with the rest. Unlike
+// the movements of whichever fingers were seen, these add up to nothing if the hand only trembles.
+pub fn movement_with_missing(fingers: [Finger], slide: Vector) -> Movement? {
+  measure(fingers.filter_map(finger => {
+    if finger.presence is not :missing { return finger.stride() }
+    Stride { from: finger.anchor, to: finger.anchor + slide }
+  }))
+}
+
 // A finger that lands, lifts or goes missing adds nothing to a frame's movement, wherever it is.
 pub proof fn only_followed_fingers_count(before: [Finger], finger: Finger, after: [Finger]) {
   require finger.presence is not :followed(_)

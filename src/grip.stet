@@ -4,7 +4,7 @@ part proofs/grip
 
 import vectors { vec2 }
 import ./event { Event, Kind, Phase, life_of, motions_of, moves_nothing, replay }
-import ./finger { Finger, Interval, movement_of, wary_ms }
+import ./finger { Finger, Interval, movement_of, movement_with_missing, wary_ms }
 import ./geometry { PhotoId, Vector, units_per_mm }
 import ./motion { Motion, Movement, Stride }
 
@@ -58,6 +58,13 @@ pub spec fn Grip.has(self, kind: Kind) -> Bool { has_gesture(@mode, kind) }
 
 // Returns whether there's nothing left to remember.
 pub fn Grip.is_over(self) -> Bool { @mode is :free and @settle_ms == 0 }
+
+// Returns the part of the fingers' motion that the picture follows while any gesture is moving it.
+pub fn Grip.share_of(self, motion: Motion) -> Motion {
+  scale = if has_gesture(@mode, :pinch) { motion.scale } else { 1.0 }
+  angle = if has_gesture(@mode, :rotate) { motion.angle } else { 0.0 }
+  Motion { ..motion, scale, angle }
+}
 
 pub spec fn Grip.is_held(self) -> Bool { @mode is not :free }
 pub spec fn Grip.is_moved(self) -> Bool { @has(:drag) or @has(:pinch) or @has(:rotate) }
@@ -158,7 +165,7 @@ pub fn Grip.advance(
   var events = List<Event>()
   if movement_of(fingers) is some(movement) {
     events = moves(photo, @mode, movement.motion)
-    @evidence.add(movement)
+    if movement_with_missing(fingers, movement.motion.shift) is some(hand) { @evidence.add(hand) }
   }
 
   if center_of(fingers) is some(center) { @center = center }

@@ -18,7 +18,7 @@ pub fn Grips.is_empty(self) -> Bool {
   @by_photo.is_empty()
 }
 
-pub spec fn Grips.on(self, photo: PhotoId) -> Grip { @by_photo.get(photo) else Grip.new() }
+pub fn Grips.on(self, photo: PhotoId) -> Grip { @by_photo.get(photo) else Grip.new() }
 
 pub spec fn Grips.has_no_gestures(self) -> Bool {
   every photo: PhotoId, kind: Kind { not @on(photo).has(kind) }

@@ -3,6 +3,7 @@
 import graph
 import ./finger { Doubt, Finger, Interval, movement_of, wary_ms }
 import ./geometry { Photo, PhotoId, Point, is_within_mm, top_photo_at, units_per_mm }
+import ./motion { Motion }
 import ./sleeves { Sleeves }
 
 // A finger may be this far off its course, and further for each millisecond since the last frame.
@@ -135,8 +136,15 @@ spec fn is_seen_at(fingers: [Finger], point: Point) -> Bool {
 }
 
 // Brings the fingers up to date with a frame. One that has just lifted stays in the list until the
-// next frame, so that its gestures can end.
-pub fn Tracking.advance(edit self, contacts: [Point], photos: [Photo], elapsed: Interval) {
+// next frame, so that its gestures can end. `share_of` says how much of its fingers' motion a
+// photograph follows.
+pub fn Tracking.advance(
+  edit self,
+  contacts: [Point],
+  photos: [Photo],
+  elapsed: Interval,
+  share_of: pure fn(PhotoId, Motion) -> Motion,
+) {
   claim @follows(old self, contacts, photos, elapsed)
 
   // A new finger can tap unless it may be one that was lost.
@@ -177,7 +185,7 @@ pub fn Tracking.advance(edit self, contacts: [Point], photos: [Photo], elapsed: 
   landings = @follow_fingers(survey.uncovered, elapsed)
   spec followed = @fingers
   @check_fingers(photos, survey.joined)
-  @carry_missing()
+  @carry_missing(share_of)
   @add_fingers(landings, photos, survey.joined)
 
   spec scene = Scene { contacts, photos, sleeves: @sleeves }
@@ -363,7 +371,7 @@ pub fn Tracking.is_idle(self) -> Bool {
     and @doubt_ms == 0
 }
 
-fn Tracking.carry_missing(edit self) {
+fn Tracking.carry_missing(edit self, share_of: pure fn(PhotoId, Motion) -> Motion) {
   claim identical(self, Tracking { ..old self, fingers: @fingers })
   claim @fingers.size == (old @fingers).size
   claim every at in 0..@fingers.size { @fingers[at].differs_only_in_anchor((old @fingers)[at]) }
@@ -371,7 +379,9 @@ fn Tracking.carry_missing(edit self) {
   for at in 0..@fingers.size {
     if @fingers[at].presence is not :missing { continue }
     photo = @fingers[at].photo else continue
-    if movement_of(@fingers_on(photo)) is some(movement) { @fingers[at].carry(movement.motion) }
+    if movement_of(@fingers_on(photo)) is some(movement) {
+      @fingers[at].carry(share_of(photo, movement.motion))
+    }
   }
 }
 

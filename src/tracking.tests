@@ -4,7 +4,8 @@ import ./helpers { mm, square }
 // Photograph 1 is left of x = 0, and photograph 2 is right of it.
 fn Tracking.see(edit self, contacts: [Point], elapsed: Interval = 16) {
   (left, right) = (square(-1000, -500, 1000), square(0, -500, 1000))
-  @advance(contacts, [Photo { id: 1, outline: left }, Photo { id: 2, outline: right }], elapsed)
+  photos = [Photo { id: 1, outline: left }, Photo { id: 2, outline: right }]
+  @advance(contacts, photos, elapsed, (_, motion) => motion)
 }
 
 fn Tracking.positions(self) -> List<Point> { @fingers.map(finger => finger.position) }
