@@ -89,3 +89,27 @@ test "a hand that only trembles begins nothing, and leaves the picture where it 
   expect visit.story() == ""
   for place in places { expect (visit.spot(place) - place.vector()).length() < 5.0 }
 }
+
+// The fingers close to 14 mm with a twitch one way, and part to 16 mm before they twitch back.
+fn Visit.twitch_side_by_side(edit self, times: Int) {
+  for _ in 0..times {
+    for (x, y) in [(116, 101), (114, 101), (114, 100), (116, 100)] {
+      @frame([mm(100, 100), mm(x, y)])
+    }
+  }
+}
+
+test "two fingers that rest side by side don't begin a rotation" {
+  var visit = Visit {}
+  visit.twitch_side_by_side(20)
+  expect visit.story() == ""
+}
+
+test "nor do they spin a picture that they have turned" {
+  var visit = Visit {}
+  for y in reverse 100..=130 { visit.frame([mm(100, 100), mm(116, y)]) }
+  expect visit.story().ends_with("rotate began")
+  visit.events.clear()
+  visit.twitch_side_by_side(20)
+  expect visit.events.sum(event => event.motion.angle).to_degrees().abs() < 4.0
+}
