@@ -37,6 +37,7 @@ table Opening | slide: F64 | scale: F64 | angle: F64 | story: Str {
   drag        | 300.0      | 1.0        | 0.0        | "1 drag began"
   pinch       | 0.0        | 0.5        | 0.0        | "1 pinch began"
   rotate      | 0.0        | 1.0        | 1.0        | "1 rotate began"
+  both        | 0.0        | 0.3        | 1.2        | "1 pinch began, 1 rotate began"
 }
 
 // Moves the fingers into their places, from where the opening starts.
@@ -55,7 +56,7 @@ fn arriving(opening: Opening, places: [Point]) -> Visit {
     visit.frame(places.map(place => nearest_point(motion.apply(place.vector()))))
   }
 
-  expect visit.story() == opening.story
+  expect visit.story().split_text(", ").sorted().join(", ") == opening.story
   visit.events.clear()
   visit
 }
@@ -88,6 +89,21 @@ test "a hand that only trembles begins nothing, and leaves the picture where it 
   visit.tremble(edit rng, places, 120)
   expect visit.story() == ""
   for place in places { expect (visit.spot(place) - place.vector()).length() < 5.0 }
+}
+
+test "however close together its fingers are, the turns that jitter gives them never add up" (
+  seed: u32,
+) {
+  var rng = random.new(seed)
+  gap = i32(rng.between(120, 240))
+  corners = [Point { x: 0, y: 0 }, Point { x: gap, y: 0 }, Point { x: 0, y: gap }]
+  places = corners[..rng.between(2, 3)]
+  var visit = arriving(each(Opening.rest, :drag, :both), places)
+  visit.tremble(edit rng, places, 600)
+  expect visit.story() == ""
+
+  // One frame's jitter can turn fingers that are 15 mm apart by up to 11 degrees.
+  expect visit.events.sum(event => event.motion.angle).to_degrees().abs() < 11.0
 }
 
 // The fingers close to 14 mm with a twitch one way, and part to 16 mm before they twitch back.
