@@ -89,10 +89,12 @@ is on top at a point.
 
 **Moving the picture**
 - While a gesture is moving a photograph, each frame's events add up to the motion that's measured
-  from its own fingers: the slide, with the scale in a pinch and the angle in a rotation. That includes
-  the frame of a handover. At other times nothing moves it, and no beginning or ending does.
-- A finger that lands, lifts or goes missing adds nothing to that motion. So when a second finger
-  lands on a drag, that frame slides the picture by the first finger's own step.
+  from its own fingers: the slide, with the scale in a pinch, and the angle in a rotation unless the
+  fingers are bunched. That includes the frame of a handover. At other times nothing moves it, and no
+  beginning or ending does.
+- A finger that lands or lifts adds nothing to that motion. Nor does one that's missing, unless two or
+  more others are seen and their span is under 15 mm. So when a second finger lands on a drag, that
+  frame slides the picture by the first finger's own step.
 - With one finger that motion is its step, and with two it slides as the point midway between them
   does, to within rounding. These assume positions within 10,000 km.
 - A drag carries on while its photograph has a finger, unless a pinch or a rotation takes over, or
@@ -123,6 +125,7 @@ visits are in [proofs/visits.stet](proofs/visits.stet).
   three finish or are canceled.
 - The scale and angle that are measured from the fingers, and applying them to a corner. So is the
   slide of three or more fingers, and how a finger that was missed catches up.
+- When fingers count as bunched, and that jitter doesn't add up to a gesture or move a picture.
 - That the order of a frame's contacts makes no difference to the events.
 
 The thresholds have only met a simulated sensor, with up to 1 mm of jitter and up to 48 ms of dropped

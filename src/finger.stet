@@ -1,7 +1,9 @@
 // What's known about one finger, from the frame in which it lands until it's gone.
 
 import vectors { vec2 }
-import ./geometry { PhotoId, Point, Vector, distance_to_path, is_within_mm, units_per_mm }
+import ./geometry {
+  PhotoId, Point, Vector, center_of, distance_to_path, is_within_mm, units_per_mm,
+}
 import ./motion { Motion, Movement, Stride, measure }
 
 // A longer silence from the sensor is an outage, across which no finger can be followed.
@@ -55,6 +57,8 @@ pub type Finger {
   pub readonly presence: Presence = :landed,
   // Where the spot that it was last seen on is now. Other fingers may have moved it since.
   anchor: Vector,
+  // Where that spot was before they last moved it.
+  carried_from: Vector = vec2(0.0, 0.0),
   // In units per millisecond.
   velocity: Vector = vec2(0.0, 0.0),
   pub readonly unseen_ms: Size = 0,
@@ -160,7 +164,7 @@ pub spec fn Finger.has_just_landed(self) -> Bool {
 }
 
 pub spec fn Finger.differs_only_in_anchor(self, other: Finger) -> Bool {
-  identical(self, Finger { ..other, anchor: @anchor })
+  identical(self, Finger { ..other, anchor: @anchor, carried_from: @carried_from })
 }
 
 pub fn Finger.is_new(self) -> Bool { @held_ms + @unseen_ms < probation_ms }
@@ -259,6 +263,7 @@ pub fn Finger.doubt_cast_on(self, contact: Point) -> Doubt {
 pub fn Finger.carry(edit self, motion: Motion) {
   proved require @presence is :missing
 
+  @carried_from = @anchor
   @anchor = motion.apply(@anchor)
 }
 
@@ -273,25 +278,48 @@ pub fn Finger.distance_from_course(self, contact: Point, elapsed: Interval) -> F
   distance_to_path(contact.vector(), @position.vector(), @expected_travel(elapsed))
 }
 
-// Returns what the fingers on one photograph did together in the latest frame.
+// Returns what the fingers on one photograph did together in the latest frame. It's measured from
+// those that were followed, unless they're too close together for that and others are missing.
 pub fn movement_of(fingers: [Finger]) -> Movement? {
+  claim if fingers.all(finger => not finger.has_moved()) { result is none }
+
+  movement = try followed_movement(fingers)
+  is_partial = fingers.any(finger => finger.presence is :missing)
+  if is_partial and are_followed_closely(fingers) { hand_movement(fingers) } else { movement }
+}
+
+pub fn followed_movement(fingers: [Finger]) -> Movement? {
   claim (result is none) == fingers.all(finger => not finger.has_moved())
 
   measure(fingers.filter_map(finger => finger.stride()))
 }
 
-// Returns what the whole hand did, if the fingers that are missing slid along with the rest. Unlike
-// the movements of whichever fingers were seen, these add up to nothing if the hand only trembles.
-pub fn movement_with_missing(fingers: [Finger], slide: Vector) -> Movement? {
+fn are_followed_closely(fingers: [Finger]) -> Bool {
+  strides = fingers.filter_map(finger => finger.stride())
+  strides.size >= 2 and measure(strides) is some(movement) and movement.is_too_close()
+}
+
+// Returns what the whole hand did, with each missing finger as it was carried. Unlike the movements
+// of whichever fingers were seen, these add up to nothing if the hand only trembles.
+pub fn hand_movement(fingers: [Finger]) -> Movement? {
   measure(fingers.filter_map(finger => {
     if finger.presence is not :missing { return finger.stride() }
-    Stride { from: finger.anchor, to: finger.anchor + slide }
+    Stride { from: finger.carried_from, to: finger.anchor }
   }))
 }
 
+// Returns the span of the fingers that are down, as a `Movement` measures it.
+pub fn span_of(fingers: [Finger]) -> F64 {
+  spots = fingers.filter(finger => finger.is_down()).map(finger => finger.anchor)
+  center = center_of(spots) else return 0.0
+  2.0 * (spots.sum(spot => (spot - center).length_squared()) / F64(spots.size)).sqrt()
+}
+
 // A finger that lands, lifts or goes missing adds nothing to a frame's movement, wherever it is.
+// But a missing one steadies others that are under 15 mm apart.
 pub proof fn only_followed_fingers_count(before: [Finger], finger: Finger, after: [Finger]) {
   require finger.presence is not :followed(_)
+  require finger.presence is not :missing or not are_followed_closely(before + after)
   require before.size + after.size < Size.max_items()
 
   claim identical(movement_of(before + [finger] + after), movement_of(before + after))

@@ -61,6 +61,13 @@ fn turn(start: Point, end: Point, point: Point) -> i128 {
     - (i128(end.y) - start.y) * (i128(point.x) - start.x)
 }
 
+pub fn center_of(points: [Vector]) -> Vector? {
+  if points.is_empty() { return none }
+  var sum = vec2(0.0, 0.0)
+  for point in points { sum += point }
+  sum / F64(points.size)
+}
+
 // Returns how far a point is from the segment that runs from `start` to `start + along`.
 pub fn distance_to_path(point: Vector, start: Vector, along: Vector) -> F64 {
   offset = point - start

@@ -4,9 +4,9 @@ part proofs/grip
 
 import vectors { vec2 }
 import ./event { Event, Kind, Phase, life_of, motions_of, moves_nothing, replay }
-import ./finger { Finger, Interval, movement_of, movement_with_missing, wary_ms }
-import ./geometry { PhotoId, Vector, units_per_mm }
-import ./motion { Motion, Movement, Stride }
+import ./finger { Finger, Interval, hand_movement, movement_of, span_of, wary_ms }
+import ./geometry { PhotoId, Vector, center_of, units_per_mm }
+import ./motion { Motion, Movement, Stride, min_span }
 
 // A drag begins once the fingers have slid further than this.
 const min_travel = 6.0 * F64(units_per_mm)
@@ -18,6 +18,10 @@ const min_stretch = 8.0 * F64(units_per_mm)
 // close together through a wide angle.
 const min_twist_degrees = 12.0
 const min_arc = 10.0 * F64(units_per_mm)
+
+// Fingers that have come closer than `min_span` don't turn the picture again until they're this far
+// apart. With just one limit, jitter would keep crossing it, and the turns beyond it would add up.
+const unbunched_span = 21.0 * F64(units_per_mm)
 
 // Which gestures have the fingers. They're `held` while none does.
 type Mode = free | held | pressed | dragged | pinched | rotated | pinched_and_rotated
@@ -37,6 +41,8 @@ pub type Grip {
   // The middle of the fingers that it last had.
   center: Vector = vec2(0.0, 0.0),
   evidence: Evidence = Evidence {},
+  // Whether the fingers are too close together for their angle to count.
+  is_bunched: Bool = false,
   // How much longer taps are refused because the photograph was being moved.
   pub readonly settle_ms: Interval = 0,
 }
@@ -62,7 +68,7 @@ pub fn Grip.is_over(self) -> Bool { @mode is :free and @settle_ms == 0 }
 // Returns the part of the fingers' motion that the picture follows while any gesture is moving it.
 pub fn Grip.share_of(self, motion: Motion) -> Motion {
   scale = if has_gesture(@mode, :pinch) { motion.scale } else { 1.0 }
-  angle = if has_gesture(@mode, :rotate) { motion.angle } else { 0.0 }
+  angle = if has_gesture(@mode, :rotate) and not @is_bunched { motion.angle } else { 0.0 }
   Motion { ..motion, scale, angle }
 }
 
@@ -88,14 +94,15 @@ pub spec fn Grip.follows(
 }
 
 // Whether the events keep the picture under fingers that made this movement. While any gesture is
-// moving it, it slides as they do. It also scales with them in a pinch, and turns in a rotation.
+// moving it, it slides as they do. It also scales with them in a pinch, and turns in a rotation
+// unless they're too close together.
 pub spec fn Grip.keeps_up(self, events: [Event], movement: Movement?) -> Bool {
   opaque
 
   every event in events { event.phase is :moved or event.motion.is_still() }
     and if @is_moved() and movement is some(Movement { motion, .. }) {
       scale = if @has(:pinch) { motion.scale } else { 1.0 }
-      angle = if @has(:rotate) { motion.angle } else { 0.0 }
+      angle = if @has(:rotate) and not @is_bunched { motion.angle } else { 0.0 }
       Motion { ..motion, scale, angle }.is_made_of(motions_of(events))
         and motions_of(events).size == if @has(:pinch) and @has(:rotate) { 2 } else { 1 }
     } else {
@@ -156,7 +163,7 @@ pub fn Grip.advance(
   claim if movement_of(fingers) is some(movement) {
     identical(
       result.filter(event => event.phase is :moved),
-      moves(photo, old @mode, movement.motion),
+      moves(photo, old @mode, (old self).share_of(movement.motion)),
     )
   }
 
@@ -164,11 +171,13 @@ pub fn Grip.advance(
 
   var events = List<Event>()
   if movement_of(fingers) is some(movement) {
-    events = moves(photo, @mode, movement.motion)
-    if movement_with_missing(fingers, movement.motion.shift) is some(hand) { @evidence.add(hand) }
+    events = moves(photo, @mode, @share_of(movement.motion))
+    if hand_movement(fingers) is some(hand) { @evidence.add(hand, @is_bunched) }
   }
 
-  if center_of(fingers) is some(center) { @center = center }
+  least_span = if @is_bunched { unbunched_span } else { min_span }
+  @is_bunched = count_down(fingers) >= 2 and span_of(fingers) < least_span
+  if center_of(fingers.map(finger => finger.position.vector())) is some(center) { @center = center }
   @evidence.forget_stale(@mode, fingers)
   next = next_mode(@mode, fingers, @evidence, is_settled: @settle_ms == 0)
   events.append(changes(photo, @mode, next, fingers, @center))
@@ -176,10 +185,10 @@ pub fn Grip.advance(
   events
 }
 
-fn Evidence.add(edit self, movement: Movement) {
+fn Evidence.add(edit self, movement: Movement, is_bunched: Bool) {
   @travel += movement.motion.shift
   @stretch += movement.span_after - movement.span_before
-  @twist += movement.motion.angle
+  if not is_bunched { @twist += movement.motion.angle }
   @span = movement.span_after
 }
 
@@ -197,13 +206,6 @@ fn Evidence.shows_rotation(self) -> Bool {
 }
 
 fn count_down(fingers: [Finger]) -> Int { fingers.count(finger => finger.is_down()) }
-
-fn center_of(fingers: [Finger]) -> Vector? {
-  if fingers.is_empty() { return none }
-  var sum = vec2(0.0, 0.0)
-  for finger in fingers { sum += finger.position.vector() }
-  sum / F64(fingers.size)
-}
 
 // A tap gives way to anything, and a drag to a pinch or a rotation. Those two can run together.
 fn next_mode(mode: Mode, fingers: [Finger], evidence: Evidence, is_settled: Bool) -> Mode {
@@ -225,7 +227,7 @@ fn next_mode(mode: Mode, fingers: [Finger], evidence: Evidence, is_settled: Bool
   if mode is :dragged or (may_begin and evidence.shows_drag()) { :dragged } else { :held }
 }
 
-// Shares the fingers' motion among the gestures that are under way. The first of them carries
+// Shares the picture's motion among the gestures that are under way. The first of them carries
 // the slide, so the picture goes on following the fingers after a drag has given way.
 fn moves(photo: PhotoId, mode: Mode, motion: Motion) -> List<Event> {
   claim every event in result { event.photo == photo and event.phase is :moved }
@@ -234,23 +236,19 @@ fn moves(photo: PhotoId, mode: Mode, motion: Motion) -> List<Event> {
       == life_of(has_gesture(mode, kind))
   }
 
-  drag = Event {
-    photo,
-    kind: :drag,
-    phase: :moved,
-    motion: Motion { ..motion, scale: 1.0, angle: 0.0 },
-  }
-
-  pinch = Event { photo, kind: :pinch, phase: :moved, motion: Motion { ..motion, angle: 0.0 } }
-  rotate = Event { photo, kind: :rotate, phase: :moved, motion: Motion { ..motion, scale: 1.0 } }
+  whole = Event { photo, kind: :drag, phase: :moved, motion }
   match mode {
     :free | :held | :pressed => []
-    :dragged => [drag]
-    :pinched => [pinch]
-    :rotated => [rotate]
+    :dragged => [whole]
+    :pinched => [Event { ..whole, kind: :pinch }]
+    :rotated => [Event { ..whole, kind: :rotate }]
     :pinched_and_rotated => {
+      stretch = Motion { ..motion, angle: 0.0 }
       turn = Motion { ..Motion.still(motion.pivot + motion.shift), angle: motion.angle }
-      [pinch, Event { ..rotate, motion: turn }]
+      [
+        Event { ..whole, kind: :pinch, motion: stretch },
+        Event { ..whole, kind: :rotate, motion: turn },
+      ]
     }
   }
 }

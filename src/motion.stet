@@ -4,7 +4,7 @@ import vectors { vec2 }
 import ./geometry { Vector, units_per_mm }
 
 // Fingers that are closer than this are mostly measuring jitter, so they don't scale or turn.
-const min_span = 15.0 * F64(units_per_mm)
+pub const min_span = 15.0 * F64(units_per_mm)
 
 // Scale and turn about `pivot`, and then slide by `shift`. The angle is in radians, from the x axis
 // toward the y axis.
@@ -63,6 +63,9 @@ pub spec fn Stride.is_in_range(self) -> Bool { is_in_range(@from) and is_in_rang
 // What several fingers did together. Their span is twice their root-mean-square distance from their
 // center, which for two fingers is the distance between them.
 pub data Movement { motion: Motion, span_before: F64, span_after: F64 }
+
+// Returns whether the fingers were too close together for all of their movement to count.
+pub fn Movement.is_too_close(self) -> Bool { min(@span_before, @span_after) < min_span }
 
 // Returns none if no finger moved. Both ends are measured on the same fingers, which is why one
 // that lands or lifts can't move the picture.

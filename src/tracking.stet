@@ -1,7 +1,7 @@
 // Works out which of a frame's unlabeled contacts belongs to which finger.
 
 import graph
-import ./finger { Doubt, Finger, Interval, movement_of, wary_ms }
+import ./finger { Doubt, Finger, Interval, followed_movement, wary_ms }
 import ./geometry { Photo, PhotoId, Point, is_within_mm, top_photo_at, units_per_mm }
 import ./motion { Motion }
 import ./sleeves { Sleeves }
@@ -379,7 +379,7 @@ fn Tracking.carry_missing(edit self, share_of: pure fn(PhotoId, Motion) -> Motio
   for at in 0..@fingers.size {
     if @fingers[at].presence is not :missing { continue }
     photo = @fingers[at].photo else continue
-    if movement_of(@fingers_on(photo)) is some(movement) {
+    if followed_movement(@fingers_on(photo)) is some(movement) {
       @fingers[at].carry(share_of(photo, movement.motion))
     }
   }

@@ -48,6 +48,13 @@ test "fingers that are 30 mm apart have to turn along an arc of over 10 mm" {
   expect visit.story() == if arc.abs() > 100.0 { "1 rotate began" } else { "" }
 }
 
+test "fingers that have come under 15 mm apart don't turn the picture until they've parted to 21" {
+  (closest, widest) = (each(148.0, 150.0), each(208.0, 210.0))
+  var visit = after_moving(pair(closest), pair(widest))
+  for degrees in 0..=90 by 10 { visit.frame(pair(180.0, F64(degrees))) }
+  expect visit.has_begun(:rotate) == (closest >= 150.0 or widest >= 210.0)
+}
+
 test "two fingers that tremble for a long time begin nothing" {
   var visit = Visit {}
   for frame in 0..500 {
