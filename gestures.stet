@@ -179,7 +179,7 @@ fn Table.advance(edit self, time_ms: u32, contacts: [Point], photos: [Photo]) ->
 
   // Where patches of cloth go, and how a tie between contacts is broken, depend on their order.
   ordered = in_fixed_order(contacts)
-  @tracking.advance(ordered, photos, elapsed, (photo, motion) => @grips.on(photo).share_of(motion))
+  @tracking.advance(ordered, photos, elapsed, (photo, motion) => @grips.share_of(photo, motion))
   events = @grips.advance(@tracking, elapsed)
 
   // This step and the next keep the search for the claims on empty frames short.

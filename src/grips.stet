@@ -4,6 +4,7 @@ import ./event { Event, Kind, events_on, life_of, moves_nothing, opens, replay }
 import ./finger { Interval, movement_of }
 import ./geometry { PhotoId }
 import ./grip { Grip, over_is_as_new }
+import ./motion { Motion }
 import ./tracking { Tracking }
 
 // A photograph is only here while there's something to remember about it.
@@ -18,7 +19,12 @@ pub fn Grips.is_empty(self) -> Bool {
   @by_photo.is_empty()
 }
 
-pub fn Grips.on(self, photo: PhotoId) -> Grip { @by_photo.get(photo) else Grip.new() }
+// Returns the part of its fingers' motion that a photograph follows.
+pub fn Grips.share_of(self, photo: PhotoId, motion: Motion) -> Motion {
+  (@by_photo.get(photo) else Grip.new()).share_of(motion)
+}
+
+pub spec fn Grips.on(self, photo: PhotoId) -> Grip { @by_photo.get(photo) else Grip.new() }
 
 pub spec fn Grips.has_no_gestures(self) -> Bool {
   every photo: PhotoId, kind: Kind { not @on(photo).has(kind) }
