@@ -1,10 +1,10 @@
 // Jitter cancels out however long it goes on, so it neither begins a gesture nor moves a picture.
 
-import gestures { Motion, Point, Vector }
+import gestures { Motion, Point }
 import random
 import vectors { vec2 }
 import ../src/helpers { mm, square }
-import ./visit { Visit, is_at, middle }
+import ./visit { Visit, is_at, middle, nearest_point }
 
 // Two fingers side by side, and a thumb.
 const hand = [mm(100, 100), mm(120, 100), mm(110, 200)]
@@ -59,11 +59,6 @@ fn arriving(opening: Opening, places: [Point]) -> Visit {
   expect visit.story().split_text(", ").sorted().join(", ") == opening.story
   visit.events.clear()
   visit
-}
-
-fn nearest_point(vector: Vector) -> Point {
-  whole = vector.map(x => x.round())
-  Point { x: i32(whole.x.to_int_clamped(-9999, 9999)), y: i32(whole.y.to_int_clamped(-9999, 9999)) }
 }
 
 // Has the sensor add up to 1 mm of jitter to each finger, and miss any of them for two frames in

@@ -1,7 +1,10 @@
 // A finger that joins a drag and slides along with it doesn't pinch or turn the picture.
 
-import ../src/helpers { mm }
-import ./visit { Visit }
+import gestures { Point, Vector }
+import random
+import vectors { vec2 }
+import ../src/helpers { mm, square }
+import ./visit { Visit, nearest_point }
 
 // A drag at half a meter a second, which has reached (180, 100).
 fn dragging() -> Visit {
@@ -16,5 +19,52 @@ test "a finger that lands just ahead of a drag begins no rotation if frames are 
   visit.frame([mm(188, 100), mm(208, 100)])
   visit.time_ms += 48
   for x in 220..=260 by 8 { visit.frame([mm(x, 100), mm(x + 20, 100)]) }
+  expect visit.story() == ""
+}
+
+// Two fingers that slide as one. The first sets off from (0, 0), and the second is an arm from it.
+data Hand { velocity: Vector, arm: Vector }
+
+fn invent_hand(edit rng: random.Rng, least_mm: Int, most_mm: Int) -> Hand {
+  velocity = direction(edit rng) * F64(rng.between(2, 7))
+  Hand { velocity, arm: direction(edit rng) * F64(rng.between(least_mm, most_mm) * 10) }
+}
+
+fn direction(edit rng: random.Rng) -> Vector {
+  angle = F64(rng.below(360)).to_radians()
+  vec2(angle.cos(), angle.sin())
+}
+
+fn Hand.contacts_at(self, time_ms: u32) -> [Point; 2] {
+  first = @velocity * F64(time_ms)
+  [nearest_point(first), nearest_point(first + @arm)]
+}
+
+// Sends a frame in which the sensor sees these of the hand's fingers.
+fn Visit.see(edit self, hand: Hand, fingers: [Int], after_ms: u32 = 16) {
+  contacts = hand.contacts_at(@time_ms + after_ms)
+  @frame(fingers.map(finger => contacts[finger]), after_ms)
+}
+
+fn dragged_by_first_finger(hand: Hand) -> Visit {
+  var visit = Visit { outlines: [square(-900, -900, 1800)], photo_ids: [1] }
+  for _ in 0..10 { visit.see(hand, [0]) }
+  expect visit.story().ends_with("drag began")
+  visit.events.clear()
+  visit
+}
+
+test "two fingers that slide as one only slide the picture, whichever frames are dropped" (
+  seed: u32,
+) {
+  var rng = random.new(seed)
+  hand = invent_hand(edit rng, 12, 60)
+  var visit = dragged_by_first_finger(hand)
+  held = hand.contacts_at(visit.time_ms)[0]
+  for _ in 0..10 {
+    visit.see(hand, [0, 1], u32(16 * rng.between(1, 4)))
+    expect (visit.spot(held) - hand.contacts_at(visit.time_ms)[0].vector()).length() < 2.0
+  }
+
   expect visit.story() == ""
 }

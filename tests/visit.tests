@@ -71,3 +71,8 @@ pub fn middle(points: [Vector]) -> Vector {
   for point in points { sum += point }
   sum / F64(points.size)
 }
+
+pub fn nearest_point(vector: Vector) -> Point {
+  whole = vector.map(x => x.round())
+  Point { x: i32(whole.x.to_int_clamped(-9999, 9999)), y: i32(whole.y.to_int_clamped(-9999, 9999)) }
+}
