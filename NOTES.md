@@ -42,6 +42,7 @@
 - Fingers that are under 15 mm apart don't scale or turn the picture, and don't turn it again until
   they've parted to 21 mm. Any other limit on a photograph's size or place is the caller's, and so is
   smoothing out jitter.
+- Fingers that seem to make over a quarter turn in one frame don't turn the picture in that frame.
 - A contact continues a finger if it's within 20 mm of that finger's course, plus 0.5 mm for each
   millisecond since the last frame. A finger that was missing catches up when it's seen again.
 - Contacts within 40 mm of a sleeve's dense part are ignored, until none has touched there for 250 ms.

@@ -116,11 +116,15 @@ pub fn measure(strides: [Stride]) -> Movement? {
   span_after = 2.0 * (squares_after / count).sqrt()
   prove if strides.size == 1 { count == 1.0 }
   prove if strides is [only] and only.is_in_range() { span_before == 0.0 and span_after == 0.0 }
+
+  // Fingers that seem to make over a quarter turn at once have been given each other's contacts.
+  is_swapped = dot < 0.0
+  is_close = min(span_before, span_after) < min_span
   motion = Motion {
     pivot: center_before,
     shift: center_after - center_before,
     scale: max(span_after, min_span) / max(span_before, min_span),
-    angle: if min(span_before, span_after) < min_span { 0.0 } else { cross.atan2(dot) },
+    angle: if is_swapped or is_close { 0.0 } else { cross.atan2(dot) },
   }
 
   Movement { motion, span_before, span_after }

@@ -41,3 +41,9 @@ test "fingers turn the picture only if they're at least 15 mm apart, both before
   expect motion.angle.to_degrees().is_near(if min(before, after) < 15 { 0.0 } else { 90.0 }, 1e-9)
   expect motion.scale == 1.0
 }
+
+test "fingers turn the picture by up to a quarter turn at once, and otherwise not at all" {
+  (x, way) = (each(0, -1), each(1, -1))
+  motion = motion_of([stride(0, 0, 0, 0), stride(100, 0, x, 100 * way)])
+  expect motion.angle.to_degrees().is_near(if x < 0 { 0.0 } else { F64(90 * way) }, 1e-9)
+}
