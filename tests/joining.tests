@@ -22,6 +22,14 @@ test "a finger that lands just ahead of a drag begins no rotation if frames are 
   expect visit.story() == ""
 }
 
+test "nor does one that lands while the sensor is missing the first" {
+  var visit = dragging()
+  visit.frame([])
+  visit.frame([mm(196, 160)])
+  for x in 204..=260 by 8 { visit.frame([mm(x, 100), mm(x, 160)]) }
+  expect visit.story() == ""
+}
+
 // Two fingers that slide as one. The first sets off from (0, 0), and the second is an arm from it.
 data Hand { velocity: Vector, arm: Vector }
 
