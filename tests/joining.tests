@@ -76,3 +76,16 @@ test "two fingers that slide as one only slide the picture, whichever frames are
 
   expect visit.story() == ""
 }
+
+test "nor do they begin anything, whichever of them the sensor misses" (seed: u32) {
+  var rng = random.new(seed)
+
+  // They're far enough apart that it's plain which is which.
+  hand = invent_hand(edit rng, 70, 120)
+  var visit = dragged_by_first_finger(hand)
+  for frame in 1..=12 {
+    visit.see(hand, [0, 1].filter(_ => frame % 3 == 0 or rng.chance(0.5)))
+  }
+
+  expect visit.story() == ""
+}
