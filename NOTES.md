@@ -44,7 +44,8 @@
   smoothing out jitter.
 - Fingers that seem to make over a quarter turn in one frame don't turn the picture in that frame.
 - A contact continues a finger if it's within 20 mm of that finger's course, plus 0.5 mm for each
-  millisecond since the last frame. A finger that was missing catches up when it's seen again.
+  millisecond since the last frame. A finger that was missing catches up when it's seen again, but
+  not from before a frame in which its photograph had only newly landed fingers in view.
 - Contacts within 40 mm of a sleeve's dense part are ignored, until none has touched there for 250 ms.
   Within 60 mm no finger takes hold or taps, one that's under 250 ms old loses its photograph, and a
   gesture whose finger vanishes is canceled. Both distances can fall up to 5 mm short, since dense

@@ -267,6 +267,13 @@ pub fn Finger.carry(edit self, motion: Motion) {
   @anchor = motion.apply(@anchor)
 }
 
+// Gives up the ground that the finger has covered unseen, so that its next stride starts now.
+pub fn Finger.skip_ahead(edit self) {
+  proved require @presence is :missing
+
+  @anchor = @position.vector() + @expected_travel(0)
+}
+
 // Returns how far the finger has gone since it was last seen, if it kept its course.
 pub fn Finger.expected_travel(self, elapsed: Interval) -> Vector {
   @velocity * F64(@unseen_ms + elapsed)

@@ -185,8 +185,8 @@ pub fn Tracking.advance(
   landings = @follow_fingers(survey.uncovered, elapsed)
   spec followed = @fingers
   @check_fingers(photos, survey.joined)
-  @carry_missing(share_of)
   @add_fingers(landings, photos, survey.joined)
+  @carry_missing(share_of)
 
   spec scene = Scene { contacts, photos, sleeves: @sleeves }
 
@@ -371,6 +371,8 @@ pub fn Tracking.is_idle(self) -> Bool {
     and @doubt_ms == 0
 }
 
+// Has the next strides of a photograph's fingers all start at the same moment. Otherwise one that
+// catches up would seem to stretch and turn the hand.
 fn Tracking.carry_missing(edit self, share_of: pure fn(PhotoId, Motion) -> Motion) {
   claim identical(self, Tracking { ..old self, fingers: @fingers })
   claim @fingers.size == (old @fingers).size
@@ -379,10 +381,17 @@ fn Tracking.carry_missing(edit self, share_of: pure fn(PhotoId, Motion) -> Motio
   for at in 0..@fingers.size {
     if @fingers[at].presence is not :missing { continue }
     photo = @fingers[at].photo else continue
-    if followed_movement(@fingers_on(photo)) is some(movement) {
+    hand = @fingers_on(photo)
+    if followed_movement(hand) is some(movement) {
       @fingers[at].carry(share_of(photo, movement.motion))
+    } else if are_only_landings_seen(hand) {
+      @fingers[at].skip_ahead()
     }
   }
+}
+
+fn are_only_landings_seen(hand: [Finger]) -> Bool {
+  hand.any(finger => finger.presence is :landed) and hand.all(finger => finger.stride() is none)
 }
 
 pub spec fn Tracking.holding(self, photo: PhotoId) -> [Finger] {
