@@ -288,7 +288,7 @@ pub fn Finger.distance_from_course(self, contact: Point, elapsed: Interval) -> F
 // Returns what the fingers on one photograph did together in the latest frame. It's measured from
 // those that were followed, unless they're too close together for that and others are missing.
 pub fn movement_of(fingers: [Finger]) -> Movement? {
-  claim if fingers.all(finger => not finger.has_moved()) { result is none }
+  claim (result is none) == fingers.all(finger => not finger.has_moved())
 
   movement = try followed_movement(fingers)
   is_partial = fingers.any(finger => finger.presence is :missing)
