@@ -1,13 +1,24 @@
 # Notes
 
 ## Open questions about the spec
+- **How far should a finger's reach be?** Rules 2 and 3 pull opposite ways. A finger that presses, and
+  then leaps out of reach and off its photograph, looks like a tap and opens it. That takes a flick of
+  about 1 m/s at 30 frames a second, or less across dropped frames. But a second finger that lands
+  within reach, just as the sensor misses the first, is taken for it, and the picture jumps by the
+  gap. Holding events back for a frame could settle more of these, at the cost of lag.
+- **Should tapping keep a sleeve's place dead?** Any contact does, since it may be a thread that's
+  left. So a child who starts within 250 ms of the sleeve leaving, and never pauses that long, never
+  gets in. If the place expired anyway, the threads that are left could open or move a photograph.
+- **Should a tap survive another touch on its photograph?** Even a speck that's seen once cancels
+  it. So does a touch in the 80 ms after it lifts, since the sensor may only be missing it, and then
+  neither opens. Sparing the tap would let some two-fingered grabs open the photograph.
 - **Can the sensor report a contact's size?** The spec gives only points, so a sleeve is recognized
   by how densely its points lie, and by what's joined to those. Cloth that's nowhere dense, or that
   lies beyond a gap of over 40 mm, looks like fingers, and six fingertips that are bunched together
   look like cloth. A sleeve that settles thinly can nudge a photograph, or join in someone's gesture
   on it, before it's recognized. A thread that's 250 ms old by then keeps its hold until it lifts.
   As a thin end settles or lifts its chain breaks, so its threads can look like a lost drag. That
-  refuses up to about 1 in 100 taps nearby.
+  refuses a few in 100 taps nearby.
 - **Should a finger count as a link in a sleeve's chain?** Any contact does, since a thread that
   landed early can't be told from a finger. So a hand beside a thin end lengthens it, and can cost
   someone else's finger its photograph in that finger's first 250 ms.

@@ -93,8 +93,8 @@ is on top at a point.
   fingers are bunched. That includes the frame of a handover. At other times nothing moves it, and no
   beginning or ending does.
 - A finger that lands or lifts adds nothing to that motion. Nor does one that's missing, unless two or
-  more others are seen and their span is under 15 mm. So when a second finger lands on a drag, that
-  frame slides the picture by the first finger's own step.
+  more others are seen and their span is under 15 mm. So when a second finger lands on a drag whose
+  finger is seen too, that frame slides the picture by the first finger's own step.
 - With one finger that motion is its step, and with two it slides as the point midway between them
   does, to within rounding. These assume positions within 10,000 km.
 - A drag carries on while its photograph has a finger, unless a pinch or a rotation takes over, or
@@ -129,4 +129,10 @@ visits are in [proofs/visits.stet](proofs/visits.stet).
 - That the order of a frame's contacts makes no difference to the events.
 
 The thresholds have only met a simulated sensor, with up to 1 mm of jitter and up to 48 ms of dropped
-frames, at about 30, 60, 125 and 250 frames a second.
+frames, at about 30, 60, 125 and 250 frames a second. Even there, matching can go wrong:
+
+- A flick that sets off too quickly to be followed can open the photograph that it left.
+- A finger that lands or lifts beside another, just as the sensor misses that one, can be taken for
+  it. The picture then jumps by the gap between them.
+- At 30 frames a second, a quick slide with three or more fingers side by side can pinch or turn the
+  picture. A tap of under 100 ms may also be seen only once at that rate, and is then taken for noise.
