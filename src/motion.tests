@@ -17,7 +17,7 @@ test "one finger only slides" {
 
 test "two fingers keep hold of the same two spots" (x: i8, y: i8, other_x: i8, other_y: i8) {
   strides = [stride(-200, 0, Int(x) - 200, y), stride(200, 50, Int(other_x) + 200, other_y)]
-  motion = motion_of(strides)
+  motion = measure(strides)?.motion else Motion.still(vec2(0.0, 0.0))
   for finger in strides {
     expect (motion.apply(finger.from) - finger.to).length() < 1e-6
   }
