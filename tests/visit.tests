@@ -13,6 +13,15 @@ pub data Visit {
   events: List<Event> = [],
 }
 
+// Photographs 1 and 2 are 200 mm wide and 150 high, and centered on (0, 0) and (210, 0).
+pub fn side_by_side() -> Visit {
+  Visit {
+    outlines: [0, 210].map(x => {
+      [mm(x - 100, -75), mm(x + 100, -75), mm(x + 100, 75), mm(x - 100, 75)]
+    }),
+  }
+}
+
 pub fn Visit.frame(edit self, contacts: [Point], after_ms: u32 = 16) {
   photos = @photo_ids.map(id => Photo { id, outline: @outlines[id - 1] })
   @time_ms = @time_ms +% after_ms
