@@ -1,8 +1,10 @@
 // A press that sets off too quickly to be followed doesn't open its photograph, and a neighbor's
 // touch isn't mistaken for that.
 
-import ../src/helpers { mm }
-import ./visit { Visit, side_by_side }
+import gestures { Point }
+import random
+import ../src/helpers { mm, square }
+import ./visit { Visit, direction, nearest_point, side_by_side }
 
 const canceled = "1 tap began, 1 tap canceled"
 const finished = "1 tap began, 1 tap finished"
@@ -39,4 +41,55 @@ test "a neighbor's touch that stays put costs neither tap" {
   visit.hold([mm(120, 0)], 6)
   visit.lift()
   expect visit.opened() == [1, 2]
+}
+
+// Photograph 1 is 20 mm square, and lies on photograph 2. It has been pressed at (0, 0).
+fn pressing() -> Visit {
+  var visit = Visit {
+    outlines: [square(-10, -10, 20), square(-900, -900, 1800)],
+    photo_ids: [2, 1],
+  }
+
+  visit.hold([mm(0, 0)], 4)
+  visit
+}
+
+test "no press that sets off at up to 2 mm a millisecond opens anything" (seed: u32) {
+  var rng = random.new(seed), visit = pressing(), ms = 0
+  velocity = direction(edit rng) * F64(rng.between(80, 199)) / 10.0
+  for frame in 0..rng.between(1, 6) {
+    gap = if rng.chance(0.2) { rng.between(34, 80) } else { rng.between(8, 33) }
+    ms += gap
+    is_missed = frame > 0 and rng.chance(0.2)
+    visit.frame(if is_missed { [] } else { [nearest_point(velocity * F64(ms))] }, u32(gap))
+  }
+
+  visit.lift()
+  expect visit.opened().is_empty()
+}
+
+// The neighbor lands out of reach, and close to the limit if it can. Frame 0 is the last that has
+// the tapping finger.
+test "a neighbor's touch costs a tap only if it lands like a flick, and strays or is missed" (
+  seed: u32,
+) {
+  var rng = random.new(seed), visit = pressing()
+  (gap, first_frame) = (rng.between(8, 50), rng.between(-1, 5))
+  last_frame = max(2, 80.ceil_div(gap))
+  limit = 20 * gap * first_frame
+  x = i32(max(limit + rng.between(-1, 1), 500))
+  var has_strayed = false, is_seen = false
+  for frame in -1..=last_frame {
+    expect visit.opened().is_empty()
+    is_seen = frame >= first_frame and (frame <= max(first_frame, 0) or rng.chance(0.7))
+    y = if frame == first_frame { 0 } else { [0, 30, 60, 61][rng.below(4)] }
+    if is_seen and y > 60 { has_strayed = true }
+    var contacts = List<Point>()
+    if frame <= 0 { contacts.push(mm(0, 0)) }
+    if is_seen { contacts.push(Point { x, y: i32(y) }) }
+    visit.frame(contacts, u32(gap))
+  }
+
+  is_flick = first_frame <= last_frame and x <= limit and (has_strayed or not is_seen)
+  expect visit.story().contains(if is_flick { "1 tap canceled" } else { "1 tap finished" })
 }

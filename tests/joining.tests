@@ -2,9 +2,8 @@
 
 import gestures { Point, Vector }
 import random
-import vectors { vec2 }
 import ../src/helpers { mm, square }
-import ./visit { Visit, nearest_point }
+import ./visit { Visit, direction, nearest_point }
 
 // A drag at half a meter a second, which has reached (180, 100).
 fn dragging() -> Visit {
@@ -36,11 +35,6 @@ data Hand { velocity: Vector, arm: Vector }
 fn invent_hand(edit rng: random.Rng, least_mm: Int, most_mm: Int) -> Hand {
   velocity = direction(edit rng) * F64(rng.between(2, 7))
   Hand { velocity, arm: direction(edit rng) * F64(rng.between(least_mm, most_mm) * 10) }
-}
-
-fn direction(edit rng: random.Rng) -> Vector {
-  angle = F64(rng.below(360)).to_radians()
-  vec2(angle.cos(), angle.sin())
 }
 
 fn Hand.contacts_at(self, time_ms: u32) -> [Point; 2] {

@@ -1,6 +1,7 @@
 // A table for tests to touch, which keeps the events that it's sent.
 
 import gestures { Event, Photo, Point, Table, Vector }
+import random
 import vectors { vec2 }
 import ../src/helpers { mm, square }
 
@@ -84,4 +85,9 @@ pub fn middle(points: [Vector]) -> Vector {
 pub fn nearest_point(vector: Vector) -> Point {
   whole = vector.map(x => x.round())
   Point { x: i32(whole.x.to_int_clamped(-9999, 9999)), y: i32(whole.y.to_int_clamped(-9999, 9999)) }
+}
+
+pub fn direction(edit rng: random.Rng) -> Vector {
+  angle = F64(rng.below(360)).to_radians()
+  vec2(angle.cos(), angle.sin())
 }
