@@ -39,8 +39,13 @@
 6. A leaning sleeve doesn't open or move a photograph, and the rest of the table goes on working.
    That includes every part of it that's joined to the rest from the start.
 7. My drag carries on when it passes the thin end of someone's sleeve, if my finger is 250 ms old by then.
+8. A press that sets off as a flick, within README.md's limits, doesn't open its photograph.
+9. A neighbor's touch on another photograph doesn't cost me my tap, if it lands beyond my finger's
+   reach and stays put and in view.
 
 ## Other rules
+- A contact isn't a flick if it's taken for cloth before it has strayed 6 mm, even if it landed before
+  the sleeve did. One that strays first is still a flick when it reaches a sleeve.
 - A finger that lands on the bare table never takes hold of a photograph.
 - A second finger on a photograph cancels its tap, and a finger resting on one keeps it from being tapped.
 - A photograph can't be tapped for 250 ms after a drag, a pinch or a rotation of it has ended.

@@ -39,7 +39,7 @@ make their own gestures.
 
 | Gesture | Begins when | Finishes when |
 |-|-|-|
-| Tap | A lone finger lands. | It lifts after 15 to 800 ms, never having strayed over 6 mm. Otherwise it's canceled. |
+| Tap | A lone finger lands. | It lifts after 15 to 800 ms, never having strayed over 6 mm, and not as a flick. Otherwise it's canceled. |
 | Drag | The fingers have slid over 6 mm. | They all lift, or a pinch or a rotation takes over. |
 | Pinch | Their span has changed by over 8 mm. | Fewer than two are left. |
 | Rotate | They've turned over 12°, along an arc of over 10 mm. | Fewer than two are left. |
@@ -51,6 +51,11 @@ make their own gestures.
 - **Fingers that pass close together** are matched all at once, for the least total error from where
   their speeds predict them.
 - **A finger has lifted** once it has been unseen for 80 ms, and for at least two frames.
+- **A flick** can set off too quickly to be followed, so that its finger seems to lift. A tap is
+  canceled if, since its finger was last seen, a new contact did both of these:
+  - It landed no further from that sighting than 2 mm for each millisecond since.
+  - By the frame in which the tap would finish, it has strayed over 6 mm, or isn't seen in that frame.
+    A contact that a sleeve keeps from taking hold doesn't count.
 - **A sleeve** is six or more contacts within 30 mm of one of them, and is ignored.
 - **Its thin end** is whatever is joined to those ignored contacts, by a chain of the frame's contacts
   with steps of 40 mm or less. A contact that's joined when it lands, or while it's under 250 ms old,
@@ -131,7 +136,6 @@ visits are in [proofs/visits.stet](proofs/visits.stet).
 The thresholds have only met a simulated sensor, with up to 1 mm of jitter and up to 48 ms of dropped
 frames, at about 30, 60, 125 and 250 frames a second. Even there, matching can go wrong:
 
-- A flick that sets off too quickly to be followed can open the photograph that it left.
 - A finger that lands or lifts beside another, just as the sensor misses that one, can be taken for
   it. The picture then jumps by the gap between them.
 - At 30 frames a second, a quick slide with three or more fingers side by side can pinch or turn the

@@ -126,12 +126,16 @@ fn Table.advance(edit self, time_ms: u32, contacts: [Point], photos: [Photo]) ->
     opens(result, photo) == ((old self).is_tapping(photo) and has_tapped)
   }
 
-  // So no finger that has strayed or rested opens one.
+  // A finger that only seems to lift, because it has set off as a flick, hasn't.
+  claim @tracking.knows_flicks()
+
+  // So no finger that has strayed, rested or flicked opens one.
   claim every photo: PhotoId {
     if opens(result, photo) {
       @tracking.holding(photo) is [only]
         and is_within_mm(6, only.origin, only.position)
         and only.held_ms <= 800
+        and every other in @tracking.fingers { not other.is_flick_of(only) }
     }
   }
 

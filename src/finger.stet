@@ -17,6 +17,9 @@ const max_wobble = 6 * units_per_mm
 const min_tap_ms = 15
 const max_tap_ms = 800
 
+// A finger that sets off too quickly to be followed covers up to this much in a millisecond.
+const max_flick_speed = 2 * units_per_mm
+
 // A settling sleeve adds contacts in every frame, so a new one has this long to turn out to be
 // cloth.
 const probation_ms = 48
@@ -49,6 +52,10 @@ pub type Presence = landed | followed(Stride) | missing | lifted | covered
 // what it went on to do.
 type TapChance = possible | doubtful | ruled_out
 
+// A finger is `steady` until it has strayed over 6 mm from where it landed, or has been taken for
+// cloth. Whichever comes first is final.
+pub type Conduct = steady | strayed | cloth
+
 pub type Finger {
   // The photograph that it landed on, which it keeps wherever it goes.
   pub readonly photo: PhotoId?,
@@ -67,6 +74,9 @@ pub type Finger {
   // The time from its first sighting to its last.
   pub readonly held_ms: Size = 0,
   tap_chance: TapChance,
+  pub readonly conduct: Conduct = :steady,
+  // Whether it only seems to have lifted, and has really set off too quickly to be followed.
+  pub readonly has_flicked: Bool = false,
   // How much longer a contact that takes its place is doubtful.
   doubt_ms: Doubt,
 }
@@ -74,6 +84,7 @@ pub type Finger {
   claim if @may_tap() { is_within_mm(6, @origin, @position) and @held_ms <= 800 }
 
   claim if @may_tap() { @doubt_ms == 0 }
+  claim if @conduct is :steady { is_within_mm(6, @origin, @position) }
 
   // The next stride starts where the finger was seen, unless it goes missing.
   claim if @is_seen() { identical(@anchor, @position.vector()) }
@@ -138,6 +149,13 @@ pub spec fn Finger.is_tracked_from(self, before: Finger, elapsed: Int) -> Bool {
     and @presence is not :covered
     and @photo == before.photo
     and @may_tap() == (before.may_tap() and is_steady)
+    and @conduct == @conduct_after(before, is_cloth: false)
+}
+
+pub spec fn Finger.conduct_after(self, before: Finger, is_cloth: Bool) -> Conduct {
+  if before.conduct is not :steady { return before.conduct }
+  if not is_within_mm(6, @origin, @position) { return :strayed }
+  if is_cloth { :cloth } else { :steady }
 }
 
 // What's left of a finger after it has been checked against the photographs and the sleeves.
@@ -155,6 +173,7 @@ pub spec fn Finger.is_checked_from(
     and @held_ms == before.held_ms
     and @unseen_ms == before.unseen_ms
     and @may_tap() == (before.may_tap() and not is_near)
+    and @conduct == @conduct_after(before, is_cloth)
     and if is_covered { @presence is :covered } else { identical(@presence, before.presence) }
     and if is_shown and not is_cloth { @photo == before.photo } else { @photo is none }
 }
@@ -167,15 +186,47 @@ pub spec fn Finger.differs_only_in_anchor(self, other: Finger) -> Bool {
   identical(self, Finger { ..other, anchor: @anchor, carried_from: @carried_from })
 }
 
+pub spec fn Finger.differs_only_in_flick(self, other: Finger) -> Bool {
+  identical(self, Finger { ..other, has_flicked: @has_flicked })
+}
+
+// Whether this landed after another finger was last seen, no further from there than 2 mm for each
+// millisecond since, and has strayed or isn't seen. Cloth doesn't count.
+pub spec fn Finger.is_flick_of(self, other: Finger) -> Bool {
+  ms = other.unseen_ms - @unseen_ms - @held_ms
+  ms > 0
+    and is_within_mm(2 * ms, other.position, @origin)
+    and (@conduct is :strayed or (@conduct is :steady and not @is_seen()))
+}
+
 pub fn Finger.is_new(self) -> Bool { @held_ms + @unseen_ms < probation_ms }
 
 pub fn Finger.may_tap(self) -> Bool { @tap_chance is :possible }
 
 pub fn Finger.has_tapped(self) -> Bool {
-  claim result == (@presence is :lifted and @may_tap() and @held_ms >= 15)
+  claim result == (@presence is :lifted and @may_tap() and @held_ms >= 15 and not @has_flicked)
 
-  @presence is :lifted and @may_tap() and @held_ms >= min_tap_ms
+  @presence is :lifted and @may_tap() and @held_ms >= min_tap_ms and not @has_flicked
 }
+
+// Returns whether a newer finger may be this one in flight. One that stays put and in view is a
+// neighbor's.
+pub fn Finger.may_have_become(self, newer: Finger) -> Bool {
+  claim result == newer.is_flick_of(self)
+
+  flight_ms = @unseen_ms - (newer.held_ms + newer.unseen_ms)
+  if flight_ms <= 0 or not newer.origin.is_within(max_flick_speed * flight_ms, @position) {
+    return false
+  }
+
+  match newer.conduct {
+    :steady => not newer.is_seen()
+    :strayed => true
+    :cloth => false
+  }
+}
+
+pub fn Finger.set_has_flicked(edit self, has_flicked: Bool) { @has_flicked = has_flicked }
 
 // Takes over the course of a lost finger that this one may be. If it's lost again before its own
 // speed is known, it's then still looked for in the right place.
@@ -202,10 +253,9 @@ pub fn Finger.follow(edit self, contact: Point, elapsed: Interval) {
   @anchor = contact.vector()
   @unseen_ms = 0
   @held_ms = add_ms(@held_ms, ms)
-  if @held_ms > max_tap_ms or not contact.is_within(max_wobble, @origin) {
-    @tap_chance = :ruled_out
-  }
-
+  has_strayed = not contact.is_within(max_wobble, @origin)
+  if has_strayed and @conduct is :steady { @conduct = :strayed }
+  if has_strayed or @held_ms > max_tap_ms { @tap_chance = :ruled_out }
   @doubt_ms = if @tap_chance is :ruled_out { max_doubt_ms } else { max(@doubt_ms - elapsed, 0) }
 }
 
@@ -232,14 +282,19 @@ fn add_ms(total: Size, more: Size) -> Size {
 // thread.
 pub fn Finger.meet_sleeve(edit self) {
   @tap_chance = :ruled_out
-  if @held_ms < wary_ms { @photo = none }
+  if @held_ms < wary_ms { @take_for_cloth() }
   if @presence is :lifted { @presence = :covered }
 }
 
 // Records that a contact at the finger's position is joined to a sleeve. An older finger is only
 // passing by, and one that's missing isn't that contact.
 pub fn Finger.join_sleeve(edit self) {
-  if @is_seen() and @held_ms < wary_ms { @photo = none }
+  if @is_seen() and @held_ms < wary_ms { @take_for_cloth() }
+}
+
+pub fn Finger.take_for_cloth(edit self) {
+  @photo = none
+  if @conduct is :steady { @conduct = :cloth }
 }
 
 pub fn Finger.is_long_gone(self) -> Bool { @unseen_ms >= memory_ms }

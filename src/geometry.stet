@@ -18,7 +18,7 @@ pub data Photo { id: PhotoId, outline: [Point] }
 
 pub fn Point.vector(self) -> Vector { vec2(F64(@x), F64(@y)) }
 
-pub fn Point.is_within(self, distance: i32, other: Point) -> Bool {
+pub fn Point.is_within(self, distance: Int, other: Point) -> Bool {
   dx = i128(@x) - other.x
   dy = i128(@y) - other.y
   dx * dx + dy * dy <= i128(distance) * distance

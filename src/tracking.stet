@@ -1,7 +1,7 @@
 // Works out which of a frame's unlabeled contacts belongs to which finger.
 
 import graph
-import ./finger { Doubt, Finger, Interval, followed_movement, wary_ms }
+import ./finger { Conduct, Doubt, Finger, Interval, followed_movement, wary_ms }
 import ./geometry { Photo, PhotoId, Point, is_within_mm, top_photo_at, units_per_mm }
 import ./motion { Motion }
 import ./sleeves { Sleeves }
@@ -56,13 +56,17 @@ spec fn keeps_tap(before: Finger, after: Finger, scene: Scene) -> Bool {
     and (after.presence is :covered) == (not after.is_down() and not is_clear)
 }
 
+spec fn keeps_conduct(before: Finger, after: Finger, scene: Scene) -> Bool {
+  after.conduct == after.conduct_after(before, is_taken_for_cloth(after, scene))
+}
+
 // A new finger takes the photograph that's on top where it lands, unless it's taken for cloth.
 spec fn has_landed(finger: Finger, scene: Scene) -> Bool {
   finger.has_just_landed()
     and if is_taken_for_cloth(finger, scene) {
-      finger.photo is none
+      finger.photo is none and finger.conduct is :cloth
     } else {
-      finger.photo == top_photo_at(scene.photos, finger.position)
+      finger.photo == top_photo_at(scene.photos, finger.position) and finger.conduct is :steady
     }
 }
 
@@ -103,12 +107,21 @@ spec fn Tracking.carries_on(
       @fingers[at].continues(down[at], elapsed)
         and keeps_photo(down[at], @fingers[at], scene)
         and keeps_tap(down[at], @fingers[at], scene)
+        and keeps_conduct(down[at], @fingers[at], scene)
     }
     and every at in down.size..@fingers.size { has_landed(@fingers[at], scene) }
     and every point: Point {
       is_seen_at(@fingers, point)
         == (contacts.has(point) and not @sleeves.lies_within_mm(40, point))
     }
+}
+
+// A finger has flicked exactly if it seems to have lifted, and another is its flick.
+pub spec fn Tracking.knows_flicks(self) -> Bool {
+  every finger in @fingers {
+    has_flick = any other in @fingers { other.is_flick_of(finger) }
+    finger.has_flicked == (finger.presence is :lifted and has_flick)
+  }
 }
 
 // Whether there's no finger that a new contact could be mistaken for.
@@ -146,6 +159,7 @@ pub fn Tracking.advance(
   share_of: pure fn(PhotoId, Motion) -> Motion,
 ) {
   claim @follows(old self, contacts, photos, elapsed)
+  claim @knows_flicks()
 
   // A new finger can tap unless it may be one that was lost.
   claim if @is_free_of_doubt() {
@@ -187,6 +201,7 @@ pub fn Tracking.advance(
   @check_fingers(photos, survey.joined)
   @add_fingers(landings, photos, survey.joined)
   @carry_missing(share_of)
+  @find_flicks()
 
   spec scene = Scene { contacts, photos, sleeves: @sleeves }
 
@@ -194,6 +209,7 @@ pub fn Tracking.advance(
   prove every at in 0..down.size { @fingers[at].continues(down[at], elapsed) }
   prove every at in 0..down.size { keeps_photo(down[at], @fingers[at], scene) }
   prove every at in 0..down.size { keeps_tap(down[at], @fingers[at], scene) }
+  prove every at in 0..down.size { keeps_conduct(down[at], @fingers[at], scene) }
   prove every at in down.size..@fingers.size { has_landed(@fingers[at], scene) }
   prove every at in 0..down.size {
     @fingers[at].position == followed[at].position
@@ -251,8 +267,9 @@ fn Tracking.add_fingers(edit self, landings: [Point], photos: [Photo], joined: [
     invariant @fingers.size == first + done and identical(@fingers[..first], old @fingers)
 
     is_thread = @sleeves.is_near(contact) or joined.has(contact)
-    photo = if is_thread { none } else { top_photo_at(photos, contact) }
-    @fingers.push(@new_finger(contact, photo))
+    var finger = @new_finger(contact, if is_thread { none } else { top_photo_at(photos, contact) })
+    if is_thread { finger.take_for_cloth() }
+    @fingers.push(finger)
   }
 }
 
@@ -266,7 +283,22 @@ spec fn Tracking.is_new_at(
   is_cloth = @sleeves.lies_within_mm(60, contact) or joined.has(contact)
   finger.has_just_landed()
     and finger.position == contact
+    and finger.conduct == if is_cloth { Conduct.cloth } else { Conduct.steady }
     and if is_cloth { finger.photo is none } else { finger.photo == top_photo_at(photos, contact) }
+}
+
+// Whatever landed after a finger was last seen is still in the list when that finger lifts.
+fn Tracking.find_flicks(edit self) {
+  claim identical(self, Tracking { ..old self, fingers: @fingers })
+  claim @fingers.size == (old @fingers).size
+  claim every at in 0..@fingers.size { @fingers[at].differs_only_in_flick((old @fingers)[at]) }
+  claim @knows_flicks()
+
+  for at in 0..@fingers.size {
+    has_flicked = @fingers[at].presence is :lifted
+      and @fingers.any(other => @fingers[at].may_have_become(other))
+    @fingers[at].set_has_flicked(has_flicked)
+  }
 }
 
 // A finger that holds nothing, and that both landed and vanished beside a sleeve, was a thread. Its
@@ -348,6 +380,7 @@ fn Tracking.set_aside_lifted(edit self) {
 // A new contact carries on from the lost finger that casts the most doubt on it, if any does.
 fn Tracking.new_finger(self, contact: Point, photo: PhotoId?) -> Finger {
   claim result.has_just_landed() and result.position == contact and result.photo == photo
+  claim result.conduct is :steady
   claim if @is_free_of_doubt() { result.may_tap() }
 
   var doubt: Doubt = 0, lost: Finger? = none
