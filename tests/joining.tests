@@ -83,3 +83,24 @@ test "nor do they begin anything, whichever of them the sensor misses" (seed: u3
 
   expect visit.story() == ""
 }
+
+test "the picture stays under the first finger if it's missed just as the second lands" (
+  seed: u32,
+) {
+  var rng = random.new(seed)
+  velocity = direction(edit rng) * F64(rng.between(2, 7))
+
+  // The second is within the first one's reach, and over 10 mm from any part of its course.
+  least_arm = 105 + (16.0 * velocity.length()).to_int_clamped(0, 112)
+  hand = Hand { velocity, arm: direction(edit rng) * F64(rng.between(least_arm, 275)) }
+  var visit = dragged_by_first_finger(hand)
+  held = hand.contacts_at(visit.time_ms)[0]
+  visit.see(hand, [1])
+  expect visit.events.is_empty()
+  for frame in 0..10 {
+    visit.see(hand, [0, 1], if frame == 0 { each(u32(8), 16, 48) } else { 16 })
+    expect (visit.spot(held) - hand.contacts_at(visit.time_ms)[0].vector()).length() < 2.0
+  }
+
+  expect visit.story() == ""
+}

@@ -1,7 +1,10 @@
 // A drag's step that leaves its course waits for a frame, in case it's really a second finger.
 
+import gestures { Point, Vector }
+import random
+import vectors { vec2 }
 import ../src/helpers { mm }
-import ./visit { Visit, is_at, side_by_side }
+import ./visit { Visit, direction, is_at, nearest_point, side_by_side }
 
 // A drag that has reached (40, 0), and has moved photograph 1 by (32, 0).
 fn dragging() -> Visit {
@@ -50,4 +53,43 @@ test "a step that ends within 10 mm of the course moves the picture at once" {
   var visit = dragging()
   visit.frame([mm(41, 9)])
   expect visit.has_moved_by(33, 9)
+}
+
+// A slow model of a finger's course, which runs from its last sighting to where its speed would
+// take it.
+fn distance_from_course(contact: Point, last: Point, travel: Vector) -> F64 {
+  offset = contact.vector() - last.vector()
+  share = (offset.dot(travel) / travel.length_squared()).clamp(0.0, 1.0)
+  (offset - travel * share).length()
+}
+
+type Ending = lift | cancel_all | outage | removal | second_finger
+
+test "a jerky drag gets each step once, and late only if it's over 10 mm off course" (seed: u32) {
+  var rng = random.new(seed), visit = dragging(), last = mm(40, 0), travel = vec2(20.0, 0.0)
+  for _ in 0..rng.between(1, 12) {
+    contact = nearest_point(last.vector() + direction(edit rng) * F64(rng.between(10, 200)))
+    is_late = distance_from_course(contact, last, travel) > 100.0
+    visit.frame([contact])
+    expect is_at(visit.spot(mm(8, 0)), if is_late { last } else { contact })
+    travel = (travel + contact.vector() - last.vector()) / 2.0
+    last = contact
+  }
+
+  match each(Ending.all) {
+    :lift => visit.frame([])
+    :cancel_all => visit.cancel_all()
+    :outage => visit.frame([last], after_ms: 251)
+    :removal => {
+      visit.photo_ids = [2]
+      visit.frame([last])
+    }
+    :second_finger => visit.frame([last, mm(if last.x > 0 { -95 } else { 95 }, 70)])
+  }
+
+  expect is_at(visit.spot(mm(8, 0)), last)
+  visit.lift()
+  visit.cancel_all()
+  expect is_at(visit.spot(mm(8, 0)), last)
+  expect visit.events.last_where(event => event.kind is :drag)?.phase != :moved
 }
