@@ -42,10 +42,17 @@
 8. A press that sets off as a flick, within README.md's limits, doesn't open its photograph.
 9. A neighbor's touch on another photograph doesn't cost me my tap, if it lands beyond my finger's
    reach and stays put and in view.
+10. Holding a step back never loses it or applies it twice.
 
 ## Other rules
 - A contact isn't a flick if it's taken for cloth before it has strayed 6 mm, even if it landed before
   the sleeve did. One that strays first is still a flick when it reaches a sleeve.
+- A step that's held back is made up before its drag is canceled, whether by an outage, by `cancel_all`
+  or by the loss of its photograph.
+- A step is held back even if another finger lands in the same frame. Each step is judged by itself, so
+  a finger that zigzags stays one frame ahead of its picture.
+- A stray contact that proves to be a new finger lands where and when that's found, a frame after it
+  first showed. If both contacts are on the old course by then, it's the one nearer to where it was.
 - A finger that lands on the bare table never takes hold of a photograph.
 - A second finger on a photograph cancels its tap, and a finger resting on one keeps it from being tapped.
 - A photograph can't be tapped for 250 ms after a drag, a pinch or a rotation of it has ended.

@@ -56,6 +56,10 @@ make their own gestures.
   - It landed no further from that sighting than 2 mm for each millisecond since.
   - By the frame in which the tap would finish, it has strayed over 6 mm, or isn't seen in that frame.
     A contact that a sleeve keeps from taking hold doesn't count.
+- **A lone drag's step waits a frame** if it ends over 10 mm from the finger's course, since it may be
+  a second finger that landed as the sensor missed the first. If the next frame still shows that
+  contact, and a new one within 10 mm of the old course, the new one is the finger and the stray one
+  has landed. Otherwise the step is made up then, as a `moved` event of its own, even if the finger is gone.
 - **A sleeve** is six or more contacts within 30 mm of one of them, and is ignored.
 - **Its thin end** is whatever is joined to those ignored contacts, by a chain of the frame's contacts
   with steps of 40 mm or less. A contact that's joined when it lands, or while it's under 250 ms old,

@@ -8,10 +8,10 @@ must only panic explicitly
 part proofs/visits
 
 import ./src/event { events_on, motions_of, moves_nothing, opens }
-import ./src/finger { Interval, max_frame_gap_ms, movement_of }
+import ./src/finger { Interval, Step, max_frame_gap_ms, movement_of }
 import ./src/geometry { PhotoId, in_fixed_order, is_within_mm, top_photo_at }
 import ./src/grip { drag_follows_first_finger, keeps_up_with_no_movement }
-import ./src/grips { Grips, accounts_for, is_unbroken }
+import ./src/grips { Grips, accounts_for, is_unbroken, make_up, makes_up }
 import ./src/motion
 import ./src/tracking { Tracking }
 
@@ -49,6 +49,11 @@ spec fn Table.is_pressed(self, photo: PhotoId) -> Bool {
 spec fn Table.is_quiet_for(self, ms: Int) -> Bool {
   @tracking.is_quiet_for(ms)
     and every photo: PhotoId { @grips.on(photo).settle_ms <= max(750 - ms, 0) }
+}
+
+// The steps that a frame has to make up. An outage leaves no way to tell that one wasn't real.
+spec fn Table.steps_due(self, before: Table, ms: Int) -> [Step] {
+  if ms <= 250 { @tracking.late_steps() } else { before.tracking.held_steps() }
 }
 
 // The time from the last frame, which counts as at least 1 ms. The clock wraps around.
@@ -154,9 +159,17 @@ fn Table.advance(edit self, time_ms: u32, contacts: [Point], photos: [Photo]) ->
     }
   }
 
-  // Whatever ends or begins in a frame, each picture keeps up with its own fingers.
+  // A lone drag's step that leaves its course is held back, and the next frame begins by making it
+  // up, even after an outage.
+  claim makes_up(result, @steps_due(old self, ms))
+  claim if ms <= 250 {
+    @tracking.keeps_pace(old @tracking, ms, photo => (old @grips).on(photo).has(:drag))
+  }
+
+  // After that, whatever ends or begins in a frame, each picture keeps up with its own fingers.
   claim every photo: PhotoId {
-    (old @grips).on(photo).keeps_up(events_on(photo, result), movement_of(@tracking.holding(photo)))
+    rest = events_on(photo, result[@steps_due(old self, ms).size..])
+    (old @grips).on(photo).keeps_up(rest, movement_of(@tracking.holding(photo)))
   }
 
   // Each empty frame brings the table closer to being idle.
@@ -183,7 +196,14 @@ fn Table.advance(edit self, time_ms: u32, contacts: [Point], photos: [Photo]) ->
 
   // Where patches of cloth go, and how a tie between contacts is broken, depend on their order.
   ordered = in_fixed_order(contacts)
-  @tracking.advance(ordered, photos, elapsed, (photo, motion) => @grips.share_of(photo, motion))
+  @tracking.advance(
+    ordered,
+    photos,
+    elapsed,
+    (photo, motion) => @grips.share_of(photo, motion),
+    photo => @grips.is_dragged(photo),
+  )
+  made_up = make_up(@tracking.late_steps())
   events = @grips.advance(@tracking, elapsed)
 
   // This step and the next keep the search for the claims on empty frames short.
@@ -209,7 +229,7 @@ fn Table.advance(edit self, time_ms: u32, contacts: [Point], photos: [Photo]) ->
     keeps_up_with_no_movement((old @grips).on(photo), events_on(photo, canceled + events))
   }
 
-  canceled + events
+  canceled + made_up + events
 }
 
 fn Table.cut_off(edit self) -> List<Event> {
@@ -217,11 +237,13 @@ fn Table.cut_off(edit self) -> List<Event> {
   claim @grips.has_no_gestures() and @tracking.fingers.is_empty()
   claim identical(@tracking.sleeves, old @tracking.sleeves)
   claim every photo: PhotoId { not opens(result, photo) }
-  claim moves_nothing(result)
+  spec held = (old @tracking).held_steps()
+  claim makes_up(result, held) and moves_nothing(result[held.size..])
   claim every ms: Size {
     if (old self).is_quiet_for(ms) { @is_quiet_for(ms) }
   }
 
+  made_up = make_up(@tracking.held_steps())
   @tracking.cut_off()
-  @grips.advance(@tracking, elapsed: 0)
+  made_up + @grips.advance(@tracking, elapsed: 0)
 }

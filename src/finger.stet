@@ -1,9 +1,8 @@
 // What's known about one finger, from the frame in which it lands until it's gone.
 
 import vectors { vec2 }
-import ./geometry {
-  PhotoId, Point, Vector, center_of, distance_to_path, is_within_mm, units_per_mm,
-}
+import ./course { Course }
+import ./geometry { PhotoId, Point, Vector, center_of, is_within_mm, units_per_mm }
 import ./motion { Motion, Movement, Stride, measure }
 
 // A longer silence from the sensor is an outage, across which no finger can be followed.
@@ -38,15 +37,21 @@ const max_doubt_ms = 1000
 
 pub type Doubt = Int where 0 <= it <= max_doubt_ms
 
-// The velocity is averaged over about this long, to keep jitter out of it.
-const smoothing_ms = 16.0
+// A lone drag's step that ends further than this from its course may be a second finger.
+const max_course_error = 10.0 * F64(units_per_mm)
 
 // The time since the last frame.
 pub type Interval = Int where 0 <= it <= max_frame_gap_ms
 
 // What became of a finger in the latest frame. It's `covered` if it vanished beside a sleeve, where
 // there's no telling whether it lifted.
-pub type Presence = landed | followed(Stride) | missing | lifted | covered
+pub type Presence = landed | followed(Stride) | swerved(Swerve) | missing | lifted | covered
+
+// A stride that's held back for a frame, and the course that it left.
+pub data Swerve { stride: Stride, course: Course }
+
+// A stride that a photograph gets a frame late.
+pub data Step { photo: PhotoId, stride: Stride }
 
 // A finger is `doubtful` if it may have been down before it was first seen. It's `ruled_out` by
 // what it went on to do.
@@ -62,6 +67,8 @@ pub type Finger {
   // Where it was last seen.
   pub readonly position: Point,
   pub readonly presence: Presence = :landed,
+  // The step that was held back in the frame before, unless that proved to be another finger's.
+  pub readonly late_step: Step? = none,
   // Where the spot that it was last seen on is now. Other fingers may have moved it since.
   anchor: Vector,
   // Where that spot was before they last moved it.
@@ -96,7 +103,7 @@ pub type Finger {
   claim every method { @photo is none or @photo == old @photo }
 
   // It only loses that chance by where or when it is seen, or to a sleeve.
-  claim every method except [follow, meet_sleeve] { @may_tap() == (old self).may_tap() }
+  claim every method except [follow, resume, meet_sleeve] { @may_tap() == (old self).may_tap() }
 
 pub fn Finger.new(position: Point, photo: PhotoId?, doubt_ms: Doubt) -> Finger {
   claim result.may_tap() == (doubt_ms == 0)
@@ -108,9 +115,14 @@ pub fn Finger.new(position: Point, photo: PhotoId?, doubt_ms: Doubt) -> Finger {
 
 pub fn Finger.is_down(self) -> Bool { @presence is not :lifted | :covered }
 
-pub fn Finger.is_seen(self) -> Bool { @presence is :landed | :followed(_) }
+pub fn Finger.is_seen(self) -> Bool { @presence is :landed | :followed(_) | :swerved(_) }
 
-// A finger that has only just landed has no stride.
+pub fn Finger.held_step(self) -> Step? {
+  :swerved(swerve) = @presence else return none
+  Step { photo: try @photo, stride: swerve.stride }
+}
+
+// A finger that has only just landed has no stride, and one that has swerved has none yet.
 pub fn Finger.stride(self) -> Stride? {
   if @presence is :followed(stride) { stride } else { none }
 }
@@ -119,9 +131,7 @@ pub spec fn Finger.has_moved(self) -> Bool {
   @presence is :followed(stride) and stride.from != stride.to
 }
 
-pub spec fn Finger.is_seen_before(self, age_ms: Int) -> Bool {
-  @presence is :landed | :followed(_) and @held_ms < age_ms
-}
+pub spec fn Finger.is_seen_before(self, age_ms: Int) -> Bool { @is_seen() and @held_ms < age_ms }
 
 // Whether this is the same finger a frame later. One that isn't seen stays where it was, and has
 // lifted once it has been unseen for 80 ms, and for two frames.
@@ -129,9 +139,10 @@ pub spec fn Finger.continues(self, before: Finger, elapsed: Int) -> Bool {
   since_seen_ms = before.unseen_ms + elapsed
   @origin == before.origin
     and if @is_seen() {
-      @presence is :followed(stride)
+      may_start_elsewhere = not before.is_seen() or @drops_step_of(before)
+      @presence is :followed(stride) | :swerved(Swerve { stride, .. })
         and identical(stride.to, @position.vector())
-        and (not before.is_seen() or identical(stride.from, before.position.vector()))
+        and (may_start_elsewhere or identical(stride.from, before.position.vector()))
         and @held_ms == before.held_ms + since_seen_ms
         and @unseen_ms == 0
     } else {
@@ -142,7 +153,27 @@ pub spec fn Finger.continues(self, before: Finger, elapsed: Int) -> Bool {
     }
 }
 
-// The same, before sleeves and photographs are taken into account.
+spec fn Finger.drops_step_of(self, before: Finger) -> Bool {
+  before.held_step() is not none and @late_step is none
+}
+
+// A step is held back exactly if the finger drags alone, and ends over 10 mm from its course. It's
+// made up in the next frame, unless the finger is then within 10 mm of the course that it left. In
+// that case its stride starts where the dropped one did, or in company, a frame further on.
+pub spec fn Finger.keeps_pace(self, before: Finger, elapsed: Interval, drags_alone: Bool) -> Bool {
+  if @drops_step_of(before) {
+    before.presence is :swerved(Swerve { stride: dropped, course })
+      and course.distance_to(@position, elapsed) <= 100.0
+      and @presence is :followed(stride)
+      and identical(stride.from, if drags_alone { dropped.from } else { course.expected_spot(0) })
+  } else {
+    is_off_course = @is_seen() and before.course().distance_to(@position, elapsed) > 100.0
+    identical(@late_step, before.held_step())
+      and (@presence is :swerved(_)) == (drags_alone and is_off_course)
+  }
+}
+
+// The same as `continues`, before sleeves and photographs are taken into account.
 pub spec fn Finger.is_tracked_from(self, before: Finger, elapsed: Int) -> Bool {
   is_steady = is_within_mm(6, @origin, @position) and @held_ms <= 800
   @continues(before, elapsed)
@@ -172,6 +203,7 @@ pub spec fn Finger.is_checked_from(
     and @origin == before.origin
     and @held_ms == before.held_ms
     and @unseen_ms == before.unseen_ms
+    and identical(@late_step, before.late_step)
     and @may_tap() == (before.may_tap() and not is_near)
     and @conduct == @conduct_after(before, is_cloth)
     and if is_covered { @presence is :covered } else { identical(@presence, before.presence) }
@@ -179,7 +211,11 @@ pub spec fn Finger.is_checked_from(
 }
 
 pub spec fn Finger.has_just_landed(self) -> Bool {
-  @presence is :landed and @origin == @position and @held_ms == 0 and @unseen_ms == 0
+  @presence is :landed
+    and @origin == @position
+    and @held_ms == 0
+    and @unseen_ms == 0
+    and @late_step is none
 }
 
 pub spec fn Finger.differs_only_in_anchor(self, other: Finger) -> Bool {
@@ -238,7 +274,9 @@ pub fn Finger.forget_course(edit self) { @velocity = vec2(0.0, 0.0) }
 pub fn Finger.let_go(edit self) { @photo = none }
 
 // Records that the finger was seen in this frame.
-pub fn Finger.follow(edit self, contact: Point, elapsed: Interval) {
+pub fn Finger.follow(edit self, contact: Point, elapsed: Interval, drags_alone: Bool) {
+  claim @keeps_pace(old self, elapsed, drags_alone)
+
   // It can still tap exactly when it's within 6 mm of where it landed, no more than 800 ms later.
   spec dx = contact.x - (old @origin).x
   spec dy = contact.y - (old @origin).y
@@ -246,9 +284,15 @@ pub fn Finger.follow(edit self, contact: Point, elapsed: Interval) {
   claim @origin == old @origin and @held_ms == old @held_ms + old @unseen_ms + elapsed
 
   ms = add_ms(@unseen_ms, elapsed)
-  displacement = contact.vector() - @position.vector()
-  @velocity = (@velocity * smoothing_ms + displacement) / (smoothing_ms + F64(ms))
-  @presence = :followed(Stride { from: @anchor, to: contact.vector() })
+  (course, stride) = (@course(), Stride { from: @anchor, to: contact.vector() })
+  @late_step = @held_step()
+  @presence = if drags_alone and course.distance_to(contact, elapsed) > max_course_error {
+    :swerved(Swerve { stride, course: Course { ..course, unseen_ms: ms } })
+  } else {
+    :followed(stride)
+  }
+
+  @velocity = course.velocity_after(contact, elapsed)
   @position = contact
   @anchor = contact.vector()
   @unseen_ms = 0
@@ -259,6 +303,28 @@ pub fn Finger.follow(edit self, contact: Point, elapsed: Interval) {
   @doubt_ms = if @tap_chance is :ruled_out { max_doubt_ms } else { max(@doubt_ms - elapsed, 0) }
 }
 
+// Returns whether the finger has just swerved, and a contact is on the course that it left.
+pub fn Finger.may_resume_at(self, contact: Point, elapsed: Interval) -> Bool {
+  @presence is :swerved(swerve)
+    and @photo is not none
+    and swerve.course.distance_to(contact, elapsed) <= max_course_error
+}
+
+// Records that the swerve was another finger's landing, so this one was only missed. As in
+// `skip_ahead`, it gives up that frame's ground if its photograph had a newer finger by then.
+pub fn Finger.resume(edit self, contact: Point, elapsed: Interval, drags_alone: Bool) {
+  proved require @may_resume_at(contact, elapsed)
+
+  claim @keeps_pace(old self, elapsed, drags_alone)
+
+  :swerved(Swerve { stride, course }) = @presence else panic("only a finger that swerved resumes")
+  from = if drags_alone { stride.from } else { course.expected_spot(0) }
+  @follow(contact, elapsed, drags_alone)
+  @late_step = none
+  @presence = :followed(Stride { from, to: contact.vector() })
+  @velocity = course.velocity_after(contact, elapsed)
+}
+
 // Records that the finger wasn't seen in this frame. One frame never decides that it has lifted,
 // however many were dropped before it.
 pub fn Finger.miss(edit self, elapsed: Interval) {
@@ -267,8 +333,9 @@ pub fn Finger.miss(edit self, elapsed: Interval) {
 
   @unseen_ms = add_ms(@unseen_ms, elapsed)
   @doubt_ms = max(@doubt_ms - elapsed, 0)
+  @late_step = @held_step()
   @presence = match @presence {
-    :landed | :followed(_) => :missing
+    :landed | :followed(_) | :swerved(_) => :missing
     :missing => if @unseen_ms >= lift_delay_ms { :lifted } else { :missing }
     :lifted | :covered => @presence
   }
@@ -308,7 +375,7 @@ pub fn Finger.doubt_cast_on(self, contact: Point) -> Doubt {
   claim if @casts_no_doubt() { result == 0 }
 
   if @is_seen() { return 0 }
-  if @distance_from_course(contact, 0) > F64(wary_distance) { return 0 }
+  if @course().distance_to(contact, 0) > F64(wary_distance) { return 0 }
   was_glimpsed = @presence is :missing and @held_ms == 0
   if was_glimpsed { max(@doubt_ms, lift_delay_ms) } else { @doubt_ms }
 }
@@ -326,18 +393,11 @@ pub fn Finger.carry(edit self, motion: Motion) {
 pub fn Finger.skip_ahead(edit self) {
   proved require @presence is :missing
 
-  @anchor = @position.vector() + @expected_travel(0)
+  @anchor = @course().expected_spot(0)
 }
 
-// Returns how far the finger has gone since it was last seen, if it kept its course.
-pub fn Finger.expected_travel(self, elapsed: Interval) -> Vector {
-  @velocity * F64(@unseen_ms + elapsed)
-}
-
-// Returns how far a contact is from everywhere that the finger could be by going on, slowing down
-// or stopping.
-pub fn Finger.distance_from_course(self, contact: Point, elapsed: Interval) -> F64 {
-  distance_to_path(contact.vector(), @position.vector(), @expected_travel(elapsed))
+pub fn Finger.course(self) -> Course {
+  Course { start: @position, velocity: @velocity, unseen_ms: @unseen_ms }
 }
 
 // Returns what the fingers on one photograph did together in the latest frame. It's measured from

@@ -65,6 +65,8 @@ pub spec fn Grip.has(self, kind: Kind) -> Bool { has_gesture(@mode, kind) }
 // Returns whether there's nothing left to remember.
 pub fn Grip.is_over(self) -> Bool { @mode is :free and @settle_ms == 0 }
 
+pub fn Grip.is_dragged(self) -> Bool { @mode is :dragged }
+
 // Returns the part of the fingers' motion that the picture follows while any gesture is moving it.
 pub fn Grip.share_of(self, motion: Motion) -> Motion {
   scale = if has_gesture(@mode, :pinch) { motion.scale } else { 1.0 }

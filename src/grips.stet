@@ -1,7 +1,7 @@
 // Gives each photograph's fingers to its own contest between gestures.
 
 import ./event { Event, Kind, events_on, life_of, moves_nothing, opens, replay }
-import ./finger { Interval, movement_of }
+import ./finger { Interval, Step, movement_of }
 import ./geometry { PhotoId }
 import ./grip { Grip, over_is_as_new }
 import ./motion { Motion }
@@ -24,6 +24,12 @@ pub fn Grips.share_of(self, photo: PhotoId, motion: Motion) -> Motion {
   (@by_photo.get(photo) else Grip.new()).share_of(motion)
 }
 
+pub fn Grips.is_dragged(self, photo: PhotoId) -> Bool {
+  claim result == @on(photo).has(:drag)
+
+  @by_photo.get(photo) is some(grip) and grip.is_dragged()
+}
+
 pub spec fn Grips.on(self, photo: PhotoId) -> Grip { @by_photo.get(photo) else Grip.new() }
 
 pub spec fn Grips.has_no_gestures(self) -> Bool {
@@ -44,6 +50,29 @@ pub spec fn is_unbroken(events: [Event], before: Grips, after: Grips) -> Bool {
   every event in events {
     event.phase is :moved
       or before.on(event.photo).has(event.kind) != after.on(event.photo).has(event.kind)
+  }
+}
+
+// Returns the events that make up steps which were held back.
+pub fn make_up(steps: [Step]) -> List<Event> {
+  claim makes_up(result, steps)
+
+  steps.map(step => {
+    (from, to) = (step.stride.from, step.stride.to)
+    motion = Motion { ..Motion.still(from), shift: to - from }
+    Event { photo: step.photo, kind: :drag, phase: :moved, motion }
+  })
+}
+
+// Whether the events begin with one for each step, which drags its photograph by just that step.
+pub spec fn makes_up(events: [Event], steps: [Step]) -> Bool {
+  steps.size <= events.size and every at in 0..steps.size {
+    (move, step) = (events[at], steps[at])
+    move.photo == step.photo
+      and move.kind is :drag
+      and move.phase is :moved
+      and move.motion.is_slide()
+      and identical(move.motion.shift, step.stride.to - step.stride.from)
   }
 }
 

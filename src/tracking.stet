@@ -1,7 +1,7 @@
 // Works out which of a frame's unlabeled contacts belongs to which finger.
 
 import graph
-import ./finger { Conduct, Doubt, Finger, Interval, followed_movement, wary_ms }
+import ./finger { Conduct, Doubt, Finger, Interval, Step, followed_movement, wary_ms }
 import ./geometry { Photo, PhotoId, Point, is_within_mm, top_photo_at, units_per_mm }
 import ./motion { Motion }
 import ./sleeves { Sleeves }
@@ -116,6 +116,22 @@ spec fn Tracking.carries_on(
     }
 }
 
+// Whether each finger's steps are held back and made up when they should be.
+pub spec fn Tracking.keeps_pace(
+  self,
+  before: Tracking,
+  elapsed: Interval,
+  is_dragged: pure fn(PhotoId) -> Bool,
+) -> Bool {
+  down = before.fingers.filter(finger => finger.is_down())
+  down.size <= @fingers.size and every at in 0..down.size {
+    is_lone_drag = down[at].photo is some(photo)
+      and is_dragged(photo)
+      and down.count(other => other.photo == photo) == 1
+    @fingers[at].keeps_pace(down[at], elapsed, is_lone_drag)
+  }
+}
+
 // A finger has flicked exactly if it seems to have lifted, and another is its flick.
 pub spec fn Tracking.knows_flicks(self) -> Bool {
   every finger in @fingers {
@@ -150,15 +166,17 @@ spec fn is_seen_at(fingers: [Finger], point: Point) -> Bool {
 
 // Brings the fingers up to date with a frame. One that has just lifted stays in the list until the
 // next frame, so that its gestures can end. `share_of` says how much of its fingers' motion a
-// photograph follows.
+// photograph follows, and `is_dragged` whether a drag of it is under way.
 pub fn Tracking.advance(
   edit self,
   contacts: [Point],
   photos: [Photo],
   elapsed: Interval,
   share_of: pure fn(PhotoId, Motion) -> Motion,
+  is_dragged: pure fn(PhotoId) -> Bool,
 ) {
   claim @follows(old self, contacts, photos, elapsed)
+  claim @keeps_pace(old self, elapsed, is_dragged)
   claim @knows_flicks()
 
   // A new finger can tap unless it may be one that was lost.
@@ -196,7 +214,7 @@ pub fn Tracking.advance(
   spec down = @fingers
   @sleeves.advance(contacts, elapsed)
   survey = @sleeves.survey(contacts)
-  landings = @follow_fingers(survey.uncovered, elapsed)
+  landings = @follow_fingers(survey.uncovered, elapsed, is_dragged)
   spec followed = @fingers
   @check_fingers(photos, survey.joined)
   @add_fingers(landings, photos, survey.joined)
@@ -311,17 +329,29 @@ fn is_lost_thread(finger: Finger, sleeves: Sleeves, joined: [Point]) -> Bool {
 }
 
 // Returns the contacts that belong to none of the fingers.
-fn Tracking.follow_fingers(edit self, contacts: [Point], elapsed: Interval) -> List<Point> {
+fn Tracking.follow_fingers(
+  edit self,
+  contacts: [Point],
+  elapsed: Interval,
+  is_dragged: pure fn(PhotoId) -> Bool,
+) -> List<Point> {
   proved require every finger in @fingers { finger.is_down() }
 
   claim identical(self, Tracking { ..old self, fingers: @fingers })
   claim @fingers.size == (old @fingers).size and result.size <= contacts.size
   claim every at in 0..@fingers.size { @fingers[at].is_tracked_from((old @fingers)[at], elapsed) }
+  claim @keeps_pace(old self, elapsed, is_dragged)
   claim every point: Point {
     contacts.has(point) == (result.has(point) or is_seen_at(@fingers, point))
   }
 
-  partners = pair_up(@fingers, contacts, elapsed)
+  is_lone_drag = @fingers.map(finger => {
+    finger.photo is some(photo)
+      and is_dragged(photo)
+      and @fingers.count(other => other.photo == photo) == 1
+  })
+
+  var partners = pair_up(@fingers, contacts, elapsed)
   for at, edit finger in @fingers {
     invariant every done in 0..at {
       @fingers[done].is_seen() == (partners[done] is not none)
@@ -333,7 +363,12 @@ fn Tracking.follow_fingers(edit self, contacts: [Point], elapsed: Interval) -> L
     }
 
     if partners[at] is some(index) {
-      finger.follow(contacts[index], elapsed)
+      if find_resumption(finger, index, contacts, partners, elapsed) is some(on_course) {
+        partners[at] = on_course
+        finger.resume(contacts[on_course], elapsed, is_lone_drag[at])
+      } else {
+        finger.follow(contacts[index], elapsed, is_lone_drag[at])
+      }
     } else {
       finger.miss(elapsed)
     }
@@ -347,6 +382,37 @@ fn Tracking.follow_fingers(edit self, contacts: [Point], elapsed: Interval) -> L
   }
 
   landings
+}
+
+// If a finger that swerved in the last frame now shows as two contacts, returns the one that's on
+// its old course. Either may have been paired with it, and the other with no finger.
+fn find_resumption(
+  finger: Finger,
+  paired: Size,
+  contacts: [Point],
+  partners: [Size?],
+  elapsed: Interval,
+) -> Size? {
+  proved require paired < contacts.size
+
+  claim if result is some(index) {
+    index < contacts.size and finger.may_resume_at(contacts[index], elapsed)
+  }
+
+  if finger.held_step() is none { return none }
+  var candidates = List<Size>()
+  for index in 0..contacts.size {
+    if not partners.has(index) { candidates.push(index) }
+  }
+
+  if candidates.any(index => pairing_cost(finger, contacts[index], elapsed) < unpaired_cost) {
+    candidates.push(paired)
+  }
+
+  // If both are on course by now, the stray one is the nearer to where it was.
+  candidates
+    .filter(index => finger.may_resume_at(contacts[index], elapsed))
+    .max_by(index => (contacts[index].vector() - finger.position.vector()).length())
 }
 
 fn Tracking.pass_time(edit self, elapsed: Interval) {
@@ -437,6 +503,12 @@ pub fn Tracking.fingers_on(self, photo: PhotoId) -> List<Finger> {
   @fingers.filter(finger => finger.photo == photo)
 }
 
+// Returns the steps that this frame has held back.
+pub fn Tracking.held_steps(self) -> List<Step> { @fingers.filter_map(finger => finger.held_step()) }
+
+// Returns the last frame's, apart from those that proved to be another finger's landing.
+pub fn Tracking.late_steps(self) -> List<Step> { @fingers.filter_map(finger => finger.late_step) }
+
 // Forgets the fingers that are down, when they can't be followed any further. One that has just
 // lifted is remembered as usual, since the sensor may only have lost it.
 pub fn Tracking.cut_off(edit self) {
@@ -481,9 +553,9 @@ fn pair_up(fingers: [Finger], contacts: [Point], elapsed: Interval) -> List<Size
 // how far from there it could be.
 fn pairing_cost(finger: Finger, contact: Point, elapsed: Interval) -> u32 {
   reach = base_reach + reach_per_ms * F64(elapsed)
-  if finger.distance_from_course(contact, elapsed) > reach { return unpaired_cost }
+  if finger.course().distance_to(contact, elapsed) > reach { return unpaired_cost }
 
-  travel = finger.expected_travel(elapsed)
+  travel = finger.course().expected_travel(elapsed)
   error =
     (contact.vector() - finger.position.vector() - travel).length() / (reach + travel.length())
 

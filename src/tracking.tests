@@ -5,7 +5,7 @@ import ./helpers { mm, square }
 fn Tracking.see(edit self, contacts: [Point], elapsed: Interval = 16) {
   (left, right) = (square(-1000, -500, 1000), square(0, -500, 1000))
   photos = [Photo { id: 1, outline: left }, Photo { id: 2, outline: right }]
-  @advance(contacts, photos, elapsed, (_, motion) => motion)
+  @advance(contacts, photos, elapsed, (_, motion) => motion, _ => false)
 }
 
 fn Tracking.positions(self) -> List<Point> { @fingers.map(finger => finger.position) }
@@ -86,9 +86,9 @@ test "a finger's speed isn't thrown by a frame that missed it, or by one of jitt
   for x in 0..=160 by 8 { tracking.see([mm(x, 0)]) }
   for _ in 0..3 { tracking.see([]) }
   tracking.see([mm(192, 0)])
-  expect (tracking.fingers[0].expected_travel(16) - mm(8, 0).vector()).length() < 1.0
+  expect (tracking.fingers[0].course().expected_travel(16) - mm(8, 0).vector()).length() < 1.0
   tracking.see([mm(194, 1)], 4)
-  expect (tracking.fingers[0].expected_travel(16) - mm(8, 0).vector()).length() < 10.0
+  expect (tracking.fingers[0].course().expected_travel(16) - mm(8, 0).vector()).length() < 10.0
 }
 
 test "a still finger stays put when one neighbor lifts and another lands" {

@@ -55,6 +55,65 @@ test "a step that ends within 10 mm of the course moves the picture at once" {
   expect visit.has_moved_by(33, 9)
 }
 
+test "the limit is 10 mm, for the step and for the contact that takes its place" {
+  (step, later) = (each(i32(100), 101), each(i32(100), 101))
+  var visit = dragging()
+  visit.frame([Point { x: 410, y: step }])
+  expect visit.has_moved_by(32, 0) == (step > 100)
+  visit.frame([Point { x: 410, y: step }, Point { x: 430, y: -later }])
+  expect visit.has_moved_by(35, -10) == (step > 100 and later == 100)
+}
+
+test "the stray contact is a new finger, which can pinch" {
+  var visit = dragging()
+  visit.frame([mm(42, 25)])
+  for y in 25..=45 by 2 { visit.frame([mm(42, 0), mm(42, y)]) }
+  expect visit.story() == one_drag + ", 1 pinch began"
+}
+
+test "a finger that overtakes the stray contact isn't confused with it" {
+  var visit = side_by_side()
+  for x in -80..=40 by 8 { visit.frame([mm(x, 0)]) }
+  visit.events.clear()
+  visit.frame([mm(60, 0)])
+  visit.frame([mm(60, 0), mm(72, 0)], after_ms: 48)
+  expect visit.has_moved_by(32, 0)
+}
+
+test "a third finger that lands with the stray one isn't twisted against the first" {
+  var visit = side_by_side()
+  for x in -80..=0 by 10 { visit.frame([mm(x, 0)]) }
+  visit.events.clear()
+  visit.frame([mm(10, 25), mm(10, -40)])
+  for x in 20..=90 by 10 { visit.frame([mm(x, 0), mm(x, 25), mm(x, -40)]) }
+  expect visit.story() == ""
+  expect (visit.spot(mm(0, 0)) - mm(80, 0).vector()).length() < 1.0
+}
+
+test "a photograph that's removed as the finger is found doesn't move by the gap" {
+  var visit = dragging()
+  visit.frame([mm(42, 25)])
+  visit.photo_ids = [2]
+  visit.frame([mm(44, 0), mm(44, 25)])
+  expect visit.has_moved_by(32, 0)
+}
+
+test "two fingers that swerve together move the picture at once" {
+  var visit = dragging()
+  visit.hold([mm(40, 0), mm(-40, 0)], 5)
+  visit.frame([mm(40, 20), mm(-40, 20)])
+  expect visit.has_moved_by(32, 20)
+}
+
+test "two children's steps are held back and settled separately" {
+  var visit = side_by_side()
+  for x in 0..=40 by 2 { visit.frame([mm(x, 0), mm(200 + x, 0)]) }
+  visit.frame([mm(42, 25), mm(242, 25)])
+  visit.frame([mm(44, 25), mm(244, 0), mm(244, 25)])
+  expect visit.has_moved_by(36, 25)
+  expect visit.events.all(event => event.photo == 1 or event.motion.shift.y == 0.0)
+}
+
 // A slow model of a finger's course, which runs from its last sighting to where its speed would
 // take it.
 fn distance_from_course(contact: Point, last: Point, travel: Vector) -> F64 {
