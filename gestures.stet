@@ -11,7 +11,7 @@ import ./src/event { events_on, motions_of, moves_nothing, opens }
 import ./src/finger { Interval, Step, max_frame_gap_ms, movement_of }
 import ./src/geometry { PhotoId, in_fixed_order, is_within_mm, top_photo_at }
 import ./src/grip { drag_follows_first_finger, keeps_up_with_no_movement }
-import ./src/grips { Grips, accounts_for, is_unbroken, make_up, makes_up }
+import ./src/grips { Grips, accounts_for, is_unbroken, make_up, makes_up, making_up_ends_nothing }
 import ./src/motion
 import ./src/tracking { Tracking }
 
@@ -36,6 +36,11 @@ pub type Table {
 
   claim every photo: PhotoId {
     if @is_tapping(photo) { @is_pressed(photo) }
+  }
+
+  // A step that's held back has a drag to make it up.
+  claim every finger in @tracking.fingers {
+    if finger.held_step() is some(step) { @grips.on(step.photo).has(:drag) }
   }
 
 spec fn Table.is_tapping(self, photo: PhotoId) -> Bool { @grips.on(photo).has(:tap) }
@@ -204,7 +209,20 @@ fn Table.advance(edit self, time_ms: u32, contacts: [Point], photos: [Photo]) ->
     photo => @grips.is_dragged(photo),
   )
   made_up = make_up(@tracking.late_steps())
+  prove every finger in @tracking.fingers {
+    if finger.late_step is some(step) { ms <= 250 and @grips.on(step.photo).has(:drag) }
+  }
+
+  proof making_up_ends_nothing(made_up, @tracking.late_steps(), @grips)
   events = @grips.advance(@tracking, elapsed)
+
+  prove every finger in @tracking.fingers {
+    if finger.held_step() is some(step) { @grips.on(step.photo).has(:drag) }
+  } by {
+    if finger.held_step() is some(step) {
+      prove @tracking.holding(step.photo).any(other => other.is_down())
+    }
+  }
 
   // This step and the next keep the search for the claims on empty frames short.
   prove every photo: PhotoId {
@@ -218,15 +236,16 @@ fn Table.advance(edit self, time_ms: u32, contacts: [Point], photos: [Photo]) ->
     if (old self).is_quiet_for(quiet_ms) and (old @grips).on(photo).is_moved() { quiet_ms <= 250 }
   }
 
-  prove if ms > 250 { moves_nothing(canceled + events) }
+  spec rest = (canceled + made_up + events)[@steps_due(old self, ms).size..]
+  prove if ms <= 250 { identical(rest, events) }
+  prove if ms > 250 { made_up.is_empty() and moves_nothing(rest) }
   prove every photo: PhotoId {
     if ms > 250 {
-      (old @grips).on(photo)
-        .keeps_up(events_on(photo, canceled + events), movement_of(@tracking.holding(photo)))
+      (old @grips).on(photo).keeps_up(events_on(photo, rest), movement_of(@tracking.holding(photo)))
     }
   } by {
     prove movement_of(@tracking.holding(photo)) is none
-    keeps_up_with_no_movement((old @grips).on(photo), events_on(photo, canceled + events))
+    keeps_up_with_no_movement((old @grips).on(photo), events_on(photo, rest))
   }
 
   canceled + made_up + events
@@ -244,6 +263,7 @@ fn Table.cut_off(edit self) -> List<Event> {
   }
 
   made_up = make_up(@tracking.held_steps())
+  proof making_up_ends_nothing(made_up, @tracking.held_steps(), @grips)
   @tracking.cut_off()
   made_up + @grips.advance(@tracking, elapsed: 0)
 }

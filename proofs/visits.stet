@@ -45,12 +45,14 @@ fn empty_frames_end_everything(take table: Table, frames: [(u32, [Photo])]) -> P
 }
 
 // The picture doesn't jump when a second finger lands on a drag, wherever it lands. That frame
-// slides it by the first finger's own stride, and does nothing else to it.
+// slides it by the first finger's own stride, unless that's held back, and does nothing else to it
+// but make up a step from the frame before.
 fn second_finger_adds_nothing(take table: Table, photo: PhotoId, frame: Frame) -> ProofOnly<Bool> {
   claim result
 
   spec before = table.grips.on(photo)
-  events = table.play(frame)
+  all_events = table.play(frame)
+  spec events = all_events[table.tracking.late_steps().size..]
   [first, second] = table.tracking.fingers_on(photo) else return proof_only(true)
   stride = first.stride() else return proof_only(true)
   if second.presence is not :landed or stride.from == stride.to { return proof_only(true) }
@@ -174,6 +176,7 @@ fn Table.play_alone(edit self, frame: Frame, photo: PhotoId) -> List<Event> {
     is_steady = is_within_mm(6, only.origin, only.position) and only.held_ms <= 800
     only.continues(before, frame.after_ms)
       and only.presence is not :covered
+      and not only.has_flicked
       and only.may_tap() == (before.may_tap() and is_steady)
       and if frame.contacts is [contact] {
         only.is_seen() and only.position == contact

@@ -81,3 +81,16 @@ pub proof fn other_photos_are_ignored(life: Life, events: [Event], photo: PhotoI
   about replay(life, events, photo, kind)
   claim if events.all(event => event.photo != photo) { replay(life, events, photo, kind) == life }
 }
+
+pub proof fn drag_moves_change_no_life(life: Life, events: [Event], photo: PhotoId, kind: Kind) {
+  require every event in events { event.kind is :drag and event.phase is :moved }
+  require every event in events {
+    if event.photo == photo and kind is :drag | :tap { life == life_of(kind is :drag) }
+  }
+
+  claim replay(life, events, photo, kind) == life
+
+  if events.size > 0 {
+    drag_moves_change_no_life(life, events[..events.size - 1], photo, kind)
+  }
+}

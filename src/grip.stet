@@ -87,11 +87,13 @@ pub spec fn Grip.follows(
 ) -> Bool {
   is_at_rest = not before.is_held() and before.settle_ms <= elapsed
   is_pressed = fingers is [only] and only.is_down() and only.may_tap()
+  may_take_over = fingers.size >= 2 and every finger in fingers { not finger.has_just_landed() }
   is_opened = events.any(event => event.kind is :tap and event.phase is :finished)
   @is_held() == fingers.any(finger => finger.is_down())
     and @has(:tap) == (is_pressed and (is_at_rest or before.has(:tap)))
     and is_opened == (before.has(:tap) and fingers is [only] and only.has_tapped())
     and (@is_moved() or not before.has(:drag) or not @is_held())
+    and (@has(:drag) or not before.has(:drag) or not @is_held() or may_take_over)
     and @settle_ms == if before.is_moved() { 250 } else { max(before.settle_ms - elapsed, 0) }
 }
 

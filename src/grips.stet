@@ -1,6 +1,8 @@
 // Gives each photograph's fingers to its own contest between gestures.
 
-import ./event { Event, Kind, events_on, life_of, moves_nothing, opens, replay }
+import ./event {
+  Event, Kind, drag_moves_change_no_life, events_on, life_of, moves_nothing, opens, replay,
+}
 import ./finger { Interval, Step, movement_of }
 import ./geometry { PhotoId }
 import ./grip { Grip, over_is_as_new }
@@ -55,13 +57,28 @@ pub spec fn is_unbroken(events: [Event], before: Grips, after: Grips) -> Bool {
 
 // Returns the events that make up steps which were held back.
 pub fn make_up(steps: [Step]) -> List<Event> {
-  claim makes_up(result, steps)
+  claim result.size == steps.size and makes_up(result, steps)
 
   steps.map(step => {
     (from, to) = (step.stride.from, step.stride.to)
     motion = Motion { ..Motion.still(from), shift: to - from }
     Event { photo: step.photo, kind: :drag, phase: :moved, motion }
   })
+}
+
+pub proof fn making_up_ends_nothing(events: [Event], steps: [Step], grips: Grips) {
+  require events.size == steps.size and makes_up(events, steps)
+  require every step in steps { grips.on(step.photo).has(:drag) }
+
+  claim every event in events { event.phase is :moved }
+  claim accounts_for(events, grips, grips)
+
+  prove every photo: PhotoId, kind: Kind {
+    replay(life_of(grips.on(photo).has(kind)), events, photo, kind)
+      == life_of(grips.on(photo).has(kind))
+  } by {
+    drag_moves_change_no_life(life_of(grips.on(photo).has(kind)), events, photo, kind)
+  }
 }
 
 // Whether the events begin with one for each step, which drags its photograph by just that step.

@@ -1,5 +1,7 @@
 // Works out which of a frame's unlabeled contacts belongs to which finger.
 
+part proofs/tracking
+
 import graph
 import ./finger { Conduct, Doubt, Finger, Interval, Step, followed_movement, wary_ms }
 import ./geometry { Photo, PhotoId, Point, is_within_mm, top_photo_at, units_per_mm }
@@ -125,11 +127,19 @@ pub spec fn Tracking.keeps_pace(
 ) -> Bool {
   down = before.fingers.filter(finger => finger.is_down())
   down.size <= @fingers.size and every at in 0..down.size {
-    is_lone_drag = down[at].photo is some(photo)
-      and is_dragged(photo)
-      and down.count(other => other.photo == photo) == 1
-    @fingers[at].keeps_pace(down[at], elapsed, is_lone_drag)
+    @fingers[at].keeps_pace(down[at], elapsed, drags_alone(down[at], down, is_dragged))
   }
+}
+
+spec fn drags_alone(finger: Finger, down: [Finger], is_dragged: pure fn(PhotoId) -> Bool) -> Bool {
+  finger.photo is some(photo)
+    and is_dragged(photo)
+    and down.count(other => other.photo == photo) == 1
+}
+
+// Whether the photograph has no second finger, unless one has just landed.
+pub spec fn Tracking.is_unshared(self, photo: PhotoId) -> Bool {
+  @holding(photo).size <= 1 or @holding(photo).any(finger => finger.has_just_landed())
 }
 
 // A finger has flicked exactly if it seems to have lifted, and another is its flick.
@@ -178,6 +188,11 @@ pub fn Tracking.advance(
   claim @follows(old self, contacts, photos, elapsed)
   claim @keeps_pace(old self, elapsed, is_dragged)
   claim @knows_flicks()
+
+  // Nothing can take over a drag while its step is held back.
+  claim every finger in @fingers {
+    if finger.held_step() is some(step) { is_dragged(step.photo) and @is_unshared(step.photo) }
+  }
 
   // A new finger can tap unless it may be one that was lost.
   claim if @is_free_of_doubt() {
@@ -240,6 +255,31 @@ pub fn Tracking.advance(
 
   prove every at in 0..landings.size { @fingers[down.size + at].position == landings[at] }
   prove every point in landings { is_seen_at(@fingers, point) }
+
+  prove identical(down, (old @fingers).filter(finger => finger.is_down()))
+  prove every at in 0..down.size {
+    identical(@fingers[at].late_step, followed[at].late_step)
+      and ((@fingers[at].presence is :covered and followed[at].presence is :lifted)
+        or identical(@fingers[at].presence, followed[at].presence))
+  }
+
+  prove every at in 0..down.size {
+    @fingers[at].keeps_pace(down[at], elapsed, drags_alone(down[at], down, is_dragged))
+  }
+
+  prove every photo: PhotoId {
+    if down.count(other => other.photo == photo) == 1 { @is_unshared(photo) }
+  } by {
+    if not @holding(photo).any(finger => finger.has_just_landed()) {
+      no_finger_joins(down, @fingers, photo)
+    }
+  }
+
+  prove every at in 0..@fingers.size {
+    if @fingers[at].held_step() is some(step) {
+      at < down.size and down[at].photo == step.photo and drags_alone(down[at], down, is_dragged)
+    }
+  }
 
   // Without this, the claim about a photograph that no finger was on needs a long search.
   prove every at in 0..down.size {
@@ -340,7 +380,11 @@ fn Tracking.follow_fingers(
   claim identical(self, Tracking { ..old self, fingers: @fingers })
   claim @fingers.size == (old @fingers).size and result.size <= contacts.size
   claim every at in 0..@fingers.size { @fingers[at].is_tracked_from((old @fingers)[at], elapsed) }
-  claim @keeps_pace(old self, elapsed, is_dragged)
+  claim every at in 0..@fingers.size {
+    before = (old @fingers)[at]
+    @fingers[at].keeps_pace(before, elapsed, drags_alone(before, old @fingers, is_dragged))
+  }
+
   claim every point: Point {
     contacts.has(point) == (result.has(point) or is_seen_at(@fingers, point))
   }
@@ -351,6 +395,10 @@ fn Tracking.follow_fingers(
       and @fingers.count(other => other.photo == photo) == 1
   })
 
+  prove every at in 0..@fingers.size {
+    is_lone_drag[at] == drags_alone(@fingers[at], @fingers, is_dragged)
+  }
+
   var partners = pair_up(@fingers, contacts, elapsed)
   for at, edit finger in @fingers {
     invariant every done in 0..at {
@@ -360,6 +408,11 @@ fn Tracking.follow_fingers(
         } else {
           true
         }
+    }
+
+    // Stating this keeps the search short.
+    invariant every done in 0..at {
+      @fingers[done].keeps_pace((old @fingers)[done], elapsed, is_lone_drag[done])
     }
 
     if partners[at] is some(index) {
