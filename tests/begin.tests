@@ -55,6 +55,30 @@ test "fingers that have come under 15 mm apart don't turn the picture until they
   expect visit.has_begun(:rotate) == (closest >= 150.0 or widest >= 210.0)
 }
 
+test "two fingers that land one after the other, 18 mm apart, turn the picture" {
+  var visit = Visit {}
+  visit.hold(pair(180.0)[..1], 5)
+  visit.hold(pair(180.0), 5)
+  for degrees in 3..=90 by 3 { visit.frame(pair(180.0, F64(degrees))) }
+  visit.lift()
+  expect visit.story() == "1 tap began, 1 tap canceled, 1 rotate began, 1 rotate finished"
+  expect 56.0 <= visit.events.sum(event => event.motion.angle).to_degrees() <= 58.0
+}
+
+test "fingers that have never been under 15 mm apart turn it, however they came to be there" {
+  span = each(152.0, 180.0, 208.0)
+  var visit = Visit {}
+
+  // The first may have been alone, or beside a finger that has since lifted.
+  if each(true, false) {
+    visit.hold([pair(span)[0], off_center(-span / 2.0, 120.0)], 5)
+  }
+
+  visit.hold(pair(span)[..1], each(6, 60))
+  for degrees in 0..=90 by 3 { visit.frame(pair(span, F64(degrees))) }
+  expect visit.has_begun(:rotate)
+}
+
 test "two fingers that tremble for a long time begin nothing" {
   var visit = Visit {}
   for frame in 0..500 {
