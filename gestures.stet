@@ -58,7 +58,11 @@ spec fn Table.is_quiet_for(self, ms: Int) -> Bool {
 
 // The steps that a frame has to make up. An outage leaves no way to tell that one wasn't real.
 spec fn Table.steps_due(self, before: Table, ms: Int) -> [Step] {
-  if ms <= 250 { @tracking.late_steps() } else { before.tracking.held_steps() }
+  if ms <= 250 {
+    @tracking.fingers.filter_map(finger => finger.late_step)
+  } else {
+    before.tracking.fingers.filter_map(finger => finger.held_step())
+  }
 }
 
 // The time from the last frame, which counts as at least 1 ms. The clock wraps around.
@@ -256,7 +260,7 @@ fn Table.cut_off(edit self) -> List<Event> {
   claim @grips.has_no_gestures() and @tracking.fingers.is_empty()
   claim identical(@tracking.sleeves, old @tracking.sleeves)
   claim every photo: PhotoId { not opens(result, photo) }
-  spec held = (old @tracking).held_steps()
+  spec held = (old @tracking.fingers).filter_map(finger => finger.held_step())
   claim makes_up(result, held) and moves_nothing(result[held.size..])
   claim every ms: Size {
     if (old self).is_quiet_for(ms) { @is_quiet_for(ms) }

@@ -118,6 +118,12 @@ pub fn Finger.is_down(self) -> Bool { @presence is not :lifted | :covered }
 pub fn Finger.is_seen(self) -> Bool { @presence is :landed | :followed(_) | :swerved(_) }
 
 pub fn Finger.held_step(self) -> Step? {
+  claim if @presence is :swerved(swerve) and @photo is some(photo) {
+    result is some(step) and step.photo == photo and identical(step.stride, swerve.stride)
+  } else {
+    result is none
+  }
+
   :swerved(swerve) = @presence else return none
   Step { photo: try @photo, stride: swerve.stride }
 }
@@ -170,7 +176,15 @@ pub spec fn Finger.keeps_pace(self, before: Finger, elapsed: Interval, drags_alo
     is_off_course = @is_seen() and before.course().distance_to(@position, elapsed) > 100.0
     identical(@late_step, before.held_step())
       and (@presence is :swerved(_)) == (drags_alone and is_off_course)
+      and (@presence is not :swerved(_) or @remembers_course_of(before, elapsed))
   }
+}
+
+spec fn Finger.remembers_course_of(self, before: Finger, elapsed: Int) -> Bool {
+  @presence is :swerved(Swerve { course, .. })
+    and course.start == before.position
+    and identical(course.velocity, before.velocity)
+    and course.unseen_ms == before.unseen_ms + elapsed
 }
 
 // The same as `continues`, before sleeves and photographs are taken into account.
