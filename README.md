@@ -29,7 +29,7 @@ Open a photograph when its **tap** is **finished**. The callback mustn't use the
 arrays that the call was given, so pass a copy of the outlines, as the demo does.
 
 The library allocates, by malloc or by the functions that you give `gestures_use_allocator`, and
-aborts if that fails. With 200 photographs, 80 fingers and a sleeve, it took 0.2 ms a frame and under
+aborts if that fails. With 200 photographs, 80 fingers and a sleeve, it took 0.2 ms a frame and about
 100 KiB on an x86-64 server. Time and memory grow with about the square of the number of contacts.
 
 ## How it decides
@@ -55,11 +55,13 @@ make their own gestures.
   canceled if, since its finger was last seen, a new contact did both of these:
   - It landed no further from that sighting than 2 mm for each millisecond since.
   - By the frame in which the tap would finish, it has strayed over 6 mm, or isn't seen in that frame.
-    A contact that a sleeve keeps from taking hold doesn't count.
+
+  A contact that a sleeve keeps from taking hold doesn't count.
 - **A lone drag's step waits a frame** if it ends over 10 mm from the finger's course, since it may be
   a second finger that landed as the sensor missed the first. If the next frame still shows that
   contact, and a new one within 10 mm of the old course, the new one is the finger and the stray one
-  has landed. Otherwise the step is made up then, as a `moved` event of its own, even if the finger is gone.
+  is a new finger. Otherwise the step is made up then, as a `moved` event of its own, even if the
+  finger is gone.
 - **A sleeve** is six or more contacts within 30 mm of one of them, and is ignored.
 - **Its thin end** is whatever is joined to those ignored contacts, by a chain of the frame's contacts
   with steps of 40 mm or less. A contact that's joined when it lands, or while it's under 250 ms old,
@@ -68,6 +70,23 @@ make their own gestures.
 Cloth that's nowhere dense, or that lies beyond a gap of over 40 mm, still looks like fingers. It can
 open a photograph, or move one any distance. So can a thread that lands just where an older finger
 lifts, since it's taken for that finger.
+
+The rule for flicks has these limits:
+- A flick still opens its photograph if it's quicker than 2 mm a millisecond, if it stops dead where
+  it's first seen, or if the sensor only finds it in the frame where the tap finishes, or later. So
+  does one whose contact is taken for cloth, or for someone else's finger. With the simulated sensor,
+  none of 2,000 flicks of 300 mm in 300 ms opened, but 2 to 5 in 100 did with 100 ms more of frames dropped.
+- The flicked photograph doesn't follow the finger.
+- A neighbor or a speck can cost you your tap, by landing just after you lift and then sliding or being
+  missed. That reaches about 160 mm, or further across dropped frames.
+
+So has the rule for a drag's step:
+- The picture still jumps to a second finger that lands within 10 mm of the course. It jumps a frame late
+  if the next frame misses either finger, or shows the first over 10 mm from its old course.
+- It doesn't cover a pinch, a rotation, a drag that hasn't begun, or one with several fingers. A finger
+  that has lifted counts as one of those until it has been unseen for 80 ms.
+- A real swerve reaches the picture a frame late. If a second finger lands on the old course just then,
+  the two are taken for each other, and the picture doesn't get that step.
 
 [NOTES.md](NOTES.md) has the finer rules, and what can't be told apart.
 
@@ -88,8 +107,10 @@ is on top at a point.
   If each contact is matched to it, there's no outage and the photograph stays on the table, it opens
   that photograph as it lifts exactly when it stayed within 6 mm, for 15 to 800 ms. It opens nothing else.
 - On a busy table, a photograph opens exactly when a tap is under way and its only finger lifts, after
-  at least 15 ms and still with its chance to tap. A finger keeps that chance while it's within 6 mm of
-  where it landed, for 800 ms, and over 60 mm from a sleeve. Once it's lost, it never comes back.
+  at least 15 ms, still with its chance to tap, and not as a flick. A finger keeps that chance while
+  it's within 6 mm of where it landed, for 800 ms, and over 60 mm from a sleeve. Once it's lost, it never
+  comes back.
+- It lifts as a flick exactly when another finger, which is down or has just lifted, meets the rule above.
 - A lone finger with that chance begins a tap on a photograph at rest. Every new finger has the
   chance if there has been no recent outage, and the fingers that left recently only tapped.
 - Only a finger that has just landed begins a tap, and no drag, pinch or rotation is under way on
@@ -100,10 +121,16 @@ is on top at a point.
 - While a gesture is moving a photograph, each frame's events add up to the motion that's measured
   from its own fingers: the slide, with the scale in a pinch, and the angle in a rotation unless the
   fingers are bunched. That includes the frame of a handover. At other times nothing moves it, and no
-  beginning or ending does.
+  beginning or ending does. The one exception is a step that's held back.
+- A step is held back exactly when one finger is dragging the photograph, and it ends over 10 mm from
+  that finger's course. The next frame, or `cancel_all`, makes it up once, before any other event. It's
+  dropped only if the finger is then within 10 mm of its old course. If the finger is still alone, its
+  next step then starts where the dropped one did. Working out a course, and the distance from it, is
+  only tested.
 - A finger that lands or lifts adds nothing to that motion. Nor does one that's missing, unless two or
   more others are seen and their span is under 15 mm. So when a second finger lands on a drag whose
-  finger is seen too, that frame slides the picture by the first finger's own step.
+  finger is seen too, that frame slides the picture by the first finger's own step, unless that's held
+  back, and by any that it makes up.
 - With one finger that motion is its step, and with two it slides as the point midway between them
   does, to within rounding. These assume positions within 10,000 km.
 - A drag carries on while its photograph has a finger, unless a pinch or a rotation takes over, or
@@ -127,6 +154,7 @@ visits are in [proofs/visits.stet](proofs/visits.stet).
 ## What's only tested
 
 - Matching contacts to fingers, and so that fingers which pass each other keep their photographs.
+- That a step is dropped just when the next frame shows both the stray contact and a new one on course.
 - Finding the photograph under a finger.
 - That a drag which the sensor loses and finds again isn't taken for a new tap, and that such doubts
   don't refuse taps elsewhere, as beside a sleeve.
@@ -141,6 +169,6 @@ The thresholds have only met a simulated sensor, with up to 1 mm of jitter and u
 frames, at about 30, 60, 125 and 250 frames a second. Even there, matching can go wrong:
 
 - A finger that lands or lifts beside another, just as the sensor misses that one, can be taken for
-  it. The picture then jumps by the gap between them.
+  it. Beyond the rule for a drag's step, the picture then jumps by the gap between them.
 - At 30 frames a second, a quick slide with three or more fingers side by side can pinch or turn the
   picture. A tap of under 100 ms may also be seen only once at that rate, and is then taken for noise.
