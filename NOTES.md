@@ -1,34 +1,9 @@
 # Notes
 
 ## Open questions about the spec
-- **How far should a finger's reach be?** Rules 2 and 3 pull opposite ways. A finger that presses, and
-  then leaps out of reach and off its photograph, looks like a tap and opens it. That takes a flick of
-  about 1 m/s at 30 frames a second, or less across dropped frames. But a second finger that lands
-  within reach, just as the sensor misses the first, is taken for it, and the picture jumps by the
-  gap. Holding events back for a frame could settle more of these, at the cost of lag.
-- **Should tapping keep a sleeve's place dead?** Any contact does, since it may be a thread that's
-  left. So a child who starts within 250 ms of the sleeve leaving, and never pauses that long, never
-  gets in. If the place expired anyway, the threads that are left could open or move a photograph.
-- **Should a tap survive another touch on its photograph?** Even a speck that's seen once cancels
-  it. So does a touch in the 80 ms after it lifts, since the sensor may only be missing it, and then
-  neither opens. Sparing the tap would let some two-fingered grabs open the photograph.
-- **Can the sensor report a contact's size?** The spec gives only points, so a sleeve is recognized
-  by how densely its points lie, and by what's joined to those. Cloth that's nowhere dense, or that
-  lies beyond a gap of over 40 mm, looks like fingers, and six fingertips that are bunched together
-  look like cloth. A sleeve that settles thinly can nudge a photograph, or join in someone's gesture
-  on it, before it's recognized. A thread that's 250 ms old by then keeps its hold until it lifts.
-  As a thin end settles or lifts its chain breaks, so its threads can look like a lost drag. That
-  refuses a few in 100 taps nearby.
-- **Should a finger count as a link in a sleeve's chain?** Any contact does, since a thread that
-  landed early can't be told from a finger. So a hand beside a thin end lengthens it, and can cost
-  someone else's finger its photograph in that finger's first 250 ms.
-- **What if a thread lands just where an older finger lifts?** Within 80 ms, and within reach of its
-  course, it can't be told from that finger. So it carries on the finger's gesture, even if it's joined.
-- **How long can the sensor lose a finger?** A dragging finger that's lost for 400 ms, and then
-  reappears briefly without moving, can't be told from a new tap. Nor can one that keeps flickering
-  for over a second after it has stopped. Longer limits would refuse more real taps.
-- **Does the firmware have an allocator?** The spec sets no limit on fingers, photographs or
-  corners, so the library sets none and uses the heap.
+- **Is a contact a flick if a sleeve only claims it after it has landed?** Here it isn't if it's taken
+  for cloth before it has strayed 6 mm, so a thread that lands just before its cuff costs no tap. One
+  that strays first is a flick, so a flick toward a sleeve opens nothing.
 
 ## Rules that must always hold
 1. A slightly wobbly tap still opens the photograph.
@@ -45,8 +20,6 @@
 10. Holding a step back never loses it or applies it twice.
 
 ## Other rules
-- A contact isn't a flick if it's taken for cloth before it has strayed 6 mm, even if it landed before
-  the sleeve did. One that strays first is still a flick when it reaches a sleeve.
 - A step that's held back is made up before its drag is canceled, whether by an outage, by `cancel_all`
   or by the loss of its photograph.
 - A step is held back even if another finger lands in the same frame. Each step is judged by itself, so
@@ -71,8 +44,7 @@
   not from before a frame in which its photograph had only newly landed fingers in view.
 - Contacts within 40 mm of a sleeve's dense part are ignored, until none has touched there for 250 ms.
   Within 60 mm no finger takes hold or taps, one that's under 250 ms old loses its photograph, and a
-  gesture whose finger vanishes is canceled. Both distances can fall up to 5 mm short, since dense
-  contacts that are closer together than that count as one place.
+  gesture whose finger vanishes is canceled.
 - A gesture is canceled if a sleeve's thin end leaves it too few fingers. Being joined changes nothing
   else: an older finger can still tap, and its drag finishes when it lifts.
 - Leaving a photograph out of a frame cancels its gestures. Outlines with the same id are one photograph.
@@ -80,3 +52,26 @@
   any finger was down, no tap begins for the next 250 ms, though a finger can begin a new drag.
 - A frame with the same time as the last counts as 1 ms later.
 - A canceled gesture's movement isn't undone.
+
+### Limits that the owner has accepted
+README.md has those of the rules for flicks and for a drag's step.
+- Any contact keeps a sleeve's place dead, even a tapping finger. So a child who starts within 250 ms of
+  the sleeve leaving, and never pauses that long, never gets in.
+- Another touch on a photograph cancels its tap, even a speck that's seen once. So does a touch in the
+  80 ms after the tap lifts, and then neither opens.
+- The sensor gives only points. Cloth that's nowhere dense, or that lies beyond a gap of over 40 mm,
+  looks like fingers, and six fingertips that are bunched together look like cloth. A sleeve that settles
+  thinly can nudge a photograph, or join in someone's gesture on it, before it's recognized.
+- The firmware has an allocator, so the library uses the heap, and sets no limit on fingers, photographs
+  or corners.
+- Any contact is a link in a sleeve's chain. So a hand beside a thin end lengthens it, and can cost
+  someone else's finger its photograph in that finger's first 250 ms.
+- A thread that's 250 ms old before the cuff lands keeps its hold until it lifts.
+- A thread that lands just where an older finger lifts, within 80 ms and within reach of its course, is
+  that finger, even if it's joined. So is one that lands on the course that a drag has just swerved from.
+- A dragging finger that's lost for 400 ms, and then reappears briefly without moving, is a new tap. So
+  is one that keeps flickering for over a second after it has stopped.
+- A thin end may refuse a few in 100 taps nearby, since its threads can look like a lost drag as it
+  settles or lifts.
+- A sleeve's 40 and 60 mm may fall 5 mm short, since dense contacts that are closer together than that
+  count as one place.
