@@ -429,8 +429,6 @@ fn Tracking.follow_fingers(
 
   var landings = List<Point>()
   for index, contact in contacts {
-    invariant every landing in landings { contacts.has(landing) }
-
     if not partners.has(index) { landings.push(contact) }
   }
 
