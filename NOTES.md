@@ -4,6 +4,9 @@
 - **Is a contact a flick if a sleeve only claims it after it has landed?** Here it isn't if it's taken
   for cloth before it has strayed 6 mm, so a thread that lands just before its cuff costs no tap. One
   that strays first is a flick, so a flick toward a sleeve opens nothing.
+- **May a thread take over a drag by landing on the course that it has just swerved from?** The rule for
+  a drag's step says so, but rules 6 and 7 forbid it. Here it doesn't if the swerve ended clear of the
+  sleeve. Otherwise it does, since the same points come from a thread that shows as the finger is missed.
 
 ## Rules that must always hold
 1. A slightly wobbly tap still opens the photograph.
@@ -68,7 +71,7 @@ README.md has those of the rules for flicks and for a drag's step.
   someone else's finger its photograph in that finger's first 250 ms.
 - A thread that's 250 ms old before the cuff lands keeps its hold until it lifts.
 - A thread that lands just where an older finger lifts, within 80 ms and within reach of its course, is
-  that finger, even if it's joined. So is one that lands on the course that a drag has just swerved from.
+  that finger, even if it's joined.
 - A dragging finger that's lost for 400 ms, and then reappears briefly without moving, is a new tap. So
   is one that keeps flickering for over a second after it has stopped.
 - A thin end may refuse a few in 100 taps nearby, since its threads can look like a lost drag as it

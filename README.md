@@ -87,6 +87,8 @@ So has the rule for a drag's step:
   that has lifted counts as one of those until it has been unseen for 80 ms.
 - A real swerve reaches the picture a frame late. If a second finger lands on the old course just then,
   the two are taken for each other, and the picture doesn't get that step.
+- If the stray contact was clear of any sleeve, one that's within 60 mm of a sleeve or joined to it
+  doesn't take its place, since it may be a thread. If it was the finger after all, the picture jumps.
 
 [NOTES.md](NOTES.md) has the finer rules, and what can't be told apart.
 

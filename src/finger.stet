@@ -84,6 +84,8 @@ pub type Finger {
   pub readonly conduct: Conduct = :steady,
   // Whether it only seems to have lifted, and has really set off too quickly to be followed.
   pub readonly has_flicked: Bool = false,
+  // Whether a sleeve has been near it or joined to it since it was last followed.
+  pub readonly has_met_sleeve: Bool = false,
   // How much longer a contact that takes its place is doubtful.
   doubt_ms: Doubt,
 }
@@ -167,6 +169,8 @@ spec fn Finger.drops_step_of(self, before: Finger) -> Bool {
 // made up in the next frame, unless the finger is then within 10 mm of the course that it left. In
 // that case its stride starts where the dropped one did, or in company, a frame further on.
 pub spec fn Finger.keeps_pace(self, before: Finger, elapsed: Interval, drags_alone: Bool) -> Bool {
+  opaque
+
   if @drops_step_of(before) {
     before.presence is :swerved(Swerve { stride: dropped, course })
       and course.distance_to(@position, elapsed) <= 100.0
@@ -290,6 +294,7 @@ pub fn Finger.let_go(edit self) { @photo = none }
 // Records that the finger was seen in this frame.
 pub fn Finger.follow(edit self, contact: Point, elapsed: Interval, drags_alone: Bool) {
   claim @keeps_pace(old self, elapsed, drags_alone)
+  claim @is_tracked_from(old self, elapsed)
 
   // It can still tap exactly when it's within 6 mm of where it landed, no more than 800 ms later.
   spec dx = contact.x - (old @origin).x
@@ -310,6 +315,7 @@ pub fn Finger.follow(edit self, contact: Point, elapsed: Interval, drags_alone: 
   @position = contact
   @anchor = contact.vector()
   @unseen_ms = 0
+  @has_met_sleeve = false
   @held_ms = add_ms(@held_ms, ms)
   has_strayed = not contact.is_within(max_wobble, @origin)
   if has_strayed and @conduct is :steady { @conduct = :strayed }
@@ -330,6 +336,7 @@ pub fn Finger.resume(edit self, contact: Point, elapsed: Interval, drags_alone: 
   proved require @may_resume_at(contact, elapsed)
 
   claim @keeps_pace(old self, elapsed, drags_alone)
+  claim @is_tracked_from(old self, elapsed)
 
   :swerved(Swerve { stride, course }) = @presence else panic("only a finger that swerved resumes")
   from = if drags_alone { stride.from } else { course.expected_spot(0) }
@@ -343,6 +350,8 @@ pub fn Finger.resume(edit self, contact: Point, elapsed: Interval, drags_alone: 
 // however many were dropped before it.
 pub fn Finger.miss(edit self, elapsed: Interval) {
   claim @may_tap() == (old self).may_tap()
+  claim every drags_alone: Bool { @keeps_pace(old self, elapsed, drags_alone) }
+  claim if (old self).is_down() { @is_tracked_from(old self, elapsed) }
   claim if old @presence is :missing and old @unseen_ms + elapsed >= 80 { @presence is :lifted }
 
   @unseen_ms = add_ms(@unseen_ms, elapsed)
@@ -362,6 +371,7 @@ fn add_ms(total: Size, more: Size) -> Size {
 // Records that the finger is beside a sleeve. If it only came a moment ago, it's taken for a
 // thread.
 pub fn Finger.meet_sleeve(edit self) {
+  @has_met_sleeve = true
   @tap_chance = :ruled_out
   if @held_ms < wary_ms { @take_for_cloth() }
   if @presence is :lifted { @presence = :covered }
@@ -370,6 +380,7 @@ pub fn Finger.meet_sleeve(edit self) {
 // Records that a contact at the finger's position is joined to a sleeve. An older finger is only
 // passing by, and one that's missing isn't that contact.
 pub fn Finger.join_sleeve(edit self) {
+  @has_met_sleeve = true
   if @is_seen() and @held_ms < wary_ms { @take_for_cloth() }
 }
 

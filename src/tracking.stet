@@ -229,7 +229,7 @@ pub fn Tracking.advance(
   spec down = @fingers
   @sleeves.advance(contacts, elapsed)
   survey = @sleeves.survey(contacts)
-  landings = @follow_fingers(survey.uncovered, elapsed, is_dragged)
+  landings = @follow_fingers(survey.uncovered, survey.joined, elapsed, is_dragged)
   spec followed = @fingers
   @check_fingers(photos, survey.joined)
   @add_fingers(landings, photos, survey.joined)
@@ -372,6 +372,7 @@ fn is_lost_thread(finger: Finger, sleeves: Sleeves, joined: [Point]) -> Bool {
 fn Tracking.follow_fingers(
   edit self,
   contacts: [Point],
+  joined: [Point],
   elapsed: Interval,
   is_dragged: pure fn(PhotoId) -> Bool,
 ) -> List<Point> {
@@ -410,13 +411,20 @@ fn Tracking.follow_fingers(
         }
     }
 
-    // Stating this keeps the search short.
+    // Each finger is dealt with once.
     invariant every done in 0..at {
       @fingers[done].keeps_pace((old @fingers)[done], elapsed, is_lone_drag[done])
+        and @fingers[done].is_tracked_from((old @fingers)[done], elapsed)
     }
 
+    invariant every later in at..@fingers.size { identical(@fingers[later], (old @fingers)[later]) }
+
     if partners[at] is some(index) {
-      if find_resumption(finger, index, contacts, partners, elapsed) is some(on_course) {
+      resumption = find_resumption(finger, index, contacts, partners, elapsed, contact => {
+        @sleeves.is_near(contact) or joined.has(contact)
+      })
+
+      if resumption is some(on_course) {
         partners[at] = on_course
         finger.resume(contacts[on_course], elapsed, is_lone_drag[at])
       } else {
@@ -425,10 +433,17 @@ fn Tracking.follow_fingers(
     } else {
       finger.miss(elapsed)
     }
+
+    // These two steps keep the search short.
+    prove finger.keeps_pace((old @fingers)[at], elapsed, is_lone_drag[at])
+    prove finger.is_tracked_from((old @fingers)[at], elapsed)
   }
 
   var landings = List<Point>()
   for index, contact in contacts {
+    // Without this, the claim about the contacts needs a long search.
+    invariant every landing in landings { contacts.has(landing) }
+
     if not partners.has(index) { landings.push(contact) }
   }
 
@@ -443,6 +458,7 @@ fn find_resumption(
   contacts: [Point],
   partners: [Size?],
   elapsed: Interval,
+  may_be_thread: pure fn(Point) -> Bool,
 ) -> Size? {
   proved require paired < contacts.size
 
@@ -459,6 +475,9 @@ fn find_resumption(
   if candidates.any(index => pairing_cost(finger, contacts[index], elapsed) < unpaired_cost) {
     candidates.push(paired)
   }
+
+  // A finger that swerved clear of a sleeve isn't given up for one of its threads.
+  candidates.retain(index => finger.has_met_sleeve or not may_be_thread(contacts[index]))
 
   // If both are on course by now, the stray one is the nearer to where it was.
   candidates

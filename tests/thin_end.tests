@@ -68,6 +68,28 @@ test "a drag carries on past the thin end" {
   expect visit.has_slid(172)
 }
 
+// A drag that has reached (160, 0), beside the thin end.
+fn passing_the_thin_end() -> Visit {
+  var visit = new_visit()
+  for y in -100..=0 by 2 { visit.frame(sleeve() + [mm(160, y)]) }
+  visit.events.clear()
+  visit
+}
+
+test "a thread doesn't take over a drag that has just swerved clear of the thin end" {
+  var visit = passing_the_thin_end()
+  visit.frame(sleeve() + [mm(180, 2)])
+  for y in 4..=40 by 2 { visit.frame(sleeve() + [mm(160, 4), mm(180, y)]) }
+  expect visit.story() == "" and is_at(visit.spot(mm(160, 0)), mm(180, 40))
+}
+
+test "nor does one that shows just as the drag is missed" {
+  var visit = passing_the_thin_end()
+  visit.frame(sleeve() + [mm(145, 2)])
+  for y in 4..=40 by 2 { visit.frame(sleeve() + [mm(145, 2), mm(160, y)]) }
+  expect visit.story() == "" and visit.has_slid(40)
+}
+
 test "a thin end with no cuff is a hand" {
   var visit = new_visit()
   for frame in 0..=60 { visit.frame(thin_end(frame)) }
