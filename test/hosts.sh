@@ -16,14 +16,13 @@ compile demo hosts/c/demo.c
 dist/demo > dist/demo.txt
 diff hosts/c/demo.expected dist/demo.txt
 
-compile test_chaos hosts/c/test_chaos.c hosts/c/rig.c
-dist/test_chaos
+# These take a while, so they run side by side.
+pids=
+for name in test_chaos test_visits test_sharing test_load; do
+  (compile $name hosts/c/$name.c hosts/c/rig.c && dist/$name) &
+  pids="$pids $!"
+done
 
-compile test_visits hosts/c/test_visits.c hosts/c/rig.c
-dist/test_visits
-
-compile test_sharing hosts/c/test_sharing.c hosts/c/rig.c
-dist/test_sharing
-
-compile test_load hosts/c/test_load.c hosts/c/rig.c
-dist/test_load
+status=0
+for pid in $pids; do wait $pid || status=1; done
+exit $status
