@@ -198,6 +198,13 @@ fn Table.play_alone(edit self, frame: Frame, photo: PhotoId) -> List<Event> {
   prove in_fixed_order(frame.contacts) == frame.contacts
   prove @tracking.sleeves.is_empty()
   prove @tracking.fingers[0].photo == photo
+
+  // This keeps the search short.
+  prove if frame.contacts is [contact] {
+    in_fixed_order(frame.contacts).has(contact)
+      and any finger in @tracking.fingers { finger.is_seen() and finger.position == contact }
+  }
+
   prove if @tracking.fingers.size == 1 { identical(@tracking.holding(photo), @tracking.fingers) }
   events
 }

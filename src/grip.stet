@@ -184,7 +184,12 @@ pub fn Grip.advance(
   if center_of(fingers.map(finger => finger.position.vector())) is some(center) { @center = center }
   @evidence.forget_stale(@mode, fingers)
   next = next_mode(@mode, fingers, @evidence, is_settled: @settle_ms == 0)
+  spec moved = events
   events.append(changes(photo, @mode, next, fingers, @center))
+
+  // These keep the search for `keeps_up` short.
+  prove (old self).keeps_up(moved, movement_of(fingers))
+  prove identical(motions_of(events), motions_of(moved))
   @mode = next
   events
 }
