@@ -1,12 +1,12 @@
 # Notes
 
 ## Open questions about the spec
-- **Is a contact a flick if a sleeve only claims it after it has landed?** Here it isn't if it's taken
-  for cloth before it has strayed 6 mm, so a thread that lands just before its cuff costs no tap. One
-  that strays first is a flick, so a flick toward a sleeve opens nothing.
-- **May a thread take over a drag by landing on the course that it has just swerved from?** The rule for
-  a drag's step says so, but rules 6 and 7 forbid it. Here it doesn't if the swerve ended clear of the
-  sleeve. Otherwise it does, since the same points come from a thread that shows as the finger is missed.
+- **Should a missed finger get its picture back if another lands on it meanwhile?** Rule 13 says so, but
+  catching up beside a new finger would be a jump, against rule 3. So, as without a throw, it only catches
+  up from the frame of that landing. The throw has made up most of the rest by then.
+- **Does a drag that a pinch or a rotation takes over begin a glide?** That can happen just after its
+  fingers have vanished, and the drag then finishes with speed left. Here the throw is off after that
+  frame's step, since pinches and rotations throw nothing.
 
 ## Rules that must always hold
 1. A slightly wobbly tap still opens the photograph.
@@ -21,6 +21,9 @@
 9. A neighbor's touch on another photograph doesn't cost me my tap, if it lands beyond my finger's
    reach and stays put and in view.
 10. Holding a step back never loses it or applies it twice.
+11. A throw never carries a photograph's middle off the table, or further off, beyond rounding.
+12. Catching a photograph never opens it.
+13. If the sensor misses my dragging finger for a moment, the picture ends up under it all the same.
 
 ## Other rules
 - A step that's held back is made up before its drag is canceled, whether by an outage, by `cancel_all`
@@ -31,7 +34,8 @@
   first showed. If both contacts are on the old course by then, it's the one nearer to where it was.
 - A finger that lands on the bare table never takes hold of a photograph.
 - A second finger on a photograph cancels its tap, and a finger resting on one keeps it from being tapped.
-- A photograph can't be tapped for 250 ms after a drag, a pinch or a rotation of it has ended.
+- A photograph can't be tapped for 250 ms after a drag, a pinch, a rotation or a glide of it has ended.
+  If an outage or `cancel_all` ended the glide, that's counted from the first frame after it.
 - A contact can't tap if it lands within 50 mm of the course of a finger that dragged or rested, and
   that was seen in the last 400 ms. It passes that on to the next contact on the same course, for up to
   a second. One that holds nothing, and that both landed and vanished beside a sleeve or its thin
@@ -55,9 +59,21 @@
   any finger was down, no tap begins for the next 250 ms, though a finger can begin a new drag.
 - A frame with the same time as the last counts as 1 ms later.
 - A canceled gesture's movement isn't undone.
+- A thrown step is measured against the edges from where any step that's made up in that frame has left
+  the picture. One that's cut to nothing sends no event.
+- Nothing is thrown if any finger that the photograph still has was last seen within 60 mm of a sleeve.
+  A sleeve that only comes after the throw may cancel the drag, but the steps go on until it does.
+- An outage, `cancel_all` or leaving the photograph out stops a throw with no further step, even before
+  its glide has begun. So do outlines with no corners, since they have no middle.
+- A finger that catches a photograph before the glide has begun takes over the drag. If it may be the lost
+  finger, it starts with that one's course, so a touch of a few frames can send the picture on.
 
 ### Limits that the owner has accepted
-README.md has those of the rules for flicks and for a drag's step.
+README.md has those of the rules for flicks, for a drag's step and for throws.
+- A contact isn't a flick if it's taken for cloth before it has strayed 6 mm, so a thread that lands just
+  before its cuff costs no tap. One that strays first is a flick, so a flick toward a sleeve opens nothing.
+- A thread can take over a drag by landing on the course that it has just swerved from, unless the swerve
+  ended clear of the sleeve. The same points come from a thread that shows as the finger is missed.
 - Any contact keeps a sleeve's place dead, even a tapping finger. So a child who starts within 250 ms of
   the sleeve leaving, and never pauses that long, never gets in.
 - Another touch on a photograph cancels its tap, even a speck that's seen once. So does a touch in the
