@@ -42,6 +42,15 @@ pub fn top_photo_at(photos: [Photo], point: Point) -> PhotoId? {
   photos.last_where(photo => encloses(photo.outline, point))?.id
 }
 
+// Returns the center of the upright box around a photograph's outlines, if they have any corner.
+pub fn middle_of(photos: [Photo], id: PhotoId) -> Vector? {
+  corners = photos.filter(photo => photo.id == id).flat_map(photo => copy photo.outline)
+  (xs, ys) = (corners.map(corner => corner.x), corners.map(corner => corner.y))
+  least = Point { x: try xs.min(), y: try ys.min() }
+  greatest = Point { x: try xs.max(), y: try ys.max() }
+  (least.vector() + greatest.vector()) / 2.0
+}
+
 // Counts the edges that cross a ray toward greater x. An edge includes only its end of lesser y, so
 // a point on the border between two outlines is in exactly one of them.
 fn encloses(outline: [Point], point: Point) -> Bool {

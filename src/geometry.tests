@@ -49,3 +49,18 @@ test "the distance to a path is to its nearest point" {
   expect distance_to_path(vec2(34.0, 7.0), start, along) == 5.0
   expect distance_to_path(vec2(13.0, 14.0), start, vec2(0.0, 0.0)) == 5.0
 }
+
+test "a photograph's middle is the center of the box around all of its outlines" {
+  triangle = [mm(0, 0), mm(100, 10), mm(10, 60)]
+  (apart, other) = (square(-300, 20, 10), square(500, 500, 100))
+  photos = [
+    Photo { id: 1, outline: triangle },
+    Photo { id: 2, outline: other },
+    Photo { id: 1, outline: apart },
+    Photo { id: 3, outline: [] },
+  ]
+
+  expect middle_of(photos[..2], 1) == mm(50, 30).vector()
+  expect middle_of(photos, 1) == mm(-100, 30).vector()
+  expect middle_of(photos, each(u32(3), 4)) is none
+}

@@ -1,0 +1,69 @@
+// How a thrown photograph slows down, and what the table's edges do to it.
+
+import vectors { vec2 }
+import ./finger { Interval }
+import ./geometry { Point, Vector, units_per_mm }
+import ./motion { Motion }
+
+// In units per millisecond. Anything slower isn't thrown.
+const min_speed = 0.3 * F64(units_per_mm)
+
+// The speed that's lost in each millisecond.
+const slowing = 0.002 * F64(units_per_mm)
+
+// How long it takes to stop from the top speed, which is 2 mm a millisecond.
+const max_throw_us = 1_000_000
+
+pub data Edges { least: Point, greatest: Point }
+
+// The speed is kept as the whole microseconds that it will last, so that it runs out at the same
+// moment at any frame rate.
+pub type Throw { heading: Vector, pub readonly left_us: Int } where 0 < left_us <= max_throw_us
+
+// What a throw does in one frame, and what's left of it. The step's pivot is the photograph's
+// middle.
+pub data Flight { step: Motion, rest: Throw? }
+
+// Returns none if the velocity is too slow to throw anything.
+pub fn Throw.at(velocity: Vector) -> Throw? {
+  speed = velocity.length()
+  if speed < min_speed { return none }
+  left_us = (1000.0 * speed / slowing).round().to_int_clamped(1, max_throw_us)
+  Throw { heading: velocity / speed, left_us }
+}
+
+pub fn Throw.fly(self, middle: Vector, edges: Edges, elapsed: Interval) -> Flight {
+  left_us = max(@left_us - 1000 * elapsed, 0)
+  whole = @heading * (distance_to_stop(@left_us) - distance_to_stop(left_us))
+  shift = vec2(
+    cut_short(whole.x, middle.x, edges.least.x, edges.greatest.x),
+    cut_short(whole.y, middle.y, edges.least.y, edges.greatest.y),
+  )
+
+  // An edge takes the part of the velocity that runs into it.
+  kept = vec2(
+    if shift.x == whole.x { @heading.x } else { 0.0 },
+    if shift.y == whole.y { @heading.y } else { 0.0 },
+  )
+
+  kept_us = (F64(left_us) * kept.length()).round().to_int_clamped(0, left_us)
+  Flight {
+    step: Motion { ..Motion.still(middle), shift },
+    rest: if kept_us > 0 {
+      Throw { heading: kept / kept.length(), left_us: kept_us }
+    } else {
+      none
+    },
+  }
+}
+
+fn distance_to_stop(left_us: Int) -> F64 {
+  ms = F64(left_us) / 1000.0
+  slowing * ms * ms / 2.0
+}
+
+// Returns as much of a step along one axis as doesn't go beyond an edge, or further beyond.
+fn cut_short(step: F64, from: F64, least: i32, greatest: i32) -> F64 {
+  (back, ahead) = (min(F64(least) - from, 0.0), max(F64(greatest) - from, 0.0))
+  if back <= step <= ahead { step } else if step > ahead { ahead } else { back }
+}
