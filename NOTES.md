@@ -66,7 +66,8 @@
 - An outage, `cancel_all` or leaving the photograph out stops a throw with no further step, even before
   its glide has begun. So do outlines with no corners, since they have no middle.
 - A finger that catches a photograph before the glide has begun takes over the drag. If it may be the lost
-  finger, it starts with that one's course, so a touch of a few frames can send the picture on.
+  finger, it borrows that one's course. So for a throw it counts as still until it has strayed 6 mm, or
+  a brief catch would send the picture on.
 
 ### Limits that the owner has accepted
 README.md has those of the rules for flicks, for a drag's step and for throws.

@@ -13,6 +13,7 @@ import ./src/geometry { PhotoId, in_fixed_order, is_within_mm, top_photo_at }
 import ./src/grip { drag_follows_first_finger, keeps_up_with_no_movement }
 import ./src/grips { Grips, accounts_for, is_unbroken, make_up, makes_up, making_up_ends_nothing }
 import ./src/motion
+import ./src/throw { Edges, Flight, Surface }
 import ./src/tracking { Tracking }
 
 pub type Point = geometry.Point
@@ -26,6 +27,7 @@ pub type Phase = event.Phase
 // The state of one table.
 pub type Table {
   last_frame_ms: u32 = 0,
+  edges: Edges? = none,
   tracking: Tracking = Tracking.new(),
   grips: Grips = Grips.new(),
 }
@@ -65,6 +67,13 @@ spec fn Table.steps_due(self, before: Table, ms: Int) -> [Step] {
   }
 }
 
+// What a throw did to a photograph in a frame. None outlasts an outage.
+spec fn Table.flight(self, before: Table, photo: PhotoId, photos: [Photo], ms: Int) -> Flight? {
+  if not 1 <= ms <= 250 { return none }
+  before.grips.on(photo)
+    .flight(photo, @tracking.holding(photo), Surface { edges: @edges, photos }, ms)
+}
+
 // The time from the last frame, which counts as at least 1 ms. The clock wraps around.
 spec fn Table.ms_until(self, time_ms: u32) -> Int {
   max((Int(time_ms) - @last_frame_ms).floor_mod(1 << 32), 1)
@@ -74,6 +83,19 @@ export fn Table.new() -> Table {
   claim result.grips.has_no_gestures()
 
   Table {}
+}
+
+// Gives the table's least and greatest x and y, from the next frame until they're replaced. Nothing
+// is thrown without them. Returns false, and changes nothing, unless each least is below its
+// greatest.
+export fn Table.set_edges(edit self, least: Point, greatest: Point) -> Bool {
+  claim result == (least.x < greatest.x and least.y < greatest.y)
+  claim @edges == if result { some(Edges { least, greatest }) } else { old @edges }
+  claim identical(self, Table { ..old self, edges: @edges })
+
+  if least.x >= greatest.x or least.y >= greatest.y { return false }
+  @edges = Edges { least, greatest }
+  true
 }
 
 // Takes one frame from the sensor, and calls `on_event` for each thing that happened in it.
@@ -175,10 +197,12 @@ fn Table.advance(edit self, time_ms: u32, contacts: [Point], photos: [Photo]) ->
     @tracking.keeps_pace(old @tracking, ms, photo => (old @grips).on(photo).has(:drag))
   }
 
-  // After that, whatever ends or begins in a frame, each picture keeps up with its own fingers.
+  // After that, whatever ends or begins in a frame, each picture keeps up with its own fingers,
+  // or with its throw.
   claim every photo: PhotoId {
     rest = events_on(photo, result[@steps_due(old self, ms).size..])
-    (old @grips).on(photo).keeps_up(rest, movement_of(@tracking.holding(photo)))
+    flight = @flight(old self, photo, photos, ms)
+    (old @grips).on(photo).keeps_up(rest, movement_of(@tracking.holding(photo)), flight)
   }
 
   // Each empty frame brings the table closer to being idle.
@@ -205,11 +229,13 @@ fn Table.advance(edit self, time_ms: u32, contacts: [Point], photos: [Photo]) ->
 
   // Where patches of cloth go, and how a tie between contacts is broken, depend on their order.
   ordered = in_fixed_order(contacts)
+  surface = Surface { edges: @edges, photos }
   @tracking.advance(
     ordered,
     photos,
     elapsed,
     (photo, motion) => @grips.share_of(photo, motion),
+    (photo, fingers) => @grips.flight(photo, fingers, surface, elapsed)?.step,
     photo => @grips.is_dragged(photo),
   )
   made_up = make_up(@tracking.late_steps())
@@ -218,7 +244,7 @@ fn Table.advance(edit self, time_ms: u32, contacts: [Point], photos: [Photo]) ->
   }
 
   proof making_up_ends_nothing(made_up, @tracking.late_steps(), @grips)
-  events = @grips.advance(@tracking, elapsed)
+  events = @grips.advance(@tracking, surface, elapsed)
 
   prove every finger in @tracking.fingers {
     if finger.held_step() is some(step) { @grips.on(step.photo).has(:drag) }
@@ -245,7 +271,8 @@ fn Table.advance(edit self, time_ms: u32, contacts: [Point], photos: [Photo]) ->
   prove if ms > 250 { made_up.is_empty() and moves_nothing(rest) }
   prove every photo: PhotoId {
     if ms > 250 {
-      (old @grips).on(photo).keeps_up(events_on(photo, rest), movement_of(@tracking.holding(photo)))
+      (old @grips).on(photo)
+        .keeps_up(events_on(photo, rest), movement_of(@tracking.holding(photo)), none)
     }
   } by {
     prove movement_of(@tracking.holding(photo)) is none
@@ -269,5 +296,7 @@ fn Table.cut_off(edit self) -> List<Event> {
   made_up = make_up(@tracking.held_steps())
   proof making_up_ends_nothing(made_up, @tracking.held_steps(), @grips)
   @tracking.cut_off()
-  made_up + @grips.advance(@tracking, elapsed: 0)
+
+  // With no fingers and no surface, every gesture is canceled.
+  made_up + @grips.advance(@tracking, Surface { edges: none, photos: [] }, elapsed: 0)
 }

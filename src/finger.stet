@@ -69,12 +69,14 @@ pub type Finger {
   pub readonly presence: Presence = :landed,
   // The step that was held back in the frame before, unless that proved to be another finger's.
   pub readonly late_step: Step? = none,
-  // Where the spot that it was last seen on is now. Other fingers may have moved it since.
+  // Where the spot that it was last seen on is now. Other fingers or a throw may have moved it.
   anchor: Vector,
   // Where that spot was before they last moved it.
   carried_from: Vector = vec2(0.0, 0.0),
   // In units per millisecond.
   velocity: Vector = vec2(0.0, 0.0),
+  // What it would have thrown its photograph at, when it last vanished.
+  pub readonly parting_velocity: Vector = vec2(0.0, 0.0),
   pub readonly unseen_ms: Size = 0,
   // Where it landed.
   pub readonly origin: Point,
@@ -86,6 +88,8 @@ pub type Finger {
   pub readonly has_flicked: Bool = false,
   // Whether a sleeve has been near it or joined to it since it was last followed.
   pub readonly has_met_sleeve: Bool = false,
+  // Whether it has been near a sleeve while it's out of sight.
+  pub readonly is_lost_by_sleeve: Bool = false,
   // How much longer a contact that takes its place is doubtful.
   doubt_ms: Doubt,
 }
@@ -316,6 +320,7 @@ pub fn Finger.follow(edit self, contact: Point, elapsed: Interval, drags_alone: 
   @anchor = contact.vector()
   @unseen_ms = 0
   @has_met_sleeve = false
+  @is_lost_by_sleeve = false
   @held_ms = add_ms(@held_ms, ms)
   has_strayed = not contact.is_within(max_wobble, @origin)
   if has_strayed and @conduct is :steady { @conduct = :strayed }
@@ -354,6 +359,7 @@ pub fn Finger.miss(edit self, elapsed: Interval) {
   claim if (old self).is_down() { @is_tracked_from(old self, elapsed) }
   claim if old @presence is :missing and old @unseen_ms + elapsed >= 80 { @presence is :lifted }
 
+  if @is_seen() { @parting_velocity = @trusted_velocity() }
   @unseen_ms = add_ms(@unseen_ms, elapsed)
   @doubt_ms = max(@doubt_ms - elapsed, 0)
   @late_step = @held_step()
@@ -364,6 +370,12 @@ pub fn Finger.miss(edit self, elapsed: Interval) {
   }
 }
 
+// A step that's held back may be another finger's, and so may a doubtful finger's course.
+fn Finger.trusted_velocity(self) -> Vector {
+  if @presence is :swerved(swerve) { return swerve.course.velocity }
+  if @tap_chance is :doubtful { vec2(0.0, 0.0) } else { @velocity }
+}
+
 fn add_ms(total: Size, more: Size) -> Size {
   Size.of(total + more) else panic("no touch lasts two million years")
 }
@@ -372,6 +384,7 @@ fn add_ms(total: Size, more: Size) -> Size {
 // thread.
 pub fn Finger.meet_sleeve(edit self) {
   @has_met_sleeve = true
+  @is_lost_by_sleeve = not @is_seen()
   @tap_chance = :ruled_out
   if @held_ms < wary_ms { @take_for_cloth() }
   if @presence is :lifted { @presence = :covered }
@@ -405,8 +418,8 @@ pub fn Finger.doubt_cast_on(self, contact: Point) -> Doubt {
   if was_glimpsed { max(@doubt_ms, lift_delay_ms) } else { @doubt_ms }
 }
 
-// Accounts for what the other fingers did to the photograph while this one was missing, so that
-// if it's seen again, the picture neither slips nor moves twice.
+// Accounts for what the other fingers or a throw did to the photograph while this one was missing,
+// so that if it's seen again, the picture neither slips nor moves twice.
 pub fn Finger.carry(edit self, motion: Motion) {
   proved require @presence is :missing
 

@@ -7,6 +7,7 @@ import ./event { Event, Kind, Phase, life_of, motions_of, moves_nothing, replay 
 import ./finger { Finger, Interval, hand_movement, movement_of, span_of, wary_ms }
 import ./geometry { PhotoId, Vector, center_of, units_per_mm }
 import ./motion { Motion, Movement, Stride, min_span }
+import ./throw { Flight, Surface, Throw }
 
 // A drag begins once the fingers have slid further than this.
 const min_travel = 6.0 * F64(units_per_mm)
@@ -43,6 +44,8 @@ pub type Grip {
   evidence: Evidence = Evidence {},
   // Whether the fingers are too close together for their angle to count.
   is_bunched: Bool = false,
+  // What's left of the throw that's moving the photograph.
+  throw: Throw? = none,
   // How much longer taps are refused because the photograph was being moved.
   pub readonly settle_ms: Interval = 0,
 }
@@ -74,6 +77,21 @@ pub fn Grip.share_of(self, motion: Motion) -> Motion {
   Motion { ..motion, scale, angle }
 }
 
+// Returns what a throw does to the photograph in this frame. Any finger that's seen on it stops
+// that, whether it's one that was only missed or a new one that catches it.
+pub fn Grip.flight(
+  self,
+  photo: PhotoId,
+  fingers: [Finger],
+  surface: Surface,
+  elapsed: Interval,
+) -> Flight? {
+  edges = try surface.edges
+  if @mode is not :dragged or fingers.any(finger => finger.is_seen()) { return none }
+  throw = try (@throw else Throw.by(fingers, elapsed))
+  throw.fly(try surface.middle(photo, fingers), edges, elapsed)
+}
+
 pub spec fn Grip.is_held(self) -> Bool { @mode is not :free }
 pub spec fn Grip.is_moved(self) -> Bool { @has(:drag) or @has(:pinch) or @has(:rotate) }
 
@@ -99,8 +117,8 @@ pub spec fn Grip.follows(
 
 // Whether the events keep the picture under fingers that made this movement. While any gesture is
 // moving it, it slides as they do. It also scales with them in a pinch, and turns in a rotation
-// unless they're too close together.
-pub spec fn Grip.keeps_up(self, events: [Event], movement: Movement?) -> Bool {
+// unless they're too close together. Otherwise only a throw's step moves it.
+pub spec fn Grip.keeps_up(self, events: [Event], movement: Movement?, flight: Flight?) -> Bool {
   opaque
 
   every event in events { event.phase is :moved or event.motion.is_still() }
@@ -109,6 +127,8 @@ pub spec fn Grip.keeps_up(self, events: [Event], movement: Movement?) -> Bool {
       angle = if @has(:rotate) and not @is_bunched { motion.angle } else { 0.0 }
       Motion { ..motion, scale, angle }.is_made_of(motions_of(events))
         and motions_of(events).size == if @has(:pinch) and @has(:rotate) { 2 } else { 1 }
+    } else if flight is some(Flight { step, .. }) and step.shift != vec2(0.0, 0.0) {
+      identical(motions_of(events), [step])
     } else {
       motions_of(events).is_empty()
     }
@@ -121,8 +141,11 @@ pub fn Grip.advance(
   edit self,
   photo: PhotoId,
   fingers: [Finger],
+  flight: Flight?,
   elapsed: Interval,
 ) -> List<Event> {
+  proved require flight is none or (@has(:drag) and fingers.all(finger => not finger.is_seen()))
+
   claim every event in result { event.photo == photo }
   claim every kind: Kind {
     replay(life_of((old self).has(kind)), result, photo, kind) == life_of(@has(kind))
@@ -133,7 +156,7 @@ pub fn Grip.advance(
   }
 
   claim @follows(old self, result, fingers, elapsed)
-  claim (old self).keeps_up(result, movement_of(fingers))
+  claim (old self).keeps_up(result, movement_of(fingers), flight)
 
   // No gesture outlasts its fingers.
   claim if not fingers.any(finger => finger.is_down()) {
@@ -157,9 +180,9 @@ pub fn Grip.advance(
   claim @settle_ms >= old @settle_ms - elapsed
 
   // Beginning or ending a gesture never moves the picture, and nor does landing or lifting a
-  // finger.
+  // finger, unless that throws it.
   claim every event in result { event.phase is :moved or event.motion.is_still() }
-  claim if fingers.all(finger => not finger.has_moved()) {
+  claim if flight is none and fingers.all(finger => not finger.has_moved()) {
     result.all(event => event.phase is not :moved)
   }
 
@@ -177,6 +200,8 @@ pub fn Grip.advance(
   if movement_of(fingers) is some(movement) {
     events = moves(photo, @mode, @share_of(movement.motion))
     if hand_movement(fingers) is some(hand) { @evidence.add(hand, @is_bunched) }
+  } else if flight is some(Flight { step, .. }) and step.shift != vec2(0.0, 0.0) {
+    events = [Event { photo, kind: :drag, phase: :moved, motion: step }]
   }
 
   least_span = if @is_bunched { unbunched_span } else { min_span }
@@ -188,9 +213,10 @@ pub fn Grip.advance(
   events.append(changes(photo, @mode, next, fingers, @center))
 
   // These keep the search for `keeps_up` short.
-  prove (old self).keeps_up(moved, movement_of(fingers))
+  prove (old self).keeps_up(moved, movement_of(fingers), flight)
   prove identical(motions_of(events), motions_of(moved))
   @mode = next
+  @throw = if next is :dragged { flight?.rest } else { none }
   events
 }
 

@@ -3,10 +3,11 @@
 import ./event {
   Event, Kind, drag_moves_change_no_life, events_on, life_of, moves_nothing, opens, replay,
 }
-import ./finger { Interval, Step, movement_of }
+import ./finger { Finger, Interval, Step, movement_of }
 import ./geometry { PhotoId }
 import ./grip { Grip, over_is_as_new }
 import ./motion { Motion }
+import ./throw { Flight, Surface }
 import ./tracking { Tracking }
 
 // A photograph is only here while there's something to remember about it.
@@ -24,6 +25,17 @@ pub fn Grips.is_empty(self) -> Bool {
 // Returns the part of its fingers' motion that a photograph follows.
 pub fn Grips.share_of(self, photo: PhotoId, motion: Motion) -> Motion {
   (@by_photo.get(photo) else Grip.new()).share_of(motion)
+}
+
+// Returns what a throw does to a photograph in this frame, given its fingers.
+pub fn Grips.flight(
+  self,
+  photo: PhotoId,
+  fingers: [Finger],
+  surface: Surface,
+  elapsed: Interval,
+) -> Flight? {
+  (try @by_photo.get(photo)).flight(photo, fingers, surface, elapsed)
 }
 
 pub fn Grips.is_dragged(self, photo: PhotoId) -> Bool {
@@ -93,7 +105,12 @@ pub spec fn makes_up(events: [Event], steps: [Step]) -> Bool {
   }
 }
 
-pub fn Grips.advance(edit self, tracking: Tracking, elapsed: Interval) -> List<Event> {
+pub fn Grips.advance(
+  edit self,
+  tracking: Tracking,
+  surface: Surface,
+  elapsed: Interval,
+) -> List<Event> {
   claim accounts_for(result, old self, self)
   claim is_unbroken(result, old self, self)
   claim if tracking.fingers.all(finger => not finger.is_down()) { @has_no_gestures() }
@@ -105,10 +122,14 @@ pub fn Grips.advance(edit self, tracking: Tracking, elapsed: Interval) -> List<E
   }
 
   claim every photo: PhotoId {
-    (old self).on(photo).keeps_up(events_on(photo, result), movement_of(tracking.holding(photo)))
+    (before, fingers) = ((old self).on(photo), tracking.holding(photo))
+    flight = before.flight(photo, fingers, surface, elapsed)
+    before.keeps_up(events_on(photo, result), movement_of(fingers), flight)
   }
 
-  claim if tracking.fingers.all(finger => not finger.has_moved()) { moves_nothing(result) }
+  claim if surface.edges is none and tracking.fingers.all(finger => not finger.has_moved()) {
+    moves_nothing(result)
+  }
 
   claim every photo: PhotoId {
     has_tapped = tracking.holding(photo) is [only] and only.has_tapped()
@@ -134,10 +155,11 @@ pub fn Grips.advance(edit self, tracking: Tracking, elapsed: Interval) -> List<E
     }
 
     invariant every other: PhotoId {
+      (before, theirs) = ((old self).on(other), tracking.holding(other))
+      flight = before.flight(other, theirs, surface, elapsed)
       _rest.has(other)
         or not @by_photo.has(other)
-        or (old self).on(other)
-          .keeps_up(events_on(other, events), movement_of(tracking.holding(other)))
+        or before.keeps_up(events_on(other, events), movement_of(theirs), flight)
     }
 
     invariant every event in events { @by_photo.has(event.photo) and not _rest.has(event.photo) }
@@ -146,7 +168,8 @@ pub fn Grips.advance(edit self, tracking: Tracking, elapsed: Interval) -> List<E
         or (old self).on(event.photo).has(event.kind) != @on(event.photo).has(event.kind)
     }
 
-    more = grip.advance(photo, tracking.fingers_on(photo), elapsed)
+    fingers = tracking.fingers_on(photo)
+    more = grip.advance(photo, fingers, grip.flight(photo, fingers, surface, elapsed), elapsed)
     prove every other: PhotoId {
       identical(
         events_on(other, events + more),

@@ -1,8 +1,8 @@
-// How a thrown photograph slows down, and what the table's edges do to it.
+// How a photograph is thrown, how it slows down, and what the table's edges do to it.
 
 import vectors { vec2 }
-import ./finger { Interval }
-import ./geometry { Point, Vector, units_per_mm }
+import ./finger { Finger, Interval }
+import ./geometry { Photo, PhotoId, Point, Vector, center_of, middle_of, units_per_mm }
 import ./motion { Motion }
 
 // In units per millisecond. Anything slower isn't thrown.
@@ -16,6 +16,19 @@ const max_throw_us = 1_000_000
 
 pub data Edges { least: Point, greatest: Point }
 
+// The table as a frame finds it. Without edges nothing is thrown.
+pub data Surface { edges: Edges?, photos: [Photo] }
+
+// Returns a photograph's middle once this frame has made up any step that its fingers held back.
+pub fn Surface.middle(self, photo: PhotoId, fingers: [Finger]) -> Vector? {
+  var middle = try middle_of(@photos, photo)
+  for finger in fingers {
+    if finger.late_step is some(step) { middle += step.stride.to - step.stride.from }
+  }
+
+  middle
+}
+
 // The speed is kept as the whole microseconds that it will last, so that it runs out at the same
 // moment at any frame rate.
 pub type Throw { heading: Vector, pub readonly left_us: Int } where 0 < left_us <= max_throw_us
@@ -24,8 +37,16 @@ pub type Throw { heading: Vector, pub readonly left_us: Int } where 0 < left_us 
 // middle.
 pub data Flight { step: Motion, rest: Throw? }
 
+// Returns the throw that a drag's fingers make in a frame that shows none of them. Only those that
+// were seen in the frame before take part, so a later frame makes none.
+pub fn Throw.by(fingers: [Finger], elapsed: Interval) -> Throw? {
+  if fingers.any(finger => finger.is_lost_by_sleeve) { return none }
+  parting = fingers.filter(finger => finger.unseen_ms == elapsed)
+  Throw.at(try center_of(parting.map(finger => finger.parting_velocity)))
+}
+
 // Returns none if the velocity is too slow to throw anything.
-pub fn Throw.at(velocity: Vector) -> Throw? {
+fn Throw.at(velocity: Vector) -> Throw? {
   speed = velocity.length()
   if speed < min_speed { return none }
   left_us = (1000.0 * speed / slowing).round().to_int_clamped(1, max_throw_us)

@@ -176,13 +176,15 @@ spec fn is_seen_at(fingers: [Finger], point: Point) -> Bool {
 
 // Brings the fingers up to date with a frame. One that has just lifted stays in the list until the
 // next frame, so that its gestures can end. `share_of` says how much of its fingers' motion a
-// photograph follows, and `is_dragged` whether a drag of it is under way.
+// photograph follows, `thrown_step` how a throw moves it in this frame, given those fingers, and
+// `is_dragged` whether a drag of it is under way.
 pub fn Tracking.advance(
   edit self,
   contacts: [Point],
   photos: [Photo],
   elapsed: Interval,
   share_of: pure fn(PhotoId, Motion) -> Motion,
+  thrown_step: pure fn(PhotoId, [Finger]) -> Motion?,
   is_dragged: pure fn(PhotoId) -> Bool,
 ) {
   claim @follows(old self, contacts, photos, elapsed)
@@ -233,7 +235,7 @@ pub fn Tracking.advance(
   spec followed = @fingers
   @check_fingers(photos, survey.joined)
   @add_fingers(landings, photos, survey.joined)
-  @carry_missing(share_of)
+  @carry_missing(share_of, thrown_step)
   @find_flicks()
 
   spec scene = Scene { contacts, photos, sleeves: @sleeves }
@@ -541,8 +543,13 @@ pub fn Tracking.is_idle(self) -> Bool {
 }
 
 // Has the next strides of a photograph's fingers all start at the same moment. Otherwise one that
-// catches up would seem to stretch and turn the hand.
-fn Tracking.carry_missing(edit self, share_of: pure fn(PhotoId, Motion) -> Motion) {
+// catches up would seem to stretch and turn the hand. They start from where a throw has taken the
+// picture too, so that it comes back under a finger that was only missed.
+fn Tracking.carry_missing(
+  edit self,
+  share_of: pure fn(PhotoId, Motion) -> Motion,
+  thrown_step: pure fn(PhotoId, [Finger]) -> Motion?,
+) {
   claim identical(self, Tracking { ..old self, fingers: @fingers })
   claim @fingers.size == (old @fingers).size
   claim every at in 0..@fingers.size { @fingers[at].differs_only_in_anchor((old @fingers)[at]) }
@@ -555,6 +562,8 @@ fn Tracking.carry_missing(edit self, share_of: pure fn(PhotoId, Motion) -> Motio
       @fingers[at].carry(share_of(photo, movement.motion))
     } else if are_only_landings_seen(hand) {
       @fingers[at].skip_ahead()
+    } else if thrown_step(photo, hand) is some(step) {
+      @fingers[at].carry(step)
     }
   }
 }

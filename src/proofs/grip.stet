@@ -3,7 +3,7 @@
 part of grip
 
 pub proof fn keeps_up_with_no_movement(grip: Grip, events: [Event]) {
-  claim grip.keeps_up(events, none) == moves_nothing(events)
+  claim grip.keeps_up(events, none, none) == moves_nothing(events)
 }
 
 pub proof fn drag_follows_first_finger(
@@ -13,7 +13,7 @@ pub proof fn drag_follows_first_finger(
   second: Finger,
   stride: Stride,
 ) {
-  require grip.keeps_up(events, movement_of([first, second]))
+  require grip.keeps_up(events, movement_of([first, second]), none)
   require identical(first.stride(), some(stride))
     and stride.from != stride.to
     and second.presence is :landed
