@@ -120,7 +120,8 @@ export fn Table.cancel_all(edit self, on_event: fn(Event)) {
   for each_event in @cut_off() { on_event(each_event) }
 }
 
-// Returns whether the last touch has been dealt with, so that empty frames may be left out.
+// Returns whether the last touch and the last glide have been dealt with, so that empty frames may
+// be left out.
 export fn Table.is_idle(self) -> Bool {
   claim if result { @grips.has_no_gestures() }
 
@@ -152,7 +153,7 @@ fn Table.advance(edit self, time_ms: u32, contacts: [Point], photos: [Photo]) ->
   // A lone finger that can tap begins a tap on a photograph at rest, and keeps it.
   claim every photo: PhotoId {
     before = (old @grips).on(photo)
-    is_at_rest = not before.is_held() and before.settle_ms <= ms
+    is_at_rest = before.is_at_rest_after(ms)
     if @is_pressed(photo) and (is_at_rest or before.has(:tap)) { @is_tapping(photo) }
   }
 
@@ -212,10 +213,10 @@ fn Table.advance(edit self, time_ms: u32, contacts: [Point], photos: [Photo]) ->
     }
   }
 
-  // The second in a row ends every gesture, once they cover 80 ms.
+  // The second in a row ends every gesture but a glide, once they cover 80 ms.
   claim every quiet_ms: Size {
     if contacts.is_empty() and (old self).is_quiet_for(quiet_ms) and quiet_ms > 0 {
-      if quiet_ms + ms >= 80 { @grips.has_no_gestures() }
+      if quiet_ms + ms >= 80 { @grips.has_only_glides() }
     }
   }
 
@@ -258,7 +259,11 @@ fn Table.advance(edit self, time_ms: u32, contacts: [Point], photos: [Photo]) ->
   prove every photo: PhotoId {
     before = (old @grips).on(photo)
     @grips.on(photo).settle_ms
-      <= if before.is_moved() { 250 } else { max(before.settle_ms - elapsed, 0) }
+      <= if before.is_moved() or before.has_just_glided() {
+        250
+      } else {
+        max(before.settle_ms - elapsed, 0)
+      }
   }
 
   // A photograph that's being moved has a finger down.

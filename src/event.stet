@@ -3,7 +3,7 @@
 import ./geometry { PhotoId }
 import ./motion { Motion }
 
-pub type Kind = tap | drag | pinch | rotate
+pub type Kind = tap | drag | pinch | rotate | glide
 
 // A gesture has one `began`, any number of `moved`, and then one `finished` or `canceled`. A tap
 // never moves, and its `finished` is what opens the photograph.
@@ -15,7 +15,7 @@ pub data Event {
   kind: Kind,
   phase: Phase,
   // What to do to the photograph, after the events before this one. In any phase but `moved` it
-  // changes nothing, and its pivot says where the fingers are.
+  // changes nothing, and its pivot says where the fingers are, or last were.
   motion: Motion,
 }
 

@@ -24,14 +24,15 @@ const min_arc = 10.0 * F64(units_per_mm)
 // apart. With just one limit, jitter would keep crossing it, and the turns beyond it would add up.
 const unbunched_span = 21.0 * F64(units_per_mm)
 
-// Which gestures have the fingers. They're `held` while none does.
-type Mode = free | held | pressed | dragged | pinched | rotated | pinched_and_rotated
+// Which gestures have the fingers. They're `held` while none does, and a glide has none.
+type Mode = free | held | pressed | dragged | pinched | rotated | pinched_and_rotated | gliding
 
 table has_gesture(mode: Mode, kind: Kind) -> Bool {
   :pressed                         | :tap    => true
   :dragged                         | :drag   => true
   :pinched or :pinched_and_rotated | :pinch  => true
   :rotated or :pinched_and_rotated | :rotate => true
+  :gliding                         | :glide  => true
   _                                | _       => false
 }
 
@@ -48,9 +49,16 @@ pub type Grip {
   throw: Throw? = none,
   // How much longer taps are refused because the photograph was being moved.
   pub readonly settle_ms: Interval = 0,
+  // Whether a glide was canceled since the last frame. There's no telling when, so the settling
+  // starts with the next.
+  was_cut_off: Bool = false,
 }
   // No tap is under way while the photograph is settling.
   claim if @mode is :pressed { @settle_ms == 0 }
+  claim if @was_cut_off { @mode is :free and @settle_ms > 0 }
+
+  // A throw belongs to a drag or a glide, and a glide always has one.
+  claim @mode is :dragged or (@mode is :gliding) == (@throw is not none)
 
 // What the fingers have done toward starting a gesture. These are net amounts, so that jitter
 // cancels out however long it goes on.
@@ -87,13 +95,19 @@ pub fn Grip.flight(
   elapsed: Interval,
 ) -> Flight? {
   edges = try surface.edges
-  if @mode is not :dragged or fingers.any(finger => finger.is_seen()) { return none }
+  if @mode is not :dragged | :gliding or fingers.any(finger => finger.is_seen()) { return none }
   throw = try (@throw else Throw.by(fingers, elapsed))
   throw.fly(try surface.middle(photo, fingers), edges, elapsed)
 }
 
-pub spec fn Grip.is_held(self) -> Bool { @mode is not :free }
+pub spec fn Grip.is_held(self) -> Bool { @mode is not :free | :gliding }
 pub spec fn Grip.is_moved(self) -> Bool { @has(:drag) or @has(:pinch) or @has(:rotate) }
+pub spec fn Grip.has_just_glided(self) -> Bool { @has(:glide) or @was_cut_off }
+
+// Whether a tap could begin in a frame that comes this much later.
+pub spec fn Grip.is_at_rest_after(self, ms: Int) -> Bool {
+  not @is_held() and not @has_just_glided() and @settle_ms <= ms
+}
 
 // What a frame does to one photograph, given its fingers and its events.
 pub spec fn Grip.follows(
@@ -103,7 +117,8 @@ pub spec fn Grip.follows(
   fingers: [Finger],
   elapsed: Int,
 ) -> Bool {
-  is_at_rest = not before.is_held() and before.settle_ms <= elapsed
+  is_at_rest = before.is_at_rest_after(elapsed)
+  was_moving = before.is_moved() or before.has_just_glided()
   is_pressed = fingers is [only] and only.is_down() and only.may_tap()
   may_take_over = fingers.size >= 2 and every finger in fingers { not finger.has_just_landed() }
   is_opened = events.any(event => event.kind is :tap and event.phase is :finished)
@@ -112,7 +127,7 @@ pub spec fn Grip.follows(
     and is_opened == (before.has(:tap) and fingers is [only] and only.has_tapped())
     and (@is_moved() or not before.has(:drag) or not @is_held())
     and (@has(:drag) or not before.has(:drag) or not @is_held() or may_take_over)
-    and @settle_ms == if before.is_moved() { 250 } else { max(before.settle_ms - elapsed, 0) }
+    and @settle_ms == if was_moving { 250 } else { max(before.settle_ms - elapsed, 0) }
 }
 
 // Whether the events keep the picture under fingers that made this movement. While any gesture is
@@ -137,6 +152,7 @@ pub spec fn Grip.keeps_up(self, events: [Event], movement: Movement?, flight: Fl
 // Takes a frame into account, given the fingers that belong to the photograph. The gestures that
 // were under way get the frame's movement, and only then do any end or begin. So a new gesture
 // starts from the picture as it lies, and no movement is counted twice or lost in a handover.
+// `elapsed` is 0 just when the gestures are cut off between frames.
 pub fn Grip.advance(
   edit self,
   photo: PhotoId,
@@ -144,7 +160,8 @@ pub fn Grip.advance(
   flight: Flight?,
   elapsed: Interval,
 ) -> List<Event> {
-  proved require flight is none or (@has(:drag) and fingers.all(finger => not finger.is_seen()))
+  proved require flight is none or @has(:drag) or @has(:glide)
+  proved require flight is none or fingers.all(finger => not finger.is_seen())
 
   claim every event in result { event.photo == photo }
   claim every kind: Kind {
@@ -158,9 +175,9 @@ pub fn Grip.advance(
   claim @follows(old self, result, fingers, elapsed)
   claim (old self).keeps_up(result, movement_of(fingers), flight)
 
-  // No gesture outlasts its fingers.
+  // Only a glide outlasts its fingers.
   claim if not fingers.any(finger => finger.is_down()) {
-    every kind: Kind { not @has(kind) }
+    every kind: Kind { kind is :glide or not @has(kind) }
   }
 
   // A lone finger that can still tap begins a tap on a photograph at rest, and keeps it.
@@ -172,10 +189,8 @@ pub fn Grip.advance(
   claim result.any(event => event.kind is :tap and event.phase is :finished)
     == ((old self).has(:tap) and fingers is [only] and only.has_tapped())
 
-  // No tap begins until 250 ms after a drag, a pinch or a rotation.
-  claim if (old self).has(:drag) or (old self).has(:pinch) or (old self).has(:rotate) {
-    @settle_ms == 250
-  }
+  // No tap begins until 250 ms after a drag, a pinch, a rotation or a glide.
+  claim if (old self).is_moved() or (old self).has(:glide) { @settle_ms == 250 }
 
   claim @settle_ms >= old @settle_ms - elapsed
 
@@ -194,29 +209,43 @@ pub fn Grip.advance(
     )
   }
 
-  @settle_ms = if is_moving(@mode) { wary_ms } else { max(@settle_ms - elapsed, 0) }
+  @settle_ms = if is_moving(@mode) or @was_cut_off { wary_ms } else { max(@settle_ms - elapsed, 0) }
 
   var events = List<Event>()
   if movement_of(fingers) is some(movement) {
     events = moves(photo, @mode, @share_of(movement.motion))
     if hand_movement(fingers) is some(hand) { @evidence.add(hand, @is_bunched) }
   } else if flight is some(Flight { step, .. }) and step.shift != vec2(0.0, 0.0) {
-    events = [Event { photo, kind: :drag, phase: :moved, motion: step }]
+    events = [
+      Event {
+        photo,
+        kind: if @mode is :gliding { :glide } else { :drag },
+        phase: :moved,
+        motion: step,
+      },
+    ]
   }
 
   least_span = if @is_bunched { unbunched_span } else { min_span }
   @is_bunched = count_down(fingers) >= 2 and span_of(fingers) < least_span
   if center_of(fingers.map(finger => finger.position.vector())) is some(center) { @center = center }
   @evidence.forget_stale(@mode, fingers)
-  next = next_mode(@mode, fingers, @evidence, is_settled: @settle_ms == 0)
+  throw = flight?.rest
+  next = if throw is not none and may_glide(@mode, fingers) {
+    Mode.gliding
+  } else {
+    next_mode(@mode, fingers, @evidence, is_settled: @settle_ms == 0)
+  }
+
   spec moved = events
-  events.append(changes(photo, @mode, next, fingers, @center))
+  events.append(changes(photo, @mode, next, fingers, @center, has_flown: flight is not none))
 
   // These keep the search for `keeps_up` short.
   prove (old self).keeps_up(moved, movement_of(fingers), flight)
   prove identical(motions_of(events), motions_of(moved))
+  @was_cut_off = elapsed == 0 and next is :free and (@mode is :gliding or @was_cut_off)
   @mode = next
-  @throw = if next is :dragged { flight?.rest } else { none }
+  @throw = if next is :dragged | :gliding { throw } else { none }
   events
 }
 
@@ -241,6 +270,12 @@ fn Evidence.shows_rotation(self) -> Bool {
 }
 
 fn count_down(fingers: [Finger]) -> Int { fingers.count(finger => finger.is_down()) }
+
+// A throw only outlasts a drag that finishes by lifting.
+fn may_glide(mode: Mode, fingers: [Finger]) -> Bool {
+  count_down(fingers) == 0
+    and (mode is :gliding or fingers.any(finger => finger.presence is :lifted))
+}
 
 // A tap gives way to anything, and a drag to a pinch or a rotation. Those two can run together.
 fn next_mode(mode: Mode, fingers: [Finger], evidence: Evidence, is_settled: Bool) -> Mode {
@@ -273,7 +308,7 @@ fn moves(photo: PhotoId, mode: Mode, motion: Motion) -> List<Event> {
 
   whole = Event { photo, kind: :drag, phase: :moved, motion }
   match mode {
-    :free | :held | :pressed => []
+    :free | :held | :pressed | :gliding => []
     :dragged => [whole]
     :pinched => [Event { ..whole, kind: :pinch }]
     :rotated => [Event { ..whole, kind: :rotate }]
@@ -295,6 +330,7 @@ fn changes(
   next: Mode,
   fingers: [Finger],
   center: Vector,
+  has_flown: Bool,
 ) -> List<Event> {
   claim every event in result { event.photo == photo and event.phase is not :moved }
   claim every event in result { event.motion.is_still() }
@@ -313,7 +349,7 @@ fn changes(
   var events = List<Event>()
   for kind in Kind.all {
     if has_gesture(mode, kind) and not has_gesture(next, kind) {
-      events.push(Event { photo, kind, phase: ending(kind, next, fingers), motion })
+      events.push(Event { photo, kind, phase: ending(kind, next, fingers, has_flown), motion })
     }
   }
 
@@ -327,12 +363,14 @@ fn changes(
 }
 
 // A gesture finishes if the visitor ended it, and is canceled if it lost its fingers another way.
-fn ending(kind: Kind, next: Mode, fingers: [Finger]) -> Phase {
+// A glide finishes if it made its last step.
+fn ending(kind: Kind, next: Mode, fingers: [Finger], has_flown: Bool) -> Phase {
   has_lifted = fingers.any(finger => finger.presence is :lifted)
   is_finished = match kind {
     :tap => fingers is [only] and only.has_tapped()
     :drag => has_lifted or is_moving(next)
     :pinch | :rotate => has_lifted
+    :glide => has_flown
   }
 
   if is_finished { :finished } else { :canceled }

@@ -50,6 +50,10 @@ pub spec fn Grips.has_no_gestures(self) -> Bool {
   every photo: PhotoId, kind: Kind { not @on(photo).has(kind) }
 }
 
+pub spec fn Grips.has_only_glides(self) -> Bool {
+  every photo: PhotoId, kind: Kind { kind is :glide or not @on(photo).has(kind) }
+}
+
 // The events tell the caller, in an order that's allowed, of exactly the gestures that began and
 // ended between two states.
 pub spec fn accounts_for(events: [Event], before: Grips, after: Grips) -> Bool {
@@ -113,7 +117,7 @@ pub fn Grips.advance(
 ) -> List<Event> {
   claim accounts_for(result, old self, self)
   claim is_unbroken(result, old self, self)
-  claim if tracking.fingers.all(finger => not finger.is_down()) { @has_no_gestures() }
+  claim if tracking.fingers.all(finger => not finger.is_down()) { @has_only_glides() }
 
   // What happens to a photograph depends on its own fingers alone.
   claim every photo: PhotoId {

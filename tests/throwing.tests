@@ -56,3 +56,4 @@ pub fn Game.is_at(self, x: F64, y: F64, photo: Int = 1) -> Bool {
 }
 
 pub const dragged = "1 tap began, 1 tap canceled, 1 drag began"
+pub const gliding = "{dragged}, 1 drag finished, 1 glide began"

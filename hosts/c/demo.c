@@ -17,7 +17,7 @@ static Picture harbor = {
     {{100 * MM, 100 * MM}, {300 * MM, 100 * MM}, {300 * MM, 250 * MM}, {100 * MM, 250 * MM}}};
 
 static void on_event(void *context, const gestures_Event *event) {
-  static const char *const kinds[] = {"tap", "drag", "pinch", "rotate"};
+  static const char *const kinds[] = {"tap", "drag", "pinch", "rotate", "glide"};
   static const char *const phases[] = {"began", "moved", "finished", "canceled"};
   Picture *picture = (Picture *)context + event->photo;
 
