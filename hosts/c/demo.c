@@ -1,5 +1,5 @@
 // A small caller. It keeps one photograph, and feeds the library a made-up visit in place of a
-// sensor: a wobbly tap, and then a drag that a second finger turns into a pinch and a rotation.
+// sensor: a wobbly tap, a drag that a second finger turns into a pinch and a rotation, and a throw.
 #include <math.h>
 #include <stdio.h>
 #include "gestures.h"
@@ -50,6 +50,7 @@ static void lift_all(void) {
 
 int main(void) {
   gestures_Table_new(&table);
+  if (!gestures_Table_set_edges(&table, &(gestures_Point){0, 0}, &(gestures_Point){1200 * MM, 700 * MM})) return 1;
 
   for (int i = 0; i < 6; i++) frame(&(gestures_Point){(200 + i % 3) * MM, (170 - i % 2) * MM}, 1);
   lift_all();
@@ -65,6 +66,11 @@ int main(void) {
   double dy = harbor.corners[1].y - harbor.corners[0].y;
   printf("The photograph is now %.0f mm wide, and turned by %.0f degrees.\n", hypot(dx, dy) / MM,
          atan2(dy, dx) * 180 / M_PI);
+
+  for (int i = 0; i <= 20; i++) frame(&(gestures_Point){(300 + 16 * i) * MM, 200 * MM}, 1);
+  double released_at = harbor.corners[0].x;
+  lift_all();
+  printf("It slid %.0f mm after the finger left.\n", (harbor.corners[0].x - released_at) / MM);
 
   gestures_Table_cancel_all(&table, on_event, &harbor);
   gestures_drop_Table(&table);

@@ -10,3 +10,10 @@
 1248 ms  pinch finished
 1248 ms  rotate finished
 The photograph is now 359 mm wide, and turned by 16 degrees.
+1584 ms  tap began
+1600 ms  tap canceled
+1632 ms  drag began
+1984 ms  drag finished
+1984 ms  glide began
+2416 ms  glide finished
+It slid 250 mm after the finger left.
