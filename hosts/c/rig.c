@@ -68,6 +68,11 @@ int times_opened(const Picture *picture) {
   return picture->counts[gestures_Kind_tap][gestures_Phase_finished];
 }
 
+bool leaves_table(const Rig *rig, Place from, Place to) {
+  return fabs(creal(to)) > fmax(creal(rig->corner), fabs(creal(from))) + 0.1 ||
+         fabs(cimag(to)) > fmax(cimag(rig->corner), fabs(cimag(from))) + 0.1;
+}
+
 static void on_event(void *context, const gestures_Event *event) {
   Rig *rig = context;
   CHECK(event->photo < (uint32_t)rig->picture_count);
@@ -94,12 +99,20 @@ static void on_event(void *context, const gestures_Event *event) {
     CHECK(shift == 0 && change == 1);
     return;
   }
+  if (event->kind == gestures_Kind_glide)
+    CHECK(change == 1 && !leaves_table(rig, picture->center, picture->center + shift));
   picture->center = pivot + shift + change * (picture->center - pivot);
   picture->pose *= change;
 }
 
 static gestures_Point point_at(Place place) {
   return (gestures_Point){lround(creal(place) * MM), lround(cimag(place) * MM)};
+}
+
+void rig_set_edges(Rig *rig, Place corner) {
+  gestures_Point least = point_at(-corner), greatest = point_at(corner);
+  CHECK(gestures_Table_set_edges(&rig->table, &least, &greatest));
+  rig->corner = corner;
 }
 
 static void deliver(Rig *rig, Place *touches, int count, double jitter) {
@@ -162,7 +175,7 @@ void rig_cancel_all(Rig *rig) { gestures_Table_cancel_all(&rig->table, on_event,
 
 void rig_finish(Rig *rig) {
   for (int frame = 0; !gestures_Table_is_idle(&rig->table); frame++) {
-    CHECK(frame * rig->frame_ms < 500);
+    CHECK(frame * rig->frame_ms < (rig->corner == 0 ? 500 : 1500));
     rig_frame(rig);
   }
   for (int id = 0; id < rig->picture_count; id++)

@@ -1,5 +1,5 @@
 // A simulated table for the tests: a noisy sensor, and photographs that do as the events say. It
-// stops the program if any gesture's events are out of order.
+// stops the program if any gesture's events are out of order, or a glide leaves the table.
 #ifndef RIG_H
 #define RIG_H
 
@@ -9,7 +9,7 @@
 // A position in millimeters. Multiplying two of them scales and turns.
 typedef double complex Place;
 
-enum { MAX_PICTURES = 8, MAX_TOUCHES = 400, KINDS = 4, PHASES = 4 };
+enum { MAX_PICTURES = 8, MAX_TOUCHES = 400, KINDS = 5, PHASES = 4 };
 
 typedef struct {
   Place center;
@@ -29,6 +29,7 @@ typedef struct {
   int picture_count;
   Place touches[MAX_TOUCHES];  // What's really on the table in the coming frame.
   int touch_count;
+  Place corner;  // The table reaches from minus this to this. It's 0 if there are no edges.
   int frames_to_drop;
   int frames_since_fault;
 } Rig;
@@ -52,6 +53,11 @@ void replay_at_each_rate(void (*visit)(unsigned seed, int frame_ms));
 // Both of these put the picture on top.
 Picture *rig_add_picture(Rig *rig, Place center);
 void rig_raise(Rig *rig, int id);
+
+void rig_set_edges(Rig *rig, Place corner);
+
+// Whether a step takes a picture's middle off the table or further off, by more than rounding.
+bool leaves_table(const Rig *rig, Place from, Place to);
 
 void rig_touch(Rig *rig, Place place);
 

@@ -2,7 +2,7 @@
 #include <stdio.h>
 #include "rig.h"
 
-enum { VISITS = 1000, VISITS_AT_ODD_RATES = 400, FRAMES = 300, FINGERS = 24 };
+enum { VISITS = 1000, VISITS_AT_ODD_RATES = 400, VISITS_WITH_EDGES = 800, FRAMES = 300, FINGERS = 24 };
 
 typedef struct {
   Place place, velocity;
@@ -33,9 +33,10 @@ static void upset(Rig *rig) {
 
 int main(void) {
   long totals[KINDS][PHASES] = {{0}};
-  for (unsigned seed = 0; seed < VISITS + VISITS_AT_ODD_RATES; seed++) {
+  for (unsigned seed = 0; seed < VISITS + VISITS_AT_ODD_RATES + VISITS_WITH_EDGES; seed++) {
     Rig rig;
     rig_start(&rig, seed, seed < VISITS ? 16 : 1 + seed % 40);
+    if (seed >= VISITS + VISITS_AT_ODD_RATES) rig_set_edges(&rig, uniform(100, 600) * (1.5 + I));
     for (int id = 0; id < MAX_PICTURES; id++) rig_add_picture(&rig, uniform(0, 300) * direction());
 
     Finger fingers[FINGERS] = {{0}};

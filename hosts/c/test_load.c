@@ -54,8 +54,9 @@ static size_t invent_contacts(gestures_Point *contacts, int frame, int fingers, 
   return count;
 }
 
-// Returns the most memory that was in use.
-static size_t run(const char *name, int frames, int fingers, int cloth, int threads) {
+// Returns the most memory that was in use. With edges the frames come quickly enough for each lift
+// to be a throw.
+static size_t run(const char *name, int frames, int fingers, int cloth, int threads, bool has_edges) {
   static gestures_Point outlines[PHOTOS][4], contacts[MAX_CONTACTS];
   gestures_Photo photos[PHOTOS];
   for (int id = 0; id < PHOTOS; id++) {
@@ -69,12 +70,15 @@ static size_t run(const char *name, int frames, int fingers, int cloth, int thre
 
   gestures_Table table;
   gestures_Table_new(&table);
+  gestures_Point least = at(0, 0), greatest = at(3000, 3000);
+  if (has_edges) CHECK(gestures_Table_set_edges(&table, &least, &greatest));
+  int frame_ms = has_edges ? FRAME_MS / 4 : FRAME_MS;
   long under_way = 0;
   peak_bytes = 0;
   clock_t start = clock();
   for (int frame = 0; frame < frames; frame++) {
     gestures_PointSlice seen = {contacts, invent_contacts(contacts, frame, fingers, cloth, threads)};
-    gestures_Table_frame(&table, frame * FRAME_MS, seen, (gestures_PhotoSlice){photos, PHOTOS},
+    gestures_Table_frame(&table, frame * frame_ms, seen, (gestures_PhotoSlice){photos, PHOTOS},
                          count_under_way, &under_way);
   }
   double microseconds = 1e6 * (clock() - start) / CLOCKS_PER_SEC / frames;
@@ -90,10 +94,11 @@ int main(void) {
   static const gestures_Allocator allocator = {allocate, allocate_zeros, resize, release};
   gestures_use_allocator(&allocator);
 
-  run("10 fingers", 10000, 10, 0, 0);
-  size_t in_ten_minutes = run("80 fingers and a sleeve", 10 * 60 * 1000 / FRAME_MS, 80, 60, 0);
+  run("10 fingers", 10000, 10, 0, 0, false);
+  size_t in_ten_minutes = run("80 fingers and a sleeve", 10 * 60 * 1000 / FRAME_MS, 80, 60, 0, false);
   CHECK(0 < in_ten_minutes && in_ten_minutes < 256 * 1024);
-  run("a coat of 1,000 contacts", 100, 10, 1000, 0);
-  run("a thin end of 1,000 contacts", 100, 10, 60, 1000);
-  run("1,000 separate contacts", 100, 1000, 0, 0);
+  run("a coat of 1,000 contacts", 100, 10, 1000, 0, false);
+  run("a thin end of 1,000 contacts", 100, 10, 60, 1000, false);
+  run("1,000 separate contacts", 100, 1000, 0, 0, false);
+  CHECK(run("80 fingers that throw", 5000, 80, 0, 0, true) < 256 * 1024);
 }
