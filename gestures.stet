@@ -45,6 +45,13 @@ pub type Table {
     if finger.held_step() is some(step) { @grips.on(step.photo).has(:drag) }
   }
 
+  // Nothing glides until the table has edges.
+  claim if @edges is none { not @has_just_glided() }
+
+spec fn Table.has_just_glided(self) -> Bool {
+  any photo: PhotoId { @grips.on(photo).has_just_glided() }
+}
+
 spec fn Table.is_tapping(self, photo: PhotoId) -> Bool { @grips.on(photo).has(:tap) }
 
 // Whether the photograph has just one finger, which can still tap.
@@ -52,10 +59,17 @@ spec fn Table.is_pressed(self, photo: PhotoId) -> Bool {
   @tracking.holding(photo) is [only] and only.is_down() and only.may_tap()
 }
 
-// What's left once nothing has touched the table for this long.
+// What's left once nothing has touched the table for this long. A throw lasts up to a second, its
+// last frame may take 250 ms, and the photograph then has to settle.
 spec fn Table.is_quiet_for(self, ms: Int) -> Bool {
   @tracking.is_quiet_for(ms)
-    and every photo: PhotoId { @grips.on(photo).settle_ms <= max(750 - ms, 0) }
+    and @settles_within(1500 - ms)
+    and every photo: PhotoId { @grips.on(photo).throw_us() <= 1000 * max(1000 - ms, 0) }
+    and (ms < 1000 or not @has_just_glided())
+}
+
+spec fn Table.settles_within(self, ms: Int) -> Bool {
+  every photo: PhotoId { @grips.on(photo).settle_ms <= max(ms, 0) }
 }
 
 // The steps that a frame has to make up. An outage leaves no way to tell that one wasn't real.
@@ -71,7 +85,7 @@ spec fn Table.steps_due(self, before: Table, ms: Int) -> [Step] {
 spec fn Table.flight(self, before: Table, photo: PhotoId, photos: [Photo], ms: Int) -> Flight? {
   if not 1 <= ms <= 250 { return none }
   before.grips.on(photo)
-    .flight(photo, @tracking.holding(photo), Surface { edges: @edges, photos }, ms)
+    .flight_in(photo, @tracking.holding(photo), Surface { edges: @edges, photos }, ms)
 }
 
 // The time from the last frame, which counts as at least 1 ms. The clock wraps around.
@@ -206,10 +220,42 @@ fn Table.advance(edit self, time_ms: u32, contacts: [Point], photos: [Photo]) ->
     (old @grips).on(photo).keeps_up(rest, movement_of(@tracking.holding(photo)), flight)
   }
 
+  // A throw only moves a picture that was being dragged or was gliding, and that has no finger in
+  // view. It never carries its middle off the table, or further off.
+  claim @edges == old @edges
+  claim every photo: PhotoId {
+    if @flight(old self, photo, photos, ms) is some(Flight { step, .. }) {
+      (before, fingers) = ((old @grips).on(photo), @tracking.holding(photo))
+      (before.has(:drag) or before.has(:glide))
+        and fingers.all(finger => not finger.is_seen())
+        and identical(Surface { edges: @edges, photos }.middle(photo, fingers), some(step.pivot))
+        and @edges is some(edges)
+        and edges.allows(step)
+    }
+  }
+
+  claim every photo: PhotoId {
+    flight = @flight(old self, photo, photos, ms)
+    @grips.on(photo).flies_on((old @grips).on(photo), @tracking.holding(photo), flight)
+  }
+
+  // A finger that catches a photograph begins no tap, so it can't open it.
+  claim every photo: PhotoId {
+    before = (old @grips).on(photo)
+    if before.has_just_glided() or (ms <= 250 and before.has(:drag)) { not @is_tapping(photo) }
+  }
+
   // Each empty frame brings the table closer to being idle.
   claim every quiet_ms: Size {
     if contacts.is_empty() and (old self).is_quiet_for(quiet_ms) {
       @is_quiet_for(quiet_ms + min(ms, 250))
+    }
+  }
+
+  // That takes half as long without a glide.
+  claim every quiet_ms: Size {
+    if (old self).is_quiet_for(quiet_ms) and (old self).settles_within(750 - quiet_ms) {
+      (old self).has_just_glided() or @settles_within(750 - quiet_ms - min(ms, 250))
     }
   }
 
@@ -245,6 +291,7 @@ fn Table.advance(edit self, time_ms: u32, contacts: [Point], photos: [Photo]) ->
   }
 
   proof making_up_ends_nothing(made_up, @tracking.late_steps(), @grips)
+  spec earlier = @grips
   events = @grips.advance(@tracking, surface, elapsed)
 
   prove every finger in @tracking.fingers {
@@ -271,6 +318,48 @@ fn Table.advance(edit self, time_ms: u32, contacts: [Point], photos: [Photo]) ->
     if (old self).is_quiet_for(quiet_ms) and (old @grips).on(photo).is_moved() { quiet_ms <= 250 }
   }
 
+  prove every photo: PhotoId {
+    before = (old @grips).on(photo)
+    if before.is_at_rest_after(ms) or before.has(:tap) {
+      earlier.on(photo).is_at_rest_after(elapsed) or earlier.on(photo).has(:tap)
+    }
+  }
+
+  prove every photo: PhotoId {
+    opens(canceled + made_up + events, photo) == opens(events, photo)
+  }
+
+  prove every photo: PhotoId {
+    has_tapped = @tracking.holding(photo) is [only] and only.has_tapped()
+    opens(events, photo) == ((old self).is_tapping(photo) and has_tapped)
+  } by {
+    prove if ms > 250 {
+      every finger in @tracking.holding(photo) { finger.has_just_landed() }
+    }
+  }
+
+  // Only the first empty frame can start a throw.
+  prove every quiet_ms: Size, photo: PhotoId {
+    if contacts.is_empty() and (old self).is_quiet_for(quiet_ms) {
+      @grips.on(photo).throw_us() <= 1000 * max(1000 - quiet_ms - elapsed, 0)
+    }
+  } by {
+    prove earlier.on(photo).throw_us() <= 1000 * max(1000 - quiet_ms, 0)
+    prove every finger in @tracking.holding(photo) { quiet_ms + elapsed <= finger.unseen_ms }
+    prove @grips.on(photo).throw_us()
+      <= earlier.on(photo).most_throw_us_after(@tracking.holding(photo), elapsed)
+  }
+
+  prove every photo: PhotoId {
+    if ms > 250 {
+      @grips.on(photo).flies_on((old @grips).on(photo), @tracking.holding(photo), none)
+    }
+  } by {
+    prove earlier.on(photo).flight_in(photo, @tracking.holding(photo), surface, elapsed) is none
+    unfold @grips.on(photo).flies_on(earlier.on(photo), @tracking.holding(photo), none)
+    unfold @grips.on(photo).flies_on((old @grips).on(photo), @tracking.holding(photo), none)
+  }
+
   spec rest = (canceled + made_up + events)[@steps_due(old self, ms).size..]
   prove if ms <= 250 { identical(rest, events) }
   prove if ms > 250 { made_up.is_empty() and moves_nothing(rest) }
@@ -290,6 +379,15 @@ fn Table.advance(edit self, time_ms: u32, contacts: [Point], photos: [Photo]) ->
 fn Table.cut_off(edit self) -> List<Event> {
   claim accounts_for(result, old @grips, @grips)
   claim @grips.has_no_gestures() and @tracking.fingers.is_empty()
+  claim every photo: PhotoId {
+    (before, after) = ((old @grips).on(photo), @grips.on(photo))
+    was_moving = before.is_moved() or before.has_just_glided()
+    not after.is_held()
+      and after.throw_us() == 0
+      and after.has_just_glided() == before.has_just_glided()
+      and after.settle_ms == if was_moving { 250 } else { before.settle_ms }
+  }
+
   claim identical(@tracking.sleeves, old @tracking.sleeves)
   claim every photo: PhotoId { not opens(result, photo) }
   spec held = (old @tracking.fingers).filter_map(finger => finger.held_step())

@@ -27,21 +27,27 @@ fn callback_hears_cancel_all(table: Table) -> ProofOnly<Bool> {
 }
 
 // Nothing is left stuck. From any state, and whatever the clock does, two empty frames that cover
-// 80 ms end every gesture, and 750 ms of them make the table idle. A frame counts as 1 to 250 ms.
+// 80 ms end every gesture but a glide, 1,000 ms of them end that too, and 1,500 ms make the table
+// idle. If nothing glides, 750 ms do. A frame counts as 1 to 250 ms.
 fn empty_frames_end_everything(take table: Table, frames: [(u32, [Photo])]) -> ProofOnly<Bool> {
   claim result
 
   spec var quiet_ms = 0
+  spec var has_glided = table.has_just_glided()
   for done, (time_ms, photos) in frames {
     invariant done <= quiet_ms <= 250 * done and table.is_quiet_for(quiet_ms)
-    invariant if done >= 2 and quiet_ms >= 80 { table.grips.has_no_gestures() }
+    invariant if done >= 2 and quiet_ms >= 80 { table.grips.has_only_glides() }
+    invariant has_glided or (not table.has_just_glided() and table.settles_within(750 - quiet_ms))
 
     spec quiet_ms += min(table.ms_until(time_ms), 250)
     _ = table.advance(time_ms, [], photos)
+    spec has_glided = has_glided or table.has_just_glided()
   }
 
-  spec has_ended = frames.size < 2 or quiet_ms < 80 or table.grips.has_no_gestures()
-  proof_only(has_ended and (quiet_ms < 750 or table.is_idle()))
+  spec has_ended = (frames.size < 2 or quiet_ms < 80 or table.grips.has_only_glides())
+    and (quiet_ms < 1000 or table.grips.has_no_gestures())
+  spec idle_ms = if has_glided { 1500 } else { 750 }
+  proof_only(has_ended and (quiet_ms < idle_ms or table.is_idle()))
 }
 
 // The picture doesn't jump when a second finger lands on a drag, wherever it lands. That frame

@@ -94,3 +94,12 @@ pub proof fn drag_moves_change_no_life(life: Life, events: [Event], photo: Photo
     drag_moves_change_no_life(life, events[..events.size - 1], photo, kind)
   }
 }
+
+pub proof fn events_on_one_more(events: [Event], more: [Event], photo: PhotoId, other: PhotoId) {
+  require every event in more { event.photo == photo }
+
+  claim identical(
+    events_on(other, events + more),
+    events_on(other, events) + if other == photo { more } else { [] },
+  )
+}

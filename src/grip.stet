@@ -94,15 +94,49 @@ pub fn Grip.flight(
   surface: Surface,
   elapsed: Interval,
 ) -> Flight? {
+  claim if result is some(Flight { step, .. }) {
+    (@has(:drag) or @has(:glide))
+      and fingers.all(finger => not finger.is_seen())
+      and identical(surface.middle(photo, fingers), some(step.pivot))
+      and surface.edges is some(given)
+      and given.allows(step)
+  }
+
+  claim (result?.rest?.left_us else 0) <= @most_throw_us_after(fingers, elapsed)
+
   edges = try surface.edges
   if @mode is not :dragged | :gliding or fingers.any(finger => finger.is_seen()) { return none }
   throw = try (@throw else Throw.by(fingers, elapsed))
   throw.fly(try surface.middle(photo, fingers), edges, elapsed)
 }
 
+// The same for claims, whose proofs are much quicker without the arithmetic.
+pub spec fn Grip.flight_in(
+  self,
+  photo: PhotoId,
+  fingers: [Finger],
+  surface: Surface,
+  elapsed: Interval,
+) -> Flight? {
+  opaque
+
+  claim result is none or (surface.edges is not none and (@has(:drag) or @has(:glide)))
+
+  @flight(photo, fingers, surface, elapsed)
+}
+
 pub spec fn Grip.is_held(self) -> Bool { @mode is not :free | :gliding }
 pub spec fn Grip.is_moved(self) -> Bool { @has(:drag) or @has(:pinch) or @has(:rotate) }
 pub spec fn Grip.has_just_glided(self) -> Bool { @has(:glide) or @was_cut_off }
+
+// How much longer its throw can last.
+pub spec fn Grip.throw_us(self) -> Int { @throw?.left_us else 0 }
+
+// A throw starts as a finger vanishes, and lasts no more than a second from its last sighting.
+pub spec fn Grip.most_throw_us_after(self, fingers: [Finger], elapsed: Int) -> Int {
+  may_start = @throw is none and any finger in fingers { finger.unseen_ms == elapsed }
+  max((if may_start { 1_000_000 } else { @throw_us() }) - 1000 * elapsed, 0)
+}
 
 // Whether a tap could begin in a frame that comes this much later.
 pub spec fn Grip.is_at_rest_after(self, ms: Int) -> Bool {
@@ -127,7 +161,20 @@ pub spec fn Grip.follows(
     and is_opened == (before.has(:tap) and fingers is [only] and only.has_tapped())
     and (@is_moved() or not before.has(:drag) or not @is_held())
     and (@has(:drag) or not before.has(:drag) or not @is_held() or may_take_over)
+    and @was_cut_off
+      == (elapsed == 0 and not @is_held() and not @has(:glide) and before.has_just_glided())
     and @settle_ms == if was_moving { 250 } else { max(before.settle_ms - elapsed, 0) }
+}
+
+// What's left of a throw after a frame. The photograph glides exactly when it has speed left and no
+// finger, unless its drag was canceled.
+pub spec fn Grip.flies_on(self, before: Grip, fingers: [Finger], flight: Flight?) -> Bool {
+  opaque
+
+  left_us = flight?.rest?.left_us else 0
+  is_let_go = before.has(:glide) or fingers.any(finger => finger.presence is :lifted)
+  @has(:glide) == (left_us > 0 and not @is_held() and is_let_go)
+    and @throw_us() == if @has(:drag) or @has(:glide) { left_us } else { 0 }
 }
 
 // Whether the events keep the picture under fingers that made this movement. While any gesture is
@@ -157,11 +204,10 @@ pub fn Grip.advance(
   edit self,
   photo: PhotoId,
   fingers: [Finger],
-  flight: Flight?,
+  surface: Surface,
   elapsed: Interval,
 ) -> List<Event> {
-  proved require flight is none or @has(:drag) or @has(:glide)
-  proved require flight is none or fingers.all(finger => not finger.is_seen())
+  spec thrown = (old self).flight_in(photo, fingers, surface, elapsed)
 
   claim every event in result { event.photo == photo }
   claim every kind: Kind {
@@ -173,7 +219,9 @@ pub fn Grip.advance(
   }
 
   claim @follows(old self, result, fingers, elapsed)
-  claim (old self).keeps_up(result, movement_of(fingers), flight)
+  claim @flies_on(old self, fingers, thrown)
+  claim @throw_us() <= (old self).most_throw_us_after(fingers, elapsed)
+  claim (old self).keeps_up(result, movement_of(fingers), thrown)
 
   // Only a glide outlasts its fingers.
   claim if not fingers.any(finger => finger.is_down()) {
@@ -197,7 +245,7 @@ pub fn Grip.advance(
   // Beginning or ending a gesture never moves the picture, and nor does landing or lifting a
   // finger, unless that throws it.
   claim every event in result { event.phase is :moved or event.motion.is_still() }
-  claim if flight is none and fingers.all(finger => not finger.has_moved()) {
+  claim if thrown is none and fingers.all(finger => not finger.has_moved()) {
     result.all(event => event.phase is not :moved)
   }
 
@@ -209,6 +257,8 @@ pub fn Grip.advance(
     )
   }
 
+  flight = @flight(photo, fingers, surface, elapsed)
+  prove identical(flight, thrown)
   @settle_ms = if is_moving(@mode) or @was_cut_off { wary_ms } else { max(@settle_ms - elapsed, 0) }
 
   var events = List<Event>()
@@ -241,7 +291,7 @@ pub fn Grip.advance(
   events.append(changes(photo, @mode, next, fingers, @center, has_flown: flight is not none))
 
   // These keep the search for `keeps_up` short.
-  prove (old self).keeps_up(moved, movement_of(fingers), flight)
+  prove (old self).keeps_up(moved, movement_of(fingers), thrown)
   prove identical(motions_of(events), motions_of(moved))
   @was_cut_off = elapsed == 0 and next is :free and (@mode is :gliding or @was_cut_off)
   @mode = next

@@ -1,11 +1,12 @@
 // Gives each photograph's fingers to its own contest between gestures.
 
 import ./event {
-  Event, Kind, drag_moves_change_no_life, events_on, life_of, moves_nothing, opens, replay,
+  Event, Kind, drag_moves_change_no_life, events_on, events_on_one_more, life_of, moves_nothing,
+  opens, replay,
 }
 import ./finger { Finger, Interval, Step, movement_of }
 import ./geometry { PhotoId }
-import ./grip { Grip, over_is_as_new }
+import ./grip { Grip, keeps_up_with_no_movement, over_is_as_new }
 import ./motion { Motion }
 import ./throw { Flight, Surface }
 import ./tracking { Tracking }
@@ -127,13 +128,15 @@ pub fn Grips.advance(
 
   claim every photo: PhotoId {
     (before, fingers) = ((old self).on(photo), tracking.holding(photo))
-    flight = before.flight(photo, fingers, surface, elapsed)
+    flight = before.flight_in(photo, fingers, surface, elapsed)
     before.keeps_up(events_on(photo, result), movement_of(fingers), flight)
+      and @on(photo).flies_on(before, fingers, flight)
+      and @on(photo).throw_us() <= before.most_throw_us_after(fingers, elapsed)
   }
 
-  claim if surface.edges is none and tracking.fingers.all(finger => not finger.has_moved()) {
-    moves_nothing(result)
-  }
+  spec is_still = (surface.edges is none or (old self).has_no_gestures())
+    and tracking.fingers.all(finger => not finger.has_moved())
+  claim if is_still { moves_nothing(result) }
 
   claim every photo: PhotoId {
     has_tapped = tracking.holding(photo) is [only] and only.has_tapped()
@@ -160,10 +163,12 @@ pub fn Grips.advance(
 
     invariant every other: PhotoId {
       (before, theirs) = ((old self).on(other), tracking.holding(other))
-      flight = before.flight(other, theirs, surface, elapsed)
+      flight = before.flight_in(other, theirs, surface, elapsed)
       _rest.has(other)
         or not @by_photo.has(other)
-        or before.keeps_up(events_on(other, events), movement_of(theirs), flight)
+        or (before.keeps_up(events_on(other, events), movement_of(theirs), flight)
+          and @on(other).flies_on(before, theirs, flight)
+          and @on(other).throw_us() <= before.most_throw_us_after(theirs, elapsed))
     }
 
     invariant every event in events { @by_photo.has(event.photo) and not _rest.has(event.photo) }
@@ -172,16 +177,26 @@ pub fn Grips.advance(
         or (old self).on(event.photo).has(event.kind) != @on(event.photo).has(event.kind)
     }
 
-    fingers = tracking.fingers_on(photo)
-    more = grip.advance(photo, fingers, grip.flight(photo, fingers, surface, elapsed), elapsed)
+    more = grip.advance(photo, tracking.fingers_on(photo), surface, elapsed)
     prove every other: PhotoId {
       identical(
         events_on(other, events + more),
         events_on(other, events) + if other == photo { more[..] } else { [] },
       )
+    } by {
+      events_on_one_more(events, more, photo, other)
     }
 
     events.append(more)
+  }
+
+  prove every event in events {
+    if is_still { event.phase is not :moved and event.motion.is_still() }
+  } by {
+    spec (before, theirs) = ((old self).on(event.photo), tracking.holding(event.photo))
+    prove before.flight_in(event.photo, theirs, surface, elapsed) is none
+    prove movement_of(theirs) is none
+    keeps_up_with_no_movement(before, events_on(event.photo, events))
   }
 
   spec advanced = @by_photo
@@ -207,6 +222,22 @@ pub fn Grips.advance(
       tracking.holding(photo),
       elapsed,
     )
+  }
+
+  prove every photo: PhotoId {
+    (before, theirs) = ((old self).on(photo), tracking.holding(photo))
+    flight = before.flight_in(photo, theirs, surface, elapsed)
+    before.keeps_up(events_on(photo, events), movement_of(theirs), flight)
+      and @on(photo).flies_on(before, theirs, flight)
+  } by {
+    spec (before, theirs) = ((old self).on(photo), tracking.holding(photo))
+    spec flight = before.flight_in(photo, theirs, surface, elapsed)
+    spec grip = advanced.get(photo) else Grip.new()
+    prove identical(@on(photo), if grip.is_over() { Grip.new() } else { grip })
+    prove advanced.has(photo) or (flight is none and movement_of(theirs) is none)
+    keeps_up_with_no_movement(before, events_on(photo, events))
+    unfold grip.flies_on(before, theirs, flight)
+    unfold @on(photo).flies_on(before, theirs, flight)
   }
 
   events

@@ -38,7 +38,9 @@ pub spec fn Motion.is_made_of(self, parts: [Motion]) -> Bool {
 }
 
 // This is well beyond any place that a contact can have.
-spec fn is_in_range(vector: Vector) -> Bool { vector.x.abs() <= 1e11 and vector.y.abs() <= 1e11 }
+pub spec fn is_in_range(vector: Vector) -> Bool {
+  vector.x.abs() <= 1e11 and vector.y.abs() <= 1e11
+}
 
 // Allows a tenth of a micrometer for rounding.
 spec fn is_near(one: Vector, other: Vector) -> Bool {

@@ -3,7 +3,7 @@
 import vectors { vec2 }
 import ./finger { Finger, Interval }
 import ./geometry { Photo, PhotoId, Point, Vector, center_of, middle_of, units_per_mm }
-import ./motion { Motion }
+import ./motion { Motion, is_in_range }
 
 // In units per millisecond. Anything slower isn't thrown.
 const min_speed = 0.3 * F64(units_per_mm)
@@ -15,6 +15,21 @@ const slowing = 0.002 * F64(units_per_mm)
 const max_throw_us = 1_000_000
 
 pub data Edges { least: Point, greatest: Point }
+
+// Whether a step is a slide that doesn't take its pivot off the table, or further off. It allows a
+// tenth of a micrometer for rounding.
+pub spec fn Edges.allows(self, step: Motion) -> Bool {
+  opaque
+
+  step.is_slide()
+    and (not is_in_range(step.pivot)
+      or (stays_between(@least.x, @greatest.x, step.pivot.x, step.shift.x)
+        and stays_between(@least.y, @greatest.y, step.pivot.y, step.shift.y)))
+}
+
+spec fn stays_between(least: i32, greatest: i32, from: F64, shift: F64) -> Bool {
+  min(F64(least), from) - 0.001 <= from + shift <= max(F64(greatest), from) + 0.001
+}
 
 // The table as a frame finds it. Without edges nothing is thrown.
 pub data Surface { edges: Edges?, photos: [Photo] }
@@ -54,6 +69,9 @@ fn Throw.at(velocity: Vector) -> Throw? {
 }
 
 pub fn Throw.fly(self, middle: Vector, edges: Edges, elapsed: Interval) -> Flight {
+  claim identical(result.step.pivot, middle) and edges.allows(result.step)
+  claim if result.rest is some(rest) { rest.left_us <= @left_us - 1000 * elapsed }
+
   left_us = max(@left_us - 1000 * elapsed, 0)
   whole = @heading * (distance_to_stop(@left_us) - distance_to_stop(left_us))
   shift = vec2(
@@ -85,6 +103,12 @@ fn distance_to_stop(left_us: Int) -> F64 {
 
 // Returns as much of a step along one axis as doesn't go beyond an edge, or further beyond.
 fn cut_short(step: F64, from: F64, least: i32, greatest: i32) -> F64 {
+  claim if from.abs() <= 1e11 { stays_between(least, greatest, from, result) }
+
+  // An edge never pulls a picture back, or sends it further.
+  claim if from.is_finite() and step >= 0.0 { 0.0 <= result <= step }
+  claim if from.is_finite() and step <= 0.0 { step <= result <= 0.0 }
+
   (back, ahead) = (min(F64(least) - from, 0.0), max(F64(greatest) - from, 0.0))
   if back <= step <= ahead { step } else if step > ahead { ahead } else { back }
 }
