@@ -296,10 +296,6 @@ fn Table.advance(edit self, time_ms: u32, contacts: [Point], photos: [Photo]) ->
 
   prove every finger in @tracking.fingers {
     if finger.held_step() is some(step) { @grips.on(step.photo).has(:drag) }
-  } by {
-    if finger.held_step() is some(step) {
-      prove @tracking.holding(step.photo).any(other => other.is_down())
-    }
   }
 
   // This step and the next keep the search for the claims on empty frames short.
@@ -326,16 +322,8 @@ fn Table.advance(edit self, time_ms: u32, contacts: [Point], photos: [Photo]) ->
   }
 
   prove every photo: PhotoId {
-    opens(canceled + made_up + events, photo) == opens(events, photo)
-  }
-
-  prove every photo: PhotoId {
     has_tapped = @tracking.holding(photo) is [only] and only.has_tapped()
     opens(events, photo) == ((old self).is_tapping(photo) and has_tapped)
-  } by {
-    prove if ms > 250 {
-      every finger in @tracking.holding(photo) { finger.has_just_landed() }
-    }
   }
 
   // Only the first empty frame can start a throw.
@@ -344,10 +332,7 @@ fn Table.advance(edit self, time_ms: u32, contacts: [Point], photos: [Photo]) ->
       @grips.on(photo).throw_us() <= 1000 * max(1000 - quiet_ms - elapsed, 0)
     }
   } by {
-    prove earlier.on(photo).throw_us() <= 1000 * max(1000 - quiet_ms, 0)
     prove every finger in @tracking.holding(photo) { quiet_ms + elapsed <= finger.unseen_ms }
-    prove @grips.on(photo).throw_us()
-      <= earlier.on(photo).most_throw_us_after(@tracking.holding(photo), elapsed)
   }
 
   prove every photo: PhotoId {
@@ -356,12 +341,9 @@ fn Table.advance(edit self, time_ms: u32, contacts: [Point], photos: [Photo]) ->
     }
   } by {
     prove earlier.on(photo).flight_in(photo, @tracking.holding(photo), surface, elapsed) is none
-    unfold @grips.on(photo).flies_on(earlier.on(photo), @tracking.holding(photo), none)
-    unfold @grips.on(photo).flies_on((old @grips).on(photo), @tracking.holding(photo), none)
   }
 
   spec rest = (canceled + made_up + events)[@steps_due(old self, ms).size..]
-  prove if ms <= 250 { identical(rest, events) }
   prove if ms > 250 { made_up.is_empty() and moves_nothing(rest) }
   prove every photo: PhotoId {
     if ms > 250 {

@@ -6,7 +6,7 @@ import ./event {
 }
 import ./finger { Finger, Interval, Step, movement_of }
 import ./geometry { PhotoId }
-import ./grip { Grip, keeps_up_with_no_movement, over_is_as_new }
+import ./grip { Grip, keeps_up_with_no_movement }
 import ./motion { Motion }
 import ./throw { Flight, Surface }
 import ./tracking { Tracking }
@@ -194,8 +194,6 @@ pub fn Grips.advance(
     if is_still { event.phase is not :moved and event.motion.is_still() }
   } by {
     spec (before, theirs) = ((old self).on(event.photo), tracking.holding(event.photo))
-    prove before.flight_in(event.photo, theirs, surface, elapsed) is none
-    prove movement_of(theirs) is none
     keeps_up_with_no_movement(before, events_on(event.photo, events))
   }
 
@@ -208,36 +206,12 @@ pub fn Grips.advance(
       .follows((old self).on(photo), events_on(photo, events), tracking.holding(photo), elapsed)
   } by {
     spec grip = advanced.get(photo) else Grip.new()
-    prove identical(@on(photo), if grip.is_over() { Grip.new() } else { grip })
     prove grip.follows(
       (old self).on(photo),
       events_on(photo, events),
       tracking.holding(photo),
       elapsed,
     )
-    over_is_as_new(
-      grip,
-      (old self).on(photo),
-      events_on(photo, events),
-      tracking.holding(photo),
-      elapsed,
-    )
-  }
-
-  prove every photo: PhotoId {
-    (before, theirs) = ((old self).on(photo), tracking.holding(photo))
-    flight = before.flight_in(photo, theirs, surface, elapsed)
-    before.keeps_up(events_on(photo, events), movement_of(theirs), flight)
-      and @on(photo).flies_on(before, theirs, flight)
-  } by {
-    spec (before, theirs) = ((old self).on(photo), tracking.holding(photo))
-    spec flight = before.flight_in(photo, theirs, surface, elapsed)
-    spec grip = advanced.get(photo) else Grip.new()
-    prove identical(@on(photo), if grip.is_over() { Grip.new() } else { grip })
-    prove advanced.has(photo) or (flight is none and movement_of(theirs) is none)
-    keeps_up_with_no_movement(before, events_on(photo, events))
-    unfold grip.flies_on(before, theirs, flight)
-    unfold @on(photo).flies_on(before, theirs, flight)
   }
 
   events

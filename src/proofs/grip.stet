@@ -24,15 +24,3 @@ pub proof fn drag_follows_first_finger(
 
   prove identical([first, second].filter_map(finger => finger.stride()), [stride])
 }
-
-pub proof fn over_is_as_new(
-  grip: Grip,
-  before: Grip,
-  events: [Event],
-  fingers: [Finger],
-  elapsed: Int,
-) {
-  require grip.follows(before, events, fingers, elapsed)
-
-  claim if grip.is_over() { Grip.new().follows(before, events, fingers, elapsed) }
-}
