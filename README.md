@@ -1,8 +1,8 @@
 # Museum table gestures
 
 A library for a C touch controller that follows many fingers at once, and decides which are tapping,
-dragging, pinching or rotating. The firmware passes it each frame's contacts and the photographs'
-outlines, and it calls back as gestures begin, move, finish or are canceled.
+dragging, pinching, rotating or throwing. The firmware passes it each frame's contacts and the
+photographs' outlines, and it calls back as gestures begin, move, finish or are canceled.
 
 Build it, and run the small caller in [hosts/c/demo.c](hosts/c/demo.c):
 
@@ -11,7 +11,7 @@ Build it, and run the small caller in [hosts/c/demo.c](hosts/c/demo.c):
     dist/demo
 
 `sh test/hosts.sh` replays invented visits from C, with jitter, dropped frames, leaning sleeves
-and children who share a photograph or a pile.
+and children who share a photograph or a pile, or throw and catch one.
 
 ## Calling it
 
@@ -20,13 +20,15 @@ The header is dist/c/gestures.h. Positions are in tenths of a millimeter.
 | Call | When |
 |-|-|
 | `gestures_Table_new` | Once. |
+| `gestures_Table_set_edges` | To allow throws. It takes the table's least and greatest x and y, which count from the next frame until they're replaced. It returns false, and changes nothing, unless each least is below its greatest. |
 | `gestures_Table_frame` | For every frame, even one with no contacts. It takes a millisecond counter that may wrap, the contacts in any order, the photographs from the bottom of the stack up, and your callback. |
 | `gestures_Motion_apply` | In the callback, to move a photograph's corners by a `moved` event. Each motion is a step from the one before. |
 | `gestures_Table_is_idle` | If you'd like to stop sending empty frames. You may once it's true. |
 | `gestures_Table_cancel_all` | When the sensor stops, since the library has no clock of its own, and before `gestures_drop_Table`. |
 
 Open a photograph when its **tap** is **finished**. The callback mustn't use the table, or change the
-arrays that the call was given, so pass a copy of the outlines, as the demo does.
+arrays that the call was given, so pass a copy of the outlines, as the demo does. A throw is measured
+against the edges from those outlines, so keep them up to date with the events.
 
 The library allocates, by malloc or by the functions that you give `gestures_use_allocator`, and
 aborts if that fails. With 200 photographs, 80 fingers and a sleeve, it took 0.2 ms a frame and about
@@ -43,6 +45,7 @@ make their own gestures.
 | Drag | The fingers have slid over 6 mm. | They all lift, or a pinch or a rotation takes over. |
 | Pinch | Their span has changed by over 8 mm. | Fewer than two are left. |
 | Rotate | They've turned over 12°, along an arc of over 10 mm. | Fewer than two are left. |
+| Glide | A drag that threw its photograph finishes with speed left. | No speed is left. It's canceled by a catch, an outage, `cancel_all` or leaving the photograph out. |
 
 - **Pinch and rotate** begin separately and then run together. Their events also carry the slide, so
   the picture stays under the fingers.
@@ -62,6 +65,15 @@ make their own gestures.
   contact, and a new one within 10 mm of the old course, the new one is the finger and the stray one
   is a new finger. Otherwise the step is made up then, as a `moved` event of its own, even if the
   finger is gone.
+- **A dragged photograph is thrown** in the first frame that shows none of its fingers, at the mean of
+  the courses of those seen in the frame before. For a step that was held back, that's the course that
+  it left. Under 0.3 mm a millisecond nothing is thrown, and over 2 counts as 2. Nor is anything thrown
+  without edges, or by a finger that vanishes within 60 mm of a sleeve.
+  - It slides straight on, and loses 0.002 mm a millisecond in every millisecond. Until the drag ends,
+    those steps are the drag's moves, and a finger that's seen again puts the picture back under it.
+  - An edge stops the photograph's middle, which is the center of the upright box around its outlines,
+    and the picture slides on along it. Edges never pull a picture back, and don't limit fingers.
+  - A new finger that takes hold of the photograph catches it, and can do anything but open it.
 - **A sleeve** is six or more contacts within 30 mm of one of them, and is ignored.
 - **Its thin end** is whatever is joined to those ignored contacts, by a chain of the frame's contacts
   with steps of 40 mm or less. A contact that's joined when it lands, or while it's under 250 ms old,
@@ -90,6 +102,13 @@ So has the rule for a drag's step:
 - If the stray contact was clear of any sleeve, one that's within 60 mm of a sleeve or joined to it
   doesn't take its place, since it may be a thread. If it was the finger after all, the picture jumps.
 
+And so have throws:
+- A flick that's too quick to follow throws nothing, and nor does one that's over before its drag begins.
+- Cloth that looks like fingers can throw a photograph, or catch one.
+- A finger that's missed until it counts as lifted, or that comes back too far from its course, is a new
+  finger. It catches the picture where that has got to, if it lands on it.
+- If another finger catches the picture while yours is missed, yours only catches up from that frame.
+
 [NOTES.md](NOTES.md) has the finer rules, and what can't be told apart.
 
 ## What's proved
@@ -101,8 +120,9 @@ is on top at a point.
 **Endings**
 - Each gesture's events come in order: one beginning, its moves, and then at most one ending. Every
   gesture has had its ending once the table is idle, or after `cancel_all`.
-- From any state, two or more empty frames that cover 80 ms end every gesture, and 750 ms of them
-  make the table idle. A frame counts as 1 to 250 ms, whatever the clock says.
+- From any state, two or more empty frames that cover 80 ms end every gesture but a glide, 1,000 ms
+  of them end that too, and 1,500 ms make the table idle. If nothing glides, 750 ms do, and nothing
+  glides without edges. A frame counts as 1 to 250 ms, whatever the clock says.
 
 **Taps**
 - One finger lands on a photograph of an idle table, and the sensor may then miss it or drop frames.
@@ -115,15 +135,15 @@ is on top at a point.
 - It lifts as a flick exactly when another finger, which is down or has just lifted, meets the rule above.
 - A lone finger with that chance begins a tap on a photograph at rest. Every new finger has the
   chance if there has been no recent outage, and the fingers that left recently only tapped.
-- Only a finger that has just landed begins a tap, and no drag, pinch or rotation is under way on
-  that photograph until the tap ends. So a photograph that has moved since it was pressed isn't opened
-  by that press.
+- Only a finger that has just landed begins a tap, and no drag, pinch, rotation or glide is under way
+  on that photograph until the tap ends. So a photograph that has moved since it was pressed isn't
+  opened by that press.
 
 **Moving the picture**
 - While a gesture is moving a photograph, each frame's events add up to the motion that's measured
   from its own fingers: the slide, with the scale in a pinch, and the angle in a rotation unless the
   fingers are bunched. That includes the frame of a handover. At other times nothing moves it, and no
-  beginning or ending does. The one exception is a step that's held back.
+  beginning or ending does. The two exceptions are a step that's held back, and a throw's step.
 - A step is held back exactly when one finger is dragging the photograph, and it ends over 10 mm from
   that finger's course. The next frame, or `cancel_all`, makes it up once, before any other event. It's
   dropped only if the finger is then within 10 mm of its old course. If the finger is still alone, its
@@ -137,6 +157,16 @@ is on top at a point.
   does, to within rounding. These assume positions within 10,000 km.
 - A drag carries on while its photograph has a finger, unless a pinch or a rotation takes over, or
   there's an outage.
+
+**Throws**
+- A throw only moves a photograph that was being dragged or was gliding, on a table with edges, in a
+  frame that shows no finger of its own and follows no outage. `cancel_all` makes no such step.
+- Each of its steps is one slide, which doesn't take the photograph's middle off the table, or further
+  off, by over a tenth of a micrometer. That assumes a middle within 10,000 km. Finding the middle, from
+  the outlines and any step that's made up, is only tested.
+- A photograph is gliding exactly when its throw has speed left and it has no finger down, and it was
+  gliding already or one has just lifted.
+- A finger that catches a photograph begins no tap, so it never opens it.
 
 **Fingers and sleeves**
 - A finger takes the photograph that's on top where it lands, and never changes to another. It goes
@@ -164,6 +194,9 @@ visits are in [proofs/visits.stet](proofs/visits.stet).
   three finish or are canceled.
 - The scale and angle that are measured from the fingers, and applying them to a corner. So is the
   slide of three or more fingers, and how a finger that was missed catches up.
+- Which drags throw, how fast and which way, how far the picture goes, and how it slides along an edge.
+  So is whether a glide finishes or is canceled.
+- That a thrown picture comes back under a finger that was only missed.
 - When fingers count as bunched, and that jitter doesn't add up to a gesture or move a picture.
 - That the order of a frame's contacts makes no difference to the events.
 
