@@ -114,10 +114,20 @@ test "two children's steps are held back and settled separately" {
   expect visit.events.all(event => event.photo == 1 or event.motion.shift.y == 0.0)
 }
 
+test "a finger whose speed has just canceled out has only a spot for its course" {
+  var visit = dragging()
+  visit.frame([mm(38, 0)])
+  visit.frame([Point { x: 511, y: -136 }])
+  expect visit.has_moved_by(30, 0)
+  visit.lift()
+  expect is_at(visit.spot(mm(8, 0)), Point { x: 511, y: -136 })
+}
+
 // A slow model of a finger's course, which runs from its last sighting to where its speed would
 // take it.
 fn distance_from_course(contact: Point, last: Point, travel: Vector) -> F64 {
   offset = contact.vector() - last.vector()
+  if travel.length_squared() == 0.0 { return offset.length() }
   share = (offset.dot(travel) / travel.length_squared()).clamp(0.0, 1.0)
   (offset - travel * share).length()
 }
