@@ -1,12 +1,7 @@
 # Notes
 
 ## Open questions about the spec
-- **Should a missed finger get its picture back if another lands on it meanwhile?** Rule 13 says so, but
-  catching up beside a new finger would be a jump, against rule 3. So, as without a throw, it only catches
-  up from the frame of that landing. The throw has made up most of the rest by then.
-- **Does a drag that a pinch or a rotation takes over begin a glide?** That can happen just after its
-  fingers have vanished, and the drag then finishes with speed left. Here the throw is off after that
-  frame's step, since pinches and rotations throw nothing.
+None.
 
 ## Rules that must always hold
 1. A slightly wobbly tap still opens the photograph.
@@ -23,7 +18,10 @@
 10. Holding a step back never loses it or applies it twice.
 11. A throw never carries a photograph's middle off the table, or further off, beyond rounding.
 12. Catching a photograph never opens it.
-13. If the sensor misses my dragging finger for a moment, the picture ends up under it all the same.
+13. If the sensor misses my dragging finger for a moment, the picture ends up under it all the same,
+    unless another finger catches the picture meanwhile. Then mine only catches up from that frame.
+14. No pinch stretches a photograph past the greatest size, or squeezes it past the least, beyond rounding.
+15. A photograph that has reached a limit still slides and turns with my fingers.
 
 ## Other rules
 - A step that's held back is made up before its drag is canceled, whether by an outage, by `cancel_all`
@@ -43,8 +41,8 @@
 - A drag, a pinch or a rotation doesn't begin while a finger on the photograph is under 48 ms old.
 - The finger that's left after a pinch or a rotation has to slide 6 mm to begin a drag.
 - Fingers that are under 15 mm apart don't scale or turn the picture, and don't turn it again until
-  they've parted to 21 mm. Any other limit on a photograph's size or place is the caller's, and so is
-  smoothing out jitter.
+  they've parted to 21 mm. Keeping a picture on the table while fingers move it is the caller's job,
+  and so is smoothing out jitter.
 - Fingers that seem to make over a quarter turn in one frame don't turn the picture in that frame.
 - A contact continues a finger if it's within 20 mm of that finger's course, plus 0.5 mm for each
   millisecond since the last frame. A finger that was missing catches up when it's seen again, but
@@ -68,9 +66,19 @@
 - A finger that catches a photograph before the glide has begun takes over the drag. If it may be the lost
   finger, it borrows that one's course. So for a throw it counts as still until it has strayed 6 mm, or
   a brief catch would send the picture on.
+- A photograph that's already past a size limit isn't pulled back, since that would be a jump. A pinch
+  can bring it toward the limits, but not take it further out, even to where it just was.
+- A pinch's step is still sent when a limit cuts all of its scale, even if it then moves nothing.
+- A finger that's missed while others pinch the picture against a limit catches up from where the picture
+  really went. So its return doesn't take back a stretch or a squeeze that was cut.
+- Outlines with no corners, or with all of them in one spot, have a size of 0.
 
 ### Limits that the owner has accepted
 README.md has those of the rules for flicks, for a drag's step and for throws.
+- If another finger catches the picture while mine is missed, mine doesn't catch up from before that frame,
+  since that would be a jump beside the new finger. The throw has made up most of the rest by then.
+- A drag that a pinch or a rotation takes over begins no glide, even just after its fingers have vanished
+  with speed left. The throw is off after that frame's step.
 - A contact isn't a flick if it's taken for cloth before it has strayed 6 mm, so a thread that lands just
   before its cuff costs no tap. One that strays first is a flick, so a flick toward a sleeve opens nothing.
 - A thread can take over a drag by landing on the course that it has just swerved from, unless the swerve

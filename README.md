@@ -108,6 +108,7 @@ And so have throws:
 - A finger that's missed until it counts as lifted, or that comes back too far from its course, is a new
   finger. It catches the picture where that has got to, if it lands on it.
 - If another finger catches the picture while yours is missed, yours only catches up from that frame.
+- A pinch or a rotation that takes over just after the fingers vanish ends the throw, with no glide.
 
 [NOTES.md](NOTES.md) has the finer rules, and what can't be told apart.
 
