@@ -44,11 +44,46 @@ pub fn top_photo_at(photos: [Photo], point: Point) -> PhotoId? {
 
 // Returns the center of the upright box around a photograph's outlines, if they have any corner.
 pub fn middle_of(photos: [Photo], id: PhotoId) -> Vector? {
-  corners = photos.filter(photo => photo.id == id).flat_map(photo => copy photo.outline)
+  corners = corners_of(photos, id)
   (xs, ys) = (corners.map(corner => corner.x), corners.map(corner => corner.y))
   least = Point { x: try xs.min(), y: try ys.min() }
   greatest = Point { x: try xs.max(), y: try ys.max() }
   (least.vector() + greatest.vector()) / 2.0
+}
+
+// Returns the greatest distance between two corners of a photograph's outlines, or 0 if they have
+// none. Trying every pair would be too slow for a finely traced outline, so this rolls two parallel
+// lines around the corners' convex hull, and tries the pairs that they touch.
+pub fn size_of(photos: [Photo], id: PhotoId) -> F64 {
+  corners = corners_of(photos, id).sorted_by(corner => (corner.x, corner.y))
+  (near, far) = (half_hull(corners), half_hull(corners.reversed()))
+  var near_at: Size = 0, far_at: Size = 0, size = 0.0
+  while near_at < near.size and far_at < far.size {
+    size = max(size, (far[far_at].vector() - near[near_at].vector()).length())
+
+    // The line that meets its next edge sooner moves on.
+    is_near_first = near_at + 1 < near.size
+      and (far_at + 1 == far.size
+        or cross(near[near_at], near[near_at + 1], far[far_at], far[far_at + 1]) < 0)
+    if is_near_first { near_at += 1 } else { far_at += 1 }
+  }
+
+  size
+}
+
+fn corners_of(photos: [Photo], id: PhotoId) -> List<Point> {
+  photos.filter(photo => photo.id == id).flat_map(photo => copy photo.outline)
+}
+
+// Returns one side of the convex hull of sorted points, from the first of them to the last.
+fn half_hull(points: [Point]) -> List<Point> {
+  var hull = List<Point>()
+  for point in points {
+    while hull is [.., before, last] and turn(before, last, point) <= 0 { _ = hull.pop() }
+    hull.push(point)
+  }
+
+  hull
 }
 
 // Counts the edges that cross a ray toward greater x. An edge includes only its end of lesser y, so
@@ -65,9 +100,12 @@ fn encloses(outline: [Point], point: Point) -> Bool {
 }
 
 // The sign says which side of the line from `start` to `end` the point is on.
-fn turn(start: Point, end: Point, point: Point) -> i128 {
-  (i128(end.x) - start.x) * (i128(point.y) - start.y)
-    - (i128(end.y) - start.y) * (i128(point.x) - start.x)
+fn turn(start: Point, end: Point, point: Point) -> i128 { cross(start, end, start, point) }
+
+// The exact cross product of two segments.
+fn cross(start: Point, end: Point, other_start: Point, other_end: Point) -> i128 {
+  (i128(end.x) - start.x) * (i128(other_end.y) - other_start.y)
+    - (i128(end.y) - start.y) * (i128(other_end.x) - other_start.x)
 }
 
 pub fn center_of(points: [Vector]) -> Vector? {

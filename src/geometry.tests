@@ -1,3 +1,4 @@
+import random
 import ./helpers { mm, square }
 
 test "the photograph on top gets the touch" {
@@ -63,4 +64,53 @@ test "a photograph's middle is the center of the box around all of its outlines"
   expect middle_of(photos[..2], 1) == mm(50, 30).vector()
   expect middle_of(photos, 1) == mm(-100, 30).vector()
   expect middle_of(photos, each(u32(3), 4)) is none
+}
+
+test "a photograph's size spans all of its outlines, and no other's" {
+  (left, right, other) = (square(0, 0, 30), square(90, 60, 30), square(500, 500, 100))
+  photos = [
+    Photo { id: 1, outline: left },
+    Photo { id: 2, outline: other },
+    Photo { id: 1, outline: right },
+    Photo { id: 3, outline: [] },
+  ]
+
+  expect size_of(photos, 1) == 1500.0
+  expect size_of(photos, each(u32(3), 4)) == 0.0
+}
+
+// Tries every pair of corners.
+fn has_plain_size(outline: [Point]) -> Bool {
+  var plain = 0.0
+  for one in outline {
+    for other in outline {
+      (dx, dy) = (F64(one.x) - F64(other.x), F64(one.y) - F64(other.y))
+      plain = max(plain, (dx * dx + dy * dy).sqrt())
+    }
+  }
+
+  (size_of([Photo { id: 1, outline }], 1) - plain).abs() <= 1e-15 * plain
+}
+
+test "it's the greatest distance between any two corners" (outline: List<Point>) {
+  expect has_plain_size(outline)
+}
+
+test "even if they repeat, line up or make parallel edges" {
+  (chosen, times) = (each(0..1 << 12), each(1, 2))
+  spots = List.filled_by(12 * times, at => at % 12).filter(spot => (chosen >> spot) & 1 == 1)
+  expect has_plain_size(spots.map(spot => mm(spot % 4 * 2, spot / 4 * 3)))
+}
+
+test "or if nearly all of them are on the hull" (seed: u32) {
+  var rng = random.new(seed)
+  (width, height) = (F64(rng.between(1, 3000)), F64(rng.between(1, 3000)))
+  tilt = F64(rng.below(360)).to_radians()
+  expect has_plain_size(List.filled_by(Size(rng.between(3, 80)), _ => {
+    angle = F64(rng.below(360)).to_radians()
+    Point {
+      x: i32((width * angle.cos()).to_int_clamped(-3000, 3000)),
+      y: i32((height * (angle + tilt).sin()).to_int_clamped(-3000, 3000)),
+    }
+  }))
 }
