@@ -13,7 +13,8 @@ import ./src/geometry { PhotoId, in_fixed_order, is_within_mm, top_photo_at }
 import ./src/grip { drag_follows_first_finger, keeps_up_with_no_movement }
 import ./src/grips { Grips, accounts_for, is_unbroken, make_up, makes_up, making_up_ends_nothing }
 import ./src/motion
-import ./src/throw { Edges, Flight, Surface }
+import ./src/surface { Surface }
+import ./src/throw { Edges, Flight }
 import ./src/tracking { Tracking }
 
 pub type Point = geometry.Point

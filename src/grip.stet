@@ -7,7 +7,8 @@ import ./event { Event, Kind, Phase, life_of, motions_of, moves_nothing, replay 
 import ./finger { Finger, Interval, hand_movement, movement_of, span_of, wary_ms }
 import ./geometry { PhotoId, Vector, center_of, units_per_mm }
 import ./motion { Motion, Movement, Stride, min_span }
-import ./throw { Flight, Surface, Throw }
+import ./surface { Surface }
+import ./throw { Flight, Throw }
 
 // A drag begins once the fingers have slid further than this.
 const min_travel = 6.0 * F64(units_per_mm)

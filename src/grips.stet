@@ -8,7 +8,8 @@ import ./finger { Finger, Interval, Step, movement_of }
 import ./geometry { PhotoId }
 import ./grip { Grip, keeps_up_with_no_movement }
 import ./motion { Motion }
-import ./throw { Flight, Surface }
+import ./surface { Surface }
+import ./throw { Flight }
 import ./tracking { Tracking }
 
 // A photograph is only here while there's something to remember about it.

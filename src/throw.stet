@@ -2,7 +2,7 @@
 
 import vectors { vec2 }
 import ./finger { Finger, Interval }
-import ./geometry { Photo, PhotoId, Point, Vector, center_of, middle_of, units_per_mm }
+import ./geometry { Point, Vector, center_of, units_per_mm }
 import ./motion { Motion, is_in_range }
 
 // In units per millisecond. Anything slower isn't thrown.
@@ -29,19 +29,6 @@ pub spec fn Edges.allows(self, step: Motion) -> Bool {
 
 spec fn stays_between(least: i32, greatest: i32, from: F64, shift: F64) -> Bool {
   min(F64(least), from) - 0.001 <= from + shift <= max(F64(greatest), from) + 0.001
-}
-
-// The table as a frame finds it. Without edges nothing is thrown.
-pub data Surface { edges: Edges?, photos: [Photo] }
-
-// Returns a photograph's middle once this frame has made up any step that its fingers held back.
-pub fn Surface.middle(self, photo: PhotoId, fingers: [Finger]) -> Vector? {
-  var middle = try middle_of(@photos, photo)
-  for finger in fingers {
-    if finger.late_step is some(step) { middle += step.stride.to - step.stride.from }
-  }
-
-  middle
 }
 
 // The speed is kept as the whole microseconds that it will last, so that it runs out at the same
