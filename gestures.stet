@@ -13,6 +13,7 @@ import ./src/geometry { PhotoId, in_fixed_order, is_within_mm, top_photo_at }
 import ./src/grip { drag_follows_first_finger, keeps_up_with_no_movement }
 import ./src/grips { Grips, accounts_for, is_unbroken, make_up, makes_up, making_up_ends_nothing }
 import ./src/motion
+import ./src/size_limits { SizeLimits }
 import ./src/surface { Surface }
 import ./src/throw { Edges, Flight }
 import ./src/tracking { Tracking }
@@ -29,6 +30,7 @@ pub type Phase = event.Phase
 pub type Table {
   last_frame_ms: u32 = 0,
   edges: Edges? = none,
+  size_limits: SizeLimits? = none,
   tracking: Tracking = Tracking.new(),
   grips: Grips = Grips.new(),
 }
@@ -82,11 +84,14 @@ spec fn Table.steps_due(self, before: Table, ms: Int) -> [Step] {
   }
 }
 
+spec fn Table.surface(self, photos: [Photo]) -> Surface {
+  Surface { edges: @edges, size_limits: @size_limits, photos }
+}
+
 // What a throw did to a photograph in a frame. None outlasts an outage.
 spec fn Table.flight(self, before: Table, photo: PhotoId, photos: [Photo], ms: Int) -> Flight? {
   if not 1 <= ms <= 250 { return none }
-  before.grips.on(photo)
-    .flight_in(photo, @tracking.holding(photo), Surface { edges: @edges, photos }, ms)
+  before.grips.on(photo).flight_in(photo, @tracking.holding(photo), @surface(photos), ms)
 }
 
 // The time from the last frame, which counts as at least 1 ms. The clock wraps around.
@@ -110,6 +115,19 @@ export fn Table.set_edges(edit self, least: Point, greatest: Point) -> Bool {
 
   if least.x >= greatest.x or least.y >= greatest.y { return false }
   @edges = Edges { least, greatest }
+  true
+}
+
+// Gives the least and the greatest size that a pinch may make any photograph, from the next frame
+// until they're replaced. A photograph's size is the greatest distance between two corners of its
+// outlines. Returns false, and changes nothing, unless the least is above 0 and below the greatest.
+export fn Table.set_size_limits(edit self, least: i32, greatest: i32) -> Bool {
+  claim result == (0 < least < greatest)
+  claim @size_limits == if result { some(SizeLimits { least, greatest }) } else { old @size_limits }
+  claim identical(self, Table { ..old self, size_limits: @size_limits })
+
+  if least <= 0 or least >= greatest { return false }
+  @size_limits = SizeLimits { least, greatest }
   true
 }
 
@@ -229,7 +247,7 @@ fn Table.advance(edit self, time_ms: u32, contacts: [Point], photos: [Photo]) ->
       (before, fingers) = ((old @grips).on(photo), @tracking.holding(photo))
       (before.has(:drag) or before.has(:glide))
         and fingers.all(finger => not finger.is_seen())
-        and identical(Surface { edges: @edges, photos }.middle(photo, fingers), some(step.pivot))
+        and identical(@surface(photos).middle(photo, fingers), some(step.pivot))
         and @edges is some(edges)
         and edges.allows(step)
     }
@@ -277,12 +295,12 @@ fn Table.advance(edit self, time_ms: u32, contacts: [Point], photos: [Photo]) ->
 
   // Where patches of cloth go, and how a tie between contacts is broken, depend on their order.
   ordered = in_fixed_order(contacts)
-  surface = Surface { edges: @edges, photos }
+  surface = Surface { edges: @edges, size_limits: @size_limits, photos }
   @tracking.advance(
     ordered,
     photos,
     elapsed,
-    (photo, motion) => @grips.share_of(photo, motion),
+    (photo, motion) => @grips.share_of(photo, motion, surface),
     (photo, fingers) => @grips.flight(photo, fingers, surface, elapsed)?.step,
     photo => @grips.is_dragged(photo),
   )
@@ -384,5 +402,6 @@ fn Table.cut_off(edit self) -> List<Event> {
   @tracking.cut_off()
 
   // With no fingers and no surface, every gesture is canceled.
-  made_up + @grips.advance(@tracking, Surface { edges: none, photos: [] }, elapsed: 0)
+  made_up
+    + @grips.advance(@tracking, Surface { edges: none, size_limits: none, photos: [] }, elapsed: 0)
 }

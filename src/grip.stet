@@ -80,8 +80,8 @@ pub fn Grip.is_over(self) -> Bool { @mode is :free and @settle_ms == 0 }
 pub fn Grip.is_dragged(self) -> Bool { @mode is :dragged }
 
 // Returns the part of the fingers' motion that the picture follows while any gesture is moving it.
-pub fn Grip.share_of(self, motion: Motion) -> Motion {
-  scale = if has_gesture(@mode, :pinch) { motion.scale } else { 1.0 }
+pub fn Grip.share_of(self, photo: PhotoId, motion: Motion, surface: Surface) -> Motion {
+  scale = if has_gesture(@mode, :pinch) { surface.allowed_scale(photo, motion.scale) } else { 1.0 }
   angle = if has_gesture(@mode, :rotate) and not @is_bunched { motion.angle } else { 0.0 }
   Motion { ..motion, scale, angle }
 }
@@ -254,7 +254,7 @@ pub fn Grip.advance(
   claim if movement_of(fingers) is some(movement) {
     identical(
       result.filter(event => event.phase is :moved),
-      moves(photo, old @mode, (old self).share_of(movement.motion)),
+      moves(photo, old @mode, (old self).share_of(photo, movement.motion, surface)),
     )
   }
 
@@ -264,7 +264,7 @@ pub fn Grip.advance(
 
   var events = List<Event>()
   if movement_of(fingers) is some(movement) {
-    events = moves(photo, @mode, @share_of(movement.motion))
+    events = moves(photo, @mode, @share_of(photo, movement.motion, surface))
     if hand_movement(fingers) is some(hand) { @evidence.add(hand, @is_bunched) }
   } else if flight is some(Flight { step, .. }) and step.shift != vec2(0.0, 0.0) {
     events = [

@@ -25,8 +25,8 @@ pub fn Grips.is_empty(self) -> Bool {
 }
 
 // Returns the part of its fingers' motion that a photograph follows.
-pub fn Grips.share_of(self, photo: PhotoId, motion: Motion) -> Motion {
-  (@by_photo.get(photo) else Grip.new()).share_of(motion)
+pub fn Grips.share_of(self, photo: PhotoId, motion: Motion, surface: Surface) -> Motion {
+  (@by_photo.get(photo) else Grip.new()).share_of(photo, motion, surface)
 }
 
 // Returns what a throw does to a photograph in this frame, given its fingers.

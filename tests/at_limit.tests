@@ -1,0 +1,99 @@
+// Size limits beside photographs that don't fit them, missed fingers and other gestures.
+
+import gestures { Event, Motion, Point }
+import random
+import ../src/helpers { mm }
+import ./sizing { Gallery, pair }
+
+test "a photograph that's too large isn't pulled back, and can only be shrunk" {
+  var gallery = Gallery(100, 150)
+  gallery.spread(20)
+  expect gallery.has_size(250.0)
+  gallery.pinch(60, 48)
+  expect gallery.has_size(200.0)
+  gallery.pinch(48, 60)
+  expect gallery.has_size(200.0)
+}
+
+test "one that's too small can only be stretched" {
+  var gallery = Gallery(350, 400)
+  gallery.hold(pair(90))
+  gallery.pinch(90, 50)
+  expect gallery.has_size(250.0)
+  gallery.pinch(50, 60)
+  expect gallery.has_size(300.0)
+  gallery.pinch(60, 50)
+  expect gallery.has_size(300.0)
+}
+
+test "a size that the caller changes in a pinch counts from that frame" {
+  var gallery = Gallery()
+  gallery.spread(15)
+  for edit corner in gallery.outlines[0].corners { corner = corner / 2.0 }
+  gallery.pinch(50, 74)
+  expect gallery.has_size(296.0)
+}
+
+test "outlines that have lost their corners have no size to squeeze" {
+  var gallery = Gallery()
+  gallery.spread(20)
+  gallery.outlines[0].corners.truncate(each(0, 1))
+  gallery.visit.events.clear()
+  gallery.pinch(60, 50)
+  gallery.pinch(50, 52)
+  expect gallery.visit.events.map(event => event.motion.scale) == [1.0, 1.0, 1.0, 1.0, 1.0, 1.04]
+}
+
+test "a finger that's missed while others push at a limit takes nothing back on its return" {
+  var gallery = Gallery(100, 260)
+  thumb = [mm(0, 70)]
+  gallery.hold(pair(20) + thumb)
+  for radius in 22..=60 by 2 { gallery.frame(pair(radius) + thumb) }
+  expect gallery.has_size(260.0)
+  before = gallery.outlines[0].corners
+  for radius in 62..=70 by 2 { gallery.frame(pair(radius)) }
+  gallery.frame(pair(70) + thumb)
+  for at, corner in gallery.outlines[0].corners { expect (corner - before[at]).length() < 1.5 }
+}
+
+test "nor does either of two fingers, and the picture keeps their slide" (missed: [Bool; 8]) {
+  var gallery = Gallery()
+  gallery.spread(20)
+  for step in 1..=24 {
+    contacts = pair(60 + 2 * step, 3 * step)
+    is_missed = step % 3 != 0 and missed[step / 3]
+    gallery.frame(if is_missed { contacts[step / 3 % 2..][..1] } else { contacts })
+  }
+
+  expect gallery.has_size(400.0) and gallery.is_at(0.0, 72.0)
+}
+
+fn unscaled(event: Event) -> Event {
+  Event { ..event, motion: Motion { ..event.motion, scale: 1.0 } }
+}
+
+// Two or three fingers land and then wander, far enough apart that it's plain which is which.
+test "limits cut each scale as a plain model does, and change nothing else" (seed: u32) {
+  var rng = random.new(seed)
+  least = i32(rng.between(150, 300))
+  greatest = least + i32(rng.between(1, 100))
+  var limited = Gallery(least, greatest), free = Gallery {}
+  var places = copy [mm(-90, -60), mm(90, -60), mm(0, 70)][..rng.between(2, 3)]
+  for _ in 0..100 {
+    (size, earlier) = (limited.size(), free.visit.events.size)
+    limited.frame(places)
+    free.frame(places)
+    expect limited.visit.events.map(unscaled) == free.visit.events.map(unscaled)
+
+    var wanted = size
+    for event in free.visit.events[earlier..] { wanted *= event.motion.scale }
+    expected = wanted.clamp(min(F64(least), size), max(F64(greatest), size))
+    expect limited.has_size(expected)
+    for edit place in places {
+      place = Point {
+        x: place.x + i32(rng.between(-40, 40)),
+        y: place.y + i32(rng.between(-40, 40)),
+      }
+    }
+  }
+}
