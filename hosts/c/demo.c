@@ -1,5 +1,6 @@
 // A small caller. It keeps one photograph, and feeds the library a made-up visit in place of a
-// sensor: a wobbly tap, a drag that a second finger turns into a pinch and a rotation, and a throw.
+// sensor: a wobbly tap, a drag that a second finger turns into a pinch and a rotation, a throw,
+// and a tug that stops at the greatest size.
 #include <math.h>
 #include <stdio.h>
 #include "gestures.h"
@@ -51,6 +52,7 @@ static void lift_all(void) {
 int main(void) {
   gestures_Table_new(&table);
   if (!gestures_Table_set_edges(&table, &(gestures_Point){0, 0}, &(gestures_Point){1200 * MM, 700 * MM})) return 1;
+  if (!gestures_Table_set_size_limits(&table, 100 * MM, 600 * MM)) return 1;
 
   for (int i = 0; i < 6; i++) frame(&(gestures_Point){(200 + i % 3) * MM, (170 - i % 2) * MM}, 1);
   lift_all();
@@ -71,6 +73,16 @@ int main(void) {
   double released_at = harbor.corners[0].x;
   lift_all();
   printf("It slid %.0f mm after the finger left.\n", (harbor.corners[0].x - released_at) / MM);
+
+  int x = lround((harbor.corners[0].x + harbor.corners[2].x) / 2);
+  int y = lround((harbor.corners[0].y + harbor.corners[2].y) / 2);
+  for (int i = 0; i <= 40; i++) {
+    gestures_Point pair[] = {{x - (20 + 4 * i) * MM, y}, {x + (20 + 4 * i) * MM, y}};
+    frame(pair, 2);
+  }
+  lift_all();
+  printf("A tug left it %.0f mm from corner to corner.\n",
+         hypot(harbor.corners[2].x - harbor.corners[0].x, harbor.corners[2].y - harbor.corners[0].y) / MM);
 
   gestures_Table_cancel_all(&table, on_event, &harbor);
   gestures_drop_Table(&table);

@@ -17,3 +17,6 @@ The photograph is now 359 mm wide, and turned by 16 degrees.
 1984 ms  glide began
 2416 ms  glide finished
 It slid 250 mm after the finger left.
+2736 ms  pinch began
+3408 ms  pinch finished
+A tug left it 600 mm from corner to corner.
