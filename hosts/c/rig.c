@@ -68,6 +68,8 @@ int times_opened(const Picture *picture) {
   return picture->counts[gestures_Kind_tap][gestures_Phase_finished];
 }
 
+double size_of(const Picture *picture) { return hypot(300, 240) * cabs(picture->pose); }
+
 bool leaves_table(const Rig *rig, Place from, Place to) {
   return fabs(creal(to)) > fmax(creal(rig->corner), fabs(creal(from))) + 0.1 ||
          fabs(cimag(to)) > fmax(cimag(rig->corner), fabs(cimag(from))) + 0.1;
@@ -103,6 +105,10 @@ static void on_event(void *context, const gestures_Event *event) {
     CHECK(change == 1 && !leaves_table(rig, picture->center, picture->center + shift));
   picture->center = pivot + shift + change * (picture->center - pivot);
   picture->pose *= change;
+
+  // Rounding the outline can change its size by just under 0.15 mm.
+  if (rig->greatest_size > 0 && motion->scale > 1) CHECK(size_of(picture) < rig->greatest_size + 0.15 * motion->scale);
+  if (motion->scale < 1) CHECK(size_of(picture) > rig->least_size - 0.15);
 }
 
 static gestures_Point point_at(Place place) {
@@ -113,6 +119,12 @@ void rig_set_edges(Rig *rig, Place corner) {
   gestures_Point least = point_at(-corner), greatest = point_at(corner);
   CHECK(gestures_Table_set_edges(&rig->table, &least, &greatest));
   rig->corner = corner;
+}
+
+void rig_set_size_limits(Rig *rig, int least_mm, int greatest_mm) {
+  CHECK(gestures_Table_set_size_limits(&rig->table, least_mm * MM, greatest_mm * MM));
+  rig->least_size = least_mm;
+  rig->greatest_size = greatest_mm;
 }
 
 static void deliver(Rig *rig, Place *touches, int count, double jitter) {

@@ -1,5 +1,6 @@
 // A simulated table for the tests: a noisy sensor, and photographs that do as the events say. It
-// stops the program if any gesture's events are out of order, or a glide leaves the table.
+// stops the program if any gesture's events are out of order, a glide leaves the table, or a pinch
+// passes a size limit.
 #ifndef RIG_H
 #define RIG_H
 
@@ -30,6 +31,7 @@ typedef struct {
   Place touches[MAX_TOUCHES];  // What's really on the table in the coming frame.
   int touch_count;
   Place corner;  // The table reaches from minus this to this. It's 0 if there are no edges.
+  double least_size, greatest_size;  // Both are 0 if there are no limits.
   int frames_to_drop;
   int frames_since_fault;
 } Rig;
@@ -55,6 +57,7 @@ Picture *rig_add_picture(Rig *rig, Place center);
 void rig_raise(Rig *rig, int id);
 
 void rig_set_edges(Rig *rig, Place corner);
+void rig_set_size_limits(Rig *rig, int least_mm, int greatest_mm);
 
 // Whether a step takes a picture's middle off the table or further off, by more than rounding.
 bool leaves_table(const Rig *rig, Place from, Place to);
@@ -71,5 +74,6 @@ void rig_cancel_all(Rig *rig);
 void rig_finish(Rig *rig);
 
 int times_opened(const Picture *picture);
+double size_of(const Picture *picture);
 
 #endif

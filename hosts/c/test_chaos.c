@@ -2,7 +2,8 @@
 #include <stdio.h>
 #include "rig.h"
 
-enum { VISITS = 1000, VISITS_AT_ODD_RATES = 400, VISITS_WITH_EDGES = 800, FRAMES = 300, FINGERS = 24 };
+enum { VISITS = 1000, VISITS_AT_ODD_RATES = 400, VISITS_WITH_EDGES = 800, VISITS_WITH_LIMITS = 600 };
+enum { FRAMES = 300, FINGERS = 24 };
 
 typedef struct {
   Place place, velocity;
@@ -33,7 +34,8 @@ static void upset(Rig *rig) {
 
 int main(void) {
   long totals[KINDS][PHASES] = {{0}};
-  for (unsigned seed = 0; seed < VISITS + VISITS_AT_ODD_RATES + VISITS_WITH_EDGES; seed++) {
+  unsigned first_with_limits = VISITS + VISITS_AT_ODD_RATES + VISITS_WITH_EDGES;
+  for (unsigned seed = 0; seed < first_with_limits + VISITS_WITH_LIMITS; seed++) {
     Rig rig;
     rig_start(&rig, seed, seed < VISITS ? 16 : 1 + seed % 40);
     if (seed >= VISITS + VISITS_AT_ODD_RATES) rig_set_edges(&rig, uniform(100, 600) * (1.5 + I));
@@ -45,6 +47,10 @@ int main(void) {
       for (int i = 0; i < FINGERS; i++) {
         wander(&fingers[i], restlessness);
         if (fingers[i].is_down) rig_touch(&rig, fingers[i].place);
+      }
+      if (seed >= first_with_limits && frame % 100 == 0) {
+        int least = (int)uniform(200, 450);
+        rig_set_size_limits(&rig, least, least + (int)uniform(1, 200));
       }
       upset(&rig);
       rig_frame(&rig);

@@ -90,6 +90,37 @@ static size_t run(const char *name, int frames, int fingers, int cloth, int thre
   return peak_bytes;
 }
 
+static void count_cut(void *context, const gestures_Event *event) {
+  if (event->kind == gestures_Kind_pinch && event->phase == gestures_Phase_moved)
+    *(int *)context += event->motion.scale == 1;
+}
+
+// Two fingers stretch a round photograph that's already too large, so each frame has to measure it.
+static void pinch_traced_outline(const char *name, int frames, int corners) {
+  gestures_Point *outline = malloc(corners * sizeof *outline);
+  CHECK(outline != NULL);
+  for (int i = 0; i < corners; i++) outline[i] = at(500 * cos(2 * M_PI * i / corners), 500 * sin(2 * M_PI * i / corners));
+  gestures_Photo photo = {.id = 0, .outline = {outline, corners}};
+
+  gestures_Table table;
+  gestures_Table_new(&table);
+  CHECK(gestures_Table_set_size_limits(&table, 100 * MM, 400 * MM));
+  int cut_steps = 0;
+  peak_bytes = 0;
+  clock_t start = clock();
+  for (int frame = 0; frame < frames; frame++) {
+    gestures_Point pair[] = {at(-20 - 2 * frame, 0), at(20 + 2 * frame, 0)};
+    gestures_Table_frame(&table, frame * FRAME_MS, (gestures_PointSlice){pair, 2}, (gestures_PhotoSlice){&photo, 1},
+                         count_cut, &cut_steps);
+  }
+  double microseconds = 1e6 * (clock() - start) / CLOCKS_PER_SEC / frames;
+
+  gestures_drop_Table(&table);
+  free(outline);
+  CHECK(cut_steps == frames - 4 && bytes_in_use == 0);
+  printf("%-32s %8.0f us a frame, %6zu KiB\n", name, microseconds, peak_bytes / 1024);
+}
+
 int main(void) {
   static const gestures_Allocator allocator = {allocate, allocate_zeros, resize, release};
   gestures_use_allocator(&allocator);
@@ -101,4 +132,6 @@ int main(void) {
   run("a thin end of 1,000 contacts", 100, 10, 60, 1000, false);
   run("1,000 separate contacts", 100, 1000, 0, 0, false);
   CHECK(run("80 fingers that throw", 5000, 80, 0, 0, true) < 256 * 1024);
+  pinch_traced_outline("a pinch of 1,000 corners", 200, 1000);
+  pinch_traced_outline("a pinch of 100,000 corners", 50, 100000);
 }
