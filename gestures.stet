@@ -236,7 +236,14 @@ fn Table.advance(edit self, time_ms: u32, contacts: [Point], photos: [Photo]) ->
   claim every photo: PhotoId {
     rest = events_on(photo, result[@steps_due(old self, ms).size..])
     flight = @flight(old self, photo, photos, ms)
-    (old @grips).on(photo).keeps_up(rest, movement_of(@tracking.holding(photo)), flight)
+    (old @grips).on(photo)
+      .keeps_up(photo, @surface(photos), rest, movement_of(@tracking.holding(photo)), flight)
+  }
+
+  // No event takes a photograph past a size limit, or further past.
+  claim @size_limits == old @size_limits
+  claim every each_event in result {
+    @surface(photos).allows(each_event.photo, each_event.motion.scale)
   }
 
   // A throw only moves a picture that was being dragged or was gliding, and that has no finger in
@@ -366,12 +373,17 @@ fn Table.advance(edit self, time_ms: u32, contacts: [Point], photos: [Photo]) ->
   prove if ms > 250 { made_up.is_empty() and moves_nothing(rest) }
   prove every photo: PhotoId {
     if ms > 250 {
-      (old @grips).on(photo)
-        .keeps_up(events_on(photo, rest), movement_of(@tracking.holding(photo)), none)
+      (old @grips).on(photo).keeps_up(
+        photo,
+        surface,
+        events_on(photo, rest),
+        movement_of(@tracking.holding(photo)),
+        none,
+      )
     }
   } by {
     prove movement_of(@tracking.holding(photo)) is none
-    keeps_up_with_no_movement((old @grips).on(photo), events_on(photo, rest))
+    keeps_up_with_no_movement((old @grips).on(photo), photo, surface, events_on(photo, rest))
   }
 
   canceled + made_up + events
@@ -391,6 +403,7 @@ fn Table.cut_off(edit self) -> List<Event> {
 
   claim identical(@tracking.sleeves, old @tracking.sleeves)
   claim every photo: PhotoId { not opens(result, photo) }
+  claim every each_event in result { each_event.motion.is_slide() }
   spec held = (old @tracking.fingers).filter_map(finger => finger.held_step())
   claim makes_up(result, held) and moves_nothing(result[held.size..])
   claim every ms: Size {

@@ -63,7 +63,15 @@ fn second_finger_adds_nothing(take table: Table, photo: PhotoId, frame: Frame) -
   stride = first.stride() else return proof_only(true)
   if second.presence is not :landed or stride.from == stride.to { return proof_only(true) }
 
-  proof drag_follows_first_finger(before, events_on(photo, events), first, second, stride)
+  proof drag_follows_first_finger(
+    before,
+    photo,
+    table.surface(frame.photos),
+    events_on(photo, events),
+    first,
+    second,
+    stride,
+  )
   spec is_slid = motions_of(events_on(photo, events)) is [only]
     and only.is_slide()
     and only.shift == stride.to - stride.from

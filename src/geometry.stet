@@ -24,6 +24,18 @@ pub fn Point.is_within(self, distance: Int, other: Point) -> Bool {
   dx * dx + dy * dy <= i128(distance) * distance
 }
 
+fn Point.distance_to(self, other: Point) -> F64 {
+  claim is_distance(result)
+
+  (dx, dy) = (F64(Int(@x) - other.x), F64(Int(@y) - other.y))
+  prove dx == 0.0 or 0.9 <= dx.abs() <= 1e10
+  prove dy == 0.0 or 0.9 <= dy.abs() <= 1e10
+  (dx * dx + dy * dy).sqrt()
+}
+
+// Points are on a grid, so the distance between two of them is never tiny unless it's 0.
+pub spec fn is_distance(length: F64) -> Bool { length == 0.0 or 0.5 <= length <= 1e11 }
+
 // The distance test that claims use. It shares no code or constant with what they judge.
 pub spec fn is_within_mm(mm: Int, from: Point, to: Point) -> Bool {
   (to.x - from.x) * (to.x - from.x) + (to.y - from.y) * (to.y - from.y) <= mm * mm * 100
@@ -55,11 +67,15 @@ pub fn middle_of(photos: [Photo], id: PhotoId) -> Vector? {
 // none. Trying every pair would be too slow for a finely traced outline, so this rolls two parallel
 // lines around the corners' convex hull, and tries the pairs that they touch.
 pub fn size_of(photos: [Photo], id: PhotoId) -> F64 {
+  claim is_distance(result)
+
   corners = corners_of(photos, id).sorted_by(corner => (corner.x, corner.y))
   (near, far) = (half_hull(corners), half_hull(corners.reversed()))
   var near_at: Size = 0, far_at: Size = 0, size = 0.0
   while near_at < near.size and far_at < far.size {
-    size = max(size, (far[far_at].vector() - near[near_at].vector()).length())
+    invariant is_distance(size)
+
+    size = max(size, near[near_at].distance_to(far[far_at]))
 
     // The line that meets its next edge sooner moves on.
     is_near_first = near_at + 1 < near.size

@@ -179,14 +179,22 @@ pub spec fn Grip.flies_on(self, before: Grip, fingers: [Finger], flight: Flight?
 }
 
 // Whether the events keep the picture under fingers that made this movement. While any gesture is
-// moving it, it slides as they do. It also scales with them in a pinch, and turns in a rotation
-// unless they're too close together. Otherwise only a throw's step moves it.
-pub spec fn Grip.keeps_up(self, events: [Event], movement: Movement?, flight: Flight?) -> Bool {
+// moving it, it slides as they do. It also scales with them in a pinch, as far as the size limits
+// allow, and turns in a rotation unless they're too close together. Otherwise only a throw's step
+// moves it.
+pub spec fn Grip.keeps_up(
+  self,
+  photo: PhotoId,
+  surface: Surface,
+  events: [Event],
+  movement: Movement?,
+  flight: Flight?,
+) -> Bool {
   opaque
 
   every event in events { event.phase is :moved or event.motion.is_still() }
     and if @is_moved() and movement is some(Movement { motion, .. }) {
-      scale = if @has(:pinch) { motion.scale } else { 1.0 }
+      scale = if @has(:pinch) { surface.scale_in(photo, motion.scale) } else { 1.0 }
       angle = if @has(:rotate) and not @is_bunched { motion.angle } else { 0.0 }
       Motion { ..motion, scale, angle }.is_made_of(motions_of(events))
         and motions_of(events).size == if @has(:pinch) and @has(:rotate) { 2 } else { 1 }
@@ -222,7 +230,8 @@ pub fn Grip.advance(
   claim @follows(old self, result, fingers, elapsed)
   claim @flies_on(old self, fingers, thrown)
   claim @throw_us() <= (old self).most_throw_us_after(fingers, elapsed)
-  claim (old self).keeps_up(result, movement_of(fingers), thrown)
+  claim (old self).keeps_up(photo, surface, result, movement_of(fingers), thrown)
+  claim every event in result { surface.allows(photo, event.motion.scale) }
 
   // Only a glide outlasts its fingers.
   claim if not fingers.any(finger => finger.is_down()) {
@@ -292,7 +301,7 @@ pub fn Grip.advance(
   events.append(changes(photo, @mode, next, fingers, @center, has_flown: flight is not none))
 
   // These keep the search for `keeps_up` short.
-  prove (old self).keeps_up(moved, movement_of(fingers), thrown)
+  prove (old self).keeps_up(photo, surface, moved, movement_of(fingers), thrown)
   prove identical(motions_of(events), motions_of(moved))
   @was_cut_off = elapsed == 0 and next is :free and (@mode is :gliding or @was_cut_off)
   @mode = next

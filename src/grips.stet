@@ -130,10 +130,12 @@ pub fn Grips.advance(
   claim every photo: PhotoId {
     (before, fingers) = ((old self).on(photo), tracking.holding(photo))
     flight = before.flight_in(photo, fingers, surface, elapsed)
-    before.keeps_up(events_on(photo, result), movement_of(fingers), flight)
+    before.keeps_up(photo, surface, events_on(photo, result), movement_of(fingers), flight)
       and @on(photo).flies_on(before, fingers, flight)
       and @on(photo).throw_us() <= before.most_throw_us_after(fingers, elapsed)
   }
+
+  claim every event in result { surface.allows(event.photo, event.motion.scale) }
 
   spec is_still = (surface.edges is none or (old self).has_no_gestures())
     and tracking.fingers.all(finger => not finger.has_moved())
@@ -167,7 +169,7 @@ pub fn Grips.advance(
       flight = before.flight_in(other, theirs, surface, elapsed)
       _rest.has(other)
         or not @by_photo.has(other)
-        or (before.keeps_up(events_on(other, events), movement_of(theirs), flight)
+        or (before.keeps_up(other, surface, events_on(other, events), movement_of(theirs), flight)
           and @on(other).flies_on(before, theirs, flight)
           and @on(other).throw_us() <= before.most_throw_us_after(theirs, elapsed))
     }
@@ -195,7 +197,7 @@ pub fn Grips.advance(
     if is_still { event.phase is not :moved and event.motion.is_still() }
   } by {
     spec (before, theirs) = ((old self).on(event.photo), tracking.holding(event.photo))
-    keeps_up_with_no_movement(before, events_on(event.photo, events))
+    keeps_up_with_no_movement(before, event.photo, surface, events_on(event.photo, events))
   }
 
   spec advanced = @by_photo

@@ -21,6 +21,29 @@ pub fn Surface.middle(self, photo: PhotoId, fingers: [Finger]) -> Vector? {
 // Returns as much of a pinch's scale as the limits leave a photograph room for. That depends on
 // this frame's outlines alone, so whatever is cut is forgotten.
 pub fn Surface.allowed_scale(self, photo: PhotoId, scale: F64) -> F64 {
+  claim @allows(photo, result)
+  claim if @size_limits is some(given) {
+    given.is_all_that_fits(result, scale, size_of(@photos, photo))
+  } else {
+    identical(result, scale)
+  }
+
   limits = @size_limits else return scale
   limits.cut_short(scale, size_of(@photos, photo))
+}
+
+// The same for claims, whose proofs are much quicker without the arithmetic.
+pub spec fn Surface.scale_in(self, photo: PhotoId, scale: F64) -> F64 {
+  opaque
+
+  @allowed_scale(photo, scale)
+}
+
+// Whether a scale keeps a photograph from going past a size limit, or further past.
+pub spec fn Surface.allows(self, photo: PhotoId, scale: F64) -> Bool {
+  opaque
+
+  claim if scale == 1.0 { result }
+
+  not (@size_limits is some(limits) and limits.is_broken_by(scale, size_of(@photos, photo)))
 }

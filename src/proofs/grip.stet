@@ -2,18 +2,25 @@
 
 part of grip
 
-pub proof fn keeps_up_with_no_movement(grip: Grip, events: [Event]) {
-  claim grip.keeps_up(events, none, none) == moves_nothing(events)
+pub proof fn keeps_up_with_no_movement(
+  grip: Grip,
+  photo: PhotoId,
+  surface: Surface,
+  events: [Event],
+) {
+  claim grip.keeps_up(photo, surface, events, none, none) == moves_nothing(events)
 }
 
 pub proof fn drag_follows_first_finger(
   grip: Grip,
+  photo: PhotoId,
+  surface: Surface,
   events: [Event],
   first: Finger,
   second: Finger,
   stride: Stride,
 ) {
-  require grip.keeps_up(events, movement_of([first, second]), none)
+  require grip.keeps_up(photo, surface, events, movement_of([first, second]), none)
   require identical(first.stride(), some(stride))
     and stride.from != stride.to
     and second.presence is :landed
