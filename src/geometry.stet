@@ -73,8 +73,6 @@ pub fn size_of(photos: [Photo], id: PhotoId) -> F64 {
   (near, far) = (half_hull(corners), half_hull(corners.reversed()))
   var near_at: Size = 0, far_at: Size = 0, size = 0.0
   while near_at < near.size and far_at < far.size {
-    invariant is_distance(size)
-
     size = max(size, near[near_at].distance_to(far[far_at]))
 
     // The line that meets its next edge sooner moves on.

@@ -6,7 +6,7 @@ import ./event {
 }
 import ./finger { Finger, Interval, Step, movement_of }
 import ./geometry { PhotoId }
-import ./grip { Grip, keeps_up_with_no_movement }
+import ./grip { Grip }
 import ./motion { Motion }
 import ./surface { Surface }
 import ./throw { Flight }
@@ -195,9 +195,6 @@ pub fn Grips.advance(
 
   prove every event in events {
     if is_still { event.phase is not :moved and event.motion.is_still() }
-  } by {
-    spec (before, theirs) = ((old self).on(event.photo), tracking.holding(event.photo))
-    keeps_up_with_no_movement(before, event.photo, surface, events_on(event.photo, events))
   }
 
   spec advanced = @by_photo
