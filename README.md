@@ -11,28 +11,30 @@ Build it, and run the small caller in [hosts/c/demo.c](hosts/c/demo.c):
     dist/demo
 
 `sh test/hosts.sh` replays invented visits from C, with jitter, dropped frames, leaning sleeves
-and children who share a photograph or a pile, or throw and catch one.
+and children who share a photograph or a pile, or throw, catch, tug and squeeze one.
 
 ## Calling it
 
-The header is dist/c/gestures.h. Positions are in tenths of a millimeter.
+The header is dist/c/gestures.h. Positions and sizes are in tenths of a millimeter.
 
 | Call | When |
 |-|-|
 | `gestures_Table_new` | Once. |
 | `gestures_Table_set_edges` | To allow throws. It takes the table's least and greatest x and y, which count from the next frame until they're replaced. It returns false, and changes nothing, unless each least is below its greatest. |
+| `gestures_Table_set_size_limits` | To keep photographs a sensible size. It takes a least and a greatest size for all of them, which count from the next frame until they're replaced. It returns false, and changes nothing, unless the least is above 0 and below the greatest. |
 | `gestures_Table_frame` | For every frame, even one with no contacts. It takes a millisecond counter that may wrap, the contacts in any order, the photographs from the bottom of the stack up, and your callback. |
 | `gestures_Motion_apply` | In the callback, to move a photograph's corners by a `moved` event. Each motion is a step from the one before. |
 | `gestures_Table_is_idle` | If you'd like to stop sending empty frames. You may once it's true. |
 | `gestures_Table_cancel_all` | When the sensor stops, since the library has no clock of its own, and before `gestures_drop_Table`. |
 
 Open a photograph when its **tap** is **finished**. The callback mustn't use the table, or change the
-arrays that the call was given, so pass a copy of the outlines, as the demo does. A throw is measured
-against the edges from those outlines, so keep them up to date with the events.
+arrays that the call was given, so pass a copy of the outlines, as the demo does. Throws and pinches are
+measured against the edges and the size limits from those outlines, so keep them up to date with the events.
 
 The library allocates, by malloc or by the functions that you give `gestures_use_allocator`, and
 aborts if that fails. With 200 photographs, 80 fingers and a sleeve, it took 0.2 ms a frame and about
 100 KiB on an x86-64 server. Time and memory grow with about the square of the number of contacts.
+With size limits, pinching a photograph of 1,000 corners took 0.03 ms a frame, and one of 100,000 took 5 ms.
 
 ## How it decides
 
@@ -49,6 +51,11 @@ make their own gestures.
 
 - **Pinch and rotate** begin separately and then run together. Their events also carry the slide, so
   the picture stays under the fingers.
+- **A pinch stops scaling at a size limit,** but carries on, and the picture still slides and turns.
+  Whatever is cut is forgotten, so the picture turns back as soon as the fingers do. That goes for
+  jitter too, so it can come to rest a little short of the limit.
+  - A photograph's size is the greatest distance between any two corners of its outlines.
+  - One that's already past a limit isn't pulled back. A pinch can only bring it toward the limits.
 - **A gesture starts from the picture as it lies.** It doesn't catch up with what the fingers did
   before it was recognized, as that would be a jump.
 - **Fingers that pass close together** are matched all at once, for the least total error from where
@@ -144,7 +151,8 @@ is on top at a point.
 - While a gesture is moving a photograph, each frame's events add up to the motion that's measured
   from its own fingers: the slide, with the scale in a pinch, and the angle in a rotation unless the
   fingers are bunched. That includes the frame of a handover. At other times nothing moves it, and no
-  beginning or ending does. The two exceptions are a step that's held back, and a throw's step.
+  beginning or ending does. The three exceptions are a step that's held back, a throw's step, and a
+  scale that a size limit cuts short.
 - A step is held back exactly when one finger is dragging the photograph, and it ends over 10 mm from
   that finger's course. The next frame, or `cancel_all`, makes it up once, before any other event. It's
   dropped only if the finger is then within 10 mm of its old course. If the finger is still alone, its
@@ -158,6 +166,13 @@ is on top at a point.
   does, to within rounding. These assume positions within 10,000 km.
 - A drag carries on while its photograph has a finger, unless a pinch or a rotation takes over, or
   there's an outage.
+
+**Sizes**
+- No event's scale takes a photograph past a size limit, or further past, by over a tenth of a
+  micrometer. A frame scales each photograph at most once, and `cancel_all` never does. Measuring its
+  size from the frame's outlines is only tested.
+- A pinch's scale is only cut if it would do that, and then it goes as far as the limit, or stays put if
+  it's already past. Nothing is cut without limits, and they never cut a step's slide or turn.
 
 **Throws**
 - A throw only moves a photograph that was being dragged or was gliding, on a table with edges, in a
@@ -195,6 +210,7 @@ visits are in [proofs/visits.stet](proofs/visits.stet).
   three finish or are canceled.
 - The scale and angle that are measured from the fingers, and applying them to a corner. So is the
   slide of three or more fingers, and how a finger that was missed catches up.
+- Measuring a photograph's size, and how a finger that was missed catches up at a size limit.
 - Which drags throw, how fast and which way, how far the picture goes, and how it slides along an edge.
   So is whether a glide finishes or is canceled.
 - That a thrown picture comes back under a finger that was only missed.
