@@ -125,6 +125,9 @@ These hold whatever the frames contain, and are about the events that reach your
 stop at two jobs that are only tested: which contact continues which finger, and which photograph
 is on top at a point.
 
+An *outage* is a gap of over 250 ms between frames, or a clock that goes backward. A finger's *course*
+is the line from where it was last seen to where its speed would have taken it.
+
 **Endings**
 - Each gesture's events come in order: one beginning, its moves, and then at most one ending. Every
   gesture has had its ending once the table is idle, or after `cancel_all`.
@@ -136,13 +139,15 @@ is on top at a point.
 - One finger lands on a photograph of an idle table, and the sensor may then miss it or drop frames.
   If each contact is matched to it, there's no outage and the photograph stays on the table, it opens
   that photograph as it lifts exactly when it stayed within 6 mm, for 15 to 800 ms. It opens nothing else.
+- A new finger has a chance to tap if there has been no recent outage or `cancel_all`, and the fingers
+  that left recently only tapped. It keeps that chance for 800 ms, while it's within 6 mm of where it
+  landed and over 60 mm from a sleeve. Once the chance is lost, it never comes back.
+- A lone finger with that chance begins a tap, if the photograph had no finger on it, and no gesture
+  has been moving it for 250 ms.
 - On a busy table, a photograph opens exactly when a tap is under way and its only finger lifts, after
-  at least 15 ms, still with its chance to tap, and not as a flick. A finger keeps that chance while
-  it's within 6 mm of where it landed, for 800 ms, and over 60 mm from a sleeve. Once it's lost, it never
-  comes back.
-- It lifts as a flick exactly when another finger, which is down or has just lifted, meets the rule above.
-- A lone finger with that chance begins a tap on a photograph at rest. Every new finger has the
-  chance if there has been no recent outage, and the fingers that left recently only tapped.
+  at least 15 ms, still with that chance, and not as a flick.
+- It lifts as a flick exactly when another finger, which is down or has just lifted, meets the rule for
+  flicks in "How it decides".
 - Only a finger that has just landed begins a tap, and no drag, pinch, rotation or glide is under way
   on that photograph until the tap ends. So a photograph that has moved since it was pressed isn't
   opened by that press.
@@ -168,11 +173,17 @@ is on top at a point.
   there's an outage.
 
 **Sizes**
-- No event's scale takes a photograph past a size limit, or further past, by over a tenth of a
-  micrometer. A frame scales each photograph at most once, and `cancel_all` never does. Measuring its
-  size from the frame's outlines is only tested.
-- A pinch's scale is only cut if it would do that, and then it goes as far as the limit, or stays put if
-  it's already past. Nothing is cut without limits, and they never cut a step's slide or turn.
+- No step takes a photograph past a size limit, or further past, beyond rounding. That goes by the
+  outlines that you gave for that frame, so stale ones can let it through. Measuring its size from them
+  is only tested.
+- A frame scales each photograph at most once, and `cancel_all` never does.
+- A step's scale is only cut if it would pass a limit, or go further past. It then goes as far as the
+  limit, or doesn't scale at all if the photograph is already past.
+- Nothing is cut without limits, and they never cut a step's slide or turn.
+
+These are about one step at a time. It isn't proved that resting fingers leave the size alone, and
+today they don't: in a pinch, jitter pulls a photograph that's past a limit back to it. See
+[REVIEWS.md](REVIEWS.md).
 
 **Throws**
 - A throw only moves a photograph that was being dragged or was gliding, on a table with edges, in a
@@ -214,7 +225,8 @@ visits are in [proofs/visits.stet](proofs/visits.stet).
 - Which drags throw, how fast and which way, how far the picture goes, and how it slides along an edge.
   So is whether a glide finishes or is canceled.
 - That a thrown picture comes back under a finger that was only missed.
-- When fingers count as bunched, and that jitter doesn't add up to a gesture or move a picture.
+- When fingers count as bunched, and that jitter doesn't add up to a gesture or move a picture. At or
+  past a size limit, it does change the size.
 - That the order of a frame's contacts makes no difference to the events.
 
 The thresholds have only met a simulated sensor, with up to 1 mm of jitter and up to 48 ms of dropped
