@@ -25,6 +25,11 @@ pub fn Gallery.new(least_mm: i32 = 100, greatest_mm: i32 = 400) -> Gallery {
   gallery
 }
 
+// There are no limits, and photograph 1 is centered on (0, 0).
+pub fn showing(width: Int = 300, height: Int = 240) -> Gallery {
+  Gallery { outlines: [rectangle(1, -width / 2, -height / 2, width / 2, height / 2)] }
+}
+
 pub fn Gallery.set_limits(edit self, least_mm: i32, greatest_mm: i32) -> Bool {
   @visit.table.set_size_limits(10 * least_mm, 10 * greatest_mm)
 }
@@ -54,6 +59,9 @@ pub fn Gallery.finish(edit self) {
 
 // Two fingers, each this far from (0, y).
 pub fn pair(radius: Int, y: Int = 0) -> List<Point> { [mm(-radius, y), mm(radius, y)] }
+
+// Six contacts, in columns at x and x + 10.
+pub fn cuff(x: Int) -> List<Point> { List.filled_by(6, at => mm(x + at / 3 * 10, at % 3 * 10 - 10)) }
 
 // Moves each of a pair by 2 mm a frame.
 pub fn Gallery.pinch(edit self, from: Int, to: Int) {
