@@ -47,10 +47,15 @@ spec fn is_dense(contact: Point, contacts: [Point]) -> Bool {
   contacts.count(other => is_within_mm(30, other, contact)) >= 6
 }
 
-// A patch lasts until no contact has been within 40 mm of it for 250 ms.
+// A patch lasts until no contact has been within 40 mm of it for 250 ms. It ends at once if none is,
+// and a dense one is within 100 mm.
 spec fn life_left(patch: Patch, contacts: [Point], elapsed: Int) -> Int {
   is_touched = any contact in contacts { is_within_mm(40, contact, patch.center) }
-  if is_touched { 250 } else { patch.remaining_ms - elapsed }
+  has_moved_on = any contact in contacts {
+    is_within_mm(100, contact, patch.center) and is_dense(contact, contacts)
+  }
+
+  if is_touched { 250 } else if has_moved_on { 0 } else { patch.remaining_ms - elapsed }
 }
 
 spec fn is_same_patch(before: Patch, after: Patch, contacts: [Point], elapsed: Int) -> Bool {

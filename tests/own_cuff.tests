@@ -1,8 +1,11 @@
 // A sleeve that moves on leaves no mark behind it, so a finger can follow it.
 
 import gestures { Point }
+import random
+import vectors { vec2 }
 import ../src/helpers { mm }
 import ./sizing { cuff, showing }
+import ./visit { direction, nearest_point }
 
 const one_drag = "1 tap began, 1 tap canceled, 1 drag began, 1 drag finished"
 
@@ -33,4 +36,30 @@ test "the place that a cuff has left works at once, if the cuff is within 100 mm
 
 test "it stays dead if the cuff vanishes, or is no longer dense" {
   expect not opens_beside([]) and not opens_beside(cuff(100)[..5])
+}
+
+// The hand goes toward its cuff, and then wanders, by under 20 mm a frame.
+test "a cuff that stays over 100 mm from a finger makes no difference to its drag" (seed: u32) {
+  var rng = random.new(seed), sleeved = showing(), bare = showing()
+  var heading = direction(edit rng), finger = vec2(0.0, 0.0)
+  behind = heading * F64(rng.between(1150, 2500))
+  threads = List.filled_by(rng.between(6, 12), _ => {
+    behind + direction(edit rng) * F64(rng.between(0, 140))
+  })
+
+  speed = F64(rng.between(10, 190))
+  for frame in 0..40 {
+    if frame >= 6 { finger += heading * speed }
+    if frame >= 20 {
+      heading = (heading + direction(edit rng) * 0.3).normalize_or_zero()
+    }
+
+    touch = [nearest_point(finger)]
+    sleeved.frame(touch + threads.map(thread => nearest_point(finger + thread)))
+    bare.frame(touch)
+  }
+
+  sleeved.finish()
+  bare.finish()
+  expect sleeved.visit.story() == one_drag and sleeved.visit.events == bare.visit.events
 }
