@@ -22,6 +22,8 @@ None.
     unless another finger catches the picture meanwhile. Then mine only catches up from that frame.
 14. No pinch stretches a photograph past the greatest size, or squeezes it past the least, beyond rounding.
 15. A photograph that has reached a limit still slides and turns with my fingers.
+16. I can pull a photograph after my own cuff, if that stays over 100 mm from my finger, within
+    README.md's limits.
 
 ## Other rules
 - A step that's held back is made up before its drag is canceled, whether by an outage, by `cancel_all`
@@ -47,7 +49,7 @@ None.
 - A contact continues a finger if it's within 20 mm of that finger's course, plus 0.5 mm for each
   millisecond since the last frame. A finger that was missing catches up when it's seen again, but
   not from before a frame in which its photograph had only newly landed fingers in view.
-- Contacts within 40 mm of a sleeve's dense part are ignored, until none has touched there for 250 ms.
+- Contacts within 40 mm of a sleeve's marks are ignored, for as long as README.md says that those last.
   Within 60 mm no finger takes hold or taps, one that's under 250 ms old loses its photograph, and a
   gesture whose finger vanishes is canceled.
 - A gesture is canceled if a sleeve's thin end leaves it too few fingers. Being joined changes nothing
@@ -84,7 +86,7 @@ README.md has those of the rules for flicks, for a drag's step and for throws.
 - A thread can take over a drag by landing on the course that it has just swerved from, unless the swerve
   ended clear of the sleeve. The same points come from a thread that shows as the finger is missed.
 - Any contact keeps a sleeve's place dead, even a tapping finger. So a child who starts within 250 ms of
-  the sleeve leaving, and never pauses that long, never gets in.
+  the sleeve lifting, and never pauses that long, never gets in.
 - Another touch on a photograph cancels its tap, even a speck that's seen once. So does a touch in the
   80 ms after the tap lifts, and then neither opens.
 - The sensor gives only points. Cloth that's nowhere dense, or that lies beyond a gap of over 40 mm,

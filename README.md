@@ -81,7 +81,10 @@ make their own gestures.
   - An edge stops the photograph's middle, which is the center of the upright box around its outlines,
     and the picture slides on along it. Edges never pull a picture back, and don't limit fingers.
   - A new finger that takes hold of the photograph catches it, and can do anything but open it.
-- **A sleeve** is six or more contacts within 30 mm of one of them, and is ignored.
+- **A sleeve** is six or more contacts within 30 mm of one of them, and is ignored. Such a contact is
+  *dense*, and leaves a *mark* that lasts until no contact has been within 40 mm of it for 250 ms. A mark
+  ends at once in a frame that has none that near, but has a dense one within 100 mm. So a finger can
+  follow its own cuff.
 - **Its thin end** is whatever is joined to those ignored contacts, by a chain of the frame's contacts
   with steps of 40 mm or less. A contact that's joined when it lands, or while it's under 250 ms old,
   has no photograph until it lifts. An older finger carries on, so a drag can pass by.
@@ -90,7 +93,15 @@ Cloth that's nowhere dense, or that lies beyond a gap of over 40 mm, still looks
 open a photograph, or move one any distance. So can a thread that lands just where an older finger
 lifts, since it's taken for that finger.
 
-The rule for flicks has these limits:
+Following a cuff has these limits:
+- A mark stays if the cuff gets over 100 mm from it in one frame, lifts, or isn't dense in that frame.
+- Any contact within 40 mm keeps a mark, even a thread or the finger itself. So a finger that's just
+  over 100 mm behind its cuff can be caught by a step of over 20 mm, as when frames are dropped.
+- A mark can be up to 40 mm behind the cuff, so a finger that's 100 mm from it or less can still be refused.
+- A sleeve that shifts by over 40 mm no longer guards its old place. A thread that then shows there, over
+  60 mm from it and not joined to it, looks like a finger.
+
+The rule for flicks has these:
 - A flick still opens its photograph if it's quicker than 2 mm a millisecond, if it stops dead where
   it's first seen, or if the sensor only finds it in the frame where the tap finishes, or later. So
   does one whose contact is taken for cloth, or for someone else's finger. With the simulated sensor,
@@ -201,7 +212,8 @@ today they don't: in a pinch, jitter pulls a photograph that's past a limit back
   sleeve or is seen joined to one. It's joined exactly when a chain leads to it, however long.
 - A sleeve is known by marks. Each is where a contact had six within 30 mm, counting itself, and every
   such contact has one within 5 mm. A mark lasts until no contact has been within 40 mm of it for
-  250 ms. Exactly the contacts within 40 mm of a mark are ignored, and the 60 mm is from a mark too.
+  250 ms, or until a frame has none that near and a dense one within 100 mm. Exactly the contacts within
+  40 mm of a mark are ignored, and the 60 mm is from a mark too.
 
 **Crashes**
 - No index or sum in this package's code can fail. Checks at run time remain for absurd sizes, such
@@ -215,6 +227,7 @@ visits are in [proofs/visits.stet](proofs/visits.stet).
 - Matching contacts to fingers, and so that fingers which pass each other keep their photographs.
 - That a step is dropped just when the next frame shows both the stray contact and a new one on course.
 - Finding the photograph under a finger.
+- That the rule for marks lets a drag follow its own cuff.
 - That a drag which the sensor loses and finds again isn't taken for a new tap, and that such doubts
   don't refuse taps elsewhere, as beside a sleeve.
 - When drags, pinches and rotations begin, that a pinch or a rotation carries on, and whether those

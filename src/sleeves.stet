@@ -24,6 +24,10 @@ const patch_spacing = 5 * units_per_mm
 // Cloth flickers, so a patch lasts until nothing has touched it for this long.
 const patch_life_ms = 250
 
+// But if nothing touches it and there's a crowd this close, the sleeve has moved on. Otherwise a
+// finger that follows its own cuff would run into the patches that the cuff has left.
+const move_radius = 100 * units_per_mm
+
 // A place where there has been a crowd of contacts. It never moves, so that a finger which passes
 // through it can't carry it to other fingers.
 type Patch { center: Point, remaining_ms: Interval }
@@ -47,8 +51,8 @@ spec fn is_dense(contact: Point, contacts: [Point]) -> Bool {
   contacts.count(other => is_within_mm(30, other, contact)) >= 6
 }
 
-// A patch lasts until no contact has been within 40 mm of it for 250 ms. It ends at once if none is,
-// and a dense one is within 100 mm.
+// A patch lasts until no contact has been within 40 mm of it for 250 ms. It ends at once if none
+// is, and a dense one is within 100 mm.
 spec fn life_left(patch: Patch, contacts: [Point], elapsed: Int) -> Int {
   is_touched = any contact in contacts { is_within_mm(40, contact, patch.center) }
   has_moved_on = any contact in contacts {
@@ -96,6 +100,8 @@ pub fn Sleeves.advance(edit self, contacts: [Point], elapsed: Interval) {
     is_touched = contacts.any(contact => contact.is_within(patch_radius, patch.center))
     patch.remaining_ms = if is_touched {
       patch_life_ms
+    } else if has_crowd_near(patch.center, contacts) {
+      0
     } else {
       max(patch.remaining_ms - elapsed, 0)
     }
@@ -216,6 +222,10 @@ spec fn follows_a_link(links: [Point], at: Int) -> Bool {
 
 fn Sleeves.has_patch_within(self, distance: i32, point: Point) -> Bool {
   @patches.any(patch => patch.center.is_within(distance, point))
+}
+
+fn has_crowd_near(place: Point, contacts: [Point]) -> Bool {
+  contacts.any(contact => contact.is_within(move_radius, place) and is_crowded(contact, contacts))
 }
 
 fn is_crowded(contact: Point, contacts: [Point]) -> Bool {

@@ -61,7 +61,9 @@ pub fn Gallery.finish(edit self) {
 pub fn pair(radius: Int, y: Int = 0) -> List<Point> { [mm(-radius, y), mm(radius, y)] }
 
 // Six contacts, in columns at x and x + 10.
-pub fn cuff(x: Int) -> List<Point> { List.filled_by(6, at => mm(x + at / 3 * 10, at % 3 * 10 - 10)) }
+pub fn cuff(x: Int) -> List<Point> {
+  List.filled_by(6, at => mm(x + at / 3 * 10, at % 3 * 10 - 10))
+}
 
 // Moves each of a pair by 2 mm a frame.
 pub fn Gallery.pinch(edit self, from: Int, to: Int) {
