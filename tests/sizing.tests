@@ -34,10 +34,10 @@ pub fn Gallery.set_limits(edit self, least_mm: i32, greatest_mm: i32) -> Bool {
   @visit.table.set_size_limits(10 * least_mm, 10 * greatest_mm)
 }
 
-pub fn Gallery.frame(edit self, contacts: [Point]) {
+pub fn Gallery.frame(edit self, contacts: [Point], after_ms: u32 = 10) {
   shown = @outlines.map(outline => (outline.id, outline.corners.map(nearest_point)))
   photos = shown.map(((id, outline)) => Photo { id, outline })
-  @visit.time_ms += 10
+  @visit.time_ms += after_ms
   @visit.table.frame(@visit.time_ms, contacts, photos, event => {
     @visit.events.push(event)
     for edit outline in @outlines {
