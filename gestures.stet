@@ -176,9 +176,13 @@ fn Table.advance(edit self, time_ms: u32, contacts: [Point], photos: [Photo]) ->
     @tracking.starts_afresh(old @tracking, in_fixed_order(contacts), photos)
   }
 
-  // A finger can tap unless it may be one that was lost.
-  claim if @tracking.is_free_of_doubt() {
-    @tracking.fingers.all(finger => finger.presence is not :landed or finger.may_tap())
+  // A new finger can't tap if it may be the end of a shove. Otherwise it can, unless it may be one
+  // that was lost.
+  claim every finger in @tracking.fingers {
+    is_shove = @tracking.may_be_shove(finger.position, photo => (old @grips).on(photo).is_moved())
+    if finger.presence is :landed {
+      if is_shove { not finger.may_tap() } else { finger.may_tap() or not @tracking.is_free_of_doubt() }
+    }
   }
 
   claim if (old self).is_idle() { @tracking.is_free_of_doubt() }

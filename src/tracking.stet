@@ -150,6 +150,17 @@ pub spec fn Tracking.knows_flicks(self) -> Bool {
   }
 }
 
+// Whether a finger that's moving a photograph is unseen, and was last seen no further from a contact
+// than 2 mm for each millisecond since.
+pub spec fn Tracking.may_be_shove(self, contact: Point, is_moved: pure fn(PhotoId) -> Bool) -> Bool {
+  any finger in @fingers {
+    finger.photo is some(photo)
+      and is_moved(photo)
+      and not finger.is_seen()
+      and is_within_mm(2 * finger.unseen_ms, finger.position, contact)
+  }
+}
+
 // Whether there's no finger that a new contact could be mistaken for.
 pub spec fn Tracking.is_free_of_doubt(self) -> Bool {
   @doubt_ms == 0

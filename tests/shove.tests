@@ -1,8 +1,11 @@
 // A finger that ends its gesture with a shove, too quick to be followed, opens nothing where it
 // stops.
 
-import ../src/helpers { mm }
+import gestures { Point }
+import random
+import ../src/helpers { mm, square }
 import ./sizing { Gallery, rectangle, showing }
+import ./visit { Visit, direction, nearest_point }
 
 // A finger has dragged photograph 1, and rests on (160, 0). Photograph 2 begins at an x of 200.
 fn after_a_drag() -> Gallery {
@@ -30,4 +33,70 @@ test "nor does one that's found as late as the frame in which its finger lifts" 
   gallery.hold([mm(230, 0)], 10)
   gallery.finish()
   expect gallery.visit.opened().has(2) == (missed == 8)
+}
+
+test "such a contact can still drag and throw" {
+  var gallery = after_a_drag()
+  expect gallery.visit.table.set_edges(mm(-900, -900), mm(900, 900))
+  gallery.frame([mm(215, 0)], after_ms: 50)
+  for x in 220..=400 by 5 { gallery.frame([mm(x, 0)]) }
+  gallery.finish()
+  expect gallery.visit.story().ends_with("2 drag finished, 2 glide began, 2 glide finished")
+}
+
+test "if it was a neighbor's tap, her next one opens" {
+  var gallery = after_a_drag()
+  gallery.frame([mm(215, 0)], after_ms: 50)
+  for _ in 0..2 {
+    gallery.hold([mm(215, 0)], 9)
+    gallery.hold([], 9)
+  }
+
+  expect gallery.visit.opened() == [2]
+}
+
+// The steps that bring one finger to (0, 0), and another to (-700, 0), on the same photograph.
+table Handling | step: Point | other_step: Point | gesture: Str {
+  rest         | mm(0, 0)    | mm(0, 0)          | ""
+  drag         | mm(0, 2)    | mm(0, 2)          | "1 drag began"
+  drag_along   | mm(0, 0)    | mm(0, 2)          | "1 drag began"
+  pinch        | mm(2, 0)    | mm(0, 0)          | "1 pinch began"
+  rotate       | mm(0, 4)    | mm(0, -4)         | "1 rotate began"
+}
+
+fn handled(handling: Handling) -> Visit {
+  var visit = Visit { outlines: [square(-900, -900, 1800)], photo_ids: [1] }
+  for left in reverse -10..=20 {
+    (one, other) = (handling.step.vector(), handling.other_step.vector())
+    back = F64(max(left, 0))
+    visit.frame([nearest_point(-one * back), nearest_point(mm(-700, 0).vector() - other * back)])
+  }
+
+  expect visit.story() == handling.gesture
+  visit
+}
+
+// The contact lands on photograph 2, too far away to be matched or doubted for any other reason,
+// and close to the limit if it can. The other finger stays where it is.
+test "a tap is refused just if a finger that's moving a picture could have been shoved to it" (
+  seed: u32,
+) {
+  var rng = random.new(seed), ms = 0, has_lifted = false, is_too_late = false
+  handling = Handling.all[rng.below(Handling.all.size)]
+  var visit = handled(handling)
+  (gap, frames) = (rng.between(8, 50), rng.between(1, 4))
+  for frame in 1..=frames {
+    ms += gap
+    is_too_late = has_lifted
+    has_lifted = frame >= 2 and ms >= 80
+    if frame < frames { visit.frame([mm(-700, 0)], u32(gap)) }
+  }
+
+  contact = nearest_point(direction(edit rng) * F64(max(20 * ms + rng.between(-2, 2), 520)))
+  visit.outlines.push(square(contact.x / 10 - 5, contact.y / 10 - 5, 10))
+  visit.photo_ids = [1, 2]
+  for _ in 0..4 { visit.frame([mm(-700, 0), contact], u32(gap)) }
+  visit.lift()
+  is_in_reach = contact.vector().length() <= F64(20 * ms)
+  expect visit.opened().has(2) == (handling is :rest or is_too_late or not is_in_reach)
 }
