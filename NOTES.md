@@ -4,8 +4,8 @@
 None.
 
 ## Rules that must always hold
-1. A slightly wobbly tap still opens the photograph.
-2. A drag never ends by opening a photograph.
+1. A slightly wobbly tap still opens the photograph, unless it may be someone's lost finger or shove.
+2. A drag never ends by opening a photograph. That includes a shove that ends it, within README.md's limits.
 3. When a second finger turns a drag into a pinch, the picture doesn't jump.
 4. Every gesture that begins gets exactly one ending, so nothing is left stuck for the next visitor.
 5. My finger stays with my photograph, even when someone else's passes close by.
@@ -40,6 +40,9 @@ None.
   that was seen in the last 400 ms. It passes that on to the next contact on the same course, for up to
   a second. One that holds nothing, and that both landed and vanished beside a sleeve or its thin
   end, was a thread, and its course is just the spot where it vanished.
+- For the rule on shoves, a finger is moving its photograph if a drag, a pinch or a rotation of that is
+  under way as the frame comes, even if the finger itself stays put. A contact that only loses its tap
+  by that rule passes no doubt on, so a second try opens.
 - A drag, a pinch or a rotation doesn't begin while a finger on the photograph is under 48 ms old.
 - The finger that's left after a pinch or a rotation has to slide 6 mm to begin a drag.
 - Fingers that are under 15 mm apart don't scale or turn the picture, and don't turn it again until

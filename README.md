@@ -67,6 +67,9 @@ make their own gestures.
   - By the frame in which the tap would finish, it has strayed over 6 mm, or isn't seen in that frame.
 
   A contact that a sleeve keeps from taking hold doesn't count.
+- **A shove** can end a gesture too quickly to be followed. So while a finger that's moving a photograph
+  is unseen, through the frame in which it has lifted, a new contact can't tap if it lands no further
+  from that finger's last sighting than 2 mm for each millisecond since. It can do anything else.
 - **A lone drag's step waits a frame** if it ends over 10 mm from the finger's course, since it may be
   a second finger that landed as the sensor missed the first. If the next frame still shows that
   contact, and a new one within 10 mm of the old course, the new one is the finger and the stray one
@@ -110,6 +113,14 @@ The rule for flicks has these:
 - A neighbor or a speck can cost you your tap, by landing just after you lift and then sliding or being
   missed. That reaches about 160 mm, or further across dropped frames.
 
+So has the rule for shoves:
+- A shove can still open a photograph if it's quicker than 2 mm a millisecond, or if the sensor only
+  finds it after its finger has lifted. So can one whose finger is taken for another contact, or whose
+  gesture hasn't begun or has already ended.
+- The shoved photograph doesn't follow the finger.
+- A neighbor loses a tap that lands just as a moving finger lifts or is missed. That reaches about
+  160 mm, or further across dropped frames.
+
 So has the rule for a drag's step:
 - The picture still jumps to a second finger that lands within 10 mm of the course. It jumps a frame late
   if the next frame misses either finger, or shows the first over 10 mm from its old course.
@@ -150,9 +161,10 @@ is the line from where it was last seen to where its speed would have taken it.
 - One finger lands on a photograph of an idle table, and the sensor may then miss it or drop frames.
   If each contact is matched to it, there's no outage and the photograph stays on the table, it opens
   that photograph as it lifts exactly when it stayed within 6 mm, for 15 to 800 ms. It opens nothing else.
-- A new finger has a chance to tap if there has been no recent outage or `cancel_all`, and the fingers
-  that left recently only tapped. It keeps that chance for 800 ms, while it's within 6 mm of where it
-  landed and over 60 mm from a sleeve. Once the chance is lost, it never comes back.
+- A new finger has no chance to tap if it meets the rule for shoves in "How it decides". Otherwise it has
+  one if there has been no recent outage or `cancel_all`, and the fingers that left recently only tapped.
+  It keeps that chance for 800 ms, while it's within 6 mm of where it landed and over 60 mm from a
+  sleeve. Once the chance is lost, it never comes back.
 - A lone finger with that chance begins a tap, if the photograph had no finger on it, and no gesture
   has been moving it for 250 ms.
 - On a busy table, a photograph opens exactly when a tap is under way and its only finger lifts, after

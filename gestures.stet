@@ -179,9 +179,8 @@ fn Table.advance(edit self, time_ms: u32, contacts: [Point], photos: [Photo]) ->
   // A new finger can't tap if it may be the end of a shove. Otherwise it can, unless it may be one
   // that was lost.
   claim every finger in @tracking.fingers {
-    is_shove = @tracking.may_be_shove(finger.position, photo => (old @grips).on(photo).is_moved())
     if finger.presence is :landed {
-      if is_shove { not finger.may_tap() } else { finger.may_tap() or not @tracking.is_free_of_doubt() }
+      @tracking.has_its_chance(finger, photo => (old @grips).on(photo).is_moved())
     }
   }
 
@@ -314,6 +313,7 @@ fn Table.advance(edit self, time_ms: u32, contacts: [Point], photos: [Photo]) ->
     (photo, motion) => @grips.share_of(photo, motion, surface),
     (photo, fingers) => @grips.flight(photo, fingers, surface, elapsed)?.step,
     photo => @grips.is_dragged(photo),
+    photo => @grips.is_moved(photo),
   )
   made_up = make_up(@tracking.late_steps())
   prove every finger in @tracking.fingers {

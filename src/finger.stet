@@ -53,9 +53,10 @@ pub data Swerve { stride: Stride, course: Course }
 // A stride that a photograph gets a frame late.
 pub data Step { photo: PhotoId, stride: Stride }
 
-// A finger is `doubtful` if it may have been down before it was first seen. It's `ruled_out` by
-// what it went on to do.
-type TapChance = possible | doubtful | ruled_out
+// A finger is `doubtful` if it may have been down before it was first seen. One that may have been
+// `shoved` there only loses its tap, and passes no doubt on. It's `ruled_out` by what it went on to
+// do.
+type TapChance = possible | doubtful | shoved | ruled_out
 
 // A finger is `steady` until it has strayed over 6 mm from where it landed, or has been taken for
 // cloth. Whichever comes first is final.
@@ -111,11 +112,18 @@ pub type Finger {
   // It only loses that chance by where or when it is seen, or to a sleeve.
   claim every method except [follow, resume, meet_sleeve] { @may_tap() == (old self).may_tap() }
 
-pub fn Finger.new(position: Point, photo: PhotoId?, doubt_ms: Doubt) -> Finger {
-  claim result.may_tap() == (doubt_ms == 0)
+pub fn Finger.new(position: Point, photo: PhotoId?, doubt_ms: Doubt, is_shoved: Bool) -> Finger {
+  claim result.may_tap() == (doubt_ms == 0 and not is_shoved)
   claim result.origin == position and result.held_ms == 0 and result.stride() is none
 
-  tap_chance: TapChance = if doubt_ms > 0 { :doubtful } else { :possible }
+  tap_chance: TapChance = if doubt_ms > 0 {
+    :doubtful
+  } else if is_shoved {
+    :shoved
+  } else {
+    :possible
+  }
+
   Finger { photo, position, anchor: position.vector(), origin: position, tap_chance, doubt_ms }
 }
 
@@ -282,6 +290,13 @@ pub fn Finger.may_have_become(self, newer: Finger) -> Bool {
     :strayed => true
     :cloth => false
   }
+}
+
+// Returns whether the finger is out of sight, and a shove could have taken it to a contact by now.
+pub fn Finger.may_have_reached(self, contact: Point) -> Bool {
+  claim result == (not @is_seen() and is_within_mm(2 * @unseen_ms, @position, contact))
+
+  not @is_seen() and contact.is_within(max_flick_speed * @unseen_ms, @position)
 }
 
 pub fn Finger.set_has_flicked(edit self, has_flicked: Bool) { @has_flicked = has_flicked }

@@ -79,6 +79,9 @@ pub fn Grip.is_over(self) -> Bool { @mode is :free and @settle_ms == 0 }
 
 pub fn Grip.is_dragged(self) -> Bool { @mode is :dragged }
 
+// Returns whether a drag, a pinch or a rotation is under way.
+pub fn Grip.follows_fingers(self) -> Bool { is_moving(@mode) and @mode is not :gliding }
+
 // Returns the part of the fingers' motion that the picture follows while any gesture is moving it.
 pub fn Grip.share_of(self, photo: PhotoId, motion: Motion, surface: Surface) -> Motion {
   scale = if has_gesture(@mode, :pinch) { surface.allowed_scale(photo, motion.scale) } else { 1.0 }

@@ -46,6 +46,12 @@ pub fn Grips.is_dragged(self, photo: PhotoId) -> Bool {
   @by_photo.get(photo) is some(grip) and grip.is_dragged()
 }
 
+pub fn Grips.is_moved(self, photo: PhotoId) -> Bool {
+  claim result == @on(photo).is_moved()
+
+  @by_photo.get(photo) is some(grip) and grip.follows_fingers()
+}
+
 pub spec fn Grips.on(self, photo: PhotoId) -> Grip { @by_photo.get(photo) else Grip.new() }
 
 pub spec fn Grips.has_no_gestures(self) -> Bool {

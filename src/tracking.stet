@@ -150,14 +150,28 @@ pub spec fn Tracking.knows_flicks(self) -> Bool {
   }
 }
 
-// Whether a finger that's moving a photograph is unseen, and was last seen no further from a contact
-// than 2 mm for each millisecond since.
-pub spec fn Tracking.may_be_shove(self, contact: Point, is_moved: pure fn(PhotoId) -> Bool) -> Bool {
+// Whether a finger that's moving a photograph is unseen, and was last seen no further from a
+// contact than 2 mm for each millisecond since.
+spec fn Tracking.may_be_shove(self, contact: Point, is_moved: pure fn(PhotoId) -> Bool) -> Bool {
   any finger in @fingers {
     finger.photo is some(photo)
       and is_moved(photo)
       and not finger.is_seen()
       and is_within_mm(2 * finger.unseen_ms, finger.position, contact)
+  }
+}
+
+// A new finger can't tap if it may be the end of a shove. Otherwise it can, unless it may be one
+// that was lost.
+pub spec fn Tracking.has_its_chance(
+  self,
+  finger: Finger,
+  is_moved: pure fn(PhotoId) -> Bool,
+) -> Bool {
+  if @may_be_shove(finger.position, is_moved) {
+    not finger.may_tap()
+  } else {
+    finger.may_tap() or not @is_free_of_doubt()
   }
 }
 
@@ -187,8 +201,9 @@ spec fn is_seen_at(fingers: [Finger], point: Point) -> Bool {
 
 // Brings the fingers up to date with a frame. One that has just lifted stays in the list until the
 // next frame, so that its gestures can end. `share_of` says how much of its fingers' motion a
-// photograph follows, `thrown_step` how a throw moves it in this frame, given those fingers, and
-// `is_dragged` whether a drag of it is under way.
+// photograph follows, `thrown_step` how a throw moves it in this frame, given those fingers,
+// `is_dragged` whether a drag of it is under way, and `is_moved` whether a drag, a pinch or a
+// rotation is.
 pub fn Tracking.advance(
   edit self,
   contacts: [Point],
@@ -197,6 +212,7 @@ pub fn Tracking.advance(
   share_of: pure fn(PhotoId, Motion) -> Motion,
   thrown_step: pure fn(PhotoId, [Finger]) -> Motion?,
   is_dragged: pure fn(PhotoId) -> Bool,
+  is_moved: pure fn(PhotoId) -> Bool,
 ) {
   claim @follows(old self, contacts, photos, elapsed)
   claim @keeps_pace(old self, elapsed, is_dragged)
@@ -207,9 +223,8 @@ pub fn Tracking.advance(
     if finger.held_step() is some(step) { is_dragged(step.photo) and @is_unshared(step.photo) }
   }
 
-  // A new finger can tap unless it may be one that was lost.
-  claim if @is_free_of_doubt() {
-    @fingers.all(finger => finger.presence is not :landed or finger.may_tap())
+  claim every finger in @fingers {
+    if finger.presence is :landed { @has_its_chance(finger, is_moved) }
   }
 
   claim if (old self).is_idle() { @is_free_of_doubt() }
@@ -245,9 +260,26 @@ pub fn Tracking.advance(
   landings = @follow_fingers(survey.uncovered, survey.joined, elapsed, is_dragged)
   spec followed = @fingers
   @check_fingers(photos, survey.joined)
-  @add_fingers(landings, photos, survey.joined)
+  @add_fingers(landings, photos, survey.joined, is_moved)
+  spec added = self
   @carry_missing(share_of, thrown_step)
   @find_flicks()
+
+  // Carrying fingers and finding flicks change nothing that decides a new finger's chance.
+  prove every at in 0..@fingers.size {
+    (finger, earlier) = (@fingers[at], added.fingers[at])
+    identical(finger.presence, earlier.presence)
+      and finger.position == earlier.position
+      and finger.photo == earlier.photo
+      and finger.unseen_ms == earlier.unseen_ms
+      and finger.may_tap() == earlier.may_tap()
+      and finger.casts_no_doubt() == earlier.casts_no_doubt()
+  }
+
+  prove if @is_free_of_doubt() { added.is_free_of_doubt() }
+  prove every point: Point {
+    @may_be_shove(point, is_moved) == added.may_be_shove(point, is_moved)
+  }
 
   spec scene = Scene { contacts, photos, sleeves: @sleeves }
 
@@ -321,7 +353,13 @@ fn Tracking.check_fingers(edit self, photos: [Photo], joined: [Point]) {
   }
 }
 
-fn Tracking.add_fingers(edit self, landings: [Point], photos: [Photo], joined: [Point]) {
+fn Tracking.add_fingers(
+  edit self,
+  landings: [Point],
+  photos: [Photo],
+  joined: [Point],
+  is_moved: pure fn(PhotoId) -> Bool,
+) {
   spec first = (old @fingers).size
   claim identical(self, Tracking { ..old self, fingers: @fingers })
   claim @fingers.size == first + landings.size and identical(@fingers[..first], old @fingers)
@@ -329,16 +367,15 @@ fn Tracking.add_fingers(edit self, landings: [Point], photos: [Photo], joined: [
     @is_new_at(@fingers[at], landings[at - first], photos, joined)
   }
 
-  claim if @is_free_of_doubt() {
-    every at in first..@fingers.size { @fingers[at].may_tap() }
-  }
+  claim every at in first..@fingers.size { @has_its_chance(@fingers[at], is_moved) }
 
   for done, contact in landings {
     // The fingers that were already there are left alone.
     invariant @fingers.size == first + done and identical(@fingers[..first], old @fingers)
 
     is_thread = @sleeves.is_near(contact) or joined.has(contact)
-    var finger = @new_finger(contact, if is_thread { none } else { top_photo_at(photos, contact) })
+    photo = if is_thread { none } else { top_photo_at(photos, contact) }
+    var finger = @new_finger(contact, photo, is_moved)
     if is_thread { finger.take_for_cloth() }
     @fingers.push(finger)
   }
@@ -527,10 +564,15 @@ fn Tracking.set_aside_lifted(edit self) {
 }
 
 // A new contact carries on from the lost finger that casts the most doubt on it, if any does.
-fn Tracking.new_finger(self, contact: Point, photo: PhotoId?) -> Finger {
+fn Tracking.new_finger(
+  self,
+  contact: Point,
+  photo: PhotoId?,
+  is_moved: pure fn(PhotoId) -> Bool,
+) -> Finger {
   claim result.has_just_landed() and result.position == contact and result.photo == photo
   claim result.conduct is :steady
-  claim if @is_free_of_doubt() { result.may_tap() }
+  claim @has_its_chance(result, is_moved)
 
   var doubt: Doubt = 0, lost: Finger? = none
   for group in [@fingers[..], @departed[..]] {
@@ -540,7 +582,11 @@ fn Tracking.new_finger(self, contact: Point, photo: PhotoId?) -> Finger {
     }
   }
 
-  var finger = Finger(contact, photo, max(doubt, @doubt_ms))
+  is_shoved = @fingers.any(other => {
+    other.may_have_reached(contact) and other.photo is some(held) and is_moved(held)
+  })
+
+  var finger = Finger(contact, photo, max(doubt, @doubt_ms), is_shoved)
   if lost is some(found) { finger.take_course_of(found) }
   finger
 }

@@ -5,7 +5,7 @@ import gestures { Point }
 import random
 import ../src/helpers { mm, square }
 import ./sizing { Gallery, rectangle, showing }
-import ./visit { Visit, direction, nearest_point }
+import ./visit { Visit, between, direction, nearest_point }
 
 // A finger has dragged photograph 1, and rests on (160, 0). Photograph 2 begins at an x of 200.
 fn after_a_drag() -> Gallery {
@@ -55,24 +55,26 @@ test "if it was a neighbor's tap, her next one opens" {
   expect gallery.visit.opened() == [2]
 }
 
-// The steps that bring one finger to (0, 0), and another to (-700, 0), on the same photograph.
-table Handling | step: Point | other_step: Point | gesture: Str {
-  rest         | mm(0, 0)    | mm(0, 0)          | ""
-  drag         | mm(0, 2)    | mm(0, 2)          | "1 drag began"
-  drag_along   | mm(0, 0)    | mm(0, 2)          | "1 drag began"
-  pinch        | mm(2, 0)    | mm(0, 0)          | "1 pinch began"
-  rotate       | mm(0, 4)    | mm(0, -4)         | "1 rotate began"
+// What two fingers have done to photograph 1, on their way to (0, 0) and (-700, 0).
+table Handling | start: Point | other_start: Point | story: Str {
+  rest         | mm(0, 0)     | mm(-700, 0)        | ""
+  drag         | mm(0, 40)    | mm(-700, 40)       | "1 drag began"
+  drag_along   | mm(0, 0)     | mm(-700, 40)       | "1 drag began"
+  pinch        | mm(-40, 0)   | mm(-700, 0)        | "1 pinch began"
+  rotate       | mm(-7, 80)   | mm(-693, -80)      | "1 rotate began"
 }
 
 fn handled(handling: Handling) -> Visit {
   var visit = Visit { outlines: [square(-900, -900, 1800)], photo_ids: [1] }
-  for left in reverse -10..=20 {
-    (one, other) = (handling.step.vector(), handling.other_step.vector())
-    back = F64(max(left, 0))
-    visit.frame([nearest_point(-one * back), nearest_point(mm(-700, 0).vector() - other * back)])
+  for step in 0..=20 {
+    visit.frame([
+      between(handling.start, mm(0, 0), step),
+      between(handling.other_start, mm(-700, 0), step),
+    ])
   }
 
-  expect visit.story() == handling.gesture
+  visit.hold([mm(0, 0), mm(-700, 0)], 10)
+  expect visit.story() == handling.story
   visit
 }
 
