@@ -4,23 +4,24 @@ import gestures { Event, Motion, Point }
 import random
 import ../src/helpers { mm }
 import ./sizing { Gallery, pair }
+import ./visit { middle, nearest_point }
 
 test "a photograph that's too large isn't pulled back, and can only be shrunk" {
   var gallery = Gallery(100, 150)
   gallery.spread(20)
   expect gallery.has_size(250.0)
-  gallery.pinch(60, 48)
-  expect gallery.has_size(200.0)
-  gallery.pinch(48, 60)
-  expect gallery.has_size(200.0)
+  gallery.pinch(60, 42)
+  expect gallery.has_size(187.5)
+  gallery.pinch(42, 60)
+  expect gallery.has_size(187.5)
 }
 
 test "one that's too small can only be stretched" {
   var gallery = Gallery(350, 400)
   gallery.hold(pair(90))
-  gallery.pinch(90, 50)
+  gallery.pinch(90, 46)
   expect gallery.has_size(250.0)
-  gallery.pinch(50, 60)
+  gallery.pinch(46, 60)
   expect gallery.has_size(300.0)
   gallery.pinch(60, 50)
   expect gallery.has_size(300.0)
@@ -72,6 +73,18 @@ fn unscaled(event: Event) -> Event {
   Event { ..event, motion: Motion { ..event.motion, scale: 1.0 } }
 }
 
+// In millimeters, as is the size below.
+fn span_of(places: [Point]) -> F64 {
+  center = middle(places.map(place => place.vector()))
+  (places.sum(place => (place.vector() - center).length_squared()) / F64(places.size)).sqrt() / 5.0
+}
+
+// The size that the library is shown, which decides whether it's over 1 mm past a limit.
+fn rounded_size(take gallery: Gallery) -> F64 {
+  for edit corner in gallery.outlines[0].corners { corner = nearest_point(corner).vector() }
+  gallery.size()
+}
+
 // Two or three fingers land and then wander, far enough apart that it's plain which is which.
 test "limits cut each scale as a plain model does, and change nothing else" (seed: u32) {
   var rng = random.new(seed)
@@ -79,16 +92,25 @@ test "limits cut each scale as a plain model does, and change nothing else" (see
   greatest = least + i32(rng.between(1, 100))
   var limited = Gallery(least, greatest), free = Gallery {}
   var places = copy [mm(-90, -60), mm(90, -60), mm(0, 70)][..rng.between(2, 3)]
+  var last_span = span_of(places), remembered = 0.0
   for _ in 0..100 {
     (size, earlier) = (limited.size(), free.visit.events.size)
+    shown = rounded_size(limited)
+    way = if shown > F64(greatest + 1) { 1.0 } else if shown < F64(least - 1) { -1.0 } else { 0.0 }
+    further = way * (span_of(places) - last_span)
+    if way == 0.0 { remembered = 0.0 }
+    taken_back = (-further).clamp(0.0, remembered)
+    if free.visit.story().contains("pinch") { remembered = (remembered + further).clamp(0.0, 8.0) }
+
     limited.frame(places)
     free.frame(places)
     expect limited.visit.events.map(unscaled) == free.visit.events.map(unscaled)
 
-    var wanted = size
+    var wanted = size * last_span / (last_span - way * taken_back)
     for event in free.visit.events[earlier..] { wanted *= event.motion.scale }
     expected = wanted.clamp(min(F64(least), size), max(F64(greatest), size))
     expect limited.has_size(expected)
+    last_span = span_of(places)
     for edit place in places {
       place = Point {
         x: place.x + i32(rng.between(-40, 40)),

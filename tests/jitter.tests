@@ -4,7 +4,7 @@ import gestures { Motion, Point }
 import random
 import vectors { vec2 }
 import ../src/helpers { mm, square }
-import ./visit { Visit, is_at, middle, nearest_point }
+import ./visit { Visit, is_at, middle, nearest_point, trembling }
 
 // Two fingers side by side, and a thumb.
 const hand = [mm(100, 100), mm(120, 100), mm(110, 200)]
@@ -61,27 +61,12 @@ fn arriving(opening: Opening, places: [Point]) -> Visit {
   visit
 }
 
-// Has the sensor add up to 1 mm of jitter to each finger, and miss any of them for two frames in
-// three. The last frame is exact.
-fn Visit.tremble(edit self, edit rng: random.Rng, places: [Point], frames: Int) {
-  var seen = copy places
-  for frame in 0..frames {
-    if frame % 3 != 2 { seen = places.filter(_ => frame % 3 == 0 or rng.chance(0.7)) }
-    @frame(seen.map(place => Point {
-      x: place.x + i32(rng.between(-10, 10)),
-      y: place.y + i32(rng.between(-10, 10)),
-    }))
-  }
-
-  @frame(places)
-}
-
 test "a hand that only trembles begins nothing, and leaves the picture where it was" (seed: u32) {
   var rng = random.new(seed)
   grid = List.filled_by(12, at => mm(at % 2 * 20, at / 2 * 20))
   places = rng.sample(grid, Size(rng.between(2, 5)))
   var visit = arriving(Opening.all[rng.below(Opening.all.size)], places)
-  visit.tremble(edit rng, places, 120)
+  for contacts in trembling(edit rng, places, 120) { visit.frame(contacts) }
   expect visit.story() == ""
   for place in places { expect (visit.spot(place) - place.vector()).length() < 5.0 }
 }
@@ -94,7 +79,7 @@ test "however close together its fingers are, the turns that jitter gives them n
   corners = [Point { x: 0, y: 0 }, Point { x: gap, y: 0 }, Point { x: 0, y: gap }]
   places = corners[..rng.between(2, 3)]
   var visit = arriving(each(Opening.rest, :drag, :both), places)
-  visit.tremble(edit rng, places, 600)
+  for contacts in trembling(edit rng, places, 600) { visit.frame(contacts) }
   expect visit.story() == ""
 
   // One frame's jitter can turn fingers that are 15 mm apart by up to 11 degrees.

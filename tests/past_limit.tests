@@ -1,7 +1,10 @@
 // Fingers that tremble don't pull back a photograph that's past a size limit.
 
 import gestures { Point }
+import random
+import ../src/helpers { mm }
 import ./sizing { Gallery, pair, showing }
+import ./visit { middle, nearest_point, trembling }
 
 // The limits are 100 and 400, and the photograph's sides are as 4 to 3.
 fn of_size(size: Int) -> Gallery {
@@ -40,4 +43,58 @@ test "the fingers take back 8 mm of what was cut, and then the picture follows t
   gallery.pinch(42, 50)
   gallery.finish()
   expect gallery.has_size(600.0)
+}
+
+// The hand pushes the picture further past its limit before it rests. In a hand that's as long as
+// these, the fingers that are seen can have a very different span from the whole.
+test "no trembling hand pulls one back, whichever of its fingers are missed" (seed: u32) {
+  var rng = random.new(seed)
+  (width, height, first_scale) = each((640, 480, 0.3), (240, 180, 2.0))
+  var gallery = showing(width, height)
+  expect gallery.set_limits(400, 500)
+  size = gallery.size()
+  grid = List.filled_by(8, at => mm(at % 2 * 30 - 15, at / 2 * 30 - 45))
+  places = rng.sample(grid, Size(rng.between(2, 5)))
+  pivot = middle(places.map(place => place.vector()))
+  for left in reverse 0..=30 {
+    scale = first_scale.pow(F64(left) / 30.0)
+    gallery.frame(places.map(place => nearest_point(pivot + (place.vector() - pivot) * scale)))
+  }
+
+  expect gallery.visit.story() == "1 pinch began"
+  for contacts in trembling(edit rng, places, 300) { gallery.frame(contacts) }
+  expect gallery.has_size(size)
+}
+
+// The fingers are 60 mm from the center, and have 8 mm to take back.
+fn tugged() -> Gallery {
+  var gallery = of_size(800)
+  gallery.spread(20)
+  gallery
+}
+
+test "a photograph has to be over 1 mm past a limit for anything to be remembered" {
+  greatest = each(i32(7989), 7990)
+  var gallery = of_size(800)
+  expect gallery.visit.table.set_size_limits(1000, greatest)
+  gallery.spread(20)
+  gallery.pinch(60, 58)
+  expect gallery.has_size(if greatest == 7989 { 800.0 } else { 773.3 })
+}
+
+test "it's forgotten once the photograph isn't that far past, even for a frame with no movement" {
+  var gallery = tugged()
+  expect gallery.set_limits(each(i32(100), 900), 1000)
+  gallery.frame(pair(60))
+  expect gallery.set_limits(100, 400)
+  gallery.pinch(60, 58)
+  expect gallery.has_size(773.3)
+}
+
+test "it's forgotten when the pinch ends, though a finger stays" {
+  var gallery = tugged()
+  gallery.hold(pair(60)[..1], 10)
+  gallery.hold(pair(60))
+  gallery.pinch(60, 52)
+  expect gallery.has_size(800.0 * 52.0 / 54.0)
 }

@@ -91,3 +91,19 @@ pub fn direction(edit rng: random.Rng) -> Vector {
   angle = F64(rng.below(360)).to_radians()
   vec2(angle.cos(), angle.sin())
 }
+
+// Returns frames in which the sensor adds up to 1 mm of jitter to each finger, and misses any of
+// them for two frames in three. One more frame is exact.
+pub fn trembling(edit rng: random.Rng, places: [Point], frames: Int) -> List<List<Point>> {
+  var seen = copy places, all = List<List<Point>>()
+  for frame in 0..frames {
+    if frame % 3 != 2 { seen = places.filter(_ => frame % 3 == 0 or rng.chance(0.7)) }
+    all.push(seen.map(place => Point {
+      x: place.x + i32(rng.between(-10, 10)),
+      y: place.y + i32(rng.between(-10, 10)),
+    }))
+  }
+
+  all.push(copy places)
+  all
+}
