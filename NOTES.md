@@ -24,6 +24,7 @@ None.
 15. A photograph that has reached a limit still slides and turns with my fingers.
 16. I can pull a photograph after my own cuff, if that stays over 100 mm from my finger, within
     README.md's limits.
+17. Trembling never pulls a photograph back to a size limit.
 
 ## Other rules
 - A step that's held back is made up before its drag is canceled, whether by an outage, by `cancel_all`
@@ -73,6 +74,8 @@ None.
   a brief catch would send the picture on.
 - A photograph that's already past a size limit isn't pulled back, since that would be a jump. A pinch
   can bring it toward the limits, but not take it further out, even to where it just was.
+- What a pinch remembers past a limit is a change in the span of its whole hand, with any finger that's
+  missed. It's kept as fingers land and lift. A span under 15 mm counts as 15, as it does for the scale.
 - A pinch's step is still sent when a limit cuts all of its scale, even if it then moves nothing.
 - A finger that's missed while others pinch the picture against a limit catches up from where the picture
   really went. So its return doesn't take back a stretch or a squeeze that was cut.

@@ -52,10 +52,12 @@ make their own gestures.
 - **Pinch and rotate** begin separately and then run together. Their events also carry the slide, so
   the picture stays under the fingers.
 - **A pinch stops scaling at a size limit,** but carries on, and the picture still slides and turns.
-  Whatever is cut is forgotten, so the picture turns back as soon as the fingers do. That goes for
-  jitter too, so it can come to rest a little short of the limit.
+  Whatever is cut at the limit is forgotten, so the picture turns back as soon as the fingers do.
   - A photograph's size is the greatest distance between any two corners of its outlines.
   - One that's already past a limit isn't pulled back. A pinch can only bring it toward the limits.
+  - While it's over 1 mm past, its pinch remembers up to 8 mm of the change of span that was cut. The
+    fingers have to take that back first, and it then scales by the rest of their step. That's forgotten
+    when the pinch ends, or the photograph is no longer that far past.
 - **A gesture starts from the picture as it lies.** It doesn't catch up with what the fingers did
   before it was recognized, as that would be a jump.
 - **Fingers that pass close together** are matched all at once, for the least total error from where
@@ -131,6 +133,13 @@ So has the rule for a drag's step:
 - If the stray contact was clear of any sleeve, one that's within 60 mm of a sleeve or joined to it
   doesn't take its place, since it may be a thread. If it was the finger after all, the picture jumps.
 
+So have sizes:
+- Jitter that's cut at a limit is forgotten too, so a picture comes to rest short of it. That's up to 4%
+  with fingers 100 mm apart, and a fifth under close ones.
+- Past a limit, fingers with nothing to take back bring the picture toward it by their furthest tremble.
+  That happens once, and doesn't add up, but it can be a fifth under close fingers, and so reach a limit
+  that's near. Jitter that changes the span by over 8 mm does add up.
+
 And so have throws:
 - A flick that's too quick to follow throws nothing, and nor does one that's over before its drag begins.
 - Cloth that looks like fingers can throw a photograph, or catch one.
@@ -200,13 +209,14 @@ is the line from where it was last seen to where its speed would have taken it.
   outlines that you gave for that frame, so stale ones can let it through. Measuring its size from them
   is only tested.
 - A frame scales each photograph at most once, and `cancel_all` never does.
-- A step's scale is only cut if it would pass a limit, or go further past. It then goes as far as the
+- A step asks for its fingers' own scale, unless the photograph is over 1 mm past a limit. There, up to
+  8 mm of span that its pinch remembers comes off first. Nothing is remembered outside a pinch.
+- That scale is only cut if it would pass a limit, or go further past. It then goes as far as the
   limit, or doesn't scale at all if the photograph is already past.
 - Nothing is cut without limits, and they never cut a step's slide or turn.
 
-These are about one step at a time. It isn't proved that resting fingers leave the size alone, and
-today they don't: in a pinch, jitter pulls a photograph that's past a limit back to it. See
-[REVIEWS.md](REVIEWS.md).
+These are about one step at a time. How much a pinch remembers is only tested, and so is that resting
+fingers don't pull a photograph back to a limit.
 
 **Throws**
 - A throw only moves a photograph that was being dragged or was gliding, on a table with edges, in a
@@ -250,8 +260,8 @@ visits are in [proofs/visits.stet](proofs/visits.stet).
 - Which drags throw, how fast and which way, how far the picture goes, and how it slides along an edge.
   So is whether a glide finishes or is canceled.
 - That a thrown picture comes back under a finger that was only missed.
-- When fingers count as bunched, and that jitter doesn't add up to a gesture or move a picture. At or
-  past a size limit, it does change the size.
+- When fingers count as bunched, and that jitter doesn't add up to a gesture or move a picture, beyond
+  the limits above.
 - That the order of a frame's contacts makes no difference to the events.
 
 The thresholds have only met a simulated sensor, with up to 1 mm of jitter and up to 48 ms of dropped

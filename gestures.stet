@@ -310,7 +310,7 @@ fn Table.advance(edit self, time_ms: u32, contacts: [Point], photos: [Photo]) ->
     ordered,
     photos,
     elapsed,
-    (photo, motion) => @grips.share_of(photo, motion, surface),
+    (photo, movement) => @grips.share_of(photo, movement, surface),
     (photo, fingers) => @grips.flight(photo, fingers, surface, elapsed)?.step,
     photo => @grips.is_dragged(photo),
     photo => @grips.is_moved(photo),

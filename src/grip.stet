@@ -7,6 +7,7 @@ import ./event { Event, Kind, Phase, life_of, motions_of, moves_nothing, replay 
 import ./finger { Finger, Interval, hand_movement, movement_of, span_of, wary_ms }
 import ./geometry { PhotoId, Vector, center_of, units_per_mm }
 import ./motion { Motion, Movement, Stride, min_span }
+import ./size_limits { Scaling }
 import ./surface { Surface }
 import ./throw { Flight, Throw }
 
@@ -46,6 +47,8 @@ pub type Grip {
   evidence: Evidence = Evidence {},
   // Whether the fingers are too close together for their angle to count.
   is_bunched: Bool = false,
+  // The change of span that the pinch has to take back, while the photograph is past a size limit.
+  slack: F64 = 0.0,
   // What's left of the throw that's moving the photograph.
   throw: Throw? = none,
   // How much longer taps are refused because the photograph was being moved.
@@ -57,6 +60,8 @@ pub type Grip {
   // No tap is under way while the photograph is settling.
   claim if @mode is :pressed { @settle_ms == 0 }
   claim if @was_cut_off { @mode is :free and @settle_ms > 0 }
+
+  claim @slack == 0.0 or has_gesture(@mode, :pinch)
 
   // A throw belongs to a drag or a glide, and a glide always has one.
   claim @mode is :dragged or (@mode is :gliding) == (@throw is not none)
@@ -83,10 +88,18 @@ pub fn Grip.is_dragged(self) -> Bool { @mode is :dragged }
 pub fn Grip.follows_fingers(self) -> Bool { is_moving(@mode) and @mode is not :gliding }
 
 // Returns the part of the fingers' motion that the picture follows while any gesture is moving it.
-pub fn Grip.share_of(self, photo: PhotoId, motion: Motion, surface: Surface) -> Motion {
-  scale = if has_gesture(@mode, :pinch) { surface.allowed_scale(photo, motion.scale) } else { 1.0 }
+pub fn Grip.share_of(self, photo: PhotoId, movement: Movement, surface: Surface) -> Motion {
+  @share_with(@scaling(photo, movement, surface), movement.motion)
+}
+
+fn Grip.scaling(self, photo: PhotoId, movement: Movement, surface: Surface) -> Scaling {
+  if not has_gesture(@mode, :pinch) { return Scaling { scale: 1.0, fit: :fitting } }
+  surface.scaling(photo, movement, @slack)
+}
+
+fn Grip.share_with(self, scaling: Scaling, motion: Motion) -> Motion {
   angle = if has_gesture(@mode, :rotate) and not @is_bunched { motion.angle } else { 0.0 }
-  Motion { ..motion, scale, angle }
+  Motion { ..motion, scale: scaling.scale, angle }
 }
 
 // Returns what a throw does to the photograph in this frame. Any finger that's seen on it stops
@@ -196,8 +209,9 @@ pub spec fn Grip.keeps_up(
   opaque
 
   every event in events { event.phase is :moved or event.motion.is_still() }
-    and if @is_moved() and movement is some(Movement { motion, .. }) {
-      scale = if @has(:pinch) { surface.scale_in(photo, motion.scale) } else { 1.0 }
+    and if @is_moved() and movement is some(measured) {
+      motion = measured.motion
+      scale = if @has(:pinch) { surface.scale_in(photo, measured, @slack) } else { 1.0 }
       angle = if @has(:rotate) and not @is_bunched { motion.angle } else { 0.0 }
       Motion { ..motion, scale, angle }.is_made_of(motions_of(events))
         and motions_of(events).size == if @has(:pinch) and @has(:rotate) { 2 } else { 1 }
@@ -266,7 +280,7 @@ pub fn Grip.advance(
   claim if movement_of(fingers) is some(movement) {
     identical(
       result.filter(event => event.phase is :moved),
-      moves(photo, old @mode, (old self).share_of(photo, movement.motion, surface)),
+      moves(photo, old @mode, (old self).share_of(photo, movement, surface)),
     )
   }
 
@@ -274,10 +288,14 @@ pub fn Grip.advance(
   prove identical(flight, thrown)
   @settle_ms = if is_moving(@mode) or @was_cut_off { wary_ms } else { max(@settle_ms - elapsed, 0) }
 
-  var events = List<Event>()
+  var events = List<Event>(), slack = @slack
   if movement_of(fingers) is some(movement) {
-    events = moves(photo, @mode, @share_of(photo, movement.motion, surface))
-    if hand_movement(fingers) is some(hand) { @evidence.add(hand, @is_bunched) }
+    scaling = @scaling(photo, movement, surface)
+    events = moves(photo, @mode, @share_with(scaling, movement.motion))
+    if hand_movement(fingers) is some(hand) {
+      @evidence.add(hand, @is_bunched)
+      slack = scaling.slack_after(hand, slack)
+    }
   } else if flight is some(Flight { step, .. }) and step.shift != vec2(0.0, 0.0) {
     events = [
       Event {
@@ -287,6 +305,8 @@ pub fn Grip.advance(
         motion: step,
       },
     ]
+  } else if slack != 0.0 {
+    slack = surface.fit_of(photo).keep(slack)
   }
 
   least_span = if @is_bunched { unbunched_span } else { min_span }
@@ -308,6 +328,7 @@ pub fn Grip.advance(
   prove identical(motions_of(events), motions_of(moved))
   @was_cut_off = elapsed == 0 and next is :free and (@mode is :gliding or @was_cut_off)
   @mode = next
+  @slack = if has_gesture(next, :pinch) { slack } else { 0.0 }
   @throw = if next is :dragged | :gliding { throw } else { none }
   events
 }

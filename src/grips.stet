@@ -7,7 +7,7 @@ import ./event {
 import ./finger { Finger, Interval, Step, movement_of }
 import ./geometry { PhotoId }
 import ./grip { Grip }
-import ./motion { Motion }
+import ./motion { Motion, Movement }
 import ./surface { Surface }
 import ./throw { Flight }
 import ./tracking { Tracking }
@@ -25,8 +25,8 @@ pub fn Grips.is_empty(self) -> Bool {
 }
 
 // Returns the part of its fingers' motion that a photograph follows.
-pub fn Grips.share_of(self, photo: PhotoId, motion: Motion, surface: Surface) -> Motion {
-  (@by_photo.get(photo) else Grip.new()).share_of(photo, motion, surface)
+pub fn Grips.share_of(self, photo: PhotoId, movement: Movement, surface: Surface) -> Motion {
+  (@by_photo.get(photo) else Grip.new()).share_of(photo, movement, surface)
 }
 
 // Returns what a throw does to a photograph in this frame, given its fingers.

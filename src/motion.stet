@@ -69,6 +69,12 @@ pub data Movement { motion: Motion, span_before: F64, span_after: F64 }
 // Returns whether the fingers were too close together for all of their movement to count.
 pub fn Movement.is_too_close(self) -> Bool { min(@span_before, @span_after) < min_span }
 
+// Returns the spans before and after as they count for a scale, which is as no less than
+// `min_span`.
+pub fn Movement.scaling_spans(self) -> (F64, F64) {
+  (max(@span_before, min_span), max(@span_after, min_span))
+}
+
 // Returns none if no finger moved. Both ends are measured on the same fingers, which is why one
 // that lands or lifts can't move the picture.
 pub fn measure(strides: [Stride]) -> Movement? {

@@ -2,7 +2,8 @@
 
 import ./finger { Finger }
 import ./geometry { Photo, PhotoId, Vector, middle_of, size_of }
-import ./size_limits { SizeLimits }
+import ./motion { Movement }
+import ./size_limits { Fit, Scaling, SizeLimits }
 import ./throw { Edges }
 
 // The table as a frame finds it. Without edges nothing is thrown.
@@ -18,25 +19,31 @@ pub fn Surface.middle(self, photo: PhotoId, fingers: [Finger]) -> Vector? {
   middle
 }
 
-// Returns as much of a pinch's scale as the limits leave a photograph room for. That depends on
-// this frame's outlines alone, so whatever is cut is forgotten.
-pub fn Surface.allowed_scale(self, photo: PhotoId, scale: F64) -> F64 {
-  claim @allows(photo, result)
+// Returns as much of a pinch's step as the limits leave a photograph room for. That depends on this
+// frame's outlines and the pinch's slack alone, so whatever else was cut is forgotten.
+pub fn Surface.scaling(self, photo: PhotoId, step: Movement, slack: F64) -> Scaling {
+  claim @allows(photo, result.scale)
   claim if @size_limits is some(given) {
-    given.is_all_that_fits(result, scale, size_of(@photos, photo))
+    size = size_of(@photos, photo)
+    given.is_all_that_fits(result.scale, given.wanted_scale(step, slack, size), size)
   } else {
-    identical(result, scale)
+    identical(result.scale, step.motion.scale)
   }
 
-  limits = @size_limits else return scale
-  limits.cut_short(scale, size_of(@photos, photo))
+  limits = @size_limits else return Scaling { scale: step.motion.scale, fit: :fitting }
+  limits.scaling(step, slack, size_of(@photos, photo))
 }
 
-// The same for claims, whose proofs are much quicker without the arithmetic.
-pub spec fn Surface.scale_in(self, photo: PhotoId, scale: F64) -> F64 {
+// The same scale for claims, whose proofs are much quicker without the arithmetic.
+pub spec fn Surface.scale_in(self, photo: PhotoId, step: Movement, slack: F64) -> F64 {
   opaque
 
-  @allowed_scale(photo, scale)
+  @scaling(photo, step, slack).scale
+}
+
+pub fn Surface.fit_of(self, photo: PhotoId) -> Fit {
+  limits = @size_limits else return :fitting
+  limits.fit_of(size_of(@photos, photo))
 }
 
 // Whether a scale keeps a photograph from going past a size limit, or further past.

@@ -5,7 +5,7 @@ part proofs/tracking
 import graph
 import ./finger { Conduct, Doubt, Finger, Interval, Step, followed_movement, wary_ms }
 import ./geometry { Photo, PhotoId, Point, is_within_mm, top_photo_at, units_per_mm }
-import ./motion { Motion }
+import ./motion { Motion, Movement }
 import ./sleeves { Sleeves }
 
 // A finger may be this far off its course, and further for each millisecond since the last frame.
@@ -209,7 +209,7 @@ pub fn Tracking.advance(
   contacts: [Point],
   photos: [Photo],
   elapsed: Interval,
-  share_of: pure fn(PhotoId, Motion) -> Motion,
+  share_of: pure fn(PhotoId, Movement) -> Motion,
   thrown_step: pure fn(PhotoId, [Finger]) -> Motion?,
   is_dragged: pure fn(PhotoId) -> Bool,
   is_moved: pure fn(PhotoId) -> Bool,
@@ -604,7 +604,7 @@ pub fn Tracking.is_idle(self) -> Bool {
 // picture too, so that it comes back under a finger that was only missed.
 fn Tracking.carry_missing(
   edit self,
-  share_of: pure fn(PhotoId, Motion) -> Motion,
+  share_of: pure fn(PhotoId, Movement) -> Motion,
   thrown_step: pure fn(PhotoId, [Finger]) -> Motion?,
 ) {
   claim identical(self, Tracking { ..old self, fingers: @fingers })
@@ -616,7 +616,7 @@ fn Tracking.carry_missing(
     photo = @fingers[at].photo else continue
     hand = @fingers_on(photo)
     if followed_movement(hand) is some(movement) {
-      @fingers[at].carry(share_of(photo, movement.motion))
+      @fingers[at].carry(share_of(photo, movement))
     } else if are_only_landings_seen(hand) {
       @fingers[at].skip_ahead()
     } else if thrown_step(photo, hand) is some(step) {

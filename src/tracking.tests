@@ -5,7 +5,15 @@ import ./helpers { mm, square }
 fn Tracking.see(edit self, contacts: [Point], elapsed: Interval = 16) {
   (left, right) = (square(-1000, -500, 1000), square(0, -500, 1000))
   photos = [Photo { id: 1, outline: left }, Photo { id: 2, outline: right }]
-  @advance(contacts, photos, elapsed, (_, motion) => motion, (_, _) => none, _ => false, _ => false)
+  @advance(
+    contacts,
+    photos,
+    elapsed,
+    (_, movement) => movement.motion,
+    (_, _) => none,
+    _ => false,
+    _ => false,
+  )
 }
 
 fn Tracking.positions(self) -> List<Point> { @fingers.map(finger => finger.position) }

@@ -41,8 +41,9 @@ test "outlines that have lost their corners have no size to squeeze" {
   gallery.outlines[0].corners.truncate(each(0, 1))
   gallery.visit.events.clear()
   gallery.pinch(60, 50)
-  gallery.pinch(50, 52)
-  expect gallery.visit.events.map(event => event.motion.scale) == [1.0, 1.0, 1.0, 1.0, 1.0, 1.04]
+  gallery.pinch(50, 56)
+  expect gallery.visit.events.map(event => event.motion.scale)
+    == List.filled(7, 1.0) + [56.0 / 54.0]
 }
 
 test "a finger that's missed while others push at a limit takes nothing back on its return" {

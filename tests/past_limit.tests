@@ -49,9 +49,9 @@ test "the fingers take back 8 mm of what was cut, and then the picture follows t
 // these, the fingers that are seen can have a very different span from the whole.
 test "no trembling hand pulls one back, whichever of its fingers are missed" (seed: u32) {
   var rng = random.new(seed)
-  (width, height, first_scale) = each((640, 480, 0.3), (240, 180, 2.0))
+  (width, height, first_scale) = each((640, 480, 0.3), (300, 300, 2.0))
   var gallery = showing(width, height)
-  expect gallery.set_limits(400, 500)
+  expect gallery.set_limits(500, 600)
   size = gallery.size()
   grid = List.filled_by(8, at => mm(at % 2 * 30 - 15, at / 2 * 30 - 45))
   places = rng.sample(grid, Size(rng.between(2, 5)))
