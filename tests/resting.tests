@@ -1,10 +1,11 @@
 // Three or more fingers that tremble don't turn the picture, though they change shape as they do.
 
 import gestures { Point, Vector }
+import random
 import vectors { vec2 }
 import ../src/helpers { mm }
 import ./sizing { Gallery, showing }
-import ./visit { nearest_point }
+import ./visit { direction, middle, nearest_point, trembling }
 
 const tripod = [mm(0, 0), mm(20, 0), mm(10, 17)]
 
@@ -45,4 +46,67 @@ test "nor do they turn a picture any further" {
 fn Gallery.lies_as(self, other: Gallery) -> Bool {
   (corners, others) = (@outlines[0].corners, other.outlines[0].corners)
   [0, 1, 2, 3].all(at => (corners[at] - others[at]).length() < 0.01)
+}
+
+// Three to eight fingers, which are never dense enough for cloth.
+fn random_hand(edit rng: random.Rng) -> List<Point> {
+  grid = List.filled_by(10, at => mm(at % 2 * 24 - 12, at / 2 * 24 - 48))
+  rng.sample(grid, Size(rng.between(3, 8)))
+}
+
+test "a hand that has trembled and come back leaves the picture just as it lay" (seed: u32) {
+  var rng = random.new(seed), gallery = showing()
+  places = random_hand(edit rng)
+  (pivot, first_scale) = (middle(places.map(place => place.vector())), each(1.0, 1.4))
+  for left in reverse 0..=20 {
+    scale = first_scale.pow(F64(left) / 20.0)
+    spread = places.map(place => nearest_point(pivot + (place.vector() - pivot) * scale))
+    gallery.frame(turned(spread, pivot, 3.0 * F64(left)))
+  }
+
+  expect gallery.visit.story().contains("rotate began")
+  before = copy gallery
+  for contacts in trembling(edit rng, places, 150) { gallery.frame(contacts) }
+  expect gallery.visit.story() == before.visit.story() and gallery.lies_as(before)
+}
+
+// Random jitter mostly cancels out. Going around the same few shapes is the quickest way to drift.
+test "no tremble begins a rotation, however often it's repeated" (seed: u32) {
+  var rng = random.new(seed), gallery = showing()
+  places = random_hand(edit rng)[..3].map(place => Point { x: place.x * 3 / 4, y: place.y / 2 })
+  cycle = trembling(edit rng, places, 6)
+  for _ in 0..60 {
+    for contacts in cycle { gallery.frame(contacts) }
+  }
+
+  expect gallery.visit.story() == ""
+}
+
+test "a hand that keeps its shape turns the picture as far as it turns, even if it's missed" (
+  seed: u32,
+) {
+  var rng = random.new(seed), gallery = showing()
+  (places, pivot) = (random_hand(edit rng), direction(edit rng) * 200.0)
+  step = F64(rng.between(1, 3)) * each(1.0, -1.0)
+  for done in 0..=40 { gallery.frame(turned(places, pivot, step * F64(done))) }
+  gallery.visit.events.clear()
+  for done in 41..=160 {
+    contacts = turned(places, pivot, step * F64(done))
+    gallery.frame(contacts.filter(_ => done % 4 == 0 or done % 4 == 1 or rng.chance(0.8)))
+  }
+
+  degrees = gallery.visit.events.sum(event => event.motion.angle).to_degrees()
+  expect gallery.visit.story() == "" and (degrees - 120.0 * step).abs() < 0.5
+}
+
+test "a finger that passes between two others, and turns the hand inside out, doesn't spin it" {
+  var gallery = showing()
+  x = each(0, 1, -5)
+  for y in reverse -52..=52 { gallery.frame([mm(-30, 0), mm(30, 0), mm(x, y)]) }
+  for degrees in 0..=30 by 3 {
+    gallery.frame(turned([mm(-30, 0), mm(30, 0), mm(x, -52)], vec2(0.0, 0.0), F64(degrees)))
+  }
+
+  expect gallery.visit.story().ends_with("rotate began") and 5.0 < gallery.degrees() < 30.0
+  expect gallery.visit.events.all(event => event.motion.angle.to_degrees().abs() < 3.2)
 }
