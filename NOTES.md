@@ -24,7 +24,7 @@ None.
 15. A photograph that has reached a limit still slides and turns with my fingers.
 16. I can pull a photograph after my own cuff, if that stays over 100 mm from my finger, within
     README.md's limits.
-17. Trembling never pulls a photograph back to a size limit.
+17. Trembling never adds up to a turn, or pulls a photograph back to a size limit.
 
 ## Other rules
 - A step that's held back is made up before its drag is canceled, whether by an outage, by `cancel_all`
@@ -49,6 +49,8 @@ None.
 - Fingers that are under 15 mm apart don't scale or turn the picture, and don't turn it again until
   they've parted to 21 mm. Keeping a picture on the table while fingers move it is the caller's job,
   and so is smoothing out jitter.
+- A hand that changes shape as it turns may turn the picture a little more or less than its steps, taken
+  one at a time, would. What it turned while some fingers were missed is made up once all are seen.
 - Fingers that seem to make over a quarter turn in one frame don't turn the picture in that frame.
 - A contact continues a finger if it's within 20 mm of that finger's course, plus 0.5 mm for each
   millisecond since the last frame. A finger that was missing catches up when it's seen again, but

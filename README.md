@@ -51,6 +51,9 @@ make their own gestures.
 
 - **Pinch and rotate** begin separately and then run together. Their events also carry the slide, so
   the picture stays under the fingers.
+- **Three or more fingers** have their turn measured against a shape that they had earlier. So trembling
+  begins no rotation, and when they're back where they were, the picture lies as it did. A hand that
+  keeps its shape turns it by just its own angle.
 - **A pinch stops scaling at a size limit,** but carries on, and the picture still slides and turns.
   Whatever is cut at the limit is forgotten, so the picture turns back as soon as the fingers do.
   - A photograph's size is the greatest distance between any two corners of its outlines.
@@ -133,6 +136,13 @@ So has the rule for a drag's step:
 - If the stray contact was clear of any sleeve, one that's within 60 mm of a sleeve or joined to it
   doesn't take its place, since it may be a thread. If it was the finger after all, the picture jumps.
 
+So have resting fingers:
+- A hand that has changed a lot is given a new shape. If a tremble is what tips it over, the picture
+  keeps part of that one tremble. That happens once, and was up to 5° under fingers 20 mm apart.
+- It also keeps part of the tremble in which the fingers first come under 15 mm apart, or one of them
+  lands or lifts. A finger that's missed for 80 ms has lifted.
+- It only lies exactly as it did in a frame that shows all of them.
+
 So have sizes:
 - Jitter that's cut at a limit is forgotten too, so a picture comes to rest short of it. That's up to 4%
   with fingers 100 mm apart, and a fifth under close ones.
@@ -195,8 +205,9 @@ is the line from where it was last seen to where its speed would have taken it.
   dropped only if the finger is then within 10 mm of its old course. If the finger is still alone, its
   next step then starts where the dropped one did. Working out a course, and the distance from it, is
   only tested.
-- A finger that lands or lifts adds nothing to that motion. Nor does one that's missing, unless two or
-  more others are seen and their span is under 15 mm. So when a second finger lands on a drag whose
+- A finger that lands or lifts adds nothing to the motion that's measured from a frame's steps. Nor does
+  one that's missing, unless two or more others are seen and their span is under 15 mm. The picture goes
+  by that motion, except for its angle when there are three or more fingers, and all are followed. So when a second finger lands on a drag whose
   finger is seen too, that frame slides the picture by the first finger's own step, unless that's held
   back, and by any that it makes up.
 - With one finger that motion is its step, and with two it slides as the point midway between them

@@ -8,7 +8,7 @@ must only panic explicitly
 part proofs/visits
 
 import ./src/event { events_on, motions_of, moves_nothing, opens }
-import ./src/finger { Interval, Step, max_frame_gap_ms, movement_of }
+import ./src/finger { Interval, Step, max_frame_gap_ms }
 import ./src/geometry { PhotoId, in_fixed_order, is_within_mm, top_photo_at }
 import ./src/grip { drag_follows_first_finger, keeps_up_with_no_movement }
 import ./src/grips { Grips, accounts_for, is_unbroken, make_up, makes_up, making_up_ends_nothing }
@@ -239,8 +239,14 @@ fn Table.advance(edit self, time_ms: u32, contacts: [Point], photos: [Photo]) ->
   claim every photo: PhotoId {
     rest = events_on(photo, result[@steps_due(old self, ms).size..])
     flight = @flight(old self, photo, photos, ms)
-    (old @grips).on(photo)
-      .keeps_up(photo, @surface(photos), rest, movement_of(@tracking.holding(photo)), flight)
+    before = (old @grips).on(photo)
+    before.keeps_up(
+      photo,
+      @surface(photos),
+      rest,
+      before.movement_in(@tracking.holding(photo)),
+      flight,
+    )
   }
 
   // No event takes a photograph past a size limit, or further past.
@@ -381,12 +387,12 @@ fn Table.advance(edit self, time_ms: u32, contacts: [Point], photos: [Photo]) ->
         photo,
         surface,
         events_on(photo, rest),
-        movement_of(@tracking.holding(photo)),
+        (old @grips).on(photo).movement_in(@tracking.holding(photo)),
         none,
       )
     }
   } by {
-    prove movement_of(@tracking.holding(photo)) is none
+    prove (old @grips).on(photo).movement_in(@tracking.holding(photo)) is none
     keeps_up_with_no_movement((old @grips).on(photo), photo, surface, events_on(photo, rest))
   }
 

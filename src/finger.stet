@@ -475,12 +475,15 @@ fn are_followed_closely(fingers: [Finger]) -> Bool {
 }
 
 // Returns what the whole hand did, with each missing finger as it was carried. Unlike the movements
-// of whichever fingers were seen, these add up to nothing if the hand only trembles.
-pub fn hand_movement(fingers: [Finger]) -> Movement? {
-  measure(fingers.filter_map(finger => {
+// of whichever fingers were seen, these slides and changes of span add up to nothing if the hand
+// only trembles.
+pub fn hand_movement(fingers: [Finger]) -> Movement? { measure(hand_strides(fingers)) }
+
+pub fn hand_strides(fingers: [Finger]) -> List<Stride> {
+  fingers.filter_map(finger => {
     if finger.presence is not :missing { return finger.stride() }
     Stride { from: finger.carried_from, to: finger.anchor }
-  }))
+  })
 }
 
 // Returns the span of the fingers that are down, as a `Movement` measures it.
@@ -498,4 +501,16 @@ pub proof fn only_followed_fingers_count(before: [Finger], finger: Finger, after
   require before.size + after.size < Size.max_items()
 
   claim identical(movement_of(before + [finger] + after), movement_of(before + after))
+
+  // These keep the search short.
+  spec (with_it, without) = (before + [finger] + after, before + after)
+  prove identical(
+    with_it.filter_map(each => each.stride()),
+    without.filter_map(each => each.stride()),
+  )
+  prove identical(followed_movement(with_it), followed_movement(without))
+  prove are_followed_closely(with_it) == are_followed_closely(without)
+  prove if finger.presence is not :missing {
+    identical(hand_strides(with_it), hand_strides(without))
+  }
 }

@@ -7,6 +7,7 @@ import ./event { Event, Kind, Phase, life_of, motions_of, moves_nothing, replay 
 import ./finger { Finger, Interval, hand_movement, movement_of, span_of, wary_ms }
 import ./geometry { PhotoId, Vector, center_of, units_per_mm }
 import ./motion { Motion, Movement, Stride, min_span }
+import ./shape { Shape }
 import ./size_limits { Scaling }
 import ./surface { Surface }
 import ./throw { Flight, Throw }
@@ -45,6 +46,7 @@ pub type Grip {
   // The middle of the fingers that it last had.
   center: Vector = vec2(0.0, 0.0),
   evidence: Evidence = Evidence {},
+  shape: Shape = Shape.new(),
   // Whether the fingers are too close together for their angle to count.
   is_bunched: Bool = false,
   // The change of span that the pinch has to take back, while the photograph is past a size limit.
@@ -98,8 +100,20 @@ fn Grip.scaling(self, photo: PhotoId, movement: Movement, surface: Surface) -> S
 }
 
 fn Grip.share_with(self, scaling: Scaling, motion: Motion) -> Motion {
-  angle = if has_gesture(@mode, :rotate) and not @is_bunched { motion.angle } else { 0.0 }
-  Motion { ..motion, scale: scaling.scale, angle }
+  Motion { ..motion, scale: scaling.scale, angle: if @is_turning() { motion.angle } else { 0.0 } }
+}
+
+fn Grip.is_turning(self) -> Bool { has_gesture(@mode, :rotate) and not @is_bunched }
+
+// What the fingers did in this frame, for claims, whose proofs are much quicker without the
+// arithmetic.
+pub spec fn Grip.movement_in(self, fingers: [Finger]) -> Movement? {
+  opaque
+
+  claim (result is none) == fingers.all(finger => not finger.has_moved())
+  claim if fingers.size < 3 { identical(result, movement_of(fingers)) }
+
+  @shape.movement(fingers)
 }
 
 // Returns what a throw does to the photograph in this frame. Any finger that's seen on it stops
@@ -247,7 +261,7 @@ pub fn Grip.advance(
   claim @follows(old self, result, fingers, elapsed)
   claim @flies_on(old self, fingers, thrown)
   claim @throw_us() <= (old self).most_throw_us_after(fingers, elapsed)
-  claim (old self).keeps_up(photo, surface, result, movement_of(fingers), thrown)
+  claim (old self).keeps_up(photo, surface, result, (old self).movement_in(fingers), thrown)
   claim every event in result { surface.allows(photo, event.motion.scale) }
 
   // Only a glide outlasts its fingers.
@@ -277,7 +291,7 @@ pub fn Grip.advance(
   }
 
   // Whatever ends or begins in a frame, the picture gets that frame's movement and nothing more.
-  claim if movement_of(fingers) is some(movement) {
+  claim if (old self).movement_in(fingers) is some(movement) {
     identical(
       result.filter(event => event.phase is :moved),
       moves(photo, old @mode, (old self).share_of(photo, movement, surface)),
@@ -285,15 +299,18 @@ pub fn Grip.advance(
   }
 
   flight = @flight(photo, fingers, surface, elapsed)
+  measured = @shape.movement(fingers)
   prove identical(flight, thrown)
+  prove identical(measured, @movement_in(fingers))
   @settle_ms = if is_moving(@mode) or @was_cut_off { wary_ms } else { max(@settle_ms - elapsed, 0) }
 
   var events = List<Event>(), slack = @slack
-  if movement_of(fingers) is some(movement) {
+  if measured is some(movement) {
     scaling = @scaling(photo, movement, surface)
     events = moves(photo, @mode, @share_with(scaling, movement.motion))
     if hand_movement(fingers) is some(hand) {
-      @evidence.add(hand, @is_bunched)
+      angle = @shape.follow(fingers, hand, if @is_turning() { movement.motion.angle } else { none })
+      @evidence.add(hand.with_angle(angle), @is_bunched)
       slack = scaling.slack_after(hand, slack)
     }
   } else if flight is some(Flight { step, .. }) and step.shift != vec2(0.0, 0.0) {
@@ -324,7 +341,7 @@ pub fn Grip.advance(
   events.append(changes(photo, @mode, next, fingers, @center, has_flown: flight is not none))
 
   // These keep the search for `keeps_up` short.
-  prove (old self).keeps_up(photo, surface, moved, movement_of(fingers), thrown)
+  prove (old self).keeps_up(photo, surface, moved, (old self).movement_in(fingers), thrown)
   prove identical(motions_of(events), motions_of(moved))
   @was_cut_off = elapsed == 0 and next is :free and (@mode is :gliding or @was_cut_off)
   @mode = next

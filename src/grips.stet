@@ -4,7 +4,7 @@ import ./event {
   Event, Kind, drag_moves_change_no_life, events_on, events_on_one_more, life_of, moves_nothing,
   opens, replay,
 }
-import ./finger { Finger, Interval, Step, movement_of }
+import ./finger { Finger, Interval, Step }
 import ./geometry { PhotoId }
 import ./grip { Grip }
 import ./motion { Motion, Movement }
@@ -136,7 +136,7 @@ pub fn Grips.advance(
   claim every photo: PhotoId {
     (before, fingers) = ((old self).on(photo), tracking.holding(photo))
     flight = before.flight_in(photo, fingers, surface, elapsed)
-    before.keeps_up(photo, surface, events_on(photo, result), movement_of(fingers), flight)
+    before.keeps_up(photo, surface, events_on(photo, result), before.movement_in(fingers), flight)
       and @on(photo).flies_on(before, fingers, flight)
       and @on(photo).throw_us() <= before.most_throw_us_after(fingers, elapsed)
   }
@@ -175,7 +175,13 @@ pub fn Grips.advance(
       flight = before.flight_in(other, theirs, surface, elapsed)
       _rest.has(other)
         or not @by_photo.has(other)
-        or (before.keeps_up(other, surface, events_on(other, events), movement_of(theirs), flight)
+        or (before.keeps_up(
+          other,
+          surface,
+          events_on(other, events),
+          before.movement_in(theirs),
+          flight,
+        )
           and @on(other).flies_on(before, theirs, flight)
           and @on(other).throw_us() <= before.most_throw_us_after(theirs, elapsed))
     }

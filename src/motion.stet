@@ -63,8 +63,12 @@ pub data Stride { from: Vector, to: Vector }
 pub spec fn Stride.is_in_range(self) -> Bool { is_in_range(@from) and is_in_range(@to) }
 
 // What several fingers did together. Their span is twice their root-mean-square distance from their
-// center, which for two fingers is the distance between them.
-pub data Movement { motion: Motion, span_before: F64, span_after: F64 }
+// center, which for two fingers is the distance between them. The angle is 0 unless `can_turn`.
+pub data Movement { motion: Motion, span_before: F64, span_after: F64, can_turn: Bool }
+
+pub fn Movement.with_angle(self, angle: F64) -> Movement {
+  Movement { ..self, motion: Motion { ..@motion, angle } }
+}
 
 // Returns whether the fingers were too close together for all of their movement to count.
 pub fn Movement.is_too_close(self) -> Bool { min(@span_before, @span_after) < min_span }
@@ -128,14 +132,15 @@ pub fn measure(strides: [Stride]) -> Movement? {
   // Fingers that seem to make over a quarter turn at once have been given each other's contacts.
   is_swapped = dot < 0.0
   is_close = min(span_before, span_after) < min_span
+  can_turn = not is_swapped and not is_close
   motion = Motion {
     pivot: center_before,
     shift: center_after - center_before,
     scale: max(span_after, min_span) / max(span_before, min_span),
-    angle: if is_swapped or is_close { 0.0 } else { cross.atan2(dot) },
+    angle: if can_turn { cross.atan2(dot) } else { 0.0 },
   }
 
-  Movement { motion, span_before, span_after }
+  Movement { motion, span_before, span_after, can_turn }
 }
 
 // Returns how the middle of the fingers moved.
