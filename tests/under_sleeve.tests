@@ -1,8 +1,11 @@
 // A finger that may have slid under a sleeve throws nothing, since it may still be down.
 
+import gestures { Point }
+import random
 import ../src/helpers { mm }
 import ./sizing { Gallery, cuff, showing }
 import ./throwing { dragged }
+import ./visit { direction, nearest_point }
 
 // A finger slides toward a cuff at an x of 395, as far as this.
 fn sliding_to(end: Int) -> Gallery {
@@ -27,4 +30,65 @@ test "one that lifts short of it throws its photograph" {
   gallery.hold(cuff(395), 20)
   gallery.finish()
   expect gallery.is_at(530.0, 0.0) and gallery.visit.story().ends_with("glide finished")
+}
+
+// Six contacts in one spot, which leave a single mark.
+fn knot(place: Point) -> List<Point> { List.filled(6, place) }
+
+test "after a step that's held back, neither its course nor the one that it left may go under" {
+  (place, is_thrown) = each((mm(350, 75), false), (mm(360, -35), false), (mm(360, -45), true))
+  var gallery = showing()
+  expect gallery.visit.table.set_edges(mm(-1000, -600), mm(1000, 600))
+  for x in 0..=290 by 10 { gallery.frame(knot(place) + [mm(x, 0)]) }
+  gallery.frame(knot(place) + [mm(300, 20)])
+  gallery.frame(knot(place), after_ms: 60)
+  gallery.finish()
+  expect gallery.visit.story().contains("glide") == is_thrown
+}
+
+test "a finger that vanished earlier doesn't stop another's throw" {
+  var gallery = showing()
+  expect gallery.visit.table.set_edges(mm(-1000, -600), mm(1000, 600))
+  cloth = knot(mm(375, 100))
+  for x in 0..=300 by 10 { gallery.frame(cloth + [mm(x, 100), mm(x, 0)]) }
+  gallery.frame(cloth + [mm(330, 0)], after_ms: 30)
+  gallery.hold(cloth, 10)
+  expect gallery.visit.story().ends_with("glide began")
+}
+
+// One or two fingers run side by side, and vanish together. The sleeve lands as they do, somewhere
+// near the first one's course. Its nearest approach is found by trying each millisecond.
+test "a drag ends as it would without edges just if a course comes within 60 mm of a sleeve" (
+  seed: u32,
+) {
+  var rng = random.new(seed), edged = showing(), plain = showing()
+  expect edged.visit.table.set_edges(mm(-2000, -2000), mm(2000, 2000))
+  velocity = direction(edit rng) * F64(rng.between(6, 15))
+  starts = [mm(0, 0).vector(), direction(edit rng) * 900.0][..rng.between(1, 2)]
+  for ms in 0..=300 by 10 {
+    contacts = starts.map(start => nearest_point(start + velocity * F64(ms)))
+    edged.frame(contacts)
+    plain.frame(contacts)
+  }
+
+  gap = rng.between(10, 200)
+  place = nearest_point(
+    velocity * F64(300 + rng.between(0, gap)) + direction(edit rng) * F64(rng.between(400, 900))
+  )
+
+  edged.frame(knot(place), u32(gap))
+  plain.frame(knot(place), u32(gap))
+  edged.hold([], 150)
+  plain.hold([], 150)
+
+  var nearest = F64.infinity()
+  for start in starts {
+    for ms in 300..=300 + gap {
+      nearest = min(nearest, (start + velocity * F64(ms) - place.vector()).length())
+    }
+  }
+
+  // Rounding the contacts can turn a course by about a millimeter at its far end.
+  if nearest < 588.0 { expect edged.visit.events == plain.visit.events }
+  if nearest > 612.0 { expect edged.visit.story().ends_with("glide finished") }
 }
