@@ -68,6 +68,8 @@ None.
 - A thrown step is measured against the edges from where any step that's made up in that frame has left
   the picture. One that's cut to nothing sends no event.
 - Nothing is thrown if any finger that the photograph still has was last seen within 60 mm of a sleeve.
+  For a step that was held back, both its own course and the one that it left have to stay that clear,
+  each from where the finger was last seen.
   A sleeve that only comes after the throw may cancel the drag, but the steps go on until it does.
 - An outage, `cancel_all` or leaving the photograph out stops a throw with no further step, even before
   its glide has begun. So do outlines with no corners, since they have no middle.

@@ -83,7 +83,8 @@ make their own gestures.
 - **A dragged photograph is thrown** in the first frame that shows none of its fingers, at the mean of
   the courses of those seen in the frame before. For a step that was held back, that's the course that
   it left. Under 0.3 mm a millisecond nothing is thrown, and over 2 counts as 2. Nor is anything thrown
-  without edges, or by a finger that vanishes within 60 mm of a sleeve.
+  without edges, or if any of those courses comes within 60 mm of a sleeve, between its finger's last
+  sighting and that frame. The drag then ends as it would without edges.
   - It slides straight on, and loses 0.002 mm a millisecond in every millisecond. Until the drag ends,
     those steps are the drag's moves, and a finger that's seen again puts the picture back under it.
   - An edge stops the photograph's middle, which is the center of the upright box around its outlines,
@@ -152,6 +153,9 @@ So have sizes:
 
 And so have throws:
 - A flick that's too quick to follow throws nothing, and nor does one that's over before its drag begins.
+- A finger that slides under a sleeve can still throw, if it speeds up or turns there unseen, or if the
+  sensor first misses it while its course is still over 60 mm away. And a real throw toward a sleeve is
+  lost if its course gets that near, which reaches further across dropped frames.
 - Cloth that looks like fingers can throw a photograph, or catch one.
 - A finger that's missed until it counts as lifted, or that comes back too far from its course, is a new
   finger. It catches the picture where that has got to, if it lands on it.

@@ -91,6 +91,8 @@ pub type Finger {
   pub readonly has_met_sleeve: Bool = false,
   // Whether it has been near a sleeve while it's out of sight.
   pub readonly is_lost_by_sleeve: Bool = false,
+  // Whether its course has come near a sleeve while it's missing.
+  pub readonly may_be_under_sleeve: Bool = false,
   // How much longer a contact that takes its place is doubtful.
   doubt_ms: Doubt,
 }
@@ -336,6 +338,7 @@ pub fn Finger.follow(edit self, contact: Point, elapsed: Interval, drags_alone: 
   @unseen_ms = 0
   @has_met_sleeve = false
   @is_lost_by_sleeve = false
+  @may_be_under_sleeve = false
   @held_ms = add_ms(@held_ms, ms)
   has_strayed = not contact.is_within(max_wobble, @origin)
   if has_strayed and @conduct is :steady { @conduct = :strayed }
@@ -403,6 +406,14 @@ pub fn Finger.meet_sleeve(edit self) {
   @tap_chance = :ruled_out
   if @held_ms < wary_ms { @take_for_cloth() }
   if @presence is :lifted { @presence = :covered }
+}
+
+pub fn Finger.head_under_sleeve(edit self) { @may_be_under_sleeve = true }
+
+// Returns the ways that a missing finger may have gone. They differ if its last step was held back,
+// since a throw goes by the course that it left.
+pub fn Finger.parting_courses(self) -> [Course; 2] {
+  [@course(), Course { ..@course(), velocity: @parting_velocity }]
 }
 
 // Records that a contact at the finger's position is joined to a sleeve. An older finger is only

@@ -2,6 +2,7 @@
 
 part proofs/sleeves
 
+import ./course { Course }
 import ./finger { Interval }
 import ./geometry { Point, is_within_mm, units_per_mm }
 
@@ -125,6 +126,11 @@ pub fn Sleeves.is_near(self, point: Point) -> Bool {
   claim result == @lies_within_mm(60, point)
 
   @has_patch_within(fringe_radius, point)
+}
+
+// Returns whether a finger that kept this course has been near a sleeve since it was last seen.
+pub fn Sleeves.is_near_course(self, course: Course) -> Bool {
+  @patches.any(patch => course.distance_to(patch.center, 0) <= F64(fringe_radius))
 }
 
 // Returns whether a place is near a sleeve, or a step from one of the contacts that are joined to

@@ -326,10 +326,16 @@ pub fn Tracking.advance(
     }
   }
 
-  // Without this, the claim about a photograph that no finger was on needs a long search.
+  // Without these, the claim about a photograph that no finger was on needs a long search.
   prove every at in 0..down.size {
     if @fingers[at].photo is some(photo) {
       (old self).holding(photo).any(finger => finger.is_down())
+    }
+  }
+
+  prove every finger in @fingers {
+    if finger.photo is some(photo) and not finger.has_just_landed() {
+      (old self).holding(photo).any(other => other.is_down())
     }
   }
 }
@@ -349,6 +355,7 @@ fn Tracking.check_fingers(edit self, photos: [Photo], joined: [Point]) {
     if finger.photo is some(id) and not photos.any(photo => photo.id == id) { finger.let_go() }
     if @sleeves.is_near(finger.position) { finger.meet_sleeve() }
     if joined.has(finger.position) { finger.join_sleeve() }
+    if is_lost_toward_sleeve(finger, @sleeves) { finger.head_under_sleeve() }
     if is_lost_thread(finger, @sleeves, joined) { finger.forget_course() }
   }
 }
@@ -407,6 +414,12 @@ fn Tracking.find_flicks(edit self) {
       and @fingers.any(other => @fingers[at].may_have_become(other))
     @fingers[at].set_has_flicked(has_flicked)
   }
+}
+
+fn is_lost_toward_sleeve(finger: Finger, sleeves: Sleeves) -> Bool {
+  finger.presence is :missing
+    and finger.photo is not none
+    and finger.parting_courses().any(course => sleeves.is_near_course(course))
 }
 
 // A finger that holds nothing, and that both landed and vanished beside a sleeve, was a thread. Its

@@ -94,13 +94,18 @@ fn run_toward(cloth: [Point]) -> Game {
 }
 
 test "a picture glides under a sleeve" {
-  game = run_toward(sleeve(each(361, 435)))
+  game = run_toward(sleeve(each(371, 435)))
   expect game.is_at(500.0, 0.0) and game.visit.story() == "{gliding}, 1 glide finished"
 }
 
 test "a finger that vanishes within 60 mm of a sleeve throws nothing" {
   game = run_toward(sleeve(each(345, 360)))
   expect game.is_at(250.0, 0.0) and game.visit.story() == "{dragged}, 1 drag canceled"
+}
+
+test "nor does one whose course gets that near by the frame that misses it" {
+  game = run_toward(sleeve(each(361, 369)))
+  expect game.is_at(250.0, 0.0) and game.visit.story() == "{dragged}, 1 drag finished"
 }
 
 test "one that's only joined to its thin end does throw" {
