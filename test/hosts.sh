@@ -18,7 +18,7 @@ diff hosts/c/demo.expected dist/demo.txt
 
 # These take a while, so they run side by side.
 pids=
-for name in test_chaos test_visits test_sharing test_throws test_sizes test_load; do
+for name in test_chaos test_visits test_sharing test_throws test_sizes test_mishaps test_load; do
   (compile $name hosts/c/$name.c hosts/c/rig.c && dist/$name) &
   pids="$pids $!"
 done
