@@ -6,20 +6,26 @@ None.
 ## Rules that must always hold
 1. A slightly wobbly tap still opens the photograph, unless it may be someone's lost finger or shove.
 2. A drag never ends by opening a photograph. That includes a shove that ends it, within README.md's limits.
-3. When a second finger turns a drag into a pinch, the picture doesn't jump.
+3. When a second finger turns a drag into a pinch, the picture doesn't jump, unless the second is taken
+   for the first, as README.md's limits say that it can be.
 4. Every gesture that begins gets exactly one ending, so nothing is left stuck for the next visitor.
-5. My finger stays with my photograph, even when someone else's passes close by.
+5. My finger stays with my photograph, even when someone else's passes close by, unless a contact shows
+   within its reach just as it's missed.
 6. A leaning sleeve doesn't open or move a photograph, and the rest of the table goes on working.
-   That includes every part of it that's joined to the rest from the start.
-7. My drag carries on when it passes the thin end of someone's sleeve, if my finger is 250 ms old by then.
+   That includes every part of it that's joined to the rest from the start, except a thread that shows
+   just as a nearby finger lifts or is missed.
+7. My drag carries on when it passes the thin end of someone's sleeve, if my finger is 250 ms old by then,
+   and no thread shows just as it's missed.
 8. A press that sets off as a flick, within README.md's limits, doesn't open its photograph.
 9. A neighbor's touch on another photograph doesn't cost me my tap, if it lands beyond my finger's
    reach and stays put and in view.
 10. Holding a step back never loses it or applies it twice.
-11. A throw never carries a photograph's middle off the table, or further off, beyond rounding.
+11. A throw never carries a photograph's middle off the table, or further off, beyond rounding. Fingers can,
+    and the caller has to prevent that.
 12. Catching a photograph never opens it.
 13. If the sensor misses my dragging finger for a moment, the picture ends up under it all the same,
     unless another finger catches the picture meanwhile. Then mine only catches up from that frame.
+    Nor does it if another contact, such as a thread, is taken for my finger.
 14. No pinch stretches a photograph past the greatest size, or squeezes it past the least, beyond rounding.
 15. A photograph that has reached a limit still slides and turns with my fingers.
 16. I can pull a photograph after my own cuff, if that stays over 100 mm from my finger, within
@@ -86,7 +92,7 @@ None.
 - Outlines with no corners, or with all of them in one spot, have a size of 0.
 
 ### Limits that the owner has accepted
-README.md has those of the rules for flicks, for a drag's step and for throws.
+README.md has those of the rules for cuffs, flicks, shoves, a drag's step, resting fingers, sizes and throws.
 - If another finger catches the picture while mine is missed, mine doesn't catch up from before that frame,
   since that would be a jump beside the new finger. The throw has made up most of the rest by then.
 - A drag that a pinch or a rotation takes over begins no glide, even just after its fingers have vanished
@@ -108,7 +114,8 @@ README.md has those of the rules for flicks, for a drag's step and for throws.
   someone else's finger its photograph in that finger's first 250 ms.
 - A thread that's 250 ms old before the cuff lands keeps its hold until it lifts.
 - A thread that lands just where an older finger lifts, within 80 ms and within reach of its course, is
-  that finger, even if it's joined.
+  that finger, even if it's joined. So is one that shows just as the finger is missed, and it can keep the
+  photograph when the finger is back.
 - A dragging finger that's lost for 400 ms, and then reappears briefly without moving, is a new tap. So
   is one that keeps flickering for over a second after it has stopped.
 - A thin end may refuse a few in 100 taps nearby, since its threads can look like a lost drag as it

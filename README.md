@@ -11,7 +11,7 @@ Build it, and run the small caller in [hosts/c/demo.c](hosts/c/demo.c):
     dist/demo
 
 `sh test/hosts.sh` replays invented visits from C, with jitter, dropped frames, leaning sleeves
-and children who share a photograph or a pile, or throw, catch, tug and squeeze one.
+and children who share a photograph or a pile, or throw, catch, shove, tug and squeeze one.
 
 ## Calling it
 
@@ -30,6 +30,9 @@ The header is dist/c/gestures.h. Positions and sizes are in tenths of a millimet
 Open a photograph when its **tap** is **finished**. The callback mustn't use the table, or change the
 arrays that the call was given, so pass a copy of the outlines, as the demo does. Throws and pinches are
 measured against the edges and the size limits from those outlines, so keep them up to date with the events.
+
+**Keep pictures on the table yourself** while fingers move them, since edges only limit throws. After a tug
+at the greatest size the fingers can be outside their picture, and can drag all of it out of reach.
 
 The library allocates, by malloc or by the functions that you give `gestures_use_allocator`, and
 aborts if that fails. With 200 photographs, 80 fingers and a sleeve, it took 0.2 ms a frame and about
@@ -100,7 +103,8 @@ make their own gestures.
 
 Cloth that's nowhere dense, or that lies beyond a gap of over 40 mm, still looks like fingers. It can
 open a photograph, or move one any distance. So can a thread that lands just where an older finger
-lifts, since it's taken for that finger.
+lifts, since it's taken for that finger. A thread that shows just as a nearby finger is missed is taken
+for it too, and can keep that finger's photograph even when the finger is back.
 
 Following a cuff has these limits:
 - A mark stays if the cuff gets over 100 mm from it in one frame, lifts, or isn't dense in that frame.
@@ -130,6 +134,8 @@ So has the rule for shoves:
 So has the rule for a drag's step:
 - The picture still jumps to a second finger that lands within 10 mm of the course. It jumps a frame late
   if the next frame misses either finger, or shows the first over 10 mm from its old course.
+- It can also jump to a second finger that lands ahead of a drag that's slowing down, above all across
+  dropped frames, even if neither finger is missed. That was 27 mm across a gap of 50 ms.
 - It doesn't cover a pinch, a rotation, a drag that hasn't begun, or one with several fingers. A finger
   that has lifted counts as one of those until it has been unseen for 80 ms.
 - A real swerve reaches the picture a frame late. If a second finger lands on the old course just then,
@@ -159,6 +165,8 @@ And so have throws:
 - Cloth that looks like fingers can throw a photograph, or catch one.
 - A finger that's missed until it counts as lifted, or that comes back too far from its course, is a new
   finger. It catches the picture where that has got to, if it lands on it.
+- A touch on a thrower's course, however distant, may be the thrower's finger. So for 400 ms it can lose
+  its tap, even 600 mm away, and for the first 80 ms it can stop the picture.
 - If another finger catches the picture while yours is missed, yours only catches up from that frame.
 - A pinch or a rotation that takes over just after the fingers vanish ends the throw, with no glide.
 

@@ -1,5 +1,7 @@
 # Reviews
 
+The findings of both reviews of 2027-01-07 are settled. Each has been mended, or is a limit in README.md.
+
 ## 2027-01-07, after size limits
 
 Positions and sizes are in millimeters. Frames are 10 ms apart, the limits are 100 and 400, each
