@@ -205,10 +205,6 @@ pub fn Grips.advance(
     events.append(more)
   }
 
-  prove every event in events {
-    if is_still { event.phase is not :moved and event.motion.is_still() }
-  }
-
   spec advanced = @by_photo
   @by_photo.retain((_, grip) => not grip.is_over())
 

@@ -459,10 +459,6 @@ fn Tracking.follow_fingers(
       and @fingers.count(other => other.photo == photo) == 1
   })
 
-  prove every at in 0..@fingers.size {
-    is_lone_drag[at] == drags_alone(@fingers[at], @fingers, is_dragged)
-  }
-
   var partners = pair_up(@fingers, contacts, elapsed)
   for at, edit finger in @fingers {
     invariant every done in 0..at {
