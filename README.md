@@ -107,7 +107,8 @@ lifts, since it's taken for that finger. A thread that shows just as a nearby fi
 for it too, and can keep that finger's photograph even when the finger is back.
 
 Following a cuff has these limits:
-- A mark stays if the cuff gets over 100 mm from it in one frame, lifts, or isn't dense in that frame.
+- A mark stays if the cuff lifts, or gets over 100 mm from it in one frame, and for as long as the cuff
+  isn't dense.
 - Any contact within 40 mm keeps a mark, even a thread or the finger itself. So a finger that's just
   over 100 mm behind its cuff can be caught by a step of over 20 mm, as when frames are dropped.
 - A mark can be up to 40 mm behind the cuff, so a finger that's 100 mm from it or less can still be refused.
@@ -219,9 +220,9 @@ is the line from where it was last seen to where its speed would have taken it.
   only tested.
 - A finger that lands or lifts adds nothing to the motion that's measured from a frame's steps. Nor does
   one that's missing, unless two or more others are seen and their span is under 15 mm. The picture goes
-  by that motion, except for its angle when there are three or more fingers, and all are followed. So when a second finger lands on a drag whose
-  finger is seen too, that frame slides the picture by the first finger's own step, unless that's held
-  back, and by any that it makes up.
+  by that motion, except for its angle when there are three or more fingers, and all are followed.
+- So when a second finger lands on a drag whose finger is seen too, that frame slides the picture by the
+  first finger's own step, unless that's held back, and by any that it makes up.
 - With one finger that motion is its step, and with two it slides as the point midway between them
   does, to within rounding. These assume positions within 10,000 km.
 - A drag carries on while its photograph has a finger, unless a pinch or a rotation takes over, or
@@ -278,7 +279,7 @@ visits are in [proofs/visits.stet](proofs/visits.stet).
 - When drags, pinches and rotations begin, that a pinch or a rotation carries on, and whether those
   three finish or are canceled.
 - The scale and angle that are measured from the fingers, and applying them to a corner. So is the
-  slide of three or more fingers, and how a finger that was missed catches up.
+  slide of three or more fingers, their turn from an earlier shape, and how a missed finger catches up.
 - Measuring a photograph's size, and how a finger that was missed catches up at a size limit.
 - Which drags throw, how fast and which way, how far the picture goes, and how it slides along an edge.
   So is whether a glide finishes or is canceled.

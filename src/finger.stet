@@ -408,6 +408,7 @@ pub fn Finger.meet_sleeve(edit self) {
   if @presence is :lifted { @presence = :covered }
 }
 
+// Records that the finger is missing, on a course that has come near a sleeve.
 pub fn Finger.head_under_sleeve(edit self) { @may_be_under_sleeve = true }
 
 // Returns the ways that a missing finger may have gone. They differ if its last step was held back,

@@ -46,6 +46,7 @@ pub type Grip {
   // The middle of the fingers that it last had.
   center: Vector = vec2(0.0, 0.0),
   evidence: Evidence = Evidence {},
+  // What the turn of three or more fingers is measured against.
   shape: Shape = Shape.new(),
   // Whether the fingers are too close together for their angle to count.
   is_bunched: Bool = false,
@@ -63,6 +64,7 @@ pub type Grip {
   claim if @mode is :pressed { @settle_ms == 0 }
   claim if @was_cut_off { @mode is :free and @settle_ms > 0 }
 
+  // Only a pinch remembers what was cut.
   claim @slack == 0.0 or has_gesture(@mode, :pinch)
 
   // A throw belongs to a drag or a glide, and a glide always has one.
