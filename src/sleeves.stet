@@ -108,6 +108,13 @@ pub fn Sleeves.advance(edit self, contacts: [Point], elapsed: Interval) {
     }
   }
 
+  // This keeps the search short.
+  prove every at in 0..@patches.size {
+    earlier = (old @patches)[at]
+    @patches[at].center == earlier.center
+      and @patches[at].remaining_ms == max(life_left(earlier, contacts, elapsed), 0)
+  }
+
   @patches.retain(patch => patch.remaining_ms > 0)
   for contact in contacts {
     if not @has_patch_within(patch_spacing, contact) and is_crowded(contact, contacts) {
