@@ -351,18 +351,21 @@ fn Tracking.check_fingers(edit self, photos: [Photo], joined: [Point]) {
     @fingers[at].is_checked_from(before, is_shown, is_near, joined.has(before.position))
   }
 
-  for edit finger in @fingers {
-    spec before = finger
+  for at, edit finger in @fingers {
+    // These keep the search short.
+    invariant every later in at..@fingers.size { identical(@fingers[later], (old @fingers)[later]) }
+    invariant every done in 0..at {
+      before = (old @fingers)[done]
+      is_shown = before.photo is some(id) and any photo in photos { photo.id == id }
+      is_near = @sleeves.lies_within_mm(60, before.position)
+      @fingers[done].is_checked_from(before, is_shown, is_near, joined.has(before.position))
+    }
+
     if finger.photo is some(id) and not photos.any(photo => photo.id == id) { finger.let_go() }
     if @sleeves.is_near(finger.position) { finger.meet_sleeve() }
     if joined.has(finger.position) { finger.join_sleeve() }
     if is_lost_toward_sleeve(finger, @sleeves) { finger.head_under_sleeve() }
     if is_lost_thread(finger, @sleeves, joined) { finger.forget_course() }
-
-    // This keeps the search short.
-    spec is_shown = before.photo is some(held) and any photo in photos { photo.id == held }
-    spec is_near = @sleeves.lies_within_mm(60, before.position)
-    prove finger.is_checked_from(before, is_shown, is_near, joined.has(before.position))
   }
 }
 
