@@ -31,7 +31,7 @@ None.
 16. I can pull a photograph after my own cuff, if that stays over 100 mm from my finger, within
     README.md's limits.
 17. Trembling never adds up to a turn, or pulls a photograph back to a size limit. README.md says what
-    a single tremble can still do.
+    a single tremble can still do, and a finger that's taken for its neighbor.
 
 ## Other rules
 - A step that's held back is made up before its drag is canceled, whether by an outage, by `cancel_all`

@@ -291,7 +291,8 @@ visits are in [proofs/visits.stet](proofs/visits.stet).
 The thresholds have only met a simulated sensor, with up to 1 mm of jitter and up to 48 ms of dropped
 frames, at about 30, 60, 125 and 250 frames a second. Even there, matching can go wrong:
 
-- A finger that lands or lifts beside another, just as the sensor misses that one, can be taken for
-  it. Beyond the rule for a drag's step, the picture then jumps by the gap between them.
+- A finger that lands, lifts or comes back from being missed can be taken for its neighbor, if the
+  sensor misses that one just then. Beyond the rule for a drag's step, the picture then jumps by the gap
+  between them. Under three resting fingers about 19 mm apart, that left a picture turned by 57°.
 - At 30 frames a second, a quick slide with three or more fingers side by side can pinch or turn the
   picture. A tap of under 100 ms may also be seen only once at that rate, and is then taken for noise.
