@@ -3,8 +3,8 @@
 import gestures { Event, Motion, Point }
 import random
 import ../src/helpers { mm }
-import ./sizing { Gallery, pair }
-import ./visit { middle, nearest_point }
+import ./helpers/sizing { Gallery, pair }
+import ./helpers/visit { middle, nearest_point }
 
 test "a photograph that's too large isn't pulled back, and can only be shrunk" {
   var gallery = Gallery(100, 150)

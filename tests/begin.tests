@@ -2,7 +2,7 @@
 
 import gestures { Kind, Point }
 import ../src/helpers { mm }
-import ./visit { Visit, is_at }
+import ./helpers/visit { Visit, is_at }
 
 // A point that's this many tenths of a millimeter from (150, 150).
 fn off_center(x: F64, y: F64) -> Point { Point { x: 1500 + rounded(x), y: 1500 + rounded(y) } }

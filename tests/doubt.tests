@@ -3,7 +3,7 @@
 
 import gestures { Point }
 import ../src/helpers { mm, square }
-import ./visit { Visit }
+import ./helpers/visit { Visit }
 
 // A drag of photograph 1 that has come to rest at (490, 100), over photograph 2, and was seen there
 // in the last frame.

@@ -1,5 +1,5 @@
 import ../src/helpers { mm }
-import ./visit { Visit, is_at }
+import ./helpers/visit { Visit, is_at }
 
 const one_drag = "1 tap began, 1 tap canceled, 1 drag began, 1 drag finished"
 

@@ -4,7 +4,7 @@
 import gestures { Point }
 import random
 import ../src/helpers { mm, square }
-import ./visit { Visit, direction, nearest_point, side_by_side }
+import ./helpers/visit { Visit, direction, nearest_point, side_by_side }
 
 const canceled = "1 tap began, 1 tap canceled"
 const finished = "1 tap began, 1 tap finished"

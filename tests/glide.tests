@@ -2,7 +2,7 @@
 
 import gestures { Point }
 import ../src/helpers { mm }
-import ./throwing { Game, dragged, gliding }
+import ./helpers/throwing { Game, dragged, gliding }
 
 const glided = "{gliding}, 1 glide finished"
 

@@ -4,7 +4,7 @@ import gestures { Motion, Point }
 import random
 import vectors { vec2 }
 import ../src/helpers { mm, square }
-import ./visit { Visit, is_at, middle, nearest_point, trembling }
+import ./helpers/visit { Visit, is_at, middle, nearest_point, trembling }
 
 // Two fingers side by side, and a thumb.
 const hand = [mm(100, 100), mm(120, 100), mm(110, 200)]

@@ -3,7 +3,7 @@
 import gestures { Point, Vector }
 import random
 import ../src/helpers { mm, square }
-import ./visit { Visit, direction, nearest_point }
+import ./helpers/visit { Visit, direction, nearest_point }
 
 // A drag at half a meter a second, which has reached (180, 100).
 fn dragging() -> Visit {

@@ -4,8 +4,8 @@ import gestures { Point }
 import random
 import vectors { vec2 }
 import ../src/helpers { mm }
-import ./sizing { cuff, showing }
-import ./visit { direction, nearest_point }
+import ./helpers/sizing { cuff, showing }
+import ./helpers/visit { direction, nearest_point }
 
 const one_drag = "1 tap began, 1 tap canceled, 1 drag began, 1 drag finished"
 

@@ -3,8 +3,8 @@
 import gestures { Point }
 import random
 import ../src/helpers { mm }
-import ./sizing { Gallery, pair, showing }
-import ./visit { middle, nearest_point, trembling }
+import ./helpers/sizing { Gallery, pair, showing }
+import ./helpers/visit { middle, nearest_point, trembling }
 
 // The limits are 100 and 400, and the photograph's sides are as 4 to 3.
 fn of_size(size: Int) -> Gallery {

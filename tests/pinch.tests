@@ -1,7 +1,7 @@
 import gestures { Kind, Point, Vector }
 import random
 import ../src/helpers { mm, square }
-import ./visit { Visit, is_at, middle }
+import ./helpers/visit { Visit, is_at, middle }
 
 const drag_begins = "1 tap began, 1 tap canceled, 1 drag began"
 

@@ -4,8 +4,8 @@ import gestures { Point, Vector }
 import random
 import vectors { vec2 }
 import ../src/helpers { mm }
-import ./sizing { Gallery, showing }
-import ./visit { direction, middle, nearest_point, trembling }
+import ./helpers/sizing { Gallery, showing }
+import ./helpers/visit { direction, middle, nearest_point, trembling }
 
 const tripod = [mm(0, 0), mm(20, 0), mm(10, 17)]
 

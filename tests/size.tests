@@ -2,8 +2,8 @@
 
 import gestures { Motion }
 import vectors { vec2 }
-import ./sizing { Gallery, pair, rectangle }
-import ./visit { nearest_point }
+import ./helpers/sizing { Gallery, pair, rectangle }
+import ./helpers/visit { nearest_point }
 
 const one_pinch = "1 pinch began, 1 pinch finished"
 

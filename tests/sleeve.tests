@@ -1,6 +1,6 @@
 import gestures { Point }
 import ../src/helpers { mm }
-import ./visit { Visit, between, is_at }
+import ./helpers/visit { Visit, between, is_at }
 
 // Eighteen contacts in 3 rows that are 12 mm apart. Which of them the sensor misses depends on the
 // frame.

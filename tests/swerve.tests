@@ -4,7 +4,7 @@ import gestures { Point, Vector }
 import random
 import vectors { vec2 }
 import ../src/helpers { mm }
-import ./visit { Visit, direction, is_at, nearest_point, side_by_side }
+import ./helpers/visit { Visit, direction, is_at, nearest_point, side_by_side }
 
 // A drag that has reached (40, 0), and has moved photograph 1 by (32, 0).
 fn dragging() -> Visit {

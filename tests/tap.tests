@@ -1,6 +1,6 @@
 import gestures { Point }
 import ../src/helpers { mm }
-import ./visit { Visit }
+import ./helpers/visit { Visit }
 
 type Wobble = i8 where -42 <= it <= 42
 type Wobbles = List<(Wobble, Wobble)> where 1 <= it.size <= 50

@@ -3,7 +3,7 @@
 import gestures { Point }
 import random
 import ../src/helpers { mm, square }
-import ./visit { Visit, is_at }
+import ./helpers/visit { Visit, is_at }
 
 // There's one photograph, 800 mm square and centered on (0, 0).
 fn new_visit() -> Visit {

@@ -3,7 +3,7 @@
 import gestures { Point }
 import random
 import ../src/helpers { mm }
-import ./throwing { Game, dragged }
+import ./helpers/throwing { Game, dragged }
 
 test "the picture doesn't stall while the lift is in doubt" {
   var game = Game()

@@ -3,9 +3,9 @@
 import gestures { Point }
 import random
 import ../src/helpers { mm }
-import ./sizing { Gallery, cuff, showing }
-import ./throwing { dragged }
-import ./visit { direction, nearest_point }
+import ./helpers/sizing { Gallery, cuff, showing }
+import ./helpers/throwing { dragged }
+import ./helpers/visit { direction, nearest_point }
 
 // A finger slides toward a cuff at an x of 395, as far as this.
 fn sliding_to(end: Int) -> Gallery {

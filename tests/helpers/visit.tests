@@ -3,7 +3,7 @@
 import gestures { Event, Photo, Point, Table, Vector }
 import random
 import vectors { vec2 }
-import ../src/helpers { mm, square }
+import ../../src/helpers { mm, square }
 
 pub data Visit {
   table: Table = Table.new(),

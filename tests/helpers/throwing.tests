@@ -2,7 +2,7 @@
 
 import gestures { Photo, Point, Vector }
 import vectors { vec2 }
-import ../src/helpers { mm }
+import ../../src/helpers { mm }
 import ./visit { Visit }
 
 pub data Game {
