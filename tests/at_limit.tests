@@ -3,8 +3,8 @@
 import gestures { Event, Motion, Point }
 import random
 import ../src/helpers { mm }
-import ./helpers/sizing { Gallery, pair }
-import ./helpers/visit { middle, nearest_point }
+import ./helpers/contacts { mean_of, nearest_point, pair }
+import ./helpers/sizing { Gallery }
 
 test "a photograph that's too large isn't pulled back, and can only be shrunk" {
   var gallery = Gallery(100, 150)
@@ -18,7 +18,7 @@ test "a photograph that's too large isn't pulled back, and can only be shrunk" {
 
 test "one that's too small can only be stretched" {
   var gallery = Gallery(350, 400)
-  gallery.hold(pair(90))
+  gallery.hold(pair(90.0))
   gallery.pinch(90, 46)
   expect gallery.has_size(250.0)
   gallery.pinch(46, 60)
@@ -49,12 +49,12 @@ test "outlines that have lost their corners have no size to squeeze" {
 test "a finger that's missed while others push at a limit takes nothing back on its return" {
   var gallery = Gallery(100, 260)
   thumb = [mm(0, 70)]
-  gallery.hold(pair(20) + thumb)
-  for radius in 22..=60 by 2 { gallery.frame(pair(radius) + thumb) }
+  gallery.hold(pair(20.0) + thumb)
+  for radius in 22..=60 by 2 { gallery.frame(pair(F64(radius)) + thumb) }
   expect gallery.has_size(260.0)
   before = gallery.outlines[0].corners
-  for radius in 62..=70 by 2 { gallery.frame(pair(radius)) }
-  gallery.frame(pair(70) + thumb)
+  for radius in 62..=70 by 2 { gallery.frame(pair(F64(radius))) }
+  gallery.frame(pair(70.0) + thumb)
   for at, corner in gallery.outlines[0].corners { expect (corner - before[at]).length() < 1.5 }
 }
 
@@ -62,7 +62,7 @@ test "nor does either of two fingers, and the picture keeps their slide" (missed
   var gallery = Gallery()
   gallery.spread(20)
   for step in 1..=24 {
-    contacts = pair(60 + 2 * step, 3 * step)
+    contacts = pair(F64(60 + 2 * step), center: mm(0, 3 * step))
     is_missed = step % 3 != 0 and missed[step / 3]
     gallery.frame(if is_missed { contacts[step / 3 % 2..][..1] } else { contacts })
   }
@@ -76,7 +76,7 @@ fn unscaled(event: Event) -> Event {
 
 // In millimeters, as is the size below.
 fn span_of(places: [Point]) -> F64 {
-  center = middle(places.map(place => place.vector()))
+  center = mean_of(places.map(place => place.vector()))
   (places.sum(place => (place.vector() - center).length_squared()) / F64(places.size)).sqrt() / 5.0
 }
 

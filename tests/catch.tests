@@ -2,7 +2,9 @@
 
 import gestures { Point }
 import ../src/helpers { mm }
-import ./helpers/throwing { Game, dragged, gliding }
+import ./helpers/contacts { cuff }
+import ./helpers/stories { dragged, glided, gliding, one_drag }
+import ./helpers/throwing { Game }
 
 const stopped = "{gliding}, 1 glide canceled"
 
@@ -38,7 +40,7 @@ test "a catch before the glide leaves none to cancel" {
   var game = thrown(each(0..=7))
   game.hold([mm(300, 60)], 6)
   game.finish()
-  expect game.visit.story() == "{dragged}, 1 drag finished"
+  expect game.visit.story() == one_drag
 }
 
 test "the finger that catches it can throw it back" {
@@ -81,9 +83,7 @@ test "nor does one that lands on a photograph above it" {
   expect game.is_at(500.0, 0.0) and game.visit.opened() == [2]
 }
 
-fn sleeve(left: Int) -> List<Point> {
-  List.filled_by(12, at => mm(left + at / 3 * 10, at % 3 * 10 - 10))
-}
+fn sleeve(left: Int) -> List<Point> { cuff(left) + cuff(left + 20) }
 
 fn run_toward(cloth: [Point]) -> Game {
   var game = Game()
@@ -95,7 +95,7 @@ fn run_toward(cloth: [Point]) -> Game {
 
 test "a picture glides under a sleeve" {
   game = run_toward(sleeve(each(371, 435)))
-  expect game.is_at(500.0, 0.0) and game.visit.story() == "{gliding}, 1 glide finished"
+  expect game.is_at(500.0, 0.0) and game.visit.story() == glided
 }
 
 test "a finger that vanishes within 60 mm of a sleeve throws nothing" {
@@ -105,7 +105,7 @@ test "a finger that vanishes within 60 mm of a sleeve throws nothing" {
 
 test "nor does one whose course gets that near by the frame that misses it" {
   game = run_toward(sleeve(each(361, 369)))
-  expect game.is_at(250.0, 0.0) and game.visit.story() == "{dragged}, 1 drag finished"
+  expect game.is_at(250.0, 0.0) and game.visit.story() == one_drag
 }
 
 test "one that's only joined to its thin end does throw" {

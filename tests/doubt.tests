@@ -3,6 +3,7 @@
 
 import gestures { Point }
 import ../src/helpers { mm, square }
+import ./helpers/contacts { scrap }
 import ./helpers/visit { Visit }
 
 // A drag of photograph 1 that has come to rest at (490, 100), over photograph 2, and was seen there
@@ -20,10 +21,6 @@ fn Visit.tap_after(edit self, ms: u32, contact: Point) {
   @frame([contact], after_ms: 1)
   @hold([contact], 4)
   @lift()
-}
-
-fn cuff(x: Int, y: Int) -> List<Point> {
-  List.filled_by(6, at => mm(x + at % 3 * 5, y + at / 3 * 5))
 }
 
 test "a drag is remembered for 400 ms" {
@@ -90,8 +87,8 @@ test "a flicker of noise refuses taps for only a moment" {
 
 test "a finger that lands beside a sleeve and slides away doesn't open where it's lost and found" {
   var visit = Visit {}
-  for x in 150..=310 by 16 { visit.frame(cuff(100, 100) + [mm(x, 100)]) }
-  visit.hold(cuff(100, 100), 11)
+  for x in 150..=310 by 16 { visit.frame(scrap(100, 100) + [mm(x, 100)]) }
+  visit.hold(scrap(100, 100), 11)
   visit.tap(490, 100)
   expect visit.opened().is_empty()
 }
@@ -99,8 +96,8 @@ test "a finger that lands beside a sleeve and slides away doesn't open where it'
 test "nor does a drag that sets off just as a sleeve lands beside it" {
   var visit = Visit {}
   visit.hold([mm(200, 100)], 20)
-  for x in 200..=264 by 16 { visit.frame(cuff(225, 145) + [mm(x, 100)]) }
-  visit.hold(cuff(225, 145), 11)
+  for x in 200..=264 by 16 { visit.frame(scrap(225, 145) + [mm(x, 100)]) }
+  visit.hold(scrap(225, 145), 11)
   visit.tap(430, 100)
   expect visit.opened().is_empty()
 }

@@ -1,7 +1,6 @@
 import ../src/helpers { mm }
+import ./helpers/stories { dragged, one_drag }
 import ./helpers/visit { Visit, is_at }
-
-const one_drag = "1 tap began, 1 tap canceled, 1 drag began, 1 drag finished"
 
 test "the picture follows a drag from where it was recognized" {
   var visit = Visit {}
@@ -74,7 +73,7 @@ test "a drag is canceled when its photograph is removed, and doesn't resume" {
   visit.photo_ids = [1, 2]
   visit.slide(mm(180, 100), mm(100, 100))
   visit.lift()
-  expect visit.story() == "1 tap began, 1 tap canceled, 1 drag began, 1 drag canceled"
+  expect visit.story() == "{dragged}, 1 drag canceled"
 }
 
 test "a drag ends even if the clock is stuck" {

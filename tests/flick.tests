@@ -4,7 +4,8 @@
 import gestures { Point }
 import random
 import ../src/helpers { mm, square }
-import ./helpers/visit { Visit, direction, nearest_point, side_by_side }
+import ./helpers/contacts { direction, nearest_point, scrap }
+import ./helpers/visit { Visit, side_by_side }
 
 const canceled = "1 tap began, 1 tap canceled"
 const finished = "1 tap began, 1 tap finished"
@@ -94,16 +95,14 @@ test "a neighbor's touch costs a tap only if it lands like a flick, and strays o
   expect visit.story().contains(if is_flick { "1 tap canceled" } else { "1 tap finished" })
 }
 
-fn cuff(x: Int) -> List<Point> { List.filled_by(6, at => mm(x + at % 3 * 5, at / 3 * 5)) }
-
 test "a thread that a sleeve keeps from taking hold costs no tap" {
   // The first is beside the cuff, and the second is joined to it.
   threads = each([mm(110, 0)][..], [mm(125, 0), mm(90, 0)])
   var visit = pressing()
-  visit.hold([mm(0, 0)] + cuff(160), 2)
-  visit.hold(cuff(160), 3)
-  visit.frame(cuff(160) + threads)
-  visit.hold(cuff(160), 5)
+  visit.hold([mm(0, 0)] + scrap(160), 2)
+  visit.hold(scrap(160), 3)
+  visit.frame(scrap(160) + threads)
+  visit.hold(scrap(160), 5)
   expect visit.story() == finished
 }
 
@@ -111,14 +110,14 @@ test "nor does one that lands just before its cuff" {
   var visit = pressing()
   visit.hold([], 2)
   visit.frame([mm(90, 0)])
-  visit.hold(cuff(90), 5)
+  visit.hold(scrap(90), 5)
   expect visit.opened() == [1]
 }
 
 test "a flick toward a sleeve opens nothing" {
   var visit = pressing()
-  visit.hold([mm(0, 0)] + cuff(120), 2)
-  for x in [30, 50, 70] { visit.frame(cuff(120) + [mm(x, 0)]) }
-  visit.hold(cuff(120), 5)
+  visit.hold([mm(0, 0)] + scrap(120), 2)
+  for x in [30, 50, 70] { visit.frame(scrap(120) + [mm(x, 0)]) }
+  visit.hold(scrap(120), 5)
   expect visit.opened().is_empty()
 }

@@ -2,9 +2,8 @@
 
 import gestures { Point }
 import ../src/helpers { mm }
-import ./helpers/throwing { Game, dragged, gliding }
-
-const glided = "{gliding}, 1 glide finished"
+import ./helpers/stories { dragged, glided, gliding }
+import ./helpers/throwing { Game }
 
 test "a glide begins as the drag finishes, and finishes when no speed is left" {
   var game = Game()

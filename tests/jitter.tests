@@ -4,7 +4,8 @@ import gestures { Motion, Point }
 import random
 import vectors { vec2 }
 import ../src/helpers { mm, square }
-import ./helpers/visit { Visit, is_at, middle, nearest_point, trembling }
+import ./helpers/contacts { grid, mean_of, nearest_point, trembling }
+import ./helpers/visit { Visit, is_at }
 
 // Two fingers side by side, and a thumb.
 const hand = [mm(100, 100), mm(120, 100), mm(110, 200)]
@@ -43,7 +44,7 @@ table Opening | slide: F64 | scale: F64 | angle: F64 | story: Str {
 // Moves the fingers into their places, from where the opening starts.
 fn arriving(opening: Opening, places: [Point]) -> Visit {
   var visit = Visit { outlines: [square(-400, -400, 800)], photo_ids: [1] }
-  pivot = middle(places.map(place => place.vector()))
+  pivot = mean_of(places.map(place => place.vector()))
   for step in reverse 0..=30 {
     left = F64(step) / 30.0
     motion = Motion {
@@ -63,8 +64,8 @@ fn arriving(opening: Opening, places: [Point]) -> Visit {
 
 test "a hand that only trembles begins nothing, and leaves the picture where it was" (seed: u32) {
   var rng = random.new(seed)
-  grid = List.filled_by(12, at => mm(at % 2 * 20, at / 2 * 20))
-  places = rng.sample(grid, Size(rng.between(2, 5)))
+  spots = grid(mm(0, 0), columns: 2, rows: 6, apart_mm: 20)
+  places = rng.sample(spots, Size(rng.between(2, 5)))
   var visit = arriving(Opening.all[rng.below(Opening.all.size)], places)
   for contacts in trembling(edit rng, places, 120) { visit.frame(contacts) }
   expect visit.story() == ""

@@ -3,7 +3,8 @@
 import gestures { Point, Vector }
 import random
 import ../src/helpers { mm, square }
-import ./helpers/visit { Visit, direction, nearest_point }
+import ./helpers/contacts { direction, nearest_point }
+import ./helpers/visit { Visit }
 
 // A drag at half a meter a second, which has reached (180, 100).
 fn dragging() -> Visit {

@@ -4,10 +4,9 @@ import gestures { Point }
 import random
 import vectors { vec2 }
 import ../src/helpers { mm }
-import ./helpers/sizing { cuff, showing }
-import ./helpers/visit { direction, nearest_point }
-
-const one_drag = "1 tap began, 1 tap canceled, 1 drag began, 1 drag finished"
+import ./helpers/contacts { cuff, direction, nearest_point }
+import ./helpers/sizing { showing }
+import ./helpers/stories { one_drag }
 
 test "a child pulls a photograph after her own cuff" {
   (behind, step, end) = each((150, 3, -291.0), (210, 6, -288.0))

@@ -3,8 +3,8 @@
 import gestures { Point }
 import random
 import ../src/helpers { mm }
-import ./helpers/sizing { Gallery, pair, showing }
-import ./helpers/visit { middle, nearest_point, trembling }
+import ./helpers/contacts { grid, mean_of, nearest_point, pair, trembling }
+import ./helpers/sizing { Gallery, showing }
 
 // The limits are 100 and 400, and the photograph's sides are as 4 to 3.
 fn of_size(size: Int) -> Gallery {
@@ -13,17 +13,14 @@ fn of_size(size: Int) -> Gallery {
   gallery
 }
 
-// Two fingers, each this many tenths of a millimeter from (0, 0).
-fn fine_pair(radius: i32) -> [Point; 2] { [Point { x: -radius, y: 0 }, Point { x: radius, y: 0 }] }
-
 test "a pinch that only trembles leaves a photograph too large, or too small" {
-  (size, from, to, twitch) = each((800, 40, 50, i32(495)), (50, 18, 10, i32(105)))
+  (size, from, to, twitch) = each((800, 40, 50, 49.5), (50, 18, 10, 10.5))
   var gallery = of_size(size)
-  gallery.hold(pair(from))
+  gallery.hold(pair(F64(from)))
   gallery.pinch(from, to)
   for _ in 0..100 {
-    gallery.frame(fine_pair(twitch))
-    gallery.frame(pair(to))
+    gallery.frame(pair(twitch))
+    gallery.frame(pair(F64(to)))
   }
 
   gallery.finish()
@@ -32,7 +29,7 @@ test "a pinch that only trembles leaves a photograph too large, or too small" {
 
 test "the fingers take back 8 mm of what was cut, and then the picture follows them" {
   var gallery = of_size(800)
-  gallery.hold(pair(40))
+  gallery.hold(pair(40.0))
   gallery.pinch(40, 60)
   gallery.pinch(60, 56)
   expect gallery.has_size(800.0)
@@ -53,9 +50,9 @@ test "no trembling hand pulls one back, whichever of its fingers are missed" (se
   var gallery = showing(width, height)
   expect gallery.set_limits(500, 600)
   size = gallery.size()
-  grid = List.filled_by(8, at => mm(at % 2 * 30 - 15, at / 2 * 30 - 45))
-  places = rng.sample(grid, Size(rng.between(2, 5)))
-  pivot = middle(places.map(place => place.vector()))
+  spots = grid(mm(-15, -45), columns: 2, rows: 4, apart_mm: 30)
+  places = rng.sample(spots, Size(rng.between(2, 5)))
+  pivot = mean_of(places.map(place => place.vector()))
   for left in reverse 0..=30 {
     scale = first_scale.pow(F64(left) / 30.0)
     gallery.frame(places.map(place => nearest_point(pivot + (place.vector() - pivot) * scale)))
@@ -85,7 +82,7 @@ test "a photograph has to be over 1 mm past a limit for anything to be remembere
 test "it's forgotten once the photograph isn't that far past, even for a frame with no movement" {
   var gallery = tugged()
   expect gallery.set_limits(each(i32(100), 900), 1000)
-  gallery.frame(pair(60))
+  gallery.frame(pair(60.0))
   expect gallery.set_limits(100, 400)
   gallery.pinch(60, 58)
   expect gallery.has_size(773.3)
@@ -93,8 +90,8 @@ test "it's forgotten once the photograph isn't that far past, even for a frame w
 
 test "it's forgotten when the pinch ends, though a finger stays" {
   var gallery = tugged()
-  gallery.hold(pair(60)[..1], 10)
-  gallery.hold(pair(60))
+  gallery.hold(pair(60.0)[..1], 10)
+  gallery.hold(pair(60.0))
   gallery.pinch(60, 52)
   expect gallery.has_size(800.0 * 52.0 / 54.0)
 }

@@ -1,21 +1,16 @@
 import gestures { Kind, Point, Vector }
 import random
 import ../src/helpers { mm, square }
-import ./helpers/visit { Visit, is_at, middle }
+import ./helpers/contacts { mean_of, pair }
+import ./helpers/stories { dragged }
+import ./helpers/visit { Visit, is_at }
 
-const drag_begins = "1 tap began, 1 tap canceled, 1 drag began"
-
-// Two fingers on opposite sides of (150, 150).
-fn pair(radius_mm: Int, degrees: Int) -> [Point; 2] {
-  (radius, angle) = (F64(radius_mm * 10), F64(degrees).to_radians())
-  dx = i32((radius * angle.cos()).round().to_int() else panic("it's on the table"))
-  dy = i32((radius * angle.sin()).round().to_int() else panic("it's on the table"))
-  [Point { x: 1500 - dx, y: 1500 - dy }, Point { x: 1500 + dx, y: 1500 + dy }]
-}
+// The middle of photograph 1.
+const center = mm(150, 150)
 
 test "spreading two fingers scales the picture, from where the pinch was recognized" {
   var visit = Visit {}
-  for radius in 25..=90 { visit.frame(pair(radius, 0)) }
+  for radius in 25..=90 { visit.frame(pair(F64(radius), center: center)) }
   visit.lift()
   expect visit.story() == "1 pinch began, 1 pinch finished"
   expect is_at(visit.spot(mm(150, 180)), mm(150, 240))
@@ -23,16 +18,16 @@ test "spreading two fingers scales the picture, from where the pinch was recogni
 
 test "closing two fingers shrinks the picture, and turning them back turns it back" {
   var visit = Visit {}
-  for radius in reverse 45..=95 { visit.frame(pair(radius, 0)) }
+  for radius in reverse 45..=95 { visit.frame(pair(F64(radius), center: center)) }
   visit.lift()
-  for degrees in reverse -18..=3 { visit.frame(pair(50, 5 * degrees)) }
+  for degrees in reverse -18..=3 { visit.frame(pair(50.0, F64(5 * degrees), center)) }
   expect visit.story() == "1 pinch began, 1 pinch finished, 1 rotate began"
   expect is_at(visit.spot(mm(250, 150)), mm(150, 100))
 }
 
 test "turning two fingers turns the picture, past a half turn" {
   var visit = Visit {}
-  for degrees in -15..=270 by 5 { visit.frame(pair(50, degrees)) }
+  for degrees in -15..=270 by 5 { visit.frame(pair(50.0, F64(degrees), center)) }
   visit.lift()
   expect visit.story() == "1 rotate began, 1 rotate finished"
   expect is_at(visit.spot(mm(250, 150)), mm(150, 50))
@@ -40,16 +35,19 @@ test "turning two fingers turns the picture, past a half turn" {
 
 test "a small turn in a pinch, or a wide one between close fingers, isn't a rotation" {
   var visit = Visit {}
-  for step in 0..=11 { visit.frame(pair(40 + 5 * step, step)) }
+  for step in 0..=11 { visit.frame(pair(F64(40 + 5 * step), F64(step), center)) }
   visit.lift()
-  for degrees in 0..=25 { visit.frame(pair(10, degrees)) }
+  for degrees in 0..=25 { visit.frame(pair(10.0, F64(degrees), center)) }
   expect visit.story() == "1 pinch began, 1 pinch finished"
 }
 
 // Has both gestures under way, with the fingers at (150, 100) and (150, 200).
 fn pinching_and_rotating() -> Visit {
   var visit = Visit {}
-  for step in 0..=30 { visit.frame(pair(min(20 + 2 * step, 50), 3 * step)) }
+  for step in 0..=30 {
+    visit.frame(pair(F64(min(20 + 2 * step, 50)), F64(3 * step), center))
+  }
+
   expect visit.story() == "1 pinch began, 1 rotate began"
   visit.events.clear()
   visit
@@ -97,7 +95,7 @@ test "a finger that comes and goes during a drag doesn't disturb it" {
     if 140 <= x <= 180 { visit.frame([mm(x, 100), mm(x, 250)]) } else { visit.frame([mm(x, 100)]) }
   }
 
-  expect visit.story() == drag_begins
+  expect visit.story() == dragged
   expect is_at(visit.spot(mm(112, 100)), mm(260, 100))
 }
 
@@ -186,7 +184,7 @@ test "in every frame, the picture keeps up with the fingers that stayed down" (s
       continue
     }
 
-    expect (middle(spots) - middle(ends)).length() < 1e-6
+    expect (mean_of(spots) - mean_of(ends)).length() < 1e-6
     if starts is [one, other] {
       (before, after, shown) =
         (other.vector() - one.vector(), ends[1] - ends[0], spots[1] - spots[0])

@@ -4,8 +4,8 @@ import gestures { Point, Vector }
 import random
 import vectors { vec2 }
 import ../src/helpers { mm }
+import ./helpers/contacts { direction, grid, mean_of, nearest_point, trembling }
 import ./helpers/sizing { Gallery, showing }
-import ./helpers/visit { direction, middle, nearest_point, trembling }
 
 const tripod = [mm(0, 0), mm(20, 0), mm(10, 17)]
 
@@ -50,14 +50,14 @@ fn Gallery.lies_as(self, other: Gallery) -> Bool {
 
 // Three to eight fingers, which are never dense enough for cloth.
 fn random_hand(edit rng: random.Rng) -> List<Point> {
-  grid = List.filled_by(10, at => mm(at % 2 * 24 - 12, at / 2 * 24 - 48))
-  rng.sample(grid, Size(rng.between(3, 8)))
+  spots = grid(mm(-12, -48), columns: 2, rows: 5, apart_mm: 24)
+  rng.sample(spots, Size(rng.between(3, 8)))
 }
 
 test "a hand that has trembled and come back leaves the picture just as it lay" (seed: u32) {
   var rng = random.new(seed), gallery = showing()
   places = random_hand(edit rng)
-  (pivot, first_scale) = (middle(places.map(place => place.vector())), each(1.0, 1.4))
+  (pivot, first_scale) = (mean_of(places.map(place => place.vector())), each(1.0, 1.4))
   for left in reverse 0..=20 {
     scale = first_scale.pow(F64(left) / 20.0)
     spread = places.map(place => nearest_point(pivot + (place.vector() - pivot) * scale))

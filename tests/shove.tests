@@ -4,8 +4,9 @@
 import gestures { Point }
 import random
 import ../src/helpers { mm, square }
+import ./helpers/contacts { between, direction, nearest_point }
 import ./helpers/sizing { Gallery, rectangle, showing }
-import ./helpers/visit { Visit, between, direction, nearest_point }
+import ./helpers/visit { Visit }
 
 // A finger has dragged photograph 1, and rests on (160, 0). Photograph 2 begins at an x of 200.
 fn after_a_drag() -> Gallery {

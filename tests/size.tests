@@ -2,16 +2,17 @@
 
 import gestures { Motion }
 import vectors { vec2 }
-import ./helpers/sizing { Gallery, pair, rectangle }
-import ./helpers/visit { nearest_point }
+import ../src/helpers { mm }
+import ./helpers/contacts { pair }
+import ./helpers/sizing { Gallery, rectangle }
 
 const one_pinch = "1 pinch began, 1 pinch finished"
 
 test "a pinch stops stretching at the greatest size, and carries on until the fingers lift" {
   var gallery = Gallery()
-  gallery.hold(pair(20))
+  gallery.hold(pair(20.0))
   for step in 1..=50 {
-    gallery.frame(pair(20 + 2 * step))
+    gallery.frame(pair(F64(20 + 2 * step)))
     expect gallery.visit.story() == if step < 3 { "" } else { "1 pinch began" }
     if step == 10 { expect gallery.has_size(384.6) }
     if step >= 11 { expect gallery.has_size(400.0) }
@@ -41,7 +42,7 @@ test "what's cut is forgotten, so the picture turns back as soon as the fingers 
 
 test "a pinch stops shrinking at the least size, and turns back from there too" {
   var gallery = Gallery()
-  gallery.hold(pair(90))
+  gallery.hold(pair(90.0))
   gallery.pinch(90, 10)
   var lifted = copy gallery
   lifted.finish()
@@ -55,8 +56,11 @@ test "a pinch stops shrinking at the least size, and turns back from there too" 
 
 test "a photograph at a limit still slides" {
   var gallery = Gallery()
-  gallery.hold(pair(20))
-  for step in 1..=50 { gallery.frame(pair(20 + 2 * step, 3 * step)) }
+  gallery.hold(pair(20.0))
+  for step in 1..=50 {
+    gallery.frame(pair(F64(20 + 2 * step), center: mm(0, 3 * step)))
+  }
+
   gallery.finish()
   expect gallery.has_size(400.0) and gallery.is_at(0.0, 135.6)
 }
@@ -65,8 +69,7 @@ test "and it still turns" {
   var gallery = Gallery()
   gallery.spread()
   for step in 1..=18 {
-    arm = vec2(F64(5 * step).to_radians().cos(), F64(5 * step).to_radians().sin()) * 1200.0
-    gallery.frame([nearest_point(-arm), nearest_point(arm)])
+    gallery.frame(pair(120.0, F64(5 * step)))
     expect gallery.visit.story().ends_with("1 rotate began") == (step >= 3)
   }
 
@@ -119,8 +122,11 @@ test "new limits count from the next frame, even in a pinch" {
 test "each photograph is limited by its own size" {
   var gallery = Gallery()
   gallery.outlines.push(rectangle(2, -60, 355, 60, 445))
-  gallery.hold(pair(20) + pair(20, 400))
-  for radius in 22..=60 by 2 { gallery.frame(pair(radius) + pair(radius, 400)) }
+  gallery.hold(pair(20.0) + pair(20.0, center: mm(0, 400)))
+  for radius in 22..=60 by 2 {
+    gallery.frame(pair(F64(radius)) + pair(F64(radius), center: mm(0, 400)))
+  }
+
   gallery.finish()
   expect gallery.has_size(400.0) and gallery.has_size(346.2, photo: 2)
 }

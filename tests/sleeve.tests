@@ -1,6 +1,8 @@
 import gestures { Point }
 import ../src/helpers { mm }
-import ./helpers/visit { Visit, between, is_at }
+import ./helpers/contacts { between }
+import ./helpers/stories { dragged }
+import ./helpers/visit { Visit, is_at }
 
 // Eighteen contacts in 3 rows that are 12 mm apart. Which of them the sensor misses depends on the
 // frame.
@@ -91,7 +93,7 @@ test "a drag that runs under a sleeve is canceled" {
   }
 
   visit.hold([], 20)
-  expect visit.story() == "1 tap began, 1 tap canceled, 1 drag began, 1 drag canceled"
+  expect visit.story() == "{dragged}, 1 drag canceled"
 }
 
 test "five bunched fingers are a hand" {

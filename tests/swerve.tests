@@ -4,7 +4,9 @@ import gestures { Point, Vector }
 import random
 import vectors { vec2 }
 import ../src/helpers { mm }
-import ./helpers/visit { Visit, direction, is_at, nearest_point, side_by_side }
+import ./helpers/contacts { direction, nearest_point }
+import ./helpers/stories { one_drag }
+import ./helpers/visit { Visit, is_at, side_by_side }
 
 // A drag that has reached (40, 0), and has moved photograph 1 by (32, 0).
 fn dragging() -> Visit {
@@ -14,8 +16,6 @@ fn dragging() -> Visit {
 }
 
 fn Visit.has_moved_by(self, x: Int, y: Int) -> Bool { is_at(@spot(mm(0, 0)), mm(x, y)) }
-
-const one_drag = "1 tap began, 1 tap canceled, 1 drag began, 1 drag finished"
 
 test "the picture doesn't jump to a second finger that lands as the first is missed" {
   var visit = dragging()

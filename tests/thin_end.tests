@@ -3,6 +3,8 @@
 import gestures { Point }
 import random
 import ../src/helpers { mm, square }
+import ./helpers/contacts { grid, nudged }
+import ./helpers/stories { one_drag }
 import ./helpers/visit { Visit, is_at }
 
 // There's one photograph, 800 mm square and centered on (0, 0).
@@ -20,9 +22,9 @@ fn Visit.has_slid(self, y: Int) -> Bool {
 }
 
 fn row(xs: [Int], y: Int = 0) -> List<Point> { xs.map(x => mm(x, y)) }
-fn cuff(y: Int = 0) -> List<Point> { row([0, 10, 20, 30], y) + row([0, 10, 20, 30], y + 10) }
+fn dense_end(y: Int = 0) -> List<Point> { grid(mm(0, y), columns: 4, rows: 2) }
 fn thin_end(y: Int = 0) -> List<Point> { row([55, 80, 105, 130], y) }
-fn sleeve(y: Int = 0) -> List<Point> { cuff(y) + thin_end(y) }
+fn sleeve(y: Int = 0) -> List<Point> { dense_end(y) + thin_end(y) }
 
 test "a sliding sleeve's thin end drags nothing" {
   var visit = new_visit()
@@ -34,7 +36,7 @@ test "a sliding sleeve's thin end drags nothing" {
 test "a thin end that stretches pinches nothing" {
   var visit = new_visit()
   for frame in 0..=20 {
-    visit.frame(cuff() + row([55, 80, 105, min(130 + frame, 144)]))
+    visit.frame(dense_end() + row([55, 80, 105, min(130 + frame, 144)]))
   }
 
   visit.leave()
@@ -43,7 +45,7 @@ test "a thin end that stretches pinches nothing" {
 
 fn touch_beyond_a_short_sleeve(x: Int) -> Visit {
   var visit = new_visit()
-  short_sleeve = cuff() + row([55, 80])
+  short_sleeve = dense_end() + row([55, 80])
   visit.hold(short_sleeve, 30)
   visit.hold(short_sleeve + [mm(x, 0)], 6)
   visit.hold(short_sleeve, 24)
@@ -64,7 +66,7 @@ test "a drag carries on past the thin end" {
   visit.hold(sleeve(), 30)
   for y in -100..=80 by 2 { visit.frame(sleeve() + [mm(160, y)]) }
   visit.leave()
-  expect visit.story() == "1 tap began, 1 tap canceled, 1 drag began, 1 drag finished"
+  expect visit.story() == one_drag
   expect visit.has_slid(172)
 }
 
@@ -109,7 +111,7 @@ test "the place where a thin end lay can be tapped once it has lifted" {
 
 // Each thread is up to 40 mm from an earlier part of the sleeve, so it may branch and double back.
 fn grow_sleeve(edit rng: random.Rng) -> List<Point> {
-  var contacts = cuff()
+  var contacts = dense_end()
   size = rng.between(10, 40)
   while contacts.size < size {
     from = contacts[contacts.size - 1 - rng.below(3)]
@@ -120,10 +122,6 @@ fn grow_sleeve(edit rng: random.Rng) -> List<Point> {
   contacts
 }
 
-fn nudged(point: Point, dx: Int, dy: Int) -> Point {
-  Point { x: point.x + i32(dx), y: point.y + i32(dy) }
-}
-
 test "no sleeve that's joined from the start opens or moves a photograph" (seed: u32) {
   var rng = random.new(seed), visit = new_visit()
   whole = grow_sleeve(edit rng)
@@ -131,7 +129,7 @@ test "no sleeve that's joined from the start opens or moves a photograph" (seed:
   var touching = whole.size
   for frame in 0..50 {
     // The far end lifts and settles again, so whatever touches is joined.
-    if rng.chance(0.2) { touching = rng.between(cuff().size, whole.size) }
+    if rng.chance(0.2) { touching = rng.between(dense_end().size, whole.size) }
     var contacts = whole[..touching].map(point => nudged(point, dx * frame, dy * frame))
     rng.shuffle(edit contacts)
     visit.frame(contacts)
@@ -161,7 +159,7 @@ test "a drag that lifts beside the thin end finishes" {
   var visit = new_visit()
   for y in -100..=0 by 2 { visit.frame(sleeve() + [mm(160, y)]) }
   visit.hold(sleeve(), 10)
-  expect visit.story() == "1 tap began, 1 tap canceled, 1 drag began, 1 drag finished"
+  expect visit.story() == one_drag
 }
 
 test "a thin end that outlasts its cuff still moves nothing" {
@@ -175,15 +173,15 @@ test "a thin end that outlasts its cuff still moves nothing" {
 test "a thread that has just lifted doesn't cost a tap beyond it" {
   var visit = new_visit()
   visit.hold(sleeve(), 10)
-  visit.hold(cuff(), 6)
-  visit.hold(cuff() + [mm(170, 0)], 6)
+  visit.hold(dense_end(), 6)
+  visit.hold(dense_end() + [mm(170, 0)], 6)
   visit.leave()
   expect visit.story() == "1 tap began, 1 tap finished"
 }
 
 test "a thread that flickers along the thin end doesn't cost a tap far beyond it" {
   var visit = new_visit()
-  rest = cuff() + row([55, 80]) + row([70, 100, 130], 30)
+  rest = dense_end() + row([55, 80]) + row([70, 100, 130], 30)
   for x in [105, 129, 153] { visit.frame(rest + [mm(x, 0)]) }
   visit.hold(rest, 10)
   visit.hold(rest + [mm(330, 0)], 6)

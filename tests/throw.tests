@@ -3,7 +3,8 @@
 import gestures { Point }
 import random
 import ../src/helpers { mm }
-import ./helpers/throwing { Game, dragged }
+import ./helpers/stories { dragged, one_drag }
+import ./helpers/throwing { Game }
 
 test "the picture doesn't stall while the lift is in doubt" {
   var game = Game()
@@ -24,7 +25,7 @@ test "nothing is thrown without edges, and those that enclose nothing are refuse
   )
   game.run()
   game.finish()
-  expect game.is_at(250.0, 0.0) and game.visit.story() == "{dragged}, 1 drag finished"
+  expect game.is_at(250.0, 0.0) and game.visit.story() == one_drag
 }
 
 test "a finger that was only missed gets its picture back" {
@@ -101,7 +102,7 @@ test "a slow drag throws nothing" {
   var game = Game()
   game.run(Point { x: 29, y: 0 })
   game.finish()
-  expect game.is_at(72.5, 0.0) and game.visit.story() == "{dragged}, 1 drag finished"
+  expect game.is_at(72.5, 0.0) and game.visit.story() == one_drag
 }
 
 test "nor does one that hadn't begun when its finger vanished" {

@@ -3,9 +3,9 @@
 import gestures { Point }
 import random
 import ../src/helpers { mm }
-import ./helpers/sizing { Gallery, cuff, showing }
-import ./helpers/throwing { dragged }
-import ./helpers/visit { direction, nearest_point }
+import ./helpers/contacts { cuff, direction, nearest_point }
+import ./helpers/sizing { Gallery, showing }
+import ./helpers/stories { one_drag }
 
 // A finger slides toward a cuff at an x of 395, as far as this.
 fn sliding_to(end: Int) -> Gallery {
@@ -22,7 +22,7 @@ test "a finger that slides under a sleeve while frames are dropped throws nothin
   gallery.hold(cuff(395) + [mm(370, 0)], 31)
   gallery.hold(cuff(395), 20)
   gallery.finish()
-  expect gallery.is_at(310.0, 0.0) and gallery.visit.story() == "{dragged}, 1 drag finished"
+  expect gallery.is_at(310.0, 0.0) and gallery.visit.story() == one_drag
 }
 
 test "one that lifts short of it throws its photograph" {

@@ -3,7 +3,8 @@
 import gestures { Photo, Point, Vector }
 import vectors { vec2 }
 import ../../src/helpers { mm }
-import ./visit { Visit, middle, nearest_point }
+import ./contacts { mean_of, nearest_point, pair }
+import ./visit { Visit }
 
 pub data Outline { id: u32, corners: List<Vector> }
 
@@ -57,22 +58,14 @@ pub fn Gallery.finish(edit self) {
   expect @visit.table.is_idle()
 }
 
-// Two fingers, each this far from (0, y).
-pub fn pair(radius: Int, y: Int = 0) -> List<Point> { [mm(-radius, y), mm(radius, y)] }
-
-// Six contacts, in columns at x and x + 10.
-pub fn cuff(x: Int) -> List<Point> {
-  List.filled_by(6, at => mm(x + at / 3 * 10, at % 3 * 10 - 10))
-}
-
 // Moves each of a pair by 2 mm a frame.
 pub fn Gallery.pinch(edit self, from: Int, to: Int) {
-  for step in 1..=(to - from).abs() / 2 { @frame(pair(from + 2 * step * (to - from).sign())) }
+  for step in 1..=(to - from).abs() / 2 { @frame(pair(F64(from + 2 * step * (to - from).sign()))) }
 }
 
 // Two fingers land 20 mm from the center, and then move outward.
 pub fn Gallery.spread(edit self, steps: Int = 50) {
-  @hold(pair(20))
+  @hold(pair(20.0))
   @pinch(20, 20 + 2 * steps)
 }
 
@@ -103,7 +96,7 @@ pub fn Gallery.has_sides(self, width: F64, height: F64, outline: Int = 0) -> Boo
 }
 
 pub fn Gallery.is_at(self, x: F64, y: F64) -> Bool {
-  (middle(@corners(1)) / 10.0 - vec2(x, y)).length() < 0.06
+  (mean_of(@corners(1)) / 10.0 - vec2(x, y)).length() < 0.06
 }
 
 pub fn Gallery.degrees(self) -> F64 {

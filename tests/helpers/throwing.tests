@@ -3,6 +3,7 @@
 import gestures { Photo, Point, Vector }
 import vectors { vec2 }
 import ../../src/helpers { mm }
+import ./contacts { nearest_point }
 import ./visit { Visit }
 
 pub data Game {
@@ -20,7 +21,7 @@ pub fn Game.new(least: Point = mm(-2000, -500), greatest: Point = mm(2000, 500))
 pub fn Game.frame(edit self, contacts: [Point], after_ms: u32 = 10) {
   outlines = @middles.map(middle => {
     [mm(-100, -75), mm(100, -75), mm(100, 75), mm(-100, 75)].map(corner => {
-      Point { x: corner.x + rounded(middle.x), y: corner.y + rounded(middle.y) }
+      nearest_point(corner.vector() + middle)
     })
   })
 
@@ -31,8 +32,6 @@ pub fn Game.frame(edit self, contacts: [Point], after_ms: u32 = 10) {
     @visit.events.push(event)
   })
 }
-
-fn rounded(x: F64) -> i32 { i32(x.round().to_int() else panic("it's near the table")) }
 
 pub fn Game.hold(edit self, contacts: [Point], frames: Int) {
   for _ in 0..frames { @frame(contacts) }
@@ -54,6 +53,3 @@ pub fn Game.run(edit self, step: Point = mm(10, 0)) {
 pub fn Game.is_at(self, x: F64, y: F64, photo: Int = 1) -> Bool {
   (@middles[photo - 1] / 10.0 - vec2(x, y)).length() < 0.06
 }
-
-pub const dragged = "1 tap began, 1 tap canceled, 1 drag began"
-pub const gliding = "{dragged}, 1 drag finished, 1 glide began"

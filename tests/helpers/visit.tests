@@ -1,9 +1,8 @@
 // A table for tests to touch, which keeps the events that it's sent.
 
 import gestures { Event, Photo, Point, Table, Vector }
-import random
-import vectors { vec2 }
 import ../../src/helpers { mm, square }
+import ./contacts { between }
 
 pub data Visit {
   table: Table = Table.new(),
@@ -57,13 +56,6 @@ pub fn Visit.slide(edit self, from: Point, to: Point) {
   for step in 0..=20 { @frame([between(from, to, step)]) }
 }
 
-pub fn between(from: Point, to: Point, step: Int) -> Point {
-  Point {
-    x: from.x + (to.x - from.x) * i32(step) / 20,
-    y: from.y + (to.y - from.y) * i32(step) / 20,
-  }
-}
-
 // Where the events so far have taken a spot on photograph 1.
 pub fn Visit.spot(self, start: Point) -> Vector {
   var spot = start.vector()
@@ -75,35 +67,3 @@ pub fn Visit.spot(self, start: Point) -> Vector {
 }
 
 pub fn is_at(spot: Vector, point: Point) -> Bool { (spot - point.vector()).length() < 1e-6 }
-
-pub fn middle(points: [Vector]) -> Vector {
-  var sum = vec2(0.0, 0.0)
-  for point in points { sum += point }
-  sum / F64(points.size)
-}
-
-pub fn nearest_point(vector: Vector) -> Point {
-  whole = vector.map(x => x.round())
-  Point { x: i32(whole.x.to_int_clamped(-9999, 9999)), y: i32(whole.y.to_int_clamped(-9999, 9999)) }
-}
-
-pub fn direction(edit rng: random.Rng) -> Vector {
-  angle = F64(rng.below(360)).to_radians()
-  vec2(angle.cos(), angle.sin())
-}
-
-// Returns frames in which the sensor adds up to 1 mm of jitter to each finger, and misses any of
-// them for two frames in three. One more frame is exact.
-pub fn trembling(edit rng: random.Rng, places: [Point], frames: Int) -> List<List<Point>> {
-  var seen = copy places, all = List<List<Point>>()
-  for frame in 0..frames {
-    if frame % 3 != 2 { seen = places.filter(_ => frame % 3 == 0 or rng.chance(0.7)) }
-    all.push(seen.map(place => Point {
-      x: place.x + i32(rng.between(-10, 10)),
-      y: place.y + i32(rng.between(-10, 10)),
-    }))
-  }
-
-  all.push(copy places)
-  all
-}
