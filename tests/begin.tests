@@ -1,19 +1,14 @@
 // When drags, pinches and rotations begin, on both sides of each limit and in both directions.
 
 import gestures { Kind, Point }
-import ../src/helpers { mm, square }
+import ../src/helpers { mm }
 import ./helpers/contacts { nudged, pair }
-import ./helpers/visit { Visit, is_at }
-
-// Photograph 1 is 300 mm square, and centered on (0, 0).
-fn on_a_square() -> Visit {
-  Visit { outlines: [square(-150, -150, 300)], photo_ids: [1] }
-}
+import ./helpers/visit { Visit, one_square }
 
 fn Visit.has_begun(self, kind: Kind) -> Bool { @events.any(event => event.kind == kind) }
 
 fn after_moving(from: [Point], to: [Point]) -> Visit {
-  var visit = on_a_square()
+  var visit = one_square(300)
   visit.hold(from, 5)
   visit.hold(to, 5)
   visit
@@ -51,7 +46,7 @@ test "fingers that have come under 15 mm apart don't turn the picture until they
 }
 
 test "two fingers that land one after the other, 18 mm apart, turn the picture" {
-  var visit = on_a_square()
+  var visit = one_square(300)
   visit.hold(pair(9.0)[..1], 5)
   visit.hold(pair(9.0), 5)
   for degrees in 3..=90 by 3 { visit.frame(pair(9.0, F64(degrees))) }
@@ -62,7 +57,7 @@ test "two fingers that land one after the other, 18 mm apart, turn the picture" 
 
 test "fingers that have never been under 15 mm apart turn it, however they came to be there" {
   radius = each(15.2, 18.0, 20.8) / 2.0
-  var visit = on_a_square()
+  var visit = one_square(300)
 
   // The first may have been alone, or beside a finger that has since lifted.
   if each(true, false) {
@@ -75,7 +70,7 @@ test "fingers that have never been under 15 mm apart turn it, however they came 
 }
 
 test "two fingers that tremble for a long time begin nothing" {
-  var visit = on_a_square()
+  var visit = one_square(300)
   for frame in 0..500 { visit.frame(pair(50.0 + F64(frame % 3), F64(frame % 2 * 3))) }
 
   expect visit.events.is_empty()
@@ -88,7 +83,7 @@ test "nothing begins while a finger is under 48 ms old" {
     (Kind.rotate, pair(50.0, 20.0)),
   )
 
-  var visit = on_a_square()
+  var visit = one_square(300)
   visit.frame(pair(50.0))
   visit.frame(moved, after_ms: 47)
   expect visit.events.is_empty()
@@ -97,7 +92,7 @@ test "nothing begins while a finger is under 48 ms old" {
 }
 
 test "a speck that's seen once holds up a drag for only 48 ms" {
-  var visit = on_a_square()
+  var visit = one_square(300)
   visit.hold([mm(-50, -50)], 5)
   visit.frame([mm(-50, -50), mm(100, 100)])
   visit.frame([mm(-40, -50)], after_ms: 48)
@@ -123,5 +118,5 @@ test "a beginning or an ending says where the fingers are" {
   var visit = after_moving(pair(50.0), pair(60.0))
   visit.lift()
   expect visit.story() == "1 pinch began, 1 pinch finished"
-  expect visit.events.all(event => is_at(event.motion.pivot, mm(0, 0)))
+  expect visit.events.all(event => event.motion.pivot.length() < 1e-6)
 }

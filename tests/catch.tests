@@ -67,17 +67,17 @@ test "two fingers that catch it can pinch" {
 
 test "a finger that's already down doesn't catch it, and its own tap carries on" {
   var game = Game()
-  game.visit.photo_ids = each(List.filled(1, u32(1)), [2, 1])
+  game.visit.stack = each(List.filled(1, u32(1)), [2, 1])
   game.run()
   game.hold([mm(450, 60)], 45)
   game.finish()
   expect game.is_at(500.0, 0.0)
-  expect game.visit.opened() == game.visit.photo_ids.filter(id => id == 2)
+  expect game.visit.opened() == game.visit.stack.filter(id => id == 2)
 }
 
 test "nor does one that lands on a photograph above it" {
   var game = thrown(19)
-  game.visit.photo_ids = [1, 2]
+  game.visit.stack = [1, 2]
   game.hold([mm(400, 60)], 6)
   game.finish()
   expect game.is_at(500.0, 0.0) and game.visit.opened() == [2]
@@ -134,9 +134,9 @@ fn Game.suffer(edit self, upset: Upset) {
     :outage => @frame([], after_ms: 251)
     :cancel_all => @visit.cancel_all()
     :removal => {
-      @visit.photo_ids = []
+      @visit.stack = []
       @frame([])
-      @visit.photo_ids = [1]
+      @visit.stack = [1]
     }
   }
 }
@@ -162,7 +162,7 @@ test "a photograph can't be tapped for 250 ms after its glide" {
 test "a catch just as the sensor comes back opens nothing, but a neighbor's tap does" {
   var game = thrown(45)
   game.middles[1] = mm(400, 300).vector()
-  game.visit.photo_ids = [1, 2]
+  game.visit.stack = [1, 2]
   for _ in 0..each(0..=2) { game.visit.cancel_all() }
   game.frame([mm(500, 60), mm(400, 300)], after_ms: each(u32(10), 250, 251))
   game.hold([mm(500, 60), mm(400, 300)], 5)

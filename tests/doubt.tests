@@ -2,14 +2,14 @@
 // isn't.
 
 import gestures { Point }
-import ../src/helpers { mm, square }
+import ../src/helpers { mm }
 import ./helpers/contacts { scrap }
-import ./helpers/visit { Visit }
+import ./helpers/visit { Visit, pinned, rectangle, two_squares }
 
 // A drag of photograph 1 that has come to rest at (490, 100), over photograph 2, and was seen there
 // in the last frame.
 fn after_a_drag() -> Visit {
-  var visit = Visit {}
+  var visit = two_squares()
   visit.slide(mm(250, 100), mm(490, 100))
   visit.hold([mm(490, 100)], 60)
   visit
@@ -51,7 +51,7 @@ test "a speck beside a lost drag doesn't cut its doubt short" {
   var visit = after_a_drag()
   visit.frame([mm(490, 170)])
   visit.hold([mm(490, 135)], 10)
-  visit.hold([], 16)
+  visit.wait(16)
   visit.tap(490, 135)
   expect visit.opened().is_empty()
 }
@@ -65,20 +65,20 @@ test "after an outage with a finger down, no tap begins for 250 ms" {
 }
 
 test "a child can tap one photograph just as another child's tap lifts beside it" {
-  var visit = Visit { outlines: [square(0, 0, 300), square(300, 0, 300)] }
+  var visit = pinned([rectangle(1, 0, 0, 300, 300), rectangle(2, 300, 0, 600, 300)])
   visit.hold([mm(280, 100)], 5)
   visit.tap_after(each(u32(20), 200), mm(320, 100))
   expect visit.opened() == [1, 2]
 }
 
 test "a child who taps quickly opens the photograph each time" {
-  var visit = Visit {}
+  var visit = two_squares()
   for _ in 0..3 { visit.tap(100, 100) }
   expect visit.opened() == [1, 1, 1]
 }
 
 test "a flicker of noise refuses taps for only a moment" {
-  var visit = Visit {}
+  var visit = two_squares()
   visit.frame([mm(100, 100)])
   visit.frame([mm(140, 100)])
   visit.tap_after(100, mm(140, 100))
@@ -86,7 +86,7 @@ test "a flicker of noise refuses taps for only a moment" {
 }
 
 test "a finger that lands beside a sleeve and slides away doesn't open where it's lost and found" {
-  var visit = Visit {}
+  var visit = two_squares()
   for x in 150..=310 by 16 { visit.frame(scrap(100, 100) + [mm(x, 100)]) }
   visit.hold(scrap(100, 100), 11)
   visit.tap(490, 100)
@@ -94,7 +94,7 @@ test "a finger that lands beside a sleeve and slides away doesn't open where it'
 }
 
 test "nor does a drag that sets off just as a sleeve lands beside it" {
-  var visit = Visit {}
+  var visit = two_squares()
   visit.hold([mm(200, 100)], 20)
   for x in 200..=264 by 16 { visit.frame(scrap(225, 145) + [mm(x, 100)]) }
   visit.hold(scrap(225, 145), 11)

@@ -3,16 +3,16 @@
 
 import gestures { Point }
 import random
-import ../src/helpers { mm, square }
+import ../src/helpers { mm }
 import ./helpers/contacts { direction, nearest_point, scrap }
-import ./helpers/visit { Visit, side_by_side }
+import ./helpers/visit { Visit, centered, pinned, side_by_side }
 
 const canceled = "1 tap began, 1 tap canceled"
 const finished = "1 tap began, 1 tap finished"
 
 // Presses photograph 1 at (80, 0), and then touches these places, at 30 frames a second.
 fn press_and_then(xs: [Int]) -> Visit {
-  var visit = Visit { ..side_by_side(), photo_ids: [1] }
+  var visit = Visit { ..side_by_side(), stack: [1] }
   for x in [80, 80, 80, 80] + xs { visit.frame([mm(x, 0)], after_ms: 33) }
   visit.lift()
   visit
@@ -23,7 +23,7 @@ test "a flick that's never followed opens nothing" {
 }
 
 test "nor does one that sets off while frames are dropped" {
-  var visit = Visit { ..side_by_side(), photo_ids: [1] }
+  var visit = Visit { ..side_by_side(), stack: [1] }
   visit.hold([mm(0, 0)], 8)
   visit.frame([mm(120, 0)], after_ms: 112)
   for x in 140..=220 by 20 { visit.frame([mm(x, 0)]) }
@@ -46,11 +46,7 @@ test "a neighbor's touch that stays put costs neither tap" {
 
 // Photograph 1 is 20 mm square, and lies on photograph 2. It has been pressed at (0, 0).
 fn pressing() -> Visit {
-  var visit = Visit {
-    outlines: [square(-10, -10, 20), square(-900, -900, 1800)],
-    photo_ids: [2, 1],
-  }
-
+  var visit = pinned([centered(2, 1800, 1800), centered(1, 20, 20)])
   visit.hold([mm(0, 0)], 4)
   visit
 }
@@ -108,7 +104,7 @@ test "a thread that a sleeve keeps from taking hold costs no tap" {
 
 test "nor does one that lands just before its cuff" {
   var visit = pressing()
-  visit.hold([], 2)
+  visit.wait(2)
   visit.frame([mm(90, 0)])
   visit.hold(scrap(90), 5)
   expect visit.opened() == [1]

@@ -117,7 +117,7 @@ test "a finger that vanished earlier takes no part" {
 
 test "two photographs glide through each other" {
   var game = Game()
-  game.visit.photo_ids = [1, 2]
+  game.visit.stack = [1, 2]
   for x in 0..=100 by 10 { game.frame([mm(x, 0), mm(400 - x, 0)]) }
   game.finish()
   expect game.is_at(296.12, 0.0) and game.is_at(103.88, 0.0, photo: 2)

@@ -3,15 +3,15 @@
 import gestures { Motion, Point }
 import random
 import vectors { vec2 }
-import ../src/helpers { mm, square }
+import ../src/helpers { mm }
 import ./helpers/contacts { grid, mean_of, nearest_point, trembling }
-import ./helpers/visit { Visit, is_at }
+import ./helpers/visit { Visit, one_square, two_squares }
 
 // Two fingers side by side, and a thumb.
 const hand = [mm(100, 100), mm(120, 100), mm(110, 200)]
 
 test "a resting hand begins nothing if its thumb is missed as the fingers tremble" {
-  var visit = Visit {}
+  var visit = two_squares()
   for _ in 0..5 {
     visit.hold(hand, 5)
     visit.frame([mm(99, 100), mm(121, 100)])
@@ -21,7 +21,7 @@ test "a resting hand begins nothing if its thumb is missed as the fingers trembl
 }
 
 test "nor does the picture that it has dragged slip" {
-  var visit = Visit {}
+  var visit = two_squares()
   for y in 0..=40 by 4 {
     visit.frame([mm(100, 60 + y), mm(120, 60 + y), mm(110, 160 + y)])
   }
@@ -29,7 +29,7 @@ test "nor does the picture that it has dragged slip" {
   visit.events.clear()
   visit.frame([mm(100, 99), mm(120, 101)])
   visit.frame(hand)
-  expect is_at(visit.spot(mm(100, 100)), mm(100, 100))
+  expect visit.has_carried(mm(100, 100), mm(100, 100))
 }
 
 // What a hand does before it only trembles, and the beginnings that come of it.
@@ -43,7 +43,7 @@ table Opening | slide: F64 | scale: F64 | angle: F64 | story: Str {
 
 // Moves the fingers into their places, from where the opening starts.
 fn arriving(opening: Opening, places: [Point]) -> Visit {
-  var visit = Visit { outlines: [square(-400, -400, 800)], photo_ids: [1] }
+  var visit = one_square(800)
   pivot = mean_of(places.map(place => place.vector()))
   for step in reverse 0..=30 {
     left = F64(step) / 30.0
@@ -97,13 +97,13 @@ fn Visit.twitch_side_by_side(edit self, times: Int) {
 }
 
 test "two fingers that rest side by side don't begin a rotation" {
-  var visit = Visit {}
+  var visit = two_squares()
   visit.twitch_side_by_side(20)
   expect visit.story() == ""
 }
 
 test "nor do they spin a picture that they have turned" {
-  var visit = Visit {}
+  var visit = two_squares()
   for y in reverse 100..=130 { visit.frame([mm(100, 100), mm(116, y)]) }
   expect visit.story().ends_with("rotate began")
   visit.events.clear()

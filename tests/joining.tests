@@ -2,13 +2,13 @@
 
 import gestures { Point, Vector }
 import random
-import ../src/helpers { mm, square }
+import ../src/helpers { mm }
 import ./helpers/contacts { direction, nearest_point }
-import ./helpers/visit { Visit }
+import ./helpers/visit { Visit, one_square, two_squares }
 
 // A drag at half a meter a second, which has reached (180, 100).
 fn dragging() -> Visit {
-  var visit = Visit {}
+  var visit = two_squares()
   visit.slide(mm(20, 100), mm(180, 100))
   visit.events.clear()
   visit
@@ -50,7 +50,7 @@ fn Visit.see(edit self, hand: Hand, fingers: [Int], after_ms: u32 = 16) {
 }
 
 fn dragged_by_first_finger(hand: Hand) -> Visit {
-  var visit = Visit { outlines: [square(-900, -900, 1800)], photo_ids: [1] }
+  var visit = one_square(1800)
   for _ in 0..10 { visit.see(hand, [0]) }
   expect visit.story().ends_with("drag began")
   visit.events.clear()

@@ -5,27 +5,27 @@ import random
 import vectors { vec2 }
 import ../src/helpers { mm }
 import ./helpers/contacts { cuff, direction, nearest_point }
-import ./helpers/sizing { showing }
 import ./helpers/stories { one_drag }
+import ./helpers/visit { showing }
 
 test "a child pulls a photograph after her own cuff" {
   (behind, step, end) = each((150, 3, -291.0), (210, 6, -288.0))
-  var gallery = showing()
-  gallery.hold([mm(0, 0)] + cuff(-behind), 30)
-  for pulled in step..=300 by step { gallery.frame([mm(-pulled, 0)] + cuff(-behind - pulled)) }
-  gallery.hold([mm(-300, 0)] + cuff(-behind - 300), 10)
-  gallery.finish()
-  expect gallery.visit.story() == one_drag and gallery.is_at(end, 0.0)
+  var visit = showing()
+  visit.hold([mm(0, 0)] + cuff(-behind), 30)
+  for pulled in step..=300 by step { visit.frame([mm(-pulled, 0)] + cuff(-behind - pulled)) }
+  visit.hold([mm(-300, 0)] + cuff(-behind - 300), 10)
+  visit.finish()
+  expect visit.story() == one_drag and visit.is_at(end, 0.0)
 }
 
 // Whether a tap opens where a cuff lay until 50 ms before, now that this cloth shows instead.
 fn opens_beside(cloth: [Point]) -> Bool {
-  var gallery = showing()
-  gallery.hold(cuff(0), 30)
-  gallery.hold(cloth, 5)
-  gallery.hold(cloth + [mm(0, 0)], 10)
-  gallery.finish()
-  gallery.visit.opened() == [1]
+  var visit = showing()
+  visit.hold(cuff(0), 30)
+  visit.hold(cloth, 5)
+  visit.hold(cloth + [mm(0, 0)], 10)
+  visit.finish()
+  visit.opened() == [1]
 }
 
 test "the place that a cuff has left works at once, if the cuff is within 100 mm of it" {
@@ -60,5 +60,5 @@ test "a cuff that stays over 100 mm from a finger makes no difference to its dra
 
   sleeved.finish()
   bare.finish()
-  expect sleeved.visit.story() == one_drag and sleeved.visit.events == bare.visit.events
+  expect sleeved.story() == one_drag and sleeved.events == bare.events
 }

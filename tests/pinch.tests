@@ -1,40 +1,40 @@
 import gestures { Kind, Point, Vector }
 import random
-import ../src/helpers { mm, square }
+import ../src/helpers { mm }
 import ./helpers/contacts { mean_of, pair }
 import ./helpers/stories { dragged }
-import ./helpers/visit { Visit, is_at }
+import ./helpers/visit { Visit, one_square, two_squares }
 
 // The middle of photograph 1.
 const center = mm(150, 150)
 
 test "spreading two fingers scales the picture, from where the pinch was recognized" {
-  var visit = Visit {}
+  var visit = two_squares()
   for radius in 25..=90 { visit.frame(pair(F64(radius), center: center)) }
   visit.lift()
   expect visit.story() == "1 pinch began, 1 pinch finished"
-  expect is_at(visit.spot(mm(150, 180)), mm(150, 240))
+  expect visit.has_carried(mm(150, 180), mm(150, 240))
 }
 
 test "closing two fingers shrinks the picture, and turning them back turns it back" {
-  var visit = Visit {}
+  var visit = two_squares()
   for radius in reverse 45..=95 { visit.frame(pair(F64(radius), center: center)) }
   visit.lift()
   for degrees in reverse -18..=3 { visit.frame(pair(50.0, F64(5 * degrees), center)) }
   expect visit.story() == "1 pinch began, 1 pinch finished, 1 rotate began"
-  expect is_at(visit.spot(mm(250, 150)), mm(150, 100))
+  expect visit.has_carried(mm(250, 150), mm(150, 100))
 }
 
 test "turning two fingers turns the picture, past a half turn" {
-  var visit = Visit {}
+  var visit = two_squares()
   for degrees in -15..=270 by 5 { visit.frame(pair(50.0, F64(degrees), center)) }
   visit.lift()
   expect visit.story() == "1 rotate began, 1 rotate finished"
-  expect is_at(visit.spot(mm(250, 150)), mm(150, 50))
+  expect visit.has_carried(mm(250, 150), mm(150, 50))
 }
 
 test "a small turn in a pinch, or a wide one between close fingers, isn't a rotation" {
-  var visit = Visit {}
+  var visit = two_squares()
   for step in 0..=11 { visit.frame(pair(F64(40 + 5 * step), F64(step), center)) }
   visit.lift()
   for degrees in 0..=25 { visit.frame(pair(10.0, F64(degrees), center)) }
@@ -43,7 +43,7 @@ test "a small turn in a pinch, or a wide one between close fingers, isn't a rota
 
 // Has both gestures under way, with the fingers at (150, 100) and (150, 200).
 fn pinching_and_rotating() -> Visit {
-  var visit = Visit {}
+  var visit = two_squares()
   for step in 0..=30 {
     visit.frame(pair(F64(min(20 + 2 * step, 50)), F64(3 * step), center))
   }
@@ -64,18 +64,18 @@ test "a pinch and a rotation together keep the picture under both fingers" (miss
   }
 
   expect visit.story() == ""
-  expect is_at(visit.spot(mm(150, 100)), mm(174, 52))
-  expect is_at(visit.spot(mm(150, 200)), mm(246, 224))
+  expect visit.has_carried(mm(150, 100), mm(174, 52))
+  expect visit.has_carried(mm(150, 200), mm(246, 224))
 }
 
 test "a second finger turns a drag into a pinch without a jump" {
-  var visit = Visit {}
+  var visit = two_squares()
   visit.slide(mm(200, 150), mm(120, 150))
   visit.events.clear()
 
   // The landing adds nothing to the first finger's own step.
   visit.frame([mm(250, 150), mm(118, 150)])
-  expect is_at(visit.spot(mm(0, 0)), mm(-2, 0))
+  expect visit.has_carried(mm(0, 0), mm(-2, 0))
 
   // After that, no spot between the fingers outruns them.
   var last = visit.spot(mm(130, 150))
@@ -90,13 +90,13 @@ test "a second finger turns a drag into a pinch without a jump" {
 }
 
 test "a finger that comes and goes during a drag doesn't disturb it" {
-  var visit = Visit {}
+  var visit = two_squares()
   for x in 100..=260 by 4 {
     if 140 <= x <= 180 { visit.frame([mm(x, 100), mm(x, 250)]) } else { visit.frame([mm(x, 100)]) }
   }
 
   expect visit.story() == dragged
-  expect is_at(visit.spot(mm(112, 100)), mm(260, 100))
+  expect visit.has_carried(mm(112, 100), mm(260, 100))
 }
 
 test "a third finger lands and lifts without moving the picture" {
@@ -111,8 +111,8 @@ test "a third finger that's missed while the picture grows doesn't move it on it
   visit.hold([mm(150, 100), mm(200, 150), mm(150, 200)], 5)
   visit.frame([mm(150, 90), mm(150, 210)])
   visit.frame([mm(150, 90), mm(210, 150), mm(150, 210)])
-  expect is_at(visit.spot(mm(150, 100)), mm(150, 90))
-  expect is_at(visit.spot(mm(200, 150)), mm(210, 150))
+  expect visit.has_carried(mm(150, 100), mm(150, 90))
+  expect visit.has_carried(mm(200, 150), mm(210, 150))
 }
 
 test "a pinch and a rotation are canceled if a sleeve covers one finger" {
@@ -128,7 +128,7 @@ test "the finger that's left after a pinch can drag, but can't tap" {
   visit.slide(mm(150, 100), mm(230, 100))
   visit.lift()
   expect visit.story() == "1 pinch finished, 1 rotate finished, 1 drag began, 1 drag finished"
-  expect is_at(visit.spot(mm(158, 100)), mm(230, 100))
+  expect visit.has_carried(mm(158, 100), mm(230, 100))
 }
 
 test "an outage cancels both gestures, once" {
@@ -144,7 +144,7 @@ fn Visit.is_under_way(self, kind: Kind) -> Bool {
 
 // Three fingers wander, land and lift. They stay far enough apart that it's plain which is which.
 test "in every frame, the picture keeps up with the fingers that stayed down" (seed: u32) {
-  var rng = random.new(seed), visit = Visit { outlines: [square(-900, -900, 1800)], photo_ids: [1] }
+  var rng = random.new(seed), visit = one_square(1800)
   var places = [mm(-300, 0), mm(300, 0), mm(0, 400)], frames_away = [0, rng.below(30), 30]
   var was_down = [false; 3]
   for _ in 0..80 {
@@ -176,11 +176,11 @@ test "in every frame, the picture keeps up with the fingers that stayed down" (s
     is_moving = is_pinched or is_rotated or visit.is_under_way(:drag)
     earlier = visit.events.size
     visit.frame(contacts)
-    this_frame = Visit { events: copy visit.events[earlier..] }
+    this_frame = Visit { ..two_squares(), events: copy visit.events[earlier..] }
     spots = starts.map(start => this_frame.spot(start))
     if not is_moving or starts.is_empty() {
-      expect is_at(this_frame.spot(mm(1, 2)), mm(1, 2))
-        and is_at(this_frame.spot(mm(9, 0)), mm(9, 0))
+      expect this_frame.has_carried(mm(1, 2), mm(1, 2))
+        and this_frame.has_carried(mm(9, 0), mm(9, 0))
       continue
     }
 

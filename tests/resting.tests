@@ -5,7 +5,7 @@ import random
 import vectors { vec2 }
 import ../src/helpers { mm }
 import ./helpers/contacts { direction, grid, mean_of, nearest_point, trembling }
-import ./helpers/sizing { Gallery, showing }
+import ./helpers/visit { Visit, showing }
 
 const tripod = [mm(0, 0), mm(20, 0), mm(10, 17)]
 
@@ -15,7 +15,7 @@ fn turned(places: [Point], pivot: Vector, degrees: F64) -> List<Point> {
 }
 
 // Two of the tripod's fingers twitch by 1 mm, one after the other.
-fn Gallery.twitch(edit self) {
+fn Visit.twitch(edit self) {
   for _ in 0..1000 {
     for (first, third) in [(1, 10), (1, 11), (0, 11), (0, 10)] {
       @frame([mm(first, 0), mm(20, 0), mm(third, 17)])
@@ -24,26 +24,26 @@ fn Gallery.twitch(edit self) {
 }
 
 test "three fingers that twitch in turn begin nothing" {
-  var gallery = showing()
-  gallery.hold(tripod)
-  gallery.twitch()
-  gallery.finish()
-  expect gallery.visit.events.is_empty()
+  var visit = showing()
+  visit.hold(tripod)
+  visit.twitch()
+  visit.finish()
+  expect visit.events.is_empty()
 }
 
 test "nor do they turn a picture any further" {
-  var gallery = showing()
+  var visit = showing()
   pivot = mm(10, 6).vector()
-  gallery.hold(turned(tripod, pivot, -60.0))
-  for degrees in -50..=0 by 10 { gallery.frame(turned(tripod, pivot, F64(degrees))) }
-  expect (gallery.degrees() - 30.0).abs() < 0.5
-  before = copy gallery
-  gallery.twitch()
-  gallery.finish()
-  expect gallery.lies_as(before)
+  visit.hold(turned(tripod, pivot, -60.0))
+  for degrees in -50..=0 by 10 { visit.frame(turned(tripod, pivot, F64(degrees))) }
+  expect (visit.degrees() - 30.0).abs() < 0.5
+  before = copy visit
+  visit.twitch()
+  visit.finish()
+  expect visit.lies_as(before)
 }
 
-fn Gallery.lies_as(self, other: Gallery) -> Bool {
+fn Visit.lies_as(self, other: Visit) -> Bool {
   (corners, others) = (@outlines[0].corners, other.outlines[0].corners)
   [0, 1, 2, 3].all(at => (corners[at] - others[at]).length() < 0.01)
 }
@@ -55,58 +55,58 @@ fn random_hand(edit rng: random.Rng) -> List<Point> {
 }
 
 test "a hand that has trembled and come back leaves the picture just as it lay" (seed: u32) {
-  var rng = random.new(seed), gallery = showing()
+  var rng = random.new(seed), visit = showing()
   places = random_hand(edit rng)
   (pivot, first_scale) = (mean_of(places.map(place => place.vector())), each(1.0, 1.4))
   for left in reverse 0..=20 {
     scale = first_scale.pow(F64(left) / 20.0)
     spread = places.map(place => nearest_point(pivot + (place.vector() - pivot) * scale))
-    gallery.frame(turned(spread, pivot, 3.0 * F64(left)))
+    visit.frame(turned(spread, pivot, 3.0 * F64(left)))
   }
 
-  expect gallery.visit.story().contains("rotate began")
-  before = copy gallery
-  for contacts in trembling(edit rng, places, 150) { gallery.frame(contacts) }
-  expect gallery.visit.story() == before.visit.story() and gallery.lies_as(before)
+  expect visit.story().contains("rotate began")
+  before = copy visit
+  for contacts in trembling(edit rng, places, 150) { visit.frame(contacts) }
+  expect visit.story() == before.story() and visit.lies_as(before)
 }
 
 // Random jitter mostly cancels out. Going around the same few shapes is the quickest way to drift.
 test "no tremble begins a rotation, however often it's repeated" (seed: u32) {
-  var rng = random.new(seed), gallery = showing()
+  var rng = random.new(seed), visit = showing()
   places = random_hand(edit rng)[..3].map(place => Point { x: place.x * 3 / 4, y: place.y / 2 })
   cycle = trembling(edit rng, places, 6)
   for _ in 0..60 {
-    for contacts in cycle { gallery.frame(contacts) }
+    for contacts in cycle { visit.frame(contacts) }
   }
 
-  expect gallery.visit.story() == ""
+  expect visit.story() == ""
 }
 
 test "a hand that keeps its shape turns the picture as far as it turns, even if it's missed" (
   seed: u32,
 ) {
-  var rng = random.new(seed), gallery = showing()
+  var rng = random.new(seed), visit = showing()
   (places, pivot) = (random_hand(edit rng), direction(edit rng) * 200.0)
   step = F64(rng.between(1, 3)) * each(1.0, -1.0)
-  for done in 0..=40 { gallery.frame(turned(places, pivot, step * F64(done))) }
-  gallery.visit.events.clear()
+  for done in 0..=40 { visit.frame(turned(places, pivot, step * F64(done))) }
+  visit.events.clear()
   for done in 41..=160 {
     contacts = turned(places, pivot, step * F64(done))
-    gallery.frame(contacts.filter(_ => done % 4 == 0 or done % 4 == 1 or rng.chance(0.8)))
+    visit.frame(contacts.filter(_ => done % 4 == 0 or done % 4 == 1 or rng.chance(0.8)))
   }
 
-  degrees = gallery.visit.events.sum(event => event.motion.angle).to_degrees()
-  expect gallery.visit.story() == "" and (degrees - 120.0 * step).abs() < 0.5
+  degrees = visit.events.sum(event => event.motion.angle).to_degrees()
+  expect visit.story() == "" and (degrees - 120.0 * step).abs() < 0.5
 }
 
 test "a finger that passes between two others, and turns the hand inside out, doesn't spin it" {
-  var gallery = showing()
+  var visit = showing()
   x = each(0, 1, -5)
-  for y in reverse -52..=52 { gallery.frame([mm(-30, 0), mm(30, 0), mm(x, y)]) }
+  for y in reverse -52..=52 { visit.frame([mm(-30, 0), mm(30, 0), mm(x, y)]) }
   for degrees in 0..=30 by 3 {
-    gallery.frame(turned([mm(-30, 0), mm(30, 0), mm(x, -52)], vec2(0.0, 0.0), F64(degrees)))
+    visit.frame(turned([mm(-30, 0), mm(30, 0), mm(x, -52)], vec2(0.0, 0.0), F64(degrees)))
   }
 
-  expect gallery.visit.story().ends_with("rotate began") and 5.0 < gallery.degrees() < 30.0
-  expect gallery.visit.events.all(event => event.motion.angle.to_degrees().abs() < 3.2)
+  expect visit.story().ends_with("rotate began") and 5.0 < visit.degrees() < 30.0
+  expect visit.events.all(event => event.motion.angle.to_degrees().abs() < 3.2)
 }

@@ -3,57 +3,56 @@
 
 import gestures { Point }
 import random
-import ../src/helpers { mm, square }
+import ../src/helpers { mm }
 import ./helpers/contacts { between, direction, nearest_point }
-import ./helpers/sizing { Gallery, rectangle, showing }
-import ./helpers/visit { Visit }
+import ./helpers/visit { Visit, centered, one_square, rectangle, showing }
 
 // A finger has dragged photograph 1, and rests on (160, 0). Photograph 2 begins at an x of 200.
-fn after_a_drag() -> Gallery {
-  var gallery = showing()
-  gallery.outlines.push(rectangle(2, 200, -120, 500, 120))
-  gallery.hold([mm(120, 0)])
-  for x in 122..=160 by 2 { gallery.frame([mm(x, 0)]) }
-  gallery.hold([mm(160, 0)], 10)
-  gallery
+fn after_a_drag() -> Visit {
+  var visit = showing()
+  visit.add_on_top(rectangle(2, 200, -120, 500, 120))
+  visit.hold([mm(120, 0)])
+  for x in 122..=160 by 2 { visit.frame([mm(x, 0)]) }
+  visit.hold([mm(160, 0)], 10)
+  visit
 }
 
 test "a shove across dropped frames opens nothing, at up to 2 mm a millisecond" {
   x = each(215, 260, 261)
-  var gallery = after_a_drag()
-  gallery.frame([mm(x, 0)], after_ms: 50)
-  gallery.hold([mm(x, 0)], 9)
-  gallery.finish()
-  expect gallery.visit.opened().has(2) == (x == 261)
+  var visit = after_a_drag()
+  visit.frame([mm(x, 0)], after_ms: 50)
+  visit.hold([mm(x, 0)], 9)
+  visit.finish()
+  expect visit.opened().has(2) == (x == 261)
 }
 
 test "nor does one that's found as late as the frame in which its finger lifts" {
   missed = each(7, 8)
-  var gallery = after_a_drag()
-  gallery.hold([], missed)
-  gallery.hold([mm(230, 0)], 10)
-  gallery.finish()
-  expect gallery.visit.opened().has(2) == (missed == 8)
+  var visit = after_a_drag()
+  visit.wait(missed)
+  visit.hold([mm(230, 0)], 10)
+  visit.finish()
+  expect visit.opened().has(2) == (missed == 8)
 }
 
 test "such a contact can still drag and throw" {
-  var gallery = after_a_drag()
-  expect gallery.visit.table.set_edges(mm(-900, -900), mm(900, 900))
-  gallery.frame([mm(215, 0)], after_ms: 50)
-  for x in 220..=400 by 5 { gallery.frame([mm(x, 0)]) }
-  gallery.finish()
-  expect gallery.visit.story().ends_with("2 drag finished, 2 glide began, 2 glide finished")
+  var visit = after_a_drag()
+  expect visit.table.set_edges(mm(-900, -900), mm(900, 900))
+  visit.frame([mm(215, 0)], after_ms: 50)
+  for x in 220..=400 by 5 { visit.frame([mm(x, 0)]) }
+  visit.finish()
+  expect visit.story().ends_with("2 drag finished, 2 glide began, 2 glide finished")
 }
 
 test "if it was a neighbor's tap, her next one opens" {
-  var gallery = after_a_drag()
-  gallery.frame([mm(215, 0)], after_ms: 50)
+  var visit = after_a_drag()
+  visit.frame([mm(215, 0)], after_ms: 50)
   for _ in 0..2 {
-    gallery.hold([mm(215, 0)], 9)
-    gallery.hold([], 9)
+    visit.hold([mm(215, 0)], 9)
+    visit.wait(9)
   }
 
-  expect gallery.visit.opened() == [2]
+  expect visit.opened() == [2]
 }
 
 // What two fingers have done to photograph 1, on their way to (0, 0) and (-700, 0).
@@ -66,7 +65,7 @@ table Handling | start: Point | other_start: Point | story: Str {
 }
 
 fn handled(handling: Handling) -> Visit {
-  var visit = Visit { outlines: [square(-900, -900, 1800)], photo_ids: [1] }
+  var visit = one_square(1800)
   for step in 0..=20 {
     visit.frame([
       between(handling.start, mm(0, 0), step),
@@ -96,8 +95,7 @@ test "a tap is refused just if a finger that's moving a picture could have been 
   }
 
   contact = nearest_point(direction(edit rng) * F64(max(20 * ms + rng.between(-2, 2), 520)))
-  visit.outlines.push(square(contact.x / 10 - 5, contact.y / 10 - 5, 10))
-  visit.photo_ids = [1, 2]
+  visit.add_on_top(centered(2, 10, 10, contact.x / 10, contact.y / 10))
   for _ in 0..4 { visit.frame([mm(-700, 0), contact], u32(gap)) }
   visit.lift()
   is_in_reach = contact.vector().length() <= F64(20 * ms)

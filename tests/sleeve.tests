@@ -2,7 +2,7 @@ import gestures { Point }
 import ../src/helpers { mm }
 import ./helpers/contacts { between }
 import ./helpers/stories { dragged }
-import ./helpers/visit { Visit, is_at }
+import ./helpers/visit { two_squares }
 
 // Eighteen contacts in 3 rows that are 12 mm apart. Which of them the sensor misses depends on the
 // frame.
@@ -16,25 +16,25 @@ fn sleeve(x: Int, y: Int, frame: Int) -> List<Point> {
 }
 
 test "a sleeve that sweeps across the photographs does nothing" {
-  var visit = Visit {}
+  var visit = two_squares()
   speed = each(0, 3, 15)
   for frame in 0..60 { visit.frame(sleeve(100 + speed * frame, 100, frame)) }
-  visit.hold([], 20)
+  visit.wait(20)
   expect visit.events.is_empty() and visit.table.is_idle()
 }
 
 test "a sleeve that settles and leaves a thread at a time opens nothing" {
-  var visit = Visit {}
+  var visit = two_squares()
   visit.hold([mm(100, 100)], 4)
   for frame in 0..30 { visit.frame(sleeve(100, 100, frame)) }
   visit.hold([mm(112, 100)], 40)
-  visit.hold([], 8)
+  visit.wait(8)
   visit.tap(136, 112)
   expect visit.story() == "1 tap began, 1 tap canceled"
 }
 
 test "the first threads of a sleeve don't nudge the photograph" {
-  var visit = Visit {}
+  var visit = two_squares()
   visit.frame([mm(100, 100)])
   visit.frame([mm(112, 100)])
   visit.frame([mm(124, 112), mm(148, 100)])
@@ -44,7 +44,7 @@ test "the first threads of a sleeve don't nudge the photograph" {
 }
 
 test "a stray thread beside a sleeve opens nothing" {
-  var visit = Visit {}
+  var visit = two_squares()
   for frame in 0..30 {
     visit.frame(sleeve(100, 100, frame) + if 5 <= frame < 10 { [mm(55, 112)][..] } else { [] })
   }
@@ -53,7 +53,7 @@ test "a stray thread beside a sleeve opens nothing" {
 }
 
 test "threads that flicker as a sleeve settles don't cost a tap far away" {
-  var visit = Visit {}
+  var visit = two_squares()
 
   // They look like one finger that's heading for photograph 2.
   for x in [100, 124, 148] { visit.frame([mm(x, 112)]) }
@@ -64,7 +64,7 @@ test "threads that flicker as a sleeve settles don't cost a tap far away" {
 }
 
 test "a young drag that's lost beside a sleeve doesn't open where it's found" {
-  var visit = Visit {}
+  var visit = two_squares()
   for frame in 0..10 {
     visit.frame(sleeve(200, 150, frame) + [mm(56 + 16 * frame, 100)])
   }
@@ -75,7 +75,7 @@ test "a young drag that's lost beside a sleeve doesn't open where it's found" {
 }
 
 test "a photograph can be tapped and dragged while a sleeve lies on its far side" {
-  var visit = Visit {}
+  var visit = two_squares()
   for frame in 0..5 { visit.frame(sleeve(10, 260, frame) + [mm(100, 100)]) }
   for frame in 0..5 { visit.frame(sleeve(10, 260, frame)) }
   for step in 0..=20 {
@@ -83,21 +83,21 @@ test "a photograph can be tapped and dragged while a sleeve lies on its far side
   }
 
   expect visit.opened() == [1]
-  expect is_at(visit.spot(mm(112, 100)), mm(180, 100))
+  expect visit.has_carried(mm(112, 100), mm(180, 100))
 }
 
 test "a drag that runs under a sleeve is canceled" {
-  var visit = Visit {}
+  var visit = two_squares()
   for frame in 0..60 {
     visit.frame(sleeve(200, 100, frame) + [mm(50 + 5 * frame, 110)])
   }
 
-  visit.hold([], 20)
+  visit.wait(20)
   expect visit.story() == "{dragged}, 1 drag canceled"
 }
 
 test "five bunched fingers are a hand" {
-  var visit = Visit {}
+  var visit = two_squares()
   for x in 100..=180 by 4 {
     visit.frame([mm(x, 100), mm(x + 14, 100), mm(x - 14, 100), mm(x, 114), mm(x, 86)])
   }
@@ -107,9 +107,9 @@ test "five bunched fingers are a hand" {
 }
 
 test "the place where a sleeve lay works again a quarter of a second later" {
-  var visit = Visit {}
+  var visit = two_squares()
   for frame in 0..30 { visit.frame(sleeve(100, 100, frame)) }
-  visit.hold([], 16)
+  visit.wait(16)
   visit.tap(112, 112)
   expect visit.opened() == [1]
 }
@@ -123,7 +123,7 @@ fn right_of_its_middle(tenths: Int) -> Point { Point { x: i32(1000 + tenths), y:
 
 test "a tap 60 mm from a sleeve's dense part is refused, and one just beyond opens" {
   tenths = each(600, 601)
-  var visit = Visit {}
+  var visit = two_squares()
   visit.hold(sparsest_sleeve(), 20)
   visit.hold(sparsest_sleeve() + [right_of_its_middle(tenths)], 5)
   visit.hold(sparsest_sleeve(), 5)
@@ -132,7 +132,7 @@ test "a tap 60 mm from a sleeve's dense part is refused, and one just beyond ope
 
 test "a drag goes on to within 40 mm of a sleeve's dense part" {
   tenths = each(400, 401)
-  var visit = Visit {}
+  var visit = two_squares()
   for left in reverse 0..30 {
     visit.frame(sparsest_sleeve() + [right_of_its_middle(tenths + 40 * left)])
   }
@@ -143,7 +143,7 @@ test "a drag goes on to within 40 mm of a sleeve's dense part" {
 
 test "a drag that lifts within 60 mm of a sleeve is canceled, and one just beyond finishes" {
   tenths = each(600, 601)
-  var visit = Visit {}
+  var visit = two_squares()
   for left in reverse 0..30 {
     visit.frame(sparsest_sleeve() + [right_of_its_middle(tenths + 40 * left)])
   }
@@ -153,7 +153,7 @@ test "a drag that lifts within 60 mm of a sleeve is canceled, and one just beyon
 }
 
 test "six fingers that aren't all within 30 mm of one of them can drag" {
-  var hands = sparsest_sleeve(), visit = Visit {}
+  var hands = sparsest_sleeve(), visit = two_squares()
   hands[1].y -= 1
   for step in 0..20 {
     visit.frame(hands.map(point => Point { ..point, x: point.x + i32(40 * step) }))
@@ -165,7 +165,7 @@ test "six fingers that aren't all within 30 mm of one of them can drag" {
 
 test "the place where a sleeve lay is refused for 250 ms, and no longer" {
   ms = each(u32(249), 250)
-  var visit = Visit {}
+  var visit = two_squares()
   visit.hold(sparsest_sleeve(), 20)
   visit.frame([], ms)
   visit.tap(100, 100)

@@ -6,7 +6,7 @@ import vectors { vec2 }
 import ../src/helpers { mm }
 import ./helpers/contacts { direction, nearest_point }
 import ./helpers/stories { one_drag }
-import ./helpers/visit { Visit, is_at, side_by_side }
+import ./helpers/visit { Visit, side_by_side }
 
 // A drag that has reached (40, 0), and has moved photograph 1 by (32, 0).
 fn dragging() -> Visit {
@@ -15,7 +15,7 @@ fn dragging() -> Visit {
   visit
 }
 
-fn Visit.has_moved_by(self, x: Int, y: Int) -> Bool { is_at(@spot(mm(0, 0)), mm(x, y)) }
+fn Visit.has_moved_by(self, x: Int, y: Int) -> Bool { @has_carried(mm(0, 0), mm(x, y)) }
 
 test "the picture doesn't jump to a second finger that lands as the first is missed" {
   var visit = dragging()
@@ -93,7 +93,7 @@ test "a third finger that lands with the stray one isn't twisted against the fir
 test "a photograph that's removed as the finger is found doesn't move by the gap" {
   var visit = dragging()
   visit.frame([mm(42, 25)])
-  visit.photo_ids = [2]
+  visit.stack = [2]
   visit.frame([mm(44, 0), mm(44, 25)])
   expect visit.has_moved_by(32, 0)
 }
@@ -120,7 +120,7 @@ test "a finger whose speed has just canceled out has only a spot for its course"
   visit.frame([Point { x: 511, y: -136 }])
   expect visit.has_moved_by(30, 0)
   visit.lift()
-  expect is_at(visit.spot(mm(8, 0)), Point { x: 511, y: -136 })
+  expect visit.has_carried(mm(8, 0), Point { x: 511, y: -136 })
 }
 
 // A slow model of a finger's course, which runs from its last sighting to where its speed would
@@ -140,7 +140,7 @@ test "a jerky drag gets each step once, and late only if it's over 10 mm off cou
     contact = nearest_point(last.vector() + direction(edit rng) * F64(rng.between(10, 200)))
     is_late = distance_from_course(contact, last, travel) > 100.0
     visit.frame([contact])
-    expect is_at(visit.spot(mm(8, 0)), if is_late { last } else { contact })
+    expect visit.has_carried(mm(8, 0), if is_late { last } else { contact })
     travel = (travel + contact.vector() - last.vector()) / 2.0
     last = contact
   }
@@ -150,15 +150,15 @@ test "a jerky drag gets each step once, and late only if it's over 10 mm off cou
     :cancel_all => visit.cancel_all()
     :outage => visit.frame([last], after_ms: 251)
     :removal => {
-      visit.photo_ids = [2]
+      visit.stack = [2]
       visit.frame([last])
     }
     :second_finger => visit.frame([last, mm(if last.x > 0 { -95 } else { 95 }, 70)])
   }
 
-  expect is_at(visit.spot(mm(8, 0)), last)
+  expect visit.has_carried(mm(8, 0), last)
   visit.lift()
   visit.cancel_all()
-  expect is_at(visit.spot(mm(8, 0)), last)
+  expect visit.has_carried(mm(8, 0), last)
   expect visit.events.last_where(event => event.kind is :drag)?.phase != :moved
 }

@@ -4,32 +4,32 @@ import gestures { Point }
 import random
 import ../src/helpers { mm }
 import ./helpers/contacts { cuff, direction, nearest_point }
-import ./helpers/sizing { Gallery, showing }
 import ./helpers/stories { one_drag }
+import ./helpers/visit { Visit, showing }
 
 // A finger slides toward a cuff at an x of 395, as far as this.
-fn sliding_to(end: Int) -> Gallery {
-  var gallery = showing()
-  expect gallery.visit.table.set_edges(mm(-1000, -600), mm(1000, 600))
-  gallery.hold(cuff(395) + [mm(10, 0)])
-  for x in 20..=end by 10 { gallery.frame(cuff(395) + [mm(x, 0)]) }
-  gallery
+fn sliding_to(end: Int) -> Visit {
+  var visit = showing()
+  expect visit.table.set_edges(mm(-1000, -600), mm(1000, 600))
+  visit.hold(cuff(395) + [mm(10, 0)])
+  for x in 20..=end by 10 { visit.frame(cuff(395) + [mm(x, 0)]) }
+  visit
 }
 
 test "a finger that slides under a sleeve while frames are dropped throws nothing" {
-  var gallery = sliding_to(330)
-  gallery.frame(cuff(395) + [mm(360, 0)], after_ms: 30)
-  gallery.hold(cuff(395) + [mm(370, 0)], 31)
-  gallery.hold(cuff(395), 20)
-  gallery.finish()
-  expect gallery.is_at(310.0, 0.0) and gallery.visit.story() == one_drag
+  var visit = sliding_to(330)
+  visit.frame(cuff(395) + [mm(360, 0)], after_ms: 30)
+  visit.hold(cuff(395) + [mm(370, 0)], 31)
+  visit.hold(cuff(395), 20)
+  visit.finish()
+  expect visit.is_at(310.0, 0.0) and visit.story() == one_drag
 }
 
 test "one that lifts short of it throws its photograph" {
-  var gallery = sliding_to(300)
-  gallery.hold(cuff(395), 20)
-  gallery.finish()
-  expect gallery.is_at(530.0, 0.0) and gallery.visit.story().ends_with("glide finished")
+  var visit = sliding_to(300)
+  visit.hold(cuff(395), 20)
+  visit.finish()
+  expect visit.is_at(530.0, 0.0) and visit.story().ends_with("glide finished")
 }
 
 // Six contacts in one spot, which leave a single mark.
@@ -37,23 +37,23 @@ fn knot(place: Point) -> List<Point> { List.filled(6, place) }
 
 test "after a step that's held back, neither its course nor the one that it left may go under" {
   (place, is_thrown) = each((mm(350, 75), false), (mm(360, -35), false), (mm(360, -45), true))
-  var gallery = showing()
-  expect gallery.visit.table.set_edges(mm(-1000, -600), mm(1000, 600))
-  for x in 0..=290 by 10 { gallery.frame(knot(place) + [mm(x, 0)]) }
-  gallery.frame(knot(place) + [mm(300, 20)])
-  gallery.frame(knot(place), after_ms: 60)
-  gallery.finish()
-  expect gallery.visit.story().contains("glide") == is_thrown
+  var visit = showing()
+  expect visit.table.set_edges(mm(-1000, -600), mm(1000, 600))
+  for x in 0..=290 by 10 { visit.frame(knot(place) + [mm(x, 0)]) }
+  visit.frame(knot(place) + [mm(300, 20)])
+  visit.frame(knot(place), after_ms: 60)
+  visit.finish()
+  expect visit.story().contains("glide") == is_thrown
 }
 
 test "a finger that vanished earlier doesn't stop another's throw" {
-  var gallery = showing()
-  expect gallery.visit.table.set_edges(mm(-1000, -600), mm(1000, 600))
+  var visit = showing()
+  expect visit.table.set_edges(mm(-1000, -600), mm(1000, 600))
   cloth = knot(mm(375, 100))
-  for x in 0..=300 by 10 { gallery.frame(cloth + [mm(x, 100), mm(x, 0)]) }
-  gallery.frame(cloth + [mm(330, 0)], after_ms: 30)
-  gallery.hold(cloth, 10)
-  expect gallery.visit.story().ends_with("glide began")
+  for x in 0..=300 by 10 { visit.frame(cloth + [mm(x, 100), mm(x, 0)]) }
+  visit.frame(cloth + [mm(330, 0)], after_ms: 30)
+  visit.hold(cloth, 10)
+  expect visit.story().ends_with("glide began")
 }
 
 // One or two fingers run side by side, and vanish together. The sleeve lands as they do, somewhere
@@ -62,7 +62,7 @@ test "a drag ends as it would without edges just if a course comes within 60 mm 
   seed: u32,
 ) {
   var rng = random.new(seed), edged = showing(), plain = showing()
-  expect edged.visit.table.set_edges(mm(-2000, -2000), mm(2000, 2000))
+  expect edged.table.set_edges(mm(-2000, -2000), mm(2000, 2000))
   velocity = direction(edit rng) * F64(rng.between(6, 15))
   starts = [mm(0, 0).vector(), direction(edit rng) * 900.0][..rng.between(1, 2)]
   for ms in 0..=300 by 10 {
@@ -78,8 +78,8 @@ test "a drag ends as it would without edges just if a course comes within 60 mm 
 
   edged.frame(knot(place), u32(gap))
   plain.frame(knot(place), u32(gap))
-  edged.hold([], 150)
-  plain.hold([], 150)
+  edged.wait(150)
+  plain.wait(150)
 
   var nearest = F64.infinity()
   for start in starts {
@@ -89,6 +89,6 @@ test "a drag ends as it would without edges just if a course comes within 60 mm 
   }
 
   // Rounding the contacts can turn a course by about a millimeter at its far end.
-  if nearest < 588.0 { expect edged.visit.events == plain.visit.events }
-  if nearest > 612.0 { expect edged.visit.story().ends_with("glide finished") }
+  if nearest < 588.0 { expect edged.events == plain.events }
+  if nearest > 612.0 { expect edged.story().ends_with("glide finished") }
 }

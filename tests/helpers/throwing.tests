@@ -4,10 +4,10 @@ import gestures { Photo, Point, Vector }
 import vectors { vec2 }
 import ../../src/helpers { mm }
 import ./contacts { nearest_point }
-import ./visit { Visit }
+import ./visit { Visit, showing }
 
 pub data Game {
-  visit: Visit = Visit { photo_ids: [1] },
+  visit: Visit = showing(),
   // The middles of photographs 1 and 2, which are 200 mm wide and 150 high.
   middles: List<Vector> = [vec2(0.0, 0.0), vec2(4000.0, 0.0)],
 }
@@ -25,7 +25,7 @@ pub fn Game.frame(edit self, contacts: [Point], after_ms: u32 = 10) {
     })
   })
 
-  photos = @visit.photo_ids.map(id => Photo { id, outline: outlines[id - 1] })
+  photos = @visit.stack.map(id => Photo { id, outline: outlines[id - 1] })
   @visit.time_ms += after_ms
   @visit.table.frame(@visit.time_ms, contacts, photos, event => {
     @middles[event.photo - 1] = event.motion.apply(@middles[event.photo - 1])
