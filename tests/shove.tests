@@ -40,7 +40,8 @@ test "such a contact can still drag and throw" {
   expect visit.table.set_edges(mm(-900, -900), mm(900, 900))
   visit.frame([mm(215, 0)], after_ms: 50)
   for x in 220..=400 by 5 { visit.frame([mm(x, 0)]) }
-  visit.finish()
+  visit.wait(75)
+  expect visit.table.is_idle()
   expect visit.story().ends_with("2 drag finished, 2 glide began, 2 glide finished")
 }
 

@@ -28,7 +28,8 @@ test "a finger that slides under a sleeve while frames are dropped throws nothin
 test "one that lifts short of it throws its photograph" {
   var visit = sliding_to(300)
   visit.hold(cuff(395), 20)
-  visit.finish()
+  visit.wait(75)
+  expect visit.table.is_idle()
   expect visit.is_at(530.0, 0.0) and visit.story().ends_with("glide finished")
 }
 
@@ -42,8 +43,8 @@ test "after a step that's held back, neither its course nor the one that it left
   for x in 0..=290 by 10 { visit.frame(knot(place) + [mm(x, 0)]) }
   visit.frame(knot(place) + [mm(300, 20)])
   visit.frame(knot(place), after_ms: 60)
-  visit.finish()
-  expect visit.story().contains("glide") == is_thrown
+  visit.wait(75)
+  expect visit.table.is_idle() and visit.story().contains("glide") == is_thrown
 }
 
 test "a finger that vanished earlier doesn't stop another's throw" {

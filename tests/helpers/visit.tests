@@ -43,6 +43,13 @@ pub fn with_limits(least: i32 = 100, greatest: i32 = 400) -> Visit {
   visit
 }
 
+// The photograph is 200 by 150.
+pub fn with_edges(least: Point = mm(-2000, -500), greatest: Point = mm(2000, 500)) -> Visit {
+  var visit = showing(200, 150)
+  expect visit.table.set_edges(least, greatest)
+  visit
+}
+
 // The outlines are from the bottom up, and frames are 16 ms apart.
 pub fn pinned(outlines: [Outline]) -> Visit {
   Visit { frame_ms: 16, outlines, stack: outlines.map(outline => outline.id), is_pinned: true }
@@ -107,9 +114,10 @@ fn Visit.wait_ms(edit self, ms: Int) { @wait(ms.ceil_div(@frame_ms)) }
 // Waits just long enough for every finger to have lifted.
 pub fn Visit.lift(edit self) { @wait_ms(80) }
 
-// Waits as long as the table may take to be idle.
+// Waits as long as the table may take to be idle, which is longer after a glide.
 pub fn Visit.finish(edit self) {
   @wait_ms(750)
+  if @events.any(event => event.kind is :glide) { @wait_ms(750) }
   expect @table.is_idle()
 }
 
@@ -121,6 +129,11 @@ pub fn Visit.tap(edit self, x: Int, y: Int) {
 // Moves one finger in a straight line, in 20 steps.
 pub fn Visit.slide(edit self, from: Point, to: Point) {
   for step in 0..=20 { @frame([between(from, to, step)]) }
+}
+
+// One finger lands on (0, 0), and makes 30 steps. Photograph 1 follows the last 25.
+pub fn Visit.run(edit self, step: Point = mm(10, 0)) {
+  for done in i32(0)..=30 { @frame([Point { x: step.x * done, y: step.y * done }]) }
 }
 
 // Takes a pair from one radius to another, by 2 a frame.
