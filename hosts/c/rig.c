@@ -64,6 +64,14 @@ void rig_touch(Rig *rig, Place place) {
   rig->touches[rig->touch_count++] = place;
 }
 
+void rig_touch_hand(Rig *rig, Hand hand) {
+  for (int i = 0; i < hand.fingers; i++) rig_touch(rig, hand.center + hand.arm * cexp(2 * M_PI * I * i / hand.fingers));
+}
+
+void rig_touch_cuff(Rig *rig, Place nearest, Place heading) {
+  for (int i = 0; i < 9; i++) rig_touch(rig, nearest + (i / 3 + I * (i % 3 - 1)) * 10 * heading);
+}
+
 int times_opened(const Picture *picture) {
   return picture->counts[gestures_Kind_tap][gestures_Phase_finished];
 }

@@ -62,7 +62,17 @@ void rig_set_size_limits(Rig *rig, int least_mm, int greatest_mm);
 // Whether a step takes a picture's middle off the table or further off, by more than rounding.
 bool leaves_table(const Rig *rig, Place from, Place to);
 
+// Fingers that are spaced evenly around a center. The arm reaches from there to the first.
+typedef struct {
+  int fingers;
+  Place center, arm;
+} Hand;
+
+// These put things on the table for the coming frame. A cuff is nine contacts, which reach 20 mm
+// along the heading from the nearest row.
 void rig_touch(Rig *rig, Place place);
+void rig_touch_hand(Rig *rig, Hand hand);
+void rig_touch_cuff(Rig *rig, Place nearest, Place heading);
 
 // Lets a frame's time pass. The sensor adds up to 1 mm of jitter on each axis and shuffles the
 // contacts. Now and then it misses one of them, or drops up to 48 ms of frames in a row.

@@ -4,11 +4,6 @@
 #include <stdio.h>
 #include "rig.h"
 
-// Nine contacts, which reach 20 mm on from the nearest row.
-static void touch_cuff(Rig *rig, Place nearest, Place heading) {
-  for (int i = 0; i < 9; i++) rig_touch(rig, nearest + (i / 3 + I * (i % 3 - 1)) * 10 * heading);
-}
-
 static void pull_after_cuff(unsigned seed, int frame_ms) {
   Rig rig;
   rig_start(&rig, seed, frame_ms);
@@ -18,7 +13,7 @@ static void pull_after_cuff(unsigned seed, int frame_ms) {
   for (int ms = 0; ms < 1900; ms += frame_ms) {
     Place finger = 300 * ease((ms - 300) / 1500.0) * heading;
     rig_touch(&rig, finger);
-    touch_cuff(&rig, finger + gap * heading, heading);
+    rig_touch_cuff(&rig, finger + gap * heading, heading);
     rig_frame(&rig);
   }
 
@@ -42,31 +37,27 @@ static void shove(unsigned seed, int frame_ms) {
   CHECK(times_opened(picture) + times_opened(neighbor) == 0);
 }
 
-static void touch_hand(Rig *rig, int fingers, Place arm) {
-  for (int i = 0; i < fingers; i++) rig_touch(rig, arm * cexp(2 * M_PI * I * i / fingers));
-}
-
 // A small hand spreads and turns on a picture that's already too large, and then rests.
 static void long_rest(unsigned seed, int frame_ms) {
   Rig rig;
   rig_start(&rig, seed, frame_ms);
   rig_set_size_limits(&rig, 100, 200);
   Picture *picture = rig_add_picture(&rig, 0);
-  int fingers = (int)uniform(2, 6);
-  Place arm = 0, first_arm = 10 * direction();
+  Hand hand = {.fingers = (int)uniform(2, 6)};
+  Place first_arm = 10 * direction();
   for (int ms = 0; ms < 600; ms += frame_ms) {
-    arm = first_arm * (1 + 1.2 * ease(ms / 500.0)) * cexp(I * ease(ms / 500.0));
-    touch_hand(&rig, fingers, arm);
+    hand.arm = first_arm * (1 + 1.2 * ease(ms / 500.0)) * cexp(I * ease(ms / 500.0));
+    rig_touch_hand(&rig, hand);
     rig_exact_frame(&rig);
   }
 
   CHECK(picture->is_under_way[gestures_Kind_pinch] && picture->is_under_way[gestures_Kind_rotate]);
   Picture before = *picture;
   for (int ms = 0; ms < 5000; ms += frame_ms) {
-    touch_hand(&rig, fingers, arm);
+    rig_touch_hand(&rig, hand);
     rig_frame(&rig);
   }
-  touch_hand(&rig, fingers, arm);
+  rig_touch_hand(&rig, hand);
   rig_exact_frame(&rig);
 
   CHECK(cabs(picture->pose - before.pose) < 1e-6 && cabs(picture->center - before.center) < 1e-3);
@@ -86,7 +77,7 @@ static void slide_under_sleeve(unsigned seed, int frame_ms) {
     ms += dropped_ms;
     rig.now_ms += dropped_ms;
     rig_touch(&rig, fmin(speed * ms, 390) * heading);
-    touch_cuff(&rig, 400 * heading, heading);
+    rig_touch_cuff(&rig, 400 * heading, heading);
     rig_exact_frame(&rig);
   }
 

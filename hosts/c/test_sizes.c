@@ -6,16 +6,6 @@
 
 enum { LEAST = 250, GREATEST = 500 };
 
-// Fingers that are spaced evenly around a center. The arm reaches from there to the first.
-typedef struct {
-  int fingers;
-  Place center, arm;
-} Hand;
-
-static void touch(Rig *rig, Hand hand) {
-  for (int i = 0; i < hand.fingers; i++) rig_touch(rig, hand.center + hand.arm * cexp(2 * M_PI * I * i / hand.fingers));
-}
-
 // Slides, scales and turns the hand gently, and lets it rest. The last frame is exact.
 static void move_hand(Rig *rig, Hand *hand, Place path, double scale, double angle) {
   Hand start = *hand;
@@ -23,10 +13,10 @@ static void move_hand(Rig *rig, Hand *hand, Place path, double scale, double ang
     double t = ease(ms / 800.0);
     hand->center = start.center + t * path;
     hand->arm = start.arm * pow(scale, t) * cexp(I * t * angle);
-    touch(rig, *hand);
+    rig_touch_hand(rig, *hand);
     rig_frame(rig);
   }
-  touch(rig, *hand);
+  rig_touch_hand(rig, *hand);
   rig_exact_frame(rig);
 }
 

@@ -177,7 +177,7 @@ static void thin_end(unsigned seed, int frame_ms) {
     double t = (double)frame / frames;
     Place tip = t * creep - gap * heading, cuff = tip - 17 * threads * heading;
     for (int i = 0; i < threads; i++) rig_touch(&rig, tip - 17 * i * heading);
-    for (int i = 0; i < 9; i++) rig_touch(&rig, cuff - (i / 3 + I * (i % 3 - 1)) * 10 * heading);
+    rig_touch_cuff(&rig, cuff, -heading);
     if (is_dragged) rig_touch(&rig, (200 * ease(t * 1.1) - 100) * I * heading);
     rig_frame(&rig);
   }
