@@ -4,7 +4,7 @@ import gestures { Point }
 import ../src/helpers { mm }
 import ./helpers/contacts { cuff }
 import ./helpers/stories { dragged, glided, gliding, one_drag }
-import ./helpers/visit { Visit, centered, with_edges }
+import ./helpers/visit { Visit, centered, large_with_edges, with_edges }
 
 const stopped = "{gliding}, 1 glide canceled"
 
@@ -150,6 +150,18 @@ test "an outage, cancel_all or leaving the photograph out stops it with no furth
   expect visit.story() == story
   visit.finish()
   expect visit.is_at(end, 0.0) and visit.story() == story
+}
+
+test "so does an outline that has no corners" {
+  var visit = large_with_edges()
+  visit.run()
+  visit.wait(20)
+  corners = replace(edit visit.outlines[0].corners, [])
+  visit.wait(1)
+  expect visit.story() == stopped
+  visit.outlines[0].corners = corners
+  visit.finish()
+  expect visit.is_at(410.0, 0.0) and visit.story() == stopped
 }
 
 test "a photograph can't be tapped for 250 ms after its glide" {

@@ -42,6 +42,20 @@ test "the fingers take back 8 mm of what was cut, and then the picture follows t
   expect visit.has_size(600.0)
 }
 
+test "what they have to take back is kept as a third finger lands and lifts" {
+  var visit = of_size(800)
+  visit.hold(pair(40.0))
+  visit.pinch(40, 60)
+  visit.hold(pair(60.0) + [mm(0, 100)], 10)
+  visit.hold(pair(60.0), 10)
+  visit.pinch(60, 56)
+  expect visit.has_size(800.0)
+  visit.pinch(56, 54)
+  expect visit.has_size(771.4)
+  visit.finish()
+  expect visit.story() == "1 pinch began, 1 pinch finished"
+}
+
 // The hand pushes the picture further past its limit before it rests. In a hand that's as long as
 // these, the fingers that are seen can have a very different span from the whole.
 test "no trembling hand pulls one back, whichever of its fingers are missed" (seed: u32) {

@@ -130,3 +130,17 @@ test "each photograph is limited by its own size" {
   visit.finish()
   expect visit.has_size(400.0) and visit.has_size(346.2, photo: 2)
 }
+
+test "limits and edges outlast cancel_all and an outage" {
+  var visit = showing()
+  expect visit.table.set_edges(mm(-400, -400), mm(400, 400)) and visit.set_limits(100, 400)
+  visit.wait(1)
+  visit.cancel_all()
+  visit.frame([], after_ms: 300)
+  visit.spread(20)
+  expect visit.has_size(400.0)
+  visit.finish()
+  visit.run()
+  visit.finish()
+  expect visit.is_at(400.0, 0.0) and visit.story().ends_with("1 glide finished")
+}

@@ -1,8 +1,8 @@
 import gestures { Point }
 import ../src/helpers { mm }
-import ./helpers/contacts { between }
+import ./helpers/contacts { between, cuff }
 import ./helpers/stories { dragged }
-import ./helpers/visit { two_squares }
+import ./helpers/visit { showing, two_squares }
 
 // Eighteen contacts in 3 rows that are 12 mm apart. Which of them the sensor misses depends on the
 // frame.
@@ -170,4 +170,17 @@ test "the place where a sleeve lay is refused for 250 ms, and no longer" {
   visit.frame([], ms)
   visit.tap(100, 100)
   expect visit.opened().size == if ms == 250 { 1 } else { 0 }
+}
+
+test "a child who keeps tapping there keeps it dead, until she pauses for 250 ms" {
+  pause = each(24, 25)
+  var visit = showing()
+  visit.hold(cuff(0), 30)
+  for frames in List.filled(10, 10) + [pause] {
+    visit.wait(frames)
+    visit.hold([mm(0, 0)], 10)
+  }
+
+  visit.finish()
+  expect if pause == 24 { visit.events.is_empty() } else { visit.opened() == [1] }
 }

@@ -1,6 +1,6 @@
 import gestures { Point }
 import ../src/helpers { mm }
-import ./helpers/visit { Visit, two_squares }
+import ./helpers/visit { Visit, showing, two_squares }
 
 type Wobble = i8 where -42 <= it <= 42
 type Wobbles = List<(Wobble, Wobble)> where 1 <= it.size <= 50
@@ -62,6 +62,17 @@ test "a second finger on the photograph cancels the tap" {
   visit.hold([mm(200, 100)], 8)
   visit.lift()
   expect visit.story() == "1 tap began, 1 tap canceled"
+}
+
+test "so does one that lands before the first has lifted, and then neither opens" {
+  pause = each(7, 8)
+  var visit = showing()
+  visit.hold([mm(0, 0)])
+  visit.wait(pause)
+  visit.hold([mm(100, 0)], 10)
+  visit.finish()
+  if pause == 7 { expect visit.story() == "1 tap began, 1 tap canceled" }
+  if pause == 8 { expect visit.opened() == [1, 1] }
 }
 
 test "a tap survives the clock wrapping around" {

@@ -3,9 +3,9 @@
 import gestures { Point }
 import random
 import ../src/helpers { mm, square }
-import ./helpers/contacts { grid, nudged }
+import ./helpers/contacts { cuff, grid, nudged, pair }
 import ./helpers/stories { one_drag }
-import ./helpers/visit { Visit, one_square, two_squares }
+import ./helpers/visit { Visit, one_square, showing, two_squares }
 
 // Whether the photograph has slid this many millimeters in y, with no change of size or angle.
 fn Visit.has_slid(self, y: Int) -> Bool {
@@ -144,6 +144,16 @@ fn press_as_a_sleeve_lands(age_ms: u32) -> Visit {
 test "a press that's joined at 249 ms is canceled, and one that's joined at 250 ms opens" {
   expect press_as_a_sleeve_lands(249).story() == "1 tap began, 1 tap canceled"
   expect press_as_a_sleeve_lands(250).story() == "1 tap began, 1 tap finished"
+}
+
+test "a pinch is canceled if the thin end reaches a finger that's under 250 ms old" {
+  (rest, ending) = each((0, "canceled"), (20, "finished"))
+  var visit = showing()
+  visit.spread(5)
+  visit.hold(pair(30.0), rest)
+  visit.hold(pair(30.0) + cuff(130) + row([95, 65]), 10)
+  visit.finish()
+  expect visit.story() == "1 pinch began, 1 pinch {ending}" and visit.has_size(443.3)
 }
 
 test "a drag that lifts beside the thin end finishes" {

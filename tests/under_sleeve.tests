@@ -4,13 +4,12 @@ import gestures { Point }
 import random
 import ../src/helpers { mm }
 import ./helpers/contacts { cuff, direction, nearest_point }
-import ./helpers/stories { one_drag }
-import ./helpers/visit { Visit, showing }
+import ./helpers/stories { glided, one_drag }
+import ./helpers/visit { Visit, large_with_edges, showing }
 
 // A finger slides toward a cuff at an x of 395, as far as this.
 fn sliding_to(end: Int) -> Visit {
-  var visit = showing()
-  expect visit.table.set_edges(mm(-1000, -600), mm(1000, 600))
+  var visit = large_with_edges()
   visit.hold(cuff(395) + [mm(10, 0)])
   for x in 20..=end by 10 { visit.frame(cuff(395) + [mm(x, 0)]) }
   visit
@@ -38,8 +37,7 @@ fn knot(place: Point) -> List<Point> { List.filled(6, place) }
 
 test "after a step that's held back, neither its course nor the one that it left may go under" {
   (place, is_thrown) = each((mm(350, 75), false), (mm(360, -35), false), (mm(360, -45), true))
-  var visit = showing()
-  expect visit.table.set_edges(mm(-1000, -600), mm(1000, 600))
+  var visit = large_with_edges()
   for x in 0..=290 by 10 { visit.frame(knot(place) + [mm(x, 0)]) }
   visit.frame(knot(place) + [mm(300, 20)])
   visit.frame(knot(place), after_ms: 60)
@@ -48,13 +46,36 @@ test "after a step that's held back, neither its course nor the one that it left
 }
 
 test "a finger that vanished earlier doesn't stop another's throw" {
-  var visit = showing()
-  expect visit.table.set_edges(mm(-1000, -600), mm(1000, 600))
+  var visit = large_with_edges()
   cloth = knot(mm(375, 100))
   for x in 0..=300 by 10 { visit.frame(cloth + [mm(x, 100), mm(x, 0)]) }
   visit.frame(cloth + [mm(330, 0)], after_ms: 30)
   visit.hold(cloth, 10)
   expect visit.story().ends_with("glide began")
+}
+
+test "but it does if it was last seen within 60 mm of a sleeve" {
+  (y, end, ending) = each((110, 270.0, "drag finished"), (121, 520.0, "glide finished"))
+  var visit = large_with_edges()
+  for x in 0..=300 by 10 { visit.frame(cuff(300, y) + [mm(x, 50), mm(x, -50)]) }
+  for x in [310, 320] { visit.frame(cuff(300, y) + [mm(x, -50)]) }
+  visit.hold(cuff(300, y), 20)
+  visit.finish()
+  expect visit.is_at(end, 0.0) and visit.story().ends_with(ending)
+}
+
+test "a finger that's missed beside a sleeve throws nothing then, but can once it's clear" {
+  var visit = large_with_edges()
+  for x in 0..=450 by 10 {
+    is_missed = x is 300 | 310
+    visit.frame(if is_missed { cuff(300, 110) } else { cuff(300, 110) + [mm(x, 50)] })
+    if is_missed { expect visit.is_at(240.0, 0.0) }
+    if x == 320 { expect visit.is_at(270.0, 0.0) }
+  }
+
+  visit.hold(cuff(300, 110), 20)
+  visit.finish()
+  expect visit.is_at(650.0, 0.0) and visit.story() == glided
 }
 
 // One or two fingers run side by side, and vanish together. The sleeve lands as they do, somewhere

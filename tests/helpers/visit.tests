@@ -50,6 +50,13 @@ pub fn with_edges(least: Point = mm(-2000, -500), greatest: Point = mm(2000, 500
   visit
 }
 
+// The photograph is 300 by 240, and the edges are at ±1000 by ±600.
+pub fn large_with_edges() -> Visit {
+  var visit = showing()
+  expect visit.table.set_edges(mm(-1000, -600), mm(1000, 600))
+  visit
+}
+
 // The outlines are from the bottom up, and frames are 16 ms apart.
 pub fn pinned(outlines: [Outline]) -> Visit {
   Visit { frame_ms: 16, outlines, stack: outlines.map(outline => outline.id), is_pinned: true }
