@@ -309,7 +309,7 @@ fn Table.advance(edit self, time_ms: u32, contacts: [Point], photos: [Photo]) ->
   // Every frame takes some time, so that fingers still lift if the clock is stuck.
   elapsed: Interval = Int(gap).clamp(1, max_frame_gap_ms)
 
-  // Where patches of cloth go, and how a tie between contacts is broken, depend on their order.
+  // Where a sleeve's marks go, and how a tie between contacts is broken, depend on their order.
   ordered = in_fixed_order(contacts)
   surface = Surface { edges: @edges, size_limits: @size_limits, photos }
   @tracking.advance(

@@ -6,12 +6,12 @@ import ./course { Course }
 import ./finger { Interval }
 import ./geometry { Point, is_within_mm, units_per_mm }
 
-// One hand can't put this many fingertips within this distance of one of them.
-const crowd_size = 6
-const crowd_radius = 30 * units_per_mm
+// A contact is dense if this many are within this distance of it. One hand can't do that.
+const dense_count = 6
+const dense_radius = 30 * units_per_mm
 
-// Every contact this close to the middle of a crowd is cloth.
-const patch_radius = 40 * units_per_mm
+// Every contact this close to a mark is cloth.
+const mark_radius = 40 * units_per_mm
 
 // Stray threads reach this far, so no finger lands or taps there.
 const fringe_radius = 60 * units_per_mm
@@ -19,74 +19,75 @@ const fringe_radius = 60 * units_per_mm
 // A sleeve's thin end isn't dense, but it leads back to the cloth in steps no longer than this.
 const max_step = 40 * units_per_mm
 
-// Patches are kept this far apart, which limits how many a flickering sleeve can leave.
-const patch_spacing = 5 * units_per_mm
+// Marks are kept this far apart, which limits how many a flickering sleeve can leave.
+const mark_spacing = 5 * units_per_mm
 
-// Cloth flickers, so a patch lasts until nothing has touched it for this long.
-const patch_life_ms = 250
+// Cloth flickers, so a mark lasts until nothing has touched it for this long.
+const mark_life_ms = 250
 
-// But if nothing touches it and there's a crowd this close, the sleeve has moved on. Otherwise a
-// finger that follows its own cuff would run into the patches that the cuff has left.
+// But if nothing touches it and a dense contact is this close, the sleeve has moved on. Otherwise a
+// finger that follows its own cuff would run into the marks that the cuff has left.
 const move_radius = 100 * units_per_mm
 
-// A place where there has been a crowd of contacts. It never moves, so that a finger which passes
+// A place where there has been a dense contact. It never moves, so that a finger which passes
 // through it can't carry it to other fingers.
-type Patch { center: Point, remaining_ms: Interval }
+type Mark { center: Point, remaining_ms: Interval }
 
-pub type Sleeves { patches: List<Patch> = [] }
+pub type Sleeves { marks: List<Mark> = [] }
 
 pub fn Sleeves.new() -> Sleeves { Sleeves {} }
 
-pub fn Sleeves.is_empty(self) -> Bool { @patches.is_empty() }
+pub fn Sleeves.is_empty(self) -> Bool { @marks.is_empty() }
 
 pub spec fn Sleeves.lies_within_mm(self, mm: Int, point: Point) -> Bool {
-  any patch in @patches { is_within_mm(mm, patch.center, point) }
+  any mark in @marks { is_within_mm(mm, mark.center, point) }
 }
 
 // What's left of the sleeves once nothing has touched the table for this long.
 pub spec fn Sleeves.is_quiet_for(self, ms: Int) -> Bool {
-  every patch in @patches { patch.remaining_ms + ms <= 250 and ms < 250 }
+  every mark in @marks { mark.remaining_ms + ms <= 250 and ms < 250 }
 }
 
-spec fn is_dense(contact: Point, contacts: [Point]) -> Bool {
+// What claims mean by dense. It shares no code or constant with `is_dense`.
+spec fn has_six_within_30_mm(contact: Point, contacts: [Point]) -> Bool {
   contacts.count(other => is_within_mm(30, other, contact)) >= 6
 }
 
-// A patch lasts until no contact has been within 40 mm of it for 250 ms. It ends at once if none
+// A mark lasts until no contact has been within 40 mm of it for 250 ms. It ends at once if none
 // is, and a dense one is within 100 mm.
-spec fn life_left(patch: Patch, contacts: [Point], elapsed: Int) -> Int {
-  is_touched = any contact in contacts { is_within_mm(40, contact, patch.center) }
+spec fn life_left(mark: Mark, contacts: [Point], elapsed: Int) -> Int {
+  is_touched = any contact in contacts { is_within_mm(40, contact, mark.center) }
   has_moved_on = any contact in contacts {
-    is_within_mm(100, contact, patch.center) and is_dense(contact, contacts)
+    is_within_mm(100, contact, mark.center) and has_six_within_30_mm(contact, contacts)
   }
 
-  if is_touched { 250 } else if has_moved_on { 0 } else { patch.remaining_ms - elapsed }
+  if is_touched { 250 } else if has_moved_on { 0 } else { mark.remaining_ms - elapsed }
 }
 
-spec fn is_same_patch(before: Patch, after: Patch, contacts: [Point], elapsed: Int) -> Bool {
+spec fn is_same_mark(before: Mark, after: Mark, contacts: [Point], elapsed: Int) -> Bool {
   after.center == before.center and after.remaining_ms == life_left(before, contacts, elapsed)
 }
 
-// Every dense contact has a patch within 5 mm, and every patch is a dense contact of this frame or
-// an earlier patch that still has time left. None of those is lost.
+// Every dense contact has a mark within 5 mm, and every mark is a dense contact of this frame or
+// an earlier mark that still has time left. None of those is lost.
 pub spec fn Sleeves.follows(self, before: Sleeves, contacts: [Point], elapsed: Int) -> Bool {
   every contact in contacts {
-    if is_dense(contact, contacts) { @lies_within_mm(5, contact) }
+    if has_six_within_30_mm(contact, contacts) { @lies_within_mm(5, contact) }
   }
-    and every patch in @patches {
-      is_new = patch.remaining_ms == 250
-        and contacts.has(patch.center)
-        and is_dense(patch.center, contacts)
-      is_kept = any earlier in before.patches { is_same_patch(earlier, patch, contacts, elapsed) }
-      patch.remaining_ms > 0 and (is_new or is_kept)
+    and every mark in @marks {
+      is_new = mark.remaining_ms == 250
+        and contacts.has(mark.center)
+        and has_six_within_30_mm(mark.center, contacts)
+      is_kept = any earlier in before.marks { is_same_mark(earlier, mark, contacts, elapsed) }
+      mark.remaining_ms > 0 and (is_new or is_kept)
     }
-    and every earlier in before.patches {
+    and every earlier in before.marks {
       life_left(earlier, contacts, elapsed) <= 0
-        or any patch in @patches { is_same_patch(earlier, patch, contacts, elapsed) }
+        or any mark in @marks { is_same_mark(earlier, mark, contacts, elapsed) }
     }
 }
 
-// Brings the patches up to date with a frame.
+// Brings the marks up to date with a frame.
 pub fn Sleeves.advance(edit self, contacts: [Point], elapsed: Interval) {
   claim @follows(old self, contacts, elapsed)
 
@@ -97,28 +98,28 @@ pub fn Sleeves.advance(edit self, contacts: [Point], elapsed: Interval) {
   // However a hand is held, it doesn't make any of the table stop working.
   claim if (old self).is_empty() and contacts.size <= 5 { @is_empty() }
 
-  for edit patch in @patches {
-    is_touched = contacts.any(contact => contact.is_within(patch_radius, patch.center))
-    patch.remaining_ms = if is_touched {
-      patch_life_ms
-    } else if has_crowd_near(patch.center, contacts) {
+  for edit mark in @marks {
+    is_touched = contacts.any(contact => contact.is_within(mark_radius, mark.center))
+    mark.remaining_ms = if is_touched {
+      mark_life_ms
+    } else if has_dense_near(mark.center, contacts) {
       0
     } else {
-      max(patch.remaining_ms - elapsed, 0)
+      max(mark.remaining_ms - elapsed, 0)
     }
   }
 
   // This keeps the search short.
-  prove every at in 0..@patches.size {
-    earlier = (old @patches)[at]
-    @patches[at].center == earlier.center
-      and @patches[at].remaining_ms == max(life_left(earlier, contacts, elapsed), 0)
+  prove every at in 0..@marks.size {
+    earlier = (old @marks)[at]
+    @marks[at].center == earlier.center
+      and @marks[at].remaining_ms == max(life_left(earlier, contacts, elapsed), 0)
   }
 
-  @patches.retain(patch => patch.remaining_ms > 0)
+  @marks.retain(mark => mark.remaining_ms > 0)
   for contact in contacts {
-    if not @has_patch_within(patch_spacing, contact) and is_crowded(contact, contacts) {
-      @patches.push(Patch { center: contact, remaining_ms: patch_life_ms })
+    if not @has_mark_within(mark_spacing, contact) and is_dense(contact, contacts) {
+      @marks.push(Mark { center: contact, remaining_ms: mark_life_ms })
     }
   }
 }
@@ -126,18 +127,18 @@ pub fn Sleeves.advance(edit self, contacts: [Point], elapsed: Interval) {
 pub fn Sleeves.covers(self, point: Point) -> Bool {
   claim result == @lies_within_mm(40, point)
 
-  @has_patch_within(patch_radius, point)
+  @has_mark_within(mark_radius, point)
 }
 
 pub fn Sleeves.is_near(self, point: Point) -> Bool {
   claim result == @lies_within_mm(60, point)
 
-  @has_patch_within(fringe_radius, point)
+  @has_mark_within(fringe_radius, point)
 }
 
 // Returns whether a finger that kept this course has been near a sleeve since it was last seen.
 pub fn Sleeves.is_near_course(self, course: Course) -> Bool {
-  @patches.any(patch => course.distance_to(patch.center, 0) <= F64(fringe_radius))
+  @marks.any(mark => course.distance_to(mark.center, 0) <= F64(fringe_radius))
 }
 
 // Returns whether a place is near a sleeve, or a step from one of the contacts that are joined to
@@ -233,16 +234,16 @@ spec fn follows_a_link(links: [Point], at: Int) -> Bool {
   0 <= at < links.size and any earlier in 0..at { is_step(links[earlier], links[at]) }
 }
 
-fn Sleeves.has_patch_within(self, distance: i32, point: Point) -> Bool {
-  @patches.any(patch => patch.center.is_within(distance, point))
+fn Sleeves.has_mark_within(self, distance: i32, point: Point) -> Bool {
+  @marks.any(mark => mark.center.is_within(distance, point))
 }
 
-fn has_crowd_near(place: Point, contacts: [Point]) -> Bool {
-  contacts.any(contact => contact.is_within(move_radius, place) and is_crowded(contact, contacts))
+fn has_dense_near(place: Point, contacts: [Point]) -> Bool {
+  contacts.any(contact => contact.is_within(move_radius, place) and is_dense(contact, contacts))
 }
 
-fn is_crowded(contact: Point, contacts: [Point]) -> Bool {
-  claim result == is_dense(contact, contacts)
+fn is_dense(contact: Point, contacts: [Point]) -> Bool {
+  claim result == has_six_within_30_mm(contact, contacts)
 
-  contacts.count(other => other.is_within(crowd_radius, contact)) >= crowd_size
+  contacts.count(other => other.is_within(dense_radius, contact)) >= dense_count
 }
