@@ -8,10 +8,11 @@ must only panic explicitly
 part proofs/visits
 
 import ./src/event { events_on, motions_of, moves_nothing, opens }
-import ./src/finger { Interval, Step, max_frame_gap_ms }
+import ./src/finger { Step }
 import ./src/geometry { PhotoId, in_fixed_order, is_within_mm, top_photo_at }
 import ./src/grip { drag_follows_first_finger, keeps_up_with_no_movement }
 import ./src/grips { Grips, accounts_for, is_unbroken, make_up, makes_up, making_up_ends_nothing }
+import ./src/interval { Interval, max_frame_gap_ms }
 import ./src/motion
 import ./src/size_limits { SizeLimits }
 import ./src/surface { Surface }

@@ -1,7 +1,7 @@
 // Where a finger is heading.
 
-import ./finger { Interval }
 import ./geometry { Point, Vector, distance_to_path }
+import ./interval { Interval }
 
 // The velocity is averaged over about this long, to keep jitter out of it.
 const smoothing_ms = 16.0

@@ -3,10 +3,8 @@
 import vectors { vec2 }
 import ./course { Course }
 import ./geometry { PhotoId, Point, Vector, center_of, is_within_mm, units_per_mm }
+import ./interval { Interval }
 import ./motion { Motion, Movement, Stride, measure }
-
-// A longer silence from the sensor is an outage, across which no finger can be followed.
-pub const max_frame_gap_ms = 250
 
 // The sensor sometimes misses a finger that's still down, so it has lifted only after this long.
 const lift_delay_ms = 80
@@ -23,13 +21,13 @@ const max_flick_speed = 2 * units_per_mm
 // cloth.
 const probation_ms = 48
 
-// For this long after a drag or an outage, a new contact may be an old finger that was lost.
-pub const wary_ms = 250
+// A finger that has been down this long is too old to be taken for a thread of a sleeve.
+const safe_age_ms = 250
 
 // A finger is remembered for this long after it was last seen, and a new contact may be that finger
 // if it's this close to where it was heading.
 const memory_ms = 400
-const wary_distance = 50 * units_per_mm
+const doubt_radius = 50 * units_per_mm
 
 // The sensor may lose the same finger again and again, so the doubt is handed from one contact to
 // the next. It runs out after this long, or a child who kept tapping would never get in.
@@ -39,9 +37,6 @@ pub type Doubt = Int where 0 <= it <= max_doubt_ms
 
 // A lone drag's step that ends further than this from its course may be a second finger.
 const max_course_error = 10.0 * F64(units_per_mm)
-
-// The time since the last frame.
-pub type Interval = Int where 0 <= it <= max_frame_gap_ms
 
 // What became of a finger in the latest frame. It's `covered` if it vanished beside a sleeve, where
 // there's no telling whether it lifted.
@@ -404,7 +399,7 @@ pub fn Finger.meet_sleeve(edit self) {
   @has_met_sleeve = true
   @is_lost_by_sleeve = not @is_seen()
   @tap_chance = :ruled_out
-  if @held_ms < wary_ms { @take_for_cloth() }
+  if @held_ms < safe_age_ms { @take_for_cloth() }
   if @presence is :lifted { @presence = :covered }
 }
 
@@ -421,7 +416,7 @@ pub fn Finger.parting_courses(self) -> [Course; 2] {
 // passing by, and one that's missing isn't that contact.
 pub fn Finger.join_sleeve(edit self) {
   @has_met_sleeve = true
-  if @is_seen() and @held_ms < wary_ms { @take_for_cloth() }
+  if @is_seen() and @held_ms < safe_age_ms { @take_for_cloth() }
 }
 
 pub fn Finger.take_for_cloth(edit self) {
@@ -440,7 +435,7 @@ pub fn Finger.doubt_cast_on(self, contact: Point) -> Doubt {
   claim if @casts_no_doubt() { result == 0 }
 
   if @is_seen() { return 0 }
-  if @course().distance_to(contact, 0) > F64(wary_distance) { return 0 }
+  if @course().distance_to(contact, 0) > F64(doubt_radius) { return 0 }
   was_glimpsed = @presence is :missing and @held_ms == 0
   if was_glimpsed { max(@doubt_ms, lift_delay_ms) } else { @doubt_ms }
 }

@@ -4,8 +4,9 @@ part proofs/grip
 
 import vectors { vec2 }
 import ./event { Event, Kind, Phase, life_of, motions_of, moves_nothing, replay }
-import ./finger { Finger, Interval, hand_movement, movement_of, span_of, wary_ms }
+import ./finger { Finger, hand_movement, movement_of, span_of }
 import ./geometry { PhotoId, Vector, center_of, units_per_mm }
+import ./interval { Interval }
 import ./motion { Motion, Movement, Stride, min_span }
 import ./shape { Shape }
 import ./size_limits { Scaling }
@@ -26,6 +27,10 @@ const min_arc = 10.0 * F64(units_per_mm)
 // Fingers that have come closer than `min_span` don't turn the picture again until they're this far
 // apart. With just one limit, jitter would keep crossing it, and the turns beyond it would add up.
 const unbunched_span = 21.0 * F64(units_per_mm)
+
+// A photograph can't be tapped for this long after a gesture has moved it, since the new contact
+// may be a finger that was only lost.
+const settling_ms = 250
 
 // Which gestures have the fingers. They're `held` while none does, and a glide has none.
 type Mode = free | held | pressed | dragged | pinched | rotated | pinched_and_rotated | gliding
@@ -304,7 +309,11 @@ pub fn Grip.advance(
   measured = @shape.movement(fingers)
   prove identical(flight, thrown)
   prove identical(measured, @movement_in(fingers))
-  @settle_ms = if is_moving(@mode) or @was_cut_off { wary_ms } else { max(@settle_ms - elapsed, 0) }
+  @settle_ms = if is_moving(@mode) or @was_cut_off {
+    settling_ms
+  } else {
+    max(@settle_ms - elapsed, 0)
+  }
 
   var events = List<Event>(), slack = @slack
   if measured is some(movement) {

@@ -4,9 +4,10 @@ import ./event {
   Event, Kind, drag_moves_change_no_life, events_on, events_on_one_more, life_of, moves_nothing,
   opens, replay,
 }
-import ./finger { Finger, Interval, Step }
+import ./finger { Finger, Step }
 import ./geometry { PhotoId }
 import ./grip { Grip }
+import ./interval { Interval }
 import ./motion { Motion, Movement }
 import ./surface { Surface }
 import ./throw { Flight }

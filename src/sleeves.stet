@@ -3,8 +3,8 @@
 part proofs/sleeves
 
 import ./course { Course }
-import ./finger { Interval }
 import ./geometry { Point, is_within_mm, units_per_mm }
+import ./interval { Interval }
 
 // A contact is dense if this many are within this distance of it. One hand can't do that.
 const dense_count = 6

@@ -1,8 +1,9 @@
 // How a photograph is thrown, how it slows down, and what the table's edges do to it.
 
 import vectors { vec2 }
-import ./finger { Finger, Interval }
+import ./finger { Finger }
 import ./geometry { Point, Vector, center_of, units_per_mm }
+import ./interval { Interval }
 import ./motion { Motion, is_in_range }
 
 // In units per millisecond. Anything slower isn't thrown.

@@ -3,8 +3,9 @@
 part proofs/tracking
 
 import graph
-import ./finger { Conduct, Doubt, Finger, Interval, Step, followed_movement, wary_ms }
+import ./finger { Conduct, Doubt, Finger, Step, followed_movement }
 import ./geometry { Photo, PhotoId, Point, is_within_mm, top_photo_at, units_per_mm }
+import ./interval { Interval }
 import ./motion { Motion, Movement }
 import ./sleeves { Sleeves }
 
@@ -15,6 +16,9 @@ const reach_per_ms = 0.5 * F64(units_per_mm)
 // Every possible pairing costs less than this. It isn't huge, because then a row of fingers would
 // each take a neighbor's contact just so that one more could be paired.
 const unpaired_cost: u32 = 1_000_000
+
+// For this long after fingers were cut off, any new contact may be one of them.
+const cut_off_doubt_ms = 250
 
 pub type Tracking {
   pub readonly fingers: List<Finger> = [],
@@ -572,7 +576,7 @@ fn Tracking.pass_time(edit self, elapsed: Interval) {
   prove every at in 0..@departed.size { @departed[at].unseen_ms == earlier[at].unseen_ms + elapsed }
   @departed.retain(finger => not finger.is_long_gone())
 
-  @doubt_ms = if @was_cut_off { wary_ms } else { max(@doubt_ms - elapsed, 0) }
+  @doubt_ms = if @was_cut_off { cut_off_doubt_ms } else { max(@doubt_ms - elapsed, 0) }
   @was_cut_off = false
 }
 
