@@ -181,7 +181,7 @@ fn Table.advance(edit self, time_ms: u32, contacts: [Point], photos: [Photo]) ->
   // that was lost.
   claim every finger in @tracking.fingers {
     if finger.presence is :landed {
-      @tracking.has_its_chance(finger, photo => (old @grips).on(photo).is_moved())
+      @tracking.has_its_chance(finger, photo => (old @grips).on(photo).is_moved_by_fingers())
     }
   }
 
@@ -224,7 +224,7 @@ fn Table.advance(edit self, time_ms: u32, contacts: [Point], photos: [Photo]) ->
   claim every photo: PhotoId {
     has_finger = @tracking.holding(photo).any(finger => finger.is_down())
     if ms <= 250 and (old @grips).on(photo).has(:drag) and has_finger {
-      @grips.on(photo).is_moved()
+      @grips.on(photo).is_moved_by_fingers()
     }
   }
 
@@ -320,7 +320,7 @@ fn Table.advance(edit self, time_ms: u32, contacts: [Point], photos: [Photo]) ->
     (photo, movement) => @grips.share_of(photo, movement, surface),
     (photo, fingers) => @grips.flight(photo, fingers, surface, elapsed)?.step,
     photo => @grips.is_dragged(photo),
-    photo => @grips.is_moved(photo),
+    photo => @grips.follows_fingers(photo),
   )
   made_up = make_up(@tracking.late_steps())
   prove every finger in @tracking.fingers {
@@ -339,7 +339,7 @@ fn Table.advance(edit self, time_ms: u32, contacts: [Point], photos: [Photo]) ->
   prove every photo: PhotoId {
     before = (old @grips).on(photo)
     @grips.on(photo).settle_ms
-      <= if before.is_moved() or before.has_just_glided() {
+      <= if before.is_moved_by_fingers() or before.has_just_glided() {
         250
       } else {
         max(before.settle_ms - elapsed, 0)
@@ -348,7 +348,9 @@ fn Table.advance(edit self, time_ms: u32, contacts: [Point], photos: [Photo]) ->
 
   // A photograph that's being moved has a finger down.
   prove every quiet_ms: Size, photo: PhotoId {
-    if (old self).is_quiet_for(quiet_ms) and (old @grips).on(photo).is_moved() { quiet_ms <= 250 }
+    if (old self).is_quiet_for(quiet_ms) and (old @grips).on(photo).is_moved_by_fingers() {
+      quiet_ms <= 250
+    }
   }
 
   prove every photo: PhotoId {
@@ -405,7 +407,7 @@ fn Table.cut_off(edit self) -> List<Event> {
   claim @grips.has_no_gestures() and @tracking.fingers.is_empty()
   claim every photo: PhotoId {
     (before, after) = ((old @grips).on(photo), @grips.on(photo))
-    was_moving = before.is_moved() or before.has_just_glided()
+    was_moving = before.is_moved_by_fingers() or before.has_just_glided()
     not after.is_held()
       and after.throw_us() == 0
       and after.has_just_glided() == before.has_just_glided()

@@ -122,6 +122,7 @@ fn cross(start: Point, end: Point, other_start: Point, other_end: Point) -> i128
     - (i128(end.y) - start.y) * (i128(other_end.x) - other_start.x)
 }
 
+// Returns the mean of some points, if there are any.
 pub fn center_of(points: [Vector]) -> Vector? {
   if points.is_empty() { return none }
   var sum = vec2(0.0, 0.0)

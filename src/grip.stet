@@ -44,11 +44,15 @@ table has_gesture(mode: Mode, kind: Kind) -> Bool {
   _                                | _       => false
 }
 
-fn is_moving(mode: Mode) -> Bool { mode is not :free | :held | :pressed }
+fn follows_fingers(mode: Mode) -> Bool {
+  mode is :dragged | :pinched | :rotated | :pinched_and_rotated
+}
+
+fn follows_fingers_or_glides(mode: Mode) -> Bool { follows_fingers(mode) or mode is :gliding }
 
 pub type Grip {
   mode: Mode = :free,
-  // The middle of the fingers that it last had.
+  // The center of the fingers that it last had.
   center: Vector = vec2(0.0, 0.0),
   evidence: Evidence = Evidence {},
   // What the turn of three or more fingers is measured against.
@@ -94,7 +98,7 @@ pub fn Grip.is_over(self) -> Bool { @mode is :free and @settle_ms == 0 }
 pub fn Grip.is_dragged(self) -> Bool { @mode is :dragged }
 
 // Returns whether a drag, a pinch or a rotation is under way.
-pub fn Grip.follows_fingers(self) -> Bool { is_moving(@mode) and @mode is not :gliding }
+pub fn Grip.follows_fingers(self) -> Bool { follows_fingers(@mode) }
 
 // Returns the part of the fingers' motion that the picture follows while any gesture is moving it.
 pub fn Grip.share_of(self, photo: PhotoId, movement: Movement, surface: Surface) -> Motion {
@@ -164,7 +168,7 @@ pub spec fn Grip.flight_in(
 }
 
 pub spec fn Grip.is_held(self) -> Bool { @mode is not :free | :gliding }
-pub spec fn Grip.is_moved(self) -> Bool { @has(:drag) or @has(:pinch) or @has(:rotate) }
+pub spec fn Grip.is_moved_by_fingers(self) -> Bool { @has(:drag) or @has(:pinch) or @has(:rotate) }
 pub spec fn Grip.has_just_glided(self) -> Bool { @has(:glide) or @was_cut_off }
 
 // How much longer its throw can last.
@@ -190,14 +194,14 @@ pub spec fn Grip.follows(
   elapsed: Int,
 ) -> Bool {
   is_at_rest = before.is_at_rest_after(elapsed)
-  was_moving = before.is_moved() or before.has_just_glided()
+  was_moving = before.is_moved_by_fingers() or before.has_just_glided()
   is_pressed = fingers is [only] and only.is_down() and only.may_tap()
   may_take_over = fingers.size >= 2 and every finger in fingers { not finger.has_just_landed() }
   is_opened = events.any(event => event.kind is :tap and event.phase is :finished)
   @is_held() == fingers.any(finger => finger.is_down())
     and @has(:tap) == (is_pressed and (is_at_rest or before.has(:tap)))
     and is_opened == (before.has(:tap) and fingers is [only] and only.has_tapped())
-    and (@is_moved() or not before.has(:drag) or not @is_held())
+    and (@is_moved_by_fingers() or not before.has(:drag) or not @is_held())
     and (@has(:drag) or not before.has(:drag) or not @is_held() or may_take_over)
     and @was_cut_off
       == (elapsed == 0 and not @is_held() and not @has(:glide) and before.has_just_glided())
@@ -230,7 +234,7 @@ pub spec fn Grip.keeps_up(
   opaque
 
   every event in events { event.phase is :moved or event.motion.is_still() }
-    and if @is_moved() and movement is some(measured) {
+    and if @is_moved_by_fingers() and movement is some(measured) {
       motion = measured.motion
       scale = if @has(:pinch) { surface.scale_in(photo, measured, @slack) } else { 1.0 }
       angle = if @has(:rotate) and not @is_bunched { motion.angle } else { 0.0 }
@@ -286,7 +290,7 @@ pub fn Grip.advance(
     == ((old self).has(:tap) and fingers is [only] and only.has_tapped())
 
   // No tap begins until 250 ms after a drag, a pinch, a rotation or a glide.
-  claim if (old self).is_moved() or (old self).has(:glide) { @settle_ms == 250 }
+  claim if (old self).is_moved_by_fingers() or (old self).has(:glide) { @settle_ms == 250 }
 
   claim @settle_ms >= old @settle_ms - elapsed
 
@@ -309,7 +313,7 @@ pub fn Grip.advance(
   measured = @shape.movement(fingers)
   prove identical(flight, thrown)
   prove identical(measured, @movement_in(fingers))
-  @settle_ms = if is_moving(@mode) or @was_cut_off {
+  @settle_ms = if follows_fingers_or_glides(@mode) or @was_cut_off {
     settling_ms
   } else {
     max(@settle_ms - elapsed, 0)
@@ -480,7 +484,7 @@ fn ending(kind: Kind, next: Mode, fingers: [Finger], has_flown: Bool) -> Phase {
   has_lifted = fingers.any(finger => finger.presence is :lifted)
   is_finished = match kind {
     :tap => fingers is [only] and only.has_tapped()
-    :drag => has_lifted or is_moving(next)
+    :drag => has_lifted or follows_fingers_or_glides(next)
     :pinch | :rotate => has_lifted
     :glide => has_flown
   }

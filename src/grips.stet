@@ -47,8 +47,8 @@ pub fn Grips.is_dragged(self, photo: PhotoId) -> Bool {
   @by_photo.get(photo) is some(grip) and grip.is_dragged()
 }
 
-pub fn Grips.is_moved(self, photo: PhotoId) -> Bool {
-  claim result == @on(photo).is_moved()
+pub fn Grips.follows_fingers(self, photo: PhotoId) -> Bool {
+  claim result == @on(photo).is_moved_by_fingers()
 
   @by_photo.get(photo) is some(grip) and grip.follows_fingers()
 }

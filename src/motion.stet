@@ -101,8 +101,8 @@ pub fn measure(strides: [Stride]) -> Movement? {
   if strides.all(stride => stride.from == stride.to) { return none }
 
   count = F64(strides.size)
-  middle = middle_of(strides)
-  (center_before, center_after) = (middle.from, middle.to)
+  mean = mean_stride(strides)
+  (center_before, center_after) = (mean.from, mean.to)
   var squares_before = 0.0, squares_after = 0.0, dot = 0.0, cross = 0.0
   for stride in strides {
     invariant if strides is [only] and only.is_in_range() {
@@ -143,8 +143,8 @@ pub fn measure(strides: [Stride]) -> Movement? {
   Movement { motion, span_before, span_after, can_turn }
 }
 
-// Returns how the middle of the fingers moved.
-fn middle_of(strides: [Stride]) -> Stride {
+// Returns how the center of the fingers moved.
+fn mean_stride(strides: [Stride]) -> Stride {
   claim if strides is [only] and only.is_in_range() { result == only }
   claim if strides is [one, other] and one.is_in_range() and other.is_in_range() {
     result.from == (one.from + other.from) / 2.0
