@@ -57,6 +57,11 @@ type TapChance = possible | doubtful | shoved | ruled_out
 // cloth. Whichever comes first is final.
 pub type Conduct = steady | strayed | cloth
 
+// How a finger stands with the sleeves. It's `near` within 60 mm of one. Beyond that, it's `joined`
+// if it's seen in a thin end, and `heading_under` if it has just vanished on a course that gets
+// near.
+pub type Encounter = clear | near | joined | heading_under
+
 pub type Finger {
   // The photograph that it landed on, which it keeps wherever it goes.
   pub readonly photo: PhotoId?,
@@ -82,12 +87,8 @@ pub type Finger {
   pub readonly conduct: Conduct = :steady,
   // Whether it only seems to have lifted, and has really set off too quickly to be followed.
   pub readonly has_flicked: Bool = false,
-  // Whether a sleeve has been near it or joined to it since it was last followed.
-  pub readonly has_met_sleeve: Bool = false,
-  // Whether it has been near a sleeve while it's out of sight.
-  pub readonly is_lost_by_sleeve: Bool = false,
-  // Whether its course has come near a sleeve while it's missing.
-  pub readonly may_be_under_sleeve: Bool = false,
+  // What the latest frame found. But `near` lasts for as long as the finger stays out of sight.
+  pub readonly encounter: Encounter = :clear,
   // How much longer a contact that takes its place is doubtful.
   doubt_ms: Doubt,
 }
@@ -107,7 +108,7 @@ pub type Finger {
   claim every method { @photo is none or @photo == old @photo }
 
   // It only loses that chance by where or when it is seen, or to a sleeve.
-  claim every method except [follow, resume, meet_sleeve] { @may_tap() == (old self).may_tap() }
+  claim every method except [follow, resume, meet_sleeves] { @may_tap() == (old self).may_tap() }
 
 pub fn Finger.new(position: Point, photo: PhotoId?, doubt_ms: Doubt, is_shoved: Bool) -> Finger {
   claim result.may_tap() == (doubt_ms == 0 and not is_shoved)
@@ -331,9 +332,7 @@ pub fn Finger.follow(edit self, contact: Point, elapsed: Interval, drags_alone: 
   @position = contact
   @anchor = contact.vector()
   @unseen_ms = 0
-  @has_met_sleeve = false
-  @is_lost_by_sleeve = false
-  @may_be_under_sleeve = false
+  @encounter = :clear
   @held_ms = add_ms(@held_ms, ms)
   has_strayed = not contact.is_within(max_wobble, @origin)
   if has_strayed and @conduct is :steady { @conduct = :strayed }
@@ -372,7 +371,11 @@ pub fn Finger.miss(edit self, elapsed: Interval) {
   claim if (old self).is_down() { @is_tracked_from(old self, elapsed) }
   claim if old @presence is :missing and old @unseen_ms + elapsed >= 80 { @presence is :lifted }
 
-  if @is_seen() { @parting_velocity = @trusted_velocity() }
+  if @is_seen() {
+    @parting_velocity = @trusted_velocity()
+    @encounter = :clear
+  }
+
   @unseen_ms = add_ms(@unseen_ms, elapsed)
   @doubt_ms = max(@doubt_ms - elapsed, 0)
   @late_step = @held_step()
@@ -393,30 +396,31 @@ fn add_ms(total: Size, more: Size) -> Size {
   Size.of(total + more) else panic("no touch lasts two million years")
 }
 
-// Records that the finger is beside a sleeve. If it only came a moment ago, it's taken for a
-// thread.
-pub fn Finger.meet_sleeve(edit self) {
-  @has_met_sleeve = true
-  @is_lost_by_sleeve = not @is_seen()
-  @tap_chance = :ruled_out
-  if @held_ms < safe_age_ms { @take_for_cloth() }
-  if @presence is :lifted { @presence = :covered }
+// Records how the finger stands with the sleeves in this frame. One that came a moment ago and is
+// near or joined is taken for a thread, while an older one is only passing by.
+pub fn Finger.meet_sleeves(edit self, encounter: Encounter) {
+  if @encounter is not :near { @encounter = encounter }
+  if encounter is :near | :joined and @held_ms < safe_age_ms { @take_for_cloth() }
+  if encounter is :near {
+    @tap_chance = :ruled_out
+    if @presence is :lifted { @presence = :covered }
+  }
 }
 
-// Records that the finger is missing, on a course that has come near a sleeve.
-pub fn Finger.head_under_sleeve(edit self) { @may_be_under_sleeve = true }
+// Returns whether the finger is out of sight, but may still be down under a sleeve.
+pub fn Finger.may_be_under_sleeve(self) -> Bool {
+  not @is_seen() and @encounter is :near | :heading_under
+}
+
+// Returns whether this is the first frame to miss the finger.
+pub fn Finger.has_just_vanished(self, elapsed: Interval) -> Bool {
+  not @is_seen() and @unseen_ms == elapsed
+}
 
 // Returns the ways that a missing finger may have gone. They differ if its last step was held back,
 // since a throw goes by the course that it left.
 pub fn Finger.parting_courses(self) -> [Course; 2] {
   [@course(), Course { ..@course(), velocity: @parting_velocity }]
-}
-
-// Records that a contact at the finger's position is joined to a sleeve. An older finger is only
-// passing by, and one that's missing isn't that contact.
-pub fn Finger.join_sleeve(edit self) {
-  @has_met_sleeve = true
-  if @is_seen() and @held_ms < safe_age_ms { @take_for_cloth() }
 }
 
 pub fn Finger.take_for_cloth(edit self) {

@@ -42,11 +42,10 @@ pub data Flight { step: Motion, rest: Throw? }
 
 // Returns the throw that a drag's fingers make in a frame that shows none of them. Only those that
 // were seen in the frame before take part, so a later frame makes none. Nor is there one if any of
-// them may still be down, under a sleeve.
+// the drag's fingers may still be down, under a sleeve.
 pub fn Throw.by(fingers: [Finger], elapsed: Interval) -> Throw? {
-  if fingers.any(finger => finger.is_lost_by_sleeve) { return none }
-  parting = fingers.filter(finger => finger.unseen_ms == elapsed)
-  if parting.any(finger => finger.may_be_under_sleeve) { return none }
+  if fingers.any(finger => finger.may_be_under_sleeve()) { return none }
+  parting = fingers.filter(finger => finger.has_just_vanished(elapsed))
   Throw.at(try center_of(parting.map(finger => finger.parting_velocity)))
 }
 

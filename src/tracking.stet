@@ -3,7 +3,7 @@
 part proofs/tracking
 
 import graph
-import ./finger { Conduct, Doubt, Finger, Step, followed_movement }
+import ./finger { Conduct, Doubt, Encounter, Finger, Step, followed_movement }
 import ./geometry { Photo, PhotoId, Point, is_within_mm, top_photo_at, units_per_mm }
 import ./interval { Interval }
 import ./motion { Motion, Movement }
@@ -263,7 +263,7 @@ pub fn Tracking.advance(
   survey = @sleeves.survey(contacts)
   landings = @follow_fingers(survey.uncovered, survey.joined, elapsed, is_dragged)
   spec followed = @fingers
-  @check_fingers(photos, survey.joined)
+  @check_fingers(photos, survey.joined, elapsed)
   @add_fingers(landings, photos, survey.joined, is_moved)
   spec added = self
   @carry_missing(share_of, thrown_step)
@@ -345,7 +345,7 @@ pub fn Tracking.advance(
 }
 
 // Takes from each finger what a sleeve, or the loss of its photograph, costs it.
-fn Tracking.check_fingers(edit self, photos: [Photo], joined: [Point]) {
+fn Tracking.check_fingers(edit self, photos: [Photo], joined: [Point], elapsed: Interval) {
   claim identical(self, Tracking { ..old self, fingers: @fingers })
   claim @fingers.size == (old @fingers).size
   claim every at in 0..@fingers.size {
@@ -366,9 +366,7 @@ fn Tracking.check_fingers(edit self, photos: [Photo], joined: [Point]) {
     }
 
     if finger.photo is some(id) and not photos.any(photo => photo.id == id) { finger.let_go() }
-    if @sleeves.is_near(finger.position) { finger.meet_sleeve() }
-    if joined.has(finger.position) { finger.join_sleeve() }
-    if is_lost_toward_sleeve(finger, @sleeves) { finger.head_under_sleeve() }
+    finger.meet_sleeves(encounter_of(finger, @sleeves, joined, elapsed))
     if is_lost_thread(finger, @sleeves, joined) { finger.forget_course() }
   }
 }
@@ -429,10 +427,15 @@ fn Tracking.find_flicks(edit self) {
   }
 }
 
-fn is_lost_toward_sleeve(finger: Finger, sleeves: Sleeves) -> Bool {
-  finger.presence is :missing
+fn encounter_of(finger: Finger, sleeves: Sleeves, joined: [Point], elapsed: Interval) -> Encounter {
+  if sleeves.is_near(finger.position) { return :near }
+  if finger.is_seen() and joined.has(finger.position) { return :joined }
+
+  // A course only matters to a throw, which takes a photograph and starts as the finger vanishes.
+  is_heading_under = finger.has_just_vanished(elapsed)
     and finger.photo is not none
     and finger.parting_courses().any(course => sleeves.is_near_course(course))
+  if is_heading_under { :heading_under } else { :clear }
 }
 
 // A finger that holds nothing, and that both landed and vanished beside a sleeve, was a thread. Its
@@ -549,7 +552,7 @@ fn find_resumption(
   }
 
   // A finger that swerved clear of a sleeve isn't given up for one of its threads.
-  candidates.retain(index => finger.has_met_sleeve or not may_be_thread(contacts[index]))
+  candidates.retain(index => finger.encounter is not :clear or not may_be_thread(contacts[index]))
 
   // If both are on course by now, the stray one is the nearer to where it was.
   candidates
