@@ -245,7 +245,7 @@ fn Table.advance(edit self, time_ms: u32, contacts: [Point], photos: [Photo]) ->
       photo,
       @surface(photos),
       rest,
-      before.movement_in(@tracking.holding(photo)),
+      before.picture_movement(@tracking.holding(photo)),
       flight,
     )
   }
@@ -390,12 +390,12 @@ fn Table.advance(edit self, time_ms: u32, contacts: [Point], photos: [Photo]) ->
         photo,
         surface,
         events_on(photo, rest),
-        (old @grips).on(photo).movement_in(@tracking.holding(photo)),
+        (old @grips).on(photo).picture_movement(@tracking.holding(photo)),
         none,
       )
     }
   } by {
-    prove (old @grips).on(photo).movement_in(@tracking.holding(photo)) is none
+    prove (old @grips).on(photo).picture_movement(@tracking.holding(photo)) is none
     keeps_up_with_no_movement((old @grips).on(photo), photo, surface, events_on(photo, rest))
   }
 

@@ -2,9 +2,9 @@
 
 import vectors { vec2 }
 import ./course { Course }
-import ./geometry { PhotoId, Point, Vector, center_of, is_within_mm, units_per_mm }
+import ./geometry { PhotoId, Point, Vector, is_within_mm, units_per_mm }
 import ./interval { Interval }
-import ./motion { Motion, Movement, Stride, measure }
+import ./motion { Motion, Stride }
 
 // The sensor sometimes misses a finger that's still down, so it has lifted only after this long.
 const lift_delay_ms = 80
@@ -71,9 +71,9 @@ pub type Finger {
   // The step that was held back in the frame before, unless that proved to be another finger's.
   pub readonly late_step: Step? = none,
   // Where the spot that it was last seen on is now. Other fingers or a throw may have moved it.
-  anchor: Vector,
+  pub readonly anchor: Vector,
   // Where that spot was before they last moved it.
-  carried_from: Vector = vec2(0.0, 0.0),
+  pub readonly carried_from: Vector = vec2(0.0, 0.0),
   // In units per millisecond.
   velocity: Vector = vec2(0.0, 0.0),
   // What it would have thrown its photograph at, when it last vanished.
@@ -462,66 +462,4 @@ pub fn Finger.skip_ahead(edit self) {
 
 pub fn Finger.course(self) -> Course {
   Course { start: @position, velocity: @velocity, unseen_ms: @unseen_ms }
-}
-
-// Returns what the fingers on one photograph did together in the latest frame. It's measured from
-// those that were followed, unless they're too close together for that and others are missing.
-pub fn movement_of(fingers: [Finger]) -> Movement? {
-  claim (result is none) == fingers.all(finger => not finger.has_moved())
-
-  movement = try followed_movement(fingers)
-  is_partial = fingers.any(finger => finger.presence is :missing)
-  if is_partial and are_followed_closely(fingers) { hand_movement(fingers) } else { movement }
-}
-
-pub fn followed_movement(fingers: [Finger]) -> Movement? {
-  claim (result is none) == fingers.all(finger => not finger.has_moved())
-
-  measure(fingers.filter_map(finger => finger.stride()))
-}
-
-fn are_followed_closely(fingers: [Finger]) -> Bool {
-  strides = fingers.filter_map(finger => finger.stride())
-  strides.size >= 2 and measure(strides) is some(movement) and movement.is_too_close()
-}
-
-// Returns what the whole hand did, with each missing finger as it was carried. Unlike the movements
-// of whichever fingers were seen, these slides and changes of span add up to nothing if the hand
-// only trembles.
-pub fn hand_movement(fingers: [Finger]) -> Movement? { measure(hand_strides(fingers)) }
-
-pub fn hand_strides(fingers: [Finger]) -> List<Stride> {
-  fingers.filter_map(finger => {
-    if finger.presence is not :missing { return finger.stride() }
-    Stride { from: finger.carried_from, to: finger.anchor }
-  })
-}
-
-// Returns the span of the fingers that are down, as a `Movement` measures it.
-pub fn span_of(fingers: [Finger]) -> F64 {
-  spots = fingers.filter(finger => finger.is_down()).map(finger => finger.anchor)
-  center = center_of(spots) else return 0.0
-  2.0 * (spots.sum(spot => (spot - center).length_squared()) / F64(spots.size)).sqrt()
-}
-
-// A finger that lands, lifts or goes missing adds nothing to a frame's movement, wherever it is.
-// But a missing one steadies others that are under 15 mm apart.
-pub proof fn only_followed_fingers_count(before: [Finger], finger: Finger, after: [Finger]) {
-  require finger.presence is not :followed(_)
-  require finger.presence is not :missing or not are_followed_closely(before + after)
-  require before.size + after.size < Size.max_items()
-
-  claim identical(movement_of(before + [finger] + after), movement_of(before + after))
-
-  // These keep the search short.
-  spec (with_it, without) = (before + [finger] + after, before + after)
-  prove identical(
-    with_it.filter_map(each => each.stride()),
-    without.filter_map(each => each.stride()),
-  )
-  prove identical(followed_movement(with_it), followed_movement(without))
-  prove are_followed_closely(with_it) == are_followed_closely(without)
-  prove if finger.presence is not :missing {
-    identical(hand_strides(with_it), hand_strides(without))
-  }
 }

@@ -4,8 +4,9 @@ part proofs/grip
 
 import vectors { vec2 }
 import ./event { Event, Kind, Phase, life_of, motions_of, moves_nothing, replay }
-import ./finger { Finger, hand_movement, movement_of, span_of }
+import ./finger { Finger }
 import ./geometry { PhotoId, Vector, center_of, units_per_mm }
+import ./hand { frame_movement, picture_movement, span_of, whole_movement, whole_strides }
 import ./interval { Interval }
 import ./motion { Motion, Movement, Stride, min_span }
 import ./shape { Shape }
@@ -116,15 +117,15 @@ fn Grip.share_with(self, scaling: Scaling, motion: Motion) -> Motion {
 
 fn Grip.is_turning(self) -> Bool { has_gesture(@mode, :rotate) and not @is_bunched }
 
-// What the fingers did in this frame, for claims, whose proofs are much quicker without the
-// arithmetic.
-pub spec fn Grip.movement_in(self, fingers: [Finger]) -> Movement? {
+// The same as `picture_movement` with this grip's shape. It's for claims, whose proofs are much
+// quicker without the arithmetic.
+pub spec fn Grip.picture_movement(self, fingers: [Finger]) -> Movement? {
   opaque
 
   claim (result is none) == fingers.all(finger => not finger.has_moved())
-  claim if fingers.size < 3 { identical(result, movement_of(fingers)) }
+  claim if fingers.size < 3 { identical(result, frame_movement(fingers)) }
 
-  @shape.movement(fingers)
+  picture_movement(fingers, @shape)
 }
 
 // Returns what a throw does to the photograph in this frame. Any finger that's seen on it stops
@@ -272,7 +273,7 @@ pub fn Grip.advance(
   claim @follows(old self, result, fingers, elapsed)
   claim @flies_on(old self, fingers, thrown)
   claim @throw_us() <= (old self).most_throw_us_after(fingers, elapsed)
-  claim (old self).keeps_up(photo, surface, result, (old self).movement_in(fingers), thrown)
+  claim (old self).keeps_up(photo, surface, result, (old self).picture_movement(fingers), thrown)
   claim every event in result { surface.allows(photo, event.motion.scale) }
 
   // Only a glide outlasts its fingers.
@@ -302,7 +303,7 @@ pub fn Grip.advance(
   }
 
   // Whatever ends or begins in a frame, the picture gets that frame's movement and nothing more.
-  claim if (old self).movement_in(fingers) is some(movement) {
+  claim if (old self).picture_movement(fingers) is some(movement) {
     identical(
       result.filter(event => event.phase is :moved),
       moves(photo, old @mode, (old self).share_of(photo, movement, surface)),
@@ -310,9 +311,9 @@ pub fn Grip.advance(
   }
 
   flight = @flight(photo, fingers, surface, elapsed)
-  measured = @shape.movement(fingers)
+  measured = picture_movement(fingers, @shape)
   prove identical(flight, thrown)
-  prove identical(measured, @movement_in(fingers))
+  prove identical(measured, @picture_movement(fingers))
   @settle_ms = if follows_fingers_or_glides(@mode) or @was_cut_off {
     settling_ms
   } else {
@@ -323,10 +324,14 @@ pub fn Grip.advance(
   if measured is some(movement) {
     scaling = @scaling(photo, movement, surface)
     events = moves(photo, @mode, @share_with(scaling, movement.motion))
-    if hand_movement(fingers) is some(hand) {
-      angle = @shape.follow(fingers, hand, if @is_turning() { movement.motion.angle } else { none })
-      @evidence.add(hand.with_angle(angle), @is_bunched)
-      slack = scaling.slack_after(hand, slack)
+    if whole_movement(fingers) is some(whole) {
+      angle = @shape.follow(
+        whole_strides(fingers),
+        whole,
+        if @is_turning() { movement.motion.angle } else { none },
+      )
+      @evidence.add(whole.with_angle(angle), @is_bunched)
+      slack = scaling.slack_after(whole, slack)
     }
   } else if flight is some(Flight { step, .. }) and step.shift != vec2(0.0, 0.0) {
     events = [
@@ -356,7 +361,7 @@ pub fn Grip.advance(
   events.append(changes(photo, @mode, next, fingers, @center, has_flown: flight is not none))
 
   // These keep the search for `keeps_up` short.
-  prove (old self).keeps_up(photo, surface, moved, (old self).movement_in(fingers), thrown)
+  prove (old self).keeps_up(photo, surface, moved, (old self).picture_movement(fingers), thrown)
   prove identical(motions_of(events), motions_of(moved))
   @was_cut_off = elapsed == 0 and next is :free and (@mode is :gliding or @was_cut_off)
   @mode = next

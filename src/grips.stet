@@ -137,7 +137,13 @@ pub fn Grips.advance(
   claim every photo: PhotoId {
     (before, fingers) = ((old self).on(photo), tracking.holding(photo))
     flight = before.flight_in(photo, fingers, surface, elapsed)
-    before.keeps_up(photo, surface, events_on(photo, result), before.movement_in(fingers), flight)
+    before.keeps_up(
+      photo,
+      surface,
+      events_on(photo, result),
+      before.picture_movement(fingers),
+      flight,
+    )
       and @on(photo).flies_on(before, fingers, flight)
       and @on(photo).throw_us() <= before.most_throw_us_after(fingers, elapsed)
   }
@@ -180,7 +186,7 @@ pub fn Grips.advance(
           other,
           surface,
           events_on(other, events),
-          before.movement_in(theirs),
+          before.picture_movement(theirs),
           flight,
         )
           and @on(other).flies_on(before, theirs, flight)

@@ -6,7 +6,6 @@
 // that's the same angle.
 
 import vectors { vec2 }
-import ./finger { Finger, hand_strides, movement_of }
 import ./geometry { Vector, center_of }
 import ./motion { Motion, Movement, Stride }
 
@@ -24,29 +23,16 @@ pub type Shape {
 
 pub fn Shape.new() -> Shape { Shape {} }
 
-// Returns the fingers' movement for their picture. If there are three or more, and all were
-// followed, its angle is measured against the shape, and catches up with any frames that missed
-// some.
-pub fn Shape.movement(self, fingers: [Finger]) -> Movement? {
-  claim (result is none) == (movement_of(fingers) is none)
-  claim if result is some(steadied) and movement_of(fingers) is some(plain) {
-    identical(steadied, plain.with_angle(steadied.motion.angle))
-  }
-
-  claim if fingers.size < 3 or fingers.any(finger => finger.presence is not :followed(_)) {
-    identical(result, movement_of(fingers))
-  }
-
-  movement = try movement_of(fingers)
-  if fingers.size < 3 or fingers.any(finger => finger.stride() is none) { return movement }
-  angle = @angle_of(hand_strides(fingers), movement) else return movement
+// Returns the movement that these strides make, with its angle measured against the shape if that
+// suits them. The angle then catches up with any frames that missed some of the fingers.
+pub fn Shape.steady(self, strides: [Stride], movement: Movement) -> Movement {
+  angle = @angle_of(strides, movement) else return movement
   movement.with_angle(angle + @owed_angle)
 }
 
 // Takes a step of the whole hand into account, and returns its angle. `picture_angle` is what the
 // picture was given, if that turns with the hand.
-pub fn Shape.follow(edit self, fingers: [Finger], hand: Movement, picture_angle: F64?) -> F64 {
-  strides = hand_strides(fingers)
+pub fn Shape.follow(edit self, strides: [Stride], hand: Movement, picture_angle: F64?) -> F64 {
   if @angle_of(strides, hand) is some(angle) {
     @owed_angle = if picture_angle is some(given) { @owed_angle + angle - given } else { 0.0 }
     return angle

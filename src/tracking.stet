@@ -3,8 +3,9 @@
 part proofs/tracking
 
 import graph
-import ./finger { Conduct, Doubt, Encounter, Finger, Step, followed_movement }
+import ./finger { Conduct, Doubt, Encounter, Finger, Step }
 import ./geometry { Photo, PhotoId, Point, is_within_mm, top_photo_at, units_per_mm }
+import ./hand { followed_movement }
 import ./interval { Interval }
 import ./motion { Motion, Movement }
 import ./sleeves { Sleeves }
@@ -639,19 +640,20 @@ fn Tracking.carry_missing(
   for at in 0..@fingers.size {
     if @fingers[at].presence is not :missing { continue }
     photo = @fingers[at].photo else continue
-    hand = @fingers_on(photo)
-    if followed_movement(hand) is some(movement) {
+    theirs = @fingers_on(photo)
+    if followed_movement(theirs) is some(movement) {
       @fingers[at].carry(share_of(photo, movement))
-    } else if are_only_landings_seen(hand) {
+    } else if are_only_landings_seen(theirs) {
       @fingers[at].skip_ahead()
-    } else if thrown_step(photo, hand) is some(step) {
+    } else if thrown_step(photo, theirs) is some(step) {
       @fingers[at].carry(step)
     }
   }
 }
 
-fn are_only_landings_seen(hand: [Finger]) -> Bool {
-  hand.any(finger => finger.presence is :landed) and hand.all(finger => finger.stride() is none)
+fn are_only_landings_seen(fingers: [Finger]) -> Bool {
+  fingers.any(finger => finger.presence is :landed)
+    and fingers.all(finger => finger.stride() is none)
 }
 
 pub spec fn Tracking.holding(self, photo: PhotoId) -> [Finger] {

@@ -20,7 +20,7 @@ pub proof fn drag_follows_first_finger(
   second: Finger,
   stride: Stride,
 ) {
-  require grip.keeps_up(photo, surface, events, grip.movement_in([first, second]), none)
+  require grip.keeps_up(photo, surface, events, grip.picture_movement([first, second]), none)
   require identical(first.stride(), some(stride))
     and stride.from != stride.to
     and second.presence is :landed
