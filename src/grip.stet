@@ -89,6 +89,10 @@ type Evidence {
   span: F64 = 0.0,
 }
 
+// What a frame's fingers do to a photograph. `share` is the part of their motion that the picture
+// follows, `scaling` is how the size limits treated that, and `whole` is what the whole hand did.
+data Handling { share: Motion, scaling: Scaling, whole: Movement }
+
 pub fn Grip.new() -> Grip { Grip {} }
 
 pub spec fn Grip.has(self, kind: Kind) -> Bool { has_gesture(@mode, kind) }
@@ -310,48 +314,16 @@ pub fn Grip.advance(
     )
   }
 
+  // The gestures that are under way move the picture.
   flight = @flight(photo, fingers, surface, elapsed)
-  measured = picture_movement(fingers, @shape)
+  handling = @handling(photo, fingers, surface)
   prove identical(flight, thrown)
-  prove identical(measured, @picture_movement(fingers))
-  @settle_ms = if follows_fingers_or_glides(@mode) or @was_cut_off {
-    settling_ms
-  } else {
-    max(@settle_ms - elapsed, 0)
-  }
+  var events = @move_picture(photo, handling, flight)
 
-  var events = List<Event>(), slack = @slack
-  if measured is some(movement) {
-    scaling = @scaling(photo, movement, surface)
-    events = moves(photo, @mode, @share_with(scaling, movement.motion))
-    if whole_movement(fingers) is some(whole) {
-      angle = @shape.follow(
-        whole_strides(fingers),
-        whole,
-        if @is_turning() { movement.motion.angle } else { none },
-      )
-      @evidence.add(whole.with_angle(angle), @is_bunched)
-      slack = scaling.slack_after(whole, slack)
-    }
-  } else if flight is some(Flight { step, .. }) and step.shift != vec2(0.0, 0.0) {
-    events = [
-      Event {
-        photo,
-        kind: if @mode is :gliding { :glide } else { :drag },
-        phase: :moved,
-        motion: step,
-      },
-    ]
-  } else if slack != 0.0 {
-    slack = surface.fit_of(photo).keep(slack)
-  }
-
-  least_span = if @is_bunched { unbunched_span } else { min_span }
-  @is_bunched = count_down(fingers) >= 2 and span_of(fingers) < least_span
-  if center_of(fingers.map(finger => finger.position.vector())) is some(center) { @center = center }
-  @evidence.forget_stale(@mode, fingers)
-  throw = flight?.rest
-  next = if throw is not none and may_glide(@mode, fingers) {
+  // What the fingers have done by now decides which gestures end and begin.
+  @watch_fingers(fingers, handling)
+  @settle(elapsed)
+  next = if flight?.rest is not none and may_glide(@mode, fingers) {
     Mode.gliding
   } else {
     next_mode(@mode, fingers, @evidence, is_settled: @settle_ms == 0)
@@ -363,11 +335,69 @@ pub fn Grip.advance(
   // These keep the search for `keeps_up` short.
   prove (old self).keeps_up(photo, surface, moved, (old self).picture_movement(fingers), thrown)
   prove identical(motions_of(events), motions_of(moved))
+
+  // The next mode keeps only what it has a use for.
+  @slack = @slack_for(next, photo, surface, handling)
+  @throw = if next is :dragged | :gliding { flight?.rest } else { none }
   @was_cut_off = elapsed == 0 and next is :free and (@mode is :gliding or @was_cut_off)
   @mode = next
-  @slack = if has_gesture(next, :pinch) { slack } else { 0.0 }
-  @throw = if next is :dragged | :gliding { throw } else { none }
   events
+}
+
+// Returns none if no finger moved.
+fn Grip.handling(self, photo: PhotoId, fingers: [Finger], surface: Surface) -> Handling? {
+  movement = try picture_movement(fingers, @shape)
+  scaling = @scaling(photo, movement, surface)
+  Handling {
+    share: @share_with(scaling, movement.motion),
+    scaling,
+    whole: try whole_movement(fingers),
+  }
+}
+
+// Returns the events that move the picture, with its fingers or else by a throw's step.
+fn Grip.move_picture(self, photo: PhotoId, handling: Handling?, flight: Flight?) -> List<Event> {
+  if handling is some(Handling { share, .. }) { return moves(photo, @mode, share) }
+  step = flight?.step else return []
+  if step.shift == vec2(0.0, 0.0) { return [] }
+  [
+    Event {
+      photo,
+      kind: if @mode is :gliding { :glide } else { :drag },
+      phase: :moved,
+      motion: step,
+    },
+  ]
+}
+
+// Brings what's known of the hand up to date: its shape, its center, whether it's bunched, and what
+// it has done toward starting a gesture.
+fn Grip.watch_fingers(edit self, fingers: [Finger], handling: Handling?) {
+  if handling is some(Handling { share, whole, .. }) {
+    picture_angle = if @is_turning() { some(share.angle) } else { none }
+    angle = @shape.follow(whole_strides(fingers), whole, picture_angle)
+    @evidence.add(whole.with_angle(angle), @is_bunched)
+  }
+
+  @evidence.forget_stale(@mode, fingers)
+  least_span = if @is_bunched { unbunched_span } else { min_span }
+  @is_bunched = count_down(fingers) >= 2 and span_of(fingers) < least_span
+  if center_of(fingers.map(finger => finger.position.vector())) is some(center) { @center = center }
+}
+
+fn Grip.settle(edit self, elapsed: Interval) {
+  was_moving = follows_fingers_or_glides(@mode) or @was_cut_off
+  @settle_ms = if was_moving { settling_ms } else { max(@settle_ms - elapsed, 0) }
+}
+
+// Returns the slack that the next mode starts with.
+fn Grip.slack_for(self, next: Mode, photo: PhotoId, surface: Surface, handling: Handling?) -> F64 {
+  if not has_gesture(next, :pinch) { return 0.0 }
+  if handling is some(Handling { scaling, whole, .. }) { return scaling.slack_after(whole, @slack) }
+
+  // Even under still fingers, new limits or outlines can leave the photograph no longer past a
+  // limit. Measuring it is slow, so that's only done if there's slack to lose.
+  if @slack == 0.0 { 0.0 } else { surface.fit_of(photo).keep(@slack) }
 }
 
 fn Evidence.add(edit self, movement: Movement, is_bunched: Bool) {

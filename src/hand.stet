@@ -53,7 +53,11 @@ pub fn followed_movement(fingers: [Finger]) -> Movement? {
 // Returns what the whole hand did, with each missing finger as it was carried. Unlike the movements
 // of whichever fingers were seen, these add up to nothing if the hand only trembles. So the
 // evidence for a gesture, the hand's shape and a pinch's slack all go by this.
-pub fn whole_movement(fingers: [Finger]) -> Movement? { measure(whole_strides(fingers)) }
+pub fn whole_movement(fingers: [Finger]) -> Movement? {
+  claim if fingers.any(finger => finger.has_moved()) { result is not none }
+
+  measure(whole_strides(fingers))
+}
 
 pub fn whole_strides(fingers: [Finger]) -> List<Stride> {
   fingers.filter_map(finger => {
