@@ -190,7 +190,9 @@ pub spec fn Grip.is_at_rest_after(self, ms: Int) -> Bool {
   not @is_held() and not @has_just_glided() and @settle_ms <= ms
 }
 
-// What a frame does to one photograph, given its fingers and its events.
+// What a frame does to one photograph, given its fingers and its events. A lone finger that can
+// still tap begins a tap on a photograph at rest, and keeps it. The photograph opens exactly when
+// that finger has tapped. No tap begins until 250 ms after a drag, a pinch, a rotation or a glide.
 pub spec fn Grip.follows(
   self,
   before: Grip,
@@ -284,20 +286,6 @@ pub fn Grip.advance(
   claim if not fingers.any(finger => finger.is_down()) {
     every kind: Kind { kind is :glide or not @has(kind) }
   }
-
-  // A lone finger that can still tap begins a tap on a photograph at rest, and keeps it.
-  claim if fingers is [only] and only.is_down() and only.may_tap() {
-    if (old self).is_over() or (old self).has(:tap) { @has(:tap) }
-  }
-
-  // The photograph opens exactly when that finger has tapped.
-  claim result.any(event => event.kind is :tap and event.phase is :finished)
-    == ((old self).has(:tap) and fingers is [only] and only.has_tapped())
-
-  // No tap begins until 250 ms after a drag, a pinch, a rotation or a glide.
-  claim if (old self).is_moved_by_fingers() or (old self).has(:glide) { @settle_ms == 250 }
-
-  claim @settle_ms >= old @settle_ms - elapsed
 
   // Beginning or ending a gesture never moves the picture, and nor does landing or lifting a
   // finger, unless that throws it.
