@@ -12,6 +12,7 @@ import ./src/finger { Step }
 import ./src/geometry { PhotoId, in_fixed_order, is_within_mm, top_photo_at }
 import ./src/grip { drag_follows_first_finger, keeps_up_with_no_movement }
 import ./src/grips { Grips, accounts_for, is_unbroken, make_up, makes_up, making_up_ends_nothing }
+import ./src/hand { hand_on }
 import ./src/interval { Interval, max_frame_gap_ms }
 import ./src/motion
 import ./src/size_limits { SizeLimits }
@@ -180,9 +181,7 @@ fn Table.advance(edit self, time_ms: u32, contacts: [Point], photos: [Photo]) ->
   // A new finger can't tap if it may be the end of a shove. Otherwise it can, unless it may be one
   // that was lost.
   claim every finger in @tracking.fingers {
-    if finger.presence is :landed {
-      @tracking.has_its_chance(finger, photo => (old @grips).on(photo).is_moved_by_fingers())
-    }
+    if finger.presence is :landed { @tracking.has_its_chance(finger, old @grips) }
   }
 
   claim if (old self).is_idle() { @tracking.is_free_of_doubt() }
@@ -231,9 +230,7 @@ fn Table.advance(edit self, time_ms: u32, contacts: [Point], photos: [Photo]) ->
   // A lone drag's step that leaves its course is held back, and the next frame begins by making it
   // up, even after an outage.
   claim makes_up(result, @steps_due(old self, ms))
-  claim if ms <= 250 {
-    @tracking.keeps_pace(old @tracking, ms, photo => (old @grips).on(photo).has(:drag))
-  }
+  claim if ms <= 250 { @tracking.keeps_pace(old @tracking, ms, old @grips) }
 
   // After that, whatever ends or begins in a frame, each picture keeps up with its own fingers,
   // or with its throw.
@@ -313,15 +310,7 @@ fn Table.advance(edit self, time_ms: u32, contacts: [Point], photos: [Photo]) ->
   // Where a sleeve's marks go, and how a tie between contacts is broken, depend on their order.
   ordered = in_fixed_order(contacts)
   surface = Surface { edges: @edges, size_limits: @size_limits, photos }
-  @tracking.advance(
-    ordered,
-    photos,
-    elapsed,
-    (photo, movement) => @grips.share_of(photo, movement, surface),
-    (photo, fingers) => @grips.flight(photo, fingers, surface, elapsed)?.step,
-    photo => @grips.is_dragged(photo),
-    photo => @grips.follows_fingers(photo),
-  )
+  @tracking.advance(ordered, surface, @grips, elapsed)
   made_up = make_up(@tracking.late_steps())
   prove every finger in @tracking.fingers {
     if finger.late_step is some(step) { ms <= 250 and @grips.on(step.photo).has(:drag) }
@@ -329,7 +318,7 @@ fn Table.advance(edit self, time_ms: u32, contacts: [Point], photos: [Photo]) ->
 
   proof making_up_ends_nothing(made_up, @tracking.late_steps(), @grips)
   spec earlier = @grips
-  events = @grips.advance(@tracking, surface, elapsed)
+  events = @grips.advance(@tracking.fingers, surface, elapsed)
 
   prove every finger in @tracking.fingers {
     if finger.held_step() is some(step) { @grips.on(step.photo).has(:drag) }
@@ -428,6 +417,9 @@ fn Table.cut_off(edit self) -> List<Event> {
   @tracking.cut_off()
 
   // With no fingers and no surface, every gesture is canceled.
-  made_up
-    + @grips.advance(@tracking, Surface { edges: none, size_limits: none, photos: [] }, elapsed: 0)
+  made_up + @grips.advance(
+    @tracking.fingers,
+    Surface { edges: none, size_limits: none, photos: [] },
+    elapsed: 0,
+  )
 }

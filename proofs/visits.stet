@@ -59,7 +59,7 @@ fn second_finger_adds_nothing(take table: Table, photo: PhotoId, frame: Frame) -
   spec before = table.grips.on(photo)
   all_events = table.play(frame)
   spec events = all_events[table.tracking.late_steps().size..]
-  [first, second] = table.tracking.fingers_on(photo) else return proof_only(true)
+  [first, second] = hand_on(photo, table.tracking.fingers) else return proof_only(true)
   stride = first.stride() else return proof_only(true)
   if second.presence is not :landed or stride.from == stride.to { return proof_only(true) }
 

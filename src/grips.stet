@@ -7,11 +7,11 @@ import ./event {
 import ./finger { Finger, Step }
 import ./geometry { PhotoId }
 import ./grip { Grip }
+import ./hand { hand_on, holding }
 import ./interval { Interval }
 import ./motion { Motion, Movement }
 import ./surface { Surface }
 import ./throw { Flight }
-import ./tracking { Tracking }
 
 // A photograph is only here while there's something to remember about it.
 pub type Grips { by_photo: Map<PhotoId, Grip> = Map() }
@@ -118,53 +118,54 @@ pub spec fn makes_up(events: [Event], steps: [Step]) -> Bool {
   }
 }
 
+// Takes a frame into account, given all of the table's fingers.
 pub fn Grips.advance(
   edit self,
-  tracking: Tracking,
+  fingers: [Finger],
   surface: Surface,
   elapsed: Interval,
 ) -> List<Event> {
   claim accounts_for(result, old self, self)
   claim is_unbroken(result, old self, self)
-  claim if tracking.fingers.all(finger => not finger.is_down()) { @has_only_glides() }
+  claim if fingers.all(finger => not finger.is_down()) { @has_only_glides() }
 
   // What happens to a photograph depends on its own fingers alone.
   claim every photo: PhotoId {
     @on(photo)
-      .follows((old self).on(photo), events_on(photo, result), tracking.holding(photo), elapsed)
+      .follows((old self).on(photo), events_on(photo, result), holding(photo, fingers), elapsed)
   }
 
   claim every photo: PhotoId {
-    (before, fingers) = ((old self).on(photo), tracking.holding(photo))
-    flight = before.flight_in(photo, fingers, surface, elapsed)
+    (before, theirs) = ((old self).on(photo), holding(photo, fingers))
+    flight = before.flight_in(photo, theirs, surface, elapsed)
     before.keeps_up(
       photo,
       surface,
       events_on(photo, result),
-      before.picture_movement(fingers),
+      before.picture_movement(theirs),
       flight,
     )
-      and @on(photo).flies_on(before, fingers, flight)
-      and @on(photo).throw_us() <= before.most_throw_us_after(fingers, elapsed)
+      and @on(photo).flies_on(before, theirs, flight)
+      and @on(photo).throw_us() <= before.most_throw_us_after(theirs, elapsed)
   }
 
   claim every event in result { surface.allows(event.photo, event.motion.scale) }
 
   spec is_still = (surface.edges is none or (old self).has_no_gestures())
-    and tracking.fingers.all(finger => not finger.has_moved())
+    and fingers.all(finger => not finger.has_moved())
   claim if is_still { moves_nothing(result) }
 
   claim every photo: PhotoId {
-    has_tapped = tracking.holding(photo) is [only] and only.has_tapped()
+    has_tapped = holding(photo, fingers) is [only] and only.has_tapped()
     opens(result, photo) == ((old self).on(photo).has(:tap) and has_tapped)
   }
 
-  for finger in tracking.fingers {
+  for finger in fingers {
     if finger.photo is some(photo) and not @by_photo.has(photo) { @by_photo[photo] = Grip.new() }
   }
 
   prove every photo: PhotoId { identical(@on(photo), (old self).on(photo)) }
-  prove every photo: PhotoId { @by_photo.has(photo) or tracking.holding(photo).is_empty() }
+  prove every photo: PhotoId { @by_photo.has(photo) or holding(photo, fingers).is_empty() }
 
   var events = List<Event>()
   for photo, edit grip in @by_photo {
@@ -173,12 +174,12 @@ pub fn Grips.advance(
         events_on(other, events).is_empty()
       } else {
         @on(other)
-          .follows((old self).on(other), events_on(other, events), tracking.holding(other), elapsed)
+          .follows((old self).on(other), events_on(other, events), holding(other, fingers), elapsed)
       }
     }
 
     invariant every other: PhotoId {
-      (before, theirs) = ((old self).on(other), tracking.holding(other))
+      (before, theirs) = ((old self).on(other), holding(other, fingers))
       flight = before.flight_in(other, theirs, surface, elapsed)
       _rest.has(other)
         or not @by_photo.has(other)
@@ -199,7 +200,7 @@ pub fn Grips.advance(
         or (old self).on(event.photo).has(event.kind) != @on(event.photo).has(event.kind)
     }
 
-    more = grip.advance(photo, tracking.fingers_on(photo), surface, elapsed)
+    more = grip.advance(photo, hand_on(photo, fingers), surface, elapsed)
     prove every other: PhotoId {
       identical(
         events_on(other, events + more),
@@ -218,13 +219,13 @@ pub fn Grips.advance(
   // A grip that's over is as good as none. Saying so keeps the search short.
   prove every photo: PhotoId {
     @on(photo)
-      .follows((old self).on(photo), events_on(photo, events), tracking.holding(photo), elapsed)
+      .follows((old self).on(photo), events_on(photo, events), holding(photo, fingers), elapsed)
   } by {
     spec grip = advanced.get(photo) else Grip.new()
     prove grip.follows(
       (old self).on(photo),
       events_on(photo, events),
-      tracking.holding(photo),
+      holding(photo, fingers),
       elapsed,
     )
   }

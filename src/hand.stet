@@ -5,9 +5,20 @@
 // feeds whatever adds up over many frames.
 
 import ./finger { Finger }
-import ./geometry { center_of }
+import ./geometry { PhotoId, center_of }
 import ./motion { Movement, Stride, measure }
 import ./shape { Shape }
+
+pub spec fn holding(photo: PhotoId, fingers: [Finger]) -> [Finger] {
+  fingers.filter(finger => finger.photo == photo)
+}
+
+// Returns those of the table's fingers that are on a photograph.
+pub fn hand_on(photo: PhotoId, fingers: [Finger]) -> List<Finger> {
+  claim identical(result, holding(photo, fingers))
+
+  fingers.filter(finger => finger.photo == photo)
+}
 
 // Returns the movement that the picture follows. It's the frame's own, except that if there are
 // three or more fingers, and all were followed, its angle is measured against their earlier shape.

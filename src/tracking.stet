@@ -5,10 +5,11 @@ part proofs/tracking
 import graph
 import ./finger { Conduct, Doubt, Encounter, Finger, Step }
 import ./geometry { Photo, PhotoId, Point, is_within_mm, top_photo_at, units_per_mm }
-import ./hand { followed_movement }
+import ./grips { Grips }
+import ./hand { followed_movement, hand_on, holding }
 import ./interval { Interval }
-import ./motion { Motion, Movement }
 import ./sleeves { Sleeves }
+import ./surface { Surface }
 
 // A finger may be this far off its course, and further for each millisecond since the last frame.
 const base_reach = 20.0 * F64(units_per_mm)
@@ -124,21 +125,16 @@ spec fn Tracking.carries_on(
 }
 
 // Whether each finger's steps are held back and made up when they should be.
-pub spec fn Tracking.keeps_pace(
-  self,
-  before: Tracking,
-  elapsed: Interval,
-  is_dragged: pure fn(PhotoId) -> Bool,
-) -> Bool {
+pub spec fn Tracking.keeps_pace(self, before: Tracking, elapsed: Interval, grips: Grips) -> Bool {
   down = before.fingers.filter(finger => finger.is_down())
   down.size <= @fingers.size and every at in 0..down.size {
-    @fingers[at].keeps_pace(down[at], elapsed, drags_alone(down[at], down, is_dragged))
+    @fingers[at].keeps_pace(down[at], elapsed, drags_alone(down[at], down, grips))
   }
 }
 
-spec fn drags_alone(finger: Finger, down: [Finger], is_dragged: pure fn(PhotoId) -> Bool) -> Bool {
+spec fn drags_alone(finger: Finger, down: [Finger], grips: Grips) -> Bool {
   finger.photo is some(photo)
-    and is_dragged(photo)
+    and grips.on(photo).has(:drag)
     and down.count(other => other.photo == photo) == 1
 }
 
@@ -157,10 +153,10 @@ pub spec fn Tracking.knows_flicks(self) -> Bool {
 
 // Whether a finger that's moving a photograph is unseen, and was last seen no further from a
 // contact than 2 mm for each millisecond since.
-spec fn Tracking.may_be_shove(self, contact: Point, is_moved: pure fn(PhotoId) -> Bool) -> Bool {
+spec fn Tracking.may_be_shove(self, contact: Point, grips: Grips) -> Bool {
   any finger in @fingers {
     finger.photo is some(photo)
-      and is_moved(photo)
+      and grips.on(photo).is_moved_by_fingers()
       and not finger.is_seen()
       and is_within_mm(2 * finger.unseen_ms, finger.position, contact)
   }
@@ -168,12 +164,8 @@ spec fn Tracking.may_be_shove(self, contact: Point, is_moved: pure fn(PhotoId) -
 
 // A new finger can't tap if it may be the end of a shove. Otherwise it can, unless it may be one
 // that was lost.
-pub spec fn Tracking.has_its_chance(
-  self,
-  finger: Finger,
-  is_moved: pure fn(PhotoId) -> Bool,
-) -> Bool {
-  if @may_be_shove(finger.position, is_moved) {
+pub spec fn Tracking.has_its_chance(self, finger: Finger, grips: Grips) -> Bool {
+  if @may_be_shove(finger.position, grips) {
     not finger.may_tap()
   } else {
     finger.may_tap() or not @is_free_of_doubt()
@@ -205,31 +197,28 @@ spec fn is_seen_at(fingers: [Finger], point: Point) -> Bool {
 }
 
 // Brings the fingers up to date with a frame. One that has just lifted stays in the list until the
-// next frame, so that its gestures can end. `share_of` says how much of its fingers' motion a
-// photograph follows, `thrown_step` how a throw moves it in this frame, given those fingers,
-// `is_dragged` whether a drag of it is under way, and `is_moved` whether a drag, a pinch or a
-// rotation is.
+// next frame, so that its gestures can end. The grips are as the last frame left them, since how
+// a finger is treated depends on the gestures that its photograph has.
 pub fn Tracking.advance(
   edit self,
   contacts: [Point],
-  photos: [Photo],
+  surface: Surface,
+  grips: Grips,
   elapsed: Interval,
-  share_of: pure fn(PhotoId, Movement) -> Motion,
-  thrown_step: pure fn(PhotoId, [Finger]) -> Motion?,
-  is_dragged: pure fn(PhotoId) -> Bool,
-  is_moved: pure fn(PhotoId) -> Bool,
 ) {
-  claim @follows(old self, contacts, photos, elapsed)
-  claim @keeps_pace(old self, elapsed, is_dragged)
+  claim @follows(old self, contacts, surface.photos, elapsed)
+  claim @keeps_pace(old self, elapsed, grips)
   claim @knows_flicks()
 
   // Nothing can take over a drag while its step is held back.
   claim every finger in @fingers {
-    if finger.held_step() is some(step) { is_dragged(step.photo) and @is_unshared(step.photo) }
+    if finger.held_step() is some(step) {
+      grips.on(step.photo).has(:drag) and @is_unshared(step.photo)
+    }
   }
 
   claim every finger in @fingers {
-    if finger.presence is :landed { @has_its_chance(finger, is_moved) }
+    if finger.presence is :landed { @has_its_chance(finger, grips) }
   }
 
   claim if (old self).is_idle() { @is_free_of_doubt() }
@@ -262,12 +251,12 @@ pub fn Tracking.advance(
   spec down = @fingers
   @sleeves.advance(contacts, elapsed)
   survey = @sleeves.survey(contacts)
-  landings = @follow_fingers(survey.uncovered, survey.joined, elapsed, is_dragged)
+  landings = @follow_fingers(survey.uncovered, survey.joined, elapsed, grips)
   spec followed = @fingers
-  @check_fingers(photos, survey.joined, elapsed)
-  @add_fingers(landings, photos, survey.joined, is_moved)
+  @check_fingers(surface.photos, survey.joined, elapsed)
+  @add_fingers(landings, surface.photos, survey.joined, grips)
   spec added = self
-  @carry_missing(share_of, thrown_step)
+  @carry_missing(surface, grips, elapsed)
   @find_flicks()
 
   // Carrying fingers and finding flicks change nothing that decides a new finger's chance.
@@ -283,10 +272,10 @@ pub fn Tracking.advance(
 
   prove if @is_free_of_doubt() { added.is_free_of_doubt() }
   prove every point: Point {
-    @may_be_shove(point, is_moved) == added.may_be_shove(point, is_moved)
+    @may_be_shove(point, grips) == added.may_be_shove(point, grips)
   }
 
-  spec scene = Scene { contacts, photos, sleeves: @sleeves }
+  spec scene = Scene { contacts, photos: surface.photos, sleeves: @sleeves }
 
   // Each part of `follows` in turn.
   prove every at in 0..down.size { @fingers[at].continues(down[at], elapsed) }
@@ -314,7 +303,7 @@ pub fn Tracking.advance(
   }
 
   prove every at in 0..down.size {
-    @fingers[at].keeps_pace(down[at], elapsed, drags_alone(down[at], down, is_dragged))
+    @fingers[at].keeps_pace(down[at], elapsed, drags_alone(down[at], down, grips))
   }
 
   prove every photo: PhotoId {
@@ -327,7 +316,7 @@ pub fn Tracking.advance(
 
   prove every at in 0..@fingers.size {
     if @fingers[at].held_step() is some(step) {
-      at < down.size and down[at].photo == step.photo and drags_alone(down[at], down, is_dragged)
+      at < down.size and down[at].photo == step.photo and drags_alone(down[at], down, grips)
     }
   }
 
@@ -377,7 +366,7 @@ fn Tracking.add_fingers(
   landings: [Point],
   photos: [Photo],
   joined: [Point],
-  is_moved: pure fn(PhotoId) -> Bool,
+  grips: Grips,
 ) {
   spec first = (old @fingers).size
   claim identical(self, Tracking { ..old self, fingers: @fingers })
@@ -386,7 +375,7 @@ fn Tracking.add_fingers(
     @is_new_at(@fingers[at], landings[at - first], photos, joined)
   }
 
-  claim every at in first..@fingers.size { @has_its_chance(@fingers[at], is_moved) }
+  claim every at in first..@fingers.size { @has_its_chance(@fingers[at], grips) }
 
   for done, contact in landings {
     // The fingers that were already there are left alone.
@@ -394,7 +383,7 @@ fn Tracking.add_fingers(
 
     is_thread = @sleeves.is_near(contact) or joined.has(contact)
     photo = if is_thread { none } else { top_photo_at(photos, contact) }
-    var finger = @new_finger(contact, photo, is_moved)
+    var finger = @new_finger(contact, photo, grips)
     if is_thread { finger.take_for_cloth() }
     @fingers.push(finger)
   }
@@ -454,7 +443,7 @@ fn Tracking.follow_fingers(
   contacts: [Point],
   joined: [Point],
   elapsed: Interval,
-  is_dragged: pure fn(PhotoId) -> Bool,
+  grips: Grips,
 ) -> List<Point> {
   proved require every finger in @fingers { finger.is_down() }
 
@@ -463,7 +452,7 @@ fn Tracking.follow_fingers(
   claim every at in 0..@fingers.size { @fingers[at].is_tracked_from((old @fingers)[at], elapsed) }
   claim every at in 0..@fingers.size {
     before = (old @fingers)[at]
-    @fingers[at].keeps_pace(before, elapsed, drags_alone(before, old @fingers, is_dragged))
+    @fingers[at].keeps_pace(before, elapsed, drags_alone(before, old @fingers, grips))
   }
 
   claim every point: Point {
@@ -472,7 +461,7 @@ fn Tracking.follow_fingers(
 
   is_lone_drag = @fingers.map(finger => {
     finger.photo is some(photo)
-      and is_dragged(photo)
+      and grips.is_dragged(photo)
       and @fingers.count(other => other.photo == photo) == 1
   })
 
@@ -590,15 +579,10 @@ fn Tracking.set_aside_lifted(edit self) {
 }
 
 // A new contact carries on from the lost finger that casts the most doubt on it, if any does.
-fn Tracking.new_finger(
-  self,
-  contact: Point,
-  photo: PhotoId?,
-  is_moved: pure fn(PhotoId) -> Bool,
-) -> Finger {
+fn Tracking.new_finger(self, contact: Point, photo: PhotoId?, grips: Grips) -> Finger {
   claim result.has_just_landed() and result.position == contact and result.photo == photo
   claim result.conduct is :steady
-  claim @has_its_chance(result, is_moved)
+  claim @has_its_chance(result, grips)
 
   var doubt: Doubt = 0, lost: Finger? = none
   for group in [@fingers[..], @departed[..]] {
@@ -609,7 +593,7 @@ fn Tracking.new_finger(
   }
 
   is_shoved = @fingers.any(other => {
-    other.may_have_reached(contact) and other.photo is some(held) and is_moved(held)
+    other.may_have_reached(contact) and other.photo is some(held) and grips.follows_fingers(held)
   })
 
   var finger = Finger(contact, photo, max(doubt, @doubt_ms), is_shoved)
@@ -628,11 +612,7 @@ pub fn Tracking.is_idle(self) -> Bool {
 // Has the next strides of a photograph's fingers all start at the same moment. Otherwise one that
 // catches up would seem to stretch and turn the hand. They start from where a throw has taken the
 // picture too, so that it comes back under a finger that was only missed.
-fn Tracking.carry_missing(
-  edit self,
-  share_of: pure fn(PhotoId, Movement) -> Motion,
-  thrown_step: pure fn(PhotoId, [Finger]) -> Motion?,
-) {
+fn Tracking.carry_missing(edit self, surface: Surface, grips: Grips, elapsed: Interval) {
   claim identical(self, Tracking { ..old self, fingers: @fingers })
   claim @fingers.size == (old @fingers).size
   claim every at in 0..@fingers.size { @fingers[at].differs_only_in_anchor((old @fingers)[at]) }
@@ -640,13 +620,13 @@ fn Tracking.carry_missing(
   for at in 0..@fingers.size {
     if @fingers[at].presence is not :missing { continue }
     photo = @fingers[at].photo else continue
-    theirs = @fingers_on(photo)
+    theirs = hand_on(photo, @fingers)
     if followed_movement(theirs) is some(movement) {
-      @fingers[at].carry(share_of(photo, movement))
+      @fingers[at].carry(grips.share_of(photo, movement, surface))
     } else if are_only_landings_seen(theirs) {
       @fingers[at].skip_ahead()
-    } else if thrown_step(photo, theirs) is some(step) {
-      @fingers[at].carry(step)
+    } else if grips.flight(photo, theirs, surface, elapsed) is some(flight) {
+      @fingers[at].carry(flight.step)
     }
   }
 }
@@ -656,15 +636,7 @@ fn are_only_landings_seen(fingers: [Finger]) -> Bool {
     and fingers.all(finger => finger.stride() is none)
 }
 
-pub spec fn Tracking.holding(self, photo: PhotoId) -> [Finger] {
-  @fingers.filter(finger => finger.photo == photo)
-}
-
-pub fn Tracking.fingers_on(self, photo: PhotoId) -> List<Finger> {
-  claim identical(result, @holding(photo))
-
-  @fingers.filter(finger => finger.photo == photo)
-}
+pub spec fn Tracking.holding(self, photo: PhotoId) -> [Finger] { holding(photo, @fingers) }
 
 // Returns the steps that this frame has held back.
 pub fn Tracking.held_steps(self) -> List<Step> { @fingers.filter_map(finger => finger.held_step()) }

@@ -1,19 +1,11 @@
 import random
 import ./helpers { mm, square }
 
-// Photograph 1 is left of x = 0, and photograph 2 is right of it.
+// Photograph 1 is left of x = 0, and photograph 2 is right of it. Neither has any gesture.
 fn Tracking.see(edit self, contacts: [Point], elapsed: Interval = 16) {
   (left, right) = (square(-1000, -500, 1000), square(0, -500, 1000))
   photos = [Photo { id: 1, outline: left }, Photo { id: 2, outline: right }]
-  @advance(
-    contacts,
-    photos,
-    elapsed,
-    (_, movement) => movement.motion,
-    (_, _) => none,
-    _ => false,
-    _ => false,
-  )
+  @advance(contacts, Surface { edges: none, size_limits: none, photos }, Grips(), elapsed)
 }
 
 fn Tracking.positions(self) -> List<Point> { @fingers.map(finger => finger.position) }
