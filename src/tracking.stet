@@ -167,8 +167,9 @@ pub fn Tracking.advance(
   }
 }
 
-// Ages the fingers that have lifted, and the doubt that a cut-off left.
+// Sets aside the fingers that have lifted, and ages them and the doubt that a cut-off left.
 fn Tracking.pass_time(edit self, elapsed: Interval) {
+  claim every finger in @fingers { finger.is_down() }
   claim every ms: Size {
     if (old self).is_quiet_for(ms) {
       every finger in @departed { ms + elapsed <= finger.unseen_ms < 400 }
