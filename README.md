@@ -1,43 +1,106 @@
 # Museum table gestures
 
-A library for a C touch controller that follows many fingers at once, and decides which are tapping,
-dragging, pinching, rotating or throwing. The firmware passes it each frame's contacts and the
-photographs' outlines, and it calls back as gestures begin, move, finish or are canceled.
+This is a library for the C firmware of a touch table, where children slide, turn, stretch and throw
+photographs all at once. You pass it each frame's unlabeled contacts and the photographs' outlines. It
+follows the fingers, ignores leaning sleeves, and calls you back as taps, drags, pinches, rotations and
+glides begin, move, finish or are canceled. Sensing and drawing stay in your code.
 
-Build it, and run the small caller in [hosts/c/demo.c](hosts/c/demo.c):
+It's proved that every gesture gets exactly one ending, and that a photograph which has moved since it
+was pressed isn't opened by that press. Telling which contact is which finger is only tested, and only
+with a simulated sensor. [What's proved](#whats-proved) says more.
 
-    stet build --lib c gestures.stet -o dist/c
-    cc -O2 -iquote dist/c hosts/c/demo.c dist/c/gestures_rt.c dist/c/libgestures.a -pthread -lm -o dist/demo
-    dist/demo
+## An example
 
-`sh test/hosts.sh` replays invented visits from C, with jitter, dropped frames, leaning sleeves
-and children who share a photograph or a pile, or throw, catch, shove, tug and squeeze one.
+This program drags a photograph and then taps it. Save it as example.c in the project's folder.
 
-## Calling it
+```c
+#include <math.h>
+#include <stdio.h>
+#include "gestures.h"
 
-The header is dist/c/gestures.h. Positions and sizes are in tenths of a millimeter.
+enum { MM = gestures_units_per_mm };
 
-| Call | When |
+static gestures_Table table;
+static uint32_t now_ms;
+static gestures_Vec2F64 corners[4] = {{0, 0}, {200 * MM, 0}, {200 * MM, 150 * MM}, {0, 150 * MM}};
+
+static void on_event(void *context, const gestures_Event *event) {
+  (void)context;
+  if (event->phase == gestures_Phase_moved)
+    for (int i = 0; i < 4; i++) corners[i] = gestures_Motion_apply(&event->motion, &corners[i]);
+  if (event->phase == gestures_Phase_finished && event->kind == gestures_Kind_drag)
+    printf("Photograph %u was dragged %.0f mm.\n", (unsigned)event->photo, corners[0].x / MM);
+  if (event->phase == gestures_Phase_finished && event->kind == gestures_Kind_tap)
+    printf("Open photograph %u.\n", (unsigned)event->photo);
+}
+
+static void frame(const gestures_Point *contacts, size_t count) {
+  gestures_Point outline[4];  // This is a copy, so on_event is free to move the corners.
+  for (int i = 0; i < 4; i++) outline[i] = (gestures_Point){lround(corners[i].x), lround(corners[i].y)};
+  gestures_Photo photo = {.id = 7, .outline = {outline, 4}};
+  gestures_Table_frame(&table, now_ms += 16, (gestures_PointSlice){contacts, count},
+                       (gestures_PhotoSlice){&photo, 1}, on_event, NULL);
+}
+
+int main(void) {
+  gestures_Table_new(&table);
+  for (int x = 50; x <= 150; x += 2) frame(&(gestures_Point){x * MM, 75 * MM}, 1);
+  while (!gestures_Table_is_idle(&table)) frame(NULL, 0);
+  for (int i = 0; i < 6; i++) frame(&(gestures_Point){200 * MM, 75 * MM}, 1);
+  while (!gestures_Table_is_idle(&table)) frame(NULL, 0);
+  gestures_Table_cancel_all(&table, on_event, NULL);
+  gestures_drop_Table(&table);
+}
+```
+
+Build the library, and then build and run the program:
+
+```sh
+stet build --lib c gestures.stet -o dist/c
+cc -O2 -iquote dist/c example.c dist/c/gestures_rt.c dist/c/libgestures.a -pthread -lm -o dist/example
+dist/example
+```
+
+It prints this. The finger slid 100 mm, and it took the first 8 to recognize the drag.
+
+```text
+Photograph 7 was dragged 92 mm.
+Open photograph 7.
+```
+
+[hosts/c/demo.c](hosts/c/demo.c) is built in the same way, and also pinches, rotates and throws.
+
+## Calling it safely
+
+The header is dist/c/gestures.h. Positions and sizes in calls are in tenths of a millimeter.
+
+| Call | When to make it |
 |-|-|
-| `gestures_Table_new` | Once. |
-| `gestures_Table_set_edges` | To allow throws. It takes the table's least and greatest x and y, which count from the next frame until they're replaced. It returns false, and changes nothing, unless each least is below its greatest. |
-| `gestures_Table_set_size_limits` | To keep photographs a sensible size. It takes a least and a greatest size for all of them, which count from the next frame until they're replaced. It returns false, and changes nothing, unless the least is above 0 and below the greatest. |
-| `gestures_Table_frame` | For every frame, even one with no contacts. It takes a millisecond counter that may wrap, the contacts in any order, the photographs from the bottom of the stack up, and your callback. |
-| `gestures_Motion_apply` | In the callback, to move a photograph's corners by a `moved` event. Each motion is a step from the one before. |
-| `gestures_Table_is_idle` | If you'd like to stop sending empty frames. You may once it's true. |
-| `gestures_Table_cancel_all` | When the sensor stops, since the library has no clock of its own, and before `gestures_drop_Table`. |
+| `gestures_Table_new` | Call it once. |
+| `gestures_Table_set_edges` | To allow throws, give it the table's least and greatest x and y. Each least has to be below its greatest. |
+| `gestures_Table_set_size_limits` | To limit pinches, give it a least and a greatest size for all photographs. The least has to be above 0 and below the greatest. |
+| `gestures_Table_frame` | Call it for every frame, even one with no contacts. It takes a millisecond counter that may wrap, the contacts in any order, the photographs from the bottom of the stack up, and your callback. |
+| `gestures_Motion_apply` | Call it in the callback, to move a photograph's corners by a `moved` event. Each motion is a step from the one before. |
+| `gestures_Table_is_idle` | Once this is true, you may stop sending empty frames. |
+| `gestures_Table_cancel_all` | Call it when the sensor stops, since the library has no clock, and before `gestures_drop_Table`. |
 
-Open a photograph when its **tap** is **finished**. The callback mustn't use the table, or change the
-arrays that the call was given, so pass a copy of the outlines, as the demo does. Throws and pinches are
-measured against the edges and the size limits from those outlines, so keep them up to date with the events.
+Edges and size limits count from the next frame until they're replaced. Given bad values, those two calls
+return false and change nothing.
 
-**Keep pictures on the table yourself** while fingers move them, since edges only limit throws. After a tug
-at the greatest size the fingers can be outside their picture, and can drag all of it out of reach.
+- **Open a photograph when its tap is finished,** and not when it begins or is canceled.
+- **Don't use the table in the callback,** or change the arrays that the call was given.
+- **Keep the outlines up to date with the events.** The edges and the size limits are measured against
+  the outlines that you pass, so stale ones can let a photograph through.
+- **Keep pictures on the table yourself while fingers move them,** since edges only limit throws. After a
+  tug at the greatest size the fingers can be outside their picture, and can drag all of it out of reach.
+- **Leave room on the heap.** The library allocates, by malloc or by the functions that you give
+  `gestures_use_allocator`, and aborts if that fails. It sets no limit on contacts, photographs or corners.
 
-The library allocates, by malloc or by the functions that you give `gestures_use_allocator`, and
-aborts if that fails. With 200 photographs, 80 fingers and a sleeve, it took 0.2 ms a frame and about
-100 KiB on an x86-64 server. Time and memory grow with about the square of the number of contacts.
-With size limits, pinching a photograph of 1,000 corners took 0.03 ms a frame, and one of 100,000 took 5 ms.
+With 200 photographs, 80 fingers and a sleeve, a frame took 0.2 ms and about 100 KiB on an x86-64 server.
+Time and memory grow with about the square of the number of contacts. With size limits, pinching a
+photograph of 1,000 corners took 0.02 ms a frame, and one of 100,000 took 3 ms.
+
+That's all you need to call it. The rest of this page is for when you want to know why it did something.
 
 ## How it decides
 

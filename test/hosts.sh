@@ -1,5 +1,5 @@
 #!/bin/sh
-# Builds the library for C, and runs the programs in hosts/c against it.
+# Builds the library for C, and runs README.md's example and the programs in hosts/c against it.
 set -eu
 
 stet build --lib c gestures.stet -o dist/c
@@ -11,6 +11,13 @@ compile() {
   cc -O2 -Wall -Wextra -Werror -iquote dist/c "$@" dist/gestures_rt.o dist/c/libgestures.a \
     -pthread -lm -o "dist/$program"
 }
+
+readme_block() { sed -n "/^\`\`\`$1\$/,/^\`\`\`\$/p" README.md | sed '1d;$d'; }
+
+readme_block c > dist/example.c
+compile example dist/example.c
+dist/example > dist/example.txt
+readme_block text | diff - dist/example.txt
 
 compile demo hosts/c/demo.c
 dist/demo > dist/demo.txt
