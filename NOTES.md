@@ -91,35 +91,3 @@ None.
 - A finger that's missed while others pinch the picture against a limit catches up from where the picture
   really went. So its return doesn't take back a stretch or a squeeze that was cut.
 - Outlines with no corners, or with all of them in one spot, have a size of 0.
-
-### Limits that the owner has accepted
-README.md has those of the rules for cuffs, flicks, shoves, a drag's step, resting fingers, sizes and throws.
-- If another finger catches the picture while mine is missed, mine doesn't catch up from before that frame,
-  since that would be a jump beside the new finger. The throw has made up most of the rest by then.
-- A drag that a pinch or a rotation takes over begins no glide, even just after its fingers have vanished
-  with speed left. The throw is off after that frame's step.
-- A contact isn't a flick if it's taken for cloth before it has strayed 6 mm, so a thread that lands just
-  before its cuff costs no tap. One that strays first is a flick, so a flick toward a sleeve opens nothing.
-- A thread can take over a drag by landing on the course that it has just swerved from, unless the swerve
-  ended clear of the sleeve. The same points come from a thread that shows as the finger is missed.
-- Any contact keeps a sleeve's place dead, even a tapping finger. So a child who starts within 250 ms of
-  the sleeve lifting, and never pauses that long, never gets in.
-- Another touch on a photograph cancels its tap, even a speck that's seen once. So does a touch in the
-  80 ms after the tap lifts, and then neither opens.
-- The sensor gives only points. Cloth that's nowhere dense, or that lies beyond a gap of over 40 mm,
-  looks like fingers, and six fingertips that are bunched together look like cloth. A sleeve that settles
-  thinly can nudge a photograph, or join in someone's gesture on it, before it's recognized.
-- The firmware has an allocator, so the library uses the heap, and sets no limit on fingers, photographs
-  or corners.
-- Any contact is a link in a sleeve's chain. So a hand beside a thin end lengthens it, and can cost
-  someone else's finger its photograph in that finger's first 250 ms.
-- A thread that's 250 ms old before the cuff lands keeps its hold until it lifts.
-- A thread that lands just where an older finger lifts, within 80 ms and within reach of its course, is
-  that finger, even if it's joined. So is one that shows just as the finger is missed, and it can keep the
-  photograph when the finger is back.
-- A dragging finger that's lost for 400 ms, and then reappears briefly without moving, is a new tap. So
-  is one that keeps flickering for over a second after it has stopped.
-- A thin end may refuse a few in 100 taps nearby, since its threads can look like a lost drag as it
-  settles or lifts.
-- A sleeve's 40 and 60 mm may fall 5 mm short, since dense contacts that are closer together than that
-  count as one place.
