@@ -130,8 +130,6 @@ again before that, its picture catches up with it.
 - A finger that lands, lifts or comes back from being missed can be taken for its neighbor, if the
   sensor misses that one just then. The picture then jumps by the gap between them, unless the next rule
   saves it. Under three resting fingers about 19 mm apart, that left a picture turned by 57°.
-- In the same way, a sleeve's thread that shows within reach of a finger, as that lifts or is missed, is
-  taken for it. It can keep that finger's photograph even when the finger is back.
 - At 30 frames a second, a quick slide with three or more fingers side by side can pinch or turn the picture.
 
 **A lone drag's step is held back for a frame** if it ends over 10 mm from the finger's course, since it
@@ -213,8 +211,8 @@ the pinch ends, or the photograph is no longer that far past.
 ### Throws
 
 **On a table with edges, a dragged photograph is thrown** in the first frame that shows none of its
-fingers, at the mean speed of those seen in the frame before. For a step that was held back, that's the
-speed of the course that it left. Under 0.3 mm a millisecond nothing is thrown, and over 2 counts as 2.
+fingers, at the mean velocity of those seen in the frame before. For a step that was held back, that's
+the course that it left. Under 0.3 mm a millisecond nothing is thrown, and over 2 counts as 2.
 The picture slides straight on, and loses 0.002 mm a millisecond in every millisecond. An edge stops its
 *middle*, which is the center of the upright box around its outlines, and it slides on along that edge.
 Edges never pull a picture back.
@@ -262,6 +260,8 @@ that has no contact within 40 mm of the mark, but has a dense one within 100 mm.
 the frame's contacts with steps of 40 mm or less. A contact that's joined while it's under 250 ms old has
 no photograph until it lifts. An older finger carries on, so a drag can pass by.
 - Cloth beyond a gap of over 40 mm isn't joined, and looks like fingers.
+- A thread that shows within reach of an older finger, just as that lifts or is missed, is taken for it
+  even if it's joined. It can keep that finger's photograph when the finger is back.
 - A thread that's 250 ms old before the cuff lands keeps its hold until it lifts.
 - Any contact is a link. So a hand beside a thin end lengthens it, and can cost someone else's new finger
   its photograph.
@@ -287,8 +287,9 @@ whole visits are in [proofs/visits.stet](proofs/visits.stet).
 - A new finger has no chance to tap if it may be the end of a shove. Otherwise it has one if there has
   been no recent outage or `cancel_all`, and the fingers that left recently only tapped. It keeps that
   chance for 800 ms, while it's within 6 mm of where it landed and over 60 mm from a sleeve.
-- A lone finger with that chance begins a tap on a photograph that's at rest. The photograph opens exactly
-  when that finger lifts, after at least 15 ms, still alone and with that chance, and with no flick.
+- A lone finger with that chance begins a tap, if the photograph had no finger on it and no gesture has
+  been moving it for 250 ms. The photograph opens exactly when that finger lifts, after at least 15 ms,
+  still alone and with that chance, and with no flick.
 - Only a finger that has just landed begins a tap, and nothing else happens to that photograph until the
   tap ends. A finger that catches a photograph begins none.
 
@@ -302,7 +303,8 @@ whole visits are in [proofs/visits.stet](proofs/visits.stet).
   and if the finger is still alone, its next step starts where the dropped one did.
 - A finger that lands or lifts adds nothing to the slide or the scale, or to the angle that's measured
   from a frame's steps. Nor does one that's missing, unless two or more others are seen and their span
-  is under 15 mm. So a second finger that lands on a drag, while the first is seen too, causes no jump.
+  is under 15 mm. So when a second finger lands on a drag whose finger is seen too, that frame only gives
+  the picture the first finger's own steps.
 - One finger slides the picture by its own step, and two slide it as the point midway between them does,
   to within rounding. That assumes positions within 10,000 km.
 - A drag carries on while its photograph has a finger, unless a pinch or a rotation takes over, or
@@ -311,9 +313,10 @@ whole visits are in [proofs/visits.stet](proofs/visits.stet).
 **Sizes**
 - No step takes a photograph past a size limit, or further past, beyond rounding. A frame scales each
   photograph at most once, and `cancel_all` never does.
-- A step asks for its fingers' own scale, less what its pinch remembers. That's only cut if it would
-  pass a limit, or go further past. It then goes as far as the limit, or doesn't scale at all if the
-  photograph is already past. Limits never cut a slide or a turn, and only a pinch remembers anything.
+- A step asks for its fingers' own scale, unless the photograph is over 1 mm past a limit. There, up to
+  8 mm of span that its pinch remembers comes off first. Nothing is remembered outside a pinch.
+- That scale is only cut if it would pass a limit, or go further past. It then goes as far as the limit,
+  or doesn't scale at all if the photograph is already past. Limits never cut a slide or a turn.
 
 **Throws**
 - A throw only moves a photograph that was being dragged or was gliding, on a table with edges, in a
