@@ -170,6 +170,8 @@ pub fn Tracking.advance(
 // Sets aside the fingers that have lifted, and ages them and the doubt that a cut-off left.
 fn Tracking.pass_time(edit self, elapsed: Interval) {
   claim every finger in @fingers { finger.is_down() }
+  claim identical(@fingers, (old @fingers).filter(finger => finger.is_down()))
+  claim if (old self).is_idle() { @is_idle() }
   claim every ms: Size {
     if (old self).is_quiet_for(ms) {
       every finger in @departed { ms + elapsed <= finger.unseen_ms < 400 }
